@@ -1,0 +1,37 @@
+# Notes
+
+## Open questions about the spec
+- **What if the buyer weighs more than was collected, or grades something up?** The spec has three ends for a gram, and none is "upgraded". So a shortage in a cheaper grade is lost even beside a surplus in a better one. A surplus that downgrading doesn't explain is shown and priced by itself, as extra weight.
+- **Which grade is better?** The one that this buyer paid more for in this load. Nothing is downgraded between two grades of the same price.
+- **Which shortage does a surplus come from, if there are several?** The best-paid surplus is explained first, and from the shortage that's nearest to it in price. That choice moves money between "downgraded" and "lost", but not their sum.
+- **Is bundling final?** A coordinator can take a sheet back out of an open load, so that a slip can be mended. It's then no longer bundled, and its volunteer can change it again.
+- **May a coordinator accept their own sheet?** Yes, since a small group may have only one coordinator. A sheet shows who accepted it.
+
+## Rules that must always hold
+Who may see and do what:
+- Someone who has joined sees nothing of the group's until a coordinator lets them in.
+- A volunteer hands in, changes and withdraws their own sheets. They see those, the price list, and every load's totals and report.
+- A coordinator can also see every sheet, accept it or send it back, bundle loads, enter the buyer's weights, keep the price list and manage people. Nobody else can.
+- A sheet is seen only by its volunteer and the coordinators.
+
+Sheets and loads:
+- Only its volunteer can write, change or withdraw a sheet. Not even a coordinator can.
+- A sheet that's changed has to be accepted again.
+- Only an accepted sheet is bundled.
+- A sheet belongs to only one load.
+- Nobody can change or withdraw a sheet while it's bundled.
+- Once a load has the buyer's weights, no sheet joins it or leaves it unless a coordinator reopens it.
+- The buyer's weights are never erased. A correction is kept beside what it corrects, with who entered each.
+- A grade never moves to another family, and is never deleted.
+
+The comparison:
+- Every gram collected ends up as sold in grade, downgraded or lost.
+- Downgrading never crosses between families, and only goes from a better grade to a cheaper one.
+- Nothing is called lost while a cheaper grade of its family has a surplus left to explain it.
+- What the collection was worth, less downgrading, less lost weight, plus extra weight, is what the buyer's weights come to.
+
+## Other rules that a user would notice
+- Weights are kept to the gram, and prices in whole rupiah per kilogram.
+- A sheet has at least one weight, and can't be dated after today.
+- The buyer's weights need a figure for each grade that was collected, even if it's 0, so that a forgotten line isn't counted as lost.
+- A load keeps the prices that it was sold at, whatever happens to the price list.
