@@ -1,0 +1,5 @@
+// The values that people type. A form shows the message that follows each `where`, and the server
+// refuses whatever doesn't fit.
+
+pub type Name = Text
+  where not it.is_blank() and it.char_count() <= 60, "Enter a name of up to 60 characters."
