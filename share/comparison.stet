@@ -1,0 +1,189 @@
+// Compares what was collected with what the buyer weighed, and works out what became of each gram.
+// Weights are in grams and prices in rupiah per kilogram, so a weight times a price is an exact
+// amount in thousandths of a rupiah.
+
+// One grade in one load.
+pub data Line { grade_id: Int, family_id: Int, price: Size, weighed_in: Size, weighed_out: Size }
+
+// What became of a line. `arrived` is what the buyer moved into this grade from better ones, and
+// `extra` is the rest of its surplus, which nothing explains.
+pub data Outcome {
+  line: Line,
+  in_grade: Size,
+  downgraded: Size,
+  lost: Size,
+  arrived: Size,
+  extra: Size,
+}
+
+// `from` and `to` are positions among the lines.
+pub data Downgrade { from: Size, to: Size, grams: Size, cost: Int }
+
+// There's an outcome for each line, in the same order.
+pub data Comparison { outcomes: List<Outcome>, downgrades: List<Downgrade> }
+
+// Six weights, and then five amounts. `worth` is what the collection would have fetched if the
+// buyer had agreed with every weight.
+pub data Totals {
+  weighed_in: Int,
+  weighed_out: Int,
+  in_grade: Int,
+  downgraded: Int,
+  lost: Int,
+  extra: Int,
+  worth: Int,
+  downgrade_cost: Int,
+  lost_cost: Int,
+  extra_value: Int,
+  paid: Int,
+}
+
+pub fn compare(lines: [Line]) -> Comparison {
+  claim result.outcomes.size == lines.size
+  claim every i in 0..lines.size { accounts_for(result.outcomes[i], lines[i]) }
+
+  // Downgrading never crosses between families, and only goes to a cheaper grade.
+  claim every move in result.downgrades {
+    move.grams > 0 and is_step_down(lines, move.from, move.to)
+  }
+
+  // A grade's downgraded weight is just what's listed as leaving it, and likewise for what arrived.
+  claim every i in 0..lines.size { result.lists_moves_of(i) }
+
+  // Nothing is called lost while a cheaper grade of its family has a surplus left.
+  claim every i in 0..lines.size {
+    every j in 0..lines.size {
+      if is_step_down(lines, i, j) {
+        result.outcomes[i].lost == 0 or result.outcomes[j].extra == 0
+      }
+    }
+  }
+
+  // A downgrade costs the difference in price, and every rupiah is accounted for too.
+  claim every move in result.downgrades {
+    move.cost == move.grams * (lines[move.from].price - lines[move.to].price)
+  }
+
+  claim result.money_adds_up()
+
+  var comparison = all_unexplained(lines)
+  steps = steps_down(lines)
+  for done, (from, to) in steps {
+    invariant comparison.money_adds_up()
+    invariant every k in 0..done {
+      comparison.outcomes[steps[k].0].lost == 0 or comparison.outcomes[steps[k].1].extra == 0
+    }
+
+    comparison.explain(from, to)
+  }
+
+  comparison
+}
+
+pub fn Comparison.totals(self) -> Totals {
+  claim if @money_adds_up() {
+    result.worth - result.downgrade_cost - result.lost_cost + result.extra_value == result.paid
+  }
+
+  Totals {
+    weighed_in: @outcomes.sum(it => it.line.weighed_in),
+    weighed_out: @outcomes.sum(it => it.line.weighed_out),
+    in_grade: @outcomes.sum(it => it.in_grade),
+    downgraded: @outcomes.sum(it => it.downgraded),
+    lost: @outcomes.sum(it => it.lost),
+    extra: @outcomes.sum(it => it.extra),
+    worth: @outcomes.sum(it => it.line.weighed_in * it.line.price),
+    downgrade_cost: @downgrades.sum(it => it.cost),
+    lost_cost: @outcomes.sum(it => it.lost * it.line.price),
+    extra_value: @outcomes.sum(it => it.extra * it.line.price),
+    paid: @outcomes.sum(it => it.line.weighed_out * it.line.price),
+  }
+}
+
+// Every gram on either side is somewhere, and a grade counts as sold as far as both scales agree.
+spec fn accounts_for(outcome: Outcome, line: Line) -> Bool {
+  outcome.line == line
+    and outcome.in_grade == min(line.weighed_in, line.weighed_out)
+    and outcome.in_grade + outcome.downgraded + outcome.lost == line.weighed_in
+    and outcome.in_grade + outcome.arrived + outcome.extra == line.weighed_out
+}
+
+spec fn is_step_down(lines: [Line], from: Int, to: Int) -> Bool {
+  0 <= from < lines.size
+    and 0 <= to < lines.size
+    and lines[from].family_id == lines[to].family_id
+    and lines[from].price > lines[to].price
+}
+
+spec fn Comparison.lists_moves_of(self, i: Int) -> Bool {
+  @outcomes[i].downgraded == @downgrades.sum(move => if move.from == i { move.grams } else { 0 })
+    and @outcomes[i].arrived == @downgrades.sum(move => if move.to == i { move.grams } else { 0 })
+}
+
+spec fn Comparison.money_adds_up(self) -> Bool {
+  @outcomes.sum(it => it.line.weighed_in * it.line.price)
+      - @downgrades.sum(it => it.cost)
+      - @outcomes.sum(it => it.lost * it.line.price)
+      + @outcomes.sum(it => it.extra * it.line.price)
+    == @outcomes.sum(it => it.line.weighed_out * it.line.price)
+}
+
+// Until it's explained, all of a shortage is lost, and all of a surplus is extra.
+fn all_unexplained(lines: [Line]) -> Comparison {
+  claim result.outcomes.size == lines.size and result.downgrades.is_empty()
+  claim every i in 0..lines.size {
+    accounts_for(result.outcomes[i], lines[i]) and result.lists_moves_of(i)
+  }
+
+  claim result.money_adds_up()
+
+  var comparison = Comparison { outcomes: [], downgrades: [] }
+  for line in lines {
+    invariant comparison.money_adds_up()
+
+    in_grade = min(line.weighed_in, line.weighed_out)
+    (lost, extra) = (line.weighed_in - in_grade, line.weighed_out - in_grade)
+    prove lost * line.price - extra * line.price
+      == line.weighed_in * line.price - line.weighed_out * line.price
+    comparison.outcomes.push(Outcome { line, in_grade, downgraded: 0, lost, arrived: 0, extra })
+  }
+
+  comparison
+}
+
+// The pairs of lines that material could be downgraded between, in the order that they're tried.
+// The best-paid surplus comes first, and looks first at the grade just above it, since that's the
+// likeliest mix-up.
+fn steps_down(lines: [Line]) -> List<(Size, Size)> {
+  claim every step in result { is_step_down(lines, step.0, step.1) }
+  claim every i in 0..lines.size {
+    every j in 0..lines.size {
+      if is_step_down(lines, i, j) { result.has((i, j)) }
+    }
+  }
+
+  var steps = List<(Size, Size)>()
+  for from, better in lines {
+    for to, cheaper in lines {
+      if better.family_id == cheaper.family_id and better.price > cheaper.price {
+        steps.push((from, to))
+      }
+    }
+  }
+
+  steps.sorted_by(((from, to)) => (-lines[to].price, lines[from].price))
+}
+
+// Treats as much as it can of one line's shortage and another's surplus as downgrading.
+fn Comparison.explain(edit self, from: Size, to: Size) {
+  claim if (old self).money_adds_up() { @money_adds_up() }
+
+  grams = min(@outcomes[from].lost, @outcomes[to].extra)
+  if grams == 0 { return }
+  @outcomes[from].lost -= grams
+  @outcomes[from].downgraded += grams
+  @outcomes[to].extra -= grams
+  @outcomes[to].arrived += grams
+  cost = grams * (@outcomes[from].line.price - @outcomes[to].line.price)
+  @downgrades.push(Downgrade { from, to, grams, cost })
+}
