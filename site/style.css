@@ -5,6 +5,8 @@
 :root { --radius: 10px; --font-size: 15px }
 
 .columns { align-items: start }
+.cards { display: grid; gap: 1rem; grid-template-columns: repeat(auto-fill, minmax(min(22rem, 100%), 1fr)) }
+.cards > .card { align-content: start }
 
 /* Signing in */
 .signed-out { visibility: hidden }

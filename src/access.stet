@@ -3,7 +3,7 @@
 import calls
 import server/backend { User }
 import ./roles
-import ./state { Family, State }
+import ./state { Family, Grade, State }
 
 // Someone who has been let in. Only this module can make one, so a query can't skip the check.
 pub check Member { pub readonly id: Text, pub readonly is_coordinator: Bool }
@@ -25,3 +25,4 @@ pub fn member(user: User) -> Member {
 // Every member may read all of it.
 
 pub fn families(db: State, _member: Member) -> Map<Int, Family> { db.families.all().to_map() }
+pub fn grades(db: State, _member: Member) -> Map<Int, Grade> { db.grades.all().to_map() }

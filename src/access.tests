@@ -49,7 +49,7 @@ fn set_up_users(name: Str) -> Customer {
   Customer {
     people: [copy volunteer],
     staff: [copy sri],
-    staff_only: ["/_calls/people/*"],
+    staff_only: ["/_calls/people/*", "/_calls/materials/* except /_calls/materials/list"],
     refused: [
       (signed_out, "/_calls/account/me"),
       (newcomer, not_for_newcomers),
