@@ -6,3 +6,12 @@ pub type Name = Text
 
 // Whole rupiah per kilogram. Copper, the dearest thing that a waste bank sells, is about 100,000.
 pub type Price = Int where 0 <= it <= 1_000_000, "Enter a price in whole rupiah, up to a million."
+
+pub type Place = Text where it.char_count() <= 60, "Keep this to 60 characters."
+pub type Note = Text where it.char_count() <= 500, "Keep this to 500 characters."
+
+// A unit of this is a gram.
+pub type Kilograms = Decimal(3)
+
+// The limit is far more than a volunteer takes in, so it only stops a slip such as typing grams.
+pub type SheetWeight = Kilograms where 0 <= it <= 5_000, "Enter a weight from 0 to 5,000 kg."

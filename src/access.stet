@@ -2,8 +2,9 @@
 // gets its rows from these functions, and doesn't test the user itself.
 import calls
 import server/backend { User }
+import server/private_rows { Private }
 import ./roles
-import ./state { Family, Grade, State }
+import ./state { Family, Grade, Sheet, State }
 
 // Someone who has been let in. Only this module can make one, so a query can't skip the check.
 pub check Member { pub readonly id: Text, pub readonly is_coordinator: Bool }
@@ -26,3 +27,51 @@ pub fn member(user: User) -> Member {
 
 pub fn families(db: State, _member: Member) -> Map<Int, Family> { db.families.all().to_map() }
 pub fn grades(db: State, _member: Member) -> Map<Int, Grade> { db.grades.all().to_map() }
+
+// ## Sheets
+// A sheet is seen only by its volunteer and the coordinators.
+
+pub data FoundSheet { id: Int, volunteer_id: Text, sheet: Sheet }
+
+// Returns none if the member may not see this sheet.
+pub fn read_sheet(member: Member, id: Int, row: Private<Sheet>) -> FoundSheet? {
+  claim (result is not none) == (member.is_coordinator or row.owner == member.id)
+
+  reader = private_rows.read_as(if member.is_coordinator { row.owner } else { member.id })
+  FoundSheet { id, volunteer_id: row.owner, sheet: try row.read(reader) }
+}
+
+pub fn sheet(db: State, member: Member, id: Int) -> FoundSheet {
+  if db.sheets.get(id) is some(row) and read_sheet(member, id, row) is some(found) { return found }
+  fail calls.not_found("There's no such sheet. It may have been withdrawn.")
+}
+
+// Every sheet that the member may see, oldest first.
+pub fn sheets(db: State, member: Member) -> List<FoundSheet> {
+  if not member.is_coordinator { return own_sheets(db, member) }
+  read_sheets(member, db.sheets.all().to_list())
+}
+
+pub fn own_sheets(db: State, member: Member) -> List<FoundSheet> {
+  read_sheets(member, db.sheets.all_with_key(it => it.volunteer, member.id).to_list())
+}
+
+fn read_sheets(member: Member, rows: [(Int, Private<Sheet>)]) -> List<FoundSheet> {
+  rows.filter_map(((id, row)) => read_sheet(member, id, row))
+}
+
+// Why the member may not change or withdraw this sheet, or none if they may. The page is told this
+// too, so it offers only what the server would allow.
+pub fn change_refusal(member: Member, found: FoundSheet) -> calls.CallError? {
+  if found.volunteer_id != member.id {
+    return calls.forbidden("Only the volunteer who handed in a sheet can change it.")
+  }
+
+  none
+}
+
+pub fn sheet_to_change(db: State, member: Member, id: Int) -> FoundSheet {
+  found = sheet(db, member, id)
+  if change_refusal(member, found) is some(refusal) { fail refusal }
+  found
+}

@@ -2,14 +2,17 @@ import server/access_test { Customer }
 import server/scenarios { anonymous }
 import server/two_worlds
 import ./account { joined, signed_in }
+import ./helpers { cardboard, hand_in, new_group }
 import ./main { play }
 import ./people { invited }
+import ./sheet_entry
+import ./materials
 
 // This fails if a volunteer can see or change what's another's, or use what's only for
 // coordinators. It finds each export by itself.
 test "each route keeps users apart" with scenarios {
   set_time_limit(5m)
-  access_test.run(play, set_up_users, [
+  access_test.run(play_with_prices, set_up_users, [
     :shared("/_calls/account/join"),
     :shared("/_calls/reset/*"),
     :shared("/_calls/materials/list"),
@@ -21,12 +24,30 @@ test "each route keeps users apart" with scenarios {
 test "only a coordinator can tell what a member's email address is" with scenarios {
   set_time_limit(5m)
   two_worlds.run(play, worlds => {
-    (sri, (budi, _)) = (signed_in("sri"), invited("Budi"))
+    (sri, _, budi) = new_group()
     _ = worlds.secretly_either(
       owner: sri,
       outsiders: [budi, anonymous()],
-      () => sri.post_call(Server.people.invite("Ani", "ani@example.com", :volunteer)),
-      () => sri.post_call(Server.people.invite("Ani", "ayu@example.com", :volunteer)),
+      () => sri.post_call(Server.people.invite("Citra", "citra@example.com", :volunteer)),
+      () => sri.post_call(Server.people.invite("Citra", "cinta@example.com", :volunteer)),
+    )
+    _ = hand_in(budi, [(cardboard, 1)])
+  })
+}
+
+test "another volunteer can't tell what's on a sheet" with scenarios {
+  set_time_limit(5m)
+  two_worlds.run(play, worlds => {
+    (_, ani, budi) = new_group()
+    _ = worlds.secretly_either(
+      owner: ani,
+      outsiders: [budi, anonymous()],
+      () => ani.post_call(
+        Server.sheet_entry.hand_in(helpers.sheet_form([(cardboard, 2)], place: "RT 01"))
+      ),
+      () => ani.post_call(
+        Server.sheet_entry.hand_in(helpers.sheet_form([(cardboard, 7)], place: "RT 05"))
+      ),
     )
   })
 }
@@ -37,8 +58,15 @@ const not_for_newcomers = """
   """
 
 const not_for_volunteers = """
-  {not_for_newcomers} /_calls/materials/list
+  {not_for_newcomers} /_calls/materials/list /_calls/sheet_entry/* /_calls/sheets/*
   """
+
+fn play_with_prices(scene: fn()) {
+  play(() => {
+    signed_in("sri").send(Server.materials.add_usual(:english))
+    scene()
+  })
+}
 
 // This is called for each of two volunteers, on one server.
 fn set_up_users(name: Str) -> Customer {
@@ -46,6 +74,7 @@ fn set_up_users(name: Str) -> Customer {
   ((volunteer, _), (signed_out, _)) = (invited(name), invited("old-{name}"))
   expect signed_out.post("/_calls/sign_out", "").status() == 204
   (leaver, leaver_id) = invited("left-{name}", :coordinator)
+  _ = hand_in(volunteer, [(cardboard, 2)], place: name)
   Customer {
     people: [copy volunteer],
     staff: [copy sri],

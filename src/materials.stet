@@ -86,6 +86,13 @@ export mutation add_usual(_: Staff, edit db: State, language: Language) {
   }
 }
 
+// Checks the grades that a form's lines name. Only a caller that isn't the page could fail this.
+pub fn check_grades(db: State, ids: [Int]) {
+  if Set.of(ids).size < ids.size or not ids.all(id => db.grades.has(id)) {
+    fail calls.invalid("Each line has to be for a different grade from the price list.")
+  }
+}
+
 fn save_family(edit db: State, id: Int, name: Name) {
   for row in db.families.all() {
     if row.key() != id { check_differs(name, row.value().name) }

@@ -6,6 +6,8 @@ import ./account_mail
 import ./materials
 import ./people
 import ./reset
+import ./sheet_entry
+import ./sheets
 import ./state { database }
 
 pub fn config() -> http.Config {
@@ -20,6 +22,8 @@ pub fn add(edit router: backend.Router) {
   materials.add_routes(edit router)
   people.add_routes(edit router)
   reset.add_routes(edit router)
+  sheet_entry.add_routes(edit router)
+  sheets.add_routes(edit router)
   backend.add_sign_out(edit router, database)
   router.background(() => account_mail.send_codes(database))
   router.background(() => account_mail.send_links(database))

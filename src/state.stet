@@ -1,9 +1,11 @@
 // What the server saves, and the rules that it follows. Rows are held in memory, and each change is
 // synced to a log on disk before the reply is sent.
+import time
 import server/members
+import server/private_rows { Private }
 import server/saved_state
 import server/store
-import ../share/values { Name, Price }
+import ../share/values { Name, Note, Place, Price }
 import ./roles { Role }
 
 // Grades that a buyer might take for one another, such as clear and mixed plastic.
@@ -13,14 +15,38 @@ pub data Family { name: Name }
 // retired, because old sheets still name it.
 pub data Grade { family_id: Int, name: Name, price: Price, is_retired: Bool = false }
 
+pub data Weight { grade_id: Int, grams: Size }
+
+// The part of a sheet that its volunteer writes.
+pub data Collection { collected_on: time.Date, place: Place, weights: List<Weight>, note: Note }
+
+pub type Status = handed_in | sent_back(reason: Text) | accepted
+
+// `checked_by` is the coordinator who accepted the sheet or sent it back.
+pub data Sheet { collection: Collection, status: Status = :handed_in, checked_by: Text? = none }
+
+pub data SheetIndexes { volunteer: store.Index<Text> }
+
+pub SheetIndexes is store.Indexes<Int, Private<Sheet>> {
+  fn add_keys(edit self, _id: Int, row: Private<Sheet>) { @volunteer.add(row.owner) }
+}
+
 pub type State {
   // By user id. Show these to others, and not email addresses.
   pub names: store.Table<Text, Name> = store.Table(),
   pub families: store.Table<Int, Family> = store.Table(),
   pub grades: store.Table<Int, Grade> = store.Table(),
+
+  // A sheet's owner is its volunteer. People refer to it by its id, so no id is used twice.
+  pub sheets: store.Table<Int, Private<Sheet>, store.InMemory, SheetIndexes> = store.Table(),
+  pub last_sheet_id: Int = 0,
 }
 
 pub State is store.Tables
+
+pub fn State.grade(self, id: Int) -> Grade {
+  @grades.get(id) else panic("no grade is ever removed")
+}
 
 pub const database = saved_state.Database<State>.new()
 
@@ -42,7 +68,7 @@ pub State is saved_state.Stored {
   // This runs after every change, and nothing is saved if a rule is broken. Each `proved require`
   // also has `stet prove` show that no mutation can break that rule.
   fn rules(before: State, after: State, edit tx: saved_state.Tx) {
-    State { names, families, grades } = after
+    State { names, families, grades, sheets, last_sheet_id: _ } = after
     is_coordinator = roles.is_coordinator(tx.role)
 
     only_own_name = names.all_changes(before.names, (id, _, _) => id == tx.user_id)
@@ -60,5 +86,47 @@ pub State is saved_state.Stored {
 
     kept_grades = tx.keeps_rule("a grade stays in its family for good", grades_stay)
     proved require kept_grades
+
+    only_own_sheets = sheets.all_changes(before.sheets, (_, old_row, new_row) => {
+      writing_of(old_row) == writing_of(new_row)
+        or (roles.is_member(tx.role)
+          and is_own(old_row, tx.user_id)
+          and is_own(new_row, tx.user_id))
+    })
+
+    kept_own_sheets = tx.keeps_rule("only its volunteer writes a sheet", only_own_sheets)
+    proved require kept_own_sheets
+
+    changes_are_checked = sheets.all_changes(before.sheets, (_, old_row, new_row) => {
+      writing_of(old_row) == writing_of(new_row) or status_of(new_row) is none | some(:handed_in)
+    })
+
+    kept_checks = tx.keeps_rule("a changed sheet has to be accepted again", changes_are_checked)
+    proved require kept_checks
+
+    nothing_decided = sheets.all_changes(before.sheets, (_, _, new_row) => {
+      is_own(new_row, tx.user_id) and status_of(new_row) is none | some(:handed_in)
+    })
+
+    kept_decisions =
+      tx.keeps_rule("only a coordinator decides on a sheet", nothing_decided or is_coordinator)
+    proved require kept_decisions
   }
 }
+
+// ## For the rules
+// A row is none before it's added and after it's removed.
+
+fn sheet_in(row: Private<Sheet>?) -> Sheet? {
+  stored = try row
+  stored.read(private_rows.read_as(stored.owner))
+}
+
+fn status_of(row: Private<Sheet>?) -> Status? { sheet_in(row)?.status }
+
+// Who wrote a sheet, and what they wrote.
+fn writing_of(row: Private<Sheet>?) -> (Text, Collection)? {
+  ((try row).owner, (try sheet_in(row)).collection)
+}
+
+fn is_own(row: Private<Sheet>?, user_id: Str) -> Bool { row is none or row?.owner == user_id }

@@ -3,10 +3,27 @@
 
 const clear_bottles = Grade { family_id: 1, name: "Clear bottles", price: 4_000 }
 
+// The ids of Ani's sheets in the sample, and of one that isn't there.
+const unchecked = 1
+const accepted = 2
+const unused = 9
+
+fn day() -> time.Date { time.date(Moment.epoch()) }
+
+fn sheet(owner: Str, status: Status, grams: Size = 500) -> Private<Sheet> {
+  weights: List<Weight> = [Weight { grade_id: 1, grams }]
+  Private(owner, Sheet {
+    collection: Collection { collected_on: day(), place: "", weights, note: "" },
+    status,
+  })
+}
+
 fn sample_state() -> State {
   var sample = State {}
   sample.families.insert(1, Family { name: "Plastic" })
   sample.grades.insert(1, clear_bottles)
+  sample.sheets.insert(unchecked, sheet("ani", :handed_in))
+  sample.sheets.insert(accepted, sheet("ani", :accepted))
   sample
 }
 
@@ -41,4 +58,28 @@ test "only a coordinator changes the price list" {
 test "a grade stays in its family for good" {
   expect not is_allowed("sri", db => db.grades.put(1, Grade { ..clear_bottles, family_id: 2 }))
   expect not is_allowed("sri", db => db.grades.remove(1))
+}
+
+test "only its volunteer writes a sheet" {
+  (id, other) = (each(unchecked, unused), each("budi", "sri"))
+  expect is_allowed("ani", db => db.sheets.put(id, sheet("ani", :handed_in, grams: 9)))
+  expect is_allowed("ani", db => db.sheets.remove(accepted))
+  expect not is_allowed(other, db => db.sheets.put(id, sheet("ani", :handed_in, grams: 9)))
+  expect not is_allowed(other, db => db.sheets.put(unchecked, sheet(other, :handed_in)))
+  expect not is_allowed(other, db => db.sheets.remove(unchecked))
+  expect not is_allowed("ani", db => db.sheets.put(unchecked, sheet(other, :handed_in)))
+  expect not is_allowed("wawan", db => db.sheets.put(unused, sheet("wawan", :handed_in)))
+}
+
+test "a changed sheet has to be accepted again" {
+  expect is_allowed("ani", db => db.sheets.put(accepted, sheet("ani", :handed_in, grams: 9)))
+  expect not is_allowed("ani", db => db.sheets.put(accepted, sheet("ani", :accepted, grams: 9)))
+  expect not is_allowed("sri", db => db.sheets.put(unused, sheet("sri", :accepted)))
+}
+
+test "only a coordinator decides on a sheet" {
+  decided = sheet("ani", each(Status.accepted, Status.sent_back("It's too heavy.")))
+  expect is_allowed("sri", db => db.sheets.put(unchecked, decided))
+  expect not is_allowed(each("ani", "budi"), db => db.sheets.put(unchecked, decided))
+  expect not is_allowed("budi", db => db.sheets.put(accepted, sheet("ani", :handed_in)))
 }

@@ -1,0 +1,52 @@
+// What the scenes share. A scene starts on Monday, March 1, 2027, at 16:00 in Jakarta.
+import calls { Edit }
+import time
+import server/scenarios { TestClient }
+import ../share/values { Place, SheetWeight }
+import ./account { signed_in }
+import ./materials
+import ./people { invited }
+import ./sheet_entry { FormLine, SheetForm }
+import ./sheets { Sheet }
+
+// Some grades of the usual price list.
+pub const clear_bottles = 2    // Rp4,000
+pub const colored_bottles = 3  // Rp2,500
+pub const mixed_plastic = 4    // Rp1,500
+pub const cardboard = 6        // Rp1,600
+pub const mixed_paper = 7      // Rp700
+
+// Returns Sri, who coordinates and has set up the usual price list, and the volunteers Ani and
+// Budi.
+pub fn new_group() -> (TestClient, TestClient, TestClient) {
+  sri = signed_in("sri")
+  sri.send(Server.materials.add_usual(:english))
+  (sri, invited("Ani").0, invited("Budi").0)
+}
+
+pub fn day(text: Str) -> time.Date { time.Date.parse(text) else panic("that isn't a date") }
+
+pub fn sheet_form(
+  weights: [(Int, SheetWeight)],
+  place: Place = "",
+  on: Str = "2027-02-27",
+) -> SheetForm {
+  lines = weights.map(((grade_id, weight)) => FormLine { grade_id, weight })
+  SheetForm { collected_on: day(on), place, lines, note: "" }
+}
+
+pub fn hand_in(
+  volunteer: TestClient,
+  weights: [(Int, SheetWeight)],
+  place: Place = "",
+  on: Str = "2027-02-27",
+) -> Int {
+  volunteer.send(Server.sheet_entry.hand_in(sheet_form(weights, place, on)))
+}
+
+pub fn change_sheet(volunteer: TestClient, id: Int, weights: [(Int, SheetWeight)]) {
+  saved = volunteer.send(Server.sheet_entry.saved_form(id))
+  _ = volunteer.send(Server.sheet_entry.update(id, Edit.of(saved, sheet_form(weights))))
+}
+
+pub fn sheet(client: TestClient, id: Int) -> Sheet { client.send(Server.sheets.one(id)).sheet }

@@ -1,0 +1,88 @@
+// Reading sheets. sheet_entry.stet has a volunteer's changes to them.
+import fields
+import text_search
+import time
+import extra/data_table { Query, ServerPage }
+import server/backend { User }
+import ./access { FoundSheet }
+import ./account { name_of }
+import ./state { State }
+
+pub type Stage = handed_in | sent_back | accepted
+
+pub data Weight { key grade_id: Int, grade: Text, grams: Int }
+
+// A sheet as someone saw it. A decision passes this back, and is refused if any of it has changed.
+pub data Sheet {
+  key id: Int,
+  volunteer: Text,
+  collected_on: time.Date,
+  place: Text,
+  note: Text,
+  weights: List<Weight>,
+  grams: Int,
+  stage: Stage,
+  checked_by: Text?,
+  reason: Text?,  // This says why it was sent back.
+}
+
+pub Sheet is fields.Fields
+
+pub fn shown(db: State, found: FoundSheet) -> Sheet {
+  state.Sheet { collection, status, checked_by } = found.sheet
+  Sheet {
+    id: found.id,
+    volunteer: name_of(db, found.volunteer_id),
+    collected_on: collection.collected_on,
+    place: collection.place,
+    note: collection.note,
+    weights: collection.weights.map(it => Weight {
+      grade_id: it.grade_id,
+      grade: db.grade(it.grade_id).name,
+      grams: it.grams,
+    }),
+    grams: collection.weights.sum(it => it.grams),
+    stage: stage_of(status),
+    checked_by: checked_by.map(id => name_of(db, id)),
+    reason: if status is :sent_back(reason) { reason } else { none },
+  }
+}
+
+table stage_of(status: state.Status) -> Stage {
+  :handed_in    => :handed_in
+  :sent_back(_) => :sent_back
+  :accepted     => :accepted
+}
+
+pub data OpenedSheet { sheet: Sheet, may_change: Bool }
+
+export query one(user: User, db: State, id: Int) -> OpenedSheet {
+  member = access.member(user)
+  found = access.sheet(db, member, id)
+  OpenedSheet { sheet: shown(db, found), may_change: access.change_refusal(member, found) is none }
+}
+
+// Sheets pile up over the years, so a phone is sent only the page that it shows.
+export query list(user: User, db: State, query: Query) -> ServerPage<Sheet> {
+  (words, stages) = (query.search_words(), query.filter_values("stage"))
+  var matching = access.sheets(db, access.member(user)).map(found => shown(db, found))
+  matching.retain(sheet => stages.is_empty() or stages.has(sheet.stage.name))
+  matching.retain(
+    sheet => words.all(
+      word => text_search.contains("{sheet.id} {sheet.volunteer} {sheet.place}", word)
+    )
+  )
+
+  order = query.order("-id")
+  match order.field {
+    "volunteer" => matching.sort_by(sheet => text_search.fold(sheet.volunteer))
+    "place" => matching.sort_by(sheet => text_search.fold(sheet.place))
+    "collected_on" => matching.sort_by(sheet => sheet.collected_on)
+    "grams" => matching.sort_by(sheet => sheet.grams)
+    "stage" => matching.sort_by(sheet => Int(sheet.stage))
+    else => matching.sort_by(sheet => sheet.id)
+  }
+
+  if order.is_descending { matching.reverse() }
+  query.page_of(matching)
+}
