@@ -35,3 +35,4 @@ The comparison:
 - A sheet has at least one weight, and can't be dated after today.
 - The buyer's weights need a figure for each grade that was collected, even if it's 0, so that a forgotten line isn't counted as lost.
 - A load keeps the prices that it was sold at, whatever happens to the price list.
+- In a field, a weight has a decimal comma, whatever the page's language. A point is taken too, unless it could mark thousands, as in 1.250.

@@ -10,8 +10,32 @@ pub type Price = Int where 0 <= it <= 1_000_000, "Enter a price in whole rupiah,
 pub type Place = Text where it.char_count() <= 60, "Keep this to 60 characters."
 pub type Note = Text where it.char_count() <= 500, "Keep this to 500 characters."
 
-// A unit of this is a gram.
-pub type Kilograms = Decimal(3)
+pub type Thousandths = Decimal(3)
+
+// A weight as it's written in a field, with Indonesia's decimal comma. A plain Decimal would be
+// shown there as 2.500, which an Indonesian reads as two and a half tonnes.
+pub data Kilograms { grams: Size }
+
+pub Kilograms is Shown {
+  fn text(self) -> Text {
+    (whole, rest) = (@grams / 1_000, @grams % 1_000)
+    if rest == 0 { return "{whole}" }
+    if rest % 100 == 0 { return "{whole},{rest / 100}" }
+    if rest % 10 == 0 { return "{whole},{(rest / 10).zero_pad(2)}" }
+    "{whole},{rest.zero_pad(3)}"
+  }
+}
+
+pub Kilograms is FromText {
+  misfit = "must be a weight such as 12,5 or 1250"
+
+  // Some keypads only have a point, so that will do too, unless it could be marking thousands.
+  fn read(text: Str) -> Kilograms? {
+    if text.cut('.') is (whole, some(rest)) and rest.size == 3 and whole != "0" { return none }
+    kilograms = try Thousandths.read(text.replace(",", "."))
+    Kilograms { grams: try Size.of(kilograms.units) }
+  }
+}
 
 // The limit is far more than a volunteer takes in, so it only stops a slip such as typing grams.
-pub type SheetWeight = Kilograms where 0 <= it <= 5_000, "Enter a weight from 0 to 5,000 kg."
+pub type SheetWeight = Kilograms where it.grams <= 5_000_000, "Enter a weight from 0 to 5,000 kg."

@@ -1,8 +1,9 @@
 // What the scenes share. A scene starts on Monday, March 1, 2027, at 16:00 in Jakarta.
 import calls { Edit }
+import test_tabs { BrowserTab, css }
 import time
 import server/scenarios { TestClient }
-import ../share/values { Place, SheetWeight }
+import ../share/values { Kilograms, Place, Thousandths }
 import ./account { signed_in }
 import ./materials
 import ./people { invited }
@@ -27,26 +28,39 @@ pub fn new_group() -> (TestClient, TestClient, TestClient) {
 pub fn day(text: Str) -> time.Date { time.Date.parse(text) else panic("that isn't a date") }
 
 pub fn sheet_form(
-  weights: [(Int, SheetWeight)],
+  weights: [(Int, Thousandths)],
   place: Place = "",
   on: Str = "2027-02-27",
 ) -> SheetForm {
-  lines = weights.map(((grade_id, weight)) => FormLine { grade_id, weight })
+  lines = weights.map(((grade_id, weight)) => FormLine {
+    grade_id,
+    weight: Kilograms { grams: weight.units },
+  })
+
   SheetForm { collected_on: day(on), place, lines, note: "" }
 }
 
 pub fn hand_in(
   volunteer: TestClient,
-  weights: [(Int, SheetWeight)],
+  weights: [(Int, Thousandths)],
   place: Place = "",
   on: Str = "2027-02-27",
 ) -> Int {
   volunteer.send(Server.sheet_entry.hand_in(sheet_form(weights, place, on)))
 }
 
-pub fn change_sheet(volunteer: TestClient, id: Int, weights: [(Int, SheetWeight)]) {
+pub fn change_sheet(volunteer: TestClient, id: Int, weights: [(Int, Thousandths)]) {
   saved = volunteer.send(Server.sheet_entry.saved_form(id))
   _ = volunteer.send(Server.sheet_entry.update(id, Edit.of(saved, sheet_form(weights))))
 }
 
 pub fn sheet(client: TestClient, id: Int) -> Sheet { client.send(Server.sheets.one(id)).sheet }
+
+// ## Reading the page
+
+// The texts of the cells that match, joined into rows of `width`.
+pub fn rows(tab: BrowserTab, cells: Str, width: Size) -> List<Text> {
+  tab.texts(css(cells)).chunks(width).map(row => row.join(" | "))
+}
+
+pub fn tally(tab: BrowserTab) -> List<Text> { rows(tab, ".tally > div > *", 2) }

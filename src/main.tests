@@ -1,6 +1,6 @@
 // Scenes run the real main on a simulated network, disk and clock.
 import server/scenarios
-import ./account { joined }  // so that stet eval has it
+import ./helpers { hand_in, new_group }  // so that stet eval has them
 
 // Starts the server and runs a scene. Sri is the first coordinator.
 pub fn play(scene: fn()) {

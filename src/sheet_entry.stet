@@ -59,8 +59,8 @@ fn read_form(db: State, form: SheetForm, now: Moment) -> Collection {
 
   var weights = List<Weight>()
   for line in lines.sorted_by(it => it.grade_id) {
-    if line.weight is some(weight) and weight > 0 {
-      weights.push(Weight { grade_id: line.grade_id, grams: weight.units })
+    if line.weight is some(weight) and weight.grams > 0 {
+      weights.push(Weight { grade_id: line.grade_id, grams: weight.grams })
     }
   }
 
@@ -78,5 +78,5 @@ fn form_for(db: State, collection: Collection) -> SheetForm {
 
 fn weight_of(weights: [Weight], grade_id: Int) -> SheetWeight? {
   weight = try weights.first_where(it => it.grade_id == grade_id)
-  SheetWeight.of(Kilograms.units(weight.grams))
+  SheetWeight.of(Kilograms { grams: weight.grams })
 }

@@ -8,6 +8,9 @@ import ./materials_screen
 import ./overview_screen
 import ./people_screen
 import ./reset_screens
+import ./sheet_forms
+import ./sheet_screen
+import ./sheets_screen
 import ./sign_in { SignInForm }
 
 const config = site.Config {}

@@ -1,4 +1,4 @@
-.brand { line-height: 1.15; white-space: normal }
+.brand { line-height: 1.15; white-space: normal; text-wrap: balance }
 .me { display: flex; align-items: center; gap: .6rem; min-width: 0; color: inherit; font-weight: 500; text-decoration: none }
 
 .cover { display: grid; min-height: 100dvh; grid-template-rows: auto 1fr }

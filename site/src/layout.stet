@@ -35,6 +35,7 @@ pub view Shell(children: view()) in Layout {
       <a class="brand" href="/"><Icon name={icons.scale}/>{translate("Weighed In, Weighed Out")}</a>
       <nav>
         <NavLink section=""><Icon name={icons.house}/>{translate("Overview")}</NavLink>
+        <NavLink section="sheets"><Icon name={icons.clipboard_list}/>{translate("Sheets")}</NavLink>
         <NavLink section="materials"><Icon name={icons.tags}/>{translate("Prices")}</NavLink>
         if @me.role is :coordinator {
           <NavLink section="people"><Icon name={icons.users}/>{translate("People")}</NavLink>

@@ -1,0 +1,93 @@
+// A volunteer's sheets, through the page.
+import test_tabs { css }
+import server/scenarios { wait }
+import ./helpers { cardboard, clear_bottles, hand_in, new_group, rows, tally }
+import ./main { play }
+
+with scenarios, test_tabs
+
+test "a volunteer hands in a sheet, changes it and withdraws it" {
+  play(() => {
+    tab = new_group().1.open_tab("/sheets")
+    tab.click("Hand in a sheet")
+    expect tab.value("Collected on") == "2027-03-01"
+    tab.type("Collection point", "RT 03")
+    tab.type("Clear bottles", "12.5")
+    tab.type("Cardboard", "0.075")
+    expect tab.texts(css("output")) == ["12.575 kg"]
+    tab.click("Hand in")
+    expect tab.is_visible("Ani · Mar 1, 2027 · RT 03") and tab.is_visible("Handed in")
+    expect tally(tab) == ["Clear bottles | 12.5 kg", "Cardboard | 0.075 kg", "Total | 12.575 kg"]
+
+    tab.click("Change")
+    tab.type("Cardboard", "")
+    tab.type("Iron", "3")
+    tab.click("Hand in again")
+    expect tally(tab) == ["Clear bottles | 12.5 kg", "Iron | 3 kg", "Total | 15.5 kg"]
+
+    tab.click("Withdraw")
+    tab.click("Withdraw it")
+    expect tab.is_visible("No sheets have been handed in yet.")
+  })
+}
+
+test "a mistake is explained, and a lost reply doesn't make a second sheet" {
+  play(() => {
+    ani = new_group().1
+    tab = ani.open_tab("/sheets/new")
+    tab.click("Hand in")
+    expect tab.is_visible("Enter a weight for at least one grade.")
+    tab.type("Iron", "12500")
+    tab.click("Hand in")
+    expect tab.is_visible("Enter a weight from 0 to 5,000 kg.") and tab.value("Iron") == "12500"
+    tab.type("Iron", "1.250")
+    tab.click("Hand in")
+    expect tab.has_text(css(".field-error"), "such as 12,5 or 1250")
+
+    tab.type("Iron", "12,5")
+    tab.set_network(:lost_reply(1))
+    tab.click("Hand in")
+    wait(45s)
+    expect tab.address() == "/sheets/1" and ani.send(Server.sheets.list(Query {})).total == 1
+  })
+}
+
+test "a retired grade is left off a new sheet, but stays on one that has it" {
+  play(() => {
+    (sri, ani, _) = new_group()
+    id = hand_in(ani, [(cardboard, 2)])
+    office = sri.open_tab("/materials")
+    office.click("Edit Cardboard")
+    office.click("No longer collected")
+    office.click("Save")
+    expect not ani.open_tab("/sheets/new").is_visible("Cardboard")
+    expect ani.open_tab("/sheets/{id}/edit").value("Cardboard") == "2"
+  })
+}
+
+test "a coordinator lists, sorts and searches every sheet, and a volunteer only their own" {
+  play(() => {
+    (sri, ani, budi) = new_group()
+    _ = hand_in(ani, [(cardboard, 20), (clear_bottles, 1.5)], place: "RT 01", on: "2027-02-20")
+    _ = hand_in(budi, [(cardboard, 3)], place: "Pos ronda")
+    _ = hand_in(ani, [(cardboard, 9)], place: "RT 02", on: "2027-01-05")
+    tab = sri.open_tab("/sheets")
+    expect rows(tab, "tbody tr > *", 6) == [
+      "Sheet 3 | Ani | Jan 5, 2027 | RT 02 | 9 kg | Handed in",
+      "Sheet 2 | Budi | Feb 27, 2027 | Pos ronda | 3 kg | Handed in",
+      "Sheet 1 | Ani | Feb 20, 2027 | RT 01 | 21.5 kg | Handed in",
+    ]
+    for (asked, ids) in [
+      ("sort=grams", "2 3 1"),
+      ("sort=-collected_on", "2 1 3"),
+      ("search=ronda", "2"),
+      ("filter=stage:accepted", ""),
+      ("page_size=2&page=2", "1"),
+    ] {
+      tab.visit("/sheets?{asked}")
+      expect tab.texts(css("tbody a")).join(" ").replace("Sheet ", "") == ids
+    }
+
+    expect budi.open_tab("/sheets").texts(css("tbody a")) == ["Sheet 2"]
+  })
+}
