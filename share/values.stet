@@ -10,6 +10,9 @@ pub type Price = Int where 0 <= it <= 1_000_000, "Enter a price in whole rupiah,
 pub type Place = Text where it.char_count() <= 60, "Keep this to 60 characters."
 pub type Note = Text where it.char_count() <= 500, "Keep this to 500 characters."
 
+pub type Reason = Text
+  where not it.is_blank() and it.char_count() <= 500, "Say why, in up to 500 characters."
+
 pub type Thousandths = Decimal(3)
 
 // A weight as it's written in a field, with Indonesia's decimal comma. A plain Decimal would be

@@ -1,7 +1,7 @@
 // Who may see and do what. An export that's only for coordinators takes `Staff`. Every other one
 // gets its rows from these functions, and doesn't test the user itself.
 import calls
-import server/backend { User }
+import server/backend { Staff, User }
 import server/private_rows { Private }
 import ./roles
 import ./state { Family, Grade, Sheet, State }
@@ -22,6 +22,8 @@ pub fn member(user: User) -> Member {
   Member { id: user.id, is_coordinator: roles.is_coordinator(user.role) }
 }
 
+pub fn coordinator(staff: Staff) -> Member { Member { id: staff.id, is_coordinator: true } }
+
 // ## The price list
 // Every member may read all of it.
 
@@ -32,6 +34,10 @@ pub fn grades(db: State, _member: Member) -> Map<Int, Grade> { db.grades.all().t
 // A sheet is seen only by its volunteer and the coordinators.
 
 pub data FoundSheet { id: Int, volunteer_id: Text, sheet: Sheet }
+
+pub fn FoundSheet.save(self, edit db: State, changed: Sheet) {
+  db.sheets.put(@id, Private(@volunteer_id, changed))
+}
 
 // Returns none if the member may not see this sheet.
 pub fn read_sheet(member: Member, id: Int, row: Private<Sheet>) -> FoundSheet? {
@@ -54,6 +60,11 @@ pub fn sheets(db: State, member: Member) -> List<FoundSheet> {
 
 pub fn own_sheets(db: State, member: Member) -> List<FoundSheet> {
   read_sheets(member, db.sheets.all_with_key(it => it.volunteer, member.id).to_list())
+}
+
+pub fn sheets_to_check(db: State, member: Member) -> List<FoundSheet> {
+  if not member.is_coordinator { return [] }
+  sheets(db, member).filter(found => found.sheet.status is :handed_in)
 }
 
 fn read_sheets(member: Member, rows: [(Int, Private<Sheet>)]) -> List<FoundSheet> {

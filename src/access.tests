@@ -59,6 +59,7 @@ const not_for_newcomers = """
 
 const not_for_volunteers = """
   {not_for_newcomers} /_calls/materials/list /_calls/sheet_entry/* /_calls/sheets/*
+  /_calls/checking/queue
   """
 
 fn play_with_prices(scene: fn()) {
@@ -78,7 +79,11 @@ fn set_up_users(name: Str) -> Customer {
   Customer {
     people: [copy volunteer],
     staff: [copy sri],
-    staff_only: ["/_calls/people/*", "/_calls/materials/* except /_calls/materials/list"],
+    staff_only: [
+      "/_calls/people/*",
+      "/_calls/checking/* except /_calls/checking/queue",
+      "/_calls/materials/* except /_calls/materials/list",
+    ],
     refused: [
       (signed_out, "/_calls/account/me"),
       (newcomer, not_for_newcomers),

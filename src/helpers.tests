@@ -1,10 +1,11 @@
 // What the scenes share. A scene starts on Monday, March 1, 2027, at 16:00 in Jakarta.
-import calls { Edit }
+import calls { Edit, Seen }
 import test_tabs { BrowserTab, css }
 import time
 import server/scenarios { TestClient }
 import ../share/values { Kilograms, Place, Thousandths }
 import ./account { signed_in }
+import ./checking
 import ./materials
 import ./people { invited }
 import ./sheet_entry { FormLine, SheetForm }
@@ -55,6 +56,10 @@ pub fn change_sheet(volunteer: TestClient, id: Int, weights: [(Int, Thousandths)
 }
 
 pub fn sheet(client: TestClient, id: Int) -> Sheet { client.send(Server.sheets.one(id)).sheet }
+
+pub fn accept(coordinator: TestClient, id: Int) {
+  coordinator.send(Server.checking.accept(Seen.of(sheet(coordinator, id))))
+}
 
 // ## Reading the page
 

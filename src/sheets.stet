@@ -54,12 +54,16 @@ table stage_of(status: state.Status) -> Stage {
   :accepted     => :accepted
 }
 
-pub data OpenedSheet { sheet: Sheet, may_change: Bool }
+pub data OpenedSheet { sheet: Sheet, may_change: Bool, may_check: Bool }
 
 export query one(user: User, db: State, id: Int) -> OpenedSheet {
   member = access.member(user)
   found = access.sheet(db, member, id)
-  OpenedSheet { sheet: shown(db, found), may_change: access.change_refusal(member, found) is none }
+  OpenedSheet {
+    sheet: shown(db, found),
+    may_change: access.change_refusal(member, found) is none,
+    may_check: member.is_coordinator,
+  }
 }
 
 // Sheets pile up over the years, so a phone is sent only the page that it shows.

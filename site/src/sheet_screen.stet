@@ -6,9 +6,17 @@ import router
 import widgets/dialog
 import ../../src/sheet_entry
 import ../../src/sheets { Sheet }
+import ./checking_parts { CheckButtons }
 import ./layout { Shell }
 import ./parts { Heading }
 import ./sheet_parts { SheetWeights, StageBadge, byline, sheet_title }
+
+table Say                                | text: Literal? {
+  accepted_by(name: Text)                | `Accepted by {name}`
+  sent_back_by(name: Text, reason: Text) | `{name} wrote: {reason}`
+}
+
+Say is translated
 
 view SheetScreen(id: Int) at "/sheets/{id}" in Shell {
   live opened = await Server.sheets.one(id)
@@ -17,9 +25,18 @@ view SheetScreen(id: Int) at "/sheets/{id}" in Shell {
   <Heading title={sheet_title(id)} detail={byline(@sheet)}>
     if @opened.may_change { <OwnButtons sheet={@sheet}/> }
   </Heading>
-  <article class="card stack slip">
-    <div class="row"><StageBadge sheet={@sheet}/></div>
+  <article class="card stack" style.max-width="36rem">
+    <div class="row">
+      <StageBadge sheet={@sheet}/>
+      if @sheet.checked_by is some(name) and @sheet.reason is none {
+        <span class="muted">{say(:accepted_by(name))}</span>
+      }
+    </div>
+    if @sheet.checked_by is some(name) and @sheet.reason is some(reason) {
+      <p class="alert danger">{say(:sent_back_by(name, reason))}</p>
+    }
     <SheetWeights sheet={@sheet}/>
+    if @opened.may_check { <CheckButtons sheet={@sheet}/> }
   </article>
 }
 

@@ -3,7 +3,9 @@ import icons { Icon }
 import messages { translate }
 import extra/data_table { DataTable, FilterOption, Query, column }
 import ../../src/account
+import ../../src/checking
 import ../../src/sheets { Stage }
+import ./checking_parts { CheckingQueue }
 import ./layout { Shell }
 import ./parts { Heading }
 import ./sheet_parts { SheetCell, sheet_columns, stage_name }
@@ -16,6 +18,7 @@ view SheetsScreen(
   edit page_size: Int = 25,
 ) at "/sheets" in Shell {
   live me = await Server.account.me()
+  live queue = await Server.checking.queue()
   live found = await Server.sheets.list(Query {
     search: @search,
     filter: @filter,
@@ -57,6 +60,11 @@ view SheetsScreen(
   >
     <HandInLink/>
   </Heading>
+  if not @queue.is_empty() {
+    <h2>{translate("Waiting to be checked")}</h2>
+    <CheckingQueue queue={@queue}/>
+    <h2>{translate("All sheets")}</h2>
+  }
   <DataTable
     table={@table}
     label={translate("Sheets")}
