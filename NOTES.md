@@ -36,3 +36,6 @@ The comparison:
 - The buyer's weights need a figure for each grade that was collected, even if it's 0, so that a forgotten line isn't counted as lost.
 - A load keeps the prices that it was sold at, whatever happens to the price list.
 - In a field, a weight has a decimal comma, whatever the page's language. A point is taken too, unless it could mark thousands, as in 1.250.
+- A load can be dated up to 30 days ahead, but not before any of its sheets.
+- Unbundling a load deletes it, and leaves its sheets accepted. No sheet's or load's number is used twice.
+- No two grades have the same name, and nor do two families. A grade that's no longer collected is left off new forms.

@@ -4,7 +4,7 @@ import calls
 import server/backend { Staff, User }
 import server/private_rows { Private }
 import ./roles
-import ./state { Family, Grade, Sheet, State }
+import ./state { Family, Grade, Load, Sheet, State }
 
 // Someone who has been let in. Only this module can make one, so a query can't skip the check.
 pub check Member { pub readonly id: Text, pub readonly is_coordinator: Bool }
@@ -35,10 +35,6 @@ pub fn grades(db: State, _member: Member) -> Map<Int, Grade> { db.grades.all().t
 
 pub data FoundSheet { id: Int, volunteer_id: Text, sheet: Sheet }
 
-pub fn FoundSheet.save(self, edit db: State, changed: Sheet) {
-  db.sheets.put(@id, Private(@volunteer_id, changed))
-}
-
 // Returns none if the member may not see this sheet.
 pub fn read_sheet(member: Member, id: Int, row: Private<Sheet>) -> FoundSheet? {
   claim (result is not none) == (member.is_coordinator or row.owner == member.id)
@@ -62,9 +58,19 @@ pub fn own_sheets(db: State, member: Member) -> List<FoundSheet> {
   read_sheets(member, db.sheets.all_with_key(it => it.volunteer, member.id).to_list())
 }
 
+// Those of a load's sheets that the member may see.
+pub fn sheets_in_load(db: State, member: Member, load_id: Int) -> List<FoundSheet> {
+  read_sheets(member, db.sheets.all_with_key(it => it.load, load_id).to_list())
+}
+
 pub fn sheets_to_check(db: State, member: Member) -> List<FoundSheet> {
   if not member.is_coordinator { return [] }
   sheets(db, member).filter(found => found.sheet.status is :handed_in)
+}
+
+pub fn sheets_to_bundle(db: State, member: Member) -> List<FoundSheet> {
+  if not member.is_coordinator { return [] }
+  sheets(db, member).filter(found => found.sheet.status is :accepted)
 }
 
 fn read_sheets(member: Member, rows: [(Int, Private<Sheet>)]) -> List<FoundSheet> {
@@ -78,6 +84,10 @@ pub fn change_refusal(member: Member, found: FoundSheet) -> calls.CallError? {
     return calls.forbidden("Only the volunteer who handed in a sheet can change it.")
   }
 
+  if found.sheet.status is :bundled(_) {
+    return calls.forbidden("This sheet has been bundled into a load, so it can't be changed.")
+  }
+
   none
 }
 
@@ -85,4 +95,26 @@ pub fn sheet_to_change(db: State, member: Member, id: Int) -> FoundSheet {
   found = sheet(db, member, id)
   if change_refusal(member, found) is some(refusal) { fail refusal }
   found
+}
+
+// ## Loads
+// Every member may see every load, so that the whole group can check the figures.
+
+pub fn loads(db: State, _member: Member) -> Map<Int, Load> { db.loads.all().to_map() }
+
+pub fn load(db: State, _member: Member, id: Int) -> Load {
+  db.loads.get(id) else fail calls.not_found("There's no such load. It may have been unbundled.")
+}
+
+// The grams of each grade in a load. This adds up everyone's sheets, but shows none of them.
+pub fn collected(db: State, _member: Member, load_id: Int) -> Map<Int, Size> {
+  var grams = Map<Int, Size>()
+  for row in db.sheets.all_with_key(it => it.load, load_id).values() {
+    bundled = row.read(private_rows.read_as(row.owner)) else panic("its owner can read it")
+    for weight in bundled.collection.weights {
+      grams.get_or_insert(weight.grade_id, 0) += weight.grams
+    }
+  }
+
+  grams
 }

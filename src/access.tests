@@ -2,7 +2,7 @@ import server/access_test { Customer }
 import server/scenarios { anonymous }
 import server/two_worlds
 import ./account { joined, signed_in }
-import ./helpers { cardboard, hand_in, new_group }
+import ./helpers { bundle, cardboard, hand_in, new_group }
 import ./main { play }
 import ./people { invited }
 import ./sheet_entry
@@ -15,6 +15,7 @@ test "each route keeps users apart" with scenarios {
   access_test.run(play_with_prices, set_up_users, [
     :shared("/_calls/account/join"),
     :shared("/_calls/reset/*"),
+    :shared("/_calls/loads/*"),
     :shared("/_calls/materials/list"),
   ])
 }
@@ -59,7 +60,7 @@ const not_for_newcomers = """
 
 const not_for_volunteers = """
   {not_for_newcomers} /_calls/materials/list /_calls/sheet_entry/* /_calls/sheets/*
-  /_calls/checking/queue
+  /_calls/checking/queue /_calls/loads/list /_calls/loads/one
   """
 
 fn play_with_prices(scene: fn()) {
@@ -76,11 +77,13 @@ fn set_up_users(name: Str) -> Customer {
   expect signed_out.post("/_calls/sign_out", "").status() == 204
   (leaver, leaver_id) = invited("left-{name}", :coordinator)
   _ = hand_in(volunteer, [(cardboard, 2)], place: name)
+  _ = bundle(sri, [hand_in(volunteer, [(cardboard, 3)], place: name)])
   Customer {
     people: [copy volunteer],
     staff: [copy sri],
     staff_only: [
       "/_calls/people/*",
+      "/_calls/bundling/*",
       "/_calls/checking/* except /_calls/checking/queue",
       "/_calls/materials/* except /_calls/materials/list",
     ],

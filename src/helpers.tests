@@ -3,9 +3,11 @@ import calls { Edit, Seen }
 import test_tabs { BrowserTab, css }
 import time
 import server/scenarios { TestClient }
-import ../share/values { Kilograms, Place, Thousandths }
+import ../share/values { Kilograms, Name, Place, Thousandths }
 import ./account { signed_in }
+import ./bundling
 import ./checking
+import ./loads { Details, Load }
 import ./materials
 import ./people { invited }
 import ./sheet_entry { FormLine, SheetForm }
@@ -60,6 +62,24 @@ pub fn sheet(client: TestClient, id: Int) -> Sheet { client.send(Server.sheets.o
 pub fn accept(coordinator: TestClient, id: Int) {
   coordinator.send(Server.checking.accept(Seen.of(sheet(coordinator, id))))
 }
+
+pub fn details(buyer: Name = "Pak Joko", on: Str = "2027-02-28") -> Details {
+  Details { buyer, sent_on: day(on), note: "" }
+}
+
+// Accepts the sheets and bundles them, and returns the load's id.
+pub fn bundle(
+  coordinator: TestClient,
+  ids: [Int],
+  buyer: Name = "Pak Joko",
+  on: Str = "2027-02-28",
+) -> Int {
+  for id in ids { accept(coordinator, id) }
+  seen = Seen.of(ids.map(id => sheet(coordinator, id)))
+  coordinator.send(Server.bundling.bundle(seen, details(buyer, on)))
+}
+
+pub fn load(client: TestClient, id: Int) -> Load { client.send(Server.loads.one(id)) }
 
 // ## Reading the page
 

@@ -3,7 +3,9 @@ import server/backend
 import server/http
 import ./account
 import ./account_mail
+import ./bundling
 import ./checking
+import ./loads
 import ./materials
 import ./people
 import ./reset
@@ -20,7 +22,9 @@ pub fn config() -> http.Config {
 // A file's add_routes serves its queries and mutations.
 pub fn add(edit router: backend.Router) {
   account.add_routes(edit router)
+  bundling.add_routes(edit router)
   checking.add_routes(edit router)
+  loads.add_routes(edit router)
   materials.add_routes(edit router)
   people.add_routes(edit router)
   reset.add_routes(edit router)

@@ -8,9 +8,13 @@ import ./access { FoundSheet }
 import ./account { name_of }
 import ./state { State }
 
-pub type Stage = handed_in | sent_back | accepted
+pub type Stage = handed_in | sent_back | accepted | bundled
 
 pub data Weight { key grade_id: Int, grade: Text, grams: Int }
+
+pub fn Weight.new(db: State, grade_id: Int, grams: Int) -> Weight {
+  Weight { grade_id, grade: db.grade(grade_id).name, grams }
+}
 
 // A sheet as someone saw it. A decision passes this back, and is refused if any of it has changed.
 pub data Sheet {
@@ -22,6 +26,7 @@ pub data Sheet {
   weights: List<Weight>,
   grams: Int,
   stage: Stage,
+  load_id: Int?,
   checked_by: Text?,
   reason: Text?,  // This says why it was sent back.
 }
@@ -36,13 +41,10 @@ pub fn shown(db: State, found: FoundSheet) -> Sheet {
     collected_on: collection.collected_on,
     place: collection.place,
     note: collection.note,
-    weights: collection.weights.map(it => Weight {
-      grade_id: it.grade_id,
-      grade: db.grade(it.grade_id).name,
-      grams: it.grams,
-    }),
+    weights: collection.weights.map(it => Weight(db, it.grade_id, it.grams)),
     grams: collection.weights.sum(it => it.grams),
     stage: stage_of(status),
+    load_id: status.load_id(),
     checked_by: checked_by.map(id => name_of(db, id)),
     reason: if status is :sent_back(reason) { reason } else { none },
   }
@@ -52,6 +54,7 @@ table stage_of(status: state.Status) -> Stage {
   :handed_in    => :handed_in
   :sent_back(_) => :sent_back
   :accepted     => :accepted
+  :bundled(_)   => :bundled
 }
 
 pub data OpenedSheet { sheet: Sheet, may_change: Bool, may_check: Bool }
@@ -62,7 +65,7 @@ export query one(user: User, db: State, id: Int) -> OpenedSheet {
   OpenedSheet {
     sheet: shown(db, found),
     may_change: access.change_refusal(member, found) is none,
-    may_check: member.is_coordinator,
+    may_check: member.is_coordinator and found.sheet.status is not :bundled(_),
   }
 }
 

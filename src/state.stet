@@ -20,16 +20,26 @@ pub data Weight { grade_id: Int, grams: Size }
 // The part of a sheet that its volunteer writes.
 pub data Collection { collected_on: time.Date, place: Place, weights: List<Weight>, note: Note }
 
-pub type Status = handed_in | sent_back(reason: Text) | accepted
+// A sheet names its load, and not the other way round, so it can't be in two.
+pub type Status = handed_in | sent_back(reason: Text) | accepted | bundled(load_id: Int)
+
+pub fn Status.load_id(self) -> Int? {
+  if self is :bundled(id) { id } else { none }
+}
 
 // `checked_by` is the coordinator who accepted the sheet or sent it back.
 pub data Sheet { collection: Collection, status: Status = :handed_in, checked_by: Text? = none }
 
-pub data SheetIndexes { volunteer: store.Index<Text> }
+pub data SheetIndexes { volunteer: store.Index<Text>, load: store.Index<Int> }
 
 pub SheetIndexes is store.Indexes<Int, Private<Sheet>> {
-  fn add_keys(edit self, _id: Int, row: Private<Sheet>) { @volunteer.add(row.owner) }
+  fn add_keys(edit self, _id: Int, row: Private<Sheet>) {
+    @volunteer.add(row.owner)
+    if row.read_for_index(@load).status is :bundled(load_id) { @load.add(load_id) }
+  }
 }
+
+pub data Load { buyer: Name, sent_on: time.Date, note: Note }
 
 pub type State {
   // By user id. Show these to others, and not email addresses.
@@ -40,6 +50,8 @@ pub type State {
   // A sheet's owner is its volunteer. People refer to it by its id, so no id is used twice.
   pub sheets: store.Table<Int, Private<Sheet>, store.InMemory, SheetIndexes> = store.Table(),
   pub last_sheet_id: Int = 0,
+  pub loads: store.Table<Int, Load> = store.Table(),
+  pub last_load_id: Int = 0,
 }
 
 pub State is store.Tables
@@ -68,7 +80,7 @@ pub State is saved_state.Stored {
   // This runs after every change, and nothing is saved if a rule is broken. Each `proved require`
   // also has `stet prove` show that no mutation can break that rule.
   fn rules(before: State, after: State, edit tx: saved_state.Tx) {
-    State { names, families, grades, sheets, last_sheet_id: _ } = after
+    State { names, families, grades, sheets, loads, last_sheet_id: _, last_load_id: _ } = after
     is_coordinator = roles.is_coordinator(tx.role)
 
     only_own_name = names.all_changes(before.names, (id, _, _) => id == tx.user_id)
@@ -111,6 +123,41 @@ pub State is saved_state.Stored {
     kept_decisions =
       tx.keeps_rule("only a coordinator decides on a sheet", nothing_decided or is_coordinator)
     proved require kept_decisions
+
+    // This also keeps a sheet from going straight from one load to another.
+    only_accepted = sheets.all_changes(before.sheets, (_, old_row, new_row) => {
+      load_of(new_row) is none
+        or load_of(new_row) == load_of(old_row)
+        or status_of(old_row) is some(:accepted)
+    })
+
+    kept_bundling = tx.keeps_rule("only an accepted sheet is bundled", only_accepted)
+    proved require kept_bundling
+
+    bundled_is_fixed = sheets.all_changes(before.sheets, (_, old_row, new_row) => {
+      load_of(old_row) is none or (is_coordinator and writing_of(old_row) == writing_of(new_row))
+    })
+
+    kept_bundled = tx.keeps_rule("a bundled sheet can't be changed or withdrawn", bundled_is_fixed)
+    proved require kept_bundled
+
+    same_loads = loads.all_changes(before.loads, (_, _, _) => false)
+    kept_loads = tx.keeps_rule("only a coordinator changes a load", same_loads or is_coordinator)
+    proved require kept_loads
+  }
+
+  // These are also tested on all the rows that a new release starts with.
+  fn invariants(before: State, after: State, edit checks: saved_state.Checks) {
+    State { sheets, loads, .. } = after
+    has_load = sheets.all_changes(before.sheets, (_, _, new_row) => {
+      if load_of(new_row) is some(id) { loads.has(id) } else { true }
+    })
+
+    none_left = loads.all_changes(
+      before.loads,
+      (id, _, _) => loads.has(id) or sheets.count_by(it => it.load, id) == 0,
+    )
+    checks.guard_rule("a bundled sheet's load exists", has_load and none_left)
   }
 }
 
@@ -123,6 +170,7 @@ fn sheet_in(row: Private<Sheet>?) -> Sheet? {
 }
 
 fn status_of(row: Private<Sheet>?) -> Status? { sheet_in(row)?.status }
+fn load_of(row: Private<Sheet>?) -> Int? { (try status_of(row)).load_id() }
 
 // Who wrote a sheet, and what they wrote.
 fn writing_of(row: Private<Sheet>?) -> (Text, Collection)? {
@@ -130,3 +178,16 @@ fn writing_of(row: Private<Sheet>?) -> (Text, Collection)? {
 }
 
 fn is_own(row: Private<Sheet>?, user_id: Str) -> Bool { row is none or row?.owner == user_id }
+
+// The proofs of the rules need this of a loop that edits several sheets.
+pub spec fn is_kept_or_moved(
+  old_row: Private<Sheet>?,
+  new_row: Private<Sheet>?,
+  from: Status,
+  to: Status,
+) -> Bool {
+  identical(old_row, new_row)
+    or (writing_of(old_row) == writing_of(new_row)
+      and status_of(old_row) == from
+      and status_of(new_row) == to)
+}

@@ -6,7 +6,11 @@ const clear_bottles = Grade { family_id: 1, name: "Clear bottles", price: 4_000 
 // The ids of Ani's sheets in the sample, and of one that isn't there.
 const unchecked = 1
 const accepted = 2
+const bundled = 3
 const unused = 9
+
+const open_load = 1
+const empty_load = 2
 
 fn day() -> time.Date { time.date(Moment.epoch()) }
 
@@ -18,12 +22,16 @@ fn sheet(owner: Str, status: Status, grams: Size = 500) -> Private<Sheet> {
   })
 }
 
+fn load() -> Load { Load { buyer: "Pak Joko", sent_on: day(), note: "" } }
+
 fn sample_state() -> State {
   var sample = State {}
   sample.families.insert(1, Family { name: "Plastic" })
   sample.grades.insert(1, clear_bottles)
   sample.sheets.insert(unchecked, sheet("ani", :handed_in))
   sample.sheets.insert(accepted, sheet("ani", :accepted))
+  sample.sheets.insert(bundled, sheet("ani", :bundled(open_load)))
+  for id in [open_load, empty_load] { sample.loads.insert(id, load()) }
   sample
 }
 
@@ -82,4 +90,31 @@ test "only a coordinator decides on a sheet" {
   expect is_allowed("sri", db => db.sheets.put(unchecked, decided))
   expect not is_allowed(each("ani", "budi"), db => db.sheets.put(unchecked, decided))
   expect not is_allowed("budi", db => db.sheets.put(accepted, sheet("ani", :handed_in)))
+}
+
+test "only an accepted sheet is bundled" {
+  in_load = sheet("ani", :bundled(empty_load))
+  expect is_allowed("sri", db => db.sheets.put(accepted, in_load))
+  expect not is_allowed("sri", db => db.sheets.put(each(unchecked, bundled), in_load))
+}
+
+test "a bundled sheet can't be changed or withdrawn" {
+  expect is_allowed("sri", db => db.sheets.put(bundled, sheet("ani", :accepted)))
+  expect not is_allowed(
+    "ani",
+    db => db.sheets.put(bundled, sheet("ani", :handed_in, grams: each(9, 500))),
+  )
+  expect not is_allowed("ani", db => db.sheets.remove(bundled))
+}
+
+test "only a coordinator changes a load" {
+  expect is_allowed("sri", db => db.loads.put(unused, load()))
+  expect not is_allowed("ani", db => db.loads.put(unused, load()))
+  expect not is_allowed("ani", db => db.loads.remove(empty_load))
+}
+
+test "a bundled sheet's load exists" {
+  expect is_allowed("sri", db => db.loads.remove(empty_load))
+  expect not is_allowed("sri", db => db.loads.remove(open_load))
+  expect not is_allowed("sri", db => db.sheets.put(accepted, sheet("ani", :bundled(unused))))
 }

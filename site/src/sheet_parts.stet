@@ -25,6 +25,7 @@ pub fn stage_name(stage: Stage) -> Text {
     :handed_in => translate("Handed in")
     :sent_back => translate("Sent back")
     :accepted => translate("Accepted")
+    :bundled => translate("Bundled")
   }
 }
 
@@ -32,6 +33,7 @@ table tone(stage: Stage) -> Literal {
   :handed_in => "warning"
   :sent_back => "danger"
   :accepted  => "success"
+  :bundled   => "muted"
 }
 
 pub view StageBadge(sheet: Sheet) {

@@ -1,0 +1,124 @@
+// A coordinator bundles accepted sheets into a load for a buyer.
+import calls { Edit, Seen }
+import time
+import server/backend { Now, Staff }
+import server/private_rows { Private }
+import ./access { FoundSheet, Member }
+import ./checking
+import ./dates
+import ./loads { Details, Load }
+import ./sheets { Sheet }
+import ./state { State, Status }
+
+// The sheets that are ready to be bundled.
+export query ready(staff: Staff, db: State) -> List<Sheet> {
+  access.sheets_to_bundle(db, access.coordinator(staff)).map(found => sheets.shown(db, found))
+}
+
+export mutation bundle(
+  staff: Staff,
+  edit db: State,
+  now: Now,
+  seen: Seen<List<Sheet>>,
+  details: Details,
+) -> Int {
+  Details { buyer, sent_on, note } = details
+  check_date(sent_on, now)
+  id = db.last_load_id + 1
+  db.last_load_id = id
+  db.loads.insert(id, state.Load { buyer, sent_on, note })
+  put_in_load(edit db, staff, id, seen)
+  id
+}
+
+export mutation add_sheets(staff: Staff, edit db: State, id: Int, seen: Seen<List<Sheet>>) {
+  put_in_load(edit db, staff, id, seen)
+}
+
+export mutation take_out(staff: Staff, edit db: State, seen: Seen<Sheet>) {
+  coordinator = access.coordinator(staff)
+  found = access.sheet(db, coordinator, seen.value.id)
+  seen.check_unchanged(sheets.shown(db, found))
+  load_id = found.sheet.status.load_id() else fail calls.invalid("That sheet isn't in a load.")
+  move_sheets(edit db, coordinator, [found.id], from: :bundled(load_id), to: :accepted)
+}
+
+export mutation update(
+  staff: Staff,
+  edit db: State,
+  now: Now,
+  id: Int,
+  change: Edit<Details>,
+) -> Details {
+  coordinator = access.coordinator(staff)
+  var load = access.load(db, coordinator, id)
+  details = change.over(loads.details_of(load))
+  check_date(details.sent_on, now)
+  for found in access.sheets_in_load(db, coordinator, id) {
+    check_collected_by(found, details.sent_on)
+  }
+
+  (load.buyer, load.sent_on, load.note) = (details.buyer, details.sent_on, details.note)
+  db.loads.put(id, load)
+  details
+}
+
+// Deletes a load, which leaves its sheets ready for another.
+export mutation unbundle(staff: Staff, edit db: State, seen: Seen<Load>) {
+  (coordinator, id) = (access.coordinator(staff), seen.value.id)
+  seen.check_unchanged(loads.shown(db, coordinator, id))
+  ids = access.sheets_in_load(db, coordinator, id).map(found => found.id)
+  move_sheets(edit db, coordinator, ids, from: :bundled(id), to: :accepted)
+  db.loads.remove(id)
+}
+
+fn put_in_load(edit db: State, staff: Staff, load_id: Int, seen: Seen<List<Sheet>>) {
+  coordinator = access.coordinator(staff)
+  load = access.load(db, coordinator, load_id)
+  ids = seen.value.map(sheet => sheet.id)
+  if ids.is_empty() { fail calls.invalid("Choose at least one sheet.") }
+  if Set.of(ids).size < ids.size { fail calls.invalid("A sheet can only go in once.") }
+
+  chosen = ids.map(id => checking.unbundled_sheet(db, staff, id))
+  for found in chosen {
+    if found.sheet.status is not :accepted {
+      fail calls.invalid(`Sheet {sheet} has to be accepted first.`)
+        .with_value("sheet", "{found.id}")
+    }
+
+    check_collected_by(found, load.sent_on)
+  }
+
+  seen.check_unchanged(chosen.map(found => sheets.shown(db, found)))
+  move_sheets(edit db, coordinator, ids, from: :accepted, to: :bundled(load_id))
+}
+
+// Takes each of these sheets from one status to another. The caller has checked that they have the
+// first.
+fn move_sheets(edit db: State, coordinator: Member, ids: [Int], from: Status, to: Status) {
+  spec start = db.sheets
+  for id in ids {
+    invariant every other: Int {
+      state.is_kept_or_moved(start.row(other), db.sheets.row(other), from, to)
+    }
+
+    found = access.sheet(db, coordinator, id)
+    if found.sheet.status != from { panic("the caller has checked its status") }
+    db.sheets.put(id, Private(found.volunteer_id, state.Sheet { ..found.sheet, status: to }))
+  }
+}
+
+fn check_date(sent_on: time.Date, now: Moment) {
+  dates.check_year(sent_on)
+  if time.days_between(dates.today(now), sent_on) > 30 {
+    fail calls.invalid("A load can't be dated more than 30 days ahead.")
+  }
+}
+
+// What came in after the truck left would all be reported as lost.
+fn check_collected_by(found: FoundSheet, sent_on: time.Date) {
+  if found.sheet.collection.collected_on > sent_on {
+    fail calls.invalid(`Sheet {sheet} was collected after this load's date.`)
+      .with_value("sheet", "{found.id}")
+  }
+}

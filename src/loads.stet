@@ -1,0 +1,53 @@
+// Reading loads. bundling.stet has a coordinator's changes to them.
+import fields
+import time
+import server/backend { User }
+import ../share/values { Name, Note }
+import ./access { Member }
+import ./sheets { Sheet }
+import ./state { State }
+
+pub data Details { buyer: Name, sent_on: time.Date, note: Note }
+
+pub fn details_of(load: state.Load) -> Details {
+  Details { buyer: load.buyer, sent_on: load.sent_on, note: load.note }
+}
+
+pub data Load {
+  key id: Int,
+  details: Details,
+  collected: List<sheets.Weight>,
+  sheet_count: Int,
+  sheets: List<Sheet>,  // A volunteer gets only their own.
+  may_manage: Bool,
+}
+
+export query one(user: User, db: State, id: Int) -> Load { shown(db, access.member(user), id) }
+
+pub fn shown(db: State, member: Member, id: Int) -> Load {
+  load = access.load(db, member, id)
+  collected =
+    access.collected(db, member, id).map((grade_id, grams) => sheets.Weight(db, grade_id, grams))
+  Load {
+    id,
+    details: details_of(load),
+    collected: collected.sorted_by(it => it.grade_id),
+    sheet_count: db.sheets.count_by(it => it.load, id),
+    sheets: access.sheets_in_load(db, member, id).map(found => sheets.shown(db, found)),
+    may_manage: member.is_coordinator,
+  }
+}
+
+pub data Summary { key id: Int, buyer: Text, sent_on: time.Date, grams: Int }
+
+pub Summary is fields.Fields
+
+export query list(user: User, db: State) -> List<Summary> {
+  member = access.member(user)
+  access.loads(db, member).map((id, load) => summary(db, member, id, load))
+}
+
+pub fn summary(db: State, member: Member, id: Int, load: state.Load) -> Summary {
+  grams = access.collected(db, member, id).values().sum()
+  Summary { id, buyer: load.buyer, sent_on: load.sent_on, grams }
+}
