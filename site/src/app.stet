@@ -3,7 +3,10 @@ import calls { CallError }
 import messages { translate }
 import site
 import ./account_screen
+import ./bundling_screens
 import ./layout { Cover, Layout }
+import ./load_screen
+import ./loads_screen
 import ./materials_screen
 import ./overview_screen
 import ./people_screen

@@ -36,6 +36,7 @@ pub view Shell(children: view()) in Layout {
       <nav>
         <NavLink section=""><Icon name={icons.house}/>{translate("Overview")}</NavLink>
         <NavLink section="sheets"><Icon name={icons.clipboard_list}/>{translate("Sheets")}</NavLink>
+        <NavLink section="loads"><Icon name={icons.truck}/>{translate("Loads")}</NavLink>
         <NavLink section="materials"><Icon name={icons.tags}/>{translate("Prices")}</NavLink>
         if @me.role is :coordinator {
           <NavLink section="people"><Icon name={icons.users}/>{translate("People")}</NavLink>

@@ -2,7 +2,7 @@
 import locale
 import messages { translate }
 import extra/data_table { Column, column }
-import ../../src/sheets { Sheet, Stage }
+import ../../src/sheets { Sheet, Stage, Weight }
 import ./units { kg }
 
 table Say         | text: Literal? {
@@ -40,13 +40,17 @@ pub view StageBadge(sheet: Sheet) {
   <span class="badge {tone(sheet.stage)}">{stage_name(sheet.stage)}</span>
 }
 
-pub view SheetWeights(sheet: Sheet) {
+pub view Weights(weights: [Weight]) {
   <dl class="tally">
-    for weight in sheet.weights {
+    for weight in weights {
       <div><dt>{weight.grade}</dt><dd>{kg(weight.grams)}</dd></div>
     }
-    <div class="total"><dt>{translate("Total")}</dt><dd>{kg(sheet.grams)}</dd></div>
+    <div class="total"><dt>{translate("Total")}</dt><dd>{kg(weights.sum(it => it.grams))}</dd></div>
   </dl>
+}
+
+pub view SheetWeights(sheet: Sheet) {
+  <Weights weights={sheet.weights}/>
   if not sheet.note.is_blank() { <blockquote>{sheet.note}</blockquote> }
 }
 

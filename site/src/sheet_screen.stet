@@ -8,6 +8,7 @@ import ../../src/sheet_entry
 import ../../src/sheets { Sheet }
 import ./checking_parts { CheckButtons }
 import ./layout { Shell }
+import ./loads_screen { load_title }
 import ./parts { Heading }
 import ./sheet_parts { SheetWeights, StageBadge, byline, sheet_title }
 
@@ -36,6 +37,12 @@ view SheetScreen(id: Int) at "/sheets/{id}" in Shell {
       <p class="alert danger">{say(:sent_back_by(name, reason))}</p>
     }
     <SheetWeights sheet={@sheet}/>
+    if @sheet.load_id is some(load_id) {
+      <p class="row muted">
+        <Icon name={icons.lock}/>{translate("This sheet can't be changed now.")}
+        <a class="end" href="/loads/{load_id}">{load_title(load_id)}</a>
+      </p>
+    }
     if @opened.may_check { <CheckButtons sheet={@sheet}/> }
   </article>
 }

@@ -1,0 +1,105 @@
+// The screens where a coordinator picks the sheets for a load.
+import calls
+import editing { Draft }
+import messages { translate }
+import router
+import extra/data_table
+import ../../src/bundling
+import ../../src/loads { Details }
+import ../../src/sheets { Sheet }
+import ./layout { Shell }
+import ./loads_screen { load_title }
+import ./parts { Field, Heading }
+import ./sheet_parts { SheetCell, sheet_columns, sheet_title }
+import ./units { kg, today }
+
+view NewLoadScreen() at "/loads/new" in Shell {
+  live ready = await Server.bundling.ready()
+  live table = data_table.table(
+    @ready,
+    sheet => "{sheet.id}",
+    sheet_columns(),
+    is_paged: false,
+    selectable: true,
+  )
+  var opened_on = today()
+  var draft = Draft<Details>.blank().preset((edit new) => new.sent_on.set(@opened_on))
+
+  <Heading
+    title={translate("Bundle a load")}
+    detail={translate("Once a sheet is bundled, its volunteer can't change it.")}
+  />
+  <form
+    edits={edit @draft}
+    key={1}
+    on.submit={
+      id = await Server.bundling.bundle(calls.Seen.of(@table.selected_rows()), form)
+      form.reset()
+      router.push("/loads/{id}")
+    }
+  >
+    <div class="columns"><LoadFields details={edit @draft}/></div>
+    <SheetPicker table={@table} submit={translate("Bundle")}/>
+  </form>
+}
+
+view AddSheetsScreen(id: Int) at "/loads/{id}/add" in Shell {
+  live ready = await Server.bundling.ready()
+  live table = data_table.table(
+    @ready,
+    sheet => "{sheet.id}",
+    sheet_columns(),
+    is_paged: false,
+    selectable: true,
+  )
+
+  <Heading title={translate("Add sheets")} detail={load_title(id)}/>
+  <form
+    on.submit={
+      await Server.bundling.add_sheets(id, calls.Seen.of(@table.selected_rows()))
+      router.push("/loads/{id}")
+    }
+  >
+    <SheetPicker table={@table} submit={translate("Add")}/>
+  </form>
+}
+
+pub view LoadFields(edit details: Draft<Details>) {
+  live earlier = Server.loads.list()
+
+  <Field
+    label={translate("Buyer")}
+    value={edit @details.buyer}
+    list="buyers"
+    autocomplete="off"
+    required
+  />
+  <datalist id="buyers">
+    for buyer in Set.of((@earlier else []).map(load => copy load.buyer)) {
+      <option value={buyer}></option>
+    }
+  </datalist>
+  <Field label={translate("Sent on")} type="date" value={edit @details.sent_on} required/>
+  <Field label={translate("Note")} value={edit @details.note}/>
+}
+
+view SheetPicker(table: data_table.table<Sheet>, submit: Str) {
+  live chosen = table.selected_rows()
+
+  <data_table.Table
+    table={table}
+    label={translate("Sheets")}
+    empty={translate("No accepted sheets are waiting for a load.")}
+    style.max-height="70vh"
+  >
+    view cell(sheet, field) {
+      // A link would lead away from the form.
+      if field == "id" { {sheet_title(sheet.id)} } else { <SheetCell sheet={sheet} field={field}/> }
+    }
+  </data_table.Table>
+  <footer class="save-bar">
+    <p>{translate("Sheets")}<output>"{@chosen.size}"</output></p>
+    <p>{translate("Total")}<output>{kg(@chosen.sum(sheet => sheet.grams))}</output></p>
+    <button class="primary">{submit}</button>
+  </footer>
+}

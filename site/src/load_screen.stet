@@ -1,0 +1,83 @@
+// One load.
+import calls
+import editing { Draft }
+import icons { Icon }
+import locale
+import messages { translate }
+import router
+import widgets/dialog
+import widgets/menus { Menu, MenuItem }
+import ../../src/bundling
+import ../../src/loads { Load }
+import ./bundling_screens { LoadFields }
+import ./layout { Shell }
+import ./load_sheets { LoadSheets }
+import ./loads_screen { load_title }
+import ./parts { FormButtons, FormDialog, Heading }
+import ./sheet_parts { Weights }
+
+view LoadScreen(id: Int) at "/loads/{id}" in Shell {
+  live load = await Server.loads.one(id)
+  live details = @load.details
+
+  <Heading
+    title={load_title(id)}
+    detail="{@details.buyer} · {locale.date(@details.sent_on, :long)}"
+  >
+    if @load.may_manage { <LoadMenu load={@load}/> }
+  </Heading>
+  if not @details.note.is_blank() { <blockquote>{@details.note}</blockquote> }
+  <div class="columns">
+    <section>
+      <h2>{translate("Weighed in")}</h2>
+      <Weights weights={@load.collected}/>
+    </section>
+    <LoadSheets load={@load}/>
+  </div>
+}
+
+view LoadMenu(load: Load) {
+  live decision = calls.deciding_on(load)
+  var is_editing = false
+
+  action unbundle() {
+    skip if running
+
+    is_sure = await dialog.confirm(
+      translate("Unbundle this load?"),
+      detail: translate("The load is deleted. Its sheets stay accepted, and can be changed again."),
+      accept: translate("Unbundle it"),
+      is_destructive: true,
+    )
+    if not is_sure { return }
+    await Server.bundling.unbundle(@decision.seen)
+    router.replace("/loads")
+  }
+
+  <Menu class="icon" aria-label={translate("More")}>
+    view label() { <Icon name={icons.ellipsis}/> }
+    <MenuItem on.click={@is_editing = true}>{translate("Edit the details")}</MenuItem>
+    <MenuItem on.click={unbundle()}>{translate("Unbundle")}</MenuItem>
+  </Menu>
+  if @is_editing {
+    <FormDialog title={translate("Edit the details")} on.close={@is_editing = false}>
+      <DetailsEditor load={load} on.close={@is_editing = false}/>
+    </FormDialog>
+  }
+}
+
+view DetailsEditor(load: Load, on.close) {
+  var draft = Draft.of(load.details)
+
+  <form
+    edits={edit @draft}
+    key={load.id}
+    on.submit={
+      await Server.bundling.update(load.id, form)
+      on.close()
+    }
+  >
+    <LoadFields details={edit @draft}/>
+    <FormButtons submit={translate("Save")} on.cancel={on.close()}/>
+  </form>
+}
