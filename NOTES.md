@@ -39,3 +39,4 @@ The comparison:
 - A load can be dated up to 30 days ahead, but not before any of its sheets.
 - Unbundling a load deletes it, and leaves its sheets accepted. No sheet's or load's number is used twice.
 - No two grades have the same name, and nor do two families. A grade that's no longer collected is left off new forms.
+- A reopened load counts toward no totals until the buyer's weights are saved again. A load that has ever had them can't be unbundled.

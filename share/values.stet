@@ -42,3 +42,5 @@ pub Kilograms is FromText {
 
 // The limit is far more than a volunteer takes in, so it only stops a slip such as typing grams.
 pub type SheetWeight = Kilograms where it.grams <= 5_000_000, "Enter a weight from 0 to 5,000 kg."
+
+pub type LoadWeight = Kilograms where it.grams <= 50_000_000, "Enter a weight from 0 to 50,000 kg."

@@ -7,6 +7,7 @@ import ./main { play }
 import ./people { invited }
 import ./sheet_entry
 import ./materials
+import ./weighing
 
 // This fails if a volunteer can see or change what's another's, or use what's only for
 // coordinators. It finds each export by itself.
@@ -33,6 +34,7 @@ test "only a coordinator can tell what a member's email address is" with scenari
       () => sri.post_call(Server.people.invite("Citra", "cinta@example.com", :volunteer)),
     )
     _ = hand_in(budi, [(cardboard, 1)])
+    _ = budi.post_call(Server.weighing.save(1, calls.Edit.of([], [])))
   })
 }
 
@@ -84,6 +86,7 @@ fn set_up_users(name: Str) -> Customer {
     staff_only: [
       "/_calls/people/*",
       "/_calls/bundling/*",
+      "/_calls/weighing/*",
       "/_calls/checking/* except /_calls/checking/queue",
       "/_calls/materials/* except /_calls/materials/list",
     ],

@@ -40,6 +40,7 @@ export mutation take_out(staff: Staff, edit db: State, seen: Seen<Sheet>) {
   found = access.sheet(db, coordinator, seen.value.id)
   seen.check_unchanged(sheets.shown(db, found))
   load_id = found.sheet.status.load_id() else fail calls.invalid("That sheet isn't in a load.")
+  check_open(access.load(db, coordinator, load_id))
   move_sheets(edit db, coordinator, [found.id], from: :bundled(load_id), to: :accepted)
 }
 
@@ -66,6 +67,10 @@ export mutation update(
 // Deletes a load, which leaves its sheets ready for another.
 export mutation unbundle(staff: Staff, edit db: State, seen: Seen<Load>) {
   (coordinator, id) = (access.coordinator(staff), seen.value.id)
+  if not access.load(db, coordinator, id).receipts.is_empty() {
+    fail calls.invalid("This load has been weighed by its buyer, so it stays on record.")
+  }
+
   seen.check_unchanged(loads.shown(db, coordinator, id))
   ids = access.sheets_in_load(db, coordinator, id).map(found => found.id)
   move_sheets(edit db, coordinator, ids, from: :bundled(id), to: :accepted)
@@ -75,6 +80,7 @@ export mutation unbundle(staff: Staff, edit db: State, seen: Seen<Load>) {
 fn put_in_load(edit db: State, staff: Staff, load_id: Int, seen: Seen<List<Sheet>>) {
   coordinator = access.coordinator(staff)
   load = access.load(db, coordinator, load_id)
+  check_open(load)
   ids = seen.value.map(sheet => sheet.id)
   if ids.is_empty() { fail calls.invalid("Choose at least one sheet.") }
   if Set.of(ids).size < ids.size { fail calls.invalid("A sheet can only go in once.") }
@@ -105,6 +111,12 @@ fn move_sheets(edit db: State, coordinator: Member, ids: [Int], from: Status, to
     found = access.sheet(db, coordinator, id)
     if found.sheet.status != from { panic("the caller has checked its status") }
     db.sheets.put(id, Private(found.volunteer_id, state.Sheet { ..found.sheet, status: to }))
+  }
+}
+
+fn check_open(load: state.Load) {
+  if not load.is_open {
+    fail calls.invalid("This load has the buyer's weights. Reopen it to change its sheets.")
   }
 }
 

@@ -12,6 +12,7 @@ import ./materials
 import ./people { invited }
 import ./sheet_entry { FormLine, SheetForm }
 import ./sheets { Sheet }
+import ./weighing { BuyerLine }
 
 // Some grades of the usual price list.
 pub const clear_bottles = 2    // Rp4,000
@@ -80,6 +81,26 @@ pub fn bundle(
 }
 
 pub fn load(client: TestClient, id: Int) -> Load { client.send(Server.loads.one(id)) }
+
+// The form for a load's buyer's weights, with these typed in.
+pub fn buyer_weights(
+  coordinator: TestClient,
+  id: Int,
+  weights: [(Int, Thousandths)],
+) -> Edit<List<BuyerLine>> {
+  saved = coordinator.send(Server.weighing.saved_form(id))
+  grams = Map.of(weights, ((grade_id, weight)) => (grade_id, weight.units))
+  var typed = copy saved
+  for edit line in typed {
+    if grams.get(line.grade_id) is some(found) { line.weight = Kilograms { grams: found } }
+  }
+
+  Edit.of(saved, typed)
+}
+
+pub fn weigh(coordinator: TestClient, id: Int, weights: [(Int, Thousandths)]) {
+  _ = coordinator.send(Server.weighing.save(id, buyer_weights(coordinator, id, weights)))
+}
 
 // ## Reading the page
 

@@ -1,9 +1,11 @@
-// Reading loads. bundling.stet has a coordinator's changes to them.
+// Reading loads. bundling.stet and weighing.stet have a coordinator's changes to them.
 import fields
 import time
 import server/backend { User }
+import ../share/comparison { Line, Totals, compare }
 import ../share/values { Name, Note }
 import ./access { Member }
+import ./account { name_of }
 import ./sheets { Sheet }
 import ./state { State }
 
@@ -13,12 +15,16 @@ pub fn details_of(load: state.Load) -> Details {
   Details { buyer: load.buyer, sent_on: load.sent_on, note: load.note }
 }
 
+pub data Receipt { lines: List<Line>, entered_by: Text, entered_at: Moment }
+
 pub data Load {
   key id: Int,
   details: Details,
   collected: List<sheets.Weight>,
   sheet_count: Int,
   sheets: List<Sheet>,  // A volunteer gets only their own.
+  is_open: Bool,
+  receipts: List<Receipt>,  // The last one counts, unless the load is open.
   may_manage: Bool,
 }
 
@@ -34,11 +40,18 @@ pub fn shown(db: State, member: Member, id: Int) -> Load {
     collected: collected.sorted_by(it => it.grade_id),
     sheet_count: db.sheets.count_by(it => it.load, id),
     sheets: access.sheets_in_load(db, member, id).map(found => sheets.shown(db, found)),
+    is_open: load.is_open,
+    receipts: load.receipts.map(it => Receipt {
+      lines: it.lines,
+      entered_by: name_of(db, it.entered_by),
+      entered_at: it.entered_at,
+    }),
     may_manage: member.is_coordinator,
   }
 }
 
-pub data Summary { key id: Int, buyer: Text, sent_on: time.Date, grams: Int }
+// An open load has no `totals`.
+pub data Summary { key id: Int, buyer: Text, sent_on: time.Date, grams: Int, totals: Totals? }
 
 pub Summary is fields.Fields
 
@@ -48,6 +61,7 @@ export query list(user: User, db: State) -> List<Summary> {
 }
 
 pub fn summary(db: State, member: Member, id: Int, load: state.Load) -> Summary {
-  grams = access.collected(db, member, id).values().sum()
-  Summary { id, buyer: load.buyer, sent_on: load.sent_on, grams }
+  totals = load.lines().map(lines => compare(lines).totals())
+  grams = totals?.weighed_in else access.collected(db, member, id).values().sum()
+  Summary { id, buyer: load.buyer, sent_on: load.sent_on, grams, totals }
 }

@@ -5,6 +5,7 @@ import server/members
 import server/private_rows { Private }
 import server/saved_state
 import server/store
+import ../share/comparison { Line }
 import ../share/values { Name, Note, Place, Price }
 import ./roles { Role }
 
@@ -39,7 +40,22 @@ pub SheetIndexes is store.Indexes<Int, Private<Sheet>> {
   }
 }
 
-pub data Load { buyer: Name, sent_on: time.Date, note: Note }
+// The buyer's weights and prices, beside what the load's sheets came to when they were entered.
+pub data Receipt { lines: List<Line>, entered_by: Text, entered_at: Moment }
+
+// Sheets can join and leave a load while it's open. Each correction adds a receipt.
+pub data Load {
+  buyer: Name,
+  sent_on: time.Date,
+  note: Note,
+  is_open: Bool = true,
+  receipts: List<Receipt> = [],
+} where is_open or not receipts.is_empty()
+
+// The lines that count, which are the newest. An open load has none, even if it's been reopened.
+pub fn Load.lines(self) -> List<Line>? {
+  if @is_open { none } else { @receipts.last()?.lines }
+}
 
 pub type State {
   // By user id. Show these to others, and not email addresses.
@@ -144,6 +160,22 @@ pub State is saved_state.Stored {
     same_loads = loads.all_changes(before.loads, (_, _, _) => false)
     kept_loads = tx.keeps_rule("only a coordinator changes a load", same_loads or is_coordinator)
     proved require kept_loads
+
+    only_open_loads = sheets.all_changes(before.sheets, (_, old_row, new_row) => {
+      load_of(old_row) == load_of(new_row)
+        or not (before.is_weighed(load_of(old_row)) or after.is_weighed(load_of(new_row)))
+    })
+
+    kept_weighed = tx.keeps_rule("no sheet joins or leaves a weighed load", only_open_loads)
+    proved require kept_weighed
+
+    receipts_stay = loads.all_changes(before.loads, (_, old_load, new_load) => {
+      (earlier, later) = (old_load?.receipts else [], new_load?.receipts else [])
+      earlier.size <= later.size and later[..earlier.size] == earlier
+    })
+
+    kept_receipts = tx.keeps_rule("the buyer's weights are never erased", receipts_stay)
+    proved require kept_receipts
   }
 
   // These are also tested on all the rows that a new release starts with.
@@ -158,6 +190,16 @@ pub State is saved_state.Stored {
       (id, _, _) => loads.has(id) or sheets.count_by(it => it.load, id) == 0,
     )
     checks.guard_rule("a bundled sheet's load exists", has_load and none_left)
+
+    receipts_agree = loads.all_changes(before.loads, (id, _, new_load) => {
+      if new_load is some(load) and load.lines() is some(lines) {
+        after.agrees_with_sheets(id, lines)
+      } else {
+        true
+      }
+    })
+
+    checks.guard_rule("a load is compared with just what's on its sheets", receipts_agree)
   }
 }
 
@@ -178,6 +220,23 @@ fn writing_of(row: Private<Sheet>?) -> (Text, Collection)? {
 }
 
 fn is_own(row: Private<Sheet>?, user_id: Str) -> Bool { row is none or row?.owner == user_id }
+
+fn State.is_weighed(self, load_id: Int?) -> Bool {
+  load_id is some(id) and @loads.get(id) is some(load) and not load.is_open
+}
+
+// Whether there's one line for each grade, with its real family and its weight on the sheets.
+fn State.agrees_with_sheets(self, load_id: Int, lines: [Line]) -> Bool {
+  rows = @sheets.all_with_key(it => it.load, load_id).values()
+  weights = rows.flat_map(row => sheet_in(row)?.collection.weights else [])
+  Set.of(lines.map(line => line.grade_id)).size == lines.size
+    and lines.sum(line => line.weighed_in) == weights.sum(weight => weight.grams)
+    and lines.all(line => {
+      @grades.get(line.grade_id)?.family_id == line.family_id
+        and line.weighed_in
+          == weights.filter(it => it.grade_id == line.grade_id).sum(it => it.grams)
+    })
+}
 
 // The proofs of the rules need this of a loop that edits several sheets.
 pub spec fn is_kept_or_moved(

@@ -7,10 +7,20 @@ const clear_bottles = Grade { family_id: 1, name: "Clear bottles", price: 4_000 
 const unchecked = 1
 const accepted = 2
 const bundled = 3
+const sold = 4
 const unused = 9
 
 const open_load = 1
 const empty_load = 2
+const weighed_load = 3
+
+const true_line = Line {
+  grade_id: 1,
+  family_id: 1,
+  price: 4_000,
+  weighed_in: 500,
+  weighed_out: 450,
+}
 
 fn day() -> time.Date { time.date(Moment.epoch()) }
 
@@ -24,6 +34,11 @@ fn sheet(owner: Str, status: Status, grams: Size = 500) -> Private<Sheet> {
 
 fn load() -> Load { Load { buyer: "Pak Joko", sent_on: day(), note: "" } }
 
+fn weighed(versions: [List<Line>]) -> Load {
+  receipts = versions.map(lines => Receipt { lines, entered_by: "sri", entered_at: Moment.epoch() })
+  Load { ..load(), is_open: false, receipts }
+}
+
 fn sample_state() -> State {
   var sample = State {}
   sample.families.insert(1, Family { name: "Plastic" })
@@ -32,6 +47,8 @@ fn sample_state() -> State {
   sample.sheets.insert(accepted, sheet("ani", :accepted))
   sample.sheets.insert(bundled, sheet("ani", :bundled(open_load)))
   for id in [open_load, empty_load] { sample.loads.insert(id, load()) }
+  sample.sheets.insert(sold, sheet("ani", :bundled(weighed_load)))
+  sample.loads.insert(weighed_load, weighed([[true_line]]))
   sample
 }
 
@@ -117,4 +134,31 @@ test "a bundled sheet's load exists" {
   expect is_allowed("sri", db => db.loads.remove(empty_load))
   expect not is_allowed("sri", db => db.loads.remove(open_load))
   expect not is_allowed("sri", db => db.sheets.put(accepted, sheet("ani", :bundled(unused))))
+}
+
+test "no sheet joins or leaves a weighed load" {
+  expect not is_allowed("sri", db => db.sheets.put(accepted, sheet("ani", :bundled(weighed_load))))
+  expect not is_allowed("sri", db => db.sheets.put(sold, sheet("ani", :accepted)))
+}
+
+test "the buyer's weights are never erased" {
+  corrected = Line { ..true_line, weighed_out: 500 }
+  expect is_allowed("sri", db => db.loads.put(weighed_load, weighed([[true_line], [corrected]])))
+  expect not is_allowed(
+    "sri",
+    db => db.loads.put(weighed_load, each(weighed([[corrected]]), load())),
+  )
+}
+
+test "a load is compared with just what's on its sheets" {
+  expect is_allowed("sri", db => db.loads.put(open_load, weighed([[true_line]])))
+  wrong: List<List<Line>> = [
+    [],
+    [true_line, true_line],
+    [Line { ..true_line, weighed_in: 450 }],
+    [Line { ..true_line, family_id: 2 }],
+  ]
+  for lines in wrong {
+    expect not is_allowed("sri", db => db.loads.put(open_load, weighed([lines])))
+  }
 }

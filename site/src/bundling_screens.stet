@@ -22,6 +22,7 @@ view NewLoadScreen() at "/loads/new" in Shell {
     is_paged: false,
     selectable: true,
   )
+  live decision = calls.deciding_on(@table.selected_rows())
   var opened_on = today()
   var draft = Draft<Details>.blank().preset((edit new) => new.sent_on.set(@opened_on))
 
@@ -33,7 +34,7 @@ view NewLoadScreen() at "/loads/new" in Shell {
     edits={edit @draft}
     key={1}
     on.submit={
-      id = await Server.bundling.bundle(calls.Seen.of(@table.selected_rows()), form)
+      id = await Server.bundling.bundle(@decision.seen, form)
       form.reset()
       router.push("/loads/{id}")
     }
@@ -52,11 +53,12 @@ view AddSheetsScreen(id: Int) at "/loads/{id}/add" in Shell {
     is_paged: false,
     selectable: true,
   )
+  live decision = calls.deciding_on(@table.selected_rows())
 
   <Heading title={translate("Add sheets")} detail={load_title(id)}/>
   <form
     on.submit={
-      await Server.bundling.add_sheets(id, calls.Seen.of(@table.selected_rows()))
+      await Server.bundling.add_sheets(id, @decision.seen)
       router.push("/loads/{id}")
     }
   >

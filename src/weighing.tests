@@ -1,0 +1,106 @@
+import server/scenarios { TestClient }
+import ./helpers {
+  accept, bundle, buyer_weights, cardboard, hand_in, load, mixed_paper, new_group, sheet, weigh,
+}
+import ./main { play }
+import ./bundling
+
+with scenarios
+
+// Returns Sri and Ani. Load 1 has Ani's 10 kg of cardboard, and her sheet 2 is accepted.
+fn with_open_load() -> (TestClient, TestClient) {
+  (sri, ani, _) = new_group()
+  _ = bundle(sri, [hand_in(ani, [(cardboard, 10)])])
+  accept(sri, hand_in(ani, [(cardboard, 5)]))
+  (sri, ani)
+}
+
+test "a weighed load keeps its sheets until it's reopened, and keeps every receipt" {
+  play(() => {
+    (sri, _) = with_open_load()
+    weigh(sri, 1, [(cardboard, 14)])
+    adding = Server.bundling.add_sheets(1, Seen.of([sheet(sri, 2)]))
+    expect sri.send(adding) fails e and e.message.contains("Reopen it")
+    expect sri.send(Server.bundling.take_out(Seen.of(sheet(sri, 1)))) fails e
+      and e.message.contains("Reopen it")
+
+    sri.send(Server.weighing.reopen(Seen.of(load(sri, 1))))
+    expect sri.send(Server.loads.list())[0].totals is none
+    expect sri.send(Server.bundling.unbundle(Seen.of(load(sri, 1)))) fails e
+      and e.message.contains("stays on record")
+    sri.send(adding)
+    for _ in 0..2 { weigh(sri, 1, []) }
+    expect load(sri, 1).receipts.map(it => (it.lines[0].weighed_in, it.lines[0].weighed_out))
+      == [(10_000, 14_000), (15_000, 14_000)]
+  })
+}
+
+test "a collected grade can't be left blank or left out, and what was weighed in can't be forged" {
+  play(() => {
+    (sri, _) = with_open_load()
+    saved = sri.send(Server.weighing.saved_form(1))
+    missing = "Enter the buyer's weight for Cardboard, even if it's 0."
+    expect weigh(sri, 1, [(mixed_paper, 9)]) fails e and e.message == missing
+    expect sri.send(Server.weighing.save(1, Edit.of(saved, []))) fails e and e.message == missing
+
+    forged = BuyerLine {
+      grade_id: cardboard,
+      weighed_in: 0,
+      weight: Kilograms { grams: 0 },
+      price: 1,
+    }
+
+    _ = sri.send(Server.weighing.save(1, Edit.of(saved, [forged])))
+    expect sri.send(Server.loads.list())[0].totals?.lost == 10_000
+  })
+}
+
+test "weights aren't saved from a form that missed a new sheet or someone else's weights" {
+  play(() => {
+    (sri, _) = with_open_load()
+    behind = buyer_weights(sri, 1, [(cardboard, 9)])
+    if each(true, false) {
+      sri.send(Server.bundling.add_sheets(1, Seen.of([sheet(sri, 2)])))
+    } else {
+      weigh(sri, 1, [(cardboard, 8)])
+    }
+
+    expect sri.send(Server.weighing.save(1, behind)) fails e and e.code == "changed_elsewhere"
+  })
+}
+
+test "a load keeps its prices when the price list changes" {
+  play(() => {
+    (sri, _) = with_open_load()
+    weigh(sri, 1, [(cardboard, 9)])
+    usual = materials.GradeDetails { name: "Cardboard", price: 1_600, is_retired: false }
+    _ = sri.send(Server.materials.update_grade(cardboard, Edit.of(usual, materials.GradeDetails {
+      ..usual,
+      price: 5,
+    })))
+
+    weigh(sri, 1, [(cardboard, 8)])
+    expect sri.send(Server.loads.list())[0].totals?.paid == 8_000 * 1_600
+  })
+}
+
+test "the buyer's weights are saved once, even if the server crashes or its disk fails" {
+  play(() => {
+    (sri, _) = with_open_load()
+    saving = Server.weighing.save(1, buyer_weights(sri, 1, [(cardboard, 9)]))
+    same_call = sri.with_header("idempotency-key", "k1")
+    _ = simulate(() => same_call.post_call(saving))
+    _ = same_call.send(saving)
+    expect load(sri, 1).receipts.size == 1 and not load(sri, 1).is_open
+  })
+}
+
+test "a volunteer can't enter weights or reopen a load" {
+  play(() => {
+    (sri, ani) = with_open_load()
+    weigh(sri, 1, [(cardboard, 9)])
+    expect ani.send(Server.weighing.save(1, buyer_weights(sri, 1, [(cardboard, 1)]))) fails e
+      and e.kind is :forbidden
+    expect ani.send(Server.weighing.reopen(Seen.of(load(ani, 1)))) fails e and e.kind is :forbidden
+  })
+}
