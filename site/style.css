@@ -34,3 +34,10 @@ form:has(> .save-bar) { max-width: none }
 .tally dd { white-space: nowrap; font-variant-numeric: tabular-nums }
 .tally > .total { padding-top: .5rem; border-top: 1px dashed var(--input); font-weight: 600 }
 blockquote { white-space: pre-line; overflow-wrap: anywhere }
+
+/* What became of some weight. Each of these has the same color wherever it's shown. */
+.in-grade { --fate: light-dark(#3f9468, #4fae7d) }
+.downgraded { --fate: light-dark(#eda921, #f0b94b) }
+.lost { --fate: light-dark(#b8352b, #ee6a5e) }
+.extra { --fate: light-dark(#4a86c9, #73aaea) }
+.dot::before { content: ""; display: inline-block; flex: none; width: .65em; height: .65em; margin-inline-end: .5em; border-radius: 3px; background: var(--fate); print-color-adjust: exact }

@@ -15,6 +15,7 @@ import ./sheet_forms
 import ./sheet_screen
 import ./sheets_screen
 import ./sign_in { SignInForm }
+import ./weighing_screen
 
 const config = site.Config {}
 

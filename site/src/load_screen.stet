@@ -6,15 +6,18 @@ import locale
 import messages { translate }
 import router
 import widgets/dialog
-import widgets/menus { Menu, MenuItem }
+import widgets/menus { Menu, MenuItem, MenuLink }
+import ../../share/comparison { Line, compare }
 import ../../src/bundling
 import ../../src/loads { Load }
+import ../../src/weighing
 import ./bundling_screens { LoadFields }
 import ./layout { Shell }
 import ./load_sheets { LoadSheets }
 import ./loads_screen { load_title }
 import ./parts { FormButtons, FormDialog, Heading }
 import ./sheet_parts { Weights }
+import ./totals_parts { MoneyTally, Split }
 
 view LoadScreen(id: Int) at "/loads/{id}" in Shell {
   live load = await Server.loads.one(id)
@@ -24,15 +27,40 @@ view LoadScreen(id: Int) at "/loads/{id}" in Shell {
     title={load_title(id)}
     detail="{@details.buyer} · {locale.date(@details.sent_on, :long)}"
   >
+    if @load.may_manage and @load.is_open and @load.sheet_count > 0 {
+      <a class="button primary" href="/loads/{id}/weigh">
+        <Icon name={icons.scale}/>{translate("Enter the buyer's weights")}
+      </a>
+    }
     if @load.may_manage { <LoadMenu load={@load}/> }
   </Heading>
   if not @details.note.is_blank() { <blockquote>{@details.note}</blockquote> }
+  if not @load.is_open and @load.receipts.last() is some(receipt) {
+    <Report load={@load} lines={receipt.lines}/>
+  } else {
+    <OpenLoad load={@load}/>
+  }
+}
+
+view OpenLoad(load: Load) {
+  <p class="alert warning">{translate("This load is waiting for the buyer's weights.")}</p>
   <div class="columns">
     <section>
       <h2>{translate("Weighed in")}</h2>
-      <Weights weights={@load.collected}/>
+      <Weights weights={load.collected}/>
     </section>
-    <LoadSheets load={@load}/>
+    <LoadSheets load={load}/>
+  </div>
+}
+
+view Report(load: Load, lines: [Line]) {
+  live comparison = compare(lines)
+  live totals = @comparison.totals()
+
+  <Split totals={@totals}/>
+  <div class="columns">
+    <section><h2>{translate("In money")}</h2><MoneyTally totals={@totals}/></section>
+    <LoadSheets load={load}/>
   </div>
 }
 
@@ -57,7 +85,14 @@ view LoadMenu(load: Load) {
   <Menu class="icon" aria-label={translate("More")}>
     view label() { <Icon name={icons.ellipsis}/> }
     <MenuItem on.click={@is_editing = true}>{translate("Edit the details")}</MenuItem>
-    <MenuItem on.click={unbundle()}>{translate("Unbundle")}</MenuItem>
+    if not load.is_open {
+      <MenuLink href="/loads/{load.id}/weigh">{translate("Correct the buyer's weights")}</MenuLink>
+      <MenuItem on.click={await Server.weighing.reopen(@decision.seen)}>
+        {translate("Reopen to change its sheets")}
+      </MenuItem>
+    } else if load.receipts.is_empty() {
+      <MenuItem on.click={unbundle()}>{translate("Unbundle")}</MenuItem>
+    }
   </Menu>
   if @is_editing {
     <FormDialog title={translate("Edit the details")} on.close={@is_editing = false}>

@@ -1,0 +1,81 @@
+// The totals of one load or of many, by weight and in money.
+import messages { translate }
+import ../../share/comparison { Totals }
+import ./units { kg, money, share, signed, to_rupiah }
+
+table Say                              | text: Literal? {
+  of_weight(share: Text, weight: Text) | `{share} of {weight}`
+  cost(share: Text, money: Text)       | `{share}, which cost {money}`
+}
+
+Say is translated
+
+// The three ends that a collected gram can come to.
+pub view Split(totals: Totals) {
+  live whole = totals.weighed_in
+
+  <div class="card stack">
+    <SplitBar totals={totals} class="tall"/>
+    <dl class="ends">
+      <div>
+        <dt class="dot in-grade">{translate("Sold in grade")}</dt>
+        <dd>{kg(totals.in_grade)}</dd>
+        <dd>{say(:of_weight(share(totals.in_grade, @whole), kg(@whole)))}</dd>
+      </div>
+      <div>
+        <dt class="dot downgraded">{translate("Downgraded")}</dt>
+        <dd>{kg(totals.downgraded)}</dd>
+        <dd>{say(:cost(share(totals.downgraded, @whole), money(totals.downgrade_cost)))}</dd>
+      </div>
+      <div>
+        <dt class="dot lost">{translate("Lost")}</dt>
+        <dd>{kg(totals.lost)}</dd>
+        <dd>{say(:cost(share(totals.lost, @whole), money(totals.lost_cost)))}</dd>
+      </div>
+    </dl>
+  </div>
+}
+
+pub view SplitBar(totals: Totals, ...div) {
+  live parts: List<(Literal, Int)> = [
+    ("in-grade", totals.in_grade),
+    ("downgraded", totals.downgraded),
+    ("lost", totals.lost),
+  ]
+
+  <div class="split-bar" aria-hidden="true" ...>
+    for (kind, grams) in @parts if grams > 0 key kind {
+      <span class={kind} style.flex-grow="{grams}"></span>
+    }
+  </div>
+}
+
+// Goes from what the collection was worth to what the buyer's weights came to.
+pub view MoneyTally(totals: Totals) {
+  // The exact amounts add up, but those that are shown can be a rupiah or two apart.
+  live rounding = to_rupiah(totals.paid)
+    - to_rupiah(totals.worth)
+    + to_rupiah(totals.downgrade_cost)
+    + to_rupiah(totals.lost_cost)
+    - to_rupiah(totals.extra_value)
+
+  <dl class="tally">
+    <div><dt>{translate("Worth by our weights")}</dt><dd>{money(totals.worth)}</dd></div>
+    <div>
+      <dt class="dot downgraded">{translate("Downgrading")}</dt>
+      <dd>{signed(-totals.downgrade_cost)}</dd>
+    </div>
+    <div>
+      <dt class="dot lost">{translate("Lost weight")}</dt><dd>{signed(-totals.lost_cost)}</dd>
+    </div>
+    if totals.extra > 0 {
+      <div>
+        <dt class="dot extra">{translate("Extra weight")}</dt><dd>{signed(totals.extra_value)}</dd>
+      </div>
+    }
+    if @rounding != 0 {
+      <div class="muted"><dt>{translate("Rounding")}</dt><dd>{signed(@rounding * 1_000)}</dd></div>
+    }
+    <div class="total"><dt>{translate("Sold for")}</dt><dd>{money(totals.paid)}</dd></div>
+  </dl>
+}

@@ -1,0 +1,9 @@
+.cards { grid-template-columns: repeat(auto-fill, minmax(min(27rem, 100%), 1fr)) }
+.family { display: grid; gap: .75rem }
+.family:not(:has(input)) { display: none }
+.line { display: grid; grid-template-columns: 1fr repeat(2, minmax(0, min(7.5rem, 29%))); gap: .5rem; align-items: center }
+.line > small { text-align: end }
+.line label { display: flex; font-weight: 400 }
+.grade { display: grid; line-height: 1.3 }
+.line:not(.muted) .grade { font-weight: 600 }
+.grade small { font-weight: 400 }

@@ -1,0 +1,129 @@
+// Where a coordinator copies in the buyer's receipt.
+import editing { Draft }
+import messages { translate }
+import router
+import ../../share/comparison { Line, compare }
+import ../../src/loads
+import ../../src/materials { Family }
+import ../../src/weighing { BuyerLine }
+import ./layout { Shell }
+import ./loads_screen { load_title }
+import ./parts { Heading }
+import ./units { kg, money }
+
+table Say                  | text: Literal? {
+  weight_of(grade: Text)   | `Buyer's weight for {grade}`
+  price_of(grade: Text)    | `Price per kg for {grade}`
+  weighed_in(weight: Text) | `We weighed {weight}`
+}
+
+Say is translated
+
+view WeighingScreen(id: Int) at "/loads/{id}/weigh" in Shell {
+  live load = await Server.loads.one(id)
+  live saved = await Server.weighing.saved_form(id)
+  live families = await Server.materials.list()
+  var draft = Draft.of(@saved)
+  live totals = compare(typed_lines(@draft.filter_map(line => line.value()), @families)).totals()
+
+  <Heading
+    title={translate("The buyer's weights")}
+    detail="{load_title(id)} · {@load.details.buyer}"
+  />
+  <form
+    edits={edit @draft}
+    key={id}
+    on.submit={
+      await Server.weighing.save(id, form)
+      router.push("/loads/{id}")
+    }
+  >
+    <p>
+      {translate(
+        "Copy each weight and price from the receipt, and check that the total matches it."
+      )}
+    </p>
+    <div class="cards">
+      for family in @families { <FamilyFields lines={edit @draft} family={family}/> }
+    </div>
+    <footer class="save-bar">
+      <p>{translate("Receipt total")}<output>{money(@totals.paid)}</output></p>
+      <p class="wide-only">{translate("Downgraded")}<output>{kg(@totals.downgraded)}</output></p>
+      <p class="wide-only">{translate("Lost")}<output>{kg(@totals.lost)}</output></p>
+      <button type="button" on.click={router.push("/loads/{id}")}>{translate("Cancel")}</button>
+      <button class="primary">{translate("Save")}</button>
+    </footer>
+  </form>
+}
+
+// The lines that have a weight so far. The rest are left out, so that they don't show as lost.
+fn typed_lines(form: [BuyerLine], families: [Family]) -> List<Line> {
+  form.filter_map(line => {
+    family = try families.first_where(it => it.grades.any(grade => grade.id == line.grade_id))
+    BuyerLine { grade_id, weighed_in, weight, price } = line
+    some(Line {
+      grade_id,
+      family_id: family.id,
+      price,
+      weighed_in,
+      weighed_out: (try weight).grams,
+    })
+  })
+}
+
+view FamilyFields(edit lines: Draft<List<BuyerLine>>, family: Family) {
+  <div class="card family" role="group" aria-label={family.name}>
+    <div class="line">
+      <h2>{family.name}</h2>
+      <small>{translate("Buyer's weight")}</small>
+      <small>{translate("Price per kg")}</small>
+    </div>
+    for grade in family.grades {
+      i = @lines.find_where(line => line.grade_id.value() == grade.id) else continue
+      <LineFields line={edit @lines[i]} grade={grade.details.name}/>
+    }
+  </div>
+}
+
+view LineFields(edit line: Draft<BuyerLine>, grade: Str) {
+  live weighed_in = @line.weighed_in.value() else 0
+
+  <div class="line" class.muted={@weighed_in == 0}>
+    <div class="grade">
+      {grade}
+      <small>
+        {
+          if @weighed_in > 0 {
+            say(:weighed_in(kg(@weighed_in)))
+          } else {
+            translate("None collected")
+          }
+        }
+      </small>
+    </div>
+    <div>
+      <label class="input">
+        <input
+          aria-label={say(:weight_of(grade))}
+          inputmode="decimal"
+          autocomplete="off"
+          required={@weighed_in > 0}
+          value={edit @line.weight}
+        />
+        <span>"kg"</span>
+      </label>
+    </div>
+    <div>
+      <label class="input">
+        <span>"Rp"</span>
+        <input
+          aria-label={say(:price_of(grade))}
+          inputmode="numeric"
+          autocomplete="off"
+          required
+          value={edit @line.price}
+        />
+      </label>
+    </div>
+  </div>
+}

@@ -1,0 +1,68 @@
+// A load's report, through the page. Every expected figure here was worked out by hand.
+import test_tabs { css }
+import server/scenarios { TestClient }
+import ./helpers {
+  bundle, cardboard, clear_bottles, hand_in, mixed_paper, mixed_plastic, new_group, rows, tally,
+  weigh,
+}
+import ./main { play }
+
+with scenarios, test_tabs
+
+// Returns Sri and Ani. Load 1 has 50 kg of clear bottles, 20 of mixed plastic and 30 of mixed
+// paper.
+pub fn with_bundled_load() -> (TestClient, TestClient) {
+  (sri, ani, budi) = new_group()
+  first = hand_in(ani, [(clear_bottles, 35), (mixed_plastic, 20)])
+  _ = bundle(sri, [first, hand_in(budi, [(clear_bottles, 15), (mixed_paper, 30)])])
+  (sri, ani)
+}
+
+test "a coordinator enters the buyer's weights and prices, and sees what became of the load" {
+  play(() => {
+    tab = with_bundled_load().0.open_tab("/loads/1")
+    tab.click("Enter the buyer's weights")
+    expect tab.is_visible("We weighed 50 kg")
+    tab.type("Buyer's weight for Clear bottles", "40")
+    tab.type("Price per kg for Clear bottles", "4200")
+    tab.type("Buyer's weight for Mixed plastic", "27")
+    expect tab.texts(css("output")) == ["Rp208,500", "7 kg", "3 kg"]
+    tab.click("Save")
+    expect tab.is_focused("Buyer's weight for Mixed paper")
+
+    // The paper's surplus can't explain the bottles' shortage.
+    tab.type("Buyer's weight for Mixed paper", "32")
+    tab.click("Save")
+    expect rows(tab, ".ends > div > *", 3) == [
+      "Sold in grade | 90 kg | 90% of 100 kg",
+      "Downgraded | 7 kg | 7%, which cost Rp18,900",
+      "Lost | 3 kg | 3%, which cost Rp12,600",
+    ]
+    expect tab.attribute(css(".split-bar .downgraded"), "style")?.contains("flex-grow: 7000")
+      == true
+    expect tally(tab) == [
+      "Worth by our weights | Rp261,000",
+      "Downgrading | −Rp18,900",
+      "Lost weight | −Rp12,600",
+      "Extra weight | +Rp1,400",
+      "Sold for | Rp230,900",
+    ]
+    expect not tab.is_visible("Take out Sheet 1")
+  })
+}
+
+test "the money that's shown adds up, even when each amount is rounded" {
+  play(() => {
+    (sri, ani, _) = new_group()
+
+    // These are worth Rp3.2, of which Rp1.6 is lost and Rp1.6 is sold.
+    weigh(sri, bundle(sri, [hand_in(ani, [(cardboard, 0.002)])]), [(cardboard, 0.001)])
+    expect tally(ani.open_tab("/loads/1")) == [
+      "Worth by our weights | Rp3",
+      "Downgrading | Rp0",
+      "Lost weight | −Rp2",
+      "Rounding | +Rp1",
+      "Sold for | Rp2",
+    ]
+  })
+}
