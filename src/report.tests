@@ -2,8 +2,8 @@
 import test_tabs { css }
 import server/scenarios { TestClient }
 import ./helpers {
-  bundle, cardboard, clear_bottles, hand_in, mixed_paper, mixed_plastic, new_group, rows, tally,
-  weigh,
+  bundle, cardboard, clear_bottles, colored_bottles, hand_in, mixed_paper, mixed_plastic, new_group,
+  rows, tally, weigh,
 }
 import ./main { play }
 
@@ -63,6 +63,43 @@ test "the money that's shown adds up, even when each amount is rounded" {
       "Lost weight | −Rp2",
       "Rounding | +Rp1",
       "Sold for | Rp2",
+    ]
+  })
+}
+
+test "a volunteer sees where each family's weight went, drawn, in words and grade by grade" {
+  play(() => {
+    (sri, ani) = with_bundled_load()
+    weigh(sri, 1, [
+      (clear_bottles, 38),
+      (colored_bottles, 4),
+      (mixed_plastic, 25),
+      (mixed_paper, 32),
+    ])
+    tab = ani.open_tab("/loads/1")
+    expect tab.texts(css("article h3")) == ["Plastic", "Paper"]
+    expect rows(tab, ".sources li > *", 2)
+      == ["Clear bottles | 50 kg", "Mixed plastic | 20 kg", "Mixed paper | 30 kg", "Extra | 2 kg"]
+    expect rows(tab, ".targets li > *", 2) == [
+      "Clear bottles | 38 kg",
+      "Colored bottles | 4 kg",
+      "Mixed plastic | 25 kg",
+      "Lost | 3 kg",
+      "Mixed paper | 32 kg",
+    ]
+    expect ["in-grade", "downgraded", "lost", "extra"].map(fate => tab.count(css("path.{fate}")))
+      == [3, 2, 1, 1]
+    expect rows(tab, ".differences li > *", 3) == [
+      "Clear bottles bought as Mixed plastic | 5 kg | −Rp12,500",
+      "Clear bottles bought as Colored bottles | 4 kg | −Rp6,000",
+      "Clear bottles lost | 3 kg | −Rp12,000",
+      "Mixed paper beyond what we weighed | 2 kg | +Rp1,400",
+    ]
+    expect rows(tab, "tbody tr > *", 7) == [
+      "Clear bottles | Rp4,000 | 50 kg | 38 kg | 38 kg | 9 kg | 3 kg",
+      "Colored bottles | Rp2,500 | – | 4 kg | – | – | –",
+      "Mixed plastic | Rp1,500 | 20 kg | 25 kg | 20 kg | – | –",
+      "Mixed paper | Rp700 | 30 kg | 32 kg | 30 kg | – | –",
     ]
   })
 }

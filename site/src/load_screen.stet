@@ -7,20 +7,21 @@ import messages { translate }
 import router
 import widgets/dialog
 import widgets/menus { Menu, MenuItem, MenuLink }
-import ../../share/comparison { Line, compare }
 import ../../src/bundling
 import ../../src/loads { Load }
+import ../../src/materials
 import ../../src/weighing
 import ./bundling_screens { LoadFields }
 import ./layout { Shell }
+import ./load_report { Report }
 import ./load_sheets { LoadSheets }
 import ./loads_screen { load_title }
 import ./parts { FormButtons, FormDialog, Heading }
 import ./sheet_parts { Weights }
-import ./totals_parts { MoneyTally, Split }
 
 view LoadScreen(id: Int) at "/loads/{id}" in Shell {
   live load = await Server.loads.one(id)
+  live families = await Server.materials.list()
   live details = @load.details
 
   <Heading
@@ -36,7 +37,7 @@ view LoadScreen(id: Int) at "/loads/{id}" in Shell {
   </Heading>
   if not @details.note.is_blank() { <blockquote>{@details.note}</blockquote> }
   if not @load.is_open and @load.receipts.last() is some(receipt) {
-    <Report load={@load} lines={receipt.lines}/>
+    <Report load={@load} lines={receipt.lines} families={@families}/>
   } else {
     <OpenLoad load={@load}/>
   }
@@ -49,17 +50,6 @@ view OpenLoad(load: Load) {
       <h2>{translate("Weighed in")}</h2>
       <Weights weights={load.collected}/>
     </section>
-    <LoadSheets load={load}/>
-  </div>
-}
-
-view Report(load: Load, lines: [Line]) {
-  live comparison = compare(lines)
-  live totals = @comparison.totals()
-
-  <Split totals={@totals}/>
-  <div class="columns">
-    <section><h2>{translate("In money")}</h2><MoneyTally totals={@totals}/></section>
     <LoadSheets load={load}/>
   </div>
 }

@@ -12,3 +12,11 @@
   .ends > div { display: grid; grid-template-columns: 1fr auto; align-items: center }
   .ends dt + dd { grid-area: 1 / 2 / 3 }
 }
+
+.results { display: grid; gap: 1.25rem 2rem; align-items: center }
+.results .tally { padding-top: 1.25rem; border-top: 1px solid var(--border) }
+
+@media (min-width: 72rem) {
+  .results { grid-template-columns: 1fr 20rem }
+  .results .tally { padding: 0 0 0 2rem; border-top: 0; border-left: 1px solid var(--border) }
+}

@@ -10,11 +10,18 @@ table Say                              | text: Literal? {
 
 Say is translated
 
+pub view Results(totals: Totals) {
+  <div class="card results">
+    <Split totals={totals}/>
+    <MoneyTally totals={totals}/>
+  </div>
+}
+
 // The three ends that a collected gram can come to.
-pub view Split(totals: Totals) {
+view Split(totals: Totals) {
   live whole = totals.weighed_in
 
-  <div class="card stack">
+  <div class="stack">
     <SplitBar totals={totals} class="tall"/>
     <dl class="ends">
       <div>
@@ -51,7 +58,7 @@ pub view SplitBar(totals: Totals, ...div) {
 }
 
 // Goes from what the collection was worth to what the buyer's weights came to.
-pub view MoneyTally(totals: Totals) {
+view MoneyTally(totals: Totals) {
   // The exact amounts add up, but those that are shown can be a rupiah or two apart.
   live rounding = to_rupiah(totals.paid)
     - to_rupiah(totals.worth)

@@ -1,0 +1,73 @@
+// The report on a load that has the buyer's weights.
+import fields
+import messages { translate }
+import extra/data_table { column }
+import ../../share/comparison { Comparison, Line, Outcome, compare }
+import ../../src/loads { Load }
+import ../../src/materials { Family }
+import ./family_report { FamilyReport, grade_name }
+import ./load_sheets { LoadSheets }
+import ./totals_parts { Results }
+import ./units { kg, rupiah }
+
+pub view Report(load: Load, lines: [Line], families: [Family]) {
+  live comparison = compare(lines)
+
+  <Results totals={@comparison.totals()}/>
+  <h2>{translate("Where it went")}</h2>
+  <div class="cards">
+    for family in families { <FamilyReport family={family} comparison={@comparison}/> }
+  </div>
+  <h2>{translate("Grade by grade")}</h2>
+  <GradeTable comparison={@comparison} families={families}/>
+  <div class="columns">
+    <LoadSheets load={load}/>
+  </div>
+}
+
+data GradeRow { grade: Text, outcome: Outcome }
+
+GradeRow is fields.Fields
+
+view GradeTable(comparison: Comparison, families: [Family]) {
+  live rows = comparison.outcomes
+    .sorted_by(it => (it.line.family_id, -it.line.price))
+    .map(outcome => GradeRow { grade: grade_name(families, outcome.line.grade_id), outcome })
+  live columns = [
+    column("grade", translate("Grade")),
+    column("outcome.line.price", translate("Price per kg")),
+    column("outcome.line.weighed_in", translate("Weighed in")),
+    column("outcome.line.weighed_out", translate("Weighed out")),
+    column("outcome.in_grade", translate("Sold in grade")),
+    column("outcome.downgraded", translate("Downgraded")),
+    column("outcome.lost", translate("Lost")),
+  ]
+  live table =
+    data_table.table(@rows, row => "{row.outcome.line.grade_id}", @columns, is_paged: false)
+
+  <data_table.Table
+    table={@table}
+    label={translate("Grade by grade")}
+    cards={false}
+    class="pin-first"
+    cell={GradeCell}
+  />
+}
+
+view GradeCell(row: GradeRow, field: Text) {
+  Outcome { line, in_grade, downgraded, lost, .. } = row.outcome
+
+  match field {
+    "grade" => "{row.grade}"
+    "outcome.line.price" => "{rupiah(line.price)}"
+    "outcome.line.weighed_in" => <Grams grams={line.weighed_in}/>
+    "outcome.line.weighed_out" => <Grams grams={line.weighed_out}/>
+    "outcome.in_grade" => <Grams grams={in_grade}/>
+    "outcome.downgraded" => <Grams grams={downgraded}/>
+    else => <Grams grams={lost}/>
+  }
+}
+
+view Grams(grams: Int) {
+  if grams == 0 { <span class="muted">"–"</span> } else { "{kg(grams)}" }
+}
