@@ -103,3 +103,63 @@ test "a volunteer sees where each family's weight went, drawn, in words and grad
     ]
   })
 }
+
+test "everyone sees what a correction changed, even after the load is reopened" {
+  play(() => {
+    (sri, ani) = with_bundled_load()
+    weigh(sri, 1, [(clear_bottles, 4), (mixed_plastic, 20), (mixed_paper, 30)])
+    office = sri.open_tab("/loads/1")
+    for label in ["More", "Correct the buyer's weights"] { office.click(label) }
+    office.type("Buyer's weight for Clear bottles", "40")
+    office.type("Price per kg for Mixed paper", "800")
+    office.click("Save")
+    expect tally(office).last() == "Sold for | Rp214,000"
+    for label in [
+      "More",
+      "Reopen to change its sheets",
+      "Take out Sheet 1",
+      "Enter the buyer's weights",
+      "Save",
+    ] {
+      office.click(label)
+    }
+
+    tab = ani.open_tab("/loads/1")
+    expect not tab.is_visible("More")
+    expect tab.texts(css("#history p")) == [
+      "Koordinator entered the buyer's weights",
+      "Koordinator made a correction",
+      "Clear bottles, weighed out: 4 kg → 40 kg",
+      "Mixed paper, price: Rp700 → Rp800",
+      "Koordinator made a correction",
+      "Clear bottles, weighed in: 50 kg → 15 kg",
+      "Mixed plastic, weighed in: 20 kg → 0 kg",
+    ]
+  })
+}
+
+test "the list of loads and a copied summary have the report's figures" {
+  play(() => {
+    (sri, ani) = with_bundled_load()
+    weigh(sri, 1, [(clear_bottles, 40), (mixed_plastic, 27), (mixed_paper, 30)])
+    _ = bundle(sri, [hand_in(ani, [(cardboard, 8)])], buyer: "UD Maju", on: "2027-03-02")
+    tab = ani.open_tab("/loads")
+    expect rows(tab, "tbody tr > *", 7) == [
+      "Load 2 | Mar 2, 2027 | UD Maju | 8 kg | – | – | Not weighed yet",
+      "Load 1 | Feb 28, 2027 | Pak Joko | 100 kg | 7 kg | 3 kg | Rp221,500",
+    ]
+
+    tab.click("Load 1")
+    tab.click("Copy a summary")
+    expect tab.copied() == """
+      Load 1 · Pak Joko · Feb 28, 2027
+      Weighed in: 100 kg
+      Sold in grade: 90 kg
+      Downgraded: 7 kg (−Rp17,500)
+      Lost: 3 kg (−Rp12,000)
+      Sold for: Rp221,500
+      • Clear bottles bought as Mixed plastic: 7 kg (−Rp17,500)
+      • Clear bottles lost: 3 kg (−Rp12,000)
+      """
+  })
+}

@@ -6,6 +6,7 @@ import ../../share/comparison { Comparison, Line, Outcome, compare }
 import ../../src/loads { Load }
 import ../../src/materials { Family }
 import ./family_report { FamilyReport, grade_name }
+import ./load_history { History }
 import ./load_sheets { LoadSheets }
 import ./totals_parts { Results }
 import ./units { kg, rupiah }
@@ -22,6 +23,7 @@ pub view Report(load: Load, lines: [Line], families: [Family]) {
   <GradeTable comparison={@comparison} families={families}/>
   <div class="columns">
     <LoadSheets load={load}/>
+    <History receipts={load.receipts} families={families}/>
   </div>
 }
 

@@ -9,11 +9,13 @@ import widgets/dialog
 import widgets/menus { Menu, MenuItem, MenuLink }
 import ../../src/bundling
 import ../../src/loads { Load }
-import ../../src/materials
+import ../../src/materials { Family }
 import ../../src/weighing
 import ./bundling_screens { LoadFields }
 import ./layout { Shell }
+import ./load_history { History }
 import ./load_report { Report }
+import ./load_sharing { ShareButtons }
 import ./load_sheets { LoadSheets }
 import ./loads_screen { load_title }
 import ./parts { FormButtons, FormDialog, Heading }
@@ -23,6 +25,7 @@ view LoadScreen(id: Int) at "/loads/{id}" in Shell {
   live load = await Server.loads.one(id)
   live families = await Server.materials.list()
   live details = @load.details
+  live lines = if @load.is_open { none } else { @load.receipts.last()?.lines }
 
   <Heading
     title={load_title(id)}
@@ -33,17 +36,20 @@ view LoadScreen(id: Int) at "/loads/{id}" in Shell {
         <Icon name={icons.scale}/>{translate("Enter the buyer's weights")}
       </a>
     }
+    if @lines is some(lines) {
+      <ShareButtons load={@load} lines={lines} families={@families}/>
+    }
     if @load.may_manage { <LoadMenu load={@load}/> }
   </Heading>
   if not @details.note.is_blank() { <blockquote>{@details.note}</blockquote> }
-  if not @load.is_open and @load.receipts.last() is some(receipt) {
-    <Report load={@load} lines={receipt.lines} families={@families}/>
+  if @lines is some(lines) {
+    <Report load={@load} lines={lines} families={@families}/>
   } else {
-    <OpenLoad load={@load}/>
+    <OpenLoad load={@load} families={@families}/>
   }
 }
 
-view OpenLoad(load: Load) {
+view OpenLoad(load: Load, families: [Family]) {
   <p class="alert warning">{translate("This load is waiting for the buyer's weights.")}</p>
   <div class="columns">
     <section>
@@ -51,6 +57,7 @@ view OpenLoad(load: Load) {
       <Weights weights={load.collected}/>
     </section>
     <LoadSheets load={load}/>
+    if not load.receipts.is_empty() { <History receipts={load.receipts} families={families}/> }
   </div>
 }
 

@@ -7,7 +7,7 @@ import ../../src/account
 import ../../src/loads { Summary }
 import ./layout { Shell }
 import ./parts { Heading }
-import ./units { kg }
+import ./units { kg, money }
 
 table Say         | text: Literal? {
   title(id: Text) | `Load {id}`
@@ -21,10 +21,13 @@ view LoadsScreen() at "/loads" in Shell {
   live me = await Server.account.me()
   live summaries = await Server.loads.list()
   live columns = [
-    column("id", translate("Load")),
+    Column { ..column("id", translate("Load")), numeric: false },
     column("sent_on", translate("Sent on")),
     column("buyer", translate("Buyer"), filter: true),
     column("grams", translate("Weighed in")),
+    column("totals.downgraded", translate("Downgraded")),
+    column("totals.lost", translate("Lost")),
+    column("totals.paid", translate("Sold for")),
   ]
   live table = data_table.table(@summaries, load => "{load.id}", @columns, default_sort: "-id")
 
@@ -51,6 +54,13 @@ view LoadCell(load: Summary, field: Text) {
     "id" => <a class="row-link" href="/loads/{load.id}">{load_title(load.id)}</a>
     "sent_on" => "{locale.date(load.sent_on)}"
     "buyer" => "{load.buyer}"
-    else => "{kg(load.grams)}"
+    "grams" => "{kg(load.grams)}"
+    "totals.downgraded" => "{load.totals.map(it => kg(it.downgraded)) else "–"}"
+    "totals.lost" => "{load.totals.map(it => kg(it.lost)) else "–"}"
+    else => if load.totals is some(totals) {
+      "{money(totals.paid)}"
+    } else {
+      <span class="badge warning">{translate("Not weighed yet")}</span>
+    }
   }
 }

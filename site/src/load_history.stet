@@ -1,0 +1,66 @@
+// Who entered a load's buyer's weights, and what each correction changed.
+import locale
+import messages { translate }
+import ../../share/comparison { Line }
+import ../../src/loads { Receipt }
+import ../../src/materials { Family }
+import ./family_report { grade_name }
+import ./units { kg, rupiah }
+
+table Say                                        | text: Literal? {
+  entered(name: Text)                            | `{name} entered the buyer's weights`
+  corrected(name: Text)                          | `{name} made a correction`
+  weighed_in(grade: Text, was: Text, now: Text)  | `{grade}, weighed in: {was} → {now}`
+  weighed_out(grade: Text, was: Text, now: Text) | `{grade}, weighed out: {was} → {now}`
+  price(grade: Text, was: Text, now: Text)       | `{grade}, price: {was} → {now}`
+}
+
+Say is translated
+
+pub view History(receipts: [Receipt], families: [Family]) {
+  <section id="history">
+    <header><h2>{translate("History")}</h2></header>
+    <ul class="list">
+      for i, receipt in receipts key i {
+        <li>
+          <div>
+            <p>
+              {say(
+                if i == 0 { :entered(receipt.entered_by) } else { :corrected(receipt.entered_by) }
+              )}
+            </p>
+            <small>{locale.date_time(receipt.entered_at)}</small>
+            if receipts.get(i - 1) is some(earlier) {
+              for change in changes(earlier.lines, receipt.lines, families) {
+                <p class="muted">{change}</p>
+              }
+            }
+          </div>
+        </li>
+      }
+    </ul>
+  </section>
+}
+
+fn changes(earlier: [Line], later: [Line], families: [Family]) -> List<Text> {
+  var found = List<Text>()
+  for id in Set.of((earlier + later).map(line => line.grade_id)) {
+    grade = grade_name(families, id)
+    (was, now) =
+      (earlier.first_where(it => it.grade_id == id), later.first_where(it => it.grade_id == id))
+
+    (was_in, now_in) = (was?.weighed_in else 0, now?.weighed_in else 0)
+    if was_in != now_in { found.push(say(:weighed_in(grade, kg(was_in), kg(now_in)))) }
+
+    (was_out, now_out) = (was?.weighed_out else 0, now?.weighed_out else 0)
+    if was_out != now_out {
+      found.push(say(:weighed_out(grade, kg(was_out), kg(now_out))))
+    }
+
+    if was?.price is some(old_price) and now?.price is some(price) and old_price != price {
+      found.push(say(:price(grade, rupiah(old_price), rupiah(price))))
+    }
+  }
+
+  found
+}
