@@ -118,3 +118,13 @@ pub fn collected(db: State, _member: Member, load_id: Int) -> Map<Int, Size> {
 
   grams
 }
+
+pub fn loads_to_weigh(db: State, member: Member) -> Map<Int, Load> {
+  var found = loads(db, member)
+  found.retain(
+    (id, load) => member.is_coordinator
+      and load.is_open
+      and db.sheets.count_by(it => it.load, id) > 0
+  )
+  found
+}

@@ -8,6 +8,7 @@ import ./people { invited }
 import ./sheet_entry
 import ./materials
 import ./weighing
+import ./checking
 
 // This fails if a volunteer can see or change what's another's, or use what's only for
 // coordinators. It finds each export by itself.
@@ -62,7 +63,7 @@ const not_for_newcomers = """
 
 const not_for_volunteers = """
   {not_for_newcomers} /_calls/materials/list /_calls/sheet_entry/* /_calls/sheets/*
-  /_calls/checking/queue /_calls/loads/list /_calls/loads/one
+  /_calls/to_do/mine /_calls/loads/list /_calls/loads/one
   """
 
 fn play_with_prices(scene: fn()) {
@@ -78,7 +79,8 @@ fn set_up_users(name: Str) -> Customer {
   ((volunteer, _), (signed_out, _)) = (invited(name), invited("old-{name}"))
   expect signed_out.post("/_calls/sign_out", "").status() == 204
   (leaver, leaver_id) = invited("left-{name}", :coordinator)
-  _ = hand_in(volunteer, [(cardboard, 2)], place: name)
+  first = helpers.sheet(sri, hand_in(volunteer, [(cardboard, 2)], place: name))
+  sri.send(Server.checking.send_back(calls.Seen.of(first), "Weigh it again, {name}."))
   _ = bundle(sri, [hand_in(volunteer, [(cardboard, 3)], place: name)])
   Customer {
     people: [copy volunteer],
@@ -87,7 +89,7 @@ fn set_up_users(name: Str) -> Customer {
       "/_calls/people/*",
       "/_calls/bundling/*",
       "/_calls/weighing/*",
-      "/_calls/checking/* except /_calls/checking/queue",
+      "/_calls/checking/*",
       "/_calls/materials/* except /_calls/materials/list",
     ],
     refused: [

@@ -1,16 +1,11 @@
 // A coordinator accepts each sheet, or sends it back to its volunteer.
 import calls { Seen }
-import server/backend { Staff, User }
+import server/backend { Staff }
 import server/private_rows { Private }
 import ../share/values { Reason }
 import ./access { FoundSheet }
 import ./sheets { Sheet }
 import ./state { State, Status }
-
-// The sheets that are waiting for this user to check them, oldest first.
-export query queue(user: User, db: State) -> List<Sheet> {
-  access.sheets_to_check(db, access.member(user)).map(found => sheets.shown(db, found))
-}
 
 export mutation accept(staff: Staff, edit db: State, seen: Seen<Sheet>) {
   decide(edit db, staff, seen, :accepted)

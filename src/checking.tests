@@ -2,6 +2,7 @@ import test_tabs { css }
 import server/scenarios
 import ./helpers { cardboard, change_sheet, hand_in, new_group, sheet, tally }
 import ./main { play }
+import ./to_do
 
 with scenarios
 
@@ -26,7 +27,7 @@ test "a coordinator accepts one sheet, and sends another back to be put right" w
     phone.click("Change")
     phone.type("Cardboard", each("30", "300"))
     phone.click("Hand in again")
-    expect sri.send(Server.checking.queue()).map(it => it.id) == [2]
+    expect sri.send(Server.to_do.mine()).to_check.map(it => it.id) == [2]
   })
 }
 
@@ -65,6 +66,6 @@ test "a volunteer can't accept a sheet or send it back" {
     seen = Seen.of(sheet(ani, hand_in(ani, [(cardboard, 2)])))
     expect ani.send(Server.checking.accept(seen)) fails e and e.kind is :forbidden
     expect ani.send(Server.checking.send_back(seen, "No.")) fails e and e.kind is :forbidden
-    expect ani.send(Server.checking.queue()).is_empty()
+    expect ani.send(Server.to_do.mine()).to_check.is_empty()
   })
 }

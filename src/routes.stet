@@ -12,6 +12,7 @@ import ./reset
 import ./sheet_entry
 import ./sheets
 import ./state { database }
+import ./to_do
 import ./weighing
 
 pub fn config() -> http.Config {
@@ -31,6 +32,7 @@ pub fn add(edit router: backend.Router) {
   reset.add_routes(edit router)
   sheet_entry.add_routes(edit router)
   sheets.add_routes(edit router)
+  to_do.add_routes(edit router)
   weighing.add_routes(edit router)
   backend.add_sign_out(edit router, database)
   router.background(() => account_mail.send_codes(database))

@@ -3,8 +3,8 @@ import icons { Icon }
 import messages { translate }
 import extra/data_table { DataTable, FilterOption, Query, column }
 import ../../src/account
-import ../../src/checking
 import ../../src/sheets { Stage }
+import ../../src/to_do
 import ./checking_parts { CheckingQueue }
 import ./layout { Shell }
 import ./parts { Heading }
@@ -18,7 +18,7 @@ view SheetsScreen(
   edit page_size: Int = 25,
 ) at "/sheets" in Shell {
   live me = await Server.account.me()
-  live queue = await Server.checking.queue()
+  live waiting = await Server.to_do.mine()
   live found = await Server.sheets.list(Query {
     search: @search,
     filter: @filter,
@@ -60,9 +60,9 @@ view SheetsScreen(
   >
     <HandInLink/>
   </Heading>
-  if not @queue.is_empty() {
+  if not @waiting.to_check.is_empty() {
     <h2>{translate("Waiting to be checked")}</h2>
-    <CheckingQueue queue={@queue}/>
+    <CheckingQueue queue={@waiting.to_check}/>
     <h2>{translate("All sheets")}</h2>
   }
   <DataTable
