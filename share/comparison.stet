@@ -22,11 +22,10 @@ pub data Downgrade { from: Size, to: Size, grams: Size, cost: Int }
 // There's an outcome for each line, in the same order.
 pub data Comparison { outcomes: List<Outcome>, downgrades: List<Downgrade> }
 
-// Six weights, and then five amounts. `worth` is what the collection would have fetched if the
+// Five weights, and then five amounts. `worth` is what the collection would have fetched if the
 // buyer had agreed with every weight.
 pub data Totals {
   weighed_in: Int,
-  weighed_out: Int,
   in_grade: Int,
   downgraded: Int,
   lost: Int,
@@ -87,7 +86,6 @@ pub fn Comparison.totals(self) -> Totals {
 
   Totals {
     weighed_in: @outcomes.sum(it => it.line.weighed_in),
-    weighed_out: @outcomes.sum(it => it.line.weighed_out),
     in_grade: @outcomes.sum(it => it.in_grade),
     downgraded: @outcomes.sum(it => it.downgraded),
     lost: @outcomes.sum(it => it.lost),

@@ -9,6 +9,7 @@ import ./loads
 import ./materials
 import ./people
 import ./reset
+import ./results
 import ./sheet_entry
 import ./sheets
 import ./state { database }
@@ -30,6 +31,7 @@ pub fn add(edit router: backend.Router) {
   materials.add_routes(edit router)
   people.add_routes(edit router)
   reset.add_routes(edit router)
+  results.add_routes(edit router)
   sheet_entry.add_routes(edit router)
   sheets.add_routes(edit router)
   to_do.add_routes(edit router)

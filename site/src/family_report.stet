@@ -1,8 +1,9 @@
 // What became of one family in a load, as a drawing and in words.
 import messages { translate }
 import ../../share/comparison { Comparison }
+import ../../share/moves { Fate, Move, moves_in }
 import ../../src/materials { Family }
-import ./flow { Fate, Flow, Move, Node }
+import ./flow { Flow, Node }
 import ./units { kg, signed }
 
 table Say                          | text: Literal? {
@@ -39,7 +40,7 @@ pub fn describe(move: Move, families: [Family]) -> Text {
 }
 
 pub view FamilyReport(family: Family, comparison: Comparison) {
-  live moves = flow.moves_in(comparison, family.id)
+  live moves = moves_in(comparison, family.id)
   live differences = @moves.filter(move => move.fate is not :in_grade)
   live best_first = comparison.outcomes.sorted_by(it => -it.line.price).map(it => it.line.grade_id)
 

@@ -1,12 +1,6 @@
 // Lays out a drawing of one family, with what was weighed in on the left, what was weighed out on
 // the right, and a ribbon for each way between them. Positions and heights are in pixels.
-import ../../share/comparison { Comparison }
-
-pub type Fate = in_grade | downgraded | lost | extra
-
-// `from` and `to` are grades' ids. Lost weight goes to no grade, and extra weight comes from none.
-// `amount` is what this did to the load's price.
-pub data Move { fate: Fate, from: Int?, to: Int?, grams: Int, amount: Int }
+import ../../share/moves { Fate, Move }
 
 pub data Node { grade_id: Int?, grams: Int, top: F64, height: F64 }
 pub data Ribbon { fate: Fate, left: F64, right: F64, height: F64 }
@@ -18,29 +12,6 @@ const full_height = 150.0
 // A thin node still needs this much room for its label.
 const label_height = 36.0
 const gap = 8.0
-
-pub fn moves_in(comparison: Comparison, family_id: Int) -> List<Move> {
-  var moves = List<Move>()
-  for downgrade in comparison.downgrades {
-    (from, to) = (comparison.outcomes[downgrade.from].line, comparison.outcomes[downgrade.to].line)
-    if from.family_id != family_id { continue }
-    moves.push(Move(:downgraded, from.grade_id, to.grade_id, downgrade.grams, -downgrade.cost))
-  }
-
-  for outcome in comparison.outcomes {
-    if outcome.line.family_id != family_id { continue }
-    (id, price) = (outcome.line.grade_id, outcome.line.price)
-    moves.push(Move(:in_grade, id, id, outcome.in_grade, 0))
-    moves.push(Move(:lost, id, none, outcome.lost, -outcome.lost * price))
-    moves.push(Move(:extra, none, id, outcome.extra, outcome.extra * price))
-  }
-
-  moves.filter(move => move.grams > 0).sorted_by(move => (Int(move.fate), move.amount))
-}
-
-fn Move.new(fate: Fate, from: Int?, to: Int?, grams: Int, amount: Int) -> Move {
-  Move { fate, from, to, grams, amount }
-}
 
 // `grade_ids` is the order of the nodes, from the top.
 pub fn lay_out(moves: [Move], grade_ids: [Int]) -> Flow {

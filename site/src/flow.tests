@@ -1,4 +1,5 @@
 import ../../share/comparison { Line, compare }
+import ../../share/moves { moves_in }
 
 test "each ribbon is as tall as its weight, and runs between the right nodes" {
   // The first family has 150 g in all, so a gram is a pixel.

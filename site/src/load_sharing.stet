@@ -4,10 +4,10 @@ import locale
 import messages { translate }
 import widgets/toasts
 import ../../share/comparison { Line, compare }
+import ../../share/moves { moves_in }
 import ../../src/loads { Load }
 import ../../src/materials { Family }
 import ./family_report { describe }
-import ./flow
 import ./loads_screen { load_title }
 import ./units { kg, money, signed }
 
@@ -39,7 +39,7 @@ fn summary(load: Load, lines: [Line], families: [Family]) -> Text {
     {translate("Lost")}: {kg(totals.lost)} ({signed(-totals.lost_cost)})
     {translate("Sold for")}: {money(totals.paid)}
     """
-  for move in families.flat_map(family => flow.moves_in(comparison, family.id)) {
+  for move in families.flat_map(family => moves_in(comparison, family.id)) {
     if move.fate is :in_grade { continue }
     text.add("\n• {describe(move, families)}: {kg(move.grams)} ({signed(move.amount)})")
   }

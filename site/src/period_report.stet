@@ -1,0 +1,121 @@
+// The results of a period: in all, load by load, and buyer by buyer.
+import icons { Icon }
+import locale
+import messages { translate }
+import extra/data_table { column }
+import ../../src/materials { Family }
+import ../../src/results { BuyerResult, LoadResult, Report }
+import ./family_report { Differences }
+import ./loads_screen { load_title }
+import ./totals_parts { Results }
+import ./units { kg, money, share }
+
+table Say | text: Literal? {
+  load(load: Text, buyer: Text, downgraded: Text, lost: Text) | `{load}, {buyer}: {downgraded} downgraded, {lost} lost`
+}
+
+Say is translated
+
+pub view PeriodReport(report: Report, families: [Family]) {
+  if report.loads.is_empty() {
+    <div class="empty">
+      <Icon name={icons.scale}/>
+      <p>{translate("No load from this period has the buyer's weights yet.")}</p>
+    </div>
+    return
+  }
+  <Results totals={report.totals}/>
+  <div class="cards">
+    <Trend loads={report.loads}/>
+    <div class="card stack">
+      <h2>{translate("What cost us most")}</h2>
+      if report.costliest.is_empty() {
+        <p class="muted">{translate("Nothing was downgraded or lost.")}</p>
+      }
+      <Differences moves={report.costliest} families={families}/>
+    </div>
+  </div>
+  <Buyers buyers={report.buyers}/>
+}
+
+const most_bars = 8
+
+view Trend(loads: [LoadResult]) {
+  live newest = loads[max(0, loads.size - most_bars)..].map(load => copy load)
+  live tallest = max(
+    1,
+    @newest.map(load => parts_per_million(load.totals.downgraded + load.totals.lost, load)).max()
+      else 0,
+  )
+
+  <div class="card stack">
+    <hgroup>
+      <h2>{translate("The latest loads")}</h2>
+      <p>{translate("How much of each was downgraded or lost.")}</p>
+    </hgroup>
+    <div class="trend">
+      for load in @newest { <Bar load={load} tallest={@tallest}/> }
+    </div>
+  </div>
+}
+
+fn parts_per_million(grams: Int, load: LoadResult) -> Int {
+  grams * 1_000_000 / load.totals.weighed_in
+}
+
+const bar_height = 140
+
+view Bar(load: LoadResult, tallest: Int) {
+  live totals = load.totals
+  live whole = @totals.weighed_in
+  live label = say(
+    :load(
+      load_title(load.id),
+      load.buyer,
+      share(@totals.downgraded, @whole),
+      share(@totals.lost, @whole),
+    )
+  )
+
+  <a href="/loads/{load.id}" aria-label={@label} data-tip={@label}>
+    <b>{share(@totals.downgraded + @totals.lost, @whole)}</b>
+    <span
+      class="downgraded"
+      style.height="{parts_per_million(@totals.downgraded, load) * bar_height / tallest}px"
+    ></span>
+    <span
+      class="lost"
+      style.height="{parts_per_million(@totals.lost, load) * bar_height / tallest}px"
+    ></span>
+    <small>{locale.date(load.sent_on, :month_and_day)}</small>
+  </a>
+}
+
+view Buyers(buyers: List<BuyerResult>) {
+  live columns = [
+    column("buyer", translate("Buyer")),
+    column("load_count", translate("Loads")),
+    column("totals.weighed_in", translate("Weighed in")),
+    column("downgraded", translate("Downgraded"), numeric: true, has_data: false),
+    column("lost", translate("Lost"), numeric: true, has_data: false),
+    column("totals.paid", translate("Sold for")),
+    column("kept", translate("Of its worth"), numeric: true, has_data: false),
+  ]
+  live table = data_table.table(buyers, it => copy it.buyer, @columns, is_paged: false)
+
+  <data_table.Table table={@table} label={translate("Buyers")} cell={BuyerCell}/>
+}
+
+view BuyerCell(result: BuyerResult, field: Text) {
+  totals = result.totals
+
+  match field {
+    "buyer" => "{result.buyer}"
+    "load_count" => "{result.load_count}"
+    "totals.weighed_in" => "{kg(totals.weighed_in)}"
+    "downgraded" => "{share(totals.downgraded, totals.weighed_in)}"
+    "lost" => "{share(totals.lost, totals.weighed_in)}"
+    "totals.paid" => "{money(totals.paid)}"
+    else => "{share(totals.paid, totals.worth)}"
+  }
+}
