@@ -2,8 +2,11 @@
 
 @palette { color: #26734d; gray: warm }
 
-:root { --radius: 10px; --font-size: 15px }
+:root { --radius: 10px; --font-size: 15px; --forest: #17402d }
 
+small { color: var(--muted-foreground) }
+.alert { max-width: none; margin-bottom: 0 }
+.list > li { align-items: center; column-gap: .75rem }
 .columns { align-items: start }
 .cards { display: grid; gap: 1rem; grid-template-columns: repeat(auto-fill, minmax(min(22rem, 100%), 1fr)) }
 .cards > .card { align-content: start }
@@ -21,17 +24,21 @@ fieldset[name=code] { display: contents }
 
 /* A long form's total and buttons stay in view, above a phone's navigation. */
 form:has(> .save-bar) { max-width: none }
+:root:has(.save-bar) { scroll-padding-bottom: 10rem }
 .save-bar { position: sticky; bottom: .75rem; z-index: 2; display: flex; flex-wrap: wrap; align-items: center; gap: .5rem; padding: .6rem 1rem; border: 1px solid var(--border); border-radius: var(--radius); background: var(--card); box-shadow: 0 4px 20px #0002 }
-.save-bar p { display: grid; margin-inline-end: 1.25rem; color: var(--muted-foreground); font-size: .8rem; line-height: 1.3 }
+.save-bar p { display: grid; margin: 0 1.25rem 0 0; color: var(--muted-foreground); font-size: .8rem; line-height: 1.3 }
 .save-bar p:last-of-type { margin-inline-end: auto }
 .save-bar output { color: var(--foreground); font-size: 1.15rem; font-weight: 600; font-variant-numeric: tabular-nums }
-@media (max-width: 47.99rem) { .save-bar { bottom: 4.5rem } }
+@media (max-width: 47.99rem) {
+  .save-bar { bottom: 4.5rem }
+  .save-bar .wide-only { display: none }
+}
 
 /* Figures that add up, as on a receipt. */
-.tally { display: grid; grid-template-columns: 1fr; gap: .4rem }
+.tally { display: grid; margin: 0; grid-template-columns: 1fr; gap: .4rem }
 .tally > div { display: flex; justify-content: space-between; gap: 1rem }
 .tally dt { color: inherit; font: inherit }
-.tally dd { white-space: nowrap; font-variant-numeric: tabular-nums }
+.tally dd { margin: 0; white-space: nowrap; font-variant-numeric: tabular-nums }
 .tally > .total { padding-top: .5rem; border-top: 1px dashed var(--input); font-weight: 600 }
 blockquote { white-space: pre-line; overflow-wrap: anywhere }
 

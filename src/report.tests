@@ -35,8 +35,8 @@ test "a coordinator enters the buyer's weights and prices, and sees what became 
     tab.click("Save")
     expect rows(tab, ".ends > div > *", 3) == [
       "Sold in grade | 90 kg | 90% of 100 kg",
-      "Downgraded | 7 kg | 7%, which cost Rp18,900",
-      "Lost | 3 kg | 3%, which cost Rp12,600",
+      "Downgraded | 7 kg | 7% (−Rp18,900)",
+      "Lost | 3 kg | 3% (−Rp12,600)",
     ]
     expect tab.attribute(css(".split-bar .downgraded"), "style")?.contains("flex-grow: 7000")
       == true

@@ -31,8 +31,8 @@ test "the overview adds up the weighed loads of the period that's chosen"
     tab = ani.open_tab("/")
     expect rows(tab, ".ends > div > *", 3) == [
       "Sold in grade | 264 kg | 88% of 300 kg",
-      "Downgraded | 28 kg | 9.3%, which cost Rp70,000",
-      "Lost | 8 kg | 2.7%, which cost Rp17,600",
+      "Downgraded | 28 kg | 9.3% (−Rp70,000)",
+      "Lost | 8 kg | 2.7% (−Rp17,600)",
     ]
     expect tally(tab) == [
       "Worth by our weights | Rp912,000",

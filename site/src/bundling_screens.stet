@@ -96,7 +96,11 @@ view SheetPicker(table: data_table.table<Sheet>, submit: Str) {
   >
     view cell(sheet, field) {
       // A link would lead away from the form.
-      if field == "id" { {sheet_title(sheet.id)} } else { <SheetCell sheet={sheet} field={field}/> }
+      if field == "title" {
+        {sheet_title(sheet.id)}
+      } else {
+        <SheetCell sheet={sheet} field={field}/>
+      }
     }
   </data_table.Table>
   <footer class="save-bar">

@@ -1,4 +1,4 @@
-figure { display: grid; grid-template-columns: min(7.5rem, 33%) 1fr min(7.5rem, 33%); gap: .25rem 0; margin: 0; font-size: 13px; line-height: 1.25 }
+figure { display: grid; grid-template-columns: min(7.5rem, 36%) 1fr min(7.5rem, 36%); gap: .25rem 0; margin: 0; font-size: 13px; line-height: 1.25 }
 figure > small { padding-inline: 12px; white-space: nowrap }
 figure > small:first-child { text-align: end }
 figure > small + small { grid-column: 3 }

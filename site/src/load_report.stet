@@ -15,7 +15,14 @@ pub view Report(load: Load, lines: [Line], families: [Family]) {
   live comparison = compare(lines)
 
   <Results totals={@comparison.totals()}/>
-  <h2>{translate("Where it went")}</h2>
+  <hgroup>
+    <h2>{translate("Where it went")}</h2>
+    <p>
+      {translate(
+        "A shortage counts as downgraded as far as a cheaper grade of the same family has a surplus. The rest is lost."
+      )}
+    </p>
+  </hgroup>
   <div class="cards">
     for family in families { <FamilyReport family={family} comparison={@comparison}/> }
   </div>
@@ -36,7 +43,7 @@ view GradeTable(comparison: Comparison, families: [Family]) {
     .sorted_by(it => (it.line.family_id, -it.line.price))
     .map(outcome => GradeRow { grade: grade_name(families, outcome.line.grade_id), outcome })
   live columns = [
-    column("grade", translate("Grade")),
+    column("grade", translate("Grade"), width: 160),
     column("outcome.line.price", translate("Price per kg")),
     column("outcome.line.weighed_in", translate("Weighed in")),
     column("outcome.line.weighed_out", translate("Weighed out")),

@@ -2,7 +2,7 @@
 import icons { Icon }
 import locale
 import messages { translate }
-import extra/data_table { Column, DataTable, column }
+import extra/data_table { DataTable, column }
 import ../../src/account
 import ../../src/loads { Summary }
 import ./layout { Shell }
@@ -21,7 +21,7 @@ view LoadsScreen() at "/loads" in Shell {
   live me = await Server.account.me()
   live summaries = await Server.loads.list()
   live columns = [
-    Column { ..column("id", translate("Load")), numeric: false },
+    column("title", translate("Load"), has_data: false),
     column("sent_on", translate("Sent on")),
     column("buyer", translate("Buyer"), filter: true),
     column("grams", translate("Weighed in")),
@@ -29,7 +29,8 @@ view LoadsScreen() at "/loads" in Shell {
     column("totals.lost", translate("Lost")),
     column("totals.paid", translate("Sold for")),
   ]
-  live table = data_table.table(@summaries, load => "{load.id}", @columns, default_sort: "-id")
+  live table =
+    data_table.table(@summaries.reversed(), load => "{load.id}", @columns, default_sort: "-sent_on")
 
   <Heading
     title={translate("Loads")}
@@ -51,7 +52,7 @@ view LoadsScreen() at "/loads" in Shell {
 
 view LoadCell(load: Summary, field: Text) {
   match field {
-    "id" => <a class="row-link" href="/loads/{load.id}">{load_title(load.id)}</a>
+    "title" => <a class="row-link" href="/loads/{load.id}">{load_title(load.id)}</a>
     "sent_on" => "{locale.date(load.sent_on)}"
     "buyer" => "{load.buyer}"
     "grams" => "{kg(load.grams)}"

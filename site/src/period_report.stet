@@ -93,7 +93,7 @@ view Bar(load: LoadResult, tallest: Int) {
 
 view Buyers(buyers: List<BuyerResult>) {
   live columns = [
-    column("buyer", translate("Buyer")),
+    column("buyer", translate("Buyer"), width: 200),
     column("load_count", translate("Loads")),
     column("totals.weighed_in", translate("Weighed in")),
     column("downgraded", translate("Downgraded"), numeric: true, has_data: false),

@@ -58,7 +58,7 @@ pub view SheetWeights(sheet: Sheet) {
 
 pub fn sheet_columns() -> List<Column> {
   [
-    Column { ..column("id", translate("Sheet")), numeric: false },
+    column("title", translate("Sheet"), has_data: false),
     column("volunteer", translate("Volunteer")),
     column("collected_on", translate("Collected on")),
     column("place", translate("Collection point")),
@@ -68,7 +68,7 @@ pub fn sheet_columns() -> List<Column> {
 
 pub view SheetCell(sheet: Sheet, field: Text) {
   match field {
-    "id" => <a class="row-link" href="/sheets/{sheet.id}">{sheet_title(sheet.id)}</a>
+    "title" => <a class="row-link" href="/sheets/{sheet.id}">{sheet_title(sheet.id)}</a>
     "volunteer" => "{sheet.volunteer}"
     "collected_on" => "{locale.date(sheet.collected_on)}"
     "place" => "{sheet.place}"

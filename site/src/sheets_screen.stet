@@ -36,13 +36,13 @@ view SheetsScreen(
   }
 
   live stages = Stage.all.map(stage => FilterOption { value: stage.name, label: stage_name(stage) })
-  live columns = sheet_columns() + [column("stage", translate("Status"), options: @stages)]
+  live columns = sheet_columns()
+    + [column("stage", translate("Status"), options: @stages, cell_class: "card-top")]
   live table = data_table.table(
     @found.rows,
     sheet => "{sheet.id}",
     @columns,
     @query,
-    default_sort: "-id",
     server_total: @found.total,
     is_loading: @found.query != @query,
     on.query: (@search, @filter, @sort, @page, @page_size) = value.parts(),

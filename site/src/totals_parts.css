@@ -1,10 +1,9 @@
-.split-bar { display: flex; gap: 2px; height: .6rem; min-width: 5rem; overflow: hidden; border-radius: 4px; print-color-adjust: exact }
-.split-bar.tall { height: 1.75rem; border-radius: 8px }
+.split-bar { display: flex; gap: 2px; height: 1.75rem; overflow: hidden; border-radius: 8px; print-color-adjust: exact }
 .split-bar span { min-width: 2px; background: var(--fate) }
 
-.ends { display: grid; grid-template-columns: repeat(3, 1fr); gap: 1rem }
+.ends { display: grid; margin: 0; grid-template-columns: repeat(3, 1fr); gap: 1rem }
 .ends dt { color: inherit; font-weight: 500 }
-.ends dd { color: var(--muted-foreground); font-size: .875rem }
+.ends dd { margin: 0; color: var(--muted-foreground); font-size: .875rem }
 .ends dt + dd { color: inherit; font-size: clamp(1.25rem, 3vw, 2rem); font-weight: 650; letter-spacing: -.02em }
 
 @media (max-width: 36rem) {

@@ -5,7 +5,6 @@ import ./units { kg, money, share, signed, to_rupiah }
 
 table Say                              | text: Literal? {
   of_weight(share: Text, weight: Text) | `{share} of {weight}`
-  cost(share: Text, money: Text)       | `{share}, which cost {money}`
 }
 
 Say is translated
@@ -22,7 +21,7 @@ view Split(totals: Totals) {
   live whole = totals.weighed_in
 
   <div class="stack">
-    <SplitBar totals={totals} class="tall"/>
+    <SplitBar totals={totals}/>
     <dl class="ends">
       <div>
         <dt class="dot in-grade">{translate("Sold in grade")}</dt>
@@ -32,25 +31,25 @@ view Split(totals: Totals) {
       <div>
         <dt class="dot downgraded">{translate("Downgraded")}</dt>
         <dd>{kg(totals.downgraded)}</dd>
-        <dd>{say(:cost(share(totals.downgraded, @whole), money(totals.downgrade_cost)))}</dd>
+        <dd>"{share(totals.downgraded, @whole)} ({signed(-totals.downgrade_cost)})"</dd>
       </div>
       <div>
         <dt class="dot lost">{translate("Lost")}</dt>
         <dd>{kg(totals.lost)}</dd>
-        <dd>{say(:cost(share(totals.lost, @whole), money(totals.lost_cost)))}</dd>
+        <dd>"{share(totals.lost, @whole)} ({signed(-totals.lost_cost)})"</dd>
       </div>
     </dl>
   </div>
 }
 
-pub view SplitBar(totals: Totals, ...div) {
+view SplitBar(totals: Totals) {
   live parts: List<(Literal, Int)> = [
     ("in-grade", totals.in_grade),
     ("downgraded", totals.downgraded),
     ("lost", totals.lost),
   ]
 
-  <div class="split-bar" aria-hidden="true" ...>
+  <div class="split-bar" aria-hidden="true">
     for (kind, grams) in @parts if grams > 0 key kind {
       <span class={kind} style.flex-grow="{grams}"></span>
     }
