@@ -68,3 +68,21 @@ test "a volunteer who is changing a sheet as it's bundled is told why that's too
     expect tally(tab) == ["Cardboard | 2 kg", "Total | 2 kg"]
   })
 }
+
+test "an earlier buyer is offered, and a blank one is refused" {
+  play(() => {
+    (sri, ani, _) = new_group()
+    for buyer in ["Pak Joko", "UD Maju", "Pak Joko"] {
+      _ = bundle(sri, [hand_in(ani, [(cardboard, 2)])], buyer)
+    }
+
+    tab = sri.open_tab("/loads/new")
+    tab.type("Buyer", " ")
+    tab.press("enter")
+    expect tab.is_visible("Enter a name of up to 60 characters.")
+    tab.type("Buyer", "jok")
+    expect tab.texts(role(:option)) == ["Pak Joko"]
+    tab.click(role(:option))
+    expect tab.value("Buyer") == "Pak Joko"
+  })
+}

@@ -3,9 +3,11 @@ import calls
 import editing { Draft }
 import messages { translate }
 import router
+import text_search
 import extra/data_table
+import widgets/combobox { Combobox }
 import ../../src/bundling
-import ../../src/loads { Details }
+import ../../src/loads { Details, Summary }
 import ../../src/sheets { Sheet }
 import ./layout { Shell }
 import ./loads_screen { load_title }
@@ -68,21 +70,38 @@ view AddSheetsScreen(id: Int) at "/loads/{id}/add" in Shell {
 
 pub view LoadFields(edit details: Draft<Details>) {
   live earlier = Server.loads.list()
+  live typed = @details.buyer.text()
 
-  <Field
-    label={translate("Buyer")}
-    value={edit @details.buyer}
-    list="buyers"
-    autocomplete="off"
-    required
-  />
-  <datalist id="buyers">
-    for buyer in Set.of((@earlier else []).map(load => copy load.buyer)) {
-      <option value={buyer}></option>
-    }
-  </datalist>
+  <div>
+    <label>
+      {translate("Buyer")}
+      <Combobox
+        text={@typed}
+        options={buyers_like(@typed, @earlier else [])}
+        no_options=""
+        required
+        form-part={edit @details.buyer}
+        on.input={editing.enter(edit @details.buyer, value)}
+        on.pick={editing.enter(edit @details.buyer, value)}
+      >
+        view row(buyer) { {buyer} }
+      </Combobox>
+    </label>
+  </div>
   <Field label={translate("Sent on")} type="date" value={edit @details.sent_on} required/>
   <Field label={translate("Note")} value={edit @details.note}/>
+}
+
+// Offering earlier buyers keeps each one's loads under the same name.
+fn buyers_like(typed: Str, earlier: [Summary]) -> List<Text> {
+  var found = List<Text>()
+  for load in reverse earlier {
+    if text_search.contains(load.buyer, typed) and not found.has(load.buyer) {
+      found.push(load.buyer)
+    }
+  }
+
+  found
 }
 
 view SheetPicker(table: data_table.table<Sheet>, submit: Str) {
