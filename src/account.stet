@@ -1,5 +1,5 @@
 // Joining, signing in, and a user's own account.
-import calls
+import calls { Edit }
 import server/backend { Password, Session, User }
 import ../share/joining { anyone_may_join }
 import ../share/values { Name }
@@ -13,8 +13,17 @@ pub data Me { name: Name, role: Role }
 
 // This is all that someone may see while they wait to be let in.
 export query me(user: User, db: State) -> Me {
-  name = db.names.get(user.id) else panic("every account is made with a name")
-  Me { name, role: roles.with_rank(user.role) }
+  Me { name: own_name(db, user), role: roles.with_rank(user.role) }
+}
+
+export mutation rename(user: User, edit db: State, change: Edit<Name>) -> Name {
+  name = change.over(own_name(db, user))
+  db.names.put(user.id, name)
+  name
+}
+
+fn own_name(db: State, user: User) -> Name {
+  db.names.get(user.id) else panic("every account is made with a name")
 }
 
 // The page calls this twice: the first call mails a code, and the second brings it. Without that, a

@@ -91,3 +91,12 @@ test "signing out clears every tab" with scenarios, test_tabs {
     expect tab.is_visible("Sign in") and not tab.is_visible("Overview")
   })
 }
+
+test "the first coordinator gives herself her own name" with scenarios, test_tabs {
+  play(() => {
+    tab = signed_in("sri").open_tab("/account")
+    tab.type("Name", "Bu Sri")
+    tab.click("Change name")
+    expect tab.is_visible("Your name has been changed.") and tab.is_visible("Bu Sri")
+  })
+}

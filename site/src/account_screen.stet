@@ -1,7 +1,8 @@
 // A user's own account.
+import editing { Draft }
 import messages { translate }
 import widgets/toasts
-import ../../src/account
+import ../../src/account { Me }
 import ./layout { Shell }
 import ./parts { Field, Heading }
 import ./people_screen { role_name }
@@ -12,7 +13,24 @@ view AccountScreen() at "/account" in Shell {
   <Heading title={translate("Your account")} detail={role_name(@me.role)}>
     <button on.click={Server.sign_out("/")}>{translate("Sign out")}</button>
   </Heading>
-  <div class="columns"><PasswordForm/></div>
+  <div class="columns"><NameForm me={@me}/><PasswordForm/></div>
+}
+
+view NameForm(me: Me) {
+  var draft = Draft.of(me.name)
+
+  <form
+    class="card"
+    edits={edit @draft}
+    key={1}
+    on.submit={
+      await Server.account.rename(form)
+      toasts.show(translate("Your name has been changed."), kind: :success)
+    }
+  >
+    <Field label={translate("Name")} value={edit @draft} required autocomplete="name"/>
+    <footer><button>{translate("Change name")}</button></footer>
+  </form>
 }
 
 view PasswordForm() {
