@@ -10,6 +10,8 @@
 
 .brand { line-height: 1.15; white-space: normal; text-wrap: balance }
 .me { display: flex; align-items: center; gap: .6rem; min-width: 0; color: inherit; font-weight: 500; text-decoration: none }
+.language { justify-self: start; padding: .25rem .5rem; border: 1px solid #ffffff55; border-radius: 6px; color: inherit; font-size: .8rem; font-weight: 600; text-decoration: none }
+.row > .language { margin-inline-start: auto }
 
 .cover { display: grid; min-height: 100dvh; grid-template-rows: auto 1fr }
 .cover aside { display: grid; gap: 1rem; align-content: center; padding: clamp(1.5rem, 6vw, 5rem); background: var(--forest); color: #f4f1e4 }

@@ -1,6 +1,7 @@
 // The frames that go around the screens.
 import avatar { Avatar }
 import icons { Icon }
+import locale
 import messages { translate }
 import router
 import widgets/dialog
@@ -49,6 +50,7 @@ pub view Shell(children: view()) in Layout {
           <Avatar name={@me.name}/>
           <span class="wide-only">{@me.name}</span>
         </a>
+        <LanguageLink/>
       </div>
     </header>
     <main class="flow">children()</main>
@@ -62,6 +64,17 @@ view NavLink(section: Str, children: view()) {
     children()
   </a>
 }
+
+// Each language is named in itself, for someone who can't read the other.
+view LanguageLink() {
+  if is_indonesian() {
+    <a class="language" href="?lang=en" lang="en" aria-label="English">"EN"</a>
+  } else {
+    <a class="language" href="?lang=id" lang="id" aria-label="Bahasa Indonesia">"ID"</a>
+  }
+}
+
+pub fn is_indonesian() -> Bool { locale.language().starts_with("id") }
 
 // Goes around the screens for someone who can't sign in yet.
 pub view Entrance(children: view()) in Layout { <Cover>children()</Cover> }
@@ -77,6 +90,7 @@ pub view Cover(children: view()) {
           "Check your waste bank's weights against the buyer's, and see what was downgraded and what went missing."
         )}
       </p>
+      <LanguageLink/>
     </aside>
     <main class="stack">children()</main>
   </div>

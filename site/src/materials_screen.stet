@@ -1,10 +1,9 @@
 // The price list, which only a coordinator gets buttons for.
 import icons { Icon }
-import locale
 import messages { translate }
 import ../../src/account
 import ../../src/materials { Family, Grade }
-import ./layout { Shell }
+import ./layout { Shell, is_indonesian }
 import ./material_forms { FamilyEditor, GradeEditor, NewFamilyForm, NewGradeForm }
 import ./parts { FormDialog, Heading }
 import ./units { rupiah }
@@ -53,9 +52,7 @@ pub view NoMaterials(may_edit: Bool) {
       <button
         class="primary"
         on.click={
-          await Server.materials.add_usual(
-            if locale.language().starts_with("id") { :indonesian } else { :english }
-          )
+          await Server.materials.add_usual(if is_indonesian() { :indonesian } else { :english })
         }
       >
         {translate("Start with the usual price list")}

@@ -8,7 +8,7 @@ import ../../src/materials { Family }
 import ../../src/sheet_entry { FormLine, SheetForm }
 import ./layout { Shell }
 import ./materials_screen { NoMaterials }
-import ./parts { Field, Heading }
+import ./parts { Field, Heading, WeightInput }
 import ./sheet_parts { sheet_title }
 import ./units { kg, today }
 
@@ -122,13 +122,11 @@ view FamilyFields(edit sheet: Draft<SheetForm>, saved: SheetForm, family: Family
           <label>
             {grade.details.name}
             <span class="input">
-              <input
+              <WeightInput
                 aria-label={grade.details.name}
-                inputmode="decimal"
-                autocomplete="off"
+                typed={@sheet.lines[i].weight.text()}
                 value={edit @sheet.lines[i].weight}
               />
-              <span>"kg"</span>
             </span>
           </label>
         </div>

@@ -8,7 +8,7 @@ import ../../src/materials { Family }
 import ../../src/weighing { BuyerLine }
 import ./layout { Shell }
 import ./loads_screen { load_title }
-import ./parts { Heading }
+import ./parts { Heading, WeightInput }
 import ./units { kg, money }
 
 table Say                  | text: Literal? {
@@ -103,14 +103,12 @@ view LineFields(edit line: Draft<BuyerLine>, grade: Str) {
     </div>
     <div>
       <label class="input">
-        <input
+        <WeightInput
           aria-label={say(:weight_of(grade))}
-          inputmode="decimal"
-          autocomplete="off"
           required={@weighed_in > 0}
+          typed={@line.weight.text()}
           value={edit @line.weight}
         />
-        <span>"kg"</span>
       </label>
     </div>
     <div>
