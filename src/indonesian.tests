@@ -2,7 +2,7 @@
 import test_tabs { BrowserTab, css, open_blank_tab }
 import server/scenarios
 import ./account { signed_in }
-import ./helpers { tally }
+import ./helpers { bundle, cardboard, hand_in, mixed_paper, tally, weigh }
 import ./main { play }
 
 with scenarios, test_tabs
@@ -41,5 +41,26 @@ test "a price with a point for its thousands isn't taken for a few rupiah" {
     tab.type("Harga biasa (Rp per kg)", "2.000")
     tab.click("Simpan")
     expect tab.texts(css(".field-error")) == ["Angka itu bisa dibaca dua cara. Tulis 2000 atau 2."]
+  })
+}
+
+test "no screen is wider than a small phone" {
+  set_time_limit(2m)
+  play(() => {
+    (tab, sri) = (sris_phone(), signed_in("sri"))
+    for _ in 0..2 {
+      _ = bundle(sri, [hand_in(sri, [(cardboard, 1234.567)])], "UD Sumber Rejeki")
+    }
+
+    weigh(sri, 1, [(cardboard, 1000), (mixed_paper, 200)])
+    _ = hand_in(sri, [(cardboard, 2)])
+    tab.resize(360, 700)
+    for address in [
+      "/", "/sheets", "/sheets/new", "/loads", "/loads/1", "/loads/2", "/loads/2/weigh",
+      "/materials", "/people",
+    ] {
+      tab.visit(address)
+      expect not tab.overflows_horizontally(css("main"))
+    }
   })
 }

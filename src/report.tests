@@ -163,3 +163,20 @@ test "the list of loads and a copied summary have the report's figures" {
       """
   })
 }
+
+test "a sheet that's taken out while the weights are being typed stops the first save" {
+  play(() => {
+    (sri, _) = with_bundled_load()
+    tab = sri.open_tab("/loads/1/weigh")
+    for grade in ["Clear bottles", "Mixed plastic", "Mixed paper"] {
+      tab.type("Buyer's weight for {grade}", "20")
+    }
+
+    sri.open_tab("/loads/1", browser: "phone").click("Take out Sheet 2")
+    expect test_tabs.becomes_true(15s, () => tab.is_visible("We weighed 35 kg"))
+    tab.click("Save")
+    expect helpers.load(sri, 1).is_open and tab.value("Buyer's weight for Clear bottles") == "20"
+    tab.click("Save")
+    expect tally(tab).last() == "Sold for | Rp124,000"
+  })
+}

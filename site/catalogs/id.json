@@ -298,7 +298,7 @@
   "text: Extra weight": "Kelebihan berat",
   "text: Rounding": "Pembulatan",
   "text: The buyer's weights": "Timbangan pengepul",
-  "text: Copy each weight and price from the receipt, and check that the total matches it.": "Salin setiap berat dan harga dari nota, lalu pastikan jumlahnya sama.",
+  "text: Copy each weight and price from the receipt, and check that the total matches it. If the buyer took none of a grade, enter 0 kg and keep its price.": "Salin setiap berat dan harga dari nota, lalu pastikan jumlahnya sama. Jika suatu jenis tidak ada di nota, isi 0 kg dan biarkan harganya.",
   "text: Receipt total": "Jumlah nota",
   "text: None collected": "Tidak ada setoran",
   "text: Buyer's weight": "Berat di nota",

@@ -10,7 +10,7 @@
 
 /* On a phone, a grade's name goes above its fields, so that no figure is cut off. */
 @media (max-width: 32rem) {
-  .line { grid-template-columns: 1fr 1fr; row-gap: .25rem; align-items: start }
+  .line { grid-template-columns: repeat(2, minmax(0, 1fr)); row-gap: .25rem; align-items: start }
   .line h2, .grade { grid-column: 1 / -1 }
   .grade { display: flex; justify-content: space-between; gap: 1rem }
   .line > small { text-align: start }

@@ -40,7 +40,7 @@ view WeighingScreen(id: Int) at "/loads/{id}/weigh" in Shell {
   >
     <p>
       {translate(
-        "Copy each weight and price from the receipt, and check that the total matches it."
+        "Copy each weight and price from the receipt, and check that the total matches it. If the buyer took none of a grade, enter 0 kg and keep its price."
       )}
     </p>
     <div class="cards">
