@@ -80,6 +80,10 @@ pub fn compare(lines: [Line]) -> Comparison {
 }
 
 pub fn Comparison.totals(self) -> Totals {
+  claim if @outcomes.all(it => it.in_grade + it.downgraded + it.lost == it.line.weighed_in) {
+    result.in_grade + result.downgraded + result.lost == result.weighed_in
+  }
+
   claim if @money_adds_up() {
     result.worth - result.downgrade_cost - result.lost_cost + result.extra_value == result.paid
   }
