@@ -1,0 +1,138 @@
+// What each rule in `State.rules` and `State.invariants` tests, given the State before a change and
+// after it.
+part of state
+
+// ## The price list
+
+fn same_price_list(before: State, after: State) -> Bool {
+  after.families.all_changes(before.families, (_, _, _) => false)
+    and after.grades.all_changes(before.grades, (_, _, _) => false)
+}
+
+fn grades_stay(before: State, after: State) -> Bool {
+  after.grades.all_changes(before.grades, (_, old_grade, new_grade) => {
+    old_grade is none or old_grade?.family_id == new_grade?.family_id
+  })
+}
+
+// ## Sheets
+
+fn writes_own_sheets(before: State, after: State, user_id: Str, rank: Int) -> Bool {
+  after.sheets.all_changes(before.sheets, (_, old_row, new_row) => {
+    writing_of(old_row) == writing_of(new_row)
+      or (roles.is_member(rank) and is_own(old_row, user_id) and is_own(new_row, user_id))
+  })
+}
+
+fn changes_are_handed_in(before: State, after: State) -> Bool {
+  after.sheets.all_changes(before.sheets, (_, old_row, new_row) => {
+    writing_of(old_row) == writing_of(new_row) or status_of(new_row) is none | some(:handed_in)
+  })
+}
+
+fn decides_nothing(before: State, after: State, user_id: Str) -> Bool {
+  after.sheets.all_changes(before.sheets, (_, _, new_row) => {
+    is_own(new_row, user_id) and status_of(new_row) is none | some(:handed_in)
+  })
+}
+
+// This also keeps a sheet from going straight from one load to another.
+fn bundles_only_accepted(before: State, after: State) -> Bool {
+  after.sheets.all_changes(before.sheets, (_, old_row, new_row) => {
+    load_of(new_row) is none
+      or load_of(new_row) == load_of(old_row)
+      or status_of(old_row) is some(:accepted)
+  })
+}
+
+// A coordinator may still change a bundled sheet's status, to take it out of its load.
+fn bundled_sheets_stay(before: State, after: State, is_coordinator: Bool) -> Bool {
+  after.sheets.all_changes(before.sheets, (_, old_row, new_row) => {
+    load_of(old_row) is none or (is_coordinator and writing_of(old_row) == writing_of(new_row))
+  })
+}
+
+// ## Loads
+
+fn weighed_loads_stay(before: State, after: State) -> Bool {
+  after.sheets.all_changes(before.sheets, (_, old_row, new_row) => {
+    load_of(old_row) == load_of(new_row)
+      or not (before.is_weighed(load_of(old_row)) or after.is_weighed(load_of(new_row)))
+  })
+}
+
+fn receipts_stay(before: State, after: State) -> Bool {
+  after.loads.all_changes(before.loads, (_, old_load, new_load) => {
+    (earlier, later) = (old_load?.receipts else [], new_load?.receipts else [])
+    earlier.size <= later.size and later[..earlier.size] == earlier
+  })
+}
+
+fn sheets_have_loads(before: State, after: State) -> Bool {
+  State { sheets, loads, .. } = after
+  has_load = sheets.all_changes(before.sheets, (_, _, new_row) => {
+    if load_of(new_row) is some(id) { loads.has(id) } else { true }
+  })
+
+  has_load
+    and loads.all_changes(
+      before.loads,
+      (id, _, _) => loads.has(id) or sheets.count_by(it => it.load, id) == 0,
+    )
+}
+
+fn receipts_agree(before: State, after: State) -> Bool {
+  after.loads.all_changes(before.loads, (id, _, new_load) => {
+    load = new_load else return true
+    lines = load.lines() else return true
+    after.agrees_with_sheets(id, lines)
+  })
+}
+
+// ## Reading rows
+// A row is none before it's added and after it's removed.
+
+fn sheet_in(row: Private<Sheet>?) -> Sheet? {
+  stored = try row
+  stored.read(private_rows.read_as(stored.owner))
+}
+
+fn status_of(row: Private<Sheet>?) -> Status? { sheet_in(row)?.status }
+fn load_of(row: Private<Sheet>?) -> Int? { (try status_of(row)).load_id() }
+
+// Who wrote a sheet, and what they wrote.
+fn writing_of(row: Private<Sheet>?) -> (Text, Collection)? {
+  ((try row).owner, (try sheet_in(row)).collection)
+}
+
+fn is_own(row: Private<Sheet>?, user_id: Str) -> Bool { row is none or row?.owner == user_id }
+
+fn State.is_weighed(self, load_id: Int?) -> Bool {
+  load_id is some(id) and @loads.get(id) is some(load) and not load.is_open
+}
+
+// Whether there's one line for each grade, with its real family and its weight on the sheets.
+fn State.agrees_with_sheets(self, load_id: Int, lines: [Line]) -> Bool {
+  rows = @sheets.all_with_key(it => it.load, load_id).values()
+  weights = rows.flat_map(row => sheet_in(row)?.collection.weights else [])
+  Set.of(lines.map(line => line.grade_id)).size == lines.size
+    and lines.sum(line => line.weighed_in) == weights.sum(weight => weight.grams)
+    and lines.all(line => {
+      @grades.get(line.grade_id)?.family_id == line.family_id
+        and line.weighed_in
+          == weights.filter(it => it.grade_id == line.grade_id).sum(it => it.grams)
+    })
+}
+
+// The proofs of the rules need this of a loop that edits several sheets.
+pub spec fn is_kept_or_moved(
+  old_row: Private<Sheet>?,
+  new_row: Private<Sheet>?,
+  from: Status,
+  to: Status,
+) -> Bool {
+  identical(old_row, new_row)
+    or (writing_of(old_row) == writing_of(new_row)
+      and status_of(old_row) == from
+      and status_of(new_row) == to)
+}
