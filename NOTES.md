@@ -2,7 +2,7 @@
 
 ## Open questions about the spec
 - **What if the buyer weighs more than was collected, or grades something up?** The spec has three ends for a gram, and none is "upgraded". So a shortage in a cheaper grade is lost even beside a surplus in a better one. A surplus that downgrading doesn't explain is shown and priced by itself, as extra weight.
-- **Which grade is better?** The one that this buyer paid more for in this load. Nothing is downgraded between two grades of the same price.
+- **Which grade is better?** The one that this buyer paid more for in this load. Nothing is downgraded between two grades of the same price. A grade that the buyer took none of goes by its usual price, unless the coordinator enters another.
 - **Which shortage does a surplus come from, if there are several?** The best-paid surplus is explained first, and from the shortage that's nearest to it in price. That choice moves money between "downgraded" and "lost", but not their sum.
 - **Is bundling final?** A coordinator can take a sheet back out of an open load, so that a slip can be mended. It's then no longer bundled, and its volunteer can change it again.
 - **May a coordinator accept their own sheet?** Yes, since a small group may have only one coordinator. A sheet shows who accepted it.
@@ -32,7 +32,8 @@ The comparison:
 
 ## Other rules that a user would notice
 - Weights are kept to the gram, and prices in whole rupiah per kilogram.
-- A sheet has at least one weight, and can't be dated after today.
+- A sheet has at least one weight, and can't be dated after today, which begins at midnight in Papua. Nothing is dated before 2008.
+- A grade can weigh up to 5,000 kg on a sheet and 50,000 kg at the buyer's, and cost up to Rp1,000,000 a kilogram.
 - The buyer's weights need a figure for each grade that was collected, even if it's 0, so that a forgotten line isn't counted as lost.
 - A load keeps the prices that it was sold at, whatever happens to the price list.
 - In a field, a weight has a decimal comma, whatever the page's language. A point is taken too, unless it could mark thousands, as in 1.250.
