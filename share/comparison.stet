@@ -80,6 +80,8 @@ pub fn compare(lines: [Line]) -> Comparison {
 }
 
 pub fn Comparison.totals(self) -> Totals {
+  claim result.weighed_in == @outcomes.sum(it => it.line.weighed_in)
+  claim result.paid == @outcomes.sum(it => it.line.weighed_out * it.line.price)
   claim if @outcomes.all(it => it.in_grade + it.downgraded + it.lost == it.line.weighed_in) {
     result.in_grade + result.downgraded + result.lost == result.weighed_in
   }

@@ -102,10 +102,14 @@ fn put_in_load(edit db: State, staff: Staff, load_id: Int, seen: Seen<List<Sheet
 // Takes each of these sheets from one status to another. The caller has checked that they have the
 // first.
 fn move_sheets(edit db: State, coordinator: Member, ids: [Int], from: Status, to: Status) {
-  spec start = db.sheets
+  claim identical(db, State { ..old db, sheets: db.sheets })
+  claim every id: Int {
+    state.is_kept_or_moved((old db).sheets.row(id), db.sheets.row(id), from, to)
+  }
+
   for id in ids {
     invariant every other: Int {
-      state.is_kept_or_moved(start.row(other), db.sheets.row(other), from, to)
+      state.is_kept_or_moved((old db).sheets.row(other), db.sheets.row(other), from, to)
     }
 
     found = access.sheet(db, coordinator, id)
