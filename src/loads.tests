@@ -33,7 +33,9 @@ test "a coordinator bundles sheets, swaps one for another, and unbundles the loa
     tab.click(in_row("Sheet 3", role(:checkbox)))
     tab.click("Add")
     expect rows(tab, "#sheets li a, #sheets .number", 2) == ["Sheet 2 | 30 kg", "Sheet 3 | 400 kg"]
-    expect ani.open_tab("/loads/1").is_visible("2 sheets are from other volunteers.")
+    phone = ani.open_tab("/loads/1")
+    expect phone.is_visible("2 sheets are from other volunteers.")
+    expect phone.count(css("main button, main .button")) == 0
 
     tab.click("More")
     tab.click("Edit the details")

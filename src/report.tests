@@ -38,8 +38,10 @@ test "a coordinator enters the buyer's weights and prices, and sees what became 
       "Downgraded | 7 kg | 7% (−Rp18,900)",
       "Lost | 3 kg | 3% (−Rp12,600)",
     ]
-    expect tab.attribute(css(".split-bar .downgraded"), "style")?.contains("flex-grow: 7000")
-      == true
+    for (fate, grams) in [("in-grade", 90_000), ("downgraded", 7_000), ("lost", 3_000)] {
+      expect tab.attribute(css(".split-bar .{fate}"), "style") == "flex-grow: {grams};"
+    }
+
     expect tally(tab) == [
       "Worth by our weights | Rp261,000",
       "Downgrading | −Rp18,900",
@@ -89,6 +91,10 @@ test "a volunteer sees where each family's weight went, drawn, in words and grad
     ]
     expect ["in-grade", "downgraded", "lost", "extra"].map(fate => tab.count(css("path.{fate}")))
       == [3, 2, 1, 1]
+
+    // The lost 3 kg leaves below the other 47 kg of bottles, and ends at the last node.
+    outline = (tab.attribute(css("path.lost"), "d") else "").split(' ').list()
+    expect outline[1].starts_with("104.7") and outline[7].starts_with("213.7")
     expect rows(tab, ".differences li > *", 3) == [
       "Clear bottles bought as Mixed plastic | 5 kg | −Rp12,500",
       "Clear bottles bought as Colored bottles | 4 kg | −Rp6,000",
