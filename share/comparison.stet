@@ -20,7 +20,15 @@ pub data Outcome {
 pub data Downgrade { from: Size, to: Size, grams: Size, cost: Int }
 
 // There's an outcome for each line, in the same order.
-pub data Comparison { outcomes: List<Outcome>, downgrades: List<Downgrade> }
+pub type Comparison {
+  pub readonly outcomes: List<Outcome>,
+  pub readonly downgrades: List<Downgrade>,
+}
+  // These hold wherever a Comparison goes, so whatever reports on one can rely on them.
+  claim every outcome in @outcomes { accounts_for(outcome, outcome.line) }
+  claim every move in @downgrades { @is_priced_step_down(move) }
+  claim every i in 0..@outcomes.size { @lists_moves_of(i) }
+  claim @outcomes.sum(it => it.downgraded) == @outcomes.sum(it => it.arrived)
 
 // Five weights, and then five amounts. `worth` is what the collection would have fetched if the
 // buyer had agreed with every weight.
@@ -81,15 +89,32 @@ pub fn compare(lines: [Line]) -> Comparison {
 
 pub fn Comparison.totals(self) -> Totals {
   claim result.weighed_in == @outcomes.sum(it => it.line.weighed_in)
+  claim result.in_grade == @outcomes.sum(it => it.in_grade)
+  claim result.downgraded == @outcomes.sum(it => it.downgraded)
+  claim result.lost == @outcomes.sum(it => it.lost)
+  claim result.extra == @outcomes.sum(it => it.extra)
+  claim result.worth == @outcomes.sum(it => it.line.weighed_in * it.line.price)
+  claim result.downgrade_cost == @downgrades.sum(it => it.cost)
+  claim result.lost_cost == @outcomes.sum(it => it.lost * it.line.price)
+  claim result.extra_value == @outcomes.sum(it => it.extra * it.line.price)
   claim result.paid == @outcomes.sum(it => it.line.weighed_out * it.line.price)
-  claim if @outcomes.all(it => it.in_grade + it.downgraded + it.lost == it.line.weighed_in) {
-    result.in_grade + result.downgraded + result.lost == result.weighed_in
-  }
-
+  claim result.in_grade + result.downgraded + result.lost == result.weighed_in
   claim if @money_adds_up() {
     result.worth - result.downgrade_cost - result.lost_cost + result.extra_value == result.paid
   }
 
+  // The harm would be to blame the buyer's sorting for what went missing, or the other way round.
+  // Downgraded weight still reached the buyer's scale, and lost weight didn't.
+  spec weighed_out = @outcomes.sum(it => it.line.weighed_out)
+  claim result.in_grade + result.downgraded + result.extra == weighed_out
+  claim result.lost - result.extra == result.weighed_in - weighed_out
+
+  // If the buyer found no surplus at all, nothing is put down to downgrading.
+  claim if @outcomes.all(it => it.line.weighed_out <= it.line.weighed_in) {
+    result.downgraded == 0 and result.downgrade_cost == 0
+  }
+
+  prove every move in @downgrades { @outcomes[move.to].arrived >= move.grams }
   Totals {
     weighed_in: @outcomes.sum(it => it.line.weighed_in),
     in_grade: @outcomes.sum(it => it.in_grade),
@@ -117,6 +142,15 @@ spec fn is_step_down(lines: [Line], from: Int, to: Int) -> Bool {
     and 0 <= to < lines.size
     and lines[from].family_id == lines[to].family_id
     and lines[from].price > lines[to].price
+}
+
+spec fn Comparison.is_priced_step_down(self, move: Downgrade) -> Bool {
+  if move.from >= @outcomes.size or move.to >= @outcomes.size { return false }
+  (from, to) = (@outcomes[move.from].line, @outcomes[move.to].line)
+  move.grams > 0
+    and from.family_id == to.family_id
+    and from.price > to.price
+    and move.cost == move.grams * (from.price - to.price)
 }
 
 spec fn Comparison.lists_moves_of(self, i: Int) -> Bool {
@@ -180,6 +214,9 @@ fn steps_down(lines: [Line]) -> List<(Size, Size)> {
 
 // Treats as much as it can of one line's shortage and another's surplus as downgrading.
 fn Comparison.explain(edit self, from: Size, to: Size) {
+  proved require from < @outcomes.size and to < @outcomes.size
+  proved require @outcomes[from].line.family_id == @outcomes[to].line.family_id
+  proved require @outcomes[from].line.price > @outcomes[to].line.price
   claim if (old self).money_adds_up() { @money_adds_up() }
 
   grams = min(@outcomes[from].lost, @outcomes[to].extra)
