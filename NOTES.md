@@ -3,7 +3,7 @@
 ## Open questions about the spec
 - **What if the buyer weighs more than was collected, or grades something up?** The spec has three ends for a gram, and none is "upgraded". So a shortage in a cheaper grade is lost even beside a surplus in a better one. A surplus that downgrading doesn't explain is shown and priced by itself, as extra weight.
 - **Which grade is better?** The one that this buyer paid more for in this load. Nothing is downgraded between two grades of the same price. A grade that the buyer took none of goes by its usual price, unless the coordinator enters another.
-- **Which shortage does a surplus come from, if there are several?** The best-paid surplus is explained first, and from the shortage that's nearest to it in price. That choice moves money between "downgraded" and "lost", but not their sum.
+- **Which shortage does a surplus come from, if there are several?** The best-paid surplus is explained first, and from the shortage that's nearest to it in price. That choice moves money between "downgraded", "lost" and "extra", but doesn't change what the load sold for. If two prices tie, the grade that was added to the price list first goes first, which changes none of the load's totals.
 - **Is bundling final?** A coordinator can take a sheet back out of an open load, so that a slip can be mended. It's then no longer bundled, and its volunteer can change it again.
 - **May a coordinator accept their own sheet?** Yes, since a small group may have only one coordinator. A sheet shows who accepted it.
 

@@ -66,6 +66,14 @@ pub fn compare(lines: [Line]) -> Comparison {
     }
   }
 
+  // No pair of grades is passed over for one that should come later, which leaves just one
+  // matching.
+  claim every i in 0..lines.size {
+    every j in 0..lines.size {
+      if is_step_down(lines, i, j) { result.had_its_turn(lines, i, j) }
+    }
+  }
+
   // A downgrade costs the difference in price, and every rupiah is accounted for too.
   claim every move in result.downgrades {
     move.cost == move.grams * (lines[move.from].price - lines[move.to].price)
@@ -77,8 +85,9 @@ pub fn compare(lines: [Line]) -> Comparison {
   steps = steps_down(lines)
   for done, (from, to) in steps {
     invariant comparison.money_adds_up()
-    invariant every k in 0..done {
-      comparison.outcomes[steps[k].0].lost == 0 or comparison.outcomes[steps[k].1].extra == 0
+    invariant every k in 0..done { comparison.had_its_turn(lines, steps[k].0, steps[k].1) }
+    invariant every move in comparison.downgrades {
+      every k in done..steps.size { not must_precede(lines, steps[k], (move.from, move.to)) }
     }
 
     comparison.explain(from, to)
@@ -144,6 +153,36 @@ spec fn is_step_down(lines: [Line], from: Int, to: Int) -> Bool {
     and lines[from].price > lines[to].price
 }
 
+// The best-paid surplus is explained first, and from the cheapest shortage above it. If two prices
+// tie, the earlier line goes first.
+spec fn is_earlier_surplus(lines: [Line], a: Int, b: Int) -> Bool {
+  lines[a].price > lines[b].price or (lines[a].price == lines[b].price and a < b)
+}
+
+spec fn is_earlier_shortage(lines: [Line], a: Int, b: Int) -> Bool {
+  lines[a].price < lines[b].price or (lines[a].price == lines[b].price and a < b)
+}
+
+// Either all of this shortage went to this surplus or earlier ones, or else all of this surplus
+// came from this shortage or earlier ones.
+spec fn Comparison.had_its_turn(self, lines: [Line], from: Int, to: Int) -> Bool {
+  is_shortage_spent = @outcomes[from].lost == 0 and every move in @downgrades {
+    if move.from == from { not is_earlier_surplus(lines, to, move.to) }
+  }
+
+  is_surplus_spent = @outcomes[to].extra == 0 and every move in @downgrades {
+    if move.to == to { not is_earlier_shortage(lines, from, move.from) }
+  }
+
+  is_shortage_spent or is_surplus_spent
+}
+
+// The order of two steps only matters if they compete for a shortage or a surplus.
+spec fn must_precede(lines: [Line], a: (Size, Size), b: (Size, Size)) -> Bool {
+  (a.0 == b.0 and is_earlier_surplus(lines, a.1, b.1))
+    or (a.1 == b.1 and is_earlier_shortage(lines, a.0, b.0))
+}
+
 spec fn Comparison.is_priced_step_down(self, move: Downgrade) -> Bool {
   if move.from >= @outcomes.size or move.to >= @outcomes.size { return false }
   (from, to) = (@outcomes[move.from].line, @outcomes[move.to].line)
@@ -200,6 +239,10 @@ fn steps_down(lines: [Line]) -> List<(Size, Size)> {
     }
   }
 
+  claim every later in 0..result.size {
+    every earlier in 0..later { not must_precede(lines, result[later], result[earlier]) }
+  }
+
   var steps = List<(Size, Size)>()
   for from, better in lines {
     for to, cheaper in lines {
@@ -209,7 +252,7 @@ fn steps_down(lines: [Line]) -> List<(Size, Size)> {
     }
   }
 
-  steps.sorted_by(((from, to)) => (-lines[to].price, lines[from].price))
+  steps.sorted_by(((from, to)) => (-lines[to].price, lines[from].price, from, to))
 }
 
 // Treats as much as it can of one line's shortage and another's surplus as downgrading.

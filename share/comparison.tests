@@ -1,3 +1,5 @@
+import random
+
 const plastic = 1
 const paper = 2
 
@@ -37,6 +39,24 @@ test "a shortage goes first to the best-paid surplus" {
   expect moves(result) == [(1, 2, 5), (1, 0, 1)]
 }
 
+test "if two shortages or two surpluses tie in price, the earlier line goes first" {
+  (short, over) = (line(plastic, 9, 10, 5), line(plastic, 4, 0, 3))
+  expect moves(compare([short, over, short])) == [(0, 1, 3)]
+  expect moves(compare([over, short, over])) == [(1, 0, 3), (1, 2, 2)]
+  expect moves(compare([over, over, short, short])) == [(2, 0, 3), (2, 1, 2), (3, 1, 1)]
+}
+
+test "the order of matching decides what each kind of difference costs" {
+  // 5 g go down by Rp3 and 1 g by Rp8, which leaves 4 g lost at Rp9.
+  short =
+    compare([line(plastic, 9, 10, 5), line(plastic, 1, 0, 6), line(plastic, 4, 10, 5)]).totals()
+  expect (short.downgrade_cost, short.lost_cost, short.extra_value) == (23, 36, 0)
+
+  // 5 g go down by Rp5 and 1 g by Rp8, which leaves 4 g extra at Rp1.
+  over = compare([line(plastic, 1, 0, 5), line(plastic, 9, 10, 4), line(plastic, 4, 0, 5)]).totals()
+  expect (over.downgrade_cost, over.lost_cost, over.extra_value) == (33, 0, 4)
+}
+
 test "with no lines there's nothing to explain" {
   expect compare([]) == Comparison { outcomes: [], downgrades: [] }
 }
@@ -61,4 +81,48 @@ test "no other matching would explain more of a family's weight" (
   }))
 
   expect limits.min() == compare(lines).downgrades.sum(it => it.grams)
+}
+
+// With so few families and prices, most loads have a tie.
+type SmallPrice = Int where 0 <= it <= 3
+data SmallLine { is_paper: Bool, price: SmallPrice, weighed_in: Small, weighed_out: Small }
+
+fn lines_of(rows: [SmallLine]) -> List<Line> {
+  rows.map(
+    it => line(if it.is_paper { paper } else { plastic }, it.price, it.weighed_in, it.weighed_out)
+  )
+}
+
+// Follows NOTES.md a gram at a time, and lists the lines that each downgraded gram goes between.
+fn match_by_hand(lines: [Line]) -> List<(Int, Int)> {
+  var surplus = lines.map(it => it.weighed_out - it.weighed_in), grams = List<(Int, Int)>()
+  for paid in reverse 0..=3 {
+    for to, cheaper in lines {
+      if cheaper.price != paid { continue }
+      for hoped in paid + 1..=3 {
+        for from, better in lines {
+          if better.price != hoped or better.family_id != cheaper.family_id { continue }
+          while surplus[from] < 0 and surplus[to] > 0 {
+            surplus[from] += 1
+            surplus[to] -= 1
+            grams.push((from, to))
+          }
+        }
+      }
+    }
+  }
+
+  grams
+}
+
+test "the matching is the one that's found a gram at a time" (rows: List<SmallLine>) {
+  lines = lines_of(rows)
+  grams = moves(compare(lines)).flat_map(((from, to, count)) => List.filled(count, (from, to)))
+  expect grams.sorted() == match_by_hand(lines).sorted()
+}
+
+test "how a tie is broken changes none of a load's totals" (rows: List<SmallLine>, seed: u64) {
+  var shuffled = lines_of(rows), rng = random.new(seed)
+  rng.shuffle(edit shuffled)
+  expect compare(shuffled).totals() == compare(lines_of(rows)).totals()
 }
