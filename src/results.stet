@@ -61,9 +61,7 @@ fn Period.has(self, day: time.Date, today: time.Date) -> Bool {
 
 fn by_buyer(loads: [LoadResult]) -> List<BuyerResult> {
   var groups = Map<Text, List<LoadResult>>()
-  for load in loads {
-    groups.get_or_insert(unicode.name_key(load.buyer), []).push(load)
-  }
+  for load in loads { groups.get_or_insert(buyer_key(load.buyer), []).push(load) }
 
   buyers = groups.map((_, theirs) => BuyerResult {
     buyer: theirs[0].buyer,
@@ -73,6 +71,9 @@ fn by_buyer(loads: [LoadResult]) -> List<BuyerResult> {
 
   buyers.sorted_by(it => -it.totals.weighed_in)
 }
+
+// By itself, `name_key` only ignores the spaces at a name's ends.
+fn buyer_key(name: Str) -> Text { unicode.name_key(unicode.words(name).join("")) }
 
 // Merges the downgrades and losses that are between the same grades, and keeps the worst.
 fn costliest(all_moves: [Move]) -> List<Move> {

@@ -10,6 +10,25 @@ test "the last 90 days end today" {
   expect not Period.last_90_days.has(day("2026-12-01"), today: day("2027-03-01"))
 }
 
+test "buyers whose names differ only in case or spacing count as one" {
+  names: List<Text> = [
+    "Pak Joko",
+    " pak JOKO ",
+    "Pak  Joko",
+    "Pak\u{a0}Joko",
+    "PakJoko",
+    "Pak Jono",
+  ]
+  loads = names.map(buyer => LoadResult {
+    id: 1,
+    buyer,
+    sent_on: day("2027-01-10"),
+    totals: compare([]).totals(),
+  })
+
+  expect by_buyer(loads).map(it => "{it.buyer}: {it.load_count}") == ["Pak Joko: 5", "Pak Jono: 1"]
+}
+
 test "the overview adds up the weighed loads of the period that's chosen"
     with scenarios, test_tabs {
   play(() => {
