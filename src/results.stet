@@ -7,7 +7,7 @@ import ../share/comparison { Totals, compare }
 import ../share/moves { Move, moves_in }
 import ./access
 import ./dates
-import ./state { State }
+import ./state { Load, State }
 
 pub type Period = last_90_days | this_year | last_year | all_time
 
@@ -28,10 +28,30 @@ const costliest_count = 6
 
 export query over(user: User, db: State, now: Now, period: Period) -> Report {
   member = access.member(user)
-  family_ids = access.families(db, member).keys()
+  report(access.loads(db, member), access.families(db, member).keys(), period, dates.today(now))
+}
+
+fn report(saved: Map<Int, Load>, family_ids: [Int], period: Period, today: time.Date) -> Report {
+  // It lists each weighed load of the period once, and no others.
+  claim every id: Int {
+    is_counted =
+      saved.get(id) is some(load) and not load.is_open and period.has(load.sent_on, today)
+    result.loads.count(it => it.id == id) == if is_counted { 1 } else { 0 }
+  }
+
+  claim every listed in result.loads { saved.get(listed.id) is some(load) and listed.is_of(load) }
+  claim is_sum_of(result.totals, result.loads)
+
+  // The buyers' rows come to the same, so no load is missed or counted under two of them.
+  claim every figure: Figure {
+    result.buyers.sum(it => figure.of(it.totals)) == figure.of(result.totals)
+  }
+
+  claim every buyer in result.buyers { buyer.sums_up(result.loads) }
+
   var loads = List<LoadResult>(), all_moves = List<Move>()
-  for id, load in access.loads(db, member) {
-    if not period.has(load.sent_on, today: dates.today(now)) { continue }
+  for id, load in saved {
+    if not period.has(load.sent_on, today) { continue }
     lines = load.lines() else continue
 
     // Each load is compared by itself, so one's surplus never explains another's shortage.
@@ -60,14 +80,23 @@ fn Period.has(self, day: time.Date, today: time.Date) -> Bool {
 }
 
 fn by_buyer(loads: [LoadResult]) -> List<BuyerResult> {
-  var groups = Map<Text, List<LoadResult>>()
-  for load in loads { groups.get_or_insert(buyer_key(load.buyer), []).push(load) }
+  claim every buyer in result { buyer.sums_up(loads) }
+  claim every figure: Figure {
+    result.sum(it => figure.of(it.totals)) == loads.sum(it => figure.of(it.totals))
+  }
 
+  groups = loads.group_by(load => buyer_key(load.buyer))
   buyers = groups.map((_, theirs) => BuyerResult {
     buyer: theirs[0].buyer,
     load_count: theirs.size,
     totals: add_up(theirs),
   })
+
+  prove every figure: Figure {
+    buyers.sum(it => figure.of(it.totals)) == loads.sum(it => figure.of(it.totals))
+  } by {
+    sum_by_groups(loads, load => buyer_key(load.buyer), groups, it => figure.of(it.totals))
+  }
 
   buyers.sorted_by(it => -it.totals.weighed_in)
 }
@@ -79,18 +108,20 @@ fn buyer_key(name: Str) -> Text { unicode.name_key(unicode.words(name).join(""))
 fn costliest(all_moves: [Move]) -> List<Move> {
   var merged = Map<(Int?, Int?), Move>()
   for move in all_moves {
-    if move.amount >= 0 { continue }
+    if move.fate is :in_grade | :extra { continue }
     edit total = merged.get_or_insert((move.from, move.to), Move { ..move, grams: 0, amount: 0 })
     total.grams += move.grams
     total.amount += move.amount
   }
 
-  var worst = merged.values().sorted_by(move => move.amount)
+  var worst = merged.values().filter(move => move.amount < 0).sorted_by(move => move.amount)
   worst.truncate(costliest_count)
   worst
 }
 
 fn add_up(loads: [LoadResult]) -> Totals {
+  claim is_sum_of(result, loads)
+
   Totals {
     weighed_in: loads.sum(it => it.totals.weighed_in),
     in_grade: loads.sum(it => it.totals.in_grade),
@@ -103,4 +134,51 @@ fn add_up(loads: [LoadResult]) -> Totals {
     extra_value: loads.sum(it => it.totals.extra_value),
     paid: loads.sum(it => it.totals.paid),
   }
+}
+
+// ## For the claims
+
+type Figure =
+  | weighed_in
+  | in_grade
+  | downgraded
+  | lost
+  | extra
+  | worth
+  | downgrade_cost
+  | lost_cost
+  | extra_value
+  | paid
+
+spec fn Figure.of(self, totals: Totals) -> Int {
+  match self {
+    :weighed_in => totals.weighed_in
+    :in_grade => totals.in_grade
+    :downgraded => totals.downgraded
+    :lost => totals.lost
+    :extra => totals.extra
+    :worth => totals.worth
+    :downgrade_cost => totals.downgrade_cost
+    :lost_cost => totals.lost_cost
+    :extra_value => totals.extra_value
+    :paid => totals.paid
+  }
+}
+
+spec fn is_sum_of(totals: Totals, loads: [LoadResult]) -> Bool {
+  every figure: Figure { figure.of(totals) == loads.sum(it => figure.of(it.totals)) }
+}
+
+// Whether this row has all of its buyer's loads, and nobody else's.
+spec fn BuyerResult.sums_up(self, loads: [LoadResult]) -> Bool {
+  theirs = loads.filter(it => buyer_key(it.buyer) == buyer_key(@buyer))
+  @load_count == theirs.size and is_sum_of(@totals, theirs)
+}
+
+// A load that has been corrected goes by its newest receipt.
+spec fn LoadResult.is_of(self, load: Load) -> Bool {
+  @buyer == load.buyer
+    and @sent_on == load.sent_on
+    and load.receipts.last() is some(receipt)
+    and @totals == compare(receipt.lines).totals()
 }

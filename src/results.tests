@@ -1,5 +1,7 @@
 import test_tabs { css }
 import server/scenarios
+import ../share/comparison { Line }
+import ../share/values { Name }
 import ./helpers {
   bundle, cardboard, clear_bottles, day, hand_in, mixed_plastic, new_group, rows, tally, weigh,
 }
@@ -8,6 +10,19 @@ import ./main { play }
 test "the last 90 days end today" {
   expect Period.last_90_days.has(day("2026-12-02"), today: day("2027-03-01"))
   expect not Period.last_90_days.has(day("2026-12-01"), today: day("2027-03-01"))
+}
+
+test "a year runs from January 1 to December 31" {
+  days = ["2025-12-31", "2026-01-01", "2026-12-31", "2027-01-01", "2027-12-31", "2028-01-01"].map(
+    it => day(it)
+  )
+  today = day(each("2027-01-01", "2027-12-31"))
+  expect days.filter(it => Period.last_year.has(it, today)) == days[1..3]
+  expect days.filter(it => Period.this_year.has(it, today)) == days[3..5]
+}
+
+test "a load that's weighed before its date is among the recent ones" {
+  expect Period.last_90_days.has(day("2027-03-31"), today: day("2027-03-01"))
 }
 
 test "buyers whose names differ only in case or spacing count as one" {
@@ -27,6 +42,13 @@ test "buyers whose names differ only in case or spacing count as one" {
   })
 
   expect by_buyer(loads).map(it => "{it.buyer}: {it.load_count}") == ["Pak Joko: 5", "Pak Jono: 1"]
+}
+
+test "a grade's lost weight includes what a load priced at 0, but that alone isn't a cost" {
+  free = Move { fate: :lost, from: cardboard, to: none, grams: 2_000, amount: 0 }
+  paid_for = Move { ..free, grams: 1_000, amount: -1_600_000 }
+  expect costliest([free, paid_for]) == [Move { ..paid_for, grams: 3_000 }]
+  expect costliest([free]).is_empty()
 }
 
 test "the overview adds up the weighed loads of the period that's chosen"
@@ -81,4 +103,107 @@ test "the overview adds up the weighed loads of the period that's chosen"
       expect tab.texts(css(".trend small")).join(", ") == dates
     }
   })
+}
+
+// ## Generated loads
+
+table Spelling | typed: Name  | who: Int {
+  joko         | "Pak Joko"   | 0
+  sloppy_joko  | " pak  joko" | 0
+  maju         | "UD Maju"    | 1
+  tini         | "Bu Tini"    | 2
+}
+
+type Small = Int where 0 <= it <= 9
+data SampleLine { price: Small, weighed_in: Small, weighed_out: Small }
+
+data SampleLoad {
+  buyer: Spelling,
+  days_later: Small,
+  is_last_year: Bool,
+  is_reopened: Bool,
+  lines: [SampleLine; 6],
+}
+
+// Grades 0 to 2 are in family 0, and the rest are in family 1.
+fn lines_of(sample: SampleLoad) -> List<Line> {
+  List.filled_by(6, i => {
+    SampleLine { price, weighed_in, weighed_out } = sample.lines[i]
+    Line { grade_id: i, family_id: i / 3, price, weighed_in, weighed_out }
+  })
+}
+
+// Its first receipt was a slip, and has been corrected.
+fn saved_load(sample: SampleLoad) -> Load {
+  year = if sample.is_last_year { 2026 } else { 2027 }
+  slip = lines_of(sample).map(line => Line { ..line, weighed_out: 999 })
+  Load {
+    buyer: sample.buyer.typed,
+    sent_on: day("{year}-01-1{sample.days_later}"),
+    note: "",
+    is_open: sample.is_reopened,
+    receipts: [slip, lines_of(sample)].map(lines => state.Receipt {
+      lines,
+      entered_by: "sri",
+      entered_at: Moment.epoch(),
+    }),
+  }
+}
+
+// Returns this year's report, and the samples that should count toward it.
+fn report_on(samples: [SampleLoad]) -> (Report, List<SampleLoad>) {
+  var saved = Map<Int, Load>()
+  for id, sample in samples { saved[id] = saved_load(sample) }
+  counted = samples.filter(it => not it.is_last_year and not it.is_reopened)
+  (report(saved, [0, 1], :this_year, day("2027-03-01")), counted)
+}
+
+// With its families renamed, no load can explain another, so one comparison gives their sum.
+fn totals_of(samples: [SampleLoad]) -> Totals {
+  var lines = List<Line>()
+  for i, sample in samples {
+    lines.append(lines_of(sample).map(it => Line { ..it, family_id: it.family_id + 2 * i }))
+  }
+
+  compare(lines).totals()
+}
+
+type SampleLoads = List<SampleLoad> where it.size <= 24
+
+test "a report adds up any loads, in all and by buyer, and puts them in order" (
+  samples: SampleLoads,
+) {
+  (found, counted) = report_on(samples)
+  expect found.totals == totals_of(counted)
+  expect found.loads.map(it => it.sent_on) == counted.map(it => saved_load(it).sent_on).sorted()
+  expect found.buyers == found.buyers.sorted_by(it => -it.totals.weighed_in)
+  expect found.buyers.size == Set.of(counted.map(it => it.buyer.who)).size
+  for sample in counted {
+    theirs = counted.filter(it => it.buyer.who == sample.buyer.who)
+    listed = found.buyers.filter(row => theirs.any(it => it.buyer.typed == row.buyer))
+    expect listed.map(it => (it.load_count, it.totals)) == [(theirs.size, totals_of(theirs))]
+  }
+}
+
+test "what cost us most is the six worst differences, each added up over the loads" (
+  samples: SampleLoads,
+) {
+  (found, counted) = report_on(samples)
+  costs = counted
+    .map(it => compare(lines_of(it)))
+    .flat_map(compared => moves_in(compared, 0) + moves_in(compared, 1))
+    .filter(it => it.fate is :downgraded | :lost)
+
+  var merged = List<Move>()
+  for cost in costs {
+    alike = costs.filter(it => it.from == cost.from and it.to == cost.to)
+    sum = Move { ..cost, grams: alike.sum(it => it.grams), amount: alike.sum(it => it.amount) }
+    if sum.amount != 0 and not merged.has(sum) { merged.push(sum) }
+  }
+
+  expect found.costliest.map(it => it.amount)
+    == merged.map(it => it.amount).sorted()[..min(6, merged.size)]
+  expect found.costliest.all(
+    move => merged.has(move) and found.costliest.count(it => it == move) == 1
+  )
 }
