@@ -4,7 +4,7 @@ import calls
 import server/backend { Staff, User }
 import server/private_rows { Private }
 import ./roles
-import ./state { Family, Grade, Load, Sheet, State }
+import ./state { Family, Grade, Load, Sheet, State, Weight }
 
 // Someone who has been let in. Only this module can make one, so a query can't skip the check.
 pub check Member { pub readonly id: Text, pub readonly is_coordinator: Bool }
@@ -108,15 +108,35 @@ pub fn load(db: State, _member: Member, id: Int) -> Load {
 
 // The grams of each grade in a load. This adds up everyone's sheets, but shows none of them.
 pub fn collected(db: State, _member: Member, load_id: Int) -> Map<Int, Size> {
-  var grams = Map<Int, Size>()
-  for row in db.sheets.all_with_key(it => it.load, load_id).values() {
+  claim is_tally_of(result, state.weights_in(db.sheets, load_id))
+
+  weights = state.rows_in_load(db.sheets, load_id).flat_map(((_, row)) => {
     bundled = row.read(private_rows.read_as(row.owner)) else panic("its owner can read it")
-    for weight in bundled.collection.weights {
-      grams.get_or_insert(weight.grade_id, 0) += weight.grams
-    }
+    bundled.collection.weights
+  })
+
+  prove identical(weights, state.weights_in(db.sheets, load_id))
+  tally(weights)
+}
+
+fn tally(weights: [Weight]) -> Map<Int, Size> {
+  claim is_tally_of(result, weights)
+
+  var grams = Map<Int, Size>()
+  for done, weight in weights {
+    invariant is_tally_of(grams, weights[..done])
+
+    grams.get_or_insert(weight.grade_id, 0) += weight.grams
   }
 
   grams
+}
+
+pub spec fn is_tally_of(grams: Map<Int, Size>, weights: [Weight]) -> Bool {
+  every grade_id: Int {
+    grams.has(grade_id) == weights.any(it => it.grade_id == grade_id)
+      and (grams.get(grade_id) else 0) == state.grams_of(weights, grade_id)
+  }
 }
 
 pub fn loads_to_weigh(db: State, member: Member) -> Map<Int, Load> {

@@ -72,9 +72,22 @@ export mutation unbundle(staff: Staff, edit db: State, seen: Seen<Load>) {
   }
 
   seen.check_unchanged(loads.shown(db, coordinator, id))
-  ids = access.sheets_in_load(db, coordinator, id).map(found => found.id)
-  move_sheets(edit db, coordinator, ids, from: :bundled(id), to: :accepted)
+  take_all_out(edit db, coordinator, id)
   db.loads.remove(id)
+}
+
+fn take_all_out(edit db: State, coordinator: Member, load_id: Int) {
+  claim if succeeds { db.sheets.rows_with(it => it.load, load_id).is_empty() }
+
+  ids = db.sheets.all_with_key(it => it.load, load_id).keys()
+  move_sheets(edit db, coordinator, ids, from: :bundled(load_id), to: :accepted)
+  spec left = db.sheets.rows_with(it => it.load, load_id)
+  prove every id: Int {
+    state.status_of(db.sheets.row(id)) != Status.bundled(load_id)
+  }
+
+  prove every id: Int { not left.has(id) }
+  prove if left.keys().first() is some(first) { left.has(first) }
 }
 
 fn put_in_load(edit db: State, staff: Staff, load_id: Int, seen: Seen<List<Sheet>>) {
@@ -107,7 +120,12 @@ fn move_sheets(edit db: State, coordinator: Member, ids: [Int], from: Status, to
     state.is_kept_or_moved((old db).sheets.row(id), db.sheets.row(id), from, to)
   }
 
-  for id in ids {
+  claim if succeeds {
+    every id in ids { state.status_of(db.sheets.row(id)) == to }
+  }
+
+  for done, id in ids {
+    invariant every moved in ids[..done] { state.status_of(db.sheets.row(moved)) == to }
     invariant every other: Int {
       state.is_kept_or_moved((old db).sheets.row(other), db.sheets.row(other), from, to)
     }

@@ -82,10 +82,9 @@ fn sheets_have_loads(before: State, after: State) -> Bool {
 }
 
 fn receipts_agree(before: State, after: State) -> Bool {
-  after.loads.all_changes(before.loads, (id, _, new_load) => {
-    load = new_load else return true
-    lines = load.lines() else return true
-    after.agrees_with_sheets(id, lines)
+  after.loads.all_changes(before.loads, (id, old_load, new_load) => {
+    lines = lines_of(new_load) else return true
+    lines_of(old_load) == lines or after.agrees_with_sheets(id, lines)
   })
 }
 
@@ -97,8 +96,9 @@ fn sheet_in(row: Private<Sheet>?) -> Sheet? {
   stored.read(private_rows.read_as(stored.owner))
 }
 
-fn status_of(row: Private<Sheet>?) -> Status? { sheet_in(row)?.status }
+pub fn status_of(row: Private<Sheet>?) -> Status? { sheet_in(row)?.status }
 fn load_of(row: Private<Sheet>?) -> Int? { (try status_of(row)).load_id() }
+fn weights_on(row: Private<Sheet>?) -> List<Weight> { sheet_in(row)?.collection.weights else [] }
 
 // Who wrote a sheet, and what they wrote.
 fn writing_of(row: Private<Sheet>?) -> (Text, Collection)? {
@@ -107,22 +107,26 @@ fn writing_of(row: Private<Sheet>?) -> (Text, Collection)? {
 
 fn is_own(row: Private<Sheet>?, user_id: Str) -> Bool { row is none or row?.owner == user_id }
 
+fn lines_of(row: Load?) -> List<Line>? { (try row).lines() }
+
 fn State.is_weighed(self, load_id: Int?) -> Bool {
   load_id is some(id) and @loads.get(id) is some(load) and not load.is_open
 }
 
-// Whether there's one line for each grade, with its real family and its weight on the sheets.
 fn State.agrees_with_sheets(self, load_id: Int, lines: [Line]) -> Bool {
-  rows = @sheets.all_with_key(it => it.load, load_id).values()
-  weights = rows.flat_map(row => sheet_in(row)?.collection.weights else [])
+  claim result == are_lines_for(lines, weights_in(@sheets, load_id), @grades)
+
+  weights = rows_in_load(@sheets, load_id).flat_map(((_, row)) => weights_on(row))
   Set.of(lines.map(line => line.grade_id)).size == lines.size
-    and lines.sum(line => line.weighed_in) == weights.sum(weight => weight.grams)
+    and weights.all(it => it.grams == 0 or lines.any(line => line.grade_id == it.grade_id))
     and lines.all(line => {
       @grades.get(line.grade_id)?.family_id == line.family_id
         and line.weighed_in
-          == weights.filter(it => it.grade_id == line.grade_id).sum(it => it.grams)
+          == weights.sum(it => if it.grade_id == line.grade_id { it.grams } else { 0 })
     })
 }
+
+// ## For the claims
 
 // The proofs of the rules need this of a loop that edits several sheets.
 pub spec fn is_kept_or_moved(
@@ -135,4 +139,31 @@ pub spec fn is_kept_or_moved(
     or (writing_of(old_row) == writing_of(new_row)
       and status_of(old_row) == from
       and status_of(new_row) == to)
+}
+
+pub spec fn bundled_in(sheets: Sheets, load_id: Int) -> List<(Int, Private<Sheet>)> {
+  sheets.entries().filter(((_, row)) => load_of(row) == load_id)
+}
+
+// Every weight on every sheet of a load.
+pub spec fn weights_in(sheets: Sheets, load_id: Int) -> List<Weight> {
+  bundled_in(sheets, load_id).flat_map(((_, row)) => weights_on(row))
+}
+
+pub spec fn grams_of(weights: [Weight], grade_id: Int) -> Int {
+  weights.sum(it => if it.grade_id == grade_id { it.grams } else { 0 })
+}
+
+// Whether there's one line for each grade, with its real family and its weight on the sheets.
+pub spec fn are_lines_for(
+  lines: [Line],
+  weights: [Weight],
+  grades: store.Table<Int, Grade>,
+) -> Bool {
+  lines.all_distinct(line => line.grade_id)
+    and weights.all(it => it.grams == 0 or lines.any(line => line.grade_id == it.grade_id))
+    and every line in lines {
+      grades.row(line.grade_id)?.family_id == line.family_id
+        and line.weighed_in == grams_of(weights, line.grade_id)
+    }
 }

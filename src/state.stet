@@ -42,6 +42,28 @@ pub SheetIndexes is store.Indexes<Int, Private<Sheet>> {
   }
 }
 
+pub type Sheets = store.Table<Int, Private<Sheet>, store.InMemory, SheetIndexes>
+
+// A load's sheets, unopened, with their ids.
+pub fn rows_in_load(sheets: Sheets, load_id: Int) -> List<(Int, Private<Sheet>)> {
+  // The index finds just what a search of every sheet would.
+  claim identical(result, bundled_in(sheets, load_id))
+
+  rows = sheets.all_with_key(it => it.load, load_id).to_list()
+  prove rows.strictly_sorted((a, b) => a.0 < b.0)
+  prove every (id, row) in rows {
+    identical(sheets.row(id), some(row)) and load_of(row) == load_id
+  }
+
+  prove every id: Int {
+    if load_of(sheets.row(id)) == load_id { rows.any(it => it.0 == id) }
+  }
+
+  prove bundled_in(sheets, load_id).strictly_sorted((a, b) => a.0 < b.0)
+  proof same_members_sorted(rows, bundled_in(sheets, load_id), (a, b) => a.0 < b.0)
+  rows
+}
+
 // The buyer's weights and prices, beside what the load's sheets came to when they were entered.
 pub data Receipt { lines: List<Line>, entered_by: Text, entered_at: Moment }
 
@@ -158,10 +180,14 @@ pub State is saved_state.Stored {
 
   // These are also tested on all the rows that a new release starts with.
   fn invariants(before: State, after: State, edit checks: saved_state.Checks) {
-    checks.guard_rule("a bundled sheet's load exists", sheets_have_loads(before, after))
-    checks.guard_rule(
+    kept_loads =
+      checks.keeps_rule("a bundled sheet's load exists", sheets_have_loads(before, after))
+    proved require kept_loads
+
+    kept_weights = checks.keeps_rule(
       "a load is compared with just what's on its sheets",
       receipts_agree(before, after),
     )
+    proved require kept_weights
   }
 }

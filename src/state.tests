@@ -157,8 +157,10 @@ test "a load is compared with just what's on its sheets" {
     [true_line, true_line],
     [Line { ..true_line, weighed_in: 450 }],
     [Line { ..true_line, family_id: 2 }],
+    [true_line, Line { ..true_line, grade_id: unused, weighed_in: 0 }],
   ]
   for lines in wrong {
     expect not is_allowed("sri", db => db.loads.put(open_load, weighed([lines])))
+    expect not is_allowed("sri", db => db.loads.put(weighed_load, weighed([[true_line], lines])))
   }
 }

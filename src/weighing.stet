@@ -27,7 +27,7 @@ export mutation save(
   coordinator = access.coordinator(staff)
   load = access.load(db, coordinator, id)
   form = change.over(form_for(db, coordinator, id))
-  lines = read_form(db, form, access.collected(db, coordinator, id))
+  lines = read_form(db, coordinator, id, form)
 
   var receipts = copy load.receipts
   if receipts.last()?.lines != lines {
@@ -45,11 +45,19 @@ export mutation reopen(staff: Staff, edit db: State, seen: Seen<Load>) {
   db.loads.put(id, state.Load { ..access.load(db, coordinator, id), is_open: true })
 }
 
-// What was weighed in comes from `collected`, whatever the form says.
-fn read_form(db: State, form: [BuyerLine], collected: Map<Int, Size>) -> List<Line> {
+// What was weighed in comes from the load's sheets, whatever the form says.
+fn read_form(db: State, coordinator: Member, id: Int, form: [BuyerLine]) -> List<Line> {
+  spec weights = state.weights_in(db.sheets, id)
+  claim if succeeds { state.are_lines_for(result, weights, db.grades) }
+
+  collected = access.collected(db, coordinator, id)
   if collected.is_empty() { fail calls.invalid("This load has no sheets.") }
   materials.check_grades(db, form.map(line => line.grade_id))
   for grade_id, _ in collected {
+    invariant every other, _ in collected {
+      _rest.has(other) or form.any(line => line.grade_id == other and line.weight is not none)
+    }
+
     if not form.any(line => line.grade_id == grade_id and line.weight is not none) {
       fail calls.invalid(`Enter the buyer's weight for {grade}, even if it's 0.`)
         .with_value("grade", db.grade(grade_id).name)
@@ -64,7 +72,19 @@ fn read_form(db: State, form: [BuyerLine], collected: Map<Int, Size>) -> List<Li
     weighed_out: line.weight?.grams else 0,
   })
 
-  lines.filter(line => line.weighed_in > 0 or line.weighed_out > 0).sorted_by(line => line.grade_id)
+  prove every weight in weights {
+    collected.has(weight.grade_id) and state.grams_of(weights, weight.grade_id) >= weight.grams
+  }
+
+  prove every weight in weights { form.any(line => line.grade_id == weight.grade_id) }
+  prove every weight in weights {
+    lines.any(line => line.grade_id == weight.grade_id and line.weighed_in >= weight.grams)
+  }
+
+  prove state.are_lines_for(lines, weights, db.grades)
+  used = lines.filter(line => line.weighed_in > 0 or line.weighed_out > 0)
+  prove state.are_lines_for(used, weights, db.grades)
+  used.sorted_by(line => line.grade_id)
 }
 
 // Starts from the load's last receipt, if it has one, and otherwise from the usual prices.
