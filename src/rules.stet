@@ -126,8 +126,6 @@ fn State.agrees_with_sheets(self, load_id: Int, lines: [Line]) -> Bool {
     })
 }
 
-// ## For the claims
-
 // The proofs of the rules need this of a loop that edits several sheets.
 pub spec fn is_kept_or_moved(
   old_row: Private<Sheet>?,
@@ -139,31 +137,4 @@ pub spec fn is_kept_or_moved(
     or (writing_of(old_row) == writing_of(new_row)
       and status_of(old_row) == from
       and status_of(new_row) == to)
-}
-
-pub spec fn bundled_in(sheets: Sheets, load_id: Int) -> List<(Int, Private<Sheet>)> {
-  sheets.entries().filter(((_, row)) => load_of(row) == load_id)
-}
-
-// Every weight on every sheet of a load.
-pub spec fn weights_in(sheets: Sheets, load_id: Int) -> List<Weight> {
-  bundled_in(sheets, load_id).flat_map(((_, row)) => weights_on(row))
-}
-
-pub spec fn grams_of(weights: [Weight], grade_id: Int) -> Int {
-  weights.sum(it => if it.grade_id == grade_id { it.grams } else { 0 })
-}
-
-// Whether there's one line for each grade, with its real family and its weight on the sheets.
-pub spec fn are_lines_for(
-  lines: [Line],
-  weights: [Weight],
-  grades: store.Table<Int, Grade>,
-) -> Bool {
-  lines.all_distinct(line => line.grade_id)
-    and weights.all(it => it.grams == 0 or lines.any(line => line.grade_id == it.grade_id))
-    and every line in lines {
-      grades.row(line.grade_id)?.family_id == line.family_id
-        and line.weighed_in == grams_of(weights, line.grade_id)
-    }
 }

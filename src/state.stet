@@ -1,6 +1,7 @@
 // What the server saves. Rows are held in memory, and each change is synced to a log on disk before
 // the reply is sent.
 part rules
+part true_loads
 
 import time
 import server/members
@@ -176,6 +177,12 @@ pub State is saved_state.Stored {
     kept_receipts =
       tx.keeps_rule("the buyer's weights are never erased", receipts_stay(before, after))
     proved require kept_receipts
+
+    // `invariants` tests a load when its lines change. This proves that no other change, to a sheet
+    // or to a grade, can leave them out of date. Only tests skip it.
+    if not tx.skips_proof {
+      proved require keeps_loads_true(before, after)
+    }
   }
 
   // These are also tested on all the rows that a new release starts with.
