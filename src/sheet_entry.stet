@@ -16,6 +16,12 @@ pub data FormLine { key grade_id: Int, weight: SheetWeight? }
 pub data SheetForm { collected_on: time.Date, place: Place, lines: List<FormLine>, note: Note }
 
 export mutation hand_in(user: User, edit db: State, now: Now, form: SheetForm) -> Int {
+  claim succeeds == (user.role >= 1 and form.is_valid(old db, now))
+  claim if succeeds { has_sheet(db, result, user.id, form) }
+  claim if succeeds {
+    db.sheets.differs_only_at((old db).sheets, result) and (old db).sheets.row(result) is none
+  }
+
   member = access.member(user)
   collection = read_form(db, form, now)
   db.last_sheet_id += 1
@@ -35,6 +41,16 @@ export mutation update(
   id: Int,
   change: Edit<SheetForm>,
 ) -> SheetForm {
+  // `over` returns what was typed, unless the form was opened on an older version of the sheet.
+  spec row = (old db).sheets.row(id)
+  claim if state.writing_of(row) is some((owner, was)) {
+    if change.over(form_for(old db, was)) returns typed {
+      may_change = user.role >= 1 and owner == user.id and state.load_of(row) is none
+      succeeds == (may_change and typed.is_valid(old db, now))
+        and (fails or has_sheet(db, id, user.id, typed))
+    }
+  }
+
   member = access.member(user)
   saved = access.sheet_to_change(db, member, id).sheet
   collection = read_form(db, change.over(form_for(db, saved.collection)), now)
@@ -52,13 +68,23 @@ export mutation withdraw(user: User, edit db: State, seen: Seen<Sheet>) {
 }
 
 fn read_form(db: State, form: SheetForm, now: Moment) -> Collection {
+  claim succeeds == form.is_valid(db, now)
+  claim if succeeds { form.is_saved_as(result) }
+
   SheetForm { collected_on, place, lines, note } = form
   dates.check_year(collected_on)
   if collected_on > dates.today(now) { fail calls.invalid("A sheet can't be dated after today.") }
   materials.check_grades(db, lines.map(line => line.grade_id))
 
+  sorted = lines.sorted_by(it => it.grade_id)
   var weights = List<Weight>()
-  for line in lines.sorted_by(it => it.grade_id) {
+  for done, line in sorted {
+    invariant every id: Int {
+      state.grams_of(weights, id) == typed_grams(sorted[..done], id)
+    }
+
+    invariant weights.is_empty() == sorted[..done].all(it => it.grams() == 0)
+
     if line.weight is some(weight) and weight.grams > 0 {
       weights.push(Weight { grade_id: line.grade_id, grams: weight.grams })
     }
@@ -79,4 +105,33 @@ fn form_for(db: State, collection: Collection) -> SheetForm {
 fn weight_of(weights: [Weight], grade_id: Int) -> SheetWeight? {
   weight = try weights.first_where(it => it.grade_id == grade_id)
   SheetWeight.of(Kilograms { grams: weight.grams })
+}
+
+// ## For the claims
+
+spec fn FormLine.grams(self) -> Int { @weight?.grams else 0 }
+
+spec fn typed_grams(lines: [FormLine], grade_id: Int) -> Int {
+  lines.sum(line => if line.grade_id == grade_id { line.grams() } else { 0 })
+}
+
+spec fn SheetForm.is_valid(self, db: State, now: Moment) -> Bool {
+  @collected_on.year >= 2008
+    and @collected_on <= dates.today(now)
+    and @lines.all_distinct(line => line.grade_id)
+    and @lines.all(line => db.grades.row(line.grade_id) is not none)
+    and @lines.any(line => line.grams() > 0)
+}
+
+spec fn SheetForm.is_saved_as(self, saved: Collection) -> Bool {
+  saved.collected_on == @collected_on
+    and saved.place == @place
+    and saved.note == @note
+    and every id: Int { state.grams_of(saved.weights, id) == typed_grams(@lines, id) }
+}
+
+spec fn has_sheet(db: State, id: Int, volunteer_id: Str, form: SheetForm) -> Bool {
+  state.writing_of(db.sheets.row(id)) is some((owner, saved))
+    and owner == volunteer_id
+    and form.is_saved_as(saved)
 }
