@@ -24,6 +24,17 @@ export mutation save(
   id: Int,
   change: Edit<List<BuyerLine>>,
 ) -> List<BuyerLine> {
+  // `over` returns what was typed, unless the load has changed since the form was opened.
+  claim if form_for(old db, access.coordinator(staff), id) returns current {
+    if change.over(current) returns typed {
+      succeeds == is_complete(typed, old db, id)
+        and (fails
+          or (db.loads.row(id) is some(saved)
+            and saved.lines() is some(lines)
+            and is_saved_as(typed, lines)))
+    }
+  }
+
   coordinator = access.coordinator(staff)
   load = access.load(db, coordinator, id)
   form = change.over(form_for(db, coordinator, id))
@@ -48,6 +59,8 @@ export mutation reopen(staff: Staff, edit db: State, seen: Seen<Load>) {
 // What was weighed in comes from the load's sheets, whatever the form says.
 fn read_form(db: State, coordinator: Member, id: Int, form: [BuyerLine]) -> List<Line> {
   spec weights = state.weights_in(db.sheets, id)
+  claim succeeds == is_complete(form, db, id)
+  claim if succeeds { is_saved_as(form, result) }
   claim if succeeds { state.are_lines_for(result, weights, db.grades) }
 
   collected = access.collected(db, coordinator, id)
@@ -84,11 +97,15 @@ fn read_form(db: State, coordinator: Member, id: Int, form: [BuyerLine]) -> List
   prove state.are_lines_for(lines, weights, db.grades)
   used = lines.filter(line => line.weighed_in > 0 or line.weighed_out > 0)
   prove state.are_lines_for(used, weights, db.grades)
+  prove is_saved_as(form, lines)
+  prove is_saved_as(form, used)
   used.sorted_by(line => line.grade_id)
 }
 
 // Starts from the load's last receipt, if it has one, and otherwise from the usual prices.
 fn form_for(db: State, coordinator: Member, id: Int) -> List<BuyerLine> {
+  claim succeeds == (db.loads.row(id) is not none)
+
   last_lines = access.load(db, coordinator, id).receipts.last()?.lines else []
   collected = access.collected(db, coordinator, id)
   access.grades(db, coordinator).map((grade_id, grade) => {
@@ -100,4 +117,31 @@ fn form_for(db: State, coordinator: Member, id: Int) -> List<BuyerLine> {
       price: last?.price else grade.price,
     }
   })
+}
+
+// ## For the claims
+
+// Whether the load has sheets, and the form has one figure for each grade that's on them.
+spec fn is_complete(form: [BuyerLine], db: State, load_id: Int) -> Bool {
+  weights = state.weights_in(db.sheets, load_id)
+  not weights.is_empty()
+    and form.all_distinct(typed => typed.grade_id)
+    and form.all(typed => db.grades.row(typed.grade_id) is not none)
+    and weights.all(
+      it => form.any(typed => typed.grade_id == it.grade_id and typed.weight is not none)
+    )
+}
+
+// Whether every line has the weight and the price that were typed, and no weight is left out.
+spec fn is_saved_as(form: [BuyerLine], lines: [Line]) -> Bool {
+  lines.all(line => form.any(typed => typed.matches(line)))
+    and form.all(
+      typed => (typed.weight?.grams else 0) == 0 or lines.any(line => typed.matches(line))
+    )
+}
+
+spec fn BuyerLine.matches(self, line: Line) -> Bool {
+  line.grade_id == @grade_id
+    and line.price == @price
+    and line.weighed_out == (@weight?.grams else 0)
 }
