@@ -22,6 +22,28 @@ export mutation bundle(
   seen: Seen<List<Sheet>>,
   details: Details,
 ) -> Int {
+  spec is_dated_well =
+    details.sent_on.year >= 2008 and time.days_between(dates.today(now), details.sent_on) <= 30
+  claim if is_dated_well and are_ready(seen.value, old db, details.sent_on) { succeeds }
+  claim if succeeds {
+    db.loads.row(result) is some(load)
+      and load.is_open
+      and loads.details_of(load) == details
+      and has_bundled(old db, db, seen.value, result)
+  }
+
+  // Nothing else changes, which the proofs of the store's rules need to know.
+  claim identical(db, State {
+    ..old db,
+    sheets: db.sheets,
+    loads: db.loads,
+    last_load_id: db.last_load_id,
+  })
+
+  claim if succeeds {
+    (old db).loads.row(result) is none and db.loads.differs_only_at((old db).loads, result)
+  }
+
   Details { buyer, sent_on, note } = details
   check_date(sent_on, now)
   id = db.last_load_id + 1
@@ -91,25 +113,55 @@ fn take_all_out(edit db: State, coordinator: Member, load_id: Int) {
 }
 
 fn put_in_load(edit db: State, staff: Staff, load_id: Int, seen: Seen<List<Sheet>>) {
+  claim if (old db).loads.row(load_id) is some(load)
+      and load.is_open
+      and are_ready(seen.value, old db, load.sent_on) {
+    succeeds
+  }
+
+  claim if succeeds { has_bundled(old db, db, seen.value, load_id) }
+  claim identical(db, State { ..old db, sheets: db.sheets })
+
   coordinator = access.coordinator(staff)
   load = access.load(db, coordinator, load_id)
   check_open(load)
+  check_ready(db, staff, seen, load.sent_on)
+  ids = seen.value.map(sheet => sheet.id)
+  move_sheets(edit db, coordinator, ids, from: :accepted, to: :bundled(load_id))
+}
+
+fn check_ready(db: State, staff: Staff, seen: Seen<List<Sheet>>, sent_on: time.Date) {
+  spec is_ready = are_ready(seen.value, db, sent_on)
+  claim if is_ready { succeeds }
+
   ids = seen.value.map(sheet => sheet.id)
   if ids.is_empty() { fail calls.invalid("Choose at least one sheet.") }
   if Set.of(ids).size < ids.size { fail calls.invalid("A sheet can only go in once.") }
 
-  chosen = ids.map(id => checking.unbundled_sheet(db, staff, id))
+  var chosen = List<FoundSheet>()
+  for done, sheet in seen.value {
+    invariant chosen.size == done
+    invariant if is_ready {
+      every i in 0..done {
+        chosen[i].sheet.status is :accepted
+          and chosen[i].sheet.collection.collected_on <= sent_on
+          and seen.value[i] == sheets.shown(db, chosen[i])
+      }
+    }
+
+    chosen.push(checking.unbundled_sheet(db, staff, sheet.id))
+  }
+
   for found in chosen {
     if found.sheet.status is not :accepted {
       fail calls.invalid(`Sheet {sheet} has to be accepted first.`)
         .with_value("sheet", "{found.id}")
     }
 
-    check_collected_by(found, load.sent_on)
+    check_collected_by(found, sent_on)
   }
 
   seen.check_unchanged(chosen.map(found => sheets.shown(db, found)))
-  move_sheets(edit db, coordinator, ids, from: :accepted, to: :bundled(load_id))
 }
 
 // Takes each of these sheets from one status to another. The caller has checked that they have the
@@ -124,7 +176,19 @@ fn move_sheets(edit db: State, coordinator: Member, ids: [Int], from: Status, to
     every id in ids { state.status_of(db.sheets.row(id)) == to }
   }
 
+  claim every id: Int {
+    ids.has(id) or identical(db.sheets.row(id), (old db).sheets.row(id))
+  }
+
+  claim if coordinator.is_coordinator and ids.all(id => (old db).sheets.row(id) is not none) {
+    succeeds
+  }
+
   for done, id in ids {
+    invariant every other: Int {
+      ids.has(other) or identical(db.sheets.row(other), (old db).sheets.row(other))
+    }
+
     invariant every moved in ids[..done] { state.status_of(db.sheets.row(moved)) == to }
     invariant every other: Int {
       state.is_kept_or_moved((old db).sheets.row(other), db.sheets.row(other), from, to)
@@ -154,5 +218,35 @@ fn check_collected_by(found: FoundSheet, sent_on: time.Date) {
   if found.sheet.collection.collected_on > sent_on {
     fail calls.invalid(`Sheet {sheet} was collected after this load's date.`)
       .with_value("sheet", "{found.id}")
+  }
+}
+
+// ## For the claims
+
+// Whether these sheets are accepted, were collected in time, and are still as they were seen.
+spec fn are_ready(seen: [Sheet], db: State, sent_on: time.Date) -> Bool {
+  not seen.is_empty()
+    and seen.all_distinct(sheet => sheet.id)
+    and every sheet in seen { is_ready_sheet(sheet, db, sent_on) }
+}
+
+spec fn is_ready_sheet(seen: Sheet, db: State, sent_on: time.Date) -> Bool {
+  row = db.sheets.row(seen.id) else return false
+  sheet = state.sheet_in(row) else return false
+  sheet.status is :accepted
+    and sheet.collection.collected_on <= sent_on
+    and seen == sheets.shown(db, FoundSheet { id: seen.id, volunteer_id: row.owner, sheet })
+}
+
+// Whether the chosen sheets are now in this load, and no other sheet has changed.
+spec fn has_bundled(before: State, after: State, chosen: [Sheet], load_id: Int) -> Bool {
+  every id: Int {
+    (old_row, new_row) = (before.sheets.row(id), after.sheets.row(id))
+    state.is_kept_or_moved(old_row, new_row, :accepted, :bundled(load_id))
+      and if chosen.any(sheet => sheet.id == id) {
+        state.load_of(new_row) == load_id
+      } else {
+        identical(old_row, new_row)
+      }
   }
 }

@@ -91,7 +91,7 @@ fn receipts_agree(before: State, after: State) -> Bool {
 // ## Reading rows
 // A row is none before it's added and after it's removed.
 
-fn sheet_in(row: Private<Sheet>?) -> Sheet? {
+pub fn sheet_in(row: Private<Sheet>?) -> Sheet? {
   stored = try row
   stored.read(private_rows.read_as(stored.owner))
 }
