@@ -1,0 +1,274 @@
+// Runs generated steps on the server and on a plain model of NOTES.md. Each has to be accepted just
+// when the model allows it, and leave just what the model has. The proofs stop at each mutation's
+// function, so this also covers panics, the wire, the disk and the queries.
+import calls { Edit, Seen }
+import extra/data_table { Query }
+import server/scenarios { TestClient, kill, start, wait }
+import ../share/comparison { Line }
+import ../share/values { Kilograms, LoadWeight, Price, SheetWeight }
+import ./bundling
+import ./checking
+import ./helpers {
+  cardboard, clear_bottles, day, details, load, mixed_paper, mixed_plastic, new_group, sheet,
+}
+import ./loads
+import ./main { play }
+import ./results
+import ./sheet_entry { FormLine, SheetForm }
+import ./sheets { Stage }
+import ./weighing { BuyerLine }
+
+// Each grade's id, and its family's.
+const grades: [(Int, Int); 4] = [
+  (clear_bottles, 1),
+  (mixed_plastic, 1),
+  (cardboard, 2),
+  (mixed_paper, 2),
+]
+
+// What's typed for each of those grades.
+type Weights = [SheetWeight?; 4]
+type Figures = [(LoadWeight, Price); 4]
+
+// Chooses among the sheets or the loads that there are.
+type Pick = Int where 0 <= it < 12
+
+type SheetStep = change(Weights) | withdraw | accept | send_back | take_out | add_to(Pick)
+type LoadStep = weigh(Figures, blank: Pick) | reopen | unbundle
+
+type Step =
+  | hand_in(Pick, Weights)
+  | bundle(Pick, Pick)
+  | on_sheet(Pick, SheetStep)
+  | on_load(Pick, LoadStep)
+
+type Steps = List<Step> where it.size <= 24
+
+data PlainSheet {
+  id: Int,
+  volunteer: Int,
+  weights: Weights,
+  stage: Stage = :handed_in,
+  load_id: Int? = none,
+}
+
+data PlainLoad { id: Int, is_open: Bool = true, receipts: List<List<Line>> = [] }
+
+type Group {
+  sri: TestClient,
+  volunteers: List<TestClient>,
+  sheets: List<PlainSheet> = [],
+  loads: List<PlainLoad> = [],
+  last_sheet_id: Int = 0,
+  last_load_id: Int = 0,
+}
+
+test "the server accepts and saves just what a plain model does" (steps: Steps) with scenarios {
+  set_time_limit(5m)
+  play(() => {
+    (sri, ani, budi) = new_group()
+    var group = Group { sri, volunteers: [ani, budi] }
+    for step in first_steps() { group.run(step) }
+    for step in steps {
+      group.run(step)
+      group.expect_same()
+      wait(1m)
+    }
+
+    kill()
+    start([])
+    group.expect_same()
+  })
+}
+
+// These leave a weighed load, an open one, two accepted sheets and a new one, so that every kind of
+// step has something to work on. They use the largest weights and prices that are allowed.
+fn first_steps() -> List<Step> {
+  most: SheetWeight = Kilograms { grams: 5_000_000 }
+  weighed: LoadWeight = Kilograms { grams: 50_000_000 }
+  var steps = List<Step>()
+  for i in 0..6 { steps.push(:hand_in(i, [most, none, most, none])) }
+  for i in 0..5 { steps.push(:on_sheet(i, :accept)) }
+  steps.extend([
+    :bundle(0, 1),
+    :bundle(2, 2),
+    :on_load(0, :weigh([(weighed, 1_000_000); 4], blank: 1)),
+  ])
+  steps
+}
+
+fn Group.run(edit self, step: Step) {
+  match step {
+    :hand_in(pick, weights) => @hand_in(pick % 2, weights)
+    :bundle(a, b) if not @sheets.is_empty() => @bundle(a % @sheets.size, b % @sheets.size)
+    :on_sheet(pick, what) if not @sheets.is_empty() => @on_sheet(pick % @sheets.size, what)
+    :on_load(pick, what) if not @loads.is_empty() => @on_load(pick % @loads.size, what)
+    else => {}
+  }
+}
+
+// Returns `is_allowed`, having checked that the server agrees. A fault doesn't count as a refusal.
+fn works_if(is_allowed: Bool, reply: scenarios.Reply) -> Bool {
+  expect reply.status() / 100 == if is_allowed { 2 } else { 4 }
+  is_allowed
+}
+
+fn grams(weight: SheetWeight?) -> Size { weight?.grams else 0 }
+fn has_any(weights: Weights) -> Bool { weights.any(it => grams(it) > 0) }
+
+// The lines are reversed, since a caller may send them in any order.
+fn form_with(weights: Weights) -> SheetForm {
+  lines = List.filled_by(4, i => FormLine { grade_id: grades[i].0, weight: weights[i] })
+  SheetForm {
+    collected_on: day("2027-02-27"),
+    place: "RT 01",
+    lines: lines.reversed(),
+    note: "Wet",
+  }
+}
+
+fn Group.hand_in(edit self, volunteer: Int, weights: Weights) {
+  reply = @volunteers[volunteer].post_call(Server.sheet_entry.hand_in(form_with(weights)))
+  if not works_if(has_any(weights), reply) { return }
+  @last_sheet_id += 1
+  @sheets.push(PlainSheet { id: @last_sheet_id, volunteer, weights })
+}
+
+fn Group.bundle(edit self, a: Int, b: Int) {
+  chosen: List<Int> = if a == b { [a] } else { [a, b] }
+  seen = Seen.of(chosen.map(at => sheet(@sri, @sheets[at].id)))
+  reply = @sri.post_call(Server.bundling.bundle(seen, details()))
+  if not works_if(chosen.all(at => @sheets[at].stage is :accepted), reply) { return }
+  @last_load_id += 1
+  @loads.push(PlainLoad { id: @last_load_id })
+  for at in chosen { @sheets[at].move_to(@last_load_id) }
+}
+
+fn PlainSheet.move_to(edit self, load_id: Int?) {
+  @load_id = load_id
+  @stage = if load_id is none { :accepted } else { :bundled }
+}
+
+fn Group.on_sheet(edit self, at: Int, step: SheetStep) {
+  PlainSheet { id, volunteer, weights, stage, load_id } = copy @sheets[at]
+  (owner, seen, is_free) = (copy @volunteers[volunteer], Seen.of(sheet(@sri, id)), load_id is none)
+  match step {
+    :change(typed) => {
+      was = if is_free { owner.send(Server.sheet_entry.saved_form(id)) } else { form_with(weights) }
+      reply = owner.post_call(Server.sheet_entry.update(id, Edit.of(was, form_with(typed))))
+      if not works_if(is_free and has_any(typed), reply) { return }
+      @sheets[at].weights = typed
+      if stage is :sent_back or typed.map(grams) != weights.map(grams) {
+        @sheets[at].stage = :handed_in
+      }
+    }
+    :withdraw => if works_if(is_free, owner.post_call(Server.sheet_entry.withdraw(seen))) {
+      @sheets.remove(at)
+    }
+    :accept => if works_if(is_free, @sri.post_call(Server.checking.accept(seen))) {
+      @sheets[at].stage = :accepted
+    }
+    :send_back => if works_if(is_free, @sri.post_call(Server.checking.send_back(seen, "No."))) {
+      @sheets[at].stage = :sent_back
+    }
+    :take_out => {
+      may_leave = @loads.any(it => it.id == load_id and it.is_open)
+      if works_if(may_leave, @sri.post_call(Server.bundling.take_out(seen))) {
+        @sheets[at].move_to(none)
+      }
+    }
+    :add_to(pick) => {
+      target = copy @loads[pick % @loads.size]
+      reply = @sri.post_call(Server.bundling.add_sheets(target.id, Seen.of([seen.value])))
+      if works_if(stage is :accepted and target.is_open, reply) { @sheets[at].move_to(target.id) }
+    }
+  }
+}
+
+fn Group.on_load(edit self, at: Int, step: LoadStep) {
+  id = copy @loads[at].id
+  match step {
+    :weigh(figures, blank) => @weigh(at, figures, blank)
+    :reopen => {
+      @sri.send(Server.weighing.reopen(Seen.of(load(@sri, id))))
+      @loads[at].is_open = true
+    }
+    :unbundle => {
+      reply = @sri.post_call(Server.bundling.unbundle(Seen.of(load(@sri, id))))
+      if not works_if(@loads[at].receipts.is_empty(), reply) { return }
+      @loads.remove(at)
+      for edit it in @sheets {
+        if it.load_id == id { it.move_to(none) }
+      }
+    }
+  }
+}
+
+// The grams of each grade on a load's sheets.
+fn Group.collected(self, load_id: Int) -> List<Int> {
+  List.filled_by(
+    4,
+    i => @sheets.filter(it => it.load_id == load_id).sum(it => grams(it.weights[i])),
+  )
+}
+
+// If `blank` is a grade's position, that weight isn't filled in.
+fn Group.weigh(edit self, at: Int, figures: Figures, blank: Int) {
+  id = copy @loads[at].id
+  collected = @collected(id)
+  var typed = List<BuyerLine>(), lines = List<Line>()
+  for i, (weight, price) in figures {
+    (grade_id, family_id) = grades[i]
+    typed.insert(0, BuyerLine {
+      grade_id,
+      weighed_in: 1,
+      weight: if i == blank { none } else { weight },
+      price,
+    })
+
+    weighed_out: Size = if i == blank { 0 } else { weight.grams }
+    if collected[i] + weighed_out > 0 {
+      lines.push(Line { grade_id, family_id, price, weighed_in: Size(collected[i]), weighed_out })
+    }
+  }
+
+  change = Edit.of(@sri.send(Server.weighing.saved_form(id)), typed)
+  is_complete = collected.sum() > 0 and (collected.get(blank) else 0) == 0
+  if not works_if(is_complete, @sri.post_call(Server.weighing.save(id, change))) { return }
+  @loads[at].is_open = false
+  if @loads[at].receipts.last() != lines { @loads[at].receipts.push(lines) }
+}
+
+// The grades that have some weight, by id.
+fn by_grade(all_grams: [Int]) -> List<(Int, Int)> {
+  List.filled_by(4, i => (grades[i].0, all_grams[i])).filter(it => it.1 > 0)
+}
+
+fn Group.expect_same(self) {
+  listed = @sri.send(Server.sheets.list(Query { page_size: 100 })).rows.sorted_by(it => it.id)
+  expect listed.map(it => (it.id, it.stage, it.load_id))
+    == @sheets.map(it => (it.id, it.stage, it.load_id))
+  for i, found in listed {
+    expect found.weights.map(it => (it.grade_id, it.grams))
+      == by_grade(@sheets[i].weights.map(it => Int(grams(it))))
+    expect found.volunteer == ["Ani", "Budi"][@sheets[i].volunteer]
+      and found.place == "RT 01"
+      and found.note == "Wet"
+  }
+
+  // A volunteer asks for the loads, since they have to get the figures of sheets that they can't
+  // see.
+  ani = @volunteers[0]
+  expect ani.send(Server.loads.list()).map(it => (it.id, it.grams))
+    == @loads.map(it => (it.id, @collected(it.id).sum()))
+  for plain in @loads {
+    found = load(ani, plain.id)
+    expect found.collected.map(it => (it.grade_id, it.grams)) == by_grade(@collected(plain.id))
+    expect found.is_open == plain.is_open and found.receipts.map(it => it.lines) == plain.receipts
+  }
+
+  sold = @loads.filter(it => not it.is_open).flat_map(it => it.receipts.last() else [])
+  totals = ani.send(Server.results.over(:all_time)).totals
+  expect totals.weighed_in == sold.sum(it => it.weighed_in)
+  expect totals.paid == sold.sum(it => it.weighed_out * it.price)
+}
