@@ -41,8 +41,8 @@ fn send(take db: State, user: User, now: Moment, call: Call) {
   match call {
     :open(id) => _ = sheets.one(user, db, id)
     :open_form(id) => _ = sheet_entry.saved_form(user, db, id)
-    :update(id, change) => _ = sheet_entry.update(user, edit db, now, id, change)
     // allow(lost-edit): this is a dry run, and only its refusal matters.
+    :update(id, change) => _ = sheet_entry.update(user, edit db, now, id, change)
     :withdraw(seen) => sheet_entry.withdraw(user, edit db, seen)
   }
 }

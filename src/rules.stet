@@ -89,7 +89,8 @@ fn receipts_agree(before: State, after: State) -> Bool {
 }
 
 // ## Reading rows
-// A row is none before it's added and after it's removed.
+// A row is none before it's added and after it's removed. Those that are `pub` are for other
+// modules' claims, and the claim in main.stet keeps any query or mutation from calling them.
 
 pub fn sheet_in(row: Private<Sheet>?) -> Sheet? {
   stored = try row
