@@ -51,6 +51,16 @@ export mutation update(
     }
   }
 
+  // The proofs of the store's rules need to know that nothing else changes.
+  claim identical(db, State { ..old db, sheets: db.sheets })
+  claim db.sheets.differs_only_at((old db).sheets, id)
+  claim identical(db.sheets.row(id), row)
+    or (user.role >= 1
+      and row?.owner == user.id
+      and state.load_of(row) is none
+      and db.sheets.row(id)?.owner == user.id
+      and state.status_of(db.sheets.row(id)) is some(:handed_in))
+
   member = access.member(user)
   saved = access.sheet_to_change(db, member, id).sheet
   collection = read_form(db, change.over(form_for(db, saved.collection)), now)

@@ -10,7 +10,11 @@ pub proof fn new_state_has_true_loads() { claim State {}.has_true_loads() }
 
 // `State.rules` has this proved of every mutation.
 spec fn keeps_loads_true(before: State, after: State) -> Bool {
-  every id: Int { leaves_alone(before, after, id) or after.is_true_load(id) }
+  every id: Int {
+    lines_of(after.loads.row(id)) is none
+      or leaves_alone(before, after, id)
+      or after.is_true_load(id)
+  }
 }
 
 pub proof fn loads_stay_true(before: State, after: State) {
@@ -24,6 +28,8 @@ pub proof fn loads_stay_true(before: State, after: State) {
 }
 
 spec fn State.is_true_load(self, id: Int) -> Bool {
+  opaque
+
   lines = lines_of(@loads.row(id)) else return true
   are_lines_for(lines, weights_in(@sheets, id), @grades)
 }
