@@ -140,7 +140,6 @@ fn check_ready(db: State, staff: Staff, seen: Seen<List<Sheet>>, sent_on: time.D
 
   var chosen = List<FoundSheet>()
   for done, sheet in seen.value {
-    invariant chosen.size == done
     invariant if is_ready {
       every i in 0..done {
         chosen[i].sheet.status is :accepted
@@ -185,10 +184,6 @@ fn move_sheets(edit db: State, coordinator: Member, ids: [Int], from: Status, to
   }
 
   for done, id in ids {
-    invariant every other: Int {
-      ids.has(other) or identical(db.sheets.row(other), (old db).sheets.row(other))
-    }
-
     invariant every moved in ids[..done] { state.status_of(db.sheets.row(moved)) == to }
     invariant every other: Int {
       state.is_kept_or_moved((old db).sheets.row(other), db.sheets.row(other), from, to)
