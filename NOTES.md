@@ -6,6 +6,7 @@
 - **Which shortage does a surplus come from, if there are several?** The best-paid surplus is explained first, and from the shortage that's nearest to it in price. That choice moves money between "downgraded", "lost" and "extra", but doesn't change what the load sold for. If two prices tie, the grade that was added to the price list first goes first, which changes none of the load's totals.
 - **Is bundling final?** A coordinator can take a sheet back out of an open load, so that a slip can be mended. It's then no longer bundled, and its volunteer can change it again.
 - **May a coordinator accept their own sheet?** Yes, since a small group may have only one coordinator. A sheet shows who accepted it.
+- **May a load's totals give away a sheet's weights?** They do if the load has only one other sheet, or to someone who watches a sheet join or leave it. That's allowed, so that the whole group can check the figures. Whose sheet it is stays private, and so do its place, date and note.
 
 ## Rules that must always hold
 Who may see and do what:
@@ -21,6 +22,8 @@ Sheets and loads:
 - A sheet belongs to only one load.
 - Nobody can change or withdraw a sheet while it's bundled.
 - Once a load has the buyer's weights, no sheet joins it or leaves it unless a coordinator reopens it.
+- A weighed load is compared with just the weights on its sheets, in their real families.
+- A valid sheet, bundle or set of the buyer's weights is never refused, and is saved with just what was typed.
 - The buyer's weights are never erased. A correction is kept beside what it corrects, with who entered each.
 - A grade never moves to another family, and is never deleted.
 
@@ -42,4 +45,5 @@ The comparison:
 - No two grades have the same name, and nor do two families. A grade that's no longer collected is left off new sheets.
 - A reopened load counts toward no totals until the buyer's weights are saved again. A load that has ever had them can't be unbundled.
 - The overview counts a weighed load in the period that it was sent in, and the last 90 days include one that's dated ahead. Buyers whose names differ only in case or spacing count as one there.
+- "What cost us most" has the period's six costliest downgrades and losses. Each one's weight includes any that a load priced at 0.
 - Money is worked out exactly, and rounded to the rupiah only to be shown. If the rounded amounts don't add up, the difference gets a line of its own.

@@ -10,23 +10,49 @@ Sign in with that address, which is the first coordinator's, and choose "Start w
 [NOTES.md](NOTES.md) has the rules, and what was decided where the spec is silent.
 
 ## What's proved, and what's only tested
-Proved of the comparison, for any weights and prices that it returns an answer for:
+Each proof is about calls that return, so it doesn't rule out a panic. Those about saved data trust Stet's store and its sign-in.
+
+### The comparison
+Proved for any weights and prices:
 - Every gram collected is sold in grade, downgraded or lost, in each grade and in a load's total.
 - Downgrading stays in its family, only goes to a cheaper grade, and costs the difference in price.
 - Nothing is called lost while a cheaper grade of its family has a surplus left.
+- The best-paid surplus is explained first, from the shortage that's nearest in price. In a tie, the earlier line goes first.
+- Each of a load's totals is the sum of that figure over its grades. Lost weight, less extra weight, is just what the two scales differ by, and nothing is downgraded unless the buyer found a surplus.
 - Before rounding, the collection's worth, less downgrading and lost weight, plus extra weight, is exactly what the buyer's weights come to.
+- The list that a family's drawing and the copied summary are made from has each of its grams once, with the right fate and price, and none of another family's.
 
-Proved of every mutation, trusting Stet's store:
+Only tested: that a load's lines are in the order that their grades were added, that ties don't affect its totals, and that the families' lists come to those totals in money.
+
+### The overview
+It's proved to count each weighed load of the period once, by its newest receipt. Its totals are the sums of those loads' totals. Each buyer's row is the sum of that buyer's loads, and the rows add up to the whole.
+
+Only tested: fetching the loads, which dates are in a period, which names are one buyer's, the order of the rows, and merging and ranking "What cost us most".
+
+### Sheets and loads
+Proved of every mutation:
 - Only its volunteer writes or withdraws a sheet, and a changed sheet has to be accepted again.
-- Only an accepted sheet is bundled. It names one load, and nobody can change or withdraw it while it's there.
+- Only an accepted sheet is bundled. It names one load, which exists, and nobody can change or withdraw it while it's there.
 - No sheet joins or leaves a weighed load until that's reopened, and the buyer's weights are never erased.
+- A weighed load is compared with just the weights on its sheets, in their real families. No later change to a sheet or a grade can make that false.
 - Only a coordinator decides on a sheet, or changes a load or the price list. A grade stays in its family.
 
-Checked on every save, but not proved: a bundled sheet's load exists, and a load is compared with just the weights on its sheets, in their real families.
+A server that refused everything would keep those rules, so these are proved too:
+- A member's valid sheet is taken, whether it's new or a change to their own unbundled one. It's saved with just the date, place, note and weights that were sent.
+- A coordinator's bundle of accepted sheets is taken if its date fits and they haven't changed since they were seen. The load gets just those sheets.
+- A complete set of the buyer's weights is taken unless the form is out of date, and is saved with just the weights and prices that were sent.
 
-The function that opens a sheet is proved to do so only for its volunteer or a coordinator. That no query gives one away is only tested. Every member sees a load's totals, so a load with few sheets does reveal their weights.
+Only tested: reading a weight from a field, working out today's date, what the queries send back, and that the other steps work, such as accepting, reopening and unbundling. src/model.tests runs generated steps on the server and on a plain model, and compares the two.
 
-The rest is only tested. That includes keeping newcomers out, which shortage a surplus is matched with, saving the weights that were typed, the overview's sums, and everything that the page shows. No native speaker has checked the Indonesian.
+Checked at run time, but not proved: only a coordinator sets someone else's name. Nor do the proofs cover rows that another release saved, so a new release checks that its loads agree with their sheets before it starts.
+
+### Who sees a sheet
+It's proved that a volunteer who tries to open, change or withdraw someone else's sheet is refused just as if it didn't exist. The compiler checks that only two functions outside the store's rules can look inside a sheet. One is proved to open it only for its volunteer or a coordinator, and the other to return just a load's weight of each grade.
+
+That no list, search or count gives a sheet away is only tested, for one that's handed in, sent back, accepted, or in an open or a weighed load. Some things aren't hidden. Every member sees a load's weights and how many sheets it has, and the sheets' numbers show how many have been handed in.
+
+### The rest
+The rest is only tested. That includes keeping newcomers out, and everything that the page shows. No native speaker has checked the Indonesian.
 
 ## Reading the code
 Start with share/comparison.stet. Then src/state.stet has the data and lists its rules, and src/access.stet says who may see what. The other files in src/ export what the screens in site/src/ call. After changing any words on the page, run `stet build`, which lists what site/catalogs/id.json lacks.
