@@ -18,7 +18,7 @@ Proved for any weights and prices:
 - Downgrading stays in its family, only goes to a cheaper grade, and costs the difference in price.
 - Nothing is called lost while a cheaper grade of its family has a surplus left.
 - The best-paid surplus is explained first, from the shortage that's nearest in price. In a tie, the earlier line goes first.
-- Each of a load's totals is the sum of that figure over its grades. Lost weight, less extra weight, is just what the two scales differ by, and nothing is downgraded unless the buyer found a surplus.
+- Each of a load's totals is the sum of that figure over its grades or its downgrades. Lost weight, less extra weight, is just what the two scales differ by, and nothing is downgraded unless the buyer found a surplus.
 - Before rounding, the collection's worth, less downgrading and lost weight, plus extra weight, is exactly what the buyer's weights come to.
 - The list that a family's drawing and the copied summary are made from has each of its grams once, with the right fate and price, and none of another family's.
 
@@ -38,16 +38,16 @@ Proved of every mutation:
 - Only a coordinator decides on a sheet, or changes a load or the price list. A grade stays in its family.
 
 A server that refused everything would keep those rules, so these are proved too:
-- A member's valid sheet is taken, whether it's new or a change to their own unbundled one. It's saved with just the date, place, note and weights that were sent.
+- A member's valid sheet is taken, whether it's new or an up-to-date change to their own unbundled one. It's saved with just the date, place, note and weights that were sent.
 - A coordinator's bundle of accepted sheets is taken if its date fits and they haven't changed since they were seen. The load gets just those sheets.
 - A complete set of the buyer's weights is taken unless the form is out of date, and is saved with just the weights and prices that were sent.
 
 Only tested: reading a weight from a field, working out today's date, what the queries send back, and that the other steps work, such as accepting, reopening and unbundling. src/model.tests runs generated steps on the server and on a plain model, and compares the two.
 
-Checked at run time, but not proved: only a coordinator sets someone else's name. Nor do the proofs cover rows that another release saved, so a new release checks that its loads agree with their sheets before it starts.
+Checked at run time, but not proved: only a coordinator sets someone else's name. The proofs don't cover rows that another release saved, so a new release checks that its loads agree with their sheets before it starts.
 
 ### Who sees a sheet
-It's proved that a volunteer who tries to open, change or withdraw someone else's sheet is refused just as if it didn't exist. The compiler checks that only two functions outside the store's rules can look inside a sheet. One is proved to open it only for its volunteer or a coordinator, and the other to return just a load's weight of each grade.
+It's proved that a volunteer who tries to open, change or withdraw someone else's sheet is refused just as if it didn't exist. The compiler checks that apart from the store's rules and its index, only two functions can look inside a sheet. One is proved to open it only for its volunteer or a coordinator, and the other to return just a load's weight of each grade.
 
 That no list, search or count gives a sheet away is only tested, for one that's handed in, sent back, accepted, or in an open or a weighed load. Some things aren't hidden. Every member sees a load's weights and how many sheets it has, and the sheets' numbers show how many have been handed in.
 
