@@ -56,6 +56,15 @@ test "no two grades or families have the same name, however it's spelled" with s
   })
 }
 
+test "a doubled space doesn't make a second grade of the same name" with scenarios {
+  play(() => {
+    sri = signed_in("sri")
+    sri.send(Server.materials.add_usual(:english))
+    expect sri.send(Server.materials.add_grade(1, "Clear  bottles", 4_000)) fails e
+      and e.message == "That name is taken."
+  })
+}
+
 test "the usual list comes in the coordinator's language, and only once" with scenarios {
   play(() => {
     sri = signed_in("sri")
