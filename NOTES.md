@@ -42,8 +42,8 @@ The comparison:
 - In a field, a weight has a decimal comma, whatever the page's language. A point is taken too, unless it could mark thousands, as in 1.250.
 - A load can be dated up to 30 days ahead, but not before any of its sheets.
 - Unbundling a load deletes it, and leaves its sheets accepted. No sheet's or load's number is used twice.
-- No two grades have the same name, and nor do two families. A grade that's no longer collected is left off new sheets.
+- No two grades have the same name, and nor do two families. Names that differ only in case, spacing or invisible characters are the same. A grade that's no longer collected is left off new sheets.
 - A reopened load counts toward no totals until the buyer's weights are saved again. A load that has ever had them can't be unbundled.
-- The overview counts a weighed load in the period that it was sent in, and the last 90 days include one that's dated ahead. Buyers whose names differ only in case or spacing count as one there.
+- The overview counts a weighed load in the period that it was sent in, and the last 90 days include one that's dated ahead. Buyers whose names differ only in case, spacing or invisible characters count as one there.
 - "What cost us most" has the period's six costliest downgrades and losses. Each one's weight includes any that a load priced at 0.
 - Money is worked out exactly, and rounded to the rupiah only to be shown. If the rounded amounts don't add up, the difference gets a line of its own.

@@ -1,10 +1,10 @@
 // The price list: the families of materials, and the grades in each. Nothing is ever removed from
 // it, so its rows are numbered from 1.
 import calls { Edit }
-import unicode
 import server/backend { Staff, User }
 import ../share/values { Name, Price }
 import ./access { Member }
+import ./names
 import ./state { State }
 import ./usual_materials { Language, UsualFamily, UsualGrade }
 
@@ -103,11 +103,13 @@ fn save_family(edit db: State, id: Int, name: Name) {
 
 // A grade is often shown without its family, so its name has to be unique in the whole list.
 fn check_grade_name(db: State, id: Int, name: Str) {
+  // Older data may have two that are alike, and that mustn't stop either from being retired.
+  if db.grades.get(id)?.name == name { return }
   for row in db.grades.all() {
     if row.key() != id { check_differs(name, row.value().name) }
   }
 }
 
 fn check_differs(name: Str, other: Str) {
-  if unicode.name_key(name) == unicode.name_key(other) { fail calls.invalid("That name is taken.") }
+  if names.key_of(name) == names.key_of(other) { fail calls.invalid("That name is taken.") }
 }

@@ -65,6 +65,14 @@ test "a doubled space doesn't make a second grade of the same name" with scenari
   })
 }
 
+test "a grade may keep a name that it already shares" {
+  var db = State {}
+  db.grades.insert(1, state.Grade { family_id: 1, name: "Tin cans", price: 5 })
+  db.grades.insert(2, state.Grade { family_id: 1, name: "Tin  cans", price: 5 })
+  check_grade_name(db, 2, "Tin  cans")
+  expect check_grade_name(db, 2, "Tin cans") fails e and e.message == "That name is taken."
+}
+
 test "the usual list comes in the coordinator's language, and only once" with scenarios {
   play(() => {
     sri = signed_in("sri")

@@ -1,12 +1,12 @@
 // The results of all the loads in a period, so that a group can see what keeps happening.
 import fields
 import time
-import unicode
 import server/backend { Now, User }
 import ../share/comparison { Totals, compare }
 import ../share/moves { Move, moves_in }
 import ./access
 import ./dates
+import ./names
 import ./state { Load, State }
 
 pub type Period = last_90_days | this_year | last_year | all_time
@@ -85,7 +85,7 @@ fn by_buyer(loads: [LoadResult]) -> List<BuyerResult> {
     result.sum(it => figure.of(it.totals)) == loads.sum(it => figure.of(it.totals))
   }
 
-  groups = loads.group_by(load => buyer_key(load.buyer))
+  groups = loads.group_by(load => names.key_of(load.buyer))
   buyers = groups.map((_, theirs) => BuyerResult {
     buyer: theirs[0].buyer,
     load_count: theirs.size,
@@ -95,14 +95,11 @@ fn by_buyer(loads: [LoadResult]) -> List<BuyerResult> {
   prove every figure: Figure {
     buyers.sum(it => figure.of(it.totals)) == loads.sum(it => figure.of(it.totals))
   } by {
-    sum_by_groups(loads, load => buyer_key(load.buyer), groups, it => figure.of(it.totals))
+    sum_by_groups(loads, load => names.key_of(load.buyer), groups, it => figure.of(it.totals))
   }
 
   buyers.sorted_by(it => -it.totals.weighed_in)
 }
-
-// By itself, `name_key` only ignores the spaces at a name's ends.
-fn buyer_key(name: Str) -> Text { unicode.name_key(unicode.words(name).join("")) }
 
 // Merges the downgrades and losses that are between the same grades, and keeps the worst.
 fn costliest(all_moves: [Move]) -> List<Move> {
@@ -171,7 +168,7 @@ spec fn is_sum_of(totals: Totals, loads: [LoadResult]) -> Bool {
 
 // Whether this row has all of its buyer's loads, and nobody else's.
 spec fn BuyerResult.sums_up(self, loads: [LoadResult]) -> Bool {
-  theirs = loads.filter(it => buyer_key(it.buyer) == buyer_key(@buyer))
+  theirs = loads.filter(it => names.key_of(it.buyer) == names.key_of(@buyer))
   @load_count == theirs.size and is_sum_of(@totals, theirs)
 }
 

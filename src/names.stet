@@ -1,0 +1,9 @@
+// When two names that people typed are the same name.
+import unicode
+
+// Two names have the same key if they differ only in case, spacing or characters that don't show.
+// By itself, `name_key` only ignores the spaces at a name's ends.
+pub fn key_of(name: Str) -> Text {
+  visible = unicode.split_where(name, c => c.is_space() or unicode.is_default_ignorable(c))
+  unicode.name_key(visible.join(""))
+}
