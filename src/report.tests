@@ -53,6 +53,21 @@ test "a coordinator enters the buyer's weights and prices, and sees what became 
   })
 }
 
+test "1,250 kg that's copied from the English page isn't taken for a kilo and a quarter" {
+  play(() => {
+    (sri, ani, _) = new_group()
+    _ = bundle(sri, [hand_in(ani, [(cardboard, 1250)])])
+    tab = sri.open_tab("/loads/1/weigh")
+    expect tab.is_visible("We weighed 1,250 kg")
+    tab.type("Buyer's weight for Cardboard", "1,250")
+    tab.click("Save")
+    expect tab.texts(css(".field-error")) == ["That can be read two ways. Enter 1250 or 1,25."]
+    tab.type("Buyer's weight for Cardboard", "1250")
+    tab.click("Save")
+    expect tally(tab).last() == "Sold for | Rp2,000,000"
+  })
+}
+
 test "the money that's shown adds up, even when each amount is rounded" {
   play(() => {
     (sri, ani, _) = new_group()
