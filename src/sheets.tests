@@ -1,7 +1,8 @@
 // A volunteer's sheets, through the page.
-import test_tabs { css }
+import test_tabs { css, open_blank_tab }
 import server/scenarios { wait }
-import ./helpers { cardboard, clear_bottles, hand_in, new_group, rows, tally }
+import ../share/values { Thousandths }
+import ./helpers { cardboard, clear_bottles, hand_in, new_group, rows, sheet, tally }
 import ./main { play }
 
 with scenarios, test_tabs
@@ -49,6 +50,35 @@ test "a mistake is explained, and a lost reply doesn't make a second sheet" {
     tab.click("Hand in")
     wait(45s)
     expect tab.address() == "/sheets/1" and ani.send(Server.sheets.list(Query {})).total == 1
+  })
+}
+
+type FourDigits = Int where 1_000 <= it <= 5_000
+
+test "a weight that's typed as the page shows it is either saved exactly or refused" (
+  digits: FourDigits,
+) {
+  set_time_limit(5m)
+  play(() => {
+    ani = new_group().1
+    for language in ["en-US", "id-ID"] {
+      ani.open_tab("/account", browser: language).close()
+      tab = open_blank_tab(language)
+      tab.set_language(language)
+      for grams in [digits / 10, digits, digits * 10, digits * 100, digits * 999, digits * 1_000] {
+        id = hand_in(ani, [(cardboard, Thousandths.units(grams))])
+        tab.visit("/sheets/{id}")
+        figure = tab.texts(css(".tally dd"))[0].replace(" kg", "")
+        tab.visit("/sheets/new")
+        tab.type("Iron", figure)
+        tab.press("enter")
+        if tab.count(css(".field-error")) > 0 {
+          expect figure.size >= 5  // Anything shorter can't have a mark for thousands.
+        } else {
+          expect sheet(ani, id + 1).grams == grams
+        }
+      }
+    }
   })
 }
 
