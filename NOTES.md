@@ -39,7 +39,7 @@ The comparison:
 - A grade can weigh up to 5,000 kg on a sheet and 50,000 kg at the buyer's, and cost up to Rp1,000,000 a kilogram.
 - The buyer's weights need a figure for each grade that was collected, even if it's 0, so that a forgotten line isn't counted as lost.
 - A load keeps the prices that it was sold at, whatever happens to the price list.
-- In a field, a weight has a decimal comma, whatever the page's language. A point is taken too, unless it could mark thousands, as in 1.250.
+- In a field, a weight has a decimal comma, whatever the page's language. A point is taken too, unless it could mark thousands, as in 1.250. The English page refuses 1,250 for the same reason, so a new weight to the gram is written there as 1,2550.
 - A load can be dated up to 30 days ahead, but not before any of its sheets.
 - Unbundling a load deletes it, and leaves its sheets accepted. No sheet's or load's number is used twice.
 - No two grades have the same name, and nor do two families. Names that differ only in case, spacing or invisible characters are the same. A grade that's no longer collected is left off new sheets.

@@ -33,6 +33,16 @@ test "words, weights and refusals are in Indonesian, until English is chosen" {
   })
 }
 
+test "a comma before three digits is in no doubt" {
+  play(() => {
+    tab = sris_phone()
+    tab.click("Serahkan setoran")
+    tab.type("Kardus", "1,255")
+    tab.click("Serahkan")
+    expect tally(tab) == ["Kardus | 1,255 kg", "Jumlah | 1,255 kg"]
+  })
+}
+
 test "a price with a point for its thousands isn't taken for a few rupiah" {
   play(() => {
     tab = sris_phone()

@@ -61,7 +61,7 @@ test "1,250 kg that's copied from the English page isn't taken for a kilo and a 
     expect tab.is_visible("We weighed 1,250 kg")
     tab.type("Buyer's weight for Cardboard", "1,250")
     tab.click("Save")
-    expect tab.texts(css(".field-error")) == ["That can be read two ways. Enter 1250 or 1,25."]
+    expect tab.texts(css(".field-error")) == ["That could be two numbers. Write 1250 or 1,25."]
     tab.type("Buyer's weight for Cardboard", "1250")
     tab.click("Save")
     expect tally(tab).last() == "Sold for | Rp2,000,000"

@@ -1,8 +1,8 @@
 // A volunteer's sheets, through the page.
 import test_tabs { css, open_blank_tab }
 import server/scenarios { wait }
-import ../share/values { Thousandths }
-import ./helpers { cardboard, clear_bottles, hand_in, new_group, rows, sheet, tally }
+import ../share/values { Kilograms }
+import ./helpers { bundle, cardboard, clear_bottles, hand_in, new_group, rows, tally, weigh }
 import ./main { play }
 
 with scenarios, test_tabs
@@ -53,6 +53,28 @@ test "a mistake is explained, and a lost reply doesn't make a second sheet" {
   })
 }
 
+test "a weight to the gram can be entered in English, and doesn't stop its form once it's saved" {
+  play(() => {
+    (sri, ani, _) = new_group()
+    tab = ani.open_tab("/sheets/new")
+    tab.type("Cardboard", "1,255")
+    tab.click("Hand in")
+    expect tab.is_visible("That could be two numbers. Write 1255 or 1,2550.")
+    tab.type("Cardboard", "1,2550")
+    tab.click("Hand in")
+    tab.click("Change")
+    tab.type("Clear bottles", "3")
+    tab.click("Hand in again")
+    expect tally(tab) == ["Clear bottles | 3 kg", "Cardboard | 1.255 kg", "Total | 4.255 kg"]
+
+    weigh(sri, bundle(sri, [1], on: "2027-03-01"), [(cardboard, 1.255), (clear_bottles, 3)])
+    office = sri.open_tab("/loads/1/weigh")
+    office.type("Buyer's weight for Clear bottles", "2")
+    office.click("Save")
+    expect tally(office).last() == "Sold for | Rp10,008"
+  })
+}
+
 type FourDigits = Int where 1_000 <= it <= 5_000
 
 test "a weight that's typed as the page shows it is either saved exactly or refused" (
@@ -65,17 +87,17 @@ test "a weight that's typed as the page shows it is either saved exactly or refu
       ani.open_tab("/account", browser: language).close()
       tab = open_blank_tab(language)
       tab.set_language(language)
+      tab.visit("/sheets/new")
       for grams in [digits / 10, digits, digits * 10, digits * 100, digits * 999, digits * 1_000] {
-        id = hand_in(ani, [(cardboard, Thousandths.units(grams))])
-        tab.visit("/sheets/{id}")
-        figure = tab.texts(css(".tally dd"))[0].replace(" kg", "")
-        tab.visit("/sheets/new")
+        tab.type("Iron", Kilograms { grams }.text())
+        figure = tab.texts(css("output"))[0].replace(" kg", "")
         tab.type("Iron", figure)
         tab.press("enter")
         if tab.count(css(".field-error")) > 0 {
           expect figure.size >= 5  // Anything shorter can't have a mark for thousands.
         } else {
-          expect sheet(ani, id + 1).grams == grams
+          expect ani.send(Server.sheets.list(Query {})).rows[0].grams == grams
+          tab.back()
         }
       }
     }

@@ -58,6 +58,7 @@
   "site/src/to_do_list.Say.to_bundle: Bundle {count, plural, one {# sheet} other {# sheets}}": "Gabungkan {count, plural, other {# setoran}}",
   "site/src/to_do_list.Say.to_let_in: {count, plural, one {# person is} other {# people are}} waiting": "{count, plural, other {# orang}} menunggu",
   "site/src/totals_parts.Say.of_weight: {share} of {weight}": "{share} dari {weight}",
+  "site/src/weight_input.Say.in_doubt: That could be two numbers. Write {whole} or {decimal}.": "Angka itu bisa dibaca dua cara. Tulis {whole} atau {decimal}.",
   "site/src/weighing_screen.Say.weight_of: Buyer's weight for {grade}": "Timbangan pengepul untuk {grade}",
   "site/src/weighing_screen.Say.price_of: Price per kg for {grade}": "Harga per kg untuk {grade}",
   "document: Weighed In, Weighed Out": "Timbang Masuk, Timbang Keluar",

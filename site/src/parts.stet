@@ -1,7 +1,6 @@
 // Small views that several screens use.
 import messages { translate }
 import widgets/dialog
-import ../../share/values { Kilograms }
 
 // An input and its label. If what's typed is refused, Stet puts the reason after the label, inside
 // the div.
@@ -28,18 +27,4 @@ pub view FormButtons(submit: Str, on.cancel) {
     <button type="button" on.click={on.cancel()}>{translate("Cancel")}</button>
     <button class="primary">{submit}</button>
   </footer>
-}
-
-// A field for a weight, and its unit. `typed` is what the field has in it. A catalog can't
-// translate a type's own message, so this gives one that it can.
-pub view WeightInput(typed: Str, ...input) {
-  live is_unreadable = not typed.is_blank() and Kilograms.read(typed.trim()) is none
-
-  <input
-    inputmode="decimal"
-    autocomplete="off"
-    form-problem={if @is_unreadable { translate("Enter a weight such as 12,5 or 1250.") }}
-    ...
-  />
-  <span>"kg"</span>
 }

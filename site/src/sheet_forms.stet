@@ -8,9 +8,10 @@ import ../../src/materials { Family }
 import ../../src/sheet_entry { FormLine, SheetForm }
 import ./layout { Shell }
 import ./materials_screen { NoMaterials }
-import ./parts { Field, Heading, WeightInput }
+import ./parts { Field, Heading }
 import ./sheet_parts { sheet_title }
 import ./units { kg, today }
+import ./weight_input { WeightInput }
 
 view NewSheetScreen() at "/sheets/new" in Shell {
   live me = await Server.account.me()
@@ -115,8 +116,8 @@ view FamilyFields(edit sheet: Draft<SheetForm>, saved: SheetForm, family: Family
     <h2>{family.name}</h2>
     for grade in family.grades {
       i = @sheet.lines.find_where(line => line.grade_id.value() == grade.id) else continue
-      has_weight = not @sheet.lines[i].weight.text().is_empty()
-        or saved.lines.any(line => line.grade_id == grade.id and line.weight is not none)
+      saved_weight = saved.lines.first_where(line => line.grade_id == grade.id)?.weight
+      has_weight = saved_weight is not none or not @sheet.lines[i].weight.text().is_empty()
       if has_weight or not grade.details.is_retired {
         <div>
           <label>
@@ -125,6 +126,7 @@ view FamilyFields(edit sheet: Draft<SheetForm>, saved: SheetForm, family: Family
               <WeightInput
                 aria-label={grade.details.name}
                 typed={@sheet.lines[i].weight.text()}
+                saved={saved_weight}
                 value={edit @sheet.lines[i].weight}
               />
             </span>

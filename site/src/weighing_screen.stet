@@ -8,8 +8,9 @@ import ../../src/materials { Family }
 import ../../src/weighing { BuyerLine }
 import ./layout { Shell }
 import ./loads_screen { load_title }
-import ./parts { Heading, WeightInput }
+import ./parts { Heading }
 import ./units { kg, money }
+import ./weight_input { WeightInput }
 
 table Say                  | text: Literal? {
   weight_of(grade: Text)   | `Buyer's weight for {grade}`
@@ -44,7 +45,9 @@ view WeighingScreen(id: Int) at "/loads/{id}/weigh" in Shell {
       )}
     </p>
     <div class="cards">
-      for family in @families { <FamilyFields lines={edit @draft} family={family}/> }
+      for family in @families {
+        <FamilyFields lines={edit @draft} saved={@saved} family={family}/>
+      }
     </div>
     <footer class="save-bar">
       <p>{translate("Receipt total")}<output>{money(@totals.paid)}</output></p>
@@ -71,7 +74,7 @@ fn typed_lines(form: [BuyerLine], families: [Family]) -> List<Line> {
   })
 }
 
-view FamilyFields(edit lines: Draft<List<BuyerLine>>, family: Family) {
+view FamilyFields(edit lines: Draft<List<BuyerLine>>, saved: [BuyerLine], family: Family) {
   <div class="card family" role="group" aria-label={family.name}>
     <div class="line">
       <h2>{family.name}</h2>
@@ -80,12 +83,16 @@ view FamilyFields(edit lines: Draft<List<BuyerLine>>, family: Family) {
     </div>
     for grade in family.grades {
       i = @lines.find_where(line => line.grade_id.value() == grade.id) else continue
-      <LineFields line={edit @lines[i]} grade={grade.details.name}/>
+      <LineFields
+        line={edit @lines[i]}
+        saved={saved.first_where(line => line.grade_id == grade.id)}
+        grade={grade.details.name}
+      />
     }
   </div>
 }
 
-view LineFields(edit line: Draft<BuyerLine>, grade: Str) {
+view LineFields(edit line: Draft<BuyerLine>, saved: BuyerLine?, grade: Str) {
   live weighed_in = @line.weighed_in.value() else 0
 
   <div class="line" class.muted={@weighed_in == 0}>
@@ -107,6 +114,7 @@ view LineFields(edit line: Draft<BuyerLine>, grade: Str) {
           aria-label={say(:weight_of(grade))}
           required={@weighed_in > 0}
           typed={@line.weight.text()}
+          saved={saved?.weight}
           value={edit @line.weight}
         />
       </label>
