@@ -1,4 +1,5 @@
 // A volunteer's sheets, through the page.
+import calls { Edit }
 import test_tabs { css, open_blank_tab }
 import server/scenarios { wait }
 import ../share/values { Kilograms }
@@ -141,5 +142,25 @@ test "a coordinator lists, sorts and searches every sheet, and a volunteer only 
     }
 
     expect budi.open_tab("/sheets").texts(css("tbody a")) == ["Sheet 2"]
+  })
+}
+
+test "the longest name and place can be searched for, but a vast query is refused" {
+  play(() => {
+    ani = new_group().1
+    (name, place) = ("🌳".repeat(60), "🏠".repeat(60))
+    _ = ani.send(Server.account.rename(Edit.of("Ani", name)))
+    _ = hand_in(ani, [(cardboard, 2)], place)
+    longest = Query {
+      search: "1 {name} {place}",
+      filter: Stage.all.map(stage => "stage:{stage.name}").join(","),
+      sort: "-collected_on",
+    }
+
+    expect ani.send(Server.sheets.list(longest)).total == 1
+    vast = List.filled_by(1_000, i => "stage:{i}").join(",")
+    for query in [Query { search: vast }, Query { filter: vast }, Query { sort: vast }] {
+      expect ani.send(Server.sheets.list(query)) fails e and e.message == "That search is too long."
+    }
   })
 }
