@@ -71,6 +71,14 @@ export query one(user: User, db: State, id: Int) -> OpenedSheet {
 
 // Sheets pile up over the years, so a phone is sent only the page that it shows.
 export query list(user: User, db: State, query: Query) -> ServerPage<Sheet> {
+  // A long query is never taken apart, and no member's short one is refused.
+  claim before Query.search_words(asked) { asked.search.size <= 1_000 }
+  claim before Query.filter_values(asked, _) { asked.filter.size <= 1_000 }
+  claim before Query.order(asked, _) { asked.sort.size <= 1_000 }
+  claim if user.role >= 1 and query.search.size + query.filter.size + query.sort.size <= 1_000 {
+    succeeds
+  }
+
   (words, stages) = (query.search_words(), query.filter_values("stage"))
   var matching = access.sheets(db, access.member(user)).map(found => shown(db, found))
   matching.retain(sheet => stages.is_empty() or stages.has(sheet.stage.name))
