@@ -41,6 +41,7 @@ The comparison:
 - A load keeps the prices that it was sold at, whatever happens to the price list.
 - In a field, a weight has a decimal comma, whatever the page's language. A point is taken too, unless it could mark thousands, as in 1.250. The English page refuses 1,250 for the same reason, so a new weight to the gram is written there as 1,2550.
 - A load can be dated up to 30 days ahead, but not before any of its sheets.
+- A search of the sheets can be up to 1,000 bytes, along with its filter and order.
 - Unbundling a load deletes it, and leaves its sheets accepted. No sheet's or load's number is used twice.
 - No two grades have the same name, and nor do two families. Names that differ only in case, spacing or invisible characters are the same. A grade that's no longer collected is left off new sheets.
 - A reopened load counts toward no totals until the buyer's weights are saved again. A load that has ever had them can't be unbundled.

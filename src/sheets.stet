@@ -1,4 +1,5 @@
 // Reading sheets. sheet_entry.stet has a volunteer's changes to them.
+import calls
 import fields
 import text_search
 import time
@@ -69,6 +70,10 @@ export query one(user: User, db: State, id: Int) -> OpenedSheet {
   }
 }
 
+// Reading a filter or an order takes time that grows with the square of its length. This leaves
+// room to search for the longest name and the longest place together.
+const max_query_bytes = 1_000
+
 // Sheets pile up over the years, so a phone is sent only the page that it shows.
 export query list(user: User, db: State, query: Query) -> ServerPage<Sheet> {
   // A long query is never taken apart, and no member's short one is refused.
@@ -79,8 +84,13 @@ export query list(user: User, db: State, query: Query) -> ServerPage<Sheet> {
     succeeds
   }
 
+  member = access.member(user)
+  if query.search.size + query.filter.size + query.sort.size > max_query_bytes {
+    fail calls.invalid("That search is too long.")
+  }
+
   (words, stages) = (query.search_words(), query.filter_values("stage"))
-  var matching = access.sheets(db, access.member(user)).map(found => shown(db, found))
+  var matching = access.sheets(db, member).map(found => shown(db, found))
   matching.retain(sheet => stages.is_empty() or stages.has(sheet.stage.name))
   matching.retain(
     sheet => words.all(

@@ -332,6 +332,7 @@
   "text: That isn't a valid name or email address.": "Nama atau alamat email itu tidak sah.",
   "text: That isn't your current password.": "Itu bukan kata sandi Anda yang sekarang.",
   "text: That isn't your password.": "Itu bukan kata sandi Anda.",
+  "text: That search is too long.": "Pencarian itu terlalu panjang.",
   "text: That name is taken.": "Nama itu sudah dipakai.",
   "text: That name or email address already has an account.": "Nama atau alamat email itu sudah punya akun.",
   "text: That name or email address already has an account. If it's yours, sign in.": "Nama atau alamat email itu sudah punya akun. Jika itu milik Anda, silakan masuk.",
