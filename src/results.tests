@@ -1,11 +1,13 @@
+import calls { Edit }
 import test_tabs { css }
-import server/scenarios
+import server/scenarios { TestClient }
 import ../share/comparison { Line }
-import ../share/values { Name }
+import ../share/values { Kilograms, Name, Price }
 import ./helpers {
   bundle, cardboard, clear_bottles, day, hand_in, mixed_plastic, new_group, rows, tally, weigh,
 }
 import ./main { play }
+import ./weighing { BuyerLine }
 
 test "the last 90 days end today" {
   expect Period.last_90_days.has(day("2026-12-02"), today: day("2027-03-01"))
@@ -102,6 +104,29 @@ test "the overview adds up the weighed loads of the period that's chosen"
       tab.click(period)
       expect tab.texts(css(".trend small")).join(", ") == dates
     }
+  })
+}
+
+// Sells 10 kg of clear bottles in a load of their own.
+fn sell_bottles(sri: TestClient, price: Price, grams_out: Size, on: Str = "2027-02-28") {
+  id = bundle(sri, [hand_in(sri, [(clear_bottles, 10)], on: on)], on: on)
+  line = BuyerLine {
+    grade_id: clear_bottles,
+    weighed_in: 10_000,
+    weight: Kilograms { grams: grams_out },
+    price,
+  }
+
+  _ = sri.send(Server.weighing.save(id, Edit.of(sri.send(Server.weighing.saved_form(id)), [line])))
+}
+
+test "the overview doesn't deny a loss that was priced at 0" with scenarios, test_tabs {
+  play(() => {
+    (sri, ani, _) = new_group()
+    sell_bottles(sri, price: 0, grams_out: 0)
+    tab = ani.open_tab("/")
+    expect not tab.is_visible("Nothing was downgraded or lost.")
+    expect tab.is_visible("All that was lost was priced at Rp0.")
   })
 }
 
