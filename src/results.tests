@@ -108,8 +108,8 @@ test "the overview adds up the weighed loads of the period that's chosen"
 }
 
 // Sells 10 kg of clear bottles in a load of their own.
-fn sell_bottles(sri: TestClient, price: Price, grams_out: Size, on: Str = "2027-02-28") {
-  id = bundle(sri, [hand_in(sri, [(clear_bottles, 10)], on: on)], on: on)
+fn sell_bottles(sri: TestClient, price: Price, grams_out: Size) {
+  id = bundle(sri, [hand_in(sri, [(clear_bottles, 10)])])
   line = BuyerLine {
     grade_id: clear_bottles,
     weighed_in: 10_000,
@@ -127,6 +127,19 @@ test "the overview doesn't deny a loss that was priced at 0" with scenarios, tes
     tab = ani.open_tab("/")
     expect not tab.is_visible("Nothing was downgraded or lost.")
     expect tab.is_visible("All that was lost was priced at Rp0.")
+  })
+}
+
+test "a page gives the all-clear by the weights alone, whatever the price"
+    with scenarios, test_tabs {
+  set_time_limit(3m)
+  play(() => {
+    (sri, grams_out) = (new_group().0, each(0, 9_999, 10_000, 10_001))
+    sell_bottles(sri, each(0, 1), grams_out)
+    tab = sri.open_tab("/")
+    expect tab.is_visible("Nothing was downgraded or lost.") == (grams_out >= 10_000)
+    tab.visit("/loads/1")
+    expect tab.is_visible("The buyer agreed with every weight.") == (grams_out == 10_000)
   })
 }
 
