@@ -244,6 +244,7 @@
   "text: How much of each was downgraded or lost.": "Bagian tiap muatan yang turun kelas atau susut.",
   "text: No load from this period has the buyer's weights yet.": "Belum ada muatan dengan timbangan pengepul pada periode ini.",
   "text: What cost us most": "Kerugian terbesar",
+  "text: All that was lost was priced at Rp0.": "Semua yang susut dihargai Rp0.",
   "text: Nothing was downgraded or lost.": "Tidak ada yang turun kelas atau susut.",
   "text: Forgot your password?": "Lupa kata sandi?",
   "text: Email": "Email",

@@ -29,8 +29,10 @@ pub view PeriodReport(report: Report, families: [Family]) {
     <Trend loads={report.loads}/>
     <div class="card stack">
       <h2>{translate("What cost us most")}</h2>
-      if report.costliest.is_empty() {
+      if report.totals.downgraded == 0 and report.totals.lost == 0 {
         <p class="muted">{translate("Nothing was downgraded or lost.")}</p>
+      } else if report.costliest.is_empty() {
+        <p class="muted">{translate("All that was lost was priced at Rp0.")}</p>
       }
       <Differences moves={report.costliest} families={families}/>
     </div>
