@@ -5,6 +5,7 @@ import server/scenarios { wait }
 import ../share/values { Kilograms }
 import ./helpers { bundle, cardboard, clear_bottles, hand_in, new_group, rows, tally, weigh }
 import ./main { play }
+import ./materials
 
 with scenarios, test_tabs
 
@@ -115,6 +116,19 @@ test "a retired grade is left off a new sheet, but stays on one that has it" {
     office.click("Save")
     expect not ani.open_tab("/sheets/new").is_visible("Cardboard")
     expect ani.open_tab("/sheets/{id}/edit").value("Cardboard") == "2"
+  })
+}
+
+test "a grade that's added while a new sheet is being filled in can go on it" {
+  play(() => {
+    (sri, ani, _) = new_group()
+    tab = ani.open_tab("/sheets/new")
+    tab.type("Cardboard", "3")
+    sri.send(Server.materials.add_grade(3, "Copper", 90_000))
+    wait(5s)
+    tab.type("Copper", "2")
+    tab.click("Hand in")
+    expect tally(tab) == ["Cardboard | 3 kg", "Copper | 2 kg", "Total | 5 kg"]
   })
 }
 
