@@ -5,7 +5,7 @@ import server/scenarios { wait }
 import ../share/values { Kilograms }
 import ./helpers { bundle, cardboard, clear_bottles, hand_in, new_group, rows, tally, weigh }
 import ./main { play }
-import ./materials
+import ./materials { GradeDetails }
 
 with scenarios, test_tabs
 
@@ -129,6 +129,29 @@ test "a grade that's added while a new sheet is being filled in can go on it" {
     tab.type("Copper", "2")
     tab.click("Hand in")
     expect tally(tab) == ["Cardboard | 3 kg", "Copper | 2 kg", "Total | 5 kg"]
+  })
+}
+
+test "every form of weights follows the price list, and keeps what's typed with its grade" {
+  play(() => {
+    sri = new_group().0
+    _ = bundle(sri, [hand_in(sri, [(cardboard, 2)])])
+    _ = hand_in(sri, [(cardboard, 2)])
+    address = each("/loads/1/weigh", "/sheets/2/edit", "/sheets/new")
+    prefix = if address.ends_with("weigh") { "Buyer's weight for " } else { "" }
+    tab = sri.open_tab(address)
+    tab.type("{prefix}Cardboard", "3")
+
+    // Cardboard is renamed, retired and moved to the top of its family.
+    was = GradeDetails { name: "Cardboard", price: 1_600, is_retired: false }
+    now = GradeDetails { name: "Boxes", price: 9_000, is_retired: true }
+    _ = sri.send(Server.materials.update_grade(cardboard, Edit.of(was, now)))
+    sri.send(Server.materials.add_grade(1, "Film", 300))
+    sri.send(Server.materials.add_family("Oil"))
+    sri.send(Server.materials.add_grade(5, "Used oil", 5_000))
+    wait(5s)
+    expect ["Boxes", "White paper", "Film", "Used oil"].map(grade => tab.value("{prefix}{grade}"))
+      == ["3", "", "", ""]
   })
 }
 
