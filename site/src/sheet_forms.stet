@@ -27,7 +27,8 @@ view NewSheetScreen() at "/sheets/new" in Shell {
     note: "",
   }
 
-  var draft = Draft<SheetForm>.blank().preset((edit new) => new.set(@blank))
+  // Unlike a preset, this goes on following the price list after they have begun to type.
+  var draft = Draft.of(@blank)
 
   <Heading
     title={translate("Hand in a sheet")}
