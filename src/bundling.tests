@@ -60,6 +60,16 @@ test "a load can't be moved to before its sheets" {
   })
 }
 
+test "a sheet can't be added to a load that left before it was collected" {
+  play(() => {
+    (sri, ani, _) = new_group()
+    id = helpers.bundle(sri, [hand_in(ani, [(cardboard, 2)])], on: "2027-02-28")
+    accept(sri, hand_in(ani, [(cardboard, 3)], on: "2027-03-01"))
+    expect sri.send(Server.bundling.add_sheets(id, Seen.of([sheet(sri, 2)]))) fails e
+      and e.message == "Sheet 2 was collected after this load's date."
+  })
+}
+
 test "two coordinators bundle a sheet while its volunteer changes it, and just one of them succeeds" {
   play(() => {
     ((sri, ani, _), (dewi, _)) = (new_group(), invited("Dewi", :coordinator))

@@ -1,3 +1,4 @@
+import tasks
 import test_tabs { open_tab }
 import server/scenarios { TestClient, anonymous, checkpoint }
 import ./account { email_of, mailed_code, signed_in }
@@ -59,5 +60,20 @@ test "a coordinator can disable another, even the first, but not themselves" wit
     ani.send(Server.people.set_disabled(id_of(ani, "sri"), true))
     expect first.send(Server.people.list()) fails e and e.kind is :signed_out
     expect ani.send(Server.people.set_disabled(ani_id, true)) fails e and e.kind is :forbidden
+  })
+}
+
+test "if two coordinators remove each other at once, one of them is left" with scenarios {
+  play(() => {
+    ((ani, ani_id), sri) = (invited("Ani", :coordinator), signed_in("sri"))
+    (sri_id, disables) = (id_of(sri, "sri"), each(true, false))
+    replies = simulate(only: [], () => tasks.map_index(2, i => match i {
+      0 => sri.post_call(Server.people.set_role(ani_id, :volunteer))
+      _ if disables => ani.post_call(Server.people.set_disabled(sri_id, true))
+      else => ani.post_call(Server.people.set_role(sri_id, :volunteer))
+    }))
+
+    expect replies.count(reply => reply.status() == 200) == 1
+    expect [sri, ani].count(it => it.post_call(Server.people.list()).status() == 200) == 1
   })
 }

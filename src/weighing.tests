@@ -4,6 +4,7 @@ import ./helpers {
 }
 import ./main { play }
 import ./bundling
+import ./people { invited }
 
 with scenarios
 
@@ -66,6 +67,17 @@ test "weights aren't saved from a form that missed a new sheet or someone else's
     }
 
     expect sri.send(Server.weighing.save(1, behind)) fails e and e.code == "changed_elsewhere"
+  })
+}
+
+test "each decision and each receipt names the coordinator who made it" {
+  play(() => {
+    ((sri, ani), (dewi, _)) = (with_open_load(), invited("Dewi", :coordinator))
+    weigh(sri, 1, [(cardboard, 9)])
+    weigh(dewi, 1, [(cardboard, 8)])
+    expect load(ani, 1).receipts.map(it => it.entered_by) == ["Koordinator", "Dewi"]
+    accept(dewi, 2)
+    expect sheet(ani, 1).checked_by == "Koordinator" and sheet(ani, 2).checked_by == "Dewi"
   })
 }
 
