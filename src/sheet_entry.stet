@@ -114,7 +114,7 @@ fn form_for(db: State, collection: Collection) -> SheetForm {
 
 fn weight_of(weights: [Weight], grade_id: Int) -> SheetWeight? {
   weight = try weights.first_where(it => it.grade_id == grade_id)
-  SheetWeight.of(Kilograms { grams: weight.grams })
+  some(SheetWeight.of(Kilograms { grams: weight.grams }) else panic("it was saved from a form"))
 }
 
 // ## For the claims

@@ -20,7 +20,7 @@ pub fn lay_out(moves: [Move], grade_ids: [Int]) -> Flow {
   order.push(none)
 
   // In this order, the ribbons that share a node don't cross each other.
-  sorted = moves.sorted_by(move => (order.find(move.from) else 0, order.find(move.to) else 0))
+  sorted = moves.sorted_by(move => (position(order, move.from), position(order, move.to)))
   left = stack(sorted.map(move => (move.from, move.grams)), order, scale)
   right = stack(sorted.map(move => (move.to, move.grams)), order, scale)
   ribbons = List.filled_by(sorted.size, i => Ribbon {
@@ -36,6 +36,10 @@ pub fn lay_out(moves: [Move], grade_ids: [Int]) -> Flow {
     ribbons,
     height: max(left.height, right.height),
   }
+}
+
+fn position(order: [Int?], grade_id: Int?) -> Int {
+  order.find(grade_id) else panic("every move's grades are listed")
 }
 
 // `tops` has where each ribbon meets this side.
