@@ -28,6 +28,7 @@ view NewSheetScreen() at "/sheets/new" in Shell {
   }
 
   // Unlike a preset, this goes on following the price list after they have begun to type.
+  // allow(unchecked-edit): the form only adds a sheet, so it has nothing to overwrite.
   var draft = Draft.of(@blank)
 
   <Heading
