@@ -5,7 +5,7 @@ import text_search
 import time
 import extra/data_table { Query, ServerPage }
 import server/backend { User }
-import ./access { FoundSheet }
+import ./access { FoundSheet, Member }
 import ./account { name_of }
 import ./state { State }
 
@@ -72,23 +72,19 @@ export query one(user: User, db: State, id: Int) -> OpenedSheet {
 
 // Reading a filter or an order takes time that grows with the square of its length. This leaves
 // room to search for the longest name and the longest place together.
-const max_query_bytes = 1_000
+type ShortQuery = Query where it.search.size + it.filter.size + it.sort.size <= 1_000
 
 // Sheets pile up over the years, so a phone is sent only the page that it shows.
 export query list(user: User, db: State, query: Query) -> ServerPage<Sheet> {
-  // A long query is never taken apart, and no member's short one is refused.
-  claim before Query.search_words(asked) { asked.search.size <= 1_000 }
-  claim before Query.filter_values(asked, _) { asked.filter.size <= 1_000 }
-  claim before Query.order(asked, _) { asked.sort.size <= 1_000 }
-  claim if user.role >= 1 and query.search.size + query.filter.size + query.sort.size <= 1_000 {
-    succeeds
-  }
+  spec bytes = query.search.size + query.filter.size + query.sort.size
+  claim succeeds == (user.role >= 1 and bytes <= 1_000)
 
   member = access.member(user)
-  if query.search.size + query.filter.size + query.sort.size > max_query_bytes {
-    fail calls.invalid("That search is too long.")
-  }
+  short = ShortQuery.of(query) else fail calls.invalid("That search is too long.")
+  page_for(db, member, short)
+}
 
+fn page_for(db: State, member: Member, query: ShortQuery) -> ServerPage<Sheet> {
   (words, stages) = (query.search_words(), query.filter_values("stage"))
   var matching = access.sheets(db, member).map(found => shown(db, found))
   matching.retain(sheet => stages.is_empty() or stages.has(sheet.stage.name))
