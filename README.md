@@ -5,12 +5,12 @@ A web app for one neighborhood waste bank, in Indonesian and English. Volunteers
     ADMIN_EMAIL=you@example.com ADMIN_PASSWORD=… stet run    # then open http://127.0.0.1:8080
     stet prove && stet test                                  # the tests need Node 22.15 or later, and Chromium
 
-Sign in with that address, which is the first coordinator's, and choose "Start with the usual price list". Others create an account and wait to be let in, or are invited. Until mail is set up, the server prints it. Any coordinator can demote or disable any other.
+Sign in with that address, which is the first coordinator's, and choose "Start with the usual price list". Others create an account and wait to be let in, or are invited. Until mail is set up, `stet run` prints it, and a released server lets nobody join. Any coordinator can demote or disable any other.
 
 [NOTES.md](NOTES.md) has the rules, and what was decided where the spec is silent.
 
 ## What's proved, and what's only tested
-Each proof is about calls that return, so it doesn't rule out a panic. Those about saved data trust Stet's store and its sign-in.
+Each proof is about calls that return, so it doesn't rule out a panic, or the refusal of a request that's over 2 MB. Those about saved data trust Stet's store and its sign-in.
 
 ### The comparison
 Proved for any weights and prices:
@@ -42,7 +42,7 @@ A server that refused everything would keep those rules, so these are proved too
 - A coordinator's bundle of accepted sheets is taken if its date fits and they haven't changed since they were seen. The load gets just those sheets.
 - A complete set of the buyer's weights is taken unless the form is out of date, and is saved with just the weights and prices that were sent.
 
-Only tested: reading a weight from a field, working out today's date, what the queries send back, and that the other steps work, such as accepting, reopening and unbundling. src/model.tests runs generated steps on the server and on a plain model, and compares the two.
+Only tested: refusing a form or a decision that's out of date, refusing a load whose date doesn't fit, recording who made a decision or a receipt, keeping names on the price list apart, reading a weight from a field, working out today's date, what the queries send back, and that the other steps work, such as accepting, reopening and unbundling. src/model.tests runs generated steps on the server and on a plain model, and compares the two.
 
 Checked at run time, but not proved: only a coordinator sets someone else's name. The proofs don't cover rows that another release saved, so a new release checks that its loads agree with their sheets before it starts.
 
@@ -52,7 +52,7 @@ It's proved that a volunteer who tries to open, change or withdraw someone else'
 That no list, search or count gives a sheet away is only tested, for one that's handed in, sent back, accepted, or in an open or a weighed load. Some things aren't hidden. Every member sees a load's weights and how many sheets it has, and the sheets' numbers show how many have been handed in.
 
 ### The rest
-The rest is only tested. That includes keeping newcomers out, and everything that the page shows. No native speaker has checked the Indonesian.
+It's proved that a member's search of the sheets is refused just when it's over 1,000 bytes, with its filter and order. The rest is only tested. That includes keeping newcomers out, and everything that the page shows. No native speaker has checked the Indonesian.
 
 ## Reading the code
 Start with share/comparison.stet. Then src/state.stet has the data and lists its rules, and src/access.stet says who may see what. The other files in src/ export what the screens in site/src/ call. After changing any words on the page, run `stet build`, which lists what site/catalogs/id.json lacks.
