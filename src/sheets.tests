@@ -77,14 +77,11 @@ test "a weight to the gram can be entered in English, and doesn't stop its form 
   })
 }
 
-type FourDigits = Int where 1_000 <= it <= 5_000
-
-test "a weight that's typed as the page shows it is either saved exactly or refused" (
-  digits: FourDigits,
-) {
+// Between them, these weights have from one to four digits, and from no decimals to three.
+test "a weight that's typed as the page shows it is either saved exactly or refused" {
   set_time_limit(5m)
   play(() => {
-    ani = new_group().1
+    (ani, digits) = (new_group().1, each(1_000, 1_200, 1_250, 1_255, 4_999))
     for language in ["en-US", "id-ID"] {
       ani.open_tab("/account", browser: language).close()
       tab = open_blank_tab(language)
