@@ -1,16 +1,9 @@
 # Notes
 
 ## Open questions about the spec
-- **What if the buyer weighs more than was collected, or grades something up?** The spec has three ends for a gram, and none is "upgraded". So a shortage in a cheaper grade is lost even beside a surplus in a better one. A surplus that downgrading doesn't explain is shown and priced by itself, as extra weight.
 - **Which grade is better?** The one that this buyer paid more for in this load. Nothing is downgraded between two grades of the same price. A grade that the buyer took none of goes by its usual price, unless the coordinator enters another. So if clear bottles are all bought as mixed, and are entered at Rp0 or at no more than mixed's price, they count as lost, and the mixed as extra. Should the price list's order decide instead?
-- **Which shortage does a surplus come from, if there are several?** The best-paid surplus is explained first, and from the shortage that's nearest to it in price. That choice moves money between "downgraded", "lost" and "extra", but doesn't change what the load sold for. If two prices tie, the grade that was added to the price list first goes first, which changes none of the load's totals.
-- **Is bundling final?** A coordinator can take a sheet back out of an open load, so that a slip can be mended. It's then no longer bundled, and its volunteer can change it again. After a reopening, they can even change or withdraw it once they've seen the buyer's weights. Should a sheet that has ever been in a weighed load stay locked?
-- **May a coordinator accept their own sheet?** Yes, since a small group may have only one coordinator. A sheet shows who accepted it.
-- **May a load's totals give away a sheet's weights?** They do if the load has only one other sheet, or to someone who watches a sheet join or leave it. If that's between two receipts, the load's history shows it for good. That's allowed, so that the whole group can check the figures. Whose sheet it is stays private, and so do its place, date and note. Should open loads and earlier receipts be for coordinators only?
 - **Should every change to a weighed load be on record?** Only the buyer's weights and prices are. A coordinator can change its buyer or its date, which moves its losses to another buyer or period, or leave it reopened, which takes it off the overview. The page doesn't say who did.
 - **May a load be weighed before its date?** Yes, and it counts at once. Refusing that would catch a wrong date.
-- **May two people have the same name?** Yes, and anyone can change theirs. Sheets and receipts show only the current name, so a volunteer's sheet can look like a neighbor's to the coordinator who accepts it. Names could be unique, or be changed only by a coordinator.
-- **Will a load ever have over a thousand sheets?** Bundling, unbundling and reopening send all of its sheets, and a request can be up to 2 MB. That's about 1,500 sheets with twelve grades and a full note. A larger load can be bundled in parts and weighed, but then can't be reopened.
 
 ## Rules that must always hold
 Who may see and do what:
@@ -18,13 +11,14 @@ Who may see and do what:
 - A volunteer hands in, changes and withdraws their own sheets. They see those, the price list, and every load's totals and report.
 - A coordinator can also see every sheet, accept it or send it back, bundle loads, enter the buyer's weights, keep the price list and manage people. Nobody else can.
 - A sheet is seen only by its volunteer and the coordinators.
+- Every member sees open loads and histories, even where that gives away a sheet's weights. Whose sheet it is stays private, and so do its place, date and note.
 
 Sheets and loads:
 - Only its volunteer can write, change or withdraw a sheet. Not even a coordinator can.
 - A sheet that's changed has to be accepted again.
 - Only an accepted sheet is bundled.
 - A sheet belongs to only one load.
-- Nobody can change or withdraw a sheet while it's bundled.
+- Nobody can change or withdraw a sheet while it's bundled. One that's taken out of a load is its volunteer's to change or withdraw again, even after a reopening, so that slips can be mended.
 - Once a load has the buyer's weights, no sheet joins it or leaves it unless a coordinator reopens it.
 - A weighed load is compared with just the weights on its sheets, in their real families.
 - A valid sheet, bundle or set of the buyer's weights is never refused if it fits in a request, and is saved with just what was typed.
@@ -34,6 +28,8 @@ Sheets and loads:
 The comparison:
 - Every gram collected ends up as sold in grade, downgraded or lost.
 - Downgrading never crosses between families, and only goes from a better grade to a cheaper one.
+- Nothing is upgraded. A shortage in a cheaper grade is lost even beside a surplus in a better one, and a surplus that downgrading doesn't explain is shown and priced by itself, as extra weight.
+- The best surplus is explained first, and from the nearest shortage above it. Where neither of two grades is better, the one that was added to the price list first goes first, which changes none of the load's totals.
 - Nothing is called lost while a cheaper grade of its family has a surplus left to explain it.
 - What the collection was worth, less downgrading, less lost weight, plus extra weight, is what the buyer's weights come to.
 
@@ -41,6 +37,9 @@ The comparison:
 - Weights are kept to the gram, and prices in whole rupiah per kilogram.
 - A sheet has at least one weight, and can't be dated after today, which begins at midnight in Papua. Nothing is dated before 2008.
 - A grade can weigh up to 5,000 kg on a sheet and 50,000 kg at the buyer's, and cost up to Rp1,000,000 a kilogram.
+- A coordinator may accept their own sheet. A sheet shows who accepted it.
+- Two people may share a name, and anyone can change theirs. Sheets and histories show the current one.
+- No load is expected to have a thousand sheets. Reopening or unbundling one sends all of its sheets, and a request can be up to 2 MB, which is about 1,500 full ones.
 - The buyer's weights need a figure for each grade that was collected, even if it's 0, so that a forgotten line isn't counted as lost.
 - A load keeps the prices that it was sold at, whatever happens to the price list.
 - In a field, a weight has a decimal comma, whatever the page's language. A point is taken too, unless it could mark thousands, as in 1.250. The English page refuses 1,250 for the same reason, so a new weight to the gram is written there as 1,2550.
