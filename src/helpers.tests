@@ -3,12 +3,12 @@ import calls { Edit, Seen }
 import test_tabs { BrowserTab, css }
 import time
 import server/scenarios { TestClient }
-import ../share/values { Kilograms, Name, Place, Thousandths }
+import ../share/values { Kilograms, Name, Place, Price, Thousandths }
 import ./account { signed_in }
 import ./bundling
 import ./checking
 import ./loads { Details, Load }
-import ./materials
+import ./materials { GradeDetails }
 import ./people { invited }
 import ./sheet_entry { FormLine, SheetForm }
 import ./sheets { Sheet }
@@ -27,6 +27,13 @@ pub fn new_group() -> (TestClient, TestClient, TestClient) {
   sri = signed_in("sri")
   sri.send(Server.materials.add_usual(:english))
   (sri, invited("Ani").0, invited("Budi").0)
+}
+
+pub fn set_usual_price(coordinator: TestClient, grade_id: Int, price: Price) {
+  grades = coordinator.send(Server.materials.list()).flat_map(family => family.grades)
+  saved = grades.first_where(it => it.id == grade_id)?.details else panic("it isn't listed")
+  change = Edit.of(saved, GradeDetails { ..saved, price })
+  _ = coordinator.send(Server.materials.update_grade(grade_id, change))
 }
 
 pub fn day(text: Str) -> time.Date { time.Date.parse(text) else panic("that isn't a date") }
@@ -100,6 +107,18 @@ pub fn buyer_weights(
 
 pub fn weigh(coordinator: TestClient, id: Int, weights: [(Int, Thousandths)]) {
   _ = coordinator.send(Server.weighing.save(id, buyer_weights(coordinator, id, weights)))
+}
+
+// Like `weigh`, with a price for each grade.
+pub fn sell(coordinator: TestClient, id: Int, figures: [(Int, Thousandths, Price)]) {
+  saved = coordinator.send(Server.weighing.saved_form(id))
+  var typed = copy saved
+  for edit line in typed {
+    (_, weight, price) = figures.first_where(it => it.0 == line.grade_id) else continue
+    (line.weight, line.price) = (Kilograms { grams: weight.units }, price)
+  }
+
+  _ = coordinator.send(Server.weighing.save(id, Edit.of(saved, typed)))
 }
 
 // ## Reading the page

@@ -1,0 +1,139 @@
+// How a load's prices and the usual ones decide what's downgraded. Every expected figure here was
+// worked out by hand.
+import test_tabs { BrowserTab, css }
+import server/scenarios { TestClient, kill, start }
+import ../share/values { Thousandths }
+import ./helpers {
+  bundle, clear_bottles, colored_bottles, hand_in, load, mixed_plastic, new_group, rows, sell,
+  set_usual_price, tally,
+}
+import ./main { play }
+
+with scenarios, test_tabs
+
+// Returns Sri. Load 1 has these weights, and is open.
+fn with_load_of(weights: [(Int, Thousandths)]) -> TestClient {
+  (sri, ani, _) = new_group()
+  _ = bundle(sri, [hand_in(ani, weights)])
+  sri
+}
+
+fn differences(tab: BrowserTab) -> List<Text> { rows(tab, ".differences li > *", 3) }
+
+test "bottles that were all bought as mixed plastic can't be priced at 0" {
+  play(() => {
+    sri = with_load_of([(clear_bottles, 50), (mixed_plastic, 20)])
+    tab = sri.open_tab("/loads/1/weigh")
+    tab.type("Buyer's weight for Clear bottles", "0")
+    tab.type("Price per kg for Clear bottles", "0")
+    tab.type("Buyer's weight for Mixed plastic", "70")
+    tab.click("Save")
+    expect load(sri, 1).is_open
+    expect tab.is_visible(
+      "The buyer took no Clear bottles, but more Mixed plastic than we weighed. What would Clear bottles have fetched? Its usual price is Rp4,000, and here it can't be priced below Mixed plastic."
+    )
+    expect tab.value("Price per kg for Clear bottles") == "0"
+    expect tab.value("Buyer's weight for Mixed plastic") == "70"
+
+    tab.type("Price per kg for Clear bottles", "4000")
+    tab.click("Save")
+    expect rows(tab, ".ends > div > *", 3) == [
+      "Sold in grade | 20 kg | 28.6% of 70 kg",
+      "Downgraded | 50 kg | 71.4% (−Rp125,000)",
+      "Lost | 0 kg | 0% (Rp0)",
+    ]
+    expect tally(tab).last() == "Sold for | Rp105,000"
+  })
+}
+
+test "with no surplus beside it, a grade that the buyer took none of can be priced at 0" {
+  play(() => {
+    sri = with_load_of([(clear_bottles, 50), (mixed_plastic, 20)])
+    sell(sri, 1, [(clear_bottles, 0, 0), (mixed_plastic, 20, 1_500)])
+    expect differences(sri.open_tab("/loads/1")) == ["Clear bottles lost | 50 kg | Rp0"]
+  })
+}
+
+test "a grade that's bought as a usually cheaper one at its own price is downgraded, for good" {
+  play(() => {
+    sri = with_load_of([(clear_bottles, 50), (colored_bottles, 10), (mixed_plastic, 20)])
+    sell(sri, 1, [
+      (clear_bottles, 0, 4_000),
+      (colored_bottles, 0, 2_500),
+      (mixed_plastic, 80, 2_500),
+    ])
+    if each(false, true) {
+      set_usual_price(sri, mixed_plastic, 3_000)
+      kill()
+      start([])
+    }
+
+    for address in ["/loads/1", "/"] {
+      tab = sri.open_tab(address)
+      expect rows(tab, ".ends > div > *", 3) == [
+        "Sold in grade | 20 kg | 25% of 80 kg",
+        "Downgraded | 60 kg | 75% (−Rp75,000)",
+        "Lost | 0 kg | 0% (Rp0)",
+      ]
+      expect tally(tab) == [
+        "Worth by our weights | Rp275,000",
+        "Downgrading | −Rp75,000",
+        "Lost weight | Rp0",
+        "Sold for | Rp200,000",
+      ]
+    }
+  })
+}
+
+test "a grade's usual price is refused too, if a usually cheaper surplus fetched more" {
+  play(() => {
+    sri = with_load_of([(colored_bottles, 10), (mixed_plastic, 20)])
+    expect sell(sri, 1, [(colored_bottles, 0, 2_500), (mixed_plastic, 30, 3_000)]) fails e
+      and e.message.contains("What would Colored bottles have fetched?")
+
+    sell(sri, 1, [(colored_bottles, 0, 3_000), (mixed_plastic, 30, 3_000)])
+    for address in ["/loads/1", "/"] {
+      tab = sri.open_tab(address)
+      expect differences(tab) == ["Colored bottles bought as Mixed plastic | 10 kg | Rp0"]
+      expect tally(tab).last() == "Sold for | Rp90,000"
+      expect tab.count(css(".cards p.muted")) == 0
+    }
+  })
+}
+
+test "a surplus comes first from a shortage at its own price" {
+  play(() => {
+    sri = with_load_of([(clear_bottles, 10), (colored_bottles, 10), (mixed_plastic, 20)])
+    tab = sri.open_tab("/loads/1/weigh")
+    for grade in ["Clear bottles", "Colored bottles"] {
+      tab.type("Buyer's weight for {grade}", "0")
+    }
+
+    tab.type("Buyer's weight for Mixed plastic", "30")
+    tab.type("Price per kg for Mixed plastic", "2500")
+    tab.click("Save")
+    expect differences(tab) == [
+      "Colored bottles bought as Mixed plastic | 10 kg | Rp0",
+      "Clear bottles lost | 10 kg | −Rp40,000",
+    ]
+    expect tally(tab).last() == "Sold for | Rp75,000"
+  })
+}
+
+test "nothing is upgraded at one price, and a price is believed if the buyer took some" {
+  play(() => {
+    sri = with_load_of([(clear_bottles, 10), (mixed_plastic, 40)])
+    sell(sri, 1, [(clear_bottles, 25, 2_000), (mixed_plastic, 25, 2_000)])
+    expect differences(sri.open_tab("/loads/1")) == [
+      "Mixed plastic lost | 15 kg | −Rp30,000",
+      "Clear bottles beyond what we weighed | 15 kg | +Rp30,000",
+    ]
+
+    _ = bundle(sri, [hand_in(sri, [(clear_bottles, 50), (mixed_plastic, 20)])])
+    sell(sri, 2, [(clear_bottles, 40, 1_000), (mixed_plastic, 30, 1_500)])
+    expect differences(sri.open_tab("/loads/2")) == [
+      "Clear bottles lost | 10 kg | −Rp10,000",
+      "Mixed plastic beyond what we weighed | 10 kg | +Rp15,000",
+    ]
+  })
+}
