@@ -68,6 +68,29 @@ fn receipts_stay(before: State, after: State) -> Bool {
   })
 }
 
+// This goes by the price list of the day, so it only tests lines as they're saved.
+fn losses_are_real(before: State, after: State) -> Bool {
+  after.loads.all_changes(before.loads, (_, old_load, new_load) => {
+    lines = lines_of(new_load) else return true
+    lines_of(old_load) == lines or has_real_losses(lines, after.grades)
+  })
+}
+
+// Whether nothing is lost beside extra weight in a usually cheaper grade of its family, unless the
+// buyer took some of it, and paid less for that.
+pub fn has_real_losses(lines: [Line], grades: store.Table<Int, Grade>) -> Bool {
+  outcomes = compare(lines).outcomes
+  outcomes.all(
+    short => short.lost == 0 or outcomes.all(over => {
+      over.extra == 0
+        or over.line.family_id != short.line.family_id
+        or (short.line.weighed_out > 0 and short.line.price < over.line.price)
+        or (grades.get(short.line.grade_id)?.price else 0)
+          <= (grades.get(over.line.grade_id)?.price else 0)
+    })
+  )
+}
+
 fn sheets_have_loads(before: State, after: State) -> Bool {
   State { sheets, loads, .. } = after
   has_load = sheets.all_changes(before.sheets, (_, _, new_row) => {

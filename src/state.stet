@@ -8,7 +8,7 @@ import server/members
 import server/private_rows { Private }
 import server/saved_state
 import server/store
-import ../share/comparison { Line }
+import ../share/comparison { Line, compare }
 import ../share/values { Name, Note, Place, Price }
 import ./roles { Role }
 
@@ -177,6 +177,10 @@ pub State is saved_state.Stored {
     kept_receipts =
       tx.keeps_rule("the buyer's weights are never erased", receipts_stay(before, after))
     proved require kept_receipts
+
+    kept_sold =
+      tx.keeps_rule("what the buyer paid for isn't called lost", losses_are_real(before, after))
+    proved require kept_sold
 
     // `invariants` tests a load when its lines change. This proves that no other change, to a sheet
     // or to a grade, can leave them out of date. Only tests skip it.

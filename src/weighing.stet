@@ -62,6 +62,7 @@ fn read_form(db: State, coordinator: Member, id: Int, form: [BuyerLine]) -> List
   claim succeeds == is_complete(form, db, id)
   claim if succeeds { is_saved_as(form, result) }
   claim if succeeds { state.are_lines_for(result, weights, db.grades) }
+  claim if succeeds { state.has_real_losses(result, db.grades) }
 
   collected = access.collected(db, coordinator, id)
   if collected.is_empty() { fail calls.invalid("This load has no sheets.") }
