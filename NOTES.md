@@ -23,14 +23,16 @@ Sheets and loads:
 - A weighed load is compared with just the weights on its sheets, in their real families.
 - A valid sheet, bundle or set of the buyer's weights is never refused if it fits in a request, and is saved with just what was typed.
 - The buyer's weights are never erased. A correction is kept beside what it corrects, with who entered each.
+- Changing the price list never changes a weighed load's figures. They go by the list as it was when the weights were saved. Weights from before usual prices were kept have their ties left unsettled, until they're saved again.
 - A grade never moves to another family, and is never deleted.
 
 The comparison:
 - Every gram collected ends up as sold in grade, downgraded or lost.
-- Downgrading never crosses between families, and only goes from a better grade to a cheaper one.
-- Nothing is upgraded. A shortage in a cheaper grade is lost even beside a surplus in a better one, and a surplus that downgrading doesn't explain is shown and priced by itself, as extra weight.
+- The better of two grades is the one with the higher price in that load. At the same price, it's the one with the higher usual price, which stands just above the other. If those tie too, neither is better.
+- Downgrading never crosses between families, only goes from a better grade to a worse one, and never earns money. At the same price it costs Rp0, and shows like any other.
+- Nothing is upgraded. A shortage in a worse grade is lost even beside a surplus in a better one, and a surplus that downgrading doesn't explain is shown and priced by itself, as extra weight.
 - The best surplus is explained first, and from the nearest shortage above it. Where neither of two grades is better, the one that was added to the price list first goes first, which changes none of the load's totals.
-- Nothing is called lost while a cheaper grade of its family has a surplus left to explain it.
+- Nothing is called lost while a worse grade of its family has a surplus left to explain it.
 - What the collection was worth, less downgrading, less lost weight, plus extra weight, is what the buyer's weights come to.
 
 ## Other rules that a user would notice
@@ -41,7 +43,6 @@ The comparison:
 - Two people may share a name, and anyone can change theirs. Sheets and histories show the current one.
 - No load is expected to have a thousand sheets. Reopening or unbundling one sends all of its sheets, and a request can be up to 2 MB, which is about 1,500 full ones.
 - The buyer's weights need a figure for each grade that was collected, even if it's 0, so that a forgotten line isn't counted as lost.
-- A load keeps the prices that it was sold at, whatever happens to the price list.
 - In a field, a weight has a decimal comma, whatever the page's language. A point is taken too, unless it could mark thousands, as in 1.250. The English page refuses 1,250 for the same reason, so a new weight to the gram is written there as 1,2550.
 - A load can be dated up to 30 days ahead, but not before any of its sheets.
 - A search of the sheets can be up to 1,000 bytes, along with its filter and order.
@@ -49,5 +50,5 @@ The comparison:
 - No two grades have the same name, and nor do two families. Names that differ only in case, spacing or invisible characters are the same. A grade that's no longer collected is left off new sheets.
 - A reopened load counts toward no totals until the buyer's weights are saved again. A load that has ever had them can't be unbundled.
 - The overview counts a weighed load in the period that it was sent in, and the last 90 days include one that's dated ahead. Buyers whose names differ only in case, spacing or invisible characters count as one there.
-- "What cost us most" has the period's six costliest downgrades and losses. Each one's weight includes any that a load priced at 0.
+- "What cost us most" has the period's six costliest downgrades and losses. Each one's weight includes any that a load priced at 0. A loss that cost nothing at all is left out, but not a downgrade.
 - Money is worked out exactly, and rounded to the rupiah only to be shown. If the rounded amounts don't add up, the difference gets a line of its own.

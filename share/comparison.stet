@@ -2,8 +2,19 @@
 // Weights are in grams and prices in rupiah per kilogram, so a weight times a price is an exact
 // amount in thousandths of a rupiah.
 
-// One grade in one load.
-pub data Line { grade_id: Int, family_id: Int, price: Size, weighed_in: Size, weighed_out: Size }
+// One grade in one load. `usual_price` is from the price list as it was when the line was saved.
+// Receipts from before that was kept have 0 on every line, so it settles none of their ties.
+pub data Line {
+  grade_id: Int,
+  family_id: Int,
+  price: Size,
+  usual_price: Size = 0,
+  weighed_in: Size,
+  weighed_out: Size,
+}
+
+// Sorting by this puts the better of two grades first.
+pub fn Line.rank(self) -> (Int, Int) { (-@price, -@usual_price) }
 
 // What became of a line. `arrived` is what the buyer moved into this grade from better ones, and
 // `extra` is the rest of its surplus, which nothing explains.
@@ -49,7 +60,7 @@ pub fn compare(lines: [Line]) -> Comparison {
   claim result.outcomes.size == lines.size
   claim every i in 0..lines.size { accounts_for(result.outcomes[i], lines[i]) }
 
-  // Downgrading never crosses between families, and only goes to a cheaper grade.
+  // Downgrading never crosses between families, and only goes from a better grade to a worse one.
   claim every move in result.downgrades {
     move.grams > 0 and is_step_down(lines, move.from, move.to)
   }
@@ -57,7 +68,7 @@ pub fn compare(lines: [Line]) -> Comparison {
   // A grade's downgraded weight is just what's listed as leaving it, and likewise for what arrived.
   claim every i in 0..lines.size { result.lists_moves_of(i) }
 
-  // Nothing is called lost while a cheaper grade of its family has a surplus left.
+  // Nothing is called lost while a worse grade of its family has a surplus left.
   claim every i in 0..lines.size {
     every j in 0..lines.size {
       if is_step_down(lines, i, j) {
@@ -80,6 +91,9 @@ pub fn compare(lines: [Line]) -> Comparison {
   }
 
   claim result.money_adds_up()
+
+  // No downgrade earns money, whatever the usual prices are.
+  claim every move in result.downgrades { move.cost >= 0 }
 
   var comparison = all_unexplained(lines)
   steps = steps_down(lines)
@@ -146,21 +160,26 @@ spec fn accounts_for(outcome: Outcome, line: Line) -> Bool {
     and outcome.in_grade + outcome.arrived + outcome.extra == line.weighed_out
 }
 
+// The load's own prices decide, and the usual ones only settle a tie.
+pub spec fn is_better(a: Line, b: Line) -> Bool {
+  a.price > b.price or (a.price == b.price and a.usual_price > b.usual_price)
+}
+
 spec fn is_step_down(lines: [Line], from: Int, to: Int) -> Bool {
   0 <= from < lines.size
     and 0 <= to < lines.size
     and lines[from].family_id == lines[to].family_id
-    and lines[from].price > lines[to].price
+    and is_better(lines[from], lines[to])
 }
 
-// The best-paid surplus is explained first, and from the cheapest shortage above it. If two prices
-// tie, the earlier line goes first.
+// The best surplus is explained first, and from the nearest shortage above it. If neither of two
+// grades is better, the earlier line goes first.
 spec fn is_earlier_surplus(lines: [Line], a: Int, b: Int) -> Bool {
-  lines[a].price > lines[b].price or (lines[a].price == lines[b].price and a < b)
+  is_better(lines[a], lines[b]) or (not is_better(lines[b], lines[a]) and a < b)
 }
 
 spec fn is_earlier_shortage(lines: [Line], a: Int, b: Int) -> Bool {
-  lines[a].price < lines[b].price or (lines[a].price == lines[b].price and a < b)
+  is_better(lines[b], lines[a]) or (not is_better(lines[a], lines[b]) and a < b)
 }
 
 // Either all of this shortage went to this surplus or earlier ones, or else all of this surplus
@@ -188,7 +207,7 @@ spec fn Comparison.is_priced_step_down(self, move: Downgrade) -> Bool {
   (from, to) = (@outcomes[move.from].line, @outcomes[move.to].line)
   move.grams > 0
     and from.family_id == to.family_id
-    and from.price > to.price
+    and is_better(from, to)
     and move.cost == move.grams * (from.price - to.price)
 }
 
@@ -229,7 +248,7 @@ fn all_unexplained(lines: [Line]) -> Comparison {
 }
 
 // The pairs of lines that material could be downgraded between, in the order that they're tried.
-// The best-paid surplus comes first, and looks first at the grade just above it, since that's the
+// The best surplus comes first, and looks first at the grade just above it, since that's the
 // likeliest mix-up.
 fn steps_down(lines: [Line]) -> List<(Size, Size)> {
   claim every step in result { is_step_down(lines, step.0, step.1) }
@@ -245,21 +264,23 @@ fn steps_down(lines: [Line]) -> List<(Size, Size)> {
 
   var steps = List<(Size, Size)>()
   for from, better in lines {
-    for to, cheaper in lines {
-      if better.family_id == cheaper.family_id and better.price > cheaper.price {
+    for to, worse in lines {
+      if better.family_id == worse.family_id and better.rank() < worse.rank() {
         steps.push((from, to))
       }
     }
   }
 
-  steps.sorted_by(((from, to)) => (-lines[to].price, lines[from].price, from, to))
+  steps.sorted_by(
+    ((from, to)) => (lines[to].rank(), lines[from].price, lines[from].usual_price, from, to)
+  )
 }
 
 // Treats as much as it can of one line's shortage and another's surplus as downgrading.
 fn Comparison.explain(edit self, from: Size, to: Size) {
   proved require from < @outcomes.size and to < @outcomes.size
   proved require @outcomes[from].line.family_id == @outcomes[to].line.family_id
-  proved require @outcomes[from].line.price > @outcomes[to].line.price
+  proved require is_better(@outcomes[from].line, @outcomes[to].line)
   claim if (old self).money_adds_up() { @money_adds_up() }
 
   grams = min(@outcomes[from].lost, @outcomes[to].extra)

@@ -21,7 +21,7 @@ test "a shortage is downgraded as far as a cheaper surplus goes, and the rest is
   expect (totals.downgrade_cost, totals.lost_cost) == (17_500_000, 12_000_000)
 }
 
-test "a surplus explains nothing in another family, in a better grade or at the same price" {
+test "a surplus explains nothing in another family, in a better grade or in one that's no worse" {
   surplus = each(line(paper, 1_000, 0, 9), line(plastic, 5_000, 0, 9), line(plastic, 4_000, 0, 9))
   result = compare([line(plastic, 4_000, 10, 1), surplus])
   expect result.downgrades.is_empty()
@@ -44,6 +44,20 @@ test "if two shortages or two surpluses tie in price, the earlier line goes firs
   expect moves(compare([short, over, short])) == [(0, 1, 3)]
   expect moves(compare([over, short, over])) == [(1, 0, 3), (1, 2, 2)]
   expect moves(compare([over, over, short, short])) == [(2, 0, 3), (2, 1, 2), (3, 1, 1)]
+}
+
+test "at one price, the usually dearer grade is better, and stands just above the other" {
+  clear = Line { ..line(plastic, 4_000, 10, 0), usual_price: 4_000 }
+  colored = Line { ..line(plastic, 2_500, 10, 0), usual_price: 2_500 }
+  mixed = Line { ..line(plastic, 2_500, 20, 30), usual_price: 1_500 }
+  totals = compare([clear, colored, mixed]).totals()
+  expect (totals.downgraded, totals.downgrade_cost, totals.lost_cost) == (10, 0, 40_000)
+}
+
+test "a receipt that was saved without usual prices keeps its figures" {
+  lines = [line(plastic, 4_000, 10, 0), line(plastic, 2_500, 10, 0), line(plastic, 2_500, 20, 30)]
+  totals = compare(lines).totals()
+  expect (totals.downgraded, totals.downgrade_cost, totals.lost_cost) == (10, 15_000, 25_000)
 }
 
 test "the order of matching decides what each kind of difference costs" {
@@ -85,23 +99,34 @@ test "no other matching would explain more of a family's weight" (
 
 // With so few families and prices, most loads have a tie.
 type SmallPrice = Int where 0 <= it <= 3
-data SmallLine { is_paper: Bool, price: SmallPrice, weighed_in: Small, weighed_out: Small }
+
+data SmallLine {
+  is_paper: Bool,
+  price: SmallPrice,
+  usual_price: SmallPrice,
+  weighed_in: Small,
+  weighed_out: Small,
+}
 
 fn lines_of(rows: [SmallLine]) -> List<Line> {
-  rows.map(
-    it => line(if it.is_paper { paper } else { plastic }, it.price, it.weighed_in, it.weighed_out)
-  )
+  rows.map(it => Line {
+    ..line(if it.is_paper { paper } else { plastic }, it.price, it.weighed_in, it.weighed_out),
+    usual_price: it.usual_price,
+  })
 }
+
+// From 0 to 15. No usual price makes up for a rupiah in this load.
+fn standing(line: Line) -> Int { line.price * 4 + line.usual_price }
 
 // Follows NOTES.md a gram at a time, and lists the lines that each downgraded gram goes between.
 fn match_by_hand(lines: [Line]) -> List<(Int, Int)> {
   var surplus = lines.map(it => it.weighed_out - it.weighed_in), grams = List<(Int, Int)>()
-  for paid in reverse 0..=3 {
+  for paid in reverse 0..=15 {
     for to, cheaper in lines {
-      if cheaper.price != paid { continue }
-      for hoped in paid + 1..=3 {
+      if standing(cheaper) != paid { continue }
+      for hoped in paid + 1..=15 {
         for from, better in lines {
-          if better.price != hoped or better.family_id != cheaper.family_id { continue }
+          if standing(better) != hoped or better.family_id != cheaper.family_id { continue }
           while surplus[from] < 0 and surplus[to] > 0 {
             surplus[from] += 1
             surplus[to] -= 1

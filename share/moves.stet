@@ -1,7 +1,7 @@
 // A comparison as a list of weights, each with where it came from and where it went.
 part proofs/moves
 
-import ./comparison { Comparison, Downgrade, Line, Outcome }
+import ./comparison { Comparison, Downgrade, Line, Outcome, is_better }
 
 pub type Fate = in_grade | downgraded | lost | extra
 
@@ -128,7 +128,7 @@ spec fn Move.is_between(self, from: Line, to: Line) -> Bool {
     :in_grade => @from == from.grade_id and @to == @from and @amount == 0
     :downgraded => @from == from.grade_id
       and @to == to.grade_id
-      and to.price < from.price
+      and is_better(from, to)
       and @amount == -@grams * (from.price - to.price)
     :lost => @from == from.grade_id and @to is none and @amount == -@grams * from.price
     :extra => @from is none and @to == to.grade_id and @amount == @grams * to.price

@@ -18,12 +18,12 @@ import ./sheet_entry { FormLine, SheetForm }
 import ./sheets { Stage }
 import ./weighing { BuyerLine }
 
-// Each grade's id, and its family's.
-const grades: [(Int, Int); 4] = [
-  (clear_bottles, 1),
-  (mixed_plastic, 1),
-  (cardboard, 2),
-  (mixed_paper, 2),
+// Each grade's id, its family's, and its usual price.
+const grades: [(Int, Int, Price); 4] = [
+  (clear_bottles, 1, 4_000),
+  (mixed_plastic, 1, 1_500),
+  (cardboard, 2, 1_600),
+  (mixed_paper, 2, 700),
 ]
 
 // What's typed for each of those grades.
@@ -218,7 +218,7 @@ fn Group.weigh(edit self, at: Int, figures: Figures, blank: Int) {
   collected = @collected(id)
   var typed = List<BuyerLine>(), lines = List<Line>()
   for i, (weight, price) in figures {
-    (grade_id, family_id) = grades[i]
+    (grade_id, family_id, usual_price) = grades[i]
     typed.insert(0, BuyerLine {
       grade_id,
       weighed_in: 1,
@@ -228,7 +228,7 @@ fn Group.weigh(edit self, at: Int, figures: Figures, blank: Int) {
 
     weighed_out: Size = if i == blank { 0 } else { weight.grams }
     if collected[i] + weighed_out > 0 {
-      lines.push(Line { grade_id, family_id, price, weighed_in: Size(collected[i]), weighed_out })
+      lines.push(Line { grade_id, family_id, price, usual_price, weighed_in: Size(collected[i]), weighed_out })
     }
   }
 

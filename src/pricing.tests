@@ -105,12 +105,12 @@ test "a surplus comes first from a shortage at its own price" {
   play(() => {
     sri = with_load_of([(clear_bottles, 10), (colored_bottles, 10), (mixed_plastic, 20)])
     tab = sri.open_tab("/loads/1/weigh")
-    for grade in ["Clear bottles", "Colored bottles"] {
-      tab.type("Buyer's weight for {grade}", "0")
-    }
-
+    tab.type("Buyer's weight for Colored bottles", "0")
     tab.type("Buyer's weight for Mixed plastic", "30")
     tab.type("Price per kg for Mixed plastic", "2500")
+    tab.type("Buyer's weight for Clear bottles", "10")
+    expect tab.texts(css("output")) == ["Rp115,000", "10 kg", "0 kg"]
+    tab.type("Buyer's weight for Clear bottles", "0")
     tab.click("Save")
     expect differences(tab) == [
       "Colored bottles bought as Mixed plastic | 10 kg | Rp0",

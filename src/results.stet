@@ -111,7 +111,9 @@ fn costliest(all_moves: [Move]) -> List<Move> {
     total.amount += move.amount
   }
 
-  var worst = merged.values().filter(move => move.amount < 0).sorted_by(move => move.amount)
+  // A downgrade between grades of one price is free, and is listed like any other.
+  var worst = merged.values().filter(move => move.amount < 0 or move.fate is :downgraded)
+  worst.sort_by(move => move.amount)
   worst.truncate(costliest_count)
   worst
 }

@@ -2,6 +2,7 @@ import calls { Edit }
 import test_tabs { css }
 import server/scenarios { TestClient }
 import ../share/comparison { Line }
+import ../share/moves { Fate }
 import ../share/values { Kilograms, Name, Price }
 import ./helpers {
   bundle, cardboard, clear_bottles, day, hand_in, mixed_plastic, new_group, rows, tally, weigh,
@@ -153,7 +154,7 @@ table Spelling | typed: Name  | who: Int {
 }
 
 type Small = Int where 0 <= it <= 9
-data SampleLine { price: Small, weighed_in: Small, weighed_out: Small }
+data SampleLine { price: Small, usual_price: Small, weighed_in: Small, weighed_out: Small }
 
 data SampleLoad {
   buyer: Spelling,
@@ -166,8 +167,8 @@ data SampleLoad {
 // Grades 0 to 2 are in family 0, and the rest are in family 1.
 fn lines_of(sample: SampleLoad) -> List<Line> {
   List.filled_by(6, i => {
-    SampleLine { price, weighed_in, weighed_out } = sample.lines[i]
-    Line { grade_id: i, family_id: i / 3, price, weighed_in, weighed_out }
+    SampleLine { price, usual_price, weighed_in, weighed_out } = sample.lines[i]
+    Line { grade_id: i, family_id: i / 3, price, usual_price, weighed_in, weighed_out }
   })
 }
 
@@ -236,7 +237,7 @@ test "what cost us most is the six worst differences, each added up over the loa
   for cost in costs {
     alike = costs.filter(it => it.from == cost.from and it.to == cost.to)
     sum = Move { ..cost, grams: alike.sum(it => it.grams), amount: alike.sum(it => it.amount) }
-    if sum.amount != 0 and not merged.has(sum) { merged.push(sum) }
+    if (sum.fate, sum.amount) != (Fate.lost, 0) and not merged.has(sum) { merged.push(sum) }
   }
 
   expect found.costliest.map(it => it.amount)

@@ -18,6 +18,7 @@ const true_line = Line {
   grade_id: 1,
   family_id: 1,
   price: 4_000,
+  usual_price: 4_000,
   weighed_in: 500,
   weighed_out: 450,
 }
@@ -166,11 +167,23 @@ test "a load is compared with just what's on its sheets" {
 }
 
 test "what the buyer paid for isn't called lost" {
-  // The bottles' weight and price on the receipt, and whether the rest of them may be lost.
-  (weighed_out, price, is_fair) =
-    each((0, 4_000, true), (0, 1_500, false), (0, 0, false), (1, 1_500, false), (1, 1_499, true))
-  bottles = Line { ..true_line, weighed_out, price }
-  mixed = Line { grade_id: 2, family_id: 1, price: 1_500, weighed_in: 0, weighed_out: 500 }
+  // The bottles' line has these, and the rules should allow it just if it's fair.
+  (weighed_out, price, usual_price, is_fair) = each(
+    (0, 1_500, 4_000, true),
+    (0, 1_499, 4_000, false),
+    (1, 1_499, 4_000, true),
+    (1, 1_500, 1_500, false),
+  )
+  bottles = Line { ..true_line, weighed_out, price, usual_price }
+  mixed = Line {
+    grade_id: 2,
+    family_id: 1,
+    price: 1_500,
+    usual_price: 1_500,
+    weighed_in: 0,
+    weighed_out: 500,
+  }
+
   expect is_fair == is_allowed("sri", db => {
     db.grades.insert(2, Grade { family_id: 1, name: "Mixed plastic", price: 1_500 })
     db.loads.put(open_load, weighed([[bottles, mixed]]))

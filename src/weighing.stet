@@ -82,6 +82,7 @@ fn read_form(db: State, coordinator: Member, id: Int, form: [BuyerLine]) -> List
     grade_id: line.grade_id,
     family_id: db.grade(line.grade_id).family_id,
     price: line.price,
+    usual_price: db.grade(line.grade_id).price,
     weighed_in: collected.get(line.grade_id) else 0,
     weighed_out: line.weight?.grams else 0,
   })

@@ -42,7 +42,7 @@ pub fn describe(move: Move, families: [Family]) -> Text {
 pub view FamilyReport(family: Family, comparison: Comparison) {
   live moves = moves_in(comparison, family.id)
   live differences = @moves.filter(move => move.fate is not :in_grade)
-  live best_first = comparison.outcomes.sorted_by(it => -it.line.price).map(it => it.line.grade_id)
+  live best_first = comparison.outcomes.sorted_by(it => it.line.rank()).map(it => it.line.grade_id)
 
   if @moves.is_empty() { return }
   <article class="card stack" aria-label={family.name}>

@@ -40,7 +40,7 @@ GradeRow is fields.Fields
 
 view GradeTable(comparison: Comparison, families: [Family]) {
   live rows = comparison.outcomes
-    .sorted_by(it => (it.line.family_id, -it.line.price))
+    .sorted_by(it => (it.line.family_id, it.line.rank()))
     .map(outcome => GradeRow { grade: grade_name(families, outcome.line.grade_id), outcome })
   live columns = [
     column("grade", translate("Grade"), width: 160),

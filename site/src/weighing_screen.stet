@@ -63,11 +63,13 @@ view WeighingScreen(id: Int) at "/loads/{id}/weigh" in Shell {
 fn typed_lines(form: [BuyerLine], families: [Family]) -> List<Line> {
   form.filter_map(line => {
     family = try families.first_where(it => it.grades.any(grade => grade.id == line.grade_id))
+    grade = try family.grades.first_where(it => it.id == line.grade_id)
     BuyerLine { grade_id, weighed_in, weight, price } = line
     some(Line {
       grade_id,
       family_id: family.id,
       price,
+      usual_price: grade.details.price,
       weighed_in,
       weighed_out: (try weight).grams,
     })
