@@ -1,7 +1,6 @@
 # Notes
 
 ## Open questions about the spec
-- **Which grade is better?** The one that this buyer paid more for in this load. Nothing is downgraded between two grades of the same price. A grade that the buyer took none of goes by its usual price, unless the coordinator enters another. So if clear bottles are all bought as mixed, and are entered at Rp0 or at no more than mixed's price, they count as lost, and the mixed as extra. Should the price list's order decide instead?
 - **Should every change to a weighed load be on record?** Only the buyer's weights and prices are. A coordinator can change its buyer or its date, which moves its losses to another buyer or period, or leave it reopened, which takes it off the overview. The page doesn't say who did.
 - **May a load be weighed before its date?** Yes, and it counts at once. Refusing that would catch a wrong date.
 
@@ -33,6 +32,7 @@ The comparison:
 - Nothing is upgraded. A shortage in a worse grade is lost even beside a surplus in a better one, and a surplus that downgrading doesn't explain is shown and priced by itself, as extra weight.
 - The best surplus is explained first, and from the nearest shortage above it. Where neither of two grades is better, the one that was added to the price list first goes first, which changes none of the load's totals.
 - Nothing is called lost while a worse grade of its family has a surplus left to explain it.
+- The buyer's weights are refused if a collected grade that the buyer took none of is priced below a grade of its family that has a surplus and a lower usual price. The refusal names both, with the best-paid surplus if there are several, and gives the first's usual price.
 - What the collection was worth, less downgrading, less lost weight, plus extra weight, is what the buyer's weights come to.
 
 ## Other rules that a user would notice

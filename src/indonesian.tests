@@ -54,6 +54,21 @@ test "a price with a point for its thousands isn't taken for a few rupiah" {
   })
 }
 
+test "a refusal gives a usual price with a point for its thousands" {
+  play(() => {
+    (tab, sri) = (sris_phone(), signed_in("sri"))
+    _ = bundle(sri, [hand_in(sri, [(cardboard, 10)])])
+    tab.visit("/loads/1/weigh")
+    tab.type("Timbangan pengepul untuk Kardus", "0")
+    tab.type("Harga per kg untuk Kardus", "0")
+    tab.type("Timbangan pengepul untuk Kertas campur", "10")
+    tab.click("Simpan")
+    expect tab.texts(css(".form-error")) == [
+      "Kardus tidak ada di nota, sedangkan Kertas campur melebihi timbangan kita. Berapa harga Kardus seandainya dibeli? Harga biasanya Rp1.600 per kg, dan di sini harganya tidak boleh di bawah Kertas campur.",
+    ]
+  })
+}
+
 test "no screen is wider than a small phone" {
   set_time_limit(2m)
   play(() => {

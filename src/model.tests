@@ -228,13 +228,32 @@ fn Group.weigh(edit self, at: Int, figures: Figures, blank: Int) {
 
     weighed_out: Size = if i == blank { 0 } else { weight.grams }
     if collected[i] + weighed_out > 0 {
-      lines.push(Line { grade_id, family_id, price, usual_price, weighed_in: Size(collected[i]), weighed_out })
+      lines.push(Line {
+        grade_id,
+        family_id,
+        price,
+        usual_price,
+        weighed_in: Size(collected[i]),
+        weighed_out,
+      })
     }
   }
 
   change = Edit.of(@sri.send(Server.weighing.saved_form(id)), typed)
   is_complete = collected.sum() > 0 and (collected.get(blank) else 0) == 0
-  if not works_if(is_complete, @sri.post_call(Server.weighing.save(id, change))) { return }
+  is_unfair = lines.any(
+    unsold => unsold.weighed_out == 0 and lines.any(it => {
+      it.family_id == unsold.family_id
+        and it.weighed_out > it.weighed_in
+        and it.usual_price < unsold.usual_price
+        and it.price > unsold.price
+    })
+  )
+
+  if not works_if(is_complete and not is_unfair, @sri.post_call(Server.weighing.save(id, change))) {
+    return
+  }
+
   @loads[at].is_open = false
   if @loads[at].receipts.last() != lines { @loads[at].receipts.push(lines) }
 }

@@ -30,7 +30,7 @@ test "bottles that were all bought as mixed plastic can't be priced at 0" {
     tab.click("Save")
     expect load(sri, 1).is_open
     expect tab.is_visible(
-      "The buyer took no Clear bottles, but more Mixed plastic than we weighed. What would Clear bottles have fetched? Its usual price is Rp4,000, and here it can't be priced below Mixed plastic."
+      "The buyer took no Clear bottles, but more Mixed plastic than we weighed. What would Clear bottles have fetched? Its usual price is Rp4,000 per kg, and here it can't be priced below Mixed plastic."
     )
     expect tab.value("Price per kg for Clear bottles") == "0"
     expect tab.value("Buyer's weight for Mixed plastic") == "70"
@@ -135,5 +135,16 @@ test "nothing is upgraded at one price, and a price is believed if the buyer too
       "Clear bottles lost | 10 kg | −Rp10,000",
       "Mixed plastic beyond what we weighed | 10 kg | +Rp15,000",
     ]
+  })
+}
+
+test "a refusal names the best-paid surplus, even one that nobody collected" {
+  play(() => {
+    sri = with_load_of([(clear_bottles, 10)])
+    expect sell(sri, 1, [
+      (clear_bottles, 0, 0),
+      (colored_bottles, 4, 1_000),
+      (mixed_plastic, 6, 1_500),
+    ]) fails e and e.message.ends_with("can't be priced below Mixed plastic.")
   })
 }

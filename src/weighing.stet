@@ -27,7 +27,7 @@ export mutation save(
   // `over` returns what was typed, unless the load has changed since the form was opened.
   claim if form_for(old db, access.coordinator(staff), id) returns current {
     if change.over(current) returns typed {
-      succeeds == is_complete(typed, old db, id)
+      succeeds == (is_complete(typed, old db, id) and is_priced_fairly(typed, old db, id))
         and (fails
           or (db.loads.row(id) is some(saved)
             and saved.lines() is some(lines)
@@ -59,7 +59,7 @@ export mutation reopen(staff: Staff, edit db: State, seen: Seen<Load>) {
 // What was weighed in comes from the load's sheets, whatever the form says.
 fn read_form(db: State, coordinator: Member, id: Int, form: [BuyerLine]) -> List<Line> {
   spec weights = state.weights_in(db.sheets, id)
-  claim succeeds == is_complete(form, db, id)
+  claim succeeds == (is_complete(form, db, id) and is_priced_fairly(form, db, id))
   claim if succeeds { is_saved_as(form, result) }
   claim if succeeds { state.are_lines_for(result, weights, db.grades) }
   claim if succeeds { state.has_real_losses(result, db.grades) }
@@ -101,7 +101,32 @@ fn read_form(db: State, coordinator: Member, id: Int, form: [BuyerLine]) -> List
   prove state.are_lines_for(used, weights, db.grades)
   prove is_saved_as(form, lines)
   prove is_saved_as(form, used)
-  used.sorted_by(line => line.grade_id)
+  sorted = used.sorted_by(line => line.grade_id)
+  check_prices(db, sorted)
+  sorted
+}
+
+// A receipt has no price for a grade that the buyer took none of. If too low a one were entered,
+// what was bought as a usually cheaper grade would be called lost.
+fn check_prices(db: State, lines: [Line]) {
+  for unsold in lines {
+    if unsold.weighed_in == 0 or unsold.weighed_out > 0 { continue }
+    above = lines.filter(it => {
+      it.family_id == unsold.family_id
+        and it.weighed_out > it.weighed_in
+        and it.usual_price < unsold.usual_price
+        and it.price > unsold.price
+    })
+
+    // Naming the best-paid one means that one correction is enough.
+    surplus = above.max_by(it => it.price) else continue
+    fail calls.invalid(
+      `The buyer took no {grade}, but more {other} than we weighed. What would {grade} have fetched? Its usual price is Rp{price} per kg, and here it can't be priced below {other}.`
+    )
+      .with_value("grade", db.grade(unsold.grade_id).name)
+      .with_value("other", db.grade(surplus.grade_id).name)
+      .with_value("price", unsold.usual_price.with_commas())
+  }
 }
 
 // Starts from the load's last receipt, if it has one, and otherwise from the usual prices.
@@ -132,6 +157,24 @@ spec fn is_complete(form: [BuyerLine], db: State, load_id: Int) -> Bool {
     and weights.all(
       it => form.any(typed => typed.grade_id == it.grade_id and typed.weight is not none)
     )
+}
+
+// Whether no collected grade that the buyer took none of is priced below a grade of its family that
+// has a surplus and a lower usual price.
+spec fn is_priced_fairly(form: [BuyerLine], db: State, load_id: Int) -> Bool {
+  weights = state.weights_in(db.sheets, load_id)
+  not any unsold in form {
+    any over in form {
+      state.grams_of(weights, unsold.grade_id) > 0
+        and (unsold.weight?.grams else 0) == 0
+        and (over.weight?.grams else 0) > state.grams_of(weights, over.grade_id)
+        and unsold.price < over.price
+        and db.grades.row(unsold.grade_id) is some(dearer)
+        and db.grades.row(over.grade_id) is some(cheaper)
+        and cheaper.family_id == dearer.family_id
+        and cheaper.price < dearer.price
+    }
+  }
 }
 
 // Whether every line has the weight and the price that were typed, and no weight is left out.

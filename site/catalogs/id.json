@@ -339,6 +339,7 @@
   "text: That name or email address already has an account. If it's yours, sign in.": "Nama atau alamat email itu sudah punya akun. Jika itu milik Anda, silakan masuk.",
   "text: That password is too common.": "Kata sandi itu terlalu umum.",
   "text: That sheet isn't in a load.": "Setoran itu tidak ada dalam muatan.",
+  "text: The buyer took no {grade}, but more {other} than we weighed. What would {grade} have fetched? Its usual price is Rp{price} per kg, and here it can't be priced below {other}.": "{grade} tidak ada di nota, sedangkan {other} melebihi timbangan kita. Berapa harga {grade} seandainya dibeli? Harga biasanya Rp{price} per kg, dan di sini harganya tidak boleh di bawah {other}.",
   "text: The password can't be the name that you sign in with.": "Kata sandi tidak boleh sama dengan nama untuk masuk.",
   "text: The password is too long. It can be at most {count} bytes.": "Kata sandi terlalu panjang. Paling banyak {count} bita.",
   "text: The password is too long. It can have at most {count} characters.": "Kata sandi terlalu panjang. Paling banyak {count} karakter.",

@@ -1,4 +1,5 @@
 // Where a coordinator copies in the buyer's receipt.
+import calls { CallError }
 import editing { Draft }
 import messages { translate }
 import router
@@ -9,7 +10,7 @@ import ../../src/weighing { BuyerLine }
 import ./layout { Shell }
 import ./loads_screen { load_title }
 import ./parts { Heading }
-import ./units { kg, money }
+import ./units { kg, money, rupiah }
 import ./weight_input { WeightInput }
 
 table Say                  | text: Literal? {
@@ -35,7 +36,7 @@ view WeighingScreen(id: Int) at "/loads/{id}/weigh" in Shell {
     edits={edit @draft}
     key={id}
     on.submit={
-      await Server.weighing.save(id, form)
+      await Server.weighing.save(id, form) catch refusal { fail with_local_prices(refusal) }
       router.push("/loads/{id}")
     }
   >
@@ -57,6 +58,16 @@ view WeighingScreen(id: Int) at "/loads/{id}/weigh" in Shell {
       <button class="primary">{translate("Save")}</button>
     </footer>
   </form>
+}
+
+// A catalog can't reformat a refusal's values, and an Indonesian reads Rp4,000 as four rupiah.
+fn with_local_prices(refusal: CallError) -> CallError {
+  words = refusal.message.split(' ').list().map(word => {
+    price = word.strip_prefix("Rp")?.replace(",", "").to_int()
+    price.map(it => rupiah(it)) else Text(word)
+  })
+
+  CallError { ..refusal, message: words.join(" ") }
 }
 
 // The lines that have a weight so far. The rest are left out, so that they don't show as lost.
