@@ -43,6 +43,7 @@ The comparison:
 - Two people may share a name, and anyone can change theirs. Sheets and histories show the current one.
 - No load is expected to have a thousand sheets. Reopening or unbundling one sends all of its sheets, and a request can be up to 2 MB, which is about 1,500 full ones.
 - The buyer's weights need a figure for each grade that was collected, even if it's 0, so that a forgotten line isn't counted as lost.
+- Saving the same weights and prices again is a correction only if the price list now gives them other figures. The history then says so.
 - In a field, a weight has a decimal comma, whatever the page's language. A point is taken too, unless it could mark thousands, as in 1.250. The English page refuses 1,250 for the same reason, so a new weight to the gram is written there as 1,2550.
 - A load can be dated up to 30 days ahead, but not before any of its sheets.
 - A search of the sheets can be up to 1,000 bytes, along with its filter and order.

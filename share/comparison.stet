@@ -110,6 +110,13 @@ pub fn compare(lines: [Line]) -> Comparison {
   comparison
 }
 
+// Whether two sets of lines would give the same report. Their usual prices may still differ.
+pub fn have_same_figures(a: [Line], b: [Line]) -> Bool {
+  a.map(it => Line { ..it, usual_price: 0 }) == b.map(it => Line { ..it, usual_price: 0 })
+    and compare(a).downgrades.sorted_by(it => (it.from, it.to))
+      == compare(b).downgrades.sorted_by(it => (it.from, it.to))
+}
+
 pub fn Comparison.totals(self) -> Totals {
   claim result.weighed_in == @outcomes.sum(it => it.line.weighed_in)
   claim result.in_grade == @outcomes.sum(it => it.in_grade)

@@ -151,3 +151,14 @@ test "how a tie is broken changes none of a load's totals" (rows: List<SmallLine
   rng.shuffle(edit shuffled)
   expect compare(shuffled).totals() == compare(lines_of(rows)).totals()
 }
+
+test "two receipts have the same figures just if they only differ in usual prices that change nothing" (
+  rows: List<(SmallLine, SmallPrice)>,
+) {
+  lines = lines_of(rows.map(row => row.0))
+  repriced = lines_of(rows.map(row => SmallLine { ..row.0, usual_price: row.1 }))
+  expect have_same_figures(lines, repriced)
+    == (match_by_hand(lines).sorted() == match_by_hand(repriced).sorted())
+  expect have_same_figures(lines, lines.map(it => Line { ..it, price: it.price + 1 }))
+    == lines.is_empty()
+}

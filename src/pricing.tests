@@ -148,3 +148,35 @@ test "a refusal names the best-paid surplus, even one that nobody collected" {
     ]) fails e and e.message.ends_with("can't be priced below Mixed plastic.")
   })
 }
+
+test "saving the same weights again is a correction just if the price list now gives other figures" {
+  play(() => {
+    sri = with_load_of([(clear_bottles, 10), (colored_bottles, 10), (mixed_plastic, 20)])
+    set_usual_price(sri, mixed_plastic, 2_500)
+    sell(sri, 1, [
+      (clear_bottles, 0, 4_000),
+      (colored_bottles, 0, 2_500),
+      (mixed_plastic, 30, 2_500),
+    ])
+    set_usual_price(sri, clear_bottles, 4_500)
+    sell(sri, 1, [])
+    set_usual_price(sri, mixed_plastic, 1_500)
+    tab = sri.open_tab("/loads/1")
+    expect tab.texts(css("#history p")) == ["Koordinator entered the buyer's weights"]
+    expect differences(tab) == [
+      "Clear bottles bought as Mixed plastic | 10 kg | −Rp15,000",
+      "Colored bottles lost | 10 kg | −Rp25,000",
+    ]
+
+    for label in ["More", "Correct the buyer's weights", "Save"] { tab.click(label) }
+    expect differences(tab) == [
+      "Colored bottles bought as Mixed plastic | 10 kg | Rp0",
+      "Clear bottles lost | 10 kg | −Rp40,000",
+    ]
+    expect tab.texts(css("#history p")) == [
+      "Koordinator entered the buyer's weights",
+      "Koordinator made a correction",
+      "Grades with the same price were ranked by that day's price list.",
+    ]
+  })
+}

@@ -1,7 +1,7 @@
 // A coordinator enters the weights and prices from the buyer's receipt.
 import calls { Edit, Seen }
 import server/backend { Now, Staff }
-import ../share/comparison { Line }
+import ../share/comparison { Line, have_same_figures }
 import ../share/values { Kilograms, LoadWeight, Price }
 import ./access { Member }
 import ./loads { Load }
@@ -41,7 +41,7 @@ export mutation save(
   lines = read_form(db, coordinator, id, form)
 
   var receipts = copy load.receipts
-  if receipts.last()?.lines != lines {
+  if not have_same_figures(receipts.last()?.lines else [], lines) {
     receipts.push(Receipt { lines, entered_by: staff.id, entered_at: now })
   }
 

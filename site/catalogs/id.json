@@ -172,6 +172,7 @@
   "text: Sign in again": "Masuk lagi",
   "text: Check your waste bank's weights against the buyer's, and see what was downgraded and what went missing.": "Cocokkan timbangan bank sampah Anda dengan timbangan pengepul, lalu lihat mana yang turun kelas dan mana yang susut.",
   "text: History": "Riwayat",
+  "text: Grades with the same price were ranked by that day's price list.": "Jenis yang harganya sama diurutkan menurut daftar harga hari itu.",
   "text: Grade by grade": "Rincian per jenis",
   "text: Grade": "Jenis",
   "text: Price per kg": "Harga per kg",

@@ -1,7 +1,7 @@
 // Who entered a load's buyer's weights, and what each correction changed.
 import locale
 import messages { translate }
-import ../../share/comparison { Line }
+import ../../share/comparison { Line, have_same_figures }
 import ../../src/loads { Receipt }
 import ../../src/materials { Family }
 import ./family_report { grade_name }
@@ -60,6 +60,17 @@ fn changes(earlier: [Line], later: [Line], families: [Family]) -> List<Text> {
     if was?.price is some(old_price) and now?.price is some(price) and old_price != price {
       found.push(say(:price(grade, rupiah(old_price), rupiah(price))))
     }
+  }
+
+  // The same weights and prices can give new figures, if the price list has changed in between.
+  ranked_as_before = later.map(line => Line {
+    ..line,
+    usual_price: earlier.first_where(it => it.grade_id == line.grade_id)?.usual_price
+      else line.usual_price,
+  })
+
+  if not have_same_figures(ranked_as_before, later) {
+    found.push(translate("Grades with the same price were ranked by that day's price list."))
   }
 
   found
