@@ -89,6 +89,14 @@ pub fn bundle(
 
 pub fn load(client: TestClient, id: Int) -> Load { client.send(Server.loads.one(id)) }
 
+pub fn edit_load(coordinator: TestClient, id: Int, typed: Details) {
+  _ = coordinator.send(Server.bundling.update(id, Edit.of(load(coordinator, id).details, typed)))
+}
+
+pub fn reopen(coordinator: TestClient, id: Int) {
+  coordinator.send(Server.weighing.reopen(Seen.of(load(coordinator, id))))
+}
+
 // The form for a load's buyer's weights, with these typed in.
 pub fn buyer_weights(
   coordinator: TestClient,
