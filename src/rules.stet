@@ -68,6 +68,40 @@ fn receipts_stay(before: State, after: State) -> Bool {
   })
 }
 
+fn changes_are_recorded(before: State, after: State, user_id: Str, now: Moment) -> Bool {
+  after.loads.all_changes(before.loads, (_, old_load, new_load) => {
+    was = old_load else return true
+    if was.receipts.is_empty() { return true }
+    load = new_load else return false
+    lists_changes(was, load, user_id, now) and lists_closing(was, load, user_id, now)
+  })
+}
+
+// Whether the load's changes have grown by just what happened to it, with who did that and when.
+fn lists_changes(was: Load, load: Load, user_id: Str, now: Moment) -> Bool {
+  require not was.receipts.is_empty()
+
+  var happened = List<Change>()
+  if load.buyer != was.buyer { happened.push(:buyer(was.buyer, load.buyer)) }
+  if load.sent_on != was.sent_on { happened.push(:date(was.sent_on, load.sent_on)) }
+  if load.is_open and not was.is_open { happened.push(:reopened) }
+  after_receipt = was.receipts.size - 1
+  load.changes
+    == was.changes + happened.map(change => RecordedChange {
+      change,
+      made_by: user_id,
+      made_at: now,
+      after_receipt,
+    })
+}
+
+// Whether there's a new receipt that says who closed the load again and when, if anyone did.
+fn lists_closing(was: Load, load: Load, user_id: Str, now: Moment) -> Bool {
+  is_closed = was.is_open and not load.is_open
+  added = load.receipts.get(was.receipts.size) else return not is_closed
+  added.closes_again == is_closed and added.entered_by == user_id and added.entered_at == now
+}
+
 // This goes by the price list of the day, so it only tests lines as they're saved.
 fn losses_are_real(before: State, after: State) -> Bool {
   after.loads.all_changes(before.loads, (_, old_load, new_load) => {

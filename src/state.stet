@@ -66,15 +66,28 @@ pub fn rows_in_load(sheets: Sheets, load_id: Int) -> List<(Int, Private<Sheet>)>
 }
 
 // The buyer's weights and prices, beside what the load's sheets came to when they were entered.
-pub data Receipt { lines: List<Line>, entered_by: Text, entered_at: Moment }
+pub data Receipt {
+  lines: List<Line>,
+  entered_by: Text,
+  entered_at: Moment,
+  closes_again: Bool = false,
+}
 
-// Sheets can join and leave a load while it's open. Each correction adds a receipt.
+pub type Change = buyer(was: Name, now: Name) | date(was: time.Date, now: time.Date) | reopened
+
+// `after_receipt` is the position of what was then the newest receipt. That keeps a load's history
+// in order, whatever the clock did.
+pub data RecordedChange { change: Change, made_by: Text, made_at: Moment, after_receipt: Size }
+
+// Sheets can join and leave a load while it's open. Each correction adds a receipt, and so does
+// closing it again. Its history is those and its `changes`.
 pub data Load {
   buyer: Name,
   sent_on: time.Date,
   note: Note,
   is_open: Bool = true,
   receipts: List<Receipt> = [],
+  changes: List<RecordedChange> = [],
 } where is_open or not receipts.is_empty()
 
 // The lines that count, which are the newest. An open load has none, even if it's been reopened.
@@ -177,6 +190,12 @@ pub State is saved_state.Stored {
     kept_receipts =
       tx.keeps_rule("the buyer's weights are never erased", receipts_stay(before, after))
     proved require kept_receipts
+
+    kept_history = tx.keeps_rule(
+      "a weighed load's changes are on record for good",
+      changes_are_recorded(before, after, tx.user_id, tx.now),
+    )
+    proved require kept_history
 
     kept_sold =
       tx.keeps_rule("what the buyer paid for isn't called lost", losses_are_real(before, after))

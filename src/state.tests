@@ -56,13 +56,16 @@ fn sample_state() -> State {
 // Whether the rules let someone make this edit. Sri coordinates, Wawan is waiting to be let in, and
 // anyone else is a volunteer.
 fn is_allowed(user_id: Str, make_edit: fn(edit State)) -> Bool {
+  is_allowed_in(sample_state(), user_id, make_edit)
+}
+
+fn is_allowed_in(before: State, user_id: Str, make_edit: fn(edit State)) -> Bool {
   role: Role = match user_id {
     "sri" => :coordinator
     "wawan" => :waiting
     else => :volunteer
   }
 
-  before = sample_state()
   var after = copy before, tx = saved_state.fake_tx(user_id, Moment.epoch(), role.rank())
   make_edit(edit after)
   saved_state.run_rules(before, after, edit tx)
@@ -188,4 +191,51 @@ test "what the buyer paid for isn't called lost" {
     db.grades.insert(2, Grade { family_id: 1, name: "Mixed plastic", price: 1_500 })
     db.loads.put(open_load, weighed([[bottles, mixed]]))
   })
+}
+
+fn recorded(change: Change) -> RecordedChange {
+  RecordedChange { change, made_by: "sri", made_at: Moment.epoch(), after_receipt: 0 }
+}
+
+test "a change to a weighed load's buyer or date, or its reopening, is recorded truly" {
+  (was, earlier) = (weighed([[true_line]]), time.date(Moment.epoch() - 24h))
+  (changed, change) = each(
+    (Load { ..was, buyer: "Budi" }, Change.buyer("Pak Joko", "Budi")),
+    (Load { ..was, sent_on: earlier }, Change.date(day(), earlier)),
+    (Load { ..was, is_open: true }, Change.reopened),
+  )
+  entry = recorded(change)
+  expect is_allowed("sri", db => db.loads.put(weighed_load, Load { ..changed, changes: [entry] }))
+  expect not is_allowed("sri", db => db.loads.put(weighed_load, Load { ..was, changes: [entry] }))
+  wrong: List<List<RecordedChange>> = [
+    [],
+    [entry, entry],
+    [recorded(:buyer("Tini", "Budi"))],
+    [RecordedChange { ..entry, made_by: "dewi" }],
+    [RecordedChange { ..entry, made_at: Moment.epoch() + 1s }],
+    [RecordedChange { ..entry, after_receipt: 1 }],
+  ]
+  for changes in wrong {
+    expect not is_allowed("sri", db => db.loads.put(weighed_load, Load { ..changed, changes }))
+  }
+}
+
+test "a reopened load keeps its changes, and has a receipt that says who closed it again" {
+  reopened = Load { ..weighed([[true_line]]), is_open: true, changes: [recorded(:reopened)] }
+  first = copy reopened.receipts[0]
+  closing = Receipt { ..first, closes_again: true }
+  closed = Load { ..reopened, is_open: false, receipts: [first, closing] }
+  (saved, is_true) = each(
+    (copy closed, true),
+    (Load { ..reopened, note: "By truck" }, true),
+    (Load { ..reopened, buyer: "Budi" }, false),
+    (Load { ..reopened, changes: [] }, false),
+    (Load { ..closed, receipts: [first] }, false),
+    (Load { ..closed, receipts: [first, first] }, false),
+    (Load { ..closed, receipts: [first, Receipt { ..closing, entered_by: "dewi" }] }, false),
+  )
+
+  var before = sample_state()
+  before.loads.put(weighed_load, reopened)
+  expect is_true == is_allowed_in(before, "sri", db => db.loads.put(weighed_load, saved))
 }
