@@ -1,7 +1,6 @@
 # Notes
 
 ## Open questions about the spec
-- **Should every change to a weighed load be on record?** Only the buyer's weights and prices are. A coordinator can change its buyer or its date, which moves its losses to another buyer or period, or leave it reopened, which takes it off the overview. The page doesn't say who did.
 - **May a load be weighed before its date?** Yes, and it counts at once. Refusing that would catch a wrong date.
 
 ## Rules that must always hold
@@ -22,6 +21,7 @@ Sheets and loads:
 - A weighed load is compared with just the weights on its sheets, in their real families.
 - A valid sheet, bundle or set of the buyer's weights is never refused if it fits in a request, and is saved with just what was typed.
 - The buyer's weights are never erased. A correction is kept beside what it corrects, with who entered each.
+- Once a load has had the buyer's weights, nobody changes its buyer or date, reopens it or closes it again without its history saying so for good, with who and when, and the old and new values. Changing the note adds no entry, and nor does a save that changes nothing.
 - Changing the price list never changes a weighed load's figures. They go by the list as it was when the weights were saved. Weights from before usual prices were kept have their ties left unsettled, until they're saved again.
 - A grade never moves to another family, and is never deleted.
 
@@ -44,6 +44,7 @@ The comparison:
 - No load is expected to have a thousand sheets. Reopening or unbundling one sends all of its sheets, and a request can be up to 2 MB, which is about 1,500 full ones.
 - The buyer's weights need a figure for each grade that was collected, even if it's 0, so that a forgotten line isn't counted as lost.
 - Saving the same weights and prices again is a correction only if the price list now gives them other figures. The history then says so.
+- A save that closes a reopened load is one entry in its history, which lists any weights and prices that it changed. A save that changes both the buyer and the date is two.
 - In a field, a weight has a decimal comma, whatever the page's language. A point is taken too, unless it could mark thousands, as in 1.250. The English page refuses 1,250 for the same reason, so a new weight to the gram is written there as 1,2550.
 - A load can be dated up to 30 days ahead, but not before any of its sheets.
 - A search of the sheets can be up to 1,000 bytes, along with its filter and order.

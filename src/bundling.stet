@@ -81,6 +81,11 @@ export mutation update(
     check_collected_by(found, details.sent_on)
   }
 
+  if details.buyer != load.buyer { load.record(:buyer(load.buyer, details.buyer), staff.id, now) }
+  if details.sent_on != load.sent_on {
+    load.record(:date(load.sent_on, details.sent_on), staff.id, now)
+  }
+
   (load.buyer, load.sent_on, load.note) = (details.buyer, details.sent_on, details.note)
   db.loads.put(id, load)
   details

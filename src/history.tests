@@ -1,10 +1,15 @@
 // What a load's history shows of the changes to it.
+import calls { Edit, Seen }
+import tasks
 import test_tabs { css }
-import server/scenarios { TestClient, wait }
-import ./helpers { bundle, cardboard, details, edit_load, hand_in, new_group, reopen, weigh }
+import server/scenarios { TestClient, kill, move_clock, start, wait }
+import ./bundling
+import ./helpers { bundle, cardboard, details, edit_load, hand_in, load, new_group, reopen, weigh }
 import ./loads { Details }
 import ./main { play }
 import ./people { invited }
+import ./state { Change }
+import ./weighing
 
 with scenarios, test_tabs
 
@@ -39,5 +44,52 @@ test "a volunteer sees who changed a weighed load's buyer and date, reopened it 
     ]
     expect tab.texts(css("#history small"))
       == ["9:00 AM", "10:00 AM", "10:00 AM", "11:00 AM", "12:00 PM"].map(it => "Mar 1, 2027, {it}")
+  })
+}
+
+test "a reopened load's changes are recorded too, in order even if the clock goes back" {
+  play(() => {
+    (sri, dewi, ani) = with_open_load()
+    reopen(dewi, 1)
+    weigh(sri, 1, [(cardboard, 9)])
+    move_clock(0s - 10m)
+    for _ in 0..2 { reopen(dewi, 1) }
+    edit_load(sri, 1, details("Budi", on: "2027-03-01"))
+    kill()
+    start([])
+    expect ani.open_tab("/loads/1").texts(css("#history p")) == [
+      "Koordinator entered the buyer's weights",
+      "Dewi reopened the load",
+      "Koordinator changed the buyer from Tini to Budi",
+      "Koordinator changed the date from Feb 28, 2027 to Mar 1, 2027",
+    ]
+  })
+}
+
+test "two coordinators change a load at once, and its history has just what was done" {
+  play(() => {
+    (sri, dewi, ani) = with_open_load()
+    weigh(sri, 1, [(cardboard, 9)])
+    reopening = Server.weighing.reopen(Seen.of(load(sri, 1)))
+    to_joko = Server.bundling.update(1, Edit.of(details("Tini"), details("Joko")))
+    to_budi = Server.bundling.update(1, Edit.of(details("Tini"), details("Budi")))
+    replies = simulate(only: [], () => tasks.map_index(3, i => match i {
+      0 => sri.post_call(to_joko)
+      1 => dewi.post_call(to_budi)
+      else => dewi.post_call(reopening)
+    }))
+
+    is_done = replies.map(reply => reply.status() == 200)
+    expect is_done[0] != is_done[1]
+    var expected = List<(Text, Change)>()
+    if is_done[2] { expected.push(("Dewi", :reopened)) }
+    expected.push(
+      if is_done[0] {
+        ("Koordinator", :buyer("Tini", "Joko"))
+      } else {
+        ("Dewi", :buyer("Tini", "Budi"))
+      }
+    )
+    expect load(ani, 1).receipts[0].followed_by.map(it => (it.made_by, it.change)) == expected
   })
 }

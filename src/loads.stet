@@ -7,7 +7,7 @@ import ../share/values { Name, Note }
 import ./access { Member }
 import ./account { name_of }
 import ./sheets { Sheet }
-import ./state { State }
+import ./state { Change, State }
 
 pub data Details { buyer: Name, sent_on: time.Date, note: Note }
 
@@ -15,7 +15,16 @@ pub fn details_of(load: state.Load) -> Details {
   Details { buyer: load.buyer, sent_on: load.sent_on, note: load.note }
 }
 
-pub data Receipt { lines: List<Line>, entered_by: Text, entered_at: Moment }
+pub data RecordedChange { change: Change, made_by: Text, made_at: Moment }
+
+// `followed_by` has the changes that came between this receipt and the next.
+pub data Receipt {
+  lines: List<Line>,
+  entered_by: Text,
+  entered_at: Moment,
+  closes_again: Bool,
+  followed_by: List<RecordedChange>,
+}
 
 pub data Load {
   key id: Int,
@@ -41,13 +50,29 @@ pub fn shown(db: State, member: Member, id: Int) -> Load {
     sheet_count: db.sheets.count_by(it => it.load, id),
     sheets: access.sheets_in_load(db, member, id).map(found => sheets.shown(db, found)),
     is_open: load.is_open,
-    receipts: load.receipts.map(it => Receipt {
-      lines: it.lines,
-      entered_by: name_of(db, it.entered_by),
-      entered_at: it.entered_at,
-    }),
+    receipts: shown_receipts(db, load),
     may_manage: member.is_coordinator,
   }
+}
+
+fn shown_receipts(db: State, load: state.Load) -> List<Receipt> {
+  var receipts = load.receipts.map(it => Receipt {
+    lines: it.lines,
+    entered_by: name_of(db, it.entered_by),
+    entered_at: it.entered_at,
+    closes_again: it.closes_again,
+    followed_by: [],
+  })
+
+  for recorded in load.changes {
+    receipts[recorded.after_receipt].followed_by.push(RecordedChange {
+      change: recorded.change,
+      made_by: name_of(db, recorded.made_by),
+      made_at: recorded.made_at,
+    })
+  }
+
+  receipts
 }
 
 // An open load has no `totals`.

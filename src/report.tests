@@ -152,7 +152,8 @@ test "everyone sees what a correction changed, even after the load is reopened" 
       "Koordinator made a correction",
       "Clear bottles, weighed out: 4 kg → 40 kg",
       "Mixed paper, price: Rp700 → Rp800",
-      "Koordinator made a correction",
+      "Koordinator reopened the load",
+      "Koordinator saved the buyer's weights and closed the load again",
       "Clear bottles, weighed in: 50 kg → 15 kg",
       "Mixed plastic, weighed in: 20 kg → 0 kg",
     ]

@@ -95,6 +95,12 @@ pub fn Load.lines(self) -> List<Line>? {
   if @is_open { none } else { @receipts.last()?.lines }
 }
 
+// A load has no history until its first receipt.
+pub fn Load.record(edit self, change: Change, made_by: Str, made_at: Moment) {
+  if @receipts.is_empty() { return }
+  @changes.push(RecordedChange { change, made_by, made_at, after_receipt: @receipts.size - 1 })
+}
+
 pub type State {
   // By user id. Show these to others, and not email addresses.
   pub names: store.Table<Text, Name> = store.Table(),

@@ -41,8 +41,9 @@ export mutation save(
   lines = read_form(db, coordinator, id, form)
 
   var receipts = copy load.receipts
-  if not have_same_figures(receipts.last()?.lines else [], lines) {
-    receipts.push(Receipt { lines, entered_by: staff.id, entered_at: now })
+  if not (load.lines() is some(current) and have_same_figures(current, lines)) {
+    closes_again = load.is_open and not receipts.is_empty()
+    receipts.push(Receipt { lines, entered_by: staff.id, entered_at: now, closes_again })
   }
 
   db.loads.put(id, state.Load { ..load, is_open: false, receipts })
@@ -50,10 +51,14 @@ export mutation save(
 }
 
 // For a load that turns out to have the wrong sheets in it.
-export mutation reopen(staff: Staff, edit db: State, seen: Seen<Load>) {
+export mutation reopen(staff: Staff, edit db: State, now: Now, seen: Seen<Load>) {
   (coordinator, id) = (access.coordinator(staff), seen.value.id)
   seen.check_unchanged(loads.shown(db, coordinator, id))
-  db.loads.put(id, state.Load { ..access.load(db, coordinator, id), is_open: true })
+  var load = access.load(db, coordinator, id)
+  if load.is_open { return }
+  load.is_open = true
+  load.record(:reopened, staff.id, now)
+  db.loads.put(id, load)
 }
 
 // What was weighed in comes from the load's sheets, whatever the form says.

@@ -38,6 +38,10 @@
   "site/src/family_report.Say.extra: {grade} beyond what we weighed": "{grade} melebihi timbangan kita",
   "site/src/load_history.Say.entered: {name} entered the buyer's weights": "{name} mencatat timbangan pengepul",
   "site/src/load_history.Say.corrected: {name} made a correction": "{name} membuat koreksi",
+  "site/src/load_history.Say.closed: {name} saved the buyer's weights and closed the load again": "{name} menyimpan timbangan pengepul dan menutup muatan lagi",
+  "site/src/load_history.Say.reopened: {name} reopened the load": "{name} membuka lagi muatan ini",
+  "site/src/load_history.Say.buyer: {name} changed the buyer from {was} to {now}": "{name} mengubah pengepul dari {was} menjadi {now}",
+  "site/src/load_history.Say.date: {name} changed the date from {was} to {now}": "{name} mengubah tanggal dari {was} menjadi {now}",
   "site/src/load_history.Say.weighed_in: {grade}, weighed in: {was} → {now}": "{grade}, timbang masuk: {was} → {now}",
   "site/src/weighing_screen.Say.weighed_in: We weighed {weight}": "Timbangan kita {weight}",
   "site/src/load_history.Say.weighed_out: {grade}, weighed out: {was} → {now}": "{grade}, timbang keluar: {was} → {now}",

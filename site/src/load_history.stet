@@ -1,8 +1,8 @@
-// Who entered a load's buyer's weights, and what each correction changed.
+// Who entered a load's buyer's weights, and each change to it since.
 import locale
 import messages { translate }
 import ../../share/comparison { Line, have_same_figures }
-import ../../src/loads { Receipt }
+import ../../src/loads { Receipt, RecordedChange }
 import ../../src/materials { Family }
 import ./family_report { grade_name }
 import ./units { kg, rupiah }
@@ -10,6 +10,10 @@ import ./units { kg, rupiah }
 table Say                                        | text: Literal? {
   entered(name: Text)                            | `{name} entered the buyer's weights`
   corrected(name: Text)                          | `{name} made a correction`
+  closed(name: Text) | `{name} saved the buyer's weights and closed the load again`
+  reopened(name: Text) | `{name} reopened the load`
+  buyer(name: Text, was: Text, now: Text) | `{name} changed the buyer from {was} to {now}`
+  date(name: Text, was: Text, now: Text) | `{name} changed the date from {was} to {now}`
   weighed_in(grade: Text, was: Text, now: Text)  | `{grade}, weighed in: {was} → {now}`
   weighed_out(grade: Text, was: Text, now: Text) | `{grade}, weighed out: {was} → {now}`
   price(grade: Text, was: Text, now: Text)       | `{grade}, price: {was} → {now}`
@@ -24,11 +28,7 @@ pub view History(receipts: [Receipt], families: [Family]) {
       for i, receipt in receipts key i {
         <li>
           <div>
-            <p>
-              {say(
-                if i == 0 { :entered(receipt.entered_by) } else { :corrected(receipt.entered_by) }
-              )}
-            </p>
+            <p>{describe_receipt(receipt, is_first: i == 0)}</p>
             <small>{locale.date_time(receipt.entered_at)}</small>
             if receipts.get(i - 1) is some(earlier) {
               for change in changes(earlier.lines, receipt.lines, families) {
@@ -37,9 +37,29 @@ pub view History(receipts: [Receipt], families: [Family]) {
             }
           </div>
         </li>
+        for j, later in receipt.followed_by key j {
+          <li>
+            <div><p>{describe_change(later)}</p><small>{locale.date_time(later.made_at)}</small></div>
+          </li>
+        }
       }
     </ul>
   </section>
+}
+
+fn describe_receipt(receipt: Receipt, is_first: Bool) -> Text {
+  name = receipt.entered_by
+  if is_first { return say(:entered(name)) }
+  say(if receipt.closes_again { :closed(name) } else { :corrected(name) })
+}
+
+fn describe_change(recorded: RecordedChange) -> Text {
+  name = recorded.made_by
+  match recorded.change {
+    :buyer(was, now) => say(:buyer(name, was, now))
+    :date(was, now) => say(:date(name, locale.date(was), locale.date(now)))
+    :reopened => say(:reopened(name))
+  }
 }
 
 fn changes(earlier: [Line], later: [Line], families: [Family]) -> List<Text> {
