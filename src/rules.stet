@@ -102,6 +102,16 @@ fn lists_closing(was: Load, load: Load, user_id: Str, now: Moment) -> Bool {
   added.closes_again == is_closed and added.entered_by == user_id and added.entered_at == now
 }
 
+// A load that's already weighed and dated ahead may keep its weights and its date.
+fn weighed_loads_are_sent(before: State, after: State, today: time.Date) -> Bool {
+  after.loads.all_changes(before.loads, (_, old_load, new_load) => {
+    load = new_load else return true
+    load.is_open
+      or load.sent_on <= today
+      or (old_load?.sent_on == load.sent_on and lines_of(old_load) == load.lines())
+  })
+}
+
 // This goes by the price list of the day, so it only tests lines as they're saved.
 fn losses_are_real(before: State, after: State) -> Bool {
   after.loads.all_changes(before.loads, (_, old_load, new_load) => {

@@ -10,6 +10,7 @@ import server/saved_state
 import server/store
 import ../share/comparison { Line, compare }
 import ../share/values { Name, Note, Place, Price }
+import ./dates
 import ./roles { Role }
 
 // Grades that a buyer might take for one another, such as clear and mixed plastic.
@@ -202,6 +203,12 @@ pub State is saved_state.Stored {
       changes_are_recorded(before, after, tx.user_id, tx.now),
     )
     proved require kept_history
+
+    kept_dates = tx.keeps_rule(
+      "a load isn't weighed before it's sent",
+      weighed_loads_are_sent(before, after, dates.today(tx.now)),
+    )
+    proved require kept_dates
 
     kept_sold =
       tx.keeps_rule("what the buyer paid for isn't called lost", losses_are_real(before, after))

@@ -239,3 +239,19 @@ test "a reopened load keeps its changes, and has a receipt that says who closed 
   before.loads.put(weighed_load, reopened)
   expect is_true == is_allowed_in(before, "sri", db => db.loads.put(weighed_load, saved))
 }
+
+test "a load isn't weighed before it's sent" {
+  tomorrow = time.date(Moment.epoch() + 24h)
+  ahead = Load { ..weighed([[true_line]]), sent_on: tomorrow }
+  redated = Load { ..ahead, changes: [recorded(:date(day(), tomorrow))] }
+  expect is_allowed("sri", db => db.loads.put(open_load, Load { ..load(), sent_on: tomorrow }))
+  expect not is_allowed("sri", db => db.loads.put(open_load, ahead))
+  expect not is_allowed("sri", db => db.loads.put(weighed_load, redated))
+
+  var before = sample_state()
+  before.loads.put(weighed_load, ahead)
+  noted = Load { ..ahead, note: "By truck" }
+  corrected = Load { ..weighed([[true_line], [Line { ..true_line, price: 1 }]]), sent_on: tomorrow }
+  expect is_allowed_in(before, "sri", db => db.loads.put(weighed_load, noted))
+  expect not is_allowed_in(before, "sri", db => db.loads.put(weighed_load, corrected))
+}
