@@ -1,7 +1,7 @@
 # Notes
 
 ## Open questions about the spec
-- **May a load be weighed before its date?** Yes, and it counts at once. Refusing that would catch a wrong date.
+None.
 
 ## Rules that must always hold
 Who may see and do what:
@@ -18,6 +18,7 @@ Sheets and loads:
 - A sheet belongs to only one load.
 - Nobody can change or withdraw a sheet while it's bundled. One that's taken out of a load is its volunteer's to change or withdraw again, even after a reopening, so that slips can be mended.
 - Once a load has the buyer's weights, no sheet joins it or leaves it unless a coordinator reopens it.
+- The buyer's weights are refused while a load is dated after today, and a weighed load's date can't be changed to one after today.
 - A weighed load is compared with just the weights on its sheets, in their real families.
 - A valid sheet, bundle or set of the buyer's weights is never refused if it fits in a request, and is saved with just what was typed.
 - The buyer's weights are never erased. A correction is kept beside what it corrects, with who entered each.
@@ -46,7 +47,8 @@ The comparison:
 - Saving the same weights and prices again is a correction only if the price list now gives them other figures. The history then says so.
 - A save that closes a reopened load is one entry in its history, which lists any weights and prices that it changed. A save that changes both the buyer and the date is two.
 - In a field, a weight has a decimal comma, whatever the page's language. A point is taken too, unless it could mark thousands, as in 1.250. The English page refuses 1,250 for the same reason, so a new weight to the gram is written there as 1,2550.
-- A load can be dated up to 30 days ahead, but not before any of its sheets.
+- An open load, even a reopened one, can be dated up to 30 days ahead. No load is dated before any of its sheets.
+- A load that's already weighed and dated ahead goes on counting. Its buyer and note can be changed, but its weights can't be corrected until its date is mended or has come.
 - A search of the sheets can be up to 1,000 bytes, along with its filter and order.
 - Unbundling a load deletes it, and leaves its sheets accepted. No sheet's or load's number is used twice.
 - No two grades have the same name, and nor do two families. Names that differ only in case, spacing or invisible characters are the same. A grade that's no longer collected is left off new sheets.

@@ -76,6 +76,10 @@ export mutation update(
   coordinator = access.coordinator(staff)
   var load = access.load(db, coordinator, id)
   details = change.over(loads.details_of(load))
+  if not load.is_open and details.sent_on != load.sent_on and details.sent_on > dates.today(now) {
+    fail calls.invalid("This load has the buyer's weights, so it can't be dated after today.")
+  }
+
   check_date(details.sent_on, now)
   for found in access.sheets_in_load(db, coordinator, id) {
     check_collected_by(found, details.sent_on)

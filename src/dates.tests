@@ -43,3 +43,37 @@ test "a load that's dated tomorrow isn't weighed, and a weighed one isn't dated 
     expect tab.texts(css("#history p")) == ["Koordinator entered the buyer's weights"]
   })
 }
+
+test "a load can be weighed from midnight in Papua" {
+  play(() => {
+    sri = with_load_dated("2027-03-02")
+    move_clock(5h + 58m)
+    expect weigh(sri, 1, [(cardboard, 9)]) fails e and e.message == not_sent
+    move_clock(2m)
+    weigh(sri, 1, [(cardboard, 9)])
+  })
+}
+
+test "a reopened load can be dated ahead, but not closed again until then" {
+  play(() => {
+    sri = with_load_dated("2027-03-01")
+    weigh(sri, 1, [(cardboard, 9)])
+    reopen(sri, 1)
+    edit_load(sri, 1, details(on: "2027-03-02"))
+    expect weigh(sri, 1, []) fails e and e.message == not_sent
+  })
+}
+
+test "a load that's already weighed and dated ahead goes on counting, and can be mended" {
+  play(() => {
+    sri = with_load_dated("2027-03-01")
+    weigh(sri, 1, [(cardboard, 9)])
+    move_clock(0h - 48h)  // It's now February 27.
+    edit_load(sri, 1, Details { ..details("Budi", on: "2027-03-01"), note: "By truck" })
+    expect counted_loads(sri) == 1
+    expect weigh(sri, 1, [(cardboard, 8)]) fails e and e.message == not_sent
+    expect edit_load(sri, 1, details(on: "2027-02-28")) fails e and e.message == is_weighed
+    edit_load(sri, 1, details(on: "2027-02-27"))
+    weigh(sri, 1, [(cardboard, 8)])
+  })
+}

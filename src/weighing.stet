@@ -4,6 +4,7 @@ import server/backend { Now, Staff }
 import ../share/comparison { Line, have_same_figures }
 import ../share/values { Kilograms, LoadWeight, Price }
 import ./access { Member }
+import ./dates
 import ./loads { Load }
 import ./materials
 import ./state { Receipt, State }
@@ -27,7 +28,8 @@ export mutation save(
   // `over` returns what was typed, unless the load has changed since the form was opened.
   claim if form_for(old db, access.coordinator(staff), id) returns current {
     if change.over(current) returns typed {
-      succeeds == (is_complete(typed, old db, id) and is_priced_fairly(typed, old db, id))
+      is_sent = (old db).loads.row(id) is some(was) and was.sent_on <= dates.today(now)
+      succeeds == (is_sent and is_complete(typed, old db, id) and is_priced_fairly(typed, old db, id))
         and (fails
           or (db.loads.row(id) is some(saved)
             and saved.lines() is some(lines)
@@ -37,6 +39,10 @@ export mutation save(
 
   coordinator = access.coordinator(staff)
   load = access.load(db, coordinator, id)
+  if load.sent_on > dates.today(now) {
+    fail calls.invalid("This load is dated after today, so it can't have been weighed. Check its date.")
+  }
+
   form = change.over(form_for(db, coordinator, id))
   lines = read_form(db, coordinator, id, form)
 

@@ -356,6 +356,8 @@
   "text: This link has been used or has expired.": "Tautan ini sudah dipakai atau kedaluwarsa.",
   "text: This load has been weighed by its buyer, so it stays on record.": "Muatan ini sudah ditimbang pengepul, jadi tetap tercatat.",
   "text: This load has the buyer's weights. Reopen it to change its sheets.": "Muatan ini sudah punya timbangan pengepul. Buka lagi untuk mengubah setorannya.",
+  "text: This load has the buyer's weights, so it can't be dated after today.": "Muatan ini sudah punya timbangan pengepul, jadi tanggalnya tidak boleh setelah hari ini.",
+  "text: This load is dated after today, so it can't have been weighed. Check its date.": "Tanggal muatan ini setelah hari ini, jadi belum mungkin ditimbang. Periksa tanggalnya.",
   "text: This sheet has been bundled into a load, so it can't be changed.": "Setoran ini sudah masuk muatan, jadi tidak bisa diubah.",
   "text: This site can't send email yet.": "Situs ini belum bisa mengirim email.",
   "text: This site has no room to save that. Please try again later.": "Situs ini kehabisan ruang penyimpanan. Silakan coba lagi nanti.",
