@@ -2,28 +2,31 @@
 // when the model allows it, and leave just what the model has. The proofs stop at each mutation's
 // function, so this also covers panics, the wire, the disk and the queries.
 import calls { Edit, Seen }
+import time
 import extra/data_table { Query }
 import server/scenarios { TestClient, kill, start, wait }
 import ../share/comparison { Line }
-import ../share/values { Kilograms, LoadWeight, Price, SheetWeight }
+import ../share/values { Kilograms, LoadWeight, Name, Price, SheetWeight }
 import ./bundling
 import ./checking
 import ./helpers {
-  cardboard, clear_bottles, day, details, load, mixed_paper, mixed_plastic, new_group, sheet,
+  cardboard, clear_bottles, day, details, load, mixed_paper, mixed_plastic, new_group,
+  set_usual_price, sheet,
 }
-import ./loads
+import ./loads { Details }
 import ./main { play }
 import ./results
 import ./sheet_entry { FormLine, SheetForm }
 import ./sheets { Stage }
+import ./state { Change }
 import ./weighing { BuyerLine }
 
-// Each grade's id, its family's, and its usual price.
-const grades: [(Int, Int, Price); 4] = [
-  (clear_bottles, 1, 4_000),
-  (mixed_plastic, 1, 1_500),
-  (cardboard, 2, 1_600),
-  (mixed_paper, 2, 700),
+// Each grade's id, and its family's.
+const grades: [(Int, Int); 4] = [
+  (clear_bottles, 1),
+  (mixed_plastic, 1),
+  (cardboard, 2),
+  (mixed_paper, 2),
 ]
 
 // What's typed for each of those grades.
@@ -34,13 +37,20 @@ type Figures = [(LoadWeight, Price); 4]
 type Pick = Int where 0 <= it < 12
 
 type SheetStep = change(Weights) | withdraw | accept | send_back | take_out | add_to(Pick)
-type LoadStep = weigh(Figures, blank: Pick) | reopen | unbundle
+
+type LoadStep =
+  | weigh(Figures, blank: Pick)
+  | weigh_again
+  | edit_details(buyer: Pick, date: Pick)
+  | reopen
+  | unbundle
 
 type Step =
   | hand_in(Pick, Weights)
   | bundle(Pick, Pick)
   | on_sheet(Pick, SheetStep)
   | on_load(Pick, LoadStep)
+  | reprice(Pick, Price)
 
 type Steps = List<Step> where it.size <= 24
 
@@ -52,13 +62,22 @@ data PlainSheet {
   load_id: Int? = none,
 }
 
-data PlainLoad { id: Int, is_open: Bool = true, receipts: List<List<Line>> = [] }
+type Entry = weighed | closed_again | changed(Change)
+
+data PlainLoad {
+  id: Int,
+  details: Details,
+  is_open: Bool = true,
+  receipts: List<List<Line>> = [],
+  history: List<Entry> = [],
+}
 
 type Group {
   sri: TestClient,
   volunteers: List<TestClient>,
   sheets: List<PlainSheet> = [],
   loads: List<PlainLoad> = [],
+  usual_prices: [Price; 4] = [4_000, 1_500, 1_600, 700],
   last_sheet_id: Int = 0,
   last_load_id: Int = 0,
 }
@@ -103,6 +122,10 @@ fn Group.run(edit self, step: Step) {
     :bundle(a, b) if not @sheets.is_empty() => @bundle(a % @sheets.size, b % @sheets.size)
     :on_sheet(pick, what) if not @sheets.is_empty() => @on_sheet(pick % @sheets.size, what)
     :on_load(pick, what) if not @loads.is_empty() => @on_load(pick % @loads.size, what)
+    :reprice(pick, price) => {
+      set_usual_price(@sri, grades[pick % 4].0, price)
+      @usual_prices[pick % 4] = price
+    }
     else => {}
   }
 }
@@ -140,7 +163,7 @@ fn Group.bundle(edit self, a: Int, b: Int) {
   reply = @sri.post_call(Server.bundling.bundle(seen, details()))
   if not works_if(chosen.all(at => @sheets[at].stage is :accepted), reply) { return }
   @last_load_id += 1
-  @loads.push(PlainLoad { id: @last_load_id })
+  @loads.push(PlainLoad { id: @last_load_id, details: details() })
   for at in chosen { @sheets[at].move_to(@last_load_id) }
 }
 
@@ -189,8 +212,19 @@ fn Group.on_load(edit self, at: Int, step: LoadStep) {
   id = copy @loads[at].id
   match step {
     :weigh(figures, blank) => @weigh(at, figures, blank)
+    :weigh_again => {
+      var figures: Figures = [(Kilograms { grams: 0 }, 0); 4]
+      for line in @sri.send(Server.weighing.saved_form(id)) {
+        i = grades.find_where(it => it.0 == line.grade_id) else continue
+        figures[i] = (line.weight else Kilograms { grams: 0 }, line.price)
+      }
+
+      @weigh(at, figures, blank: 4)
+    }
+    :edit_details(buyer, date) => @edit_details(at, buyer, date)
     :reopen => {
       @sri.send(Server.weighing.reopen(Seen.of(load(@sri, id))))
+      if not @loads[at].is_open { @loads[at].history.push(:changed(:reopened)) }
       @loads[at].is_open = true
     }
     :unbundle => {
@@ -201,6 +235,28 @@ fn Group.on_load(edit self, at: Int, step: LoadStep) {
         if it.load_id == id { it.move_to(none) }
       }
     }
+  }
+}
+
+fn today() -> time.Date { day("2027-03-01") }
+
+fn Group.edit_details(edit self, at: Int, buyer: Int, date: Int) {
+  PlainLoad { id, details: was, is_open, receipts, .. } = copy @loads[at]
+  buyers: List<Name> = ["Pak Joko", "UD Maju"]
+  dates: [Str; 3] = ["2027-02-28", "2027-03-01", "2027-03-02"]
+  typed = Details {
+    ..details(buyers[buyer % 2], dates[date % 3]),
+    note: if buyer < 6 { "" } else { "Wet" },
+  }
+
+  reply = @sri.post_call(Server.bundling.update(id, Edit.of(was, typed)))
+  if not works_if(is_open or typed.sent_on <= today(), reply) { return }
+  edit plain = @loads[at]
+  plain.details = typed
+  if receipts.is_empty() { return }
+  if typed.buyer != was.buyer { plain.history.push(:changed(:buyer(was.buyer, typed.buyer))) }
+  if typed.sent_on != was.sent_on {
+    plain.history.push(:changed(:date(was.sent_on, typed.sent_on)))
   }
 }
 
@@ -218,7 +274,7 @@ fn Group.weigh(edit self, at: Int, figures: Figures, blank: Int) {
   collected = @collected(id)
   var typed = List<BuyerLine>(), lines = List<Line>()
   for i, (weight, price) in figures {
-    (grade_id, family_id, usual_price) = grades[i]
+    ((grade_id, family_id), usual_price) = (grades[i], copy @usual_prices[i])
     typed.insert(0, BuyerLine {
       grade_id,
       weighed_in: 1,
@@ -250,12 +306,32 @@ fn Group.weigh(edit self, at: Int, figures: Figures, blank: Int) {
     })
   )
 
-  if not works_if(is_complete and not is_unfair, @sri.post_call(Server.weighing.save(id, change))) {
+  is_allowed = is_complete and not is_unfair and @loads[at].details.sent_on <= today()
+  if not works_if(is_allowed, @sri.post_call(Server.weighing.save(id, change))) { return }
+  edit plain = @loads[at]
+  if not plain.is_open and plain.receipts.last().map(it => report_of(it)) == report_of(lines) {
     return
   }
 
-  @loads[at].is_open = false
-  if @loads[at].receipts.last() != lines { @loads[at].receipts.push(lines) }
+  plain.history.push(
+    if plain.is_open and not plain.receipts.is_empty() { :closed_again } else { :weighed }
+  )
+  plain.receipts.push(lines)
+  plain.is_open = false
+}
+
+// Each line's figures, and whether any of it is downgraded. With only two grades in a family,
+// that's the whole report.
+fn report_of(lines: [Line]) -> List<(Line, Bool)> {
+  lines.map(line => {
+    is_downgraded = line.weighed_out < line.weighed_in and lines.any(it => {
+      it.family_id == line.family_id
+        and it.weighed_out > it.weighed_in
+        and (it.price, it.usual_price) < (line.price, line.usual_price)
+    })
+
+    (Line { ..line, usual_price: 0 }, is_downgraded)
+  })
 }
 
 // The grades that have some weight, by id.
@@ -284,6 +360,13 @@ fn Group.expect_same(self) {
     found = load(ani, plain.id)
     expect found.collected.map(it => (it.grade_id, it.grams)) == by_grade(@collected(plain.id))
     expect found.is_open == plain.is_open and found.receipts.map(it => it.lines) == plain.receipts
+    var history = List<Entry>()
+    for receipt in found.receipts {
+      history.push(if receipt.closes_again { :closed_again } else { :weighed })
+      for later in receipt.followed_by { history.push(:changed(later.change)) }
+    }
+
+    expect found.details == plain.details and history == plain.history
   }
 
   sold = @loads.filter(it => not it.is_open).flat_map(it => it.receipts.last() else [])
