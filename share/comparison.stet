@@ -38,6 +38,7 @@ pub type Comparison {
   // These hold wherever a Comparison goes, so whatever reports on one can rely on them.
   claim every outcome in @outcomes { accounts_for(outcome, outcome.line) }
   claim every move in @downgrades { @is_priced_step_down(move) }
+  claim every move in @downgrades { move.cost >= 0 }  // None earns money.
   claim every i in 0..@outcomes.size { @lists_moves_of(i) }
   claim @outcomes.sum(it => it.downgraded) == @outcomes.sum(it => it.arrived)
 
@@ -91,9 +92,6 @@ pub fn compare(lines: [Line]) -> Comparison {
   }
 
   claim result.money_adds_up()
-
-  // No downgrade earns money, whatever the usual prices are.
-  claim every move in result.downgrades { move.cost >= 0 }
 
   var comparison = all_unexplained(lines)
   steps = steps_down(lines)

@@ -1,7 +1,7 @@
 // A coordinator bundles accepted sheets into a load for a buyer.
 import calls { Edit, Seen }
 import time
-import server/backend { Now, Staff }
+import server/backend { Now, Staff, Tx }
 import server/private_rows { Private }
 import ./access { FoundSheet, Member }
 import ./checking
@@ -69,26 +69,26 @@ export mutation take_out(staff: Staff, edit db: State, seen: Seen<Sheet>) {
 export mutation update(
   staff: Staff,
   edit db: State,
-  now: Now,
+  edit tx: Tx,
   id: Int,
   change: Edit<Details>,
 ) -> Details {
   coordinator = access.coordinator(staff)
   var load = access.load(db, coordinator, id)
   details = change.over(loads.details_of(load))
-  if not load.is_open and details.sent_on != load.sent_on and details.sent_on > dates.today(now) {
+  if not load.is_open
+      and details.sent_on != load.sent_on
+      and details.sent_on > dates.today(tx.now) {
     fail calls.invalid("This load has the buyer's weights, so it can't be dated after today.")
   }
 
-  check_date(details.sent_on, now)
+  check_date(details.sent_on, tx.now)
   for found in access.sheets_in_load(db, coordinator, id) {
     check_collected_by(found, details.sent_on)
   }
 
-  if details.buyer != load.buyer { load.record(:buyer(load.buyer, details.buyer), staff.id, now) }
-  if details.sent_on != load.sent_on {
-    load.record(:date(load.sent_on, details.sent_on), staff.id, now)
-  }
+  if details.buyer != load.buyer { load.record(:buyer(load.buyer, details.buyer), tx) }
+  if details.sent_on != load.sent_on { load.record(:date(load.sent_on, details.sent_on), tx) }
 
   (load.buyer, load.sent_on, load.note) = (details.buyer, details.sent_on, details.note)
   db.loads.put(id, load)

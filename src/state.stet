@@ -97,9 +97,14 @@ pub fn Load.lines(self) -> List<Line>? {
 }
 
 // A load has no history until its first receipt.
-pub fn Load.record(edit self, change: Change, made_by: Str, made_at: Moment) {
+pub fn Load.record(edit self, change: Change, tx: saved_state.Tx) {
   if @receipts.is_empty() { return }
-  @changes.push(RecordedChange { change, made_by, made_at, after_receipt: @receipts.size - 1 })
+  @changes.push(RecordedChange {
+    change,
+    made_by: tx.user_id,
+    made_at: tx.now,
+    after_receipt: @receipts.size - 1,
+  })
 }
 
 pub type State {

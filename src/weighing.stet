@@ -1,6 +1,6 @@
 // A coordinator enters the weights and prices from the buyer's receipt.
 import calls { Edit, Seen }
-import server/backend { Now, Staff }
+import server/backend { Staff, Tx }
 import ../share/comparison { Line, have_same_figures }
 import ../share/values { Kilograms, LoadWeight, Price }
 import ./access { Member }
@@ -21,15 +21,16 @@ export query saved_form(staff: Staff, db: State, id: Int) -> List<BuyerLine> {
 export mutation save(
   staff: Staff,
   edit db: State,
-  now: Now,
+  edit tx: Tx,
   id: Int,
   change: Edit<List<BuyerLine>>,
 ) -> List<BuyerLine> {
   // `over` returns what was typed, unless the load has changed since the form was opened.
   claim if form_for(old db, access.coordinator(staff), id) returns current {
     if change.over(current) returns typed {
-      is_sent = (old db).loads.row(id) is some(was) and was.sent_on <= dates.today(now)
-      succeeds == (is_sent and is_complete(typed, old db, id) and is_priced_fairly(typed, old db, id))
+      is_sent = (old db).loads.row(id) is some(was) and was.sent_on <= dates.today(tx.now)
+      succeeds
+          == (is_sent and is_complete(typed, old db, id) and is_priced_fairly(typed, old db, id))
         and (fails
           or (db.loads.row(id) is some(saved)
             and saved.lines() is some(lines)
@@ -37,19 +38,28 @@ export mutation save(
     }
   }
 
+  // Any lines that it saves go by the price list as it is now.
+  claim if succeeds and db.loads.row(id)?.lines() is some(lines) {
+    (old db).loads.row(id)?.lines() == lines or has_usual_prices(lines, db)
+  }
+
   coordinator = access.coordinator(staff)
   load = access.load(db, coordinator, id)
-  if load.sent_on > dates.today(now) {
-    fail calls.invalid("This load is dated after today, so it can't have been weighed. Check its date.")
+  if load.sent_on > dates.today(tx.now) {
+    fail calls.invalid(
+      "This load is dated after today, so it can't have been weighed. Check its date."
+    )
   }
 
   form = change.over(form_for(db, coordinator, id))
   lines = read_form(db, coordinator, id, form)
+  proof lines_are_priced_as_typed(form, lines, db, id)
+  check_prices(db, lines)
 
   var receipts = copy load.receipts
   if not (load.lines() is some(current) and have_same_figures(current, lines)) {
     closes_again = load.is_open and not receipts.is_empty()
-    receipts.push(Receipt { lines, entered_by: staff.id, entered_at: now, closes_again })
+    receipts.push(Receipt { lines, entered_by: tx.user_id, entered_at: tx.now, closes_again })
   }
 
   db.loads.put(id, state.Load { ..load, is_open: false, receipts })
@@ -57,23 +67,23 @@ export mutation save(
 }
 
 // For a load that turns out to have the wrong sheets in it.
-export mutation reopen(staff: Staff, edit db: State, now: Now, seen: Seen<Load>) {
+export mutation reopen(staff: Staff, edit db: State, edit tx: Tx, seen: Seen<Load>) {
   (coordinator, id) = (access.coordinator(staff), seen.value.id)
   seen.check_unchanged(loads.shown(db, coordinator, id))
   var load = access.load(db, coordinator, id)
   if load.is_open { return }
   load.is_open = true
-  load.record(:reopened, staff.id, now)
+  load.record(:reopened, tx)
   db.loads.put(id, load)
 }
 
 // What was weighed in comes from the load's sheets, whatever the form says.
 fn read_form(db: State, coordinator: Member, id: Int, form: [BuyerLine]) -> List<Line> {
   spec weights = state.weights_in(db.sheets, id)
-  claim succeeds == (is_complete(form, db, id) and is_priced_fairly(form, db, id))
+  claim succeeds == is_complete(form, db, id)
   claim if succeeds { is_saved_as(form, result) }
   claim if succeeds { state.are_lines_for(result, weights, db.grades) }
-  claim if succeeds { state.has_real_losses(result, db.grades) }
+  claim if succeeds { has_usual_prices(result, db) }
 
   collected = access.collected(db, coordinator, id)
   if collected.is_empty() { fail calls.invalid("This load has no sheets.") }
@@ -107,20 +117,24 @@ fn read_form(db: State, coordinator: Member, id: Int, form: [BuyerLine]) -> List
     lines.any(line => line.grade_id == weight.grade_id and line.weighed_in >= weight.grams)
   }
 
+  prove has_usual_prices(lines, db)
   prove state.are_lines_for(lines, weights, db.grades)
   used = lines.filter(line => line.weighed_in > 0 or line.weighed_out > 0)
   prove state.are_lines_for(used, weights, db.grades)
   prove is_saved_as(form, lines)
   prove is_saved_as(form, used)
-  sorted = used.sorted_by(line => line.grade_id)
-  check_prices(db, sorted)
-  sorted
+  used.sorted_by(line => line.grade_id)
 }
 
 // A receipt has no price for a grade that the buyer took none of. If too low a one were entered,
 // what was bought as a usually cheaper grade would be called lost.
 fn check_prices(db: State, lines: [Line]) {
-  for unsold in lines {
+  claim succeeds == has_fair_prices(lines)
+  claim if succeeds and has_usual_prices(lines, db) { state.has_real_losses(lines, db.grades) }
+
+  for done, unsold in lines {
+    invariant every line in lines[..done] { lines.all(other => not is_underpriced(line, other)) }
+
     if unsold.weighed_in == 0 or unsold.weighed_out > 0 { continue }
     above = lines.filter(it => {
       it.family_id == unsold.family_id
@@ -186,6 +200,33 @@ spec fn is_priced_fairly(form: [BuyerLine], db: State, load_id: Int) -> Bool {
         and cheaper.price < dearer.price
     }
   }
+}
+
+spec fn has_fair_prices(lines: [Line]) -> Bool {
+  every line in lines { lines.all(other => not is_underpriced(line, other)) }
+}
+
+spec fn is_underpriced(unsold: Line, over: Line) -> Bool {
+  unsold.weighed_in > 0
+    and unsold.weighed_out == 0
+    and over.family_id == unsold.family_id
+    and over.weighed_out > over.weighed_in
+    and over.usual_price < unsold.usual_price
+    and over.price > unsold.price
+}
+
+spec fn has_usual_prices(lines: [Line], db: State) -> Bool {
+  every line in lines { db.grades.row(line.grade_id)?.price == line.usual_price }
+}
+
+// The lines that are read from a form have fair prices just if the form does.
+proof fn lines_are_priced_as_typed(form: [BuyerLine], lines: [Line], db: State, load_id: Int) {
+  require form.all_distinct(typed => typed.grade_id),
+    is_saved_as(form, lines),
+    has_usual_prices(lines, db)
+  require state.are_lines_for(lines, state.weights_in(db.sheets, load_id), db.grades)
+  claim if has_fair_prices(lines) { is_priced_fairly(form, db, load_id) }
+  claim if is_priced_fairly(form, db, load_id) { has_fair_prices(lines) }
 }
 
 // Whether every line has the weight and the price that were typed, and no weight is left out.

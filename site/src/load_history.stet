@@ -10,10 +10,10 @@ import ./units { kg, rupiah }
 table Say                                        | text: Literal? {
   entered(name: Text)                            | `{name} entered the buyer's weights`
   corrected(name: Text)                          | `{name} made a correction`
-  closed(name: Text) | `{name} saved the buyer's weights and closed the load again`
-  reopened(name: Text) | `{name} reopened the load`
-  buyer(name: Text, was: Text, now: Text) | `{name} changed the buyer from {was} to {now}`
-  date(name: Text, was: Text, now: Text) | `{name} changed the date from {was} to {now}`
+  closed(name: Text)                             | `{name} saved the buyer's weights and closed the load again`
+  reopened(name: Text)                           | `{name} reopened the load`
+  buyer(name: Text, was: Text, now: Text)        | `{name} changed the buyer from {was} to {now}`
+  date(name: Text, was: Text, now: Text)         | `{name} changed the date from {was} to {now}`
   weighed_in(grade: Text, was: Text, now: Text)  | `{grade}, weighed in: {was} → {now}`
   weighed_out(grade: Text, was: Text, now: Text) | `{grade}, weighed out: {was} → {now}`
   price(grade: Text, was: Text, now: Text)       | `{grade}, price: {was} → {now}`
@@ -39,7 +39,9 @@ pub view History(receipts: [Receipt], families: [Family]) {
         </li>
         for j, later in receipt.followed_by key j {
           <li>
-            <div><p>{describe_change(later)}</p><small>{locale.date_time(later.made_at)}</small></div>
+            <div>
+              <p>{describe_change(later)}</p><small>{locale.date_time(later.made_at)}</small>
+            </div>
           </li>
         }
       }
