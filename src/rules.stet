@@ -15,6 +15,13 @@ fn grades_stay(before: State, after: State) -> Bool {
   })
 }
 
+// A load's figures are worked out from its lines alone.
+fn same_lines(before: State, after: State) -> Bool {
+  after.loads.all_changes(before.loads, (_, old_load, new_load) => {
+    lines_of(old_load) == lines_of(new_load)
+  })
+}
+
 // ## Sheets
 
 fn writes_own_sheets(before: State, after: State, user_id: Str, rank: Int) -> Bool {
@@ -124,13 +131,14 @@ fn losses_are_real(before: State, after: State) -> Bool {
 // buyer took some of it, and paid less for that.
 pub fn has_real_losses(lines: [Line], grades: store.Table<Int, Grade>) -> Bool {
   outcomes = compare(lines).outcomes
-  outcomes.all(
-    short => short.lost == 0 or outcomes.all(over => {
-      over.extra == 0
-        or over.line.family_id != short.line.family_id
-        or (short.line.weighed_out > 0 and short.line.price < over.line.price)
-        or (grades.get(short.line.grade_id)?.price else 0)
-          <= (grades.get(over.line.grade_id)?.price else 0)
+  not outcomes.any(
+    short => short.lost > 0 and outcomes.any(over => {
+      over.extra > 0
+        and over.line.family_id == short.line.family_id
+        and (short.line.weighed_out == 0 or short.line.price >= over.line.price)
+        and grades.get(short.line.grade_id) is some(dearer)
+        and grades.get(over.line.grade_id) is some(cheaper)
+        and cheaper.price < dearer.price
     })
   )
 }

@@ -161,6 +161,12 @@ pub State is saved_state.Stored {
     kept_grades = tx.keeps_rule("a grade stays in its family for good", grades_stay(before, after))
     proved require kept_grades
 
+    kept_figures = tx.keeps_rule(
+      "changing the price list changes no load's figures",
+      same_price_list(before, after) or same_lines(before, after),
+    )
+    proved require kept_figures
+
     kept_owners = tx.keeps_rule(
       "only its volunteer writes a sheet",
       writes_own_sheets(before, after, tx.user_id, tx.role),

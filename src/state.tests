@@ -89,6 +89,14 @@ test "a grade stays in its family for good" {
   expect not is_allowed("sri", db => db.grades.remove(1))
 }
 
+test "changing the price list changes no load's figures" {
+  repriced = Line { ..true_line, usual_price: 1 }
+  expect not is_allowed("sri", db => {
+    db.grades.put(1, Grade { ..clear_bottles, price: 1 })
+    db.loads.put(weighed_load, weighed([[true_line], [repriced]]))
+  })
+}
+
 test "only its volunteer writes a sheet" {
   (id, other) = (each(unchecked, unused), each("budi", "sri"))
   expect is_allowed("ani", db => db.sheets.put(id, sheet("ani", :handed_in, grams: 9)))
@@ -187,10 +195,10 @@ test "what the buyer paid for isn't called lost" {
     weighed_out: 500,
   }
 
-  expect is_fair == is_allowed("sri", db => {
-    db.grades.insert(2, Grade { family_id: 1, name: "Mixed plastic", price: 1_500 })
-    db.loads.put(open_load, weighed([[bottles, mixed]]))
-  })
+  var before = sample_state()
+  before.grades.insert(2, Grade { family_id: 1, name: "Mixed plastic", price: 1_500 })
+  saved = weighed([[bottles, mixed]])
+  expect is_fair == is_allowed_in(before, "sri", db => db.loads.put(open_load, saved))
 }
 
 fn recorded(change: Change) -> RecordedChange {
