@@ -7,6 +7,8 @@ A web app for one neighborhood waste bank, in Indonesian and English. Volunteers
 
 Sign in with that address, which is the first coordinator's, and choose "Start with the usual price list". Others create an account and wait to be let in, or are invited. Until mail is set up, `stet run` prints it, and a released server lets nobody join. Any coordinator can demote or disable any other.
 
+A load's own prices decide which grade is better, and the usual prices settle a tie. A grade that the buyer took none of can't be priced below a usually cheaper one of its family that has a surplus. **The limit is that if the buyer took some of a grade, and paid less for it than for a usually cheaper one, we believe the receipt.** Its shortage is then lost, and the other's surplus is extra.
+
 [NOTES.md](NOTES.md) has the rules, and what was decided where the spec is silent.
 
 ## What's proved, and what's only tested
@@ -15,14 +17,14 @@ Each proof is about calls that return, so it doesn't rule out a panic, or the re
 ### The comparison
 Proved for any weights and prices:
 - Every gram collected is sold in grade, downgraded or lost, in each grade and in a load's total.
-- Downgrading stays in its family, only goes to a cheaper grade, and costs the difference in price.
-- Nothing is called lost while a cheaper grade of its family has a surplus left.
-- The best-paid surplus is explained first, from the shortage that's nearest in price. In a tie, the earlier line goes first.
+- Downgrading stays in its family, only goes to a grade with a lower price, or with the same price and a lower usual one, and costs the difference in price. So it never earns money.
+- Nothing is called lost while such a grade of its family has a surplus left.
+- The best surplus is explained first, from the nearest shortage above it. If both prices tie, the earlier line goes first.
 - Each of a load's totals is the sum of that figure over its grades or its downgrades. Lost weight, less extra weight, is just what the two scales differ by, and nothing is downgraded unless the buyer found a surplus.
 - Before rounding, the collection's worth, less downgrading and lost weight, plus extra weight, is exactly what the buyer's weights come to.
 - The list that a family's drawing and the copied summary are made from has each of its grams once, with the right fate and price, and none of another family's.
 
-Only tested: that a load's lines are in the order that their grades were added, that ties don't affect its totals, and that the families' lists come to those totals in money.
+Only tested: that a load's lines are in the order that their grades were added, that the order of tied lines doesn't affect its totals, and that the families' lists come to those totals in money.
 
 ### The overview
 It's proved to count each weighed load of the period once, by its newest receipt. Its totals are the sums of those loads' totals. Each buyer's row is the sum of that buyer's loads, and the rows add up to the whole.
@@ -35,16 +37,20 @@ Proved of every mutation:
 - Only an accepted sheet is bundled. It names one load, which exists, and nobody can change or withdraw it while it's there.
 - No sheet joins or leaves a weighed load until that's reopened, and the buyer's weights are never erased.
 - A weighed load is compared with just the weights on its sheets, in their real families. No later change to a sheet or a grade can make that false.
+- When weights are saved, no grade is lost beside extra weight in a usually cheaper one of its family, unless the buyer took some of it at a lower price.
+- A change to the price list changes no load's figures.
+- Once a load has had the buyer's weights, each change of buyer or date, each reopening and each closing is saved in its history, with who and when, and is never removed. No change or reopening is recorded that didn't happen.
+- A load that's dated after today gets no new weights, and a weighed one isn't moved to such a date.
 - Only a coordinator decides on a sheet, or changes a load or the price list. A grade stays in its family.
 
 A server that refused everything would keep those rules, so these are proved too:
 - A member's valid sheet is taken, whether it's new or an up-to-date change to their own unbundled one. It's saved with just the date, place, note and weights that were sent.
 - A coordinator's bundle of accepted sheets is taken if its date fits and they haven't changed since they were seen. The load gets just those sheets.
-- A complete set of the buyer's weights is taken unless the form is out of date, and is saved with just the weights and prices that were sent.
+- Unless its form is out of date, a complete set of the buyer's weights is refused just when the load is dated after today, or a grade that the buyer took none of is priced too low. It's saved with just the weights and prices that were sent, and a new receipt has that day's usual prices.
 
-Only tested: refusing a form or a decision that's out of date, refusing a load whose date doesn't fit, recording who made a decision or a receipt, keeping names on the price list apart, reading a weight from a field, working out today's date, what the queries send back, and that the other steps work, such as accepting, reopening and unbundling. src/model.tests runs generated steps on the server and on a plain model, and compares the two.
+Only tested: refusing a form or a decision that's out of date, refusing a load that's dated too far ahead or before its sheets, recording who made a decision, telling whether weights that are saved again change any figure, what a refusal says, keeping names on the price list apart, reading a weight from a field, working out today's date, what the queries send back, and that the other steps work, such as accepting, editing a load, reopening and unbundling. Who entered a load's first weights, and the order that its history is shown in, are only tested too. src/model.tests runs generated steps on the server and on a plain model, and compares the two.
 
-Checked at run time, but not proved: only a coordinator sets someone else's name. The proofs don't cover rows that another release saved, so a new release checks that its loads agree with their sheets before it starts.
+Checked at run time, but not proved: only a coordinator sets someone else's name. The proofs don't cover rows that another release saved, so a new release checks that its loads agree with their sheets before it starts. A load that was weighed before the rules about usual prices, history and dates keeps its figures, its history and its date.
 
 ### Who sees a sheet
 It's proved that a volunteer who tries to open, change or withdraw someone else's sheet is refused just as if it didn't exist. The compiler checks that apart from the store's rules and its index, only two functions can look inside a sheet. One is proved to open it only for its volunteer or a coordinator, and the other to return just a load's weight of each grade.
