@@ -39,7 +39,7 @@ Proved of every mutation:
 - A weighed load is compared with just the weights on its sheets, in their real families. No later change to a sheet or a grade can make that false.
 - When weights are saved, no grade is lost beside extra weight in a usually cheaper one of its family, unless the buyer took some of it at a lower price.
 - A change to the price list changes no load's figures.
-- Once a load has had the buyer's weights, each change of buyer or date, each reopening and each closing is saved in its history, with who and when, and is never removed. No change or reopening is recorded that didn't happen.
+- Once a load has had the buyer's weights, each change of buyer or date, each reopening and each closing is saved in its history, with who and when, and is never removed. From then on, no change or reopening is recorded that didn't happen.
 - A load that's dated after today gets no new weights, and a weighed one isn't moved to such a date.
 - Only a coordinator decides on a sheet, or changes a load or the price list. A grade stays in its family.
 
@@ -48,7 +48,7 @@ A server that refused everything would keep those rules, so these are proved too
 - A coordinator's bundle of accepted sheets is taken if its date fits and they haven't changed since they were seen. The load gets just those sheets.
 - Unless its form is out of date, a complete set of the buyer's weights is refused just when the load is dated after today, or a grade that the buyer took none of is priced too low. It's saved with just the weights and prices that were sent, and a new receipt has that day's usual prices.
 
-Only tested: refusing a form or a decision that's out of date, refusing a load that's dated too far ahead or before its sheets, recording who made a decision, telling whether weights that are saved again change any figure, what a refusal says, keeping names on the price list apart, reading a weight from a field, working out today's date, what the queries send back, and that the other steps work, such as accepting, editing a load, reopening and unbundling. Who entered a load's first weights, and the order that its history is shown in, are only tested too. src/model.tests runs generated steps on the server and on a plain model, and compares the two.
+Only tested: refusing a form or a decision that's out of date, refusing a load that's dated too far ahead or before its sheets, recording who made a decision, telling whether weights that are saved again change any figure, what a refusal says, keeping names on the price list apart, reading a weight from a field, working out today's date, what the queries send back, and that the other steps work, such as accepting, editing a load, reopening and unbundling. So are who entered a load's first weights, that its history starts with them, and the order that it's shown in. src/model.tests runs generated steps on the server and on a plain model, and compares the two.
 
 Checked at run time, but not proved: only a coordinator sets someone else's name. The proofs don't cover rows that another release saved, so a new release checks that its loads agree with their sheets before it starts. A load that was weighed before the rules about usual prices, history and dates keeps its figures, its history and its date.
 
