@@ -65,6 +65,7 @@ const not_for_newcomers = """
 const not_for_volunteers = """
   {not_for_newcomers} /_calls/materials/list /_calls/sheet_entry/* /_calls/sheets/*
   /_calls/to_do/mine /_calls/results/over /_calls/loads/list /_calls/loads/one
+  /_calls/loads/history
   """
 
 fn play_with_prices(scene: fn()) {

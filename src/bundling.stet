@@ -74,7 +74,7 @@ export mutation update(
   change: Edit<Details>,
 ) -> Details {
   coordinator = access.coordinator(staff)
-  var load = access.load(db, coordinator, id)
+  load = access.load(db, coordinator, id)
   details = change.over(loads.details_of(load))
   if not load.is_open
       and details.sent_on != load.sent_on
@@ -87,18 +87,25 @@ export mutation update(
     check_collected_by(found, details.sent_on)
   }
 
-  if details.buyer != load.buyer { load.record(:buyer(load.buyer, details.buyer), tx) }
-  if details.sent_on != load.sent_on { load.record(:date(load.sent_on, details.sent_on), tx) }
+  Details { buyer, sent_on, note } = details
+  var sales = copy load.sales
+  if not sales.is_empty() { (sales[0].buyer, sales[0].sold_on) = (buyer, sent_on) }
+  var changed = state.Load { ..load, buyer, sent_on, note, sales }
 
-  (load.buyer, load.sent_on, load.note) = (details.buyer, details.sent_on, details.note)
-  db.loads.put(id, load)
+  // A load has no history until its first sale.
+  if not load.sales.is_empty() {
+    if buyer != load.buyer { changed.record(:buyer(load.buyer, buyer), tx) }
+    if sent_on != load.sent_on { changed.record(:date(load.sent_on, sent_on), tx) }
+  }
+
+  db.loads.put(id, changed)
   details
 }
 
 // Deletes a load, which leaves its sheets ready for another.
 export mutation unbundle(staff: Staff, edit db: State, seen: Seen<Load>) {
   (coordinator, id) = (access.coordinator(staff), seen.value.id)
-  if not access.load(db, coordinator, id).receipts.is_empty() {
+  if not access.load(db, coordinator, id).history.is_empty() {
     fail calls.invalid("This load has been weighed by its buyer, so it stays on record.")
   }
 

@@ -7,7 +7,7 @@ import ../share/values { Kilograms, Name, Place, Price, Thousandths }
 import ./account { signed_in }
 import ./bundling
 import ./checking
-import ./loads { Details, Load }
+import ./loads { Details, Entry, Load }
 import ./materials { GradeDetails }
 import ./people { invited }
 import ./sheet_entry { FormLine, SheetForm }
@@ -88,6 +88,8 @@ pub fn bundle(
 }
 
 pub fn load(client: TestClient, id: Int) -> Load { client.send(Server.loads.one(id)) }
+
+pub fn history(client: TestClient, id: Int) -> List<Entry> { client.send(Server.loads.history(id)) }
 
 pub fn edit_load(coordinator: TestClient, id: Int, typed: Details) {
   _ = coordinator.send(Server.bundling.update(id, Edit.of(load(coordinator, id).details, typed)))

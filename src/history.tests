@@ -4,7 +4,9 @@ import tasks
 import test_tabs { css }
 import server/scenarios { TestClient, kill, move_clock, start, wait }
 import ./bundling
-import ./helpers { bundle, cardboard, details, edit_load, hand_in, load, new_group, reopen, weigh }
+import ./helpers {
+  bundle, cardboard, details, edit_load, hand_in, history, load, new_group, reopen, weigh,
+}
 import ./loads { Details }
 import ./main { play }
 import ./people { invited }
@@ -90,6 +92,6 @@ test "two coordinators change a load at once, and its history has just what was 
         ("Dewi", :buyer("Tini", "Budi"))
       }
     )
-    expect load(ani, 1).receipts[0].followed_by.map(it => (it.made_by, it.change)) == expected
+    expect history(ani, 1)[1..].map(it => (it.made_by, it.change)) == expected
   })
 }

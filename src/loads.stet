@@ -2,7 +2,8 @@
 import fields
 import time
 import server/backend { User }
-import ../share/comparison { Line, Totals, compare }
+import ../share/comparison { Totals }
+import ../share/sales { Sale }
 import ../share/values { Name, Note }
 import ./access { Member }
 import ./account { name_of }
@@ -15,17 +16,6 @@ pub fn details_of(load: state.Load) -> Details {
   Details { buyer: load.buyer, sent_on: load.sent_on, note: load.note }
 }
 
-pub data RecordedChange { change: Change, made_by: Text, made_at: Moment }
-
-// `followed_by` has the changes that came between this receipt and the next.
-pub data Receipt {
-  lines: List<Line>,
-  entered_by: Text,
-  entered_at: Moment,
-  closes_again: Bool,
-  followed_by: List<RecordedChange>,
-}
-
 pub data Load {
   key id: Int,
   details: Details,
@@ -33,7 +23,7 @@ pub data Load {
   sheet_count: Int,
   sheets: List<Sheet>,  // A volunteer gets only their own.
   is_open: Bool,
-  receipts: List<Receipt>,  // The last one counts, unless the load is open.
+  sales: List<Sale>,  // None of them counts while the load is open.
   may_manage: Bool,
 }
 
@@ -50,29 +40,20 @@ pub fn shown(db: State, member: Member, id: Int) -> Load {
     sheet_count: db.sheets.count_by(it => it.load, id),
     sheets: access.sheets_in_load(db, member, id).map(found => sheets.shown(db, found)),
     is_open: load.is_open,
-    receipts: shown_receipts(db, load),
+    sales: load.sales,
     may_manage: member.is_coordinator,
   }
 }
 
-fn shown_receipts(db: State, load: state.Load) -> List<Receipt> {
-  var receipts = load.receipts.map(it => Receipt {
-    lines: it.lines,
-    entered_by: name_of(db, it.entered_by),
-    entered_at: it.entered_at,
-    closes_again: it.closes_again,
-    followed_by: [],
+pub data Entry { change: Change, made_by: Text, made_at: Moment }
+
+// This isn't part of a `Load`, since it only grows, and a decision sends back what was seen.
+export query history(user: User, db: State, id: Int) -> List<Entry> {
+  access.load(db, access.member(user), id).history.map(entry => Entry {
+    change: entry.change,
+    made_by: name_of(db, entry.made_by),
+    made_at: entry.made_at,
   })
-
-  for recorded in load.changes {
-    receipts[recorded.after_receipt].followed_by.push(RecordedChange {
-      change: recorded.change,
-      made_by: name_of(db, recorded.made_by),
-      made_at: recorded.made_at,
-    })
-  }
-
-  receipts
 }
 
 // An open load has no `totals`.
@@ -86,7 +67,7 @@ export query list(user: User, db: State) -> List<Summary> {
 }
 
 pub fn summary(db: State, member: Member, id: Int, load: state.Load) -> Summary {
-  totals = load.lines().map(lines => compare(lines).totals())
+  totals = load.counted_sales().first()?.totals()
   grams = totals?.weighed_in else access.collected(db, member, id).values().sum()
   Summary { id, buyer: load.buyer, sent_on: load.sent_on, grams, totals }
 }

@@ -6,11 +6,12 @@ import time
 import extra/data_table { Query }
 import server/scenarios { TestClient, kill, start, wait }
 import ../share/comparison { Line }
+import ../share/sales { Sale }
 import ../share/values { Kilograms, LoadWeight, Name, Price, SheetWeight }
 import ./bundling
 import ./checking
 import ./helpers {
-  cardboard, clear_bottles, day, details, load, mixed_paper, mixed_plastic, new_group,
+  cardboard, clear_bottles, day, details, history, load, mixed_paper, mixed_plastic, new_group,
   set_usual_price, sheet,
 }
 import ./loads { Details }
@@ -62,14 +63,12 @@ data PlainSheet {
   load_id: Int? = none,
 }
 
-type Entry = weighed | closed_again | changed(Change)
-
 data PlainLoad {
   id: Int,
   details: Details,
   is_open: Bool = true,
-  receipts: List<List<Line>> = [],
-  history: List<Entry> = [],
+  sales: List<Sale> = [],
+  history: List<Change> = [],
 }
 
 type Group {
@@ -224,12 +223,12 @@ fn Group.on_load(edit self, at: Int, step: LoadStep) {
     :edit_details(buyer, date) => @edit_details(at, buyer, date)
     :reopen => {
       @sri.send(Server.weighing.reopen(Seen.of(load(@sri, id))))
-      if not @loads[at].is_open { @loads[at].history.push(:changed(:reopened)) }
+      if not @loads[at].is_open { @loads[at].history.push(:reopened) }
       @loads[at].is_open = true
     }
     :unbundle => {
       reply = @sri.post_call(Server.bundling.unbundle(Seen.of(load(@sri, id))))
-      if not works_if(@loads[at].receipts.is_empty(), reply) { return }
+      if not works_if(@loads[at].sales.is_empty(), reply) { return }
       @loads.remove(at)
       for edit it in @sheets {
         if it.load_id == id { it.move_to(none) }
@@ -241,7 +240,7 @@ fn Group.on_load(edit self, at: Int, step: LoadStep) {
 fn today() -> time.Date { day("2027-03-01") }
 
 fn Group.edit_details(edit self, at: Int, buyer: Int, date: Int) {
-  PlainLoad { id, details: was, is_open, receipts, .. } = copy @loads[at]
+  PlainLoad { id, details: was, is_open, sales, .. } = copy @loads[at]
   buyers: List<Name> = ["Pak Joko", "UD Maju"]
   dates: [Str; 3] = ["2027-02-28", "2027-03-01", "2027-03-02"]
   typed = Details {
@@ -253,11 +252,10 @@ fn Group.edit_details(edit self, at: Int, buyer: Int, date: Int) {
   if not works_if(is_open or typed.sent_on <= today(), reply) { return }
   edit plain = @loads[at]
   plain.details = typed
-  if receipts.is_empty() { return }
-  if typed.buyer != was.buyer { plain.history.push(:changed(:buyer(was.buyer, typed.buyer))) }
-  if typed.sent_on != was.sent_on {
-    plain.history.push(:changed(:date(was.sent_on, typed.sent_on)))
-  }
+  if sales.is_empty() { return }
+  (plain.sales[0].buyer, plain.sales[0].sold_on) = (typed.buyer, typed.sent_on)
+  if typed.buyer != was.buyer { plain.history.push(:buyer(was.buyer, typed.buyer)) }
+  if typed.sent_on != was.sent_on { plain.history.push(:date(was.sent_on, typed.sent_on)) }
 }
 
 // The grams of each grade on a load's sheets.
@@ -309,14 +307,18 @@ fn Group.weigh(edit self, at: Int, figures: Figures, blank: Int) {
   is_allowed = is_complete and not is_unfair and @loads[at].details.sent_on <= today()
   if not works_if(is_allowed, @sri.post_call(Server.weighing.save(id, change))) { return }
   edit plain = @loads[at]
-  if not plain.is_open and plain.receipts.last().map(it => report_of(it)) == report_of(lines) {
-    return
-  }
-
+  if not plain.is_open and report_of(plain.sales[0].lines) == report_of(lines) { return }
+  sale = Sale { number: 1, buyer: plain.details.buyer, sold_on: plain.details.sent_on, lines }
   plain.history.push(
-    if plain.is_open and not plain.receipts.is_empty() { :closed_again } else { :weighed }
+    if plain.sales.is_empty() {
+      :sold(sale)
+    } else if plain.is_open {
+      :closed_again(plain.sales, [sale])
+    } else {
+      :corrected(plain.sales[0], sale)
+    }
   )
-  plain.receipts.push(lines)
+  plain.sales = [sale]
   plain.is_open = false
 }
 
@@ -359,17 +361,12 @@ fn Group.expect_same(self) {
   for plain in @loads {
     found = load(ani, plain.id)
     expect found.collected.map(it => (it.grade_id, it.grams)) == by_grade(@collected(plain.id))
-    expect found.is_open == plain.is_open and found.receipts.map(it => it.lines) == plain.receipts
-    var history = List<Entry>()
-    for receipt in found.receipts {
-      history.push(if receipt.closes_again { :closed_again } else { :weighed })
-      for later in receipt.followed_by { history.push(:changed(later.change)) }
-    }
-
-    expect found.details == plain.details and history == plain.history
+    expect found.is_open == plain.is_open and found.sales == plain.sales
+    expect found.details == plain.details
+    expect history(ani, plain.id).map(it => it.change) == plain.history
   }
 
-  sold = @loads.filter(it => not it.is_open).flat_map(it => it.receipts.last() else [])
+  sold = @loads.filter(it => not it.is_open).flat_map(it => it.sales).flat_map(it => it.lines)
   totals = ani.send(Server.results.over(:all_time)).totals
   expect totals.weighed_in == sold.sum(it => it.weighed_in)
   expect totals.paid == sold.sum(it => it.weighed_out * it.price)

@@ -54,7 +54,7 @@ fn pry(budi: TestClient) {
     sheet_count: 0,
     sheets: [guess],
     is_open: false,
-    receipts: [],
+    sales: [],
     may_manage: true,
   }
 

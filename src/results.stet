@@ -52,10 +52,10 @@ fn report(saved: Map<Int, Load>, family_ids: [Int], period: Period, today: time.
   var loads = List<LoadResult>(), all_moves = List<Move>()
   for id, load in saved {
     if not period.has(load.sent_on, today) { continue }
-    lines = load.lines() else continue
+    sale = load.counted_sales().first() else continue
 
     // Each load is compared by itself, so one's surplus never explains another's shortage.
-    compared = compare(lines)
+    compared = compare(sale.lines)
     loads.push(LoadResult {
       id,
       buyer: load.buyer,
@@ -174,10 +174,9 @@ spec fn BuyerResult.sums_up(self, loads: [LoadResult]) -> Bool {
   @load_count == theirs.size and is_sum_of(@totals, theirs)
 }
 
-// A load that has been corrected goes by its newest receipt.
 spec fn LoadResult.is_of(self, load: Load) -> Bool {
   @buyer == load.buyer
     and @sent_on == load.sent_on
-    and load.receipts.last() is some(receipt)
-    and @totals == compare(receipt.lines).totals()
+    and load.sales.first() is some(sale)
+    and @totals == compare(sale.lines).totals()
 }

@@ -3,6 +3,7 @@ import test_tabs { css }
 import server/scenarios { TestClient }
 import ../share/comparison { Line }
 import ../share/moves { Fate }
+import ../share/sales { Sale }
 import ../share/values { Kilograms, Name, Price }
 import ./helpers {
   bundle, cardboard, clear_bottles, day, hand_in, mixed_plastic, new_group, rows, tally, weigh,
@@ -172,21 +173,15 @@ fn lines_of(sample: SampleLoad) -> List<Line> {
   })
 }
 
-// Its first receipt was a slip, and has been corrected.
+// Its first figures were a slip, and have been corrected.
 fn saved_load(sample: SampleLoad) -> Load {
   year = if sample.is_last_year { 2026 } else { 2027 }
-  slip = lines_of(sample).map(line => Line { ..line, weighed_out: 999 })
-  Load {
-    buyer: sample.buyer.typed,
-    sent_on: day("{year}-01-1{sample.days_later}"),
-    note: "",
-    is_open: sample.is_reopened,
-    receipts: [slip, lines_of(sample)].map(lines => state.Receipt {
-      lines,
-      entered_by: "sri",
-      entered_at: Moment.epoch(),
-    }),
-  }
+  (buyer, sent_on) = (sample.buyer.typed, day("{year}-01-1{sample.days_later}"))
+  sale = Sale { number: 1, buyer, sold_on: sent_on, lines: lines_of(sample) }
+  slip = Sale { ..sale, lines: sale.lines.map(line => Line { ..line, weighed_out: 999 }) }
+  changes: List<state.Change> = [:sold(slip), :corrected(slip, sale)]
+  history = changes.map(change => state.Entry { change, made_by: "sri", made_at: Moment.epoch() })
+  Load { buyer, sent_on, note: "", is_open: sample.is_reopened, sales: [sale], history }
 }
 
 // Returns this year's report, and the samples that should count toward it.

@@ -15,10 +15,10 @@ fn grades_stay(before: State, after: State) -> Bool {
   })
 }
 
-// A load's figures are worked out from its lines alone.
-fn same_lines(before: State, after: State) -> Bool {
+// A load's figures are worked out from its sales alone.
+fn same_sales(before: State, after: State) -> Bool {
   after.loads.all_changes(before.loads, (_, old_load, new_load) => {
-    lines_of(old_load) == lines_of(new_load)
+    sales_of(old_load) == sales_of(new_load)
   })
 }
 
@@ -68,62 +68,81 @@ fn weighed_loads_stay(before: State, after: State) -> Bool {
   })
 }
 
-fn receipts_stay(before: State, after: State) -> Bool {
+fn histories_stay(before: State, after: State) -> Bool {
   after.loads.all_changes(before.loads, (_, old_load, new_load) => {
-    (earlier, later) = (old_load?.receipts else [], new_load?.receipts else [])
+    (earlier, later) = (old_load?.history else [], new_load?.history else [])
     earlier.size <= later.size and later[..earlier.size] == earlier
   })
 }
 
+// Whether each load's history has grown by just what happened to it, with who did that and when.
 fn changes_are_recorded(before: State, after: State, user_id: Str, now: Moment) -> Bool {
   after.loads.all_changes(before.loads, (_, old_load, new_load) => {
-    was = old_load else return true
-    if was.receipts.is_empty() { return true }
-    load = new_load else return false
-    lists_changes(was, load, user_id, now) and lists_closing(was, load, user_id, now)
+    load = new_load else return true
+    was = old_load else return load.sales.is_empty() and load.history.is_empty()
+    if load.history.size < was.history.size { return false }
+    added = load.history[was.history.size..]
+    added.all(entry => entry.made_by == user_id and entry.made_at == now)
+      and (added.map(entry => copy entry.change) == changes_to_details(was, load)
+        or (added.size == 1 and is_change_to_sales(added[0].change, was, load)))
   })
 }
 
-// Whether the load's changes have grown by just what happened to it, with who did that and when.
-fn lists_changes(was: Load, load: Load, user_id: Str, now: Moment) -> Bool {
-  require not was.receipts.is_empty()
+// Returns none if more has happened to the load than a change to its details or a reopening.
+fn changes_to_details(was: Load, load: Load) -> List<Change>? {
+  if was.sales.is_empty() {
+    return if load.sales.is_empty() { some([]) } else { none }
+  }
+
+  if was.is_open and not load.is_open { return none }
+  var sales = copy was.sales
+  (sales[0].buyer, sales[0].sold_on) = (load.buyer, load.sent_on)
+  if load.sales != sales { return none }
 
   var happened = List<Change>()
   if load.buyer != was.buyer { happened.push(:buyer(was.buyer, load.buyer)) }
   if load.sent_on != was.sent_on { happened.push(:date(was.sent_on, load.sent_on)) }
   if load.is_open and not was.is_open { happened.push(:reopened) }
-  after_receipt = was.receipts.size - 1
-  load.changes
-    == was.changes + happened.map(change => RecordedChange {
-      change,
-      made_by: user_id,
-      made_at: now,
-      after_receipt,
-    })
+  happened
 }
 
-// Whether there's a new receipt that says who closed the load again and when, if anyone did.
-fn lists_closing(was: Load, load: Load, user_id: Str, now: Moment) -> Bool {
-  is_closed = was.is_open and not load.is_open
-  added = load.receipts.get(was.receipts.size) else return not is_closed
-  added.closes_again == is_closed and added.entered_by == user_id and added.entered_at == now
+// Whether this change is all that has happened to the load.
+fn is_change_to_sales(change: Change, was: Load, load: Load) -> Bool {
+  match change {
+    :sold(sale) =>
+      was.is_open == was.sales.is_empty() and not load.is_open and load.sales == was.sales + [sale]
+    :corrected(earlier, sale) => not was.is_open
+      and not load.is_open
+      and was.sales.has(earlier)
+      and sale.number == earlier.number
+      and sale != earlier
+      and load.sales == was.sales.map(it => if it.number == sale.number { sale } else { it })
+    :closed_again(earlier, sales) => was.is_open
+      and not load.is_open
+      and earlier == was.sales
+      and sales == load.sales
+      and sales.map(it => it.number) == earlier.map(it => it.number)
+    :buyer(_, _) | :date(_, _) | :reopened => false
+  }
 }
 
 // A load that's already weighed and dated ahead may keep its weights and its date.
 fn weighed_loads_are_sent(before: State, after: State, today: time.Date) -> Bool {
   after.loads.all_changes(before.loads, (_, old_load, new_load) => {
     load = new_load else return true
-    load.is_open
-      or load.sent_on <= today
-      or (old_load?.sent_on == load.sent_on and lines_of(old_load) == load.lines())
+    load.counted_sales().all(sale => {
+      (sale.sold_on <= today and load.sent_on <= today)
+        or sales_of(old_load).any(it => it.sold_on == sale.sold_on and it.lines == sale.lines)
+    })
   })
 }
 
 // This goes by the price list of the day, so it only tests lines as they're saved.
 fn losses_are_real(before: State, after: State) -> Bool {
   after.loads.all_changes(before.loads, (_, old_load, new_load) => {
-    lines = lines_of(new_load) else return true
-    lines_of(old_load) == lines or has_real_losses(lines, after.grades)
+    sales_of(new_load).all(sale => {
+      has_counted(old_load, sale.lines) or has_real_losses(sale.lines, after.grades)
+    })
   })
 }
 
@@ -156,10 +175,11 @@ fn sheets_have_loads(before: State, after: State) -> Bool {
     )
 }
 
-fn receipts_agree(before: State, after: State) -> Bool {
+fn sales_agree(before: State, after: State) -> Bool {
   after.loads.all_changes(before.loads, (id, old_load, new_load) => {
-    lines = lines_of(new_load) else return true
-    lines_of(old_load) == lines or after.agrees_with_sheets(id, lines)
+    sales_of(new_load).all(sale => {
+      has_counted(old_load, sale.lines) or after.agrees_with_sheets(id, sale.lines)
+    })
   })
 }
 
@@ -183,7 +203,10 @@ pub fn writing_of(row: Private<Sheet>?) -> (Text, Collection)? {
 
 fn is_own(row: Private<Sheet>?, user_id: Str) -> Bool { row is none or row?.owner == user_id }
 
-fn lines_of(row: Load?) -> List<Line>? { (try row).lines() }
+fn sales_of(row: Load?) -> List<Sale> { row?.counted_sales() else [] }
+
+// Whether a sale that counts has just these lines.
+fn has_counted(row: Load?, lines: [Line]) -> Bool { sales_of(row).any(sale => sale.lines == lines) }
 
 fn State.is_weighed(self, load_id: Int?) -> Bool {
   load_id is some(id) and @loads.get(id) is some(load) and not load.is_open

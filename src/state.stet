@@ -1,5 +1,6 @@
 // What the server saves. Rows are held in memory, and each change is synced to a log on disk before
 // the reply is sent.
+part old_loads
 part rules
 part true_loads
 
@@ -9,6 +10,7 @@ import server/private_rows { Private }
 import server/saved_state
 import server/store
 import ../share/comparison { Line, compare }
+import ../share/sales { Sale }
 import ../share/values { Name, Note, Place, Price }
 import ./dates
 import ./roles { Role }
@@ -16,7 +18,7 @@ import ./roles { Role }
 // Grades that a buyer might take for one another, such as clear and mixed plastic.
 pub data Family { name: Name }
 
-// `price` is only the usual one, since each load has its own. A grade that's no longer collected is
+// `price` is only the usual one, since each sale has its own. A grade that's no longer collected is
 // retired, because old sheets still name it.
 pub data Grade { family_id: Int, name: Name, price: Price, is_retired: Bool = false }
 
@@ -66,45 +68,45 @@ pub fn rows_in_load(sheets: Sheets, load_id: Int) -> List<(Int, Private<Sheet>)>
   rows
 }
 
-// The buyer's weights and prices, beside what the load's sheets came to when they were entered.
-pub data Receipt {
-  lines: List<Line>,
-  entered_by: Text,
-  entered_at: Moment,
-  closes_again: Bool = false,
-}
+// `buyer` and `date` are changes to a load's own details, which are its first sale's too.
+pub type Change =
+  | sold(Sale)
+  | corrected(was: Sale, now: Sale)
+  | buyer(was: Name, now: Name)
+  | date(was: time.Date, now: time.Date)
+  | reopened
+  | closed_again(was: List<Sale>, now: List<Sale>)
 
-pub type Change = buyer(was: Name, now: Name) | date(was: time.Date, now: time.Date) | reopened
+pub data Entry { change: Change, made_by: Text, made_at: Moment }
 
-// `after_receipt` is the position of what was then the newest receipt. That keeps a load's history
-// in order, whatever the clock did.
-pub data RecordedChange { change: Change, made_by: Text, made_at: Moment, after_receipt: Size }
-
-// Sheets can join and leave a load while it's open. Each correction adds a receipt, and so does
-// closing it again. Its history is those and its `changes`.
+// Sheets can join and leave a load while it's open. `sales` has each sale's last figures, and
+// `history` begins with the first sale.
 pub data Load {
   buyer: Name,
   sent_on: time.Date,
   note: Note,
   is_open: Bool = true,
-  receipts: List<Receipt> = [],
-  changes: List<RecordedChange> = [],
-} where is_open or not receipts.is_empty()
+  sales: List<Sale> = [],
+  history: List<Entry> = [],
+}
+  where if sales.first() is some(first) {
+    first.number == 1 and first.buyer == buyer and first.sold_on == sent_on
+  } else {
+    is_open
+  }
 
-// The lines that count, which are the newest. An open load has none, even if it's been reopened.
-pub fn Load.lines(self) -> List<Line>? {
-  if @is_open { none } else { @receipts.last()?.lines }
+pub Load is store.Row {
+  version = 2
+  fn upgrade(take old: LoadV1) -> Load { old.upgraded() }
 }
 
-// A load has no history until its first receipt.
+// The sales that count. An open load has none, even if it's been reopened.
+pub fn Load.counted_sales(self) -> List<Sale> {
+  if @is_open { [] } else { @sales }
+}
+
 pub fn Load.record(edit self, change: Change, tx: saved_state.Tx) {
-  if @receipts.is_empty() { return }
-  @changes.push(RecordedChange {
-    change,
-    made_by: tx.user_id,
-    made_at: tx.now,
-    after_receipt: @receipts.size - 1,
-  })
+  @history.push(Entry { change, made_by: tx.user_id, made_at: tx.now })
 }
 
 pub type State {
@@ -163,7 +165,7 @@ pub State is saved_state.Stored {
 
     kept_figures = tx.keeps_rule(
       "changing the price list changes no load's figures",
-      same_price_list(before, after) or same_lines(before, after),
+      same_price_list(before, after) or same_sales(before, after),
     )
     proved require kept_figures
 
@@ -205,9 +207,8 @@ pub State is saved_state.Stored {
       tx.keeps_rule("no sheet joins or leaves a weighed load", weighed_loads_stay(before, after))
     proved require kept_weighed
 
-    kept_receipts =
-      tx.keeps_rule("the buyer's weights are never erased", receipts_stay(before, after))
-    proved require kept_receipts
+    kept_entries = tx.keeps_rule("nothing ever leaves a history", histories_stay(before, after))
+    proved require kept_entries
 
     kept_history = tx.keeps_rule(
       "a weighed load's changes are on record for good",
@@ -240,7 +241,7 @@ pub State is saved_state.Stored {
 
     kept_weights = checks.keeps_rule(
       "a load is compared with just what's on its sheets",
-      receipts_agree(before, after),
+      sales_agree(before, after),
     )
     proved require kept_weights
   }

@@ -35,10 +35,27 @@ fn sheet(owner: Str, status: Status, grams: Size = 500) -> Private<Sheet> {
 
 fn load() -> Load { Load { buyer: "Pak Joko", sent_on: day(), note: "" } }
 
-fn weighed(versions: [List<Line>]) -> Load {
-  receipts = versions.map(lines => Receipt { lines, entered_by: "sri", entered_at: Moment.epoch() })
-  Load { ..load(), is_open: false, receipts }
+fn first_sale(lines: List<Line>) -> Sale {
+  Sale { number: 1, buyer: "Pak Joko", sold_on: day(), lines }
 }
+
+fn entry(change: Change) -> Entry { Entry { change, made_by: "sri", made_at: Moment.epoch() } }
+
+// A load whose one sale has had each of these in turn.
+fn weighed(versions: [List<Line>]) -> Load {
+  sales = versions.map(lines => first_sale(lines))
+  history = List.filled_by(sales.size, i => {
+    entry(if i == 0 { :sold(sales[0]) } else { :corrected(sales[i - 1], sales[i]) })
+  })
+
+  Load { ..load(), is_open: false, sales: [sales[sales.size - 1]], history }
+}
+
+fn with_details(was: Load, buyer: Name, sent_on: time.Date) -> Load {
+  Load { ..was, buyer, sent_on, sales: [Sale { ..was.sales[0], buyer, sold_on: sent_on }] }
+}
+
+fn with_entries(was: Load, added: [Entry]) -> Load { Load { ..was, history: was.history + added } }
 
 fn sample_state() -> State {
   var sample = State {}
@@ -201,46 +218,56 @@ test "what the buyer paid for isn't called lost" {
   expect is_fair == is_allowed_in(before, "sri", db => db.loads.put(open_load, saved))
 }
 
-fn recorded(change: Change) -> RecordedChange {
-  RecordedChange { change, made_by: "sri", made_at: Moment.epoch(), after_receipt: 0 }
-}
-
-test "a change to a weighed load's buyer or date, or its reopening, is recorded truly" {
+test "a change to a weighed load's figures, buyer or date, or its reopening, is recorded truly" {
   (was, earlier) = (weighed([[true_line]]), time.date(Moment.epoch() - 24h))
+  corrected = first_sale([Line { ..true_line, weighed_out: 500 }])
   (changed, change) = each(
-    (Load { ..was, buyer: "Budi" }, Change.buyer("Pak Joko", "Budi")),
-    (Load { ..was, sent_on: earlier }, Change.date(day(), earlier)),
+    (Load { ..was, sales: [corrected] }, Change.corrected(was.sales[0], corrected)),
+    (with_details(was, "Budi", day()), Change.buyer("Pak Joko", "Budi")),
+    (with_details(was, "Pak Joko", earlier), Change.date(day(), earlier)),
     (Load { ..was, is_open: true }, Change.reopened),
   )
-  entry = recorded(change)
-  expect is_allowed("sri", db => db.loads.put(weighed_load, Load { ..changed, changes: [entry] }))
-  expect not is_allowed("sri", db => db.loads.put(weighed_load, Load { ..was, changes: [entry] }))
-  wrong: List<List<RecordedChange>> = [
+  truth = entry(change)
+  expect is_allowed("sri", db => db.loads.put(weighed_load, with_entries(changed, [truth])))
+  expect not is_allowed("sri", db => db.loads.put(weighed_load, with_entries(was, [truth])))
+  wrong: List<List<Entry>> = [
     [],
-    [entry, entry],
-    [recorded(:buyer("Tini", "Budi"))],
-    [RecordedChange { ..entry, made_by: "dewi" }],
-    [RecordedChange { ..entry, made_at: Moment.epoch() + 1s }],
-    [RecordedChange { ..entry, after_receipt: 1 }],
+    [truth, truth],
+    [entry(:buyer("Tini", "Budi"))],
+    [entry(:sold(corrected))],
+    [entry(:corrected(first_sale([]), corrected))],
+    [entry(:closed_again(was.sales, changed.sales))],
+    [Entry { ..truth, made_by: "dewi" }],
+    [Entry { ..truth, made_at: Moment.epoch() + 1s }],
   ]
-  for changes in wrong {
-    expect not is_allowed("sri", db => db.loads.put(weighed_load, Load { ..changed, changes }))
+  for added in wrong {
+    expect not is_allowed("sri", db => db.loads.put(weighed_load, with_entries(changed, added)))
   }
 }
 
-test "a reopened load keeps its changes, and has a receipt that says who closed it again" {
-  reopened = Load { ..weighed([[true_line]]), is_open: true, changes: [recorded(:reopened)] }
-  first = copy reopened.receipts[0]
-  closing = Receipt { ..first, closes_again: true }
-  closed = Load { ..reopened, is_open: false, receipts: [first, closing] }
+test "a load's history begins with its first sale" {
+  first = weighed([[true_line]])
+  expect not is_allowed("sri", db => db.loads.put(open_load, Load { ..first, history: [] }))
+  expect not is_allowed("sri", db => db.loads.put(open_load, Load { ..first, is_open: true }))
+  expect not is_allowed("sri", db => db.loads.put(each(open_load, unused), Load {
+    ..load(),
+    history: first.history,
+  }))
+}
+
+test "a reopened load keeps its history, which says who closed it again" {
+  was = weighed([[true_line]])
+  reopened = with_entries(Load { ..was, is_open: true }, [entry(:reopened)])
+  (closed, closing) =
+    (Load { ..reopened, is_open: false }, entry(:closed_again(was.sales, was.sales)))
   (saved, is_true) = each(
-    (copy closed, true),
+    (with_entries(closed, [closing]), true),
     (Load { ..reopened, note: "By truck" }, true),
-    (Load { ..reopened, buyer: "Budi" }, false),
-    (Load { ..reopened, changes: [] }, false),
-    (Load { ..closed, receipts: [first] }, false),
-    (Load { ..closed, receipts: [first, first] }, false),
-    (Load { ..closed, receipts: [first, Receipt { ..closing, entered_by: "dewi" }] }, false),
+    (with_details(reopened, "Budi", day()), false),
+    (Load { ..reopened, history: was.history }, false),
+    (copy closed, false),
+    (with_entries(closed, was.history), false),
+    (with_entries(closed, [Entry { ..closing, made_by: "dewi" }]), false),
   )
 
   var before = sample_state()
@@ -250,8 +277,9 @@ test "a reopened load keeps its changes, and has a receipt that says who closed 
 
 test "a load isn't weighed before it's sent" {
   tomorrow = time.date(Moment.epoch() + 24h)
-  ahead = Load { ..weighed([[true_line]]), sent_on: tomorrow }
-  redated = Load { ..ahead, changes: [recorded(:date(day(), tomorrow))] }
+  moved = with_details(weighed([[true_line]]), "Pak Joko", tomorrow)
+  ahead = Load { ..moved, history: [entry(:sold(moved.sales[0]))] }
+  redated = with_entries(moved, [entry(:date(day(), tomorrow))])
   expect is_allowed("sri", db => db.loads.put(open_load, Load { ..load(), sent_on: tomorrow }))
   expect not is_allowed("sri", db => db.loads.put(open_load, ahead))
   expect not is_allowed("sri", db => db.loads.put(weighed_load, redated))
@@ -259,7 +287,70 @@ test "a load isn't weighed before it's sent" {
   var before = sample_state()
   before.loads.put(weighed_load, ahead)
   noted = Load { ..ahead, note: "By truck" }
-  corrected = Load { ..weighed([[true_line], [Line { ..true_line, price: 1 }]]), sent_on: tomorrow }
+  sale = Sale { ..ahead.sales[0], lines: [Line { ..true_line, price: 1 }] }
+  corrected =
+    with_entries(Load { ..ahead, sales: [sale] }, [entry(:corrected(ahead.sales[0], sale))])
   expect is_allowed_in(before, "sri", db => db.loads.put(weighed_load, noted))
   expect not is_allowed_in(before, "sri", db => db.loads.put(weighed_load, corrected))
+}
+
+// ## Loads from before there were sales
+
+test "an old load becomes one sale, with the same history, and the buyer and date of each day" {
+  (epoch, later) = (Moment.epoch(), time.date(Moment.epoch() + 24h))
+  lines = [400, 450, 500].map(weighed_out => [Line { ..true_line, weighed_out }].list())
+  is_open = each(false, true)
+  old_load = LoadV1 {
+    buyer: "Budi",
+    sent_on: later,
+    note: "By truck",
+    is_open,
+    receipts: [
+      ReceiptV1 { lines: lines[0], entered_by: "sri", entered_at: epoch },
+      ReceiptV1 { lines: lines[1], entered_by: "dewi", entered_at: epoch + 2s },
+      ReceiptV1 { lines: lines[2], entered_by: "sri", entered_at: epoch + 5s, closes_again: true },
+    ],
+    changes: [
+      RecordedChangeV1 {
+        change: :buyer("Pak Joko", "Budi"),
+        made_by: "dewi",
+        made_at: epoch + 1s,
+        after_receipt: 0,
+      },
+      RecordedChangeV1 { change: :reopened, made_by: "sri", made_at: epoch + 3s, after_receipt: 1 },
+      RecordedChangeV1 {
+        change: :date(day(), later),
+        made_by: "dewi",
+        made_at: epoch + 4s,
+        after_receipt: 1,
+      },
+    ],
+  }
+
+  found = old_load.upgraded()
+  corrected = Sale { number: 1, buyer: "Budi", sold_on: day(), lines: lines[1] }
+  last = Sale { ..corrected, sold_on: later, lines: lines[2] }
+  expect found == Load {
+    buyer: "Budi",
+    sent_on: later,
+    note: "By truck",
+    is_open,
+    sales: [last],
+    history: found.history,
+  }
+
+  expect found.history.map(it => it.change) == [
+    Change.sold(first_sale(lines[0])),
+    Change.buyer("Pak Joko", "Budi"),
+    Change.corrected(Sale { ..corrected, lines: lines[0] }, corrected),
+    Change.reopened,
+    Change.date(day(), later),
+    Change.closed_again([Sale { ..corrected, sold_on: later }], [last]),
+  ]
+  expect found.history.map(it => it.made_by) == ["sri", "dewi", "dewi", "sri", "dewi", "sri"]
+  expect found.history.map(it => it.made_at) == List.filled_by(6, i => epoch + 1s * i)
+}
+
+test "an old load that was never weighed has no sale" {
+  expect LoadV1 { buyer: "Pak Joko", sent_on: day(), note: "" }.upgraded() == load()
 }

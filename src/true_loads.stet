@@ -11,7 +11,7 @@ pub proof fn new_state_has_true_loads() { claim State {}.has_true_loads() }
 // `State.rules` has this proved of every mutation.
 spec fn keeps_loads_true(before: State, after: State) -> Bool {
   every id: Int {
-    lines_of(after.loads.row(id)) is none
+    sales_of(after.loads.row(id)).is_empty()
       or leaves_alone(before, after, id)
       or after.is_true_load(id)
   }
@@ -30,8 +30,9 @@ pub proof fn loads_stay_true(before: State, after: State) {
 spec fn State.is_true_load(self, id: Int) -> Bool {
   opaque
 
-  lines = lines_of(@loads.row(id)) else return true
-  are_lines_for(lines, weights_in(@sheets, id), @grades)
+  every sale in sales_of(@loads.row(id)) {
+    are_lines_for(sale.lines, weights_in(@sheets, id), @grades)
+  }
 }
 
 // ## What's on a load's sheets
@@ -73,7 +74,7 @@ spec fn has_same_sheets(before: State, after: State, load_id: Int) -> Bool {
 }
 
 spec fn leaves_alone(before: State, after: State, load_id: Int) -> Bool {
-  lines_of(before.loads.row(load_id)) == lines_of(after.loads.row(load_id))
+  sales_of(after.loads.row(load_id)).all(sale => has_counted(before.loads.row(load_id), sale.lines))
     and has_same_sheets(before, after, load_id)
     and every id: Int {
       if before.grades.row(id) is some(grade) { after.grades.row(id)?.family_id == grade.family_id }

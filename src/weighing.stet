@@ -2,12 +2,13 @@
 import calls { Edit, Seen }
 import server/backend { Staff, Tx }
 import ../share/comparison { Line, have_same_figures }
+import ../share/sales { Sale }
 import ../share/values { Kilograms, LoadWeight, Price }
 import ./access { Member }
 import ./dates
 import ./loads { Load }
 import ./materials
-import ./state { Receipt, State }
+import ./state { State }
 
 // The form has a line for every grade, since a buyer may find one that nobody collected. Nobody
 // types `weighed_in`. It's here so that a save is stopped if the load's sheets have changed.
@@ -33,14 +34,16 @@ export mutation save(
           == (is_sent and is_complete(typed, old db, id) and is_priced_fairly(typed, old db, id))
         and (fails
           or (db.loads.row(id) is some(saved)
-            and saved.lines() is some(lines)
-            and is_saved_as(typed, lines)))
+            and not saved.is_open
+            and is_saved_as(typed, saved.sales[0].lines)))
     }
   }
 
   // Any lines that it saves go by the price list as it is now.
-  claim if succeeds and db.loads.row(id)?.lines() is some(lines) {
-    (old db).loads.row(id)?.lines() == lines or has_usual_prices(lines, db)
+  claim if succeeds and (old db).loads.row(id) is some(was) and db.loads.row(id) is some(saved) {
+    every sale in saved.sales {
+      was.counted_sales().has(sale) or has_usual_prices(sale.lines, db)
+    }
   }
 
   coordinator = access.coordinator(staff)
@@ -56,13 +59,19 @@ export mutation save(
   proof lines_are_priced_as_typed(form, lines, db, id)
   check_prices(db, lines)
 
-  var receipts = copy load.receipts
-  if not (load.lines() is some(current) and have_same_figures(current, lines)) {
-    closes_again = load.is_open and not receipts.is_empty()
-    receipts.push(Receipt { lines, entered_by: tx.user_id, entered_at: tx.now, closes_again })
+  sale = Sale { number: 1, buyer: load.buyer, sold_on: load.sent_on, lines }
+  var saved = state.Load { ..load, is_open: false, sales: [sale] }
+  if load.sales.is_empty() {
+    saved.record(:sold(sale), tx)
+  } else if load.is_open {
+    saved.record(:closed_again(load.sales, [sale]), tx)
+  } else if have_same_figures(load.sales[0].lines, lines) {
+    return form_for(db, coordinator, id)
+  } else {
+    saved.record(:corrected(load.sales[0], sale), tx)
   }
 
-  db.loads.put(id, state.Load { ..load, is_open: false, receipts })
+  db.loads.put(id, saved)
   form_for(db, coordinator, id)
 }
 
@@ -154,11 +163,11 @@ fn check_prices(db: State, lines: [Line]) {
   }
 }
 
-// Starts from the load's last receipt, if it has one, and otherwise from the usual prices.
+// Starts from the load's last figures, if it has any, and otherwise from the usual prices.
 fn form_for(db: State, coordinator: Member, id: Int) -> List<BuyerLine> {
   claim succeeds == (db.loads.row(id) is not none)
 
-  last_lines = access.load(db, coordinator, id).receipts.last()?.lines else []
+  last_lines = access.load(db, coordinator, id).sales.first()?.lines else []
   collected = access.collected(db, coordinator, id)
   access.grades(db, coordinator).map((grade_id, grade) => {
     last = last_lines.first_where(line => line.grade_id == grade_id)

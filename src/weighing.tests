@@ -1,6 +1,7 @@
 import server/scenarios { TestClient }
 import ./helpers {
-  accept, bundle, buyer_weights, cardboard, hand_in, load, mixed_paper, new_group, sheet, weigh,
+  accept, bundle, buyer_weights, cardboard, hand_in, history, load, mixed_paper, new_group, sheet,
+  weigh,
 }
 import ./main { play }
 import ./bundling
@@ -31,7 +32,9 @@ test "a weighed load keeps its sheets until it's reopened, and keeps every recei
       and e.message.contains("stays on record")
     sri.send(adding)
     for _ in 0..2 { weigh(sri, 1, []) }
-    expect load(sri, 1).receipts.map(it => (it.lines[0].weighed_in, it.lines[0].weighed_out))
+    [:sold(first), :reopened, :closed_again(_, [second])] =
+      history(sri, 1).map(it => it.change) else panic("that isn't its history")
+    expect [first, second].map(it => (it.lines[0].weighed_in, it.lines[0].weighed_out))
       == [(10_000, 14_000), (15_000, 14_000)]
   })
 }
@@ -75,7 +78,7 @@ test "each decision and each receipt names the coordinator who made it" {
     ((sri, ani), (dewi, _)) = (with_open_load(), invited("Dewi", :coordinator))
     weigh(sri, 1, [(cardboard, 9)])
     weigh(dewi, 1, [(cardboard, 8)])
-    expect load(ani, 1).receipts.map(it => it.entered_by) == ["Koordinator", "Dewi"]
+    expect history(ani, 1).map(it => it.made_by) == ["Koordinator", "Dewi"]
     accept(dewi, 2)
     expect sheet(ani, 1).checked_by == "Koordinator" and sheet(ani, 2).checked_by == "Dewi"
   })
@@ -103,7 +106,7 @@ test "the buyer's weights are saved once, even if the server crashes or its disk
     same_call = sri.with_header("idempotency-key", "k1")
     _ = simulate(() => same_call.post_call(saving))
     _ = same_call.send(saving)
-    expect load(sri, 1).receipts.size == 1 and not load(sri, 1).is_open
+    expect history(sri, 1).size == 1 and not load(sri, 1).is_open
   })
 }
 

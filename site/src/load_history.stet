@@ -2,7 +2,8 @@
 import locale
 import messages { translate }
 import ../../share/comparison { Line, have_same_figures }
-import ../../src/loads { Receipt, RecordedChange }
+import ../../share/sales { Sale }
+import ../../src/loads { Entry }
 import ../../src/materials { Family }
 import ./family_report { grade_name }
 import ./units { kg, rupiah }
@@ -21,47 +22,43 @@ table Say                                        | text: Literal? {
 
 Say is translated
 
-pub view History(receipts: [Receipt], families: [Family]) {
+pub view History(entries: [Entry], families: [Family]) {
   <section id="history">
     <header><h2>{translate("History")}</h2></header>
     <ul class="list">
-      for i, receipt in receipts key i {
+      for i, entry in entries key i {
         <li>
           <div>
-            <p>{describe_receipt(receipt, is_first: i == 0)}</p>
-            <small>{locale.date_time(receipt.entered_at)}</small>
-            if receipts.get(i - 1) is some(earlier) {
-              for change in changes(earlier.lines, receipt.lines, families) {
-                <p class="muted">{change}</p>
+            <p>{describe(entry)}</p>
+            <small>{locale.date_time(entry.made_at)}</small>
+            match entry.change {
+              :corrected(was, now) => <Changes was={was} now={now} families={families}/>
+              :closed_again(was, now) => for j, sale in now {
+                <Changes was={was[j]} now={sale} families={families}/>
               }
+              else => {}
             }
           </div>
         </li>
-        for j, later in receipt.followed_by key j {
-          <li>
-            <div>
-              <p>{describe_change(later)}</p><small>{locale.date_time(later.made_at)}</small>
-            </div>
-          </li>
-        }
       }
     </ul>
   </section>
 }
 
-fn describe_receipt(receipt: Receipt, is_first: Bool) -> Text {
-  name = receipt.entered_by
-  if is_first { return say(:entered(name)) }
-  say(if receipt.closes_again { :closed(name) } else { :corrected(name) })
-}
-
-fn describe_change(recorded: RecordedChange) -> Text {
-  name = recorded.made_by
-  match recorded.change {
+fn describe(entry: Entry) -> Text {
+  name = entry.made_by
+  match entry.change {
+    :sold(_) => say(:entered(name))
+    :corrected(_, _) => say(:corrected(name))
     :buyer(was, now) => say(:buyer(name, was, now))
     :date(was, now) => say(:date(name, locale.date(was), locale.date(now)))
     :reopened => say(:reopened(name))
+    :closed_again(_, _) => say(:closed(name))
   }
+}
+
+view Changes(was: Sale, now: Sale, families: [Family]) {
+  for change in changes(was.lines, now.lines, families) { <p class="muted">{change}</p> }
 }
 
 fn changes(earlier: [Line], later: [Line], families: [Family]) -> List<Text> {

@@ -3,7 +3,7 @@ import fields
 import messages { translate }
 import extra/data_table { column }
 import ../../share/comparison { Comparison, Line, Outcome, compare }
-import ../../src/loads { Load }
+import ../../src/loads { Entry, Load }
 import ../../src/materials { Family }
 import ./family_report { FamilyReport, grade_name }
 import ./load_history { History }
@@ -11,7 +11,7 @@ import ./load_sheets { LoadSheets }
 import ./totals_parts { Results }
 import ./units { kg, rupiah }
 
-pub view Report(load: Load, lines: [Line], families: [Family]) {
+pub view Report(load: Load, lines: [Line], history: [Entry], families: [Family]) {
   live comparison = compare(lines)
 
   <Results totals={@comparison.totals()}/>
@@ -30,7 +30,7 @@ pub view Report(load: Load, lines: [Line], families: [Family]) {
   <GradeTable comparison={@comparison} families={families}/>
   <div class="columns">
     <LoadSheets load={load}/>
-    <History receipts={load.receipts} families={families}/>
+    <History entries={history} families={families}/>
   </div>
 }
 

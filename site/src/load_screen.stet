@@ -8,7 +8,7 @@ import router
 import widgets/dialog
 import widgets/menus { Menu, MenuItem, MenuLink }
 import ../../src/bundling
-import ../../src/loads { Load }
+import ../../src/loads { Entry, Load }
 import ../../src/materials { Family }
 import ../../src/weighing
 import ./bundling_screens { LoadFields }
@@ -23,9 +23,10 @@ import ./sheet_parts { Weights }
 
 view LoadScreen(id: Int) at "/loads/{id}" in Shell {
   live load = await Server.loads.one(id)
+  live history = await Server.loads.history(id)
   live families = await Server.materials.list()
   live details = @load.details
-  live lines = if @load.is_open { none } else { @load.receipts.last()?.lines }
+  live lines = if @load.is_open { none } else { @load.sales.first()?.lines }
 
   <Heading
     title={load_title(id)}
@@ -43,13 +44,13 @@ view LoadScreen(id: Int) at "/loads/{id}" in Shell {
   </Heading>
   if not @details.note.is_blank() { <blockquote>{@details.note}</blockquote> }
   if @lines is some(lines) {
-    <Report load={@load} lines={lines} families={@families}/>
+    <Report load={@load} lines={lines} history={@history} families={@families}/>
   } else {
-    <OpenLoad load={@load} families={@families}/>
+    <OpenLoad load={@load} history={@history} families={@families}/>
   }
 }
 
-view OpenLoad(load: Load, families: [Family]) {
+view OpenLoad(load: Load, history: [Entry], families: [Family]) {
   <p class="alert warning">{translate("This load is waiting for the buyer's weights.")}</p>
   <div class="columns">
     <section>
@@ -57,7 +58,7 @@ view OpenLoad(load: Load, families: [Family]) {
       <Weights weights={load.collected}/>
     </section>
     <LoadSheets load={load}/>
-    if not load.receipts.is_empty() { <History receipts={load.receipts} families={families}/> }
+    if not history.is_empty() { <History entries={history} families={families}/> }
   </div>
 }
 
@@ -87,7 +88,7 @@ view LoadMenu(load: Load) {
       <MenuItem on.click={await Server.weighing.reopen(@decision.seen)}>
         {translate("Reopen to change its sheets")}
       </MenuItem>
-    } else if load.receipts.is_empty() {
+    } else if load.sales.is_empty() {
       <MenuItem on.click={unbundle()}>{translate("Unbundle")}</MenuItem>
     }
   </Menu>
