@@ -3,7 +3,14 @@ import time
 import ./comparison { Line, Totals, compare }
 import ./values { Name }
 
-// A load's sales are numbered from 1. Each is compared by itself.
+// A load's sales are numbered from 1. Each has a line for every grade of its families that was
+// weighed in or out, and is compared by itself.
 pub data Sale { key number: Int, buyer: Name, sold_on: time.Date, lines: List<Line> }
+
+pub fn Sale.covers(self, family_id: Int) -> Bool { @lines.any(line => line.family_id == family_id) }
+
+pub fn Sale.family_ids(self) -> List<Int> {
+  Set.of(@lines.map(line => line.family_id)).keys().sorted()
+}
 
 pub fn Sale.totals(self) -> Totals { compare(@lines).totals() }

@@ -36,7 +36,7 @@ test "only a coordinator can tell what a member's email address is" with scenari
       () => sri.post_call(Server.people.invite("Citra", "cinta@example.com", :volunteer)),
     )
     _ = hand_in(budi, [(cardboard, 1)])
-    _ = budi.post_call(Server.weighing.save(1, calls.Edit.of([], [])))
+    _ = budi.post_call(Server.weighing.save(1, helpers.empty_form()))
   })
 }
 

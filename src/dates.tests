@@ -31,7 +31,7 @@ test "a load that's dated tomorrow isn't weighed, and a weighed one isn't dated 
     expect counted_loads(sri) == 0
     expect tab.is_visible(not_sent)
 
-    edit_load(sri, 1, details(on: "2027-03-01"))
+    tab.type("Sold on", "2027-03-01")
     tab.click("Save")
     expect counted_loads(sri) == 1
 

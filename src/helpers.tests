@@ -12,14 +12,22 @@ import ./materials { GradeDetails }
 import ./people { invited }
 import ./sheet_entry { FormLine, SheetForm }
 import ./sheets { Sheet }
-import ./weighing { BuyerLine }
+import ./weighing { Form }
 
 // Some grades of the usual price list.
 pub const clear_bottles = 2    // Rp4,000
 pub const colored_bottles = 3  // Rp2,500
 pub const mixed_plastic = 4    // Rp1,500
+pub const white_paper = 5      // Rp2,200
 pub const cardboard = 6        // Rp1,600
 pub const mixed_paper = 7      // Rp700
+pub const iron = 9             // Rp4,000
+pub const glass_bottles = 11   // Rp500
+
+pub const plastic = 1
+pub const paper = 2
+pub const metal = 3
+pub const glass = 4
 
 // Returns Sri, who coordinates and has set up the usual price list, and the volunteers Ani and
 // Budi.
@@ -99,36 +107,67 @@ pub fn reopen(coordinator: TestClient, id: Int) {
   coordinator.send(Server.weighing.reopen(Seen.of(load(coordinator, id))))
 }
 
-// The form for a load's buyer's weights, with these typed in.
+// Types in these weights, and ticks their families. A new sale also gets every collected one.
+pub fn with_weights(
+  coordinator: TestClient,
+  take form: Form,
+  weights: [(Int, Thousandths)],
+) -> Form {
+  for edit line in form.lines {
+    (_, weight) = weights.first_where(it => it.0 == line.grade_id) else continue
+    line.weight = Kilograms { grams: weight.units }
+  }
+
+  is_new = form.sales[0].family_ids.is_empty()
+  used = form.lines.filter(it => it.weight is not none or (is_new and it.weighed_in > 0))
+  for family in coordinator.send(Server.materials.list()) {
+    has_weight = family.grades.any(grade => used.any(it => it.grade_id == grade.id))
+    if has_weight and not form.sales.any(it => it.family_ids.has(family.id)) {
+      form.sales[0].family_ids.push(family.id)
+    }
+  }
+
+  form
+}
+
+// The form for a load's buyer's weights, with these typed in. Only `families` are ticked, if
+// they're given.
 pub fn buyer_weights(
   coordinator: TestClient,
   id: Int,
   weights: [(Int, Thousandths)],
-) -> Edit<List<BuyerLine>> {
+  families: List<Int>? = none,
+) -> Edit<Form> {
   saved = coordinator.send(Server.weighing.saved_form(id))
-  grams = Map.of(weights, ((grade_id, weight)) => (grade_id, weight.units))
-  var typed = copy saved
-  for edit line in typed {
-    if grams.get(line.grade_id) is some(found) { line.weight = Kilograms { grams: found } }
-  }
-
+  var typed = with_weights(coordinator, saved, weights)
+  if families is some(ids) { typed.sales[0].family_ids = ids }
   Edit.of(saved, typed)
 }
 
-pub fn weigh(coordinator: TestClient, id: Int, weights: [(Int, Thousandths)]) {
-  _ = coordinator.send(Server.weighing.save(id, buyer_weights(coordinator, id, weights)))
+pub fn weigh(
+  coordinator: TestClient,
+  id: Int,
+  weights: [(Int, Thousandths)],
+  families: List<Int>? = none,
+) {
+  _ = coordinator.send(Server.weighing.save(id, buyer_weights(coordinator, id, weights, families)))
 }
 
 // Like `weigh`, with a price for each grade.
 pub fn sell(coordinator: TestClient, id: Int, figures: [(Int, Thousandths, Price)]) {
   saved = coordinator.send(Server.weighing.saved_form(id))
-  var typed = copy saved
-  for edit line in typed {
-    (_, weight, price) = figures.first_where(it => it.0 == line.grade_id) else continue
-    (line.weight, line.price) = (Kilograms { grams: weight.units }, price)
+  var typed = with_weights(coordinator, saved, figures.map(it => (it.0, it.1)))
+  for edit line in typed.lines {
+    if figures.first_where(it => it.0 == line.grade_id) is some((_, _, price)) {
+      line.price = price
+    }
   }
 
   _ = coordinator.send(Server.weighing.save(id, Edit.of(saved, typed)))
+}
+
+pub fn empty_form() -> Edit<Form> {
+  Edit.of(Form { sales: [], lines: [] }, Form { sales: [], lines: [] })
 }
 
 // ## Reading the page
@@ -139,3 +178,7 @@ pub fn rows(tab: BrowserTab, cells: Str, width: Size) -> List<Text> {
 }
 
 pub fn tally(tab: BrowserTab) -> List<Text> { rows(tab, ".tally > div > *", 2) }
+
+pub fn ends(tab: BrowserTab, within: Str = "") -> List<Text> {
+  rows(tab, "{within} .ends > div > *", 3)
+}

@@ -24,6 +24,7 @@ pub data Load {
   sheets: List<Sheet>,  // A volunteer gets only their own.
   is_open: Bool,
   sales: List<Sale>,  // None of them counts while the load is open.
+  unsold: List<sheets.Weight>,
   may_manage: Bool,
 }
 
@@ -31,18 +32,32 @@ export query one(user: User, db: State, id: Int) -> Load { shown(db, access.memb
 
 pub fn shown(db: State, member: Member, id: Int) -> Load {
   load = access.load(db, member, id)
-  collected =
-    access.collected(db, member, id).map((grade_id, grams) => sheets.Weight(db, grade_id, grams))
+  collected = access.collected(db, member, id)
   Load {
     id,
     details: details_of(load),
-    collected: collected.sorted_by(it => it.grade_id),
+    collected: shown_weights(db, collected),
     sheet_count: db.sheets.count_by(it => it.load, id),
     sheets: access.sheets_in_load(db, member, id).map(found => sheets.shown(db, found)),
     is_open: load.is_open,
     sales: load.sales,
+    unsold: shown_weights(db, unsold(db, load, collected)),
     may_manage: member.is_coordinator,
   }
+}
+
+fn shown_weights(db: State, grams: Map<Int, Size>) -> List<sheets.Weight> {
+  grams.map((grade_id, weight) => sheets.Weight(db, grade_id, weight)).sorted_by(it => it.grade_id)
+}
+
+// The grams of each collected grade whose family is in no sale. An open load has none.
+pub fn unsold(db: State, load: state.Load, collected: Map<Int, Size>) -> Map<Int, Size> {
+  var left = copy collected
+  left.retain((grade_id, _) => {
+    not load.is_open and not load.sales.any(sale => sale.covers(db.grade(grade_id).family_id))
+  })
+
+  left
 }
 
 pub data Entry { change: Change, made_by: Text, made_at: Moment }
@@ -68,6 +83,6 @@ export query list(user: User, db: State) -> List<Summary> {
 
 pub fn summary(db: State, member: Member, id: Int, load: state.Load) -> Summary {
   totals = load.counted_sales().first()?.totals()
-  grams = totals?.weighed_in else access.collected(db, member, id).values().sum()
+  grams = access.collected(db, member, id).values().sum()
   Summary { id, buyer: load.buyer, sent_on: load.sent_on, grams, totals }
 }

@@ -20,7 +20,7 @@ import ./results
 import ./sheet_entry { FormLine, SheetForm }
 import ./sheets { Stage }
 import ./state { Change }
-import ./weighing { BuyerLine }
+import ./weighing { BuyerLine, Form, SaleForm }
 
 // Each grade's id, and its family's.
 const grades: [(Int, Int); 4] = [
@@ -213,7 +213,7 @@ fn Group.on_load(edit self, at: Int, step: LoadStep) {
     :weigh(figures, blank) => @weigh(at, figures, blank)
     :weigh_again => {
       var figures: Figures = [(Kilograms { grams: 0 }, 0); 4]
-      for line in @sri.send(Server.weighing.saved_form(id)) {
+      for line in @sri.send(Server.weighing.saved_form(id)).lines {
         i = grades.find_where(it => it.0 == line.grade_id) else continue
         figures[i] = (line.weight else Kilograms { grams: 0 }, line.price)
       }
@@ -293,7 +293,12 @@ fn Group.weigh(edit self, at: Int, figures: Figures, blank: Int) {
     }
   }
 
-  change = Edit.of(@sri.send(Server.weighing.saved_form(id)), typed)
+  saved = @sri.send(Server.weighing.saved_form(id))
+  change = Edit.of(saved, Form {
+    sales: [SaleForm { ..saved.sales[0], family_ids: [1, 2] }],
+    lines: typed,
+  })
+
   is_complete = collected.sum() > 0 and (collected.get(blank) else 0) == 0
   is_unfair = lines.any(
     unsold => unsold.weighed_out == 0 and lines.any(it => {

@@ -55,6 +55,7 @@ fn pry(budi: TestClient) {
     sheets: [guess],
     is_open: false,
     sales: [],
+    unsold: [],
     may_manage: true,
   }
 
@@ -62,7 +63,7 @@ fn pry(budi: TestClient) {
     budi.post_call(Server.bundling.bundle(Seen.of([guess]), details())),
     budi.post_call(Server.bundling.take_out(Seen.of(guess))),
     budi.post_call(Server.materials.rename_family(1, Edit.of("Plastic", "Glass"))),
-    budi.post_call(Server.weighing.save(1, Edit.of([], []))),
+    budi.post_call(Server.weighing.save(1, helpers.empty_form())),
     budi.post_call(Server.weighing.reopen(Seen.of(some_load))),
   ] {
     expect reply.status() == 403

@@ -9,7 +9,7 @@ import ./helpers {
   bundle, cardboard, clear_bottles, day, hand_in, mixed_plastic, new_group, rows, tally, weigh,
 }
 import ./main { play }
-import ./weighing { BuyerLine }
+import ./weighing { BuyerLine, Form }
 
 test "the last 90 days end today" {
   expect Period.last_90_days.has(day("2026-12-02"), today: day("2027-03-01"))
@@ -119,7 +119,9 @@ fn sell_bottles(sri: TestClient, price: Price, grams_out: Size) {
     price,
   }
 
-  _ = sri.send(Server.weighing.save(id, Edit.of(sri.send(Server.weighing.saved_form(id)), [line])))
+  saved = sri.send(Server.weighing.saved_form(id))
+  typed = Form { ..helpers.with_weights(sri, saved, []), lines: [line] }
+  _ = sri.send(Server.weighing.save(id, Edit.of(saved, typed)))
 }
 
 test "the overview doesn't deny a loss that was priced at 0" with scenarios, test_tabs {

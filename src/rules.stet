@@ -178,7 +178,8 @@ fn sheets_have_loads(before: State, after: State) -> Bool {
 fn sales_agree(before: State, after: State) -> Bool {
   after.loads.all_changes(before.loads, (id, old_load, new_load) => {
     sales_of(new_load).all(sale => {
-      has_counted(old_load, sale.lines) or after.agrees_with_sheets(id, sale.lines)
+      has_counted(old_load, sale.lines)
+        or (not sale.lines.is_empty() and after.agrees_with_sheets(id, sale.lines))
     })
   })
 }
@@ -217,12 +218,19 @@ fn State.agrees_with_sheets(self, load_id: Int, lines: [Line]) -> Bool {
 
   weights = rows_in_load(@sheets, load_id).flat_map(((_, row)) => weights_on(row))
   Set.of(lines.map(line => line.grade_id)).size == lines.size
-    and weights.all(it => it.grams == 0 or lines.any(line => line.grade_id == it.grade_id))
+    and weights.all(it => it.grams == 0 or is_in_or_left_out(it.grade_id, lines, @grades))
     and lines.all(line => {
       @grades.get(line.grade_id)?.family_id == line.family_id
         and line.weighed_in
           == weights.sum(it => if it.grade_id == line.grade_id { it.grams } else { 0 })
     })
+}
+
+// Whether a grade has a line, or else none of its family has.
+pub fn is_in_or_left_out(grade_id: Int, lines: [Line], grades: store.Table<Int, Grade>) -> Bool {
+  grade = grades.get(grade_id) else return false
+  lines.any(line => line.grade_id == grade_id)
+    or lines.all(line => line.family_id != grade.family_id)
 }
 
 // The proofs of the rules need this of a loop that edits several sheets.

@@ -147,6 +147,10 @@ test "every form of weights follows the price list, and keeps what's typed with 
     sri.send(Server.materials.add_family("Oil"))
     sri.send(Server.materials.add_grade(5, "Used oil", 5_000))
     wait(5s)
+    if address.ends_with("weigh") {
+      for family in ["Plastic", "Oil"] { tab.click(family) }
+    }
+
     expect ["Boxes", "White paper", "Film", "Used oil"].map(grade => tab.value("{prefix}{grade}"))
       == ["3", "", "", ""]
   })

@@ -240,7 +240,7 @@ pub State is saved_state.Stored {
     proved require kept_loads
 
     kept_weights = checks.keeps_rule(
-      "a load is compared with just what's on its sheets",
+      "a sale is compared with just what its families have on the sheets",
       sales_agree(before, after),
     )
     proved require kept_weights

@@ -194,6 +194,14 @@ test "a load is compared with just what's on its sheets" {
   }
 }
 
+test "a sale covers whole families" {
+  (family_id, is_whole) = each((1, false), (2, true))
+  var before = sample_state()
+  before.grades.insert(2, Grade { family_id, name: "Other", price: 4_000 })
+  other = Line { ..true_line, grade_id: 2, family_id, weighed_in: 0 }
+  expect is_whole == is_allowed_in(before, "sri", db => db.loads.put(open_load, weighed([[other]])))
+}
+
 test "what the buyer paid for isn't called lost" {
   // The bottles' line has these, and the rules should allow it just if it's fair.
   (weighed_out, price, usual_price, is_fair) = each(

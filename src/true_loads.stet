@@ -1,4 +1,4 @@
-// Proves that every weighed load is compared with just the weights on its sheets, in their real
+// Proves that every sale is compared with just the weights on its load's sheets, in their real
 // families. That's true of a new server, and every change keeps it true. None of this runs.
 part of state
 
@@ -50,14 +50,15 @@ pub spec fn grams_of(weights: [Weight], grade_id: Int) -> Int {
   weights.sum(it => if it.grade_id == grade_id { it.grams } else { 0 })
 }
 
-// Whether there's one line for each grade, with its real family and its weight on the sheets.
+// Whether the lines cover whole families, with one for each grade, which has its real family and
+// its weight on the sheets.
 pub spec fn are_lines_for(
   lines: [Line],
   weights: [Weight],
   grades: store.Table<Int, Grade>,
 ) -> Bool {
   lines.all_distinct(line => line.grade_id)
-    and weights.all(it => it.grams == 0 or lines.any(line => line.grade_id == it.grade_id))
+    and weights.all(it => it.grams == 0 or is_in_or_left_out(it.grade_id, lines, grades))
     and every line in lines {
       grades.row(line.grade_id)?.family_id == line.family_id
         and line.weighed_in == grams_of(weights, line.grade_id)

@@ -1,20 +1,26 @@
-// A coordinator enters the weights and prices from the buyer's receipt.
+// A coordinator enters a sale, with the weights and prices from the buyer's receipt.
 import calls { Edit, Seen }
+import time
 import server/backend { Staff, Tx }
 import ../share/comparison { Line, have_same_figures }
 import ../share/sales { Sale }
-import ../share/values { Kilograms, LoadWeight, Price }
+import ../share/values { Kilograms, LoadWeight, Name, Price }
 import ./access { Member }
 import ./dates
 import ./loads { Load }
 import ./materials
-import ./state { State }
+import ./state { Change, State }
 
 // The form has a line for every grade, since a buyer may find one that nobody collected. Nobody
 // types `weighed_in`. It's here so that a save is stopped if the load's sheets have changed.
 pub data BuyerLine { key grade_id: Int, weighed_in: Size, weight: LoadWeight?, price: Price }
 
-export query saved_form(staff: Staff, db: State, id: Int) -> List<BuyerLine> {
+pub data SaleForm { key number: Int, buyer: Name, sold_on: time.Date, family_ids: List<Int> }
+
+// Each sale takes the lines of the families that are ticked for it, and the rest aren't saved.
+pub data Form { sales: List<SaleForm>, lines: List<BuyerLine> }
+
+export query saved_form(staff: Staff, db: State, id: Int) -> Form {
   form_for(db, access.coordinator(staff), id)
 }
 
@@ -24,18 +30,18 @@ export mutation save(
   edit db: State,
   edit tx: Tx,
   id: Int,
-  change: Edit<List<BuyerLine>>,
-) -> List<BuyerLine> {
+  change: Edit<Form>,
+) -> Form {
   // `over` returns what was typed, unless the load has changed since the form was opened.
   claim if form_for(old db, access.coordinator(staff), id) returns current {
     if change.over(current) returns typed {
-      is_sent = (old db).loads.row(id) is some(was) and was.sent_on <= dates.today(tx.now)
       succeeds
-          == (is_sent and is_complete(typed, old db, id) and is_priced_fairly(typed, old db, id))
+          == (numbers_in(typed) == numbers_in(current)
+            and typed.sales[0].is_valid(typed.lines, old db, id, dates.today(tx.now)))
         and (fails
           or (db.loads.row(id) is some(saved)
             and not saved.is_open
-            and is_saved_as(typed, saved.sales[0].lines)))
+            and typed.sales[0].is_saved_as(typed.lines, saved.sales[0], db)))
     }
   }
 
@@ -48,30 +54,18 @@ export mutation save(
 
   coordinator = access.coordinator(staff)
   load = access.load(db, coordinator, id)
-  if load.sent_on > dates.today(tx.now) {
-    fail calls.invalid(
-      "This load is dated after today, so it can't have been weighed. Check its date."
-    )
-  }
-
-  form = change.over(form_for(db, coordinator, id))
-  lines = read_form(db, coordinator, id, form)
-  proof lines_are_priced_as_typed(form, lines, db, id)
-  check_prices(db, lines)
-
-  sale = Sale { number: 1, buyer: load.buyer, sold_on: load.sent_on, lines }
-  var saved = state.Load { ..load, is_open: false, sales: [sale] }
+  offered = form_for(db, coordinator, id)
+  form = change.over(offered)
+  if numbers_in(form) != numbers_in(offered) { fail calls.invalid("That form is for other sales.") }
+  sale = read_sale(db, coordinator, id, form.sales[0], form.lines, dates.today(tx.now))
   if load.sales.is_empty() {
-    saved.record(:sold(sale), tx)
+    db.loads.put(id, with_sales(load, [sale], :sold(sale), tx))
   } else if load.is_open {
-    saved.record(:closed_again(load.sales, [sale]), tx)
-  } else if have_same_figures(load.sales[0].lines, lines) {
-    return form_for(db, coordinator, id)
-  } else {
-    saved.record(:corrected(load.sales[0], sale), tx)
+    db.loads.put(id, with_sales(load, [sale], :closed_again(load.sales, [sale]), tx))
+  } else if not is_same_sale(load.sales[0], sale) {
+    db.loads.put(id, with_sales(load, [sale], :corrected(load.sales[0], sale), tx))
   }
 
-  db.loads.put(id, saved)
   form_for(db, coordinator, id)
 }
 
@@ -86,23 +80,112 @@ export mutation reopen(staff: Staff, edit db: State, edit tx: Tx, seen: Seen<Loa
   db.loads.put(id, load)
 }
 
+fn numbers_in(form: Form) -> List<Int> { form.sales.map(sale => sale.number) }
+
+fn is_same_sale(a: Sale, b: Sale) -> Bool {
+  a.buyer == b.buyer and a.sold_on == b.sold_on and have_same_figures(a.lines, b.lines)
+}
+
+// The load as it is once it's closed with these sales. It has the first one's buyer and date.
+fn with_sales(load: state.Load, sales: List<Sale>, change: Change, tx: Tx) -> state.Load {
+  var closed = state.Load {
+    ..load,
+    buyer: sales[0].buyer,
+    sent_on: sales[0].sold_on,
+    is_open: false,
+    sales,
+  }
+
+  closed.record(change, tx)
+  closed
+}
+
+fn read_sale(
+  db: State,
+  coordinator: Member,
+  id: Int,
+  typed: SaleForm,
+  form: [BuyerLine],
+  today: time.Date,
+) -> Sale {
+  proved require coordinator.is_coordinator
+  claim succeeds == typed.is_valid(form, db, id, today)
+  claim if succeeds { typed.is_saved_as(form, result, db) }
+  claim if succeeds {
+    state.are_lines_for(result.lines, state.weights_in(db.sheets, id), db.grades)
+  }
+
+  claim if succeeds {
+    has_usual_prices(result.lines, db) and state.has_real_losses(result.lines, db.grades)
+  }
+
+  SaleForm { number, buyer, sold_on, family_ids } = typed
+  if sold_on > today {
+    fail calls.invalid(
+      "This load is dated after today, so it can't have been weighed. Check its date."
+    )
+  }
+
+  check_after_sheets(db, coordinator, id, typed)
+  materials.check_grades(db, form.map(line => line.grade_id))
+  ticked = form.filter(line => is_ticked(db, family_ids, line.grade_id))
+  lines = read_lines(db, coordinator, id, family_ids, ticked)
+  proof lines_are_priced_as_typed(ticked, lines, db, id)
+  if lines.is_empty() {
+    fail calls.invalid(
+      `The sale to {buyer} has nothing weighed in or out. Tick a family that it covers.`
+    ).with_value("buyer", buyer)
+  }
+
+  check_prices(db, lines)
+  Sale { number, buyer, sold_on, lines }
+}
+
+fn is_ticked(db: State, family_ids: [Int], grade_id: Int) -> Bool {
+  family_ids.has(db.grade(grade_id).family_id)
+}
+
+fn check_after_sheets(db: State, coordinator: Member, id: Int, typed: SaleForm) {
+  for found in access.sheets_in_load(db, coordinator, id) {
+    if found.sheet.collection.collected_on > typed.sold_on {
+      fail calls.invalid(`The sale to {buyer} is dated before sheet {sheet} was collected.`)
+        .with_value("buyer", typed.buyer)
+        .with_value("sheet", "{found.id}")
+    }
+  }
+}
+
 // What was weighed in comes from the load's sheets, whatever the form says.
-fn read_form(db: State, coordinator: Member, id: Int, form: [BuyerLine]) -> List<Line> {
+fn read_lines(
+  db: State,
+  coordinator: Member,
+  id: Int,
+  family_ids: [Int],
+  form: [BuyerLine],
+) -> List<Line> {
   spec weights = state.weights_in(db.sheets, id)
-  claim succeeds == is_complete(form, db, id)
+  proved require form.all_distinct(line => line.grade_id)
+  proved require form.all(
+    line => db.grades.row(line.grade_id) is some(grade) and family_ids.has(grade.family_id)
+  )
+  claim succeeds == is_complete(form, family_ids, db, id)
   claim if succeeds { is_saved_as(form, result) }
+  claim if succeeds { result.is_empty() != has_weight(form, db, id) }
   claim if succeeds { state.are_lines_for(result, weights, db.grades) }
   claim if succeeds { has_usual_prices(result, db) }
 
   collected = access.collected(db, coordinator, id)
   if collected.is_empty() { fail calls.invalid("This load has no sheets.") }
-  materials.check_grades(db, form.map(line => line.grade_id))
   for grade_id, _ in collected {
     invariant every other, _ in collected {
-      _rest.has(other) or form.any(line => line.grade_id == other and line.weight is not none)
+      _rest.has(other)
+        or (db.grades.row(other) is some(grade)
+          and (not family_ids.has(grade.family_id)
+            or form.any(line => line.grade_id == other and line.weight is not none)))
     }
 
-    if not form.any(line => line.grade_id == grade_id and line.weight is not none) {
+    if is_ticked(db, family_ids, grade_id)
+        and not form.any(line => line.grade_id == grade_id and line.weight is not none) {
       fail calls.invalid(`Enter the buyer's weight for {grade}, even if it's 0.`)
         .with_value("grade", db.grade(grade_id).name)
     }
@@ -121,9 +204,10 @@ fn read_form(db: State, coordinator: Member, id: Int, form: [BuyerLine]) -> List
     collected.has(weight.grade_id) and state.grams_of(weights, weight.grade_id) >= weight.grams
   }
 
-  prove every weight in weights { form.any(line => line.grade_id == weight.grade_id) }
   prove every weight in weights {
-    lines.any(line => line.grade_id == weight.grade_id and line.weighed_in >= weight.grams)
+    if is_ticked(db, family_ids, weight.grade_id) {
+      lines.any(line => line.grade_id == weight.grade_id and line.weighed_in >= weight.grams)
+    }
   }
 
   prove has_usual_prices(lines, db)
@@ -163,12 +247,36 @@ fn check_prices(db: State, lines: [Line]) {
   }
 }
 
-// Starts from the load's last figures, if it has any, and otherwise from the usual prices.
-fn form_for(db: State, coordinator: Member, id: Int) -> List<BuyerLine> {
+fn form_for(db: State, coordinator: Member, id: Int) -> Form {
   claim succeeds == (db.loads.row(id) is not none)
 
-  last_lines = access.load(db, coordinator, id).sales.first()?.lines else []
+  load = access.load(db, coordinator, id)
   collected = access.collected(db, coordinator, id)
+  lines = lines_for(db, coordinator, collected, load.sales.flat_map(sale => sale.lines))
+  if load.sales.is_empty() { return Form { sales: [new_sale(load)], lines } }
+  sales = load.sales.map(sale => SaleForm {
+    number: sale.number,
+    buyer: sale.buyer,
+    sold_on: sale.sold_on,
+    family_ids: sale.family_ids(),
+  })
+
+  Form { sales, lines }
+}
+
+// The page ticks a new sale's families. If they were ticked here, someone else's change could
+// untick one whose weights had been typed.
+fn new_sale(load: state.Load) -> SaleForm {
+  SaleForm { number: 1, buyer: load.buyer, sold_on: load.sent_on, family_ids: [] }
+}
+
+// Starts from a grade's last figures, if it has any, and otherwise from its usual price.
+fn lines_for(
+  db: State,
+  coordinator: Member,
+  collected: Map<Int, Size>,
+  last_lines: [Line],
+) -> List<BuyerLine> {
   access.grades(db, coordinator).map((grade_id, grade) => {
     last = last_lines.first_where(line => line.grade_id == grade_id)
     BuyerLine {
@@ -182,15 +290,52 @@ fn form_for(db: State, coordinator: Member, id: Int) -> List<BuyerLine> {
 
 // ## For the claims
 
-// Whether the load has sheets, and the form has one figure for each grade that's on them.
-spec fn is_complete(form: [BuyerLine], db: State, load_id: Int) -> Bool {
-  weights = state.weights_in(db.sheets, load_id)
-  not weights.is_empty()
+spec fn SaleForm.is_valid(
+  self,
+  form: [BuyerLine],
+  db: State,
+  load_id: Int,
+  today: time.Date,
+) -> Bool {
+  ticked = form.filter(line => is_ticked(db, @family_ids, line.grade_id))
+  @sold_on <= today
+    and is_after_sheets(@sold_on, db, load_id)
     and form.all_distinct(typed => typed.grade_id)
     and form.all(typed => db.grades.row(typed.grade_id) is not none)
-    and weights.all(
-      it => form.any(typed => typed.grade_id == it.grade_id and typed.weight is not none)
-    )
+    and is_complete(ticked, @family_ids, db, load_id)
+    and has_weight(ticked, db, load_id)
+    and is_priced_fairly(ticked, db, load_id)
+}
+
+spec fn SaleForm.is_saved_as(self, form: [BuyerLine], saved: Sale, db: State) -> Bool {
+  saved.number == @number
+    and saved.buyer == @buyer
+    and saved.sold_on == @sold_on
+    and is_saved_as(form.filter(line => is_ticked(db, @family_ids, line.grade_id)), saved.lines)
+}
+
+spec fn is_after_sheets(day: time.Date, db: State, load_id: Int) -> Bool {
+  every (_, row) in state.bundled_in(db.sheets, load_id) {
+    state.sheet_in(row) is some(sheet) and sheet.collection.collected_on <= day
+  }
+}
+
+// Whether the load has sheets, and the form has a figure for each grade of these families on them.
+spec fn is_complete(form: [BuyerLine], family_ids: [Int], db: State, load_id: Int) -> Bool {
+  weights = state.weights_in(db.sheets, load_id)
+  not weights.is_empty() and every it in weights {
+    if is_ticked(db, family_ids, it.grade_id) {
+      form.any(typed => typed.grade_id == it.grade_id and typed.weight is not none)
+    }
+  }
+}
+
+// Whether any of these grades was weighed in or out.
+spec fn has_weight(form: [BuyerLine], db: State, load_id: Int) -> Bool {
+  weights = state.weights_in(db.sheets, load_id)
+  any typed in form {
+    state.grams_of(weights, typed.grade_id) > 0 or (typed.weight?.grams else 0) > 0
+  }
 }
 
 // Whether no collected grade that the buyer took none of is priced below a grade of its family that

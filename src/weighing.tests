@@ -43,9 +43,11 @@ test "a collected grade can't be left blank or left out, and what was weighed in
   play(() => {
     (sri, _) = with_open_load()
     saved = sri.send(Server.weighing.saved_form(1))
+    ticked = helpers.with_weights(sri, saved, [])
     missing = "Enter the buyer's weight for Cardboard, even if it's 0."
     expect weigh(sri, 1, [(mixed_paper, 9)]) fails e and e.message == missing
-    expect sri.send(Server.weighing.save(1, Edit.of(saved, []))) fails e and e.message == missing
+    expect sri.send(Server.weighing.save(1, Edit.of(saved, Form { ..ticked, lines: [] }))) fails e
+      and e.message == missing
 
     forged = BuyerLine {
       grade_id: cardboard,
@@ -54,7 +56,7 @@ test "a collected grade can't be left blank or left out, and what was weighed in
       price: 1,
     }
 
-    _ = sri.send(Server.weighing.save(1, Edit.of(saved, [forged])))
+    _ = sri.send(Server.weighing.save(1, Edit.of(saved, Form { ..ticked, lines: [forged] })))
     expect sri.send(Server.loads.list())[0].totals?.lost == 10_000
   })
 }

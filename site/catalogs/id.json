@@ -368,5 +368,12 @@
   "text: You've already been invited. To choose a password, open the link in your invitation. If that's lost or has expired, ask to be invited again.": "Anda sudah diundang. Untuk memilih kata sandi, buka tautan di undangan Anda. Jika hilang atau kedaluwarsa, mintalah diundang lagi.",
   "text: You've joined. Now ask a coordinator to let you in.": "Anda sudah terdaftar. Sekarang minta koordinator mengizinkan Anda masuk.",
   "text: Your account has been created. Please sign in.": "Akun Anda sudah dibuat. Silakan masuk.",
-  "text: Enter a weight such as 12,5 or 1250.": "Tulis berat seperti 12,5 atau 1250."
+  "text: Enter a weight such as 12,5 or 1250.": "Tulis berat seperti 12,5 atau 1250.",
+  "text: Sold on": "Tanggal jual",
+  "text: Families in this sale": "Kelompok dalam penjualan ini",
+  "text: Unsold": "Belum terjual",
+  "text: This is in no sale yet. It isn't lost, and counts toward no money or percentage.": "Ini belum masuk penjualan mana pun. Beratnya bukan susut, dan tidak dihitung dalam uang maupun persentase.",
+  "text: That form is for other sales.": "Formulir itu untuk penjualan lain.",
+  "text: The sale to {buyer} has nothing weighed in or out. Tick a family that it covers.": "Penjualan ke {buyer} tidak punya timbang masuk maupun timbang keluar. Centang kelompok yang dijual.",
+  "text: The sale to {buyer} is dated before sheet {sheet} was collected.": "Tanggal penjualan ke {buyer} lebih awal daripada tanggal timbang setoran {sheet}."
 }

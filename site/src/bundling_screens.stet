@@ -6,6 +6,7 @@ import router
 import text_search
 import extra/data_table
 import widgets/combobox { Combobox }
+import ../../share/values { Name }
 import ../../src/bundling
 import ../../src/loads { Details, Summary }
 import ../../src/sheets { Sheet }
@@ -69,8 +70,14 @@ view AddSheetsScreen(id: Int) at "/loads/{id}/add" in Shell {
 }
 
 pub view LoadFields(edit details: Draft<Details>) {
+  <BuyerField buyer={edit @details.buyer}/>
+  <Field label={translate("Sent on")} type="date" value={edit @details.sent_on} required/>
+  <Field label={translate("Note")} value={edit @details.note}/>
+}
+
+pub view BuyerField(edit buyer: Draft<Name>) {
   live earlier = Server.loads.list()
-  live typed = @details.buyer.text()
+  live typed = @buyer.text()
 
   <div>
     <label>
@@ -80,16 +87,14 @@ pub view LoadFields(edit details: Draft<Details>) {
         options={buyers_like(@typed, @earlier else [])}
         no_options=""
         required
-        form-part={edit @details.buyer}
-        on.input={editing.enter(edit @details.buyer, value)}
-        on.pick={editing.enter(edit @details.buyer, value)}
+        form-part={edit @buyer}
+        on.input={editing.enter(edit @buyer, value)}
+        on.pick={editing.enter(edit @buyer, value)}
       >
-        view row(buyer) { {buyer} }
+        view row(name) { {name} }
       </Combobox>
     </label>
   </div>
-  <Field label={translate("Sent on")} type="date" value={edit @details.sent_on} required/>
-  <Field label={translate("Note")} value={edit @details.note}/>
 }
 
 // Offering earlier buyers keeps each one's loads under the same name.

@@ -8,6 +8,7 @@ import ../../src/materials { Family }
 import ./family_report { FamilyReport, grade_name }
 import ./load_history { History }
 import ./load_sheets { LoadSheets }
+import ./sheet_parts { Weights }
 import ./totals_parts { Results }
 import ./units { kg, rupiah }
 
@@ -15,6 +16,19 @@ pub view Report(load: Load, lines: [Line], history: [Entry], families: [Family])
   live comparison = compare(lines)
 
   <Results totals={@comparison.totals()}/>
+  if not load.unsold.is_empty() {
+    <div id="unsold" class="card stack">
+      <hgroup>
+        <h2>{translate("Unsold")}</h2>
+        <p>
+          {translate(
+            "This is in no sale yet. It isn't lost, and counts toward no money or percentage."
+          )}
+        </p>
+      </hgroup>
+      <Weights weights={load.unsold}/>
+    </div>
+  }
   <hgroup>
     <h2>{translate("Where it went")}</h2>
     <p>

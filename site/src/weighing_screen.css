@@ -1,6 +1,6 @@
 .cards { grid-template-columns: repeat(auto-fill, minmax(min(27rem, 100%), 1fr)) }
+.ticks { display: flex; flex-wrap: wrap; gap: .5rem 1.5rem }
 .family { display: grid; gap: .75rem }
-.family:not(:has(label)) { display: none }
 .line { display: grid; grid-template-columns: 1fr repeat(2, minmax(0, min(7.5rem, 29%))); gap: .5rem; align-items: center }
 .line > small { text-align: end }
 .line label { display: flex; font-weight: 400 }

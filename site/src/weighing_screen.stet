@@ -6,10 +6,12 @@ import router
 import ../../share/comparison { Line, compare }
 import ../../src/loads
 import ../../src/materials { Family }
-import ../../src/weighing { BuyerLine }
+import ../../src/sheets { Weight }
+import ../../src/weighing { BuyerLine, SaleForm }
+import ./bundling_screens { BuyerField }
 import ./layout { Shell }
 import ./loads_screen { load_title }
-import ./parts { Heading }
+import ./parts { Field, Heading }
 import ./units { kg, money, rupiah }
 import ./weight_input { WeightInput }
 
@@ -25,8 +27,14 @@ view WeighingScreen(id: Int) at "/loads/{id}/weigh" in Shell {
   live load = await Server.loads.one(id)
   live saved = await Server.weighing.saved_form(id)
   live families = await Server.materials.list()
-  var draft = Draft.of(@saved)
-  live totals = compare(typed_lines(@draft.filter_map(line => line.value()), @families)).totals()
+  var collected_at_first = families_of(@load.collected, @families)
+  var draft = Draft.of(@saved).preset((edit new) => if @load.sales.is_empty() {
+    new.sales[0].family_ids.set(@collected_at_first)
+  })
+
+  live ticked = @families.filter(family => @draft.sales.any(sale => is_ticked(sale, family)))
+  live totals =
+    compare(typed_lines(@draft.lines.filter_map(line => line.value()), @ticked)).totals()
 
   <Heading
     title={translate("The buyer's weights")}
@@ -45,11 +53,14 @@ view WeighingScreen(id: Int) at "/loads/{id}/weigh" in Shell {
         "Copy each weight and price from the receipt, and check that the total matches it. If the buyer took none of a grade, enter 0 kg and keep its price."
       )}
     </p>
-    <div class="cards">
-      for family in @families {
-        <FamilyFields lines={edit @draft} saved={@saved} family={family}/>
-      }
-    </div>
+    for i, sale in @draft.sales {
+      <SaleFields
+        sale={edit @draft.sales[i]}
+        lines={edit @draft.lines}
+        saved={@saved.lines}
+        families={@families}
+      />
+    }
     <footer class="save-bar">
       <p>{translate("Receipt total")}<output>{money(@totals.paid)}</output></p>
       <p class="wide-only">{translate("Downgraded")}<output>{kg(@totals.downgraded)}</output></p>
@@ -85,6 +96,56 @@ fn typed_lines(form: [BuyerLine], families: [Family]) -> List<Line> {
       weighed_out: (try weight).grams,
     })
   })
+}
+
+fn families_of(weights: [Weight], families: [Family]) -> List<Int> {
+  families
+    .filter(family => family.grades.any(grade => weights.any(it => it.grade_id == grade.id)))
+    .map(family => family.id)
+}
+
+fn is_ticked(sale: Draft<SaleForm>, family: Family) -> Bool {
+  (sale.family_ids.value() else []).has(family.id)
+}
+
+view SaleFields(
+  edit sale: Draft<SaleForm>,
+  edit lines: Draft<List<BuyerLine>>,
+  saved: [BuyerLine],
+  families: [Family],
+) {
+  // A slip in a field that's no longer shown would stop the form.
+  fn drop_slips(family: Family) {
+    for line in saved {
+      if not family.grades.any(grade => grade.id == line.grade_id) { continue }
+      i = @lines.find_where(it => it.grade_id.value() == line.grade_id) else continue
+      if @lines[i].value() is none { @lines[i].set(line) }
+    }
+  }
+
+  <div class="columns">
+    <BuyerField buyer={edit @sale.buyer}/>
+    <Field label={translate("Sold on")} type="date" value={edit @sale.sold_on} required/>
+  </div>
+  <fieldset class="ticks">
+    <legend>{translate("Families in this sale")}</legend>
+    for family in families if not family.grades.is_empty() {
+      <label>
+        <input
+          type="checkbox"
+          value={family.id}
+          checked={edit @sale.family_ids}
+          on.change={if not checked { drop_slips(family) }}
+        />
+        {family.name}
+      </label>
+    }
+  </fieldset>
+  <div class="cards">
+    for family in families if is_ticked(@sale, family) {
+      <FamilyFields lines={edit @lines} saved={saved} family={family}/>
+    }
+  </div>
 }
 
 view FamilyFields(edit lines: Draft<List<BuyerLine>>, saved: [BuyerLine], family: Family) {
