@@ -1,6 +1,7 @@
 // One buyer's part of a load.
 import time
 import ./comparison { Line, Totals, compare }
+import ./totals { Figure, add_up }
 import ./values { Name }
 
 // A load's sales are numbered from 1. Each has a line for every grade of its families that was
@@ -14,3 +15,12 @@ pub fn Sale.family_ids(self) -> List<Int> {
 }
 
 pub fn Sale.totals(self) -> Totals { compare(@lines).totals() }
+
+// A load's totals.
+pub fn totals_of(sales: [Sale]) -> Totals {
+  claim every figure: Figure {
+    figure.of(result) == sales.sum(sale => figure.of(compare(sale.lines).totals()))
+  }
+
+  add_up(sales.map(sale => sale.totals()))
+}

@@ -36,7 +36,8 @@ test "only a coordinator can tell what a member's email address is" with scenari
       () => sri.post_call(Server.people.invite("Citra", "cinta@example.com", :volunteer)),
     )
     _ = hand_in(budi, [(cardboard, 1)])
-    _ = budi.post_call(Server.weighing.save(1, helpers.empty_form()))
+    _ = budi.post_call(Server.weighing.save(1, 1, helpers.empty_form()))
+    _ = budi.post_call(Server.weighing.add_sale(1, helpers.empty_form()))
   })
 }
 

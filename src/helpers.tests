@@ -12,7 +12,7 @@ import ./materials { GradeDetails }
 import ./people { invited }
 import ./sheet_entry { FormLine, SheetForm }
 import ./sheets { Sheet }
-import ./weighing { Form }
+import ./weighing { Form, SaleForm }
 
 // Some grades of the usual price list.
 pub const clear_bottles = 2    // Rp4,000
@@ -138,7 +138,7 @@ pub fn buyer_weights(
   weights: [(Int, Thousandths)],
   families: List<Int>? = none,
 ) -> Edit<Form> {
-  saved = coordinator.send(Server.weighing.saved_form(id))
+  saved = coordinator.send(Server.weighing.saved_form(id, 1))
   var typed = with_weights(coordinator, saved, weights)
   if families is some(ids) { typed.sales[0].family_ids = ids }
   Edit.of(saved, typed)
@@ -150,20 +150,60 @@ pub fn weigh(
   weights: [(Int, Thousandths)],
   families: List<Int>? = none,
 ) {
-  _ = coordinator.send(Server.weighing.save(id, buyer_weights(coordinator, id, weights, families)))
+  _ = coordinator.send(
+    Server.weighing.save(id, 1, buyer_weights(coordinator, id, weights, families))
+  )
 }
 
 // Like `weigh`, with a price for each grade.
-pub fn sell(coordinator: TestClient, id: Int, figures: [(Int, Thousandths, Price)]) {
-  saved = coordinator.send(Server.weighing.saved_form(id))
-  var typed = with_weights(coordinator, saved, figures.map(it => (it.0, it.1)))
+pub fn sell(
+  coordinator: TestClient,
+  id: Int,
+  figures: [(Int, Thousandths, Price)],
+  families: List<Int>? = none,
+) {
+  saved = coordinator.send(Server.weighing.saved_form(id, 1))
+  var typed = with_figures(coordinator, saved, figures)
+  if families is some(ids) { typed.sales[0].family_ids = ids }
+  _ = coordinator.send(Server.weighing.save(id, 1, Edit.of(saved, typed)))
+}
+
+fn with_figures(coordinator: TestClient, form: Form, figures: [(Int, Thousandths, Price)]) -> Form {
+  var typed = with_weights(coordinator, form, figures.map(it => (it.0, it.1)))
   for edit line in typed.lines {
     if figures.first_where(it => it.0 == line.grade_id) is some((_, _, price)) {
       line.price = price
     }
   }
 
-  _ = coordinator.send(Server.weighing.save(id, Edit.of(saved, typed)))
+  typed
+}
+
+// The form for another sale of a load.
+pub fn new_sale(
+  coordinator: TestClient,
+  id: Int,
+  buyer: Name,
+  on: Str,
+  family_ids: List<Int>,
+  figures: [(Int, Thousandths, Price)],
+) -> Edit<Form> {
+  blank = coordinator.send(Server.weighing.blank_form(id))
+  sale = SaleForm { ..blank.sales[0], buyer, sold_on: day(on), family_ids }
+  Edit.of(blank, Form { ..with_figures(coordinator, blank, figures), sales: [sale] })
+}
+
+pub fn add_sale(
+  coordinator: TestClient,
+  id: Int,
+  buyer: Name,
+  on: Str,
+  family_ids: List<Int>,
+  figures: [(Int, Thousandths, Price)],
+) {
+  _ = coordinator.send(
+    Server.weighing.add_sale(id, new_sale(coordinator, id, buyer, on, family_ids, figures))
+  )
 }
 
 pub fn empty_form() -> Edit<Form> {

@@ -3,10 +3,11 @@ import fields
 import time
 import server/backend { User }
 import ../share/comparison { Totals }
-import ../share/sales { Sale }
+import ../share/sales { Sale, totals_of }
 import ../share/values { Name, Note }
 import ./access { Member }
 import ./account { name_of }
+import ./names
 import ./sheets { Sheet }
 import ./state { Change, State }
 
@@ -19,6 +20,7 @@ pub fn details_of(load: state.Load) -> Details {
 pub data Load {
   key id: Int,
   details: Details,
+  buyers: List<Text>,
   collected: List<sheets.Weight>,
   sheet_count: Int,
   sheets: List<Sheet>,  // A volunteer gets only their own.
@@ -36,6 +38,7 @@ pub fn shown(db: State, member: Member, id: Int) -> Load {
   Load {
     id,
     details: details_of(load),
+    buyers: buyers_of(load),
     collected: shown_weights(db, collected),
     sheet_count: db.sheets.count_by(it => it.load, id),
     sheets: access.sheets_in_load(db, member, id).map(found => sheets.shown(db, found)),
@@ -44,6 +47,16 @@ pub fn shown(db: State, member: Member, id: Int) -> Load {
     unsold: shown_weights(db, unsold(db, load, collected)),
     may_manage: member.is_coordinator,
   }
+}
+
+// The load's own buyer comes first, and each is named once.
+fn buyers_of(load: state.Load) -> List<Text> {
+  var found: List<Text> = [load.buyer]
+  for sale in load.sales {
+    if not found.any(it => names.key_of(it) == names.key_of(sale.buyer)) { found.push(sale.buyer) }
+  }
+
+  found
 }
 
 fn shown_weights(db: State, grams: Map<Int, Size>) -> List<sheets.Weight> {
@@ -82,7 +95,7 @@ export query list(user: User, db: State) -> List<Summary> {
 }
 
 pub fn summary(db: State, member: Member, id: Int, load: state.Load) -> Summary {
-  totals = load.counted_sales().first()?.totals()
+  totals = if load.is_open { none } else { some(totals_of(load.sales)) }
   grams = access.collected(db, member, id).values().sum()
   Summary { id, buyer: load.buyer, sent_on: load.sent_on, grams, totals }
 }

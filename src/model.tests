@@ -213,7 +213,7 @@ fn Group.on_load(edit self, at: Int, step: LoadStep) {
     :weigh(figures, blank) => @weigh(at, figures, blank)
     :weigh_again => {
       var figures: Figures = [(Kilograms { grams: 0 }, 0); 4]
-      for line in @sri.send(Server.weighing.saved_form(id)).lines {
+      for line in @sri.send(Server.weighing.saved_form(id, 1)).lines {
         i = grades.find_where(it => it.0 == line.grade_id) else continue
         figures[i] = (line.weight else Kilograms { grams: 0 }, line.price)
       }
@@ -293,7 +293,7 @@ fn Group.weigh(edit self, at: Int, figures: Figures, blank: Int) {
     }
   }
 
-  saved = @sri.send(Server.weighing.saved_form(id))
+  saved = @sri.send(Server.weighing.saved_form(id, 1))
   change = Edit.of(saved, Form {
     sales: [SaleForm { ..saved.sales[0], family_ids: [1, 2] }],
     lines: typed,
@@ -310,7 +310,7 @@ fn Group.weigh(edit self, at: Int, figures: Figures, blank: Int) {
   )
 
   is_allowed = is_complete and not is_unfair and @loads[at].details.sent_on <= today()
-  if not works_if(is_allowed, @sri.post_call(Server.weighing.save(id, change))) { return }
+  if not works_if(is_allowed, @sri.post_call(Server.weighing.save(id, 1, change))) { return }
   edit plain = @loads[at]
   if not plain.is_open and report_of(plain.sales[0].lines) == report_of(lines) { return }
   sale = Sale { number: 1, buyer: plain.details.buyer, sold_on: plain.details.sent_on, lines }

@@ -50,6 +50,7 @@ fn pry(budi: TestClient) {
   some_load = Load {
     id: 1,
     details: details(),
+    buyers: [],
     collected: [],
     sheet_count: 0,
     sheets: [guess],
@@ -63,7 +64,8 @@ fn pry(budi: TestClient) {
     budi.post_call(Server.bundling.bundle(Seen.of([guess]), details())),
     budi.post_call(Server.bundling.take_out(Seen.of(guess))),
     budi.post_call(Server.materials.rename_family(1, Edit.of("Plastic", "Glass"))),
-    budi.post_call(Server.weighing.save(1, helpers.empty_form())),
+    budi.post_call(Server.weighing.save(1, 1, helpers.empty_form())),
+    budi.post_call(Server.weighing.add_sale(1, helpers.empty_form())),
     budi.post_call(Server.weighing.reopen(Seen.of(some_load))),
   ] {
     expect reply.status() == 403

@@ -4,6 +4,7 @@ import time
 import server/backend { Now, User }
 import ../share/comparison { Totals, compare }
 import ../share/moves { Move, moves_in }
+import ../share/totals { Figure, add_up }
 import ./access
 import ./dates
 import ./names
@@ -67,7 +68,12 @@ fn report(saved: Map<Int, Load>, family_ids: [Int], period: Period, today: time.
   }
 
   loads.sort_by(load => load.sent_on)
-  Report { totals: add_up(loads), buyers: by_buyer(loads), costliest: costliest(all_moves), loads }
+  Report {
+    totals: add_up(loads.map(it => it.totals)),
+    buyers: by_buyer(loads),
+    costliest: costliest(all_moves),
+    loads,
+  }
 }
 
 fn Period.has(self, day: time.Date, today: time.Date) -> Bool {
@@ -89,7 +95,7 @@ fn by_buyer(loads: [LoadResult]) -> List<BuyerResult> {
   buyers = groups.map((_, theirs) => BuyerResult {
     buyer: theirs[0].buyer,
     load_count: theirs.size,
-    totals: add_up(theirs),
+    totals: add_up(theirs.map(it => it.totals)),
   })
 
   prove every figure: Figure {
@@ -118,51 +124,7 @@ fn costliest(all_moves: [Move]) -> List<Move> {
   worst
 }
 
-fn add_up(loads: [LoadResult]) -> Totals {
-  claim is_sum_of(result, loads)
-
-  Totals {
-    weighed_in: loads.sum(it => it.totals.weighed_in),
-    in_grade: loads.sum(it => it.totals.in_grade),
-    downgraded: loads.sum(it => it.totals.downgraded),
-    lost: loads.sum(it => it.totals.lost),
-    extra: loads.sum(it => it.totals.extra),
-    worth: loads.sum(it => it.totals.worth),
-    downgrade_cost: loads.sum(it => it.totals.downgrade_cost),
-    lost_cost: loads.sum(it => it.totals.lost_cost),
-    extra_value: loads.sum(it => it.totals.extra_value),
-    paid: loads.sum(it => it.totals.paid),
-  }
-}
-
 // ## For the claims
-
-type Figure =
-  | weighed_in
-  | in_grade
-  | downgraded
-  | lost
-  | extra
-  | worth
-  | downgrade_cost
-  | lost_cost
-  | extra_value
-  | paid
-
-spec fn Figure.of(self, totals: Totals) -> Int {
-  match self {
-    :weighed_in => totals.weighed_in
-    :in_grade => totals.in_grade
-    :downgraded => totals.downgraded
-    :lost => totals.lost
-    :extra => totals.extra
-    :worth => totals.worth
-    :downgrade_cost => totals.downgrade_cost
-    :lost_cost => totals.lost_cost
-    :extra_value => totals.extra_value
-    :paid => totals.paid
-  }
-}
 
 spec fn is_sum_of(totals: Totals, loads: [LoadResult]) -> Bool {
   every figure: Figure { figure.of(totals) == loads.sum(it => figure.of(it.totals)) }

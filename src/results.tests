@@ -119,9 +119,9 @@ fn sell_bottles(sri: TestClient, price: Price, grams_out: Size) {
     price,
   }
 
-  saved = sri.send(Server.weighing.saved_form(id))
+  saved = sri.send(Server.weighing.saved_form(id, 1))
   typed = Form { ..helpers.with_weights(sri, saved, []), lines: [line] }
-  _ = sri.send(Server.weighing.save(id, Edit.of(saved, typed)))
+  _ = sri.send(Server.weighing.save(id, 1, Edit.of(saved, typed)))
 }
 
 test "the overview doesn't deny a loss that was priced at 0" with scenarios, test_tabs {

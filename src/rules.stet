@@ -126,6 +126,17 @@ fn is_change_to_sales(change: Change, was: Load, load: Load) -> Bool {
   }
 }
 
+// Only closing a reopened load may save several sales at once.
+fn sales_change_singly(before: State, after: State) -> Bool {
+  after.loads.all_changes(before.loads, (_, old_load, new_load) => {
+    (some(was), some(load)) = (old_load, new_load) else return true
+    if was.is_open and not load.is_open { return true }
+    changed = was.sales.filter(it => not load.sales.has(it))
+      + load.sales.filter(it => not was.sales.has(it))
+    changed.all(a => changed.all(b => a.number == b.number))
+  })
+}
+
 // A load that's already weighed and dated ahead may keep its weights and its date.
 fn weighed_loads_are_sent(before: State, after: State, today: time.Date) -> Bool {
   after.loads.all_changes(before.loads, (_, old_load, new_load) => {
@@ -182,6 +193,18 @@ fn sales_agree(before: State, after: State) -> Bool {
         or (not sale.lines.is_empty() and after.agrees_with_sheets(id, sale.lines))
     })
   })
+}
+
+fn families_stay_apart(before: State, after: State) -> Bool {
+  after.loads.all_changes(before.loads, (_, old_load, new_load) => {
+    are_apart(new_load?.sales else []) or not are_apart(old_load?.sales else [])
+  })
+}
+
+pub fn are_apart(sales: [Sale]) -> Bool {
+  sales.all(
+    a => sales.all(b => a.number == b.number or a.lines.all(line => not b.covers(line.family_id)))
+  )
 }
 
 // ## Reading rows

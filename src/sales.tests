@@ -1,13 +1,16 @@
 // Selling a load a family at a time. Every expected figure here was worked out by hand.
 import calls { Edit, Seen }
+import tasks
 import test_tabs { BrowserTab, css }
-import server/scenarios { TestClient }
+import server/scenarios { TestClient, wait }
 import ./bundling
 import ./helpers {
-  bundle, cardboard, clear_bottles, details, ends, glass_bottles, hand_in, history, iron, load,
-  mixed_plastic, new_group, plastic, rows, sheet, tally, weigh,
+  add_sale, bundle, cardboard, clear_bottles, colored_bottles, details, ends, glass, glass_bottles,
+  hand_in, history, iron, load, metal, mixed_paper, mixed_plastic, new_group, new_sale, paper,
+  plastic, rows, sell, set_usual_price, sheet, tally, weigh,
 }
 import ./main { play }
+import ./people { invited }
 import ./weighing { Form }
 
 with scenarios, test_tabs
@@ -31,11 +34,34 @@ pub fn with_one_sale() -> (TestClient, TestClient) {
   (sri, ani)
 }
 
-fn shown_families(tab: BrowserTab) -> List<Text> { tab.texts(css(".family h2")) }
-fn unsold(tab: BrowserTab) -> List<Text> { rows(tab, "#unsold .tally > div > *", 2) }
-fn paid(tab: BrowserTab) -> List<Text> { tab.texts(css(".results .total dd")) }
+// Budi has taken the paper and the metal too.
+pub fn with_two_sales() -> (TestClient, TestClient) {
+  (sri, ani) = with_one_sale()
+  add_sale(
+    sri,
+    1,
+    "Budi",
+    "2027-01-05",
+    [paper, metal],
+    [(cardboard, 90, 1_800), (mixed_paper, 10, 700), (iron, 14, 4_000)],
+  )
+  (sri, ani)
+}
 
-const jokos_ends: List<Text> = [
+// And Joko has come back for the glass.
+pub fn with_three_sales() -> (TestClient, TestClient) {
+  (sri, ani) = with_two_sales()
+  add_sale(sri, 1, "joko", "2027-02-01", [glass], [(glass_bottles, 21, 500)])
+  (sri, ani)
+}
+
+fn shown_families(tab: BrowserTab) -> List<Text> { tab.texts(css(".family h2")) }
+pub fn unsold(tab: BrowserTab) -> List<Text> { rows(tab, "#unsold .tally > div > *", 2) }
+
+// The load's total, and then each sale's if it has several.
+pub fn paid(tab: BrowserTab) -> List<Text> { tab.texts(css(".results .total dd")) }
+
+pub const jokos_ends: List<Text> = [
   "Sold in grade | 62 kg | 88.6% of 70 kg",
   "Downgraded | 6 kg | 8.6% (−Rp15,000)",
   "Lost | 2 kg | 2.9% (−Rp8,000)",
@@ -100,9 +126,161 @@ test "the first sale's buyer and date are the load's own" {
 test "a form can't add a sale or leave one out" {
   play(() => {
     (sri, _) = with_one_sale()
-    saved = sri.send(Server.weighing.saved_form(1))
+    saved = sri.send(Server.weighing.saved_form(1, 1))
     forged = Form { ..saved, sales: if each(true, false) { [] } else { saved.sales + saved.sales } }
-    expect sri.send(Server.weighing.save(1, Edit.of(saved, forged))) fails e
+    expect sri.send(Server.weighing.save(1, 1, Edit.of(saved, forged))) fails e
       and e.message == "That form is for other sales."
+  })
+}
+
+test "a second buyer takes the paper and the metal, and the load has both sales and their totals" {
+  play(() => {
+    (sri, ani) = with_one_sale()
+    tab = sri.open_tab("/loads/1")
+    tab.click("Add a sale")
+    expect shown_families(tab) == ["Paper", "Metal", "Glass"]
+    expect tab.is_disabled("Plastic (in another sale)")
+    expect tab.value("Buyer") == "" and tab.value("Sold on") == "2027-03-01"
+    tab.type("Buyer", "Budi")
+    tab.type("Sold on", "2027-01-05")
+    tab.click("Glass")
+    tab.type("Buyer's weight for Cardboard", "90")
+    tab.type("Price per kg for Cardboard", "1800")
+    tab.type("Buyer's weight for Mixed paper", "10")
+    tab.type("Buyer's weight for Iron", "14")
+    tab.click("Save")
+    tab.click("Add a sale")
+    expect shown_families(tab) == ["Glass"] and tab.value("Buyer") == ""
+
+    phone = ani.open_tab("/loads/1")
+    expect phone.texts(css("section hgroup > *"))
+      == ["Sale 1 · Joko · Dec 28, 2026", "Plastic", "Sale 2 · Budi · Jan 5, 2027", "Paper, Metal"]
+    expect ends(phone, "#sale-1") == jokos_ends
+    expect ends(phone, "#sale-2") == [
+      "Sold in grade | 104 kg | 88.1% of 118 kg",
+      "Downgraded | 10 kg | 8.5% (−Rp11,000)",
+      "Lost | 4 kg | 3.4% (−Rp7,200)",
+    ]
+    expect ends(phone, "#totals") == [
+      "Sold in grade | 166 kg | 88.3% of 188 kg",
+      "Downgraded | 16 kg | 8.5% (−Rp26,000)",
+      "Lost | 6 kg | 3.2% (−Rp15,200)",
+    ]
+    expect paid(phone) == ["Rp432,000", "Rp207,000", "Rp225,000"]
+    expect unsold(phone) == ["Glass bottles | 22 kg", "Total | 22 kg"]
+    expect phone.texts(css("tbody tr > :first-child"))
+      == ["Clear bottles", "Mixed plastic", "Cardboard", "Mixed paper", "Iron"]
+    expect phone.count(css("main .button")) == 0
+
+    phone.click("Copy a summary")
+    expect phone.copied() == """
+      Load 1 · Joko, Budi · Dec 28, 2026
+      Weighed in: 188 kg
+      Sold in grade: 166 kg
+      Downgraded: 16 kg (−Rp26,000)
+      Lost: 6 kg (−Rp15,200)
+      Sold for: Rp432,000
+
+      Sale 1 · Joko · Dec 28, 2026
+      Weighed in: 70 kg
+      Sold in grade: 62 kg
+      Downgraded: 6 kg (−Rp15,000)
+      Lost: 2 kg (−Rp8,000)
+      Sold for: Rp207,000
+      • Clear bottles bought as Mixed plastic: 6 kg (−Rp15,000)
+      • Clear bottles lost: 2 kg (−Rp8,000)
+
+      Sale 2 · Budi · Jan 5, 2027
+      Weighed in: 118 kg
+      Sold in grade: 104 kg
+      Downgraded: 10 kg (−Rp11,000)
+      Lost: 4 kg (−Rp7,200)
+      Sold for: Rp225,000
+      • Cardboard bought as Mixed paper: 10 kg (−Rp11,000)
+      • Cardboard lost: 4 kg (−Rp7,200)
+
+      Unsold: 22 kg
+      • Glass bottles: 22 kg
+      """
+  })
+}
+
+test "a sale is refused for another's family, for no family, for its date, or from a volunteer" {
+  play(() => {
+    (sri, ani) = with_two_sales()
+    expect add_sale(sri, 1, "Tini", "2027-02-01", [plastic], []) fails e
+      and e.message == "Plastic is already in the sale to Joko, and can't be in two."
+    by_ani = new_sale(sri, 1, "Tini", "2027-02-01", [glass], [(glass_bottles, 21, 500)])
+    expect ani.send(Server.weighing.add_sale(1, by_ani)) fails e and e.kind is :forbidden
+
+    tab = sri.open_tab("/loads/1/sell")
+    tab.type("Buyer", "Tini")
+    tab.type("Buyer's weight for Glass bottles", "21")
+    for (on, refusal) in [
+      ("2026-12-19", "The sale to Tini is dated before sheet 1 was collected."),
+      ("2027-03-02", "The sale to Tini is dated after today. Check its date."),
+    ] {
+      tab.type("Sold on", on)
+      tab.click("Save")
+      expect tab.is_visible(refusal) and tab.value("Sold on") == on
+    }
+
+    tab.type("Sold on", "2027-03-01")
+    for label in ["Glass", "Save"] { tab.click(label) }
+    expect tab.is_visible(
+      "The sale to Tini has nothing weighed in or out. Tick a family that it covers."
+    )
+    tab.click("Glass")
+    expect tab.value("Buyer") == "Tini" and tab.value("Buyer's weight for Glass bottles") == "21"
+    expect history(sri, 1).size == 2
+  })
+}
+
+test "of two sales at the same moment, both are saved unless they share a family" {
+  play(() => {
+    ((sri, ani), (dewi, _)) = (with_one_sale(), invited("Dewi", :coordinator))
+    of_glass = new_sale(sri, 1, "joko", "2027-02-01", [glass], [(glass_bottles, 21, 500)])
+    of_metal = new_sale(dewi, 1, "Budi", "2027-02-01", [metal], [(iron, 14, 4_000)])
+    replies = simulate(only: [], () => tasks.map_index(3, i => match i {
+      0 => sri.post_call(Server.weighing.add_sale(1, of_glass))
+      1 => dewi.post_call(Server.weighing.add_sale(1, of_glass))
+      else => dewi.post_call(Server.weighing.add_sale(1, of_metal))
+    }))
+
+    is_saved = replies.map(reply => reply.status() == 200)
+    expect is_saved[0] != is_saved[1] and is_saved[2]
+    expect load(ani, 1).sales.map(it => it.number) == [1, 2, 3]
+    expect load(ani, 1).sales.map(it => it.totals().paid / 1_000).sorted()
+      == [10_500, 56_000, 207_000]
+  })
+}
+
+test "someone whose family is sold while they type is told so, and keeps what they typed" {
+  play(() => {
+    (sri, _) = with_two_sales()
+    tab = sri.open_tab("/loads/1/sell")
+    tab.type("Buyer", "Tini")
+    tab.type("Buyer's weight for Glass bottles", "20")
+    add_sale(sri, 1, "joko", "2027-02-01", [glass], [(glass_bottles, 21, 500)])
+    wait(15s)
+    tab.click("Save")
+    expect tab.is_visible("Glass is already in the sale to joko, and can't be in two.")
+    expect tab.value("Buyer") == "Tini" and tab.value("Buyer's weight for Glass bottles") == "20"
+    tab.visit("/loads/1")
+    expect unsold(tab).is_empty() and paid(tab).first() == "Rp442,500"
+  })
+}
+
+test "each sale goes by the price list as it was when that sale was saved" {
+  play(() => {
+    (sri, ani, _) = new_group()
+    _ = bundle(sri, [hand_in(ani, [(colored_bottles, 10), (mixed_plastic, 20), (cardboard, 104)])])
+    sell(sri, 1, [(colored_bottles, 0, 2_500), (mixed_plastic, 30, 2_500)], families: [plastic])
+    set_usual_price(sri, mixed_plastic, 3_000)
+    add_sale(sri, 1, "Budi", "2027-03-01", [paper], [(cardboard, 104, 1_600)])
+    tab = ani.open_tab("/loads/1")
+    expect ends(tab, "#sale-1")[1..]
+      == ["Downgraded | 10 kg | 33.3% (Rp0)", "Lost | 0 kg | 0% (Rp0)"]
+    expect paid(tab) == ["Rp241,400", "Rp75,000", "Rp166,400"]
   })
 }

@@ -90,7 +90,10 @@ pub data Load {
   history: List<Entry> = [],
 }
   where if sales.first() is some(first) {
-    first.number == 1 and first.buyer == buyer and first.sold_on == sent_on
+    first.number == 1
+      and first.buyer == buyer
+      and first.sold_on == sent_on
+      and Set.of(sales.map(it => it.number)).size == sales.size
   } else {
     is_open
   }
@@ -216,6 +219,12 @@ pub State is saved_state.Stored {
     )
     proved require kept_history
 
+    kept_others = tx.keeps_rule(
+      "a change to one sale leaves the others alone",
+      sales_change_singly(before, after),
+    )
+    proved require kept_others
+
     kept_dates = tx.keeps_rule(
       "a load isn't weighed before it's sent",
       weighed_loads_are_sent(before, after, dates.today(tx.now)),
@@ -244,5 +253,9 @@ pub State is saved_state.Stored {
       sales_agree(before, after),
     )
     proved require kept_weights
+
+    kept_apart =
+      checks.keeps_rule("no family of a load is in two sales", families_stay_apart(before, after))
+    proved require kept_apart
   }
 }

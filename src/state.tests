@@ -302,6 +302,49 @@ test "a load isn't weighed before it's sent" {
   expect not is_allowed_in(before, "sri", db => db.loads.put(weighed_load, corrected))
 }
 
+// ## Several sales
+
+// A second sale, of paper that nobody collected.
+fn paper_sale() -> Sale {
+  line = Line { ..true_line, grade_id: 2, family_id: 2, weighed_in: 0 }
+  Sale { number: 2, buyer: "Budi", sold_on: day(), lines: [line] }
+}
+
+// Whether the rules let Sri take the weighed load from one list of sales to another.
+fn may_save(was: List<Sale>, now: List<Sale>, changes: [Change]) -> Bool {
+  var before = sample_state()
+  before.grades.insert(2, Grade { ..clear_bottles, family_id: 2 })
+  before.loads.put(weighed_load, Load { ..weighed([[true_line]]), sales: was })
+  saved = with_entries(Load { ..weighed([[true_line]]), sales: now }, changes.map(it => entry(it)))
+  is_allowed_in(before, "sri", db => db.loads.put(weighed_load, saved))
+}
+
+test "a later sale is recorded, isn't dated ahead, and has no other's family" {
+  (first, second) = (first_sale([true_line]), paper_sale())
+  expect may_save([first], [first, second], [:sold(second)])
+  expect not may_save([first], [first, second], [])
+  for wrong in [
+    Sale { ..first, number: 2 },
+    Sale { ..second, sold_on: time.date(Moment.epoch() + 24h) },
+  ] {
+    expect not may_save([first], [first, wrong], [:sold(wrong)])
+  }
+}
+
+test "a change to one sale leaves the others alone" {
+  (first, second) = (first_sale([true_line]), paper_sale())
+  (new_first, new_second) =
+    (first_sale([Line { ..true_line, price: 1 }]), Sale { ..second, buyer: "Tini" })
+  expect may_save([first, second], [first, new_second], [:corrected(second, new_second)])
+  expect not may_save([first], [new_first, second], [:sold(second)])
+
+  // The rule about the history refuses this too, so this one is asked by itself.
+  var before = sample_state(), after = sample_state()
+  before.loads.put(weighed_load, Load { ..weighed([[true_line]]), sales: [first, second] })
+  after.loads.put(weighed_load, Load { ..weighed([[true_line]]), sales: [new_first, new_second] })
+  expect not sales_change_singly(before, after)
+}
+
 // ## Loads from before there were sales
 
 test "an old load becomes one sale, with the same history, and the buyer and date of each day" {

@@ -20,53 +20,99 @@ pub data SaleForm { key number: Int, buyer: Name, sold_on: time.Date, family_ids
 // Each sale takes the lines of the families that are ticked for it, and the rest aren't saved.
 pub data Form { sales: List<SaleForm>, lines: List<BuyerLine> }
 
-export query saved_form(staff: Staff, db: State, id: Int) -> Form {
-  form_for(db, access.coordinator(staff), id)
+// An open load's sales are saved together, so its form has them all, whatever `number` is.
+export query saved_form(staff: Staff, db: State, id: Int, number: Int) -> Form {
+  form_for(db, access.coordinator(staff), id, number)
 }
 
-// This closes an open load, or corrects a weighed one.
+// This closes an open load, or corrects one sale of a weighed one.
 export mutation save(
+  staff: Staff,
+  edit db: State,
+  edit tx: Tx,
+  id: Int,
+  number: Int,
+  change: Edit<Form>,
+) -> Form {
+  // `over` returns what was typed, unless the load has changed since the form was opened.
+  claim if (old db).loads.row(id) is some(was) {
+    if form_for(old db, access.coordinator(staff), id, number) returns current {
+      if change.over(current) returns typed {
+        others = was.counted_sales().filter(it => it.number != number)
+        succeeds
+            == (numbers_in(typed) == numbers_in(current)
+              and typed.is_valid(others, old db, id, dates.today(tx.now)))
+          and (fails or (db.loads.row(id) is some(saved) and typed.is_saved_in(saved, old db)))
+      }
+    }
+  }
+
+  claim if succeeds { goes_by_price_list(old db, db, id) }
+
+  coordinator = access.coordinator(staff)
+  load = access.load(db, coordinator, id)
+  offered = form_for(db, coordinator, id, number)
+  form = change.over(offered)
+  if numbers_in(form) != numbers_in(offered) { fail other_sales() }
+  if load.is_open {
+    sales = read_sales(db, coordinator, id, form, dates.today(tx.now))
+    closing: Change = if load.sales.is_empty() {
+      :sold(sales[0])
+    } else {
+      :closed_again(load.sales, sales)
+    }
+
+    db.loads.put(id, with_sales(load, sales, closing, tx))
+  } else {
+    (earlier, others) = (find_sale(load, number), load.sales.filter(it => it.number != number))
+    sale = read_sale(db, coordinator, id, form.sales[0], form.lines, others, dates.today(tx.now))
+    if not is_same_sale(earlier, sale) {
+      sales = load.sales.map(it => if it.number == sale.number { sale } else { it })
+      db.loads.put(id, with_sales(load, sales, :corrected(earlier, sale), tx))
+    }
+  }
+
+  form_for(db, coordinator, id, number)
+}
+
+export query blank_form(staff: Staff, db: State, id: Int) -> Form {
+  new_form(db, access.coordinator(staff), id)
+}
+
+// This adds a sale to a load that has its first.
+export mutation add_sale(
   staff: Staff,
   edit db: State,
   edit tx: Tx,
   id: Int,
   change: Edit<Form>,
 ) -> Form {
-  // `over` returns what was typed, unless the load has changed since the form was opened.
-  claim if form_for(old db, access.coordinator(staff), id) returns current {
-    if change.over(current) returns typed {
-      succeeds
-          == (numbers_in(typed) == numbers_in(current)
-            and typed.sales[0].is_valid(typed.lines, old db, id, dates.today(tx.now)))
-        and (fails
-          or (db.loads.row(id) is some(saved)
-            and not saved.is_open
-            and typed.sales[0].is_saved_as(typed.lines, saved.sales[0], db)))
+  claim if (old db).loads.row(id) is some(was) {
+    if new_form(old db, access.coordinator(staff), id) returns current {
+      if change.over(current) returns typed {
+        succeeds
+            == (not was.is_open
+              and typed.sales.size == 1
+              and typed.is_valid(was.sales, old db, id, dates.today(tx.now)))
+          and (fails or (db.loads.row(id) is some(saved) and typed.is_saved_in(saved, old db)))
+      }
     }
   }
 
-  // Any lines that it saves go by the price list as it is now.
-  claim if succeeds and (old db).loads.row(id) is some(was) and db.loads.row(id) is some(saved) {
-    every sale in saved.sales {
-      was.counted_sales().has(sale) or has_usual_prices(sale.lines, db)
-    }
-  }
+  claim if succeeds { goes_by_price_list(old db, db, id) }
 
   coordinator = access.coordinator(staff)
   load = access.load(db, coordinator, id)
-  offered = form_for(db, coordinator, id)
-  form = change.over(offered)
-  if numbers_in(form) != numbers_in(offered) { fail calls.invalid("That form is for other sales.") }
-  sale = read_sale(db, coordinator, id, form.sales[0], form.lines, dates.today(tx.now))
-  if load.sales.is_empty() {
-    db.loads.put(id, with_sales(load, [sale], :sold(sale), tx))
-  } else if load.is_open {
-    db.loads.put(id, with_sales(load, [sale], :closed_again(load.sales, [sale]), tx))
-  } else if not is_same_sale(load.sales[0], sale) {
-    db.loads.put(id, with_sales(load, [sale], :corrected(load.sales[0], sale), tx))
+  if load.is_open {
+    fail calls.invalid("This load is open. Enter the buyer's weights before you add a sale.")
   }
 
-  form_for(db, coordinator, id)
+  form = change.over(new_form(db, coordinator, id))
+  if form.sales.size != 1 { fail other_sales() }
+  typed = SaleForm { ..form.sales[0], number: load.history.count(it => it.change is :sold(_)) + 1 }
+  sale = read_sale(db, coordinator, id, typed, form.lines, load.sales, dates.today(tx.now))
+  db.loads.put(id, with_sales(load, load.sales + [sale], :sold(sale), tx))
+  new_form(db, coordinator, id)
 }
 
 // For a load that turns out to have the wrong sheets in it.
@@ -81,6 +127,14 @@ export mutation reopen(staff: Staff, edit db: State, edit tx: Tx, seen: Seen<Loa
 }
 
 fn numbers_in(form: Form) -> List<Int> { form.sales.map(sale => sale.number) }
+
+// Only a caller that isn't the page could get this.
+fn other_sales() -> calls.CallError { calls.invalid("That form is for other sales.") }
+
+fn find_sale(load: state.Load, number: Int) -> Sale {
+  load.sales.first_where(it => it.number == number)
+    else fail calls.not_found("There's no such sale. It may have been cancelled.")
+}
 
 fn is_same_sale(a: Sale, b: Sale) -> Bool {
   a.buyer == b.buyer and a.sold_on == b.sold_on and have_same_figures(a.lines, b.lines)
@@ -100,17 +154,31 @@ fn with_sales(load: state.Load, sales: List<Sale>, change: Change, tx: Tx) -> st
   closed
 }
 
+fn read_sales(db: State, coordinator: Member, id: Int, form: Form, today: time.Date) -> List<Sale> {
+  var sales = List<Sale>()
+  for typed in form.sales {
+    sales.push(read_sale(db, coordinator, id, typed, form.lines, sales, today))
+  }
+
+  sales
+}
+
+// `others` are the load's other sales.
 fn read_sale(
   db: State,
   coordinator: Member,
   id: Int,
   typed: SaleForm,
   form: [BuyerLine],
+  others: [Sale],
   today: time.Date,
 ) -> Sale {
   proved require coordinator.is_coordinator
-  claim succeeds == typed.is_valid(form, db, id, today)
-  claim if succeeds { typed.is_saved_as(form, result, db) }
+  claim succeeds == (typed.is_valid(form, db, id, today) and typed.fits_beside(others, today))
+  claim if succeeds {
+    result.number == typed.number and typed.is_saved_as(form, result, db)
+  }
+
   claim if succeeds {
     state.are_lines_for(result.lines, state.weights_in(db.sheets, id), db.grades)
   }
@@ -120,13 +188,19 @@ fn read_sale(
   }
 
   SaleForm { number, buyer, sold_on, family_ids } = typed
-  if sold_on > today {
+  if (others.first_where(it => it.number == 1)?.sold_on else sold_on) > today {
     fail calls.invalid(
       "This load is dated after today, so it can't have been weighed. Check its date."
     )
   }
 
+  if sold_on > today {
+    fail calls.invalid(`The sale to {buyer} is dated after today. Check its date.`)
+      .with_value("buyer", buyer)
+  }
+
   check_after_sheets(db, coordinator, id, typed)
+  check_unsold(db, family_ids, others)
   materials.check_grades(db, form.map(line => line.grade_id))
   ticked = form.filter(line => is_ticked(db, family_ids, line.grade_id))
   lines = read_lines(db, coordinator, id, family_ids, ticked)
@@ -155,6 +229,16 @@ fn check_after_sheets(db: State, coordinator: Member, id: Int, typed: SaleForm) 
   }
 }
 
+fn check_unsold(db: State, family_ids: [Int], others: [Sale]) {
+  for other in others {
+    taken = other.lines.first_where(line => family_ids.has(line.family_id)) else continue
+    family = db.families.get(taken.family_id) else panic("no family is ever removed")
+    fail calls.invalid(`{family} is already in the sale to {buyer}, and can't be in two.`)
+      .with_value("family", family.name)
+      .with_value("buyer", other.buyer)
+  }
+}
+
 // What was weighed in comes from the load's sheets, whatever the form says.
 fn read_lines(
   db: State,
@@ -170,7 +254,10 @@ fn read_lines(
   )
   claim succeeds == is_complete(form, family_ids, db, id)
   claim if succeeds { is_saved_as(form, result) }
-  claim if succeeds { result.is_empty() != has_weight(form, db, id) }
+  claim if succeeds {
+    result.is_empty() != form.any(line => line.is_weighed(db, id))
+  }
+
   claim if succeeds { state.are_lines_for(result, weights, db.grades) }
   claim if succeeds { has_usual_prices(result, db) }
 
@@ -247,36 +334,35 @@ fn check_prices(db: State, lines: [Line]) {
   }
 }
 
-fn form_for(db: State, coordinator: Member, id: Int) -> Form {
-  claim succeeds == (db.loads.row(id) is not none)
+fn form_for(db: State, coordinator: Member, id: Int, number: Int) -> Form {
+  claim succeeds
+    == (db.loads.row(id) is some(load)
+      and (load.is_open or load.sales.any(it => it.number == number)))
 
   load = access.load(db, coordinator, id)
-  collected = access.collected(db, coordinator, id)
-  lines = lines_for(db, coordinator, collected, load.sales.flat_map(sale => sale.lines))
-  if load.sales.is_empty() { return Form { sales: [new_sale(load)], lines } }
-  sales = load.sales.map(sale => SaleForm {
+  if load.sales.is_empty() { return new_form(db, coordinator, id) }
+  saved: List<Sale> = if load.is_open { load.sales } else { [find_sale(load, number)] }
+  sales = saved.map(sale => SaleForm {
     number: sale.number,
     buyer: sale.buyer,
     sold_on: sale.sold_on,
     family_ids: sale.family_ids(),
   })
 
-  Form { sales, lines }
+  Form { sales, lines: lines_for(db, coordinator, id, saved.flat_map(sale => sale.lines)) }
 }
 
-// The page ticks a new sale's families. If they were ticked here, someone else's change could
-// untick one whose weights had been typed.
-fn new_sale(load: state.Load) -> SaleForm {
-  SaleForm { number: 1, buyer: load.buyer, sold_on: load.sent_on, family_ids: [] }
+// This doesn't depend on what has been sold, so two people can each enter a sale at once. The page
+// ticks the families, and a later sale gets its number when it's saved.
+fn new_form(db: State, coordinator: Member, id: Int) -> Form {
+  load = access.load(db, coordinator, id)
+  sale = SaleForm { number: 1, buyer: load.buyer, sold_on: load.sent_on, family_ids: [] }
+  Form { sales: [sale], lines: lines_for(db, coordinator, id, []) }
 }
 
 // Starts from a grade's last figures, if it has any, and otherwise from its usual price.
-fn lines_for(
-  db: State,
-  coordinator: Member,
-  collected: Map<Int, Size>,
-  last_lines: [Line],
-) -> List<BuyerLine> {
+fn lines_for(db: State, coordinator: Member, id: Int, last_lines: [Line]) -> List<BuyerLine> {
+  collected = access.collected(db, coordinator, id)
   access.grades(db, coordinator).map((grade_id, grade) => {
     last = last_lines.first_where(line => line.grade_id == grade_id)
     BuyerLine {
@@ -289,6 +375,48 @@ fn lines_for(
 }
 
 // ## For the claims
+
+// Whether each of the form's sales is valid, and shares no family with another, whether that's on
+// the form or not.
+spec fn Form.is_valid(self, others: [Sale], db: State, load_id: Int, today: time.Date) -> Bool {
+  every i in 0..@sales.size {
+    @sales[i].is_valid(@lines, db, load_id, today)
+      and @sales[i].fits_beside(others, today)
+      and every j in 0..i { not @shares_weight(@sales[j], @sales[i], db, load_id) }
+  }
+}
+
+// Whether something was weighed in or out of a family that's ticked for both.
+spec fn Form.shares_weight(self, a: SaleForm, b: SaleForm, db: State, load_id: Int) -> Bool {
+  any line in @lines {
+    is_ticked(db, a.family_ids, line.grade_id)
+      and is_ticked(db, b.family_ids, line.grade_id)
+      and line.is_weighed(db, load_id)
+  }
+}
+
+// The first sale's date is the load's, and a load isn't weighed before it's sent.
+spec fn SaleForm.fits_beside(self, others: [Sale], today: time.Date) -> Bool {
+  every other in others {
+    (other.number != 1 or other.sold_on <= today)
+      and other.lines.all(line => not @family_ids.has(line.family_id))
+  }
+}
+
+spec fn Form.is_saved_in(self, load: state.Load, db: State) -> Bool {
+  not load.is_open and every typed in @sales {
+    any sale in load.sales { typed.is_saved_as(@lines, sale, db) }
+  }
+}
+
+// Whether each sale that has just been saved has the usual prices as they are now.
+spec fn goes_by_price_list(before: State, after: State, load_id: Int) -> Bool {
+  before.loads.row(load_id) is some(was)
+    and after.loads.row(load_id) is some(saved)
+    and every sale in saved.sales {
+      was.counted_sales().has(sale) or has_usual_prices(sale.lines, after)
+    }
+}
 
 spec fn SaleForm.is_valid(
   self,
@@ -303,13 +431,12 @@ spec fn SaleForm.is_valid(
     and form.all_distinct(typed => typed.grade_id)
     and form.all(typed => db.grades.row(typed.grade_id) is not none)
     and is_complete(ticked, @family_ids, db, load_id)
-    and has_weight(ticked, db, load_id)
+    and ticked.any(line => line.is_weighed(db, load_id))
     and is_priced_fairly(ticked, db, load_id)
 }
 
 spec fn SaleForm.is_saved_as(self, form: [BuyerLine], saved: Sale, db: State) -> Bool {
-  saved.number == @number
-    and saved.buyer == @buyer
+  saved.buyer == @buyer
     and saved.sold_on == @sold_on
     and is_saved_as(form.filter(line => is_ticked(db, @family_ids, line.grade_id)), saved.lines)
 }
@@ -330,12 +457,8 @@ spec fn is_complete(form: [BuyerLine], family_ids: [Int], db: State, load_id: In
   }
 }
 
-// Whether any of these grades was weighed in or out.
-spec fn has_weight(form: [BuyerLine], db: State, load_id: Int) -> Bool {
-  weights = state.weights_in(db.sheets, load_id)
-  any typed in form {
-    state.grams_of(weights, typed.grade_id) > 0 or (typed.weight?.grams else 0) > 0
-  }
+spec fn BuyerLine.is_weighed(self, db: State, load_id: Int) -> Bool {
+  state.grams_of(state.weights_in(db.sheets, load_id), @grade_id) > 0 or (@weight?.grams else 0) > 0
 }
 
 // Whether no collected grade that the buyer took none of is priced below a grade of its family that

@@ -42,12 +42,14 @@ test "a weighed load keeps its sheets until it's reopened, and keeps every recei
 test "a collected grade can't be left blank or left out, and what was weighed in can't be forged" {
   play(() => {
     (sri, _) = with_open_load()
-    saved = sri.send(Server.weighing.saved_form(1))
+    saved = sri.send(Server.weighing.saved_form(1, 1))
     ticked = helpers.with_weights(sri, saved, [])
     missing = "Enter the buyer's weight for Cardboard, even if it's 0."
     expect weigh(sri, 1, [(mixed_paper, 9)]) fails e and e.message == missing
-    expect sri.send(Server.weighing.save(1, Edit.of(saved, Form { ..ticked, lines: [] }))) fails e
-      and e.message == missing
+    expect sri.send(Server.weighing.save(1, 1, Edit.of(saved, Form {
+      ..ticked,
+      lines: [],
+    }))) fails e and e.message == missing
 
     forged = BuyerLine {
       grade_id: cardboard,
@@ -56,7 +58,7 @@ test "a collected grade can't be left blank or left out, and what was weighed in
       price: 1,
     }
 
-    _ = sri.send(Server.weighing.save(1, Edit.of(saved, Form { ..ticked, lines: [forged] })))
+    _ = sri.send(Server.weighing.save(1, 1, Edit.of(saved, Form { ..ticked, lines: [forged] })))
     expect sri.send(Server.loads.list())[0].totals?.lost == 10_000
   })
 }
@@ -71,7 +73,7 @@ test "weights aren't saved from a form that missed a new sheet or someone else's
       weigh(sri, 1, [(cardboard, 8)])
     }
 
-    expect sri.send(Server.weighing.save(1, behind)) fails e and e.code == "changed_elsewhere"
+    expect sri.send(Server.weighing.save(1, 1, behind)) fails e and e.code == "changed_elsewhere"
   })
 }
 
@@ -104,7 +106,7 @@ test "a load keeps its prices when the price list changes" {
 test "the buyer's weights are saved once, even if the server crashes or its disk fails" {
   play(() => {
     (sri, _) = with_open_load()
-    saving = Server.weighing.save(1, buyer_weights(sri, 1, [(cardboard, 9)]))
+    saving = Server.weighing.save(1, 1, buyer_weights(sri, 1, [(cardboard, 9)]))
     same_call = sri.with_header("idempotency-key", "k1")
     _ = simulate(() => same_call.post_call(saving))
     _ = same_call.send(saving)
@@ -116,7 +118,7 @@ test "a volunteer can't enter weights or reopen a load" {
   play(() => {
     (sri, ani) = with_open_load()
     weigh(sri, 1, [(cardboard, 9)])
-    expect ani.send(Server.weighing.save(1, buyer_weights(sri, 1, [(cardboard, 1)]))) fails e
+    expect ani.send(Server.weighing.save(1, 1, buyer_weights(sri, 1, [(cardboard, 1)]))) fails e
       and e.kind is :forbidden
     expect ani.send(Server.weighing.reopen(Seen.of(load(ani, 1)))) fails e and e.kind is :forbidden
   })

@@ -375,5 +375,14 @@
   "text: This is in no sale yet. It isn't lost, and counts toward no money or percentage.": "Ini belum masuk penjualan mana pun. Beratnya bukan susut, dan tidak dihitung dalam uang maupun persentase.",
   "text: That form is for other sales.": "Formulir itu untuk penjualan lain.",
   "text: The sale to {buyer} has nothing weighed in or out. Tick a family that it covers.": "Penjualan ke {buyer} tidak punya timbang masuk maupun timbang keluar. Centang kelompok yang dijual.",
-  "text: The sale to {buyer} is dated before sheet {sheet} was collected.": "Tanggal penjualan ke {buyer} lebih awal daripada tanggal timbang setoran {sheet}."
+  "text: The sale to {buyer} is dated before sheet {sheet} was collected.": "Tanggal penjualan ke {buyer} lebih awal daripada tanggal timbang setoran {sheet}.",
+  "site/src/load_sales.Say.title: Sale {number}": "Penjualan {number}",
+  "site/src/load_sales.Say.correct: Correct {sale}": "Koreksi {sale}",
+  "site/src/weighing_screen.Say.sold_elsewhere: {family} (in another sale)": "{family} (di penjualan lain)",
+  "text: Correct": "Koreksi",
+  "text: Add a sale": "Tambah penjualan",
+  "text: This load is open. Enter the buyer's weights before you add a sale.": "Muatan ini masih terbuka. Catat timbangan pengepul sebelum menambah penjualan.",
+  "text: There's no such sale. It may have been cancelled.": "Penjualan itu tidak ada. Mungkin sudah dibatalkan.",
+  "text: The sale to {buyer} is dated after today. Check its date.": "Tanggal penjualan ke {buyer} setelah hari ini. Periksa tanggalnya.",
+  "text: {family} is already in the sale to {buyer}, and can't be in two.": "{family} sudah ada di penjualan ke {buyer}, dan tidak bisa masuk dua penjualan."
 }

@@ -2,20 +2,20 @@
 import fields
 import messages { translate }
 import extra/data_table { column }
-import ../../share/comparison { Comparison, Line, Outcome, compare }
+import ../../share/comparison { Outcome, compare }
+import ../../share/sales { Sale, totals_of }
 import ../../src/loads { Entry, Load }
 import ../../src/materials { Family }
 import ./family_report { FamilyReport, grade_name }
 import ./load_history { History }
+import ./load_sales { SaleHeader }
 import ./load_sheets { LoadSheets }
 import ./sheet_parts { Weights }
 import ./totals_parts { Results }
 import ./units { kg, rupiah }
 
-pub view Report(load: Load, lines: [Line], history: [Entry], families: [Family]) {
-  live comparison = compare(lines)
-
-  <Results totals={@comparison.totals()}/>
+pub view Report(load: Load, history: [Entry], families: [Family]) {
+  <div id="totals"><Results totals={totals_of(load.sales)}/></div>
   if not load.unsold.is_empty() {
     <div id="unsold" class="card stack">
       <hgroup>
@@ -37,14 +37,30 @@ pub view Report(load: Load, lines: [Line], history: [Entry], families: [Family])
       )}
     </p>
   </hgroup>
-  <div class="cards">
-    for family in families { <FamilyReport family={family} comparison={@comparison}/> }
-  </div>
+  for sale in load.sales {
+    if load.sales.size == 1 {
+      <FamilyReports sale={sale} families={families}/>
+    } else {
+      <section id="sale-{sale.number}" class="stack">
+        <SaleHeader load={load} sale={sale} families={families}/>
+        <Results totals={sale.totals()}/>
+        <FamilyReports sale={sale} families={families}/>
+      </section>
+    }
+  }
   <h2>{translate("Grade by grade")}</h2>
-  <GradeTable comparison={@comparison} families={families}/>
+  <GradeTable sales={load.sales} families={families}/>
   <div class="columns">
     <LoadSheets load={load}/>
     <History entries={history} families={families}/>
+  </div>
+}
+
+view FamilyReports(sale: Sale, families: [Family]) {
+  live comparison = compare(sale.lines)
+
+  <div class="cards">
+    for family in families { <FamilyReport family={family} comparison={@comparison}/> }
   </div>
 }
 
@@ -52,8 +68,9 @@ data GradeRow { grade: Text, outcome: Outcome }
 
 GradeRow is fields.Fields
 
-view GradeTable(comparison: Comparison, families: [Family]) {
-  live rows = comparison.outcomes
+view GradeTable(sales: [Sale], families: [Family]) {
+  live rows = sales
+    .flat_map(sale => compare(sale.lines).outcomes)
     .sorted_by(it => (it.line.family_id, it.line.rank()))
     .map(outcome => GradeRow { grade: grade_name(families, outcome.line.grade_id), outcome })
   live columns = [

@@ -26,25 +26,27 @@ view LoadScreen(id: Int) at "/loads/{id}" in Shell {
   live history = await Server.loads.history(id)
   live families = await Server.materials.list()
   live details = @load.details
-  live lines = if @load.is_open { none } else { @load.sales.first()?.lines }
 
   <Heading
     title={load_title(id)}
-    detail="{@details.buyer} · {locale.date(@details.sent_on, :long)}"
+    detail="{@load.buyers.join(", ")} · {locale.date(@details.sent_on, :long)}"
   >
     if @load.may_manage and @load.is_open and @load.sheet_count > 0 {
       <a class="button primary" href="/loads/{id}/weigh">
         <Icon name={icons.scale}/>{translate("Enter the buyer's weights")}
       </a>
     }
-    if @lines is some(lines) {
-      <ShareButtons load={@load} lines={lines} families={@families}/>
+    if @load.may_manage and not @load.unsold.is_empty() {
+      <a class="button primary" href="/loads/{id}/sell">
+        <Icon name={icons.plus}/>{translate("Add a sale")}
+      </a>
     }
+    if not @load.is_open { <ShareButtons load={@load} families={@families}/> }
     if @load.may_manage { <LoadMenu load={@load}/> }
   </Heading>
   if not @details.note.is_blank() { <blockquote>{@details.note}</blockquote> }
-  if @lines is some(lines) {
-    <Report load={@load} lines={lines} history={@history} families={@families}/>
+  if not @load.is_open {
+    <Report load={@load} history={@history} families={@families}/>
   } else {
     <OpenLoad load={@load} history={@history} families={@families}/>
   }
@@ -84,7 +86,16 @@ view LoadMenu(load: Load) {
     view label() { <Icon name={icons.ellipsis}/> }
     <MenuItem on.click={@is_editing = true}>{translate("Edit the details")}</MenuItem>
     if not load.is_open {
-      <MenuLink href="/loads/{load.id}/weigh">{translate("Correct the buyer's weights")}</MenuLink>
+      if load.sales.size == 1 {
+        <MenuLink href="/loads/{load.id}/weigh">
+          {translate("Correct the buyer's weights")}
+        </MenuLink>
+      }
+
+      // A buyer may still find a family that nobody collected.
+      if load.unsold.is_empty() {
+        <MenuLink href="/loads/{load.id}/sell">{translate("Add a sale")}</MenuLink>
+      }
       <MenuItem on.click={await Server.weighing.reopen(@decision.seen)}>
         {translate("Reopen to change its sheets")}
       </MenuItem>

@@ -1,51 +1,91 @@
 // Where a coordinator copies in the buyer's receipt.
-import calls { CallError }
+import calls { CallError, Edit }
 import editing { Draft }
 import messages { translate }
 import router
-import ../../share/comparison { Line, compare }
-import ../../src/loads
+import ../../share/comparison { Line, Totals, compare }
+import ../../src/loads { Load }
 import ../../src/materials { Family }
 import ../../src/sheets { Weight }
-import ../../src/weighing { BuyerLine, SaleForm }
+import ../../src/weighing { BuyerLine, Form, SaleForm }
 import ./bundling_screens { BuyerField }
 import ./layout { Shell }
+import ./load_sales { sale_title }
 import ./loads_screen { load_title }
 import ./parts { Field, Heading }
-import ./units { kg, money, rupiah }
+import ./units { kg, money, rupiah, today }
 import ./weight_input { WeightInput }
 
-table Say                  | text: Literal? {
-  weight_of(grade: Text)   | `Buyer's weight for {grade}`
-  price_of(grade: Text)    | `Price per kg for {grade}`
-  weighed_in(weight: Text) | `We weighed {weight}`
+table Say                      | text: Literal? {
+  weight_of(grade: Text)       | `Buyer's weight for {grade}`
+  price_of(grade: Text)        | `Price per kg for {grade}`
+  sold_elsewhere(family: Text) | `{family} (in another sale)`
+  weighed_in(weight: Text)     | `We weighed {weight}`
 }
 
 Say is translated
 
-view WeighingScreen(id: Int) at "/loads/{id}/weigh" in Shell {
+// An open load has all of its sales here, and a weighed one has the sale that's to be corrected.
+view WeighingScreen(id: Int, sale: Int = 1) at "/loads/{id}/weigh" in Shell {
   live load = await Server.loads.one(id)
-  live saved = await Server.weighing.saved_form(id)
+  live saved = await Server.weighing.saved_form(id, sale)
   live families = await Server.materials.list()
-  var collected_at_first = families_of(@load.collected, @families)
-  var draft = Draft.of(@saved).preset((edit new) => if @load.sales.is_empty() {
-    new.sales[0].family_ids.set(@collected_at_first)
-  })
-
-  live ticked = @families.filter(family => @draft.sales.any(sale => is_ticked(sale, family)))
-  live totals =
-    compare(typed_lines(@draft.lines.filter_map(line => line.value()), @ticked)).totals()
 
   <Heading
     title={translate("The buyer's weights")}
-    detail="{load_title(id)} · {@load.details.buyer}"
+    detail="{load_title(id)} · {@saved.sales.map(it => copy it.buyer).join(", ")}"
   />
+  <SalesForm
+    key={sale}
+    load={@load}
+    saved={@saved}
+    families={@families}
+    is_adding={false}
+    on.save={await Server.weighing.save(id, sale, value)}
+  />
+}
+
+view NewSaleScreen(id: Int) at "/loads/{id}/sell" in Shell {
+  live load = await Server.loads.one(id)
+  live blank = await Server.weighing.blank_form(id)
+  live families = await Server.materials.list()
+
+  <Heading title={translate("Add a sale")} detail={load_title(id)}/>
+  <SalesForm
+    key={id}
+    load={@load}
+    saved={@blank}
+    families={@families}
+    is_adding={true}
+    on.save={await Server.weighing.add_sale(id, value)}
+  />
+}
+
+view SalesForm(load: Load, saved: Form, families: [Family], is_adding: Bool, on.save: Edit<Form>) {
+  // These stay as they were, so that someone else's sale can't untick what's being typed.
+  var unsold =
+    families_of(if load.sales.is_empty() { load.collected } else { load.unsold }, families)
+  var opened_on = today()
+  var draft = Draft.of(saved).preset((edit new) => {
+    if is_adding or load.sales.is_empty() { new.sales[0].family_ids.set(@unsold) }
+    if is_adding {
+      editing.enter(edit new.sales[0].buyer, "")
+      new.sales[0].sold_on.set(@opened_on)
+    }
+  })
+
+  live ticked = @draft.sales.flat_map(sale => sale.family_ids.value() else [])
+  live sold = load.sales
+    .filter(sale => is_adding or not saved.sales.any(it => it.number == sale.number))
+    .flat_map(sale => sale.family_ids())
+  live totals = typed_totals(@draft.lines, @ticked, families)
+
   <form
     edits={edit @draft}
-    key={id}
+    key={load.id}
     on.submit={
-      await Server.weighing.save(id, form) catch refusal { fail with_local_prices(refusal) }
-      router.push("/loads/{id}")
+      await on.save(form) catch refusal { fail with_local_prices(refusal) }
+      router.push("/loads/{load.id}")
     }
   >
     <p>
@@ -54,18 +94,28 @@ view WeighingScreen(id: Int) at "/loads/{id}/weigh" in Shell {
       )}
     </p>
     for i, sale in @draft.sales {
-      <SaleFields
-        sale={edit @draft.sales[i]}
-        lines={edit @draft.lines}
-        saved={@saved.lines}
-        families={@families}
-      />
+      number = sale.number.value() else continue
+      <div class="stack sale" data-sale="{number}">
+        if @draft.sales.size > 1 {
+          paid = typed_totals(@draft.lines, sale.family_ids.value() else [], families).paid
+          <h2>"{sale_title(number)} · {money(paid)}"</h2>
+        }
+        <SaleFields
+          sale={edit @draft.sales[i]}
+          lines={edit @draft.lines}
+          saved={saved.lines}
+          taken={@sold + @ticked}
+          families={families}
+        />
+      </div>
     }
     <footer class="save-bar">
       <p>{translate("Receipt total")}<output>{money(@totals.paid)}</output></p>
       <p class="wide-only">{translate("Downgraded")}<output>{kg(@totals.downgraded)}</output></p>
       <p class="wide-only">{translate("Lost")}<output>{kg(@totals.lost)}</output></p>
-      <button type="button" on.click={router.push("/loads/{id}")}>{translate("Cancel")}</button>
+      <button type="button" on.click={router.push("/loads/{load.id}")}>
+        {translate("Cancel")}
+      </button>
       <button class="primary">{translate("Save")}</button>
     </footer>
   </form>
@@ -79,6 +129,11 @@ fn with_local_prices(refusal: CallError) -> CallError {
   })
 
   CallError { ..refusal, message: words.join(" ") }
+}
+
+fn typed_totals(form: Draft<List<BuyerLine>>, family_ids: [Int], families: [Family]) -> Totals {
+  ticked = families.filter(family => family_ids.has(family.id))
+  compare(typed_lines(form.filter_map(line => line.value()), ticked)).totals()
 }
 
 // The lines that have a weight so far. The rest are left out, so that they don't show as lost.
@@ -108,10 +163,12 @@ fn is_ticked(sale: Draft<SaleForm>, family: Family) -> Bool {
   (sale.family_ids.value() else []).has(family.id)
 }
 
+// `taken` has the families that are in any of the load's sales.
 view SaleFields(
   edit sale: Draft<SaleForm>,
   edit lines: Draft<List<BuyerLine>>,
   saved: [BuyerLine],
+  taken: [Int],
   families: [Family],
 ) {
   // A slip in a field that's no longer shown would stop the form.
@@ -130,14 +187,16 @@ view SaleFields(
   <fieldset class="ticks">
     <legend>{translate("Families in this sale")}</legend>
     for family in families if not family.grades.is_empty() {
+      is_elsewhere = taken.has(family.id) and not is_ticked(@sale, family)
       <label>
         <input
           type="checkbox"
           value={family.id}
+          disabled={is_elsewhere}
           checked={edit @sale.family_ids}
           on.change={if not checked { drop_slips(family) }}
         />
-        {family.name}
+        {if is_elsewhere { say(:sold_elsewhere(family.name)) } else { family.name }}
       </label>
     }
   </fieldset>
