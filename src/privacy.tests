@@ -3,6 +3,7 @@
 import extra/data_table { Query }
 import server/scenarios { Reply, TestClient, anonymous }
 import server/two_worlds
+import ../share/sales { Sale }
 import ../share/values { Note, Place, Reason, Thousandths }
 import ./bundling
 import ./checking
@@ -47,6 +48,7 @@ fn pry(budi: TestClient) {
   }
 
   guess = Sheet { ..sheet(budi, 1), id: 3 }
+  some_sale = Sale { number: 2, buyer: "Tini", sold_on: day("2027-02-28"), lines: [] }
   some_load = Load {
     id: 1,
     details: details(),
@@ -66,6 +68,7 @@ fn pry(budi: TestClient) {
     budi.post_call(Server.materials.rename_family(1, Edit.of("Plastic", "Glass"))),
     budi.post_call(Server.weighing.save(1, 1, helpers.empty_form())),
     budi.post_call(Server.weighing.add_sale(1, helpers.empty_form())),
+    budi.post_call(Server.weighing.cancel_sale(1, Seen.of(some_sale))),
     budi.post_call(Server.weighing.reopen(Seen.of(some_load))),
   ] {
     expect reply.status() == 403

@@ -117,6 +117,10 @@ fn is_change_to_sales(change: Change, was: Load, load: Load) -> Bool {
       and sale.number == earlier.number
       and sale != earlier
       and load.sales == was.sales.map(it => if it.number == sale.number { sale } else { it })
+    :cancelled(sale) => load.is_open == was.is_open
+      and was.sales.has(sale)
+      and sale.number != 1
+      and load.sales == was.sales.filter(it => it.number != sale.number)
     :closed_again(earlier, sales) => was.is_open
       and not load.is_open
       and earlier == was.sales

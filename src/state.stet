@@ -72,6 +72,7 @@ pub fn rows_in_load(sheets: Sheets, load_id: Int) -> List<(Int, Private<Sheet>)>
 pub type Change =
   | sold(Sale)
   | corrected(was: Sale, now: Sale)
+  | cancelled(Sale)
   | buyer(was: Name, now: Name)
   | date(was: time.Date, now: time.Date)
   | reopened
@@ -79,8 +80,8 @@ pub type Change =
 
 pub data Entry { change: Change, made_by: Text, made_at: Moment }
 
-// Sheets can join and leave a load while it's open. `sales` has each sale's last figures, and
-// `history` begins with the first sale.
+// Sheets can join and leave a load while it's open. `sales` has the last figures of each sale that
+// hasn't been cancelled, and `history` begins with the first sale.
 pub data Load {
   buyer: Name,
   sent_on: time.Date,

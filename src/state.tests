@@ -331,6 +331,18 @@ test "a later sale is recorded, isn't dated ahead, and has no other's family" {
   }
 }
 
+test "a sale only goes by a cancellation that has its figures, and the first never does" {
+  (first, second) = (first_sale([true_line]), paper_sale())
+  expect may_save([first, second], [first], [:cancelled(second)])
+  expect not may_save([first, second], [first], [])
+  expect not may_save([first, second], [first], [:cancelled(Sale { ..second, lines: [] })])
+  expect not may_save([first, second], [first, second], [:cancelled(second)])
+  unsold = with_entries(Load { ..weighed([[true_line]]), is_open: true, sales: [] }, [
+    entry(:cancelled(first)),
+  ])
+  expect not is_allowed("sri", db => db.loads.put(weighed_load, unsold))
+}
+
 test "a change to one sale leaves the others alone" {
   (first, second) = (first_sale([true_line]), paper_sale())
   (new_first, new_second) =

@@ -115,6 +115,20 @@ export mutation add_sale(
   new_form(db, coordinator, id)
 }
 
+// This works on a reopened load too, since taking sheets out may leave a sale with nothing.
+export mutation cancel_sale(staff: Staff, edit db: State, edit tx: Tx, id: Int, seen: Seen<Sale>) {
+  load = access.load(db, access.coordinator(staff), id)
+  sale = find_sale(load, seen.value.number)
+  if sale.number == 1 {
+    fail calls.invalid("A load's first sale can't be cancelled, only corrected.")
+  }
+
+  seen.check_unchanged(sale)
+  var changed = state.Load { ..load, sales: load.sales.filter(it => it.number != sale.number) }
+  changed.record(:cancelled(sale), tx)
+  db.loads.put(id, changed)
+}
+
 // For a load that turns out to have the wrong sheets in it.
 export mutation reopen(staff: Staff, edit db: State, edit tx: Tx, seen: Seen<Load>) {
   (coordinator, id) = (access.coordinator(staff), seen.value.id)

@@ -384,5 +384,18 @@
   "text: This load is open. Enter the buyer's weights before you add a sale.": "Muatan ini masih terbuka. Catat timbangan pengepul sebelum menambah penjualan.",
   "text: There's no such sale. It may have been cancelled.": "Penjualan itu tidak ada. Mungkin sudah dibatalkan.",
   "text: The sale to {buyer} is dated after today. Check its date.": "Tanggal penjualan ke {buyer} setelah hari ini. Periksa tanggalnya.",
-  "text: {family} is already in the sale to {buyer}, and can't be in two.": "{family} sudah ada di penjualan ke {buyer}, dan tidak bisa masuk dua penjualan."
+  "text: {family} is already in the sale to {buyer}, and can't be in two.": "{family} sudah ada di penjualan ke {buyer}, dan tidak bisa masuk dua penjualan.",
+  "site/src/load_history.Say.cancelled: {name} cancelled a sale": "{name} membatalkan penjualan",
+  "site/src/load_history.Say.figures: {grade}: {ours} in, {theirs} out, at {price}": "{grade}: masuk {ours}, keluar {theirs}, harga {price}",
+  "site/src/load_history.Say.added: Added to the sale: {figures}": "Ditambahkan ke penjualan: {figures}",
+  "site/src/load_history.Say.removed: Taken out of the sale: {figures}": "Dikeluarkan dari penjualan: {figures}",
+  "site/src/load_history.Say.outcome: Sold for {paid}, with {downgraded} downgraded and {lost} lost": "Hasil jual {paid}, dengan {downgraded} turun kelas dan {lost} susut",
+  "site/src/load_sales.Say.cancel: Cancel {sale}": "Batalkan {sale}",
+  "site/src/load_sales.Say.confirm: Cancel {sale}, to {buyer}?": "Batalkan {sale} ke {buyer}?",
+  "text: Sales": "Penjualan",
+  "text: None of these counts until the load is closed again.": "Semua ini belum dihitung sampai muatan ditutup lagi.",
+  "text: Its families will be unsold again. The sale stays in the history.": "Kelompoknya kembali menjadi belum terjual. Penjualan ini tetap tercatat di riwayat.",
+  "text: Cancel the sale": "Batalkan penjualan",
+  "text: Keep it": "Jangan batalkan",
+  "text: A load's first sale can't be cancelled, only corrected.": "Penjualan pertama suatu muatan tidak bisa dibatalkan, hanya bisa dikoreksi."
 }

@@ -1,13 +1,18 @@
 // The sales of a load.
+import calls
 import locale
 import messages { translate }
+import widgets/dialog
 import ../../share/sales { Sale }
 import ../../src/loads { Load }
 import ../../src/materials { Family }
+import ../../src/weighing
 
-table Say             | text: Literal? {
-  title(number: Text) | `Sale {number}`
-  correct(sale: Text) | `Correct {sale}`
+table Say                          | text: Literal? {
+  title(number: Text)              | `Sale {number}`
+  correct(sale: Text)              | `Correct {sale}`
+  cancel(sale: Text)               | `Cancel {sale}`
+  confirm(sale: Text, buyer: Text) | `Cancel {sale}, to {buyer}?`
 }
 
 Say is translated
@@ -19,7 +24,7 @@ pub fn sale_byline(sale: Sale) -> Text {
   "{sale_title(sale.number)} · {sale.buyer} · {locale.date(sale.sold_on)}"
 }
 
-pub fn family_names(sale: Sale, families: [Family]) -> Text {
+fn family_names(sale: Sale, families: [Family]) -> Text {
   families.filter(family => sale.covers(family.id)).map(family => copy family.name).join(", ")
 }
 
@@ -35,5 +40,44 @@ pub view SaleHeader(load: Load, sale: Sale, families: [Family]) {
         {translate("Correct")}
       </a>
     }
+    if load.may_manage and sale.number != 1 { <CancelButton load_id={load.id} sale={sale}/> }
   </header>
+}
+
+pub view ReopenedSales(load: Load, families: [Family]) {
+  <section id="sales">
+    <hgroup>
+      <h2>{translate("Sales")}</h2>
+      <p>{translate("None of these counts until the load is closed again.")}</p>
+    </hgroup>
+    <ul class="list">
+      for sale in load.sales {
+        <li>
+          <div>{sale_byline(sale)}<small>{family_names(sale, families)}</small></div>
+          if load.may_manage and sale.number != 1 { <CancelButton load_id={load.id} sale={sale}/> }
+        </li>
+      }
+    </ul>
+  </section>
+}
+
+view CancelButton(load_id: Int, sale: Sale) {
+  live decision = calls.deciding_on(sale)
+
+  <button
+    class="ghost small"
+    aria-label={say(:cancel(sale_title(sale.number)))}
+    on.click={
+      is_sure = await dialog.confirm(
+        say(:confirm(sale_title(sale.number), sale.buyer)),
+        detail: translate("Its families will be unsold again. The sale stays in the history."),
+        accept: translate("Cancel the sale"),
+        decline: translate("Keep it"),
+        is_destructive: true,
+      )
+      if is_sure { await Server.weighing.cancel_sale(load_id, @decision.seen) }
+    }
+  >
+    {translate("Cancel the sale")}
+  </button>
 }

@@ -15,6 +15,7 @@ import ./bundling_screens { LoadFields }
 import ./layout { Shell }
 import ./load_history { History }
 import ./load_report { Report }
+import ./load_sales { ReopenedSales }
 import ./load_sharing { ShareButtons }
 import ./load_sheets { LoadSheets }
 import ./loads_screen { load_title }
@@ -60,6 +61,7 @@ view OpenLoad(load: Load, history: [Entry], families: [Family]) {
       <Weights weights={load.collected}/>
     </section>
     <LoadSheets load={load}/>
+    if load.sales.size > 1 { <ReopenedSales load={load} families={families}/> }
     if not history.is_empty() { <History entries={history} families={families}/> }
   </div>
 }

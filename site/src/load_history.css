@@ -1,0 +1,1 @@
+h3 { margin-top: .4rem; font-size: inherit }
