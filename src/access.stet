@@ -148,3 +148,10 @@ pub fn loads_to_weigh(db: State, member: Member) -> Map<Int, Load> {
   )
   found
 }
+
+// The loads that may have something left for this member to sell.
+pub fn loads_to_sell(db: State, member: Member) -> Map<Int, Load> {
+  var found = loads(db, member)
+  found.retain((_, load) => member.is_coordinator and not load.is_open)
+  found
+}

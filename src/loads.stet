@@ -84,8 +84,15 @@ export query history(user: User, db: State, id: Int) -> List<Entry> {
   })
 }
 
-// An open load has no `totals`.
-pub data Summary { key id: Int, buyer: Text, sent_on: time.Date, grams: Int, totals: Totals? }
+// `grams` is all that was weighed in, sold or not. An open load has no `totals`.
+pub data Summary {
+  key id: Int,
+  buyers: List<Text>,
+  sent_on: time.Date,
+  grams: Int,
+  unsold_grams: Int,
+  totals: Totals?,
+}
 
 pub Summary is fields.Fields
 
@@ -96,6 +103,13 @@ export query list(user: User, db: State) -> List<Summary> {
 
 pub fn summary(db: State, member: Member, id: Int, load: state.Load) -> Summary {
   totals = if load.is_open { none } else { some(totals_of(load.sales)) }
-  grams = access.collected(db, member, id).values().sum()
-  Summary { id, buyer: load.buyer, sent_on: load.sent_on, grams, totals }
+  collected = access.collected(db, member, id)
+  Summary {
+    id,
+    buyers: buyers_of(load),
+    sent_on: load.sent_on,
+    grams: collected.values().sum(),
+    unsold_grams: unsold(db, load, collected).values().sum(),
+    totals,
+  }
 }

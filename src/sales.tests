@@ -1,7 +1,7 @@
 // Selling a load a family at a time. Every expected figure here was worked out by hand.
 import calls { Edit, Seen }
 import tasks
-import test_tabs { BrowserTab, css }
+import test_tabs { BrowserTab, css, role }
 import server/scenarios { TestClient, wait }
 import ./bundling
 import ./helpers {
@@ -282,5 +282,50 @@ test "each sale goes by the price list as it was when that sale was saved" {
     expect ends(tab, "#sale-1")[1..]
       == ["Downgraded | 10 kg | 33.3% (Rp0)", "Lost | 0 kg | 0% (Rp0)"]
     expect paid(tab) == ["Rp241,400", "Rp75,000", "Rp166,400"]
+  })
+}
+
+test "the list names all of a load's buyers, finds it by any of them, and says if it's partly sold" {
+  play(() => {
+    (sri, ani) = with_two_sales()
+    weigh(sri, bundle(sri, [hand_in(ani, [(iron, 2)])], "Tini"), [(iron, 2)])
+    tab = ani.open_tab("/loads")
+    expect rows(tab, "tbody tr > *", 7) == [
+      "Load 2 | Feb 28, 2027 | Tini | 2 kg | 0 kg | 0 kg | Rp8,000",
+      "Load 1 | Dec 28, 2026 | Joko, Budi | 210 kg | 16 kg | 6 kg | Partly sold Rp432,000",
+    ]
+
+    buyer = each("Joko", "Budi")
+    tab.type("Search", buyer)
+    wait(1s)
+    expect tab.texts(css("tbody a")) == ["Load 1"]
+    tab.type("Search", "")
+    wait(1s)
+    tab.click("Filter by buyer")
+    expect tab.texts(role(:menuitemcheckbox)) == ["Budi (1)", "Joko (1)", "Tini (1)"]
+    tab.click("{buyer} (1)")
+    expect tab.texts(css("tbody a")) == ["Load 1"]
+
+    add_sale(sri, 1, "joko", "2027-02-01", [glass], [(glass_bottles, 21, 500)])
+    tab.visit("/loads")
+    expect rows(tab, "tbody tr > *", 7).last()
+      == "Load 1 | Dec 28, 2026 | Joko, Budi | 210 kg | 16 kg | 7 kg | Rp442,500"
+  })
+}
+
+test "a load is on the coordinators' to-do list while any of it is unsold" {
+  play(() => {
+    (sri, ani) = with_two_sales()
+    to_do = ".to-do strong, .to-do small"
+    tab = sri.open_tab("/")
+    expect rows(tab, to_do, 2) == ["Sell the remaining 22 kg | Load 1 · Partly sold"]
+    expect rows(ani.open_tab("/"), to_do, 2).is_empty()
+    tab.click(css(".to-do a"))
+    tab.type("Buyer", "bu")
+    expect tab.texts(role(:option)) == ["Budi"]
+    tab.click(role(:option))
+    tab.type("Buyer's weight for Glass bottles", "21")
+    for label in ["Save", "Overview"] { tab.click(label) }
+    expect rows(tab, to_do, 2).is_empty()
   })
 }

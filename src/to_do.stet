@@ -11,6 +11,7 @@ pub data ToDo {
   to_check: List<Sheet>,
   to_bundle: List<Sheet>,
   to_weigh: List<Summary>,
+  to_sell: List<Summary>,
 }
 
 export query mine(user: User, db: State) -> ToDo {
@@ -22,5 +23,8 @@ export query mine(user: User, db: State) -> ToDo {
     to_bundle: access.sheets_to_bundle(db, member).map(found => sheets.shown(db, found)),
     to_weigh: access.loads_to_weigh(db, member)
       .map((id, load) => loads.summary(db, member, id, load)),
+    to_sell: access.loads_to_sell(db, member)
+      .map((id, load) => loads.summary(db, member, id, load))
+      .filter(it => it.unsold_grams > 0),
   }
 }

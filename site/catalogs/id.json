@@ -204,7 +204,6 @@
   "text: Sheets in this load": "Setoran dalam muatan ini",
   "text: This load has no sheets.": "Muatan ini tidak berisi setoran.",
   "text: Not weighed yet": "Belum ditimbang",
-  "text: Each load is a bundle of sheets that went to one buyer.": "Setiap muatan adalah gabungan setoran yang dikirim ke satu pengepul.",
   "text: No loads have been bundled yet.": "Belum ada muatan.",
   "text: Load": "Muatan",
   "text: Usual price (Rp per kg)": "Harga biasa (Rp per kg)",
@@ -397,5 +396,9 @@
   "text: Its families will be unsold again. The sale stays in the history.": "Kelompoknya kembali menjadi belum terjual. Penjualan ini tetap tercatat di riwayat.",
   "text: Cancel the sale": "Batalkan penjualan",
   "text: Keep it": "Jangan batalkan",
-  "text: A load's first sale can't be cancelled, only corrected.": "Penjualan pertama suatu muatan tidak bisa dibatalkan, hanya bisa dikoreksi."
+  "text: A load's first sale can't be cancelled, only corrected.": "Penjualan pertama suatu muatan tidak bisa dibatalkan, hanya bisa dikoreksi.",
+  "text: Each load is a bundle of sheets that's sold to one buyer or several.": "Setiap muatan adalah gabungan setoran yang dijual ke satu atau beberapa pengepul.",
+  "text: Partly sold": "Terjual sebagian",
+  "site/src/to_do_list.Say.to_sell: Sell the remaining {weight}": "Jual sisa {weight}",
+  "text: Filter by buyer": "Saring menurut pengepul"
 }

@@ -97,12 +97,12 @@ pub view BuyerField(edit buyer: Draft<Name>) {
   </div>
 }
 
-// Offering earlier buyers keeps each one's loads under the same name.
+// Offering earlier buyers keeps each one's sales under the same name.
 fn buyers_like(typed: Str, earlier: [Summary]) -> List<Text> {
   var found = List<Text>()
   for load in reverse earlier {
-    if text_search.contains(load.buyer, typed) and not found.has(load.buyer) {
-      found.push(load.buyer)
+    for buyer in load.buyers {
+      if text_search.contains(buyer, typed) and not found.has(buyer) { found.push(buyer) }
     }
   }
 

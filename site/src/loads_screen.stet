@@ -1,8 +1,10 @@
 // The list of loads.
+import fields
 import icons { Icon }
 import locale
 import messages { translate }
-import extra/data_table { DataTable, column }
+import extra/data_table { DataTable, Query, column }
+import widgets/menus { CheckboxItem, Menu }
 import ../../src/account
 import ../../src/loads { Summary }
 import ./layout { Shell }
@@ -17,24 +19,41 @@ Say is translated
 
 pub fn load_title(id: Int) -> Text { say(:title("{id}")) }
 
+// A table can't search or sort by a list, so `buyers` has them all in one text.
+data LoadRow { load: Summary, buyers: Text }
+
+LoadRow is fields.Fields
+
 view LoadsScreen() at "/loads" in Shell {
   live me = await Server.account.me()
   live summaries = await Server.loads.list()
+  var query = Query {}
+  live chosen = @query.filter_values("buyers")
+  live rows = @summaries.reversed()
+    .filter(load => @chosen.is_empty() or load.buyers.any(buyer => @chosen.has(buyer)))
+    .map(load => LoadRow { load, buyers: load.buyers.join(", ") })
   live columns = [
     column("title", translate("Load"), has_data: false),
-    column("sent_on", translate("Sent on")),
-    column("buyer", translate("Buyer"), filter: true),
-    column("grams", translate("Weighed in")),
-    column("totals.downgraded", translate("Downgraded")),
-    column("totals.lost", translate("Lost")),
-    column("totals.paid", translate("Sold for")),
+    column("load.sent_on", translate("Sent on")),
+    column("buyers", translate("Buyer"), cell_class: "wrap"),
+    column("load.grams", translate("Weighed in")),
+    column("load.totals.downgraded", translate("Downgraded")),
+    column("load.totals.lost", translate("Lost")),
+    column("load.totals.paid", translate("Sold for")),
   ]
-  live table =
-    data_table.table(@summaries.reversed(), load => "{load.id}", @columns, default_sort: "-sent_on")
+  live table = data_table.table(
+    @rows,
+    row => "{row.load.id}",
+    @columns,
+    @query,
+    default_sort: "-load.sent_on",
+    own_filters: ["buyers"],
+    on.query: @query = value,
+  )
 
   <Heading
     title={translate("Loads")}
-    detail={translate("Each load is a bundle of sheets that went to one buyer.")}
+    detail={translate("Each load is a bundle of sheets that's sold to one buyer or several.")}
   >
     if @me.role is :coordinator {
       <a class="button primary" href="/loads/new">
@@ -47,18 +66,52 @@ view LoadsScreen() at "/loads" in Shell {
     label={translate("Loads")}
     empty={translate("No loads have been bundled yet.")}
     cell={LoadCell}
-  />
+  >
+    view filters() {
+      <BuyerFilter
+        summaries={@summaries}
+        chosen={@chosen}
+        on.toggle={@table.show(@query.with_filter("buyers", value, not @chosen.has(value)))}
+      />
+    }
+  </DataTable>
 }
 
-view LoadCell(load: Summary, field: Text) {
+// The table's own filter would take all of a load's buyers for one.
+view BuyerFilter(summaries: [Summary], chosen: [Text], on.toggle: Text) {
+  <Menu aria-label={translate("Filter by buyer")}>
+    view label() {
+      <Icon name={icons.list_filter}/>{translate("Buyer")}
+      if not chosen.is_empty() { <span class="badge">"{chosen.size}"</span> }
+    }
+    for buyer in in_order(summaries.flat_map(load => load.buyers) + chosen) {
+      <CheckboxItem checked={chosen.has(buyer)} on.click={on.toggle(buyer)}>
+        "{buyer} ({summaries.count(load => load.buyers.has(buyer))})"
+      </CheckboxItem>
+    }
+  </Menu>
+}
+
+fn in_order(buyers: [Text]) -> List<Text> {
+  var distinct = Set.of(buyers).keys()
+  locale.sort_by(edit distinct, buyer => copy buyer)
+  distinct
+}
+
+view LoadCell(row: LoadRow, field: Text) {
+  load = row.load
+
   match field {
     "title" => <a class="row-link" href="/loads/{load.id}">{load_title(load.id)}</a>
-    "sent_on" => "{locale.date(load.sent_on)}"
-    "buyer" => "{load.buyer}"
-    "grams" => "{kg(load.grams)}"
-    "totals.downgraded" => "{load.totals.map(it => kg(it.downgraded)) else "–"}"
-    "totals.lost" => "{load.totals.map(it => kg(it.lost)) else "–"}"
+    "load.sent_on" => "{locale.date(load.sent_on)}"
+    "buyers" => "{row.buyers}"
+    "load.grams" => "{kg(load.grams)}"
+    "load.totals.downgraded" => "{load.totals.map(it => kg(it.downgraded)) else "–"}"
+    "load.totals.lost" => "{load.totals.map(it => kg(it.lost)) else "–"}"
     else => if load.totals is some(totals) {
+      if load.unsold_grams > 0 {
+        <span class="badge warning">{translate("Partly sold")}</span> " "
+      }
       "{money(totals.paid)}"
     } else {
       <span class="badge warning">{translate("Not weighed yet")}</span>

@@ -12,6 +12,7 @@ table Say                | text: Literal? {
   sent_back(sheet: Text) | `{sheet} was sent back`
   to_check(count: Int)   | `Check {count, plural, one {# sheet} other {# sheets}}`
   to_bundle(count: Int)  | `Bundle {count, plural, one {# sheet} other {# sheets}}`
+  to_sell(weight: Text)  | `Sell the remaining {weight}`
   to_let_in(count: Int)  | `{count, plural, one {# person is} other {# people are}} waiting`
 }
 
@@ -50,9 +51,18 @@ pub view ToDoList(to_do: ToDo, is_coordinator: Bool) {
       <Task
         href="/loads/{load.id}/weigh"
         label={translate("Enter the buyer's weights")}
-        detail="{load_title(load.id)} · {load.buyer}"
+        detail="{load_title(load.id)} · {load.buyers.join(", ")}"
       >
         <Icon name={icons.scale}/>
+      </Task>
+    }
+    for load in to_do.to_sell {
+      <Task
+        href="/loads/{load.id}/sell"
+        label={say(:to_sell(kg(load.unsold_grams)))}
+        detail="{load_title(load.id)} · {translate("Partly sold")}"
+      >
+        <Icon name={icons.warehouse}/>
       </Task>
     }
     if is_coordinator { <Newcomers/> }
