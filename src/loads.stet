@@ -49,14 +49,9 @@ pub fn shown(db: State, member: Member, id: Int) -> Load {
   }
 }
 
-// The load's own buyer comes first, and each is named once.
 fn buyers_of(load: state.Load) -> List<Text> {
-  var found: List<Text> = [load.buyer]
-  for sale in load.sales {
-    if not found.any(it => names.key_of(it) == names.key_of(sale.buyer)) { found.push(sale.buyer) }
-  }
-
-  found
+  if load.sales.is_empty() { return [load.buyer] }
+  names.distinct(load.sales.map(sale => Text(sale.buyer)))
 }
 
 fn shown_weights(db: State, grams: Map<Int, Size>) -> List<sheets.Weight> {

@@ -9,7 +9,7 @@ import ./helpers {
 }
 import ./main { play }
 import ./results
-import ./sales { jokos_ends, paid, unsold, with_mixed_load, with_three_sales, with_two_sales }
+import ./selling { jokos_ends, paid, unsold, with_mixed_load, with_three_sales, with_two_sales }
 import ./weighing
 
 with scenarios, test_tabs
@@ -137,8 +137,9 @@ test "a reopened load's sales are saved together or not at all" {
       and e.message.starts_with("This load is open.")
     expect ani.send(Server.results.over(:all_time)).totals.paid == 0 and history(ani, 1).size == 3
 
-    tab = sri.open_tab("/loads/1")
-    tab.click("Enter the buyer's weights")
+    tab = sri.open_tab("/?period=all_time")
+    expect tab.is_visible("No sale is dated in this period.") and not tab.is_visible("Unsold now")
+    tab.click(css(".to-do a"))
     expect tab.texts(css(".sale h2"))
       == ["Sale 1 · Rp207,000", "Plastic", "Sale 2 · Rp225,000", "Paper", "Metal"]
     tab.click("Save")

@@ -7,3 +7,8 @@ pub fn key_of(name: Str) -> Text {
   visible = unicode.split_where(name, c => c.is_space() or unicode.is_default_ignorable(c))
   unicode.name_key(visible.join(""))
 }
+
+// Each name once, as it's first spelled.
+pub fn distinct(all: [Text]) -> List<Text> {
+  all.group_by(name => key_of(name)).map((_, spellings) => copy spellings[0])
+}

@@ -1,18 +1,22 @@
-// The results of all the loads in a period, so that a group can see what keeps happening.
+// The results of all the sales in a period, so that a group can see what keeps happening.
 import fields
 import time
 import server/backend { Now, User }
 import ../share/comparison { Totals, compare }
 import ../share/moves { Move, moves_in }
+import ../share/sales { Sale }
 import ../share/totals { Figure, add_up }
 import ./access
 import ./dates
+import ./loads
 import ./names
 import ./state { Load, State }
 
 pub type Period = last_90_days | this_year | last_year | all_time
 
-pub data LoadResult { key id: Int, buyer: Text, sent_on: time.Date, totals: Totals }
+// A load's sales in the period, under the date of the first of them.
+pub data LoadResult { key id: Int, buyers: List<Text>, sold_on: time.Date, totals: Totals }
+
 pub data BuyerResult { buyer: Text, load_count: Int, totals: Totals }
 
 pub BuyerResult is fields.Fields
@@ -28,51 +32,90 @@ pub data Report {
 const costliest_count = 6
 
 export query over(user: User, db: State, now: Now, period: Period) -> Report {
-  member = access.member(user)
-  report(access.loads(db, member), access.families(db, member).keys(), period, dates.today(now))
+  report(sales_in(access.loads(db, access.member(user)), period, dates.today(now)))
 }
 
-fn report(saved: Map<Int, Load>, family_ids: [Int], period: Period, today: time.Date) -> Report {
-  // It lists each weighed load of the period once, and no others.
-  claim every id: Int {
-    is_counted =
-      saved.get(id) is some(load) and not load.is_open and period.has(load.sent_on, today)
-    result.loads.count(it => it.id == id) == if is_counted { 1 } else { 0 }
+pub data UnsoldInLoad { key load_id: Int, grams: Int }
+pub data UnsoldFamily { key family_id: Int, loads: List<UnsoldInLoad> }
+
+// What's unsold now, whenever it was collected.
+export query unsold(user: User, db: State) -> List<UnsoldFamily> {
+  member = access.member(user)
+  var by_family = Map<Int, Map<Int, Int>>()
+  for id, load in access.loads(db, member) {
+    for grade_id, grams in loads.unsold(db, load, access.collected(db, member, id)) {
+      by_family.get_or_insert(db.grade(grade_id).family_id, Map()).get_or_insert(id, 0) += grams
+    }
   }
 
-  claim every listed in result.loads { saved.get(listed.id) is some(load) and listed.is_of(load) }
-  claim is_sum_of(result.totals, result.loads)
+  families = by_family.map((family_id, by_load) => UnsoldFamily {
+    family_id,
+    loads: by_load.map((load_id, grams) => UnsoldInLoad { load_id, grams }),
+  })
 
-  // The buyers' rows come to the same, so no load is missed or counted under two of them.
+  families.sorted_by(it => it.family_id)
+}
+
+data CountedSale { load_id: Int, sale: Sale, totals: Totals }
+
+fn sales_in(saved: Map<Int, Load>, period: Period, today: time.Date) -> List<CountedSale> {
+  // It lists each sale of a weighed load once if it's dated in the period, and no others.
+  claim every id: Int {
+    every sale: Sale {
+      result.count(it => it.load_id == id and it.sale == sale)
+        == if saved.get(id) is some(load) and not load.is_open and period.has(sale.sold_on, today) {
+          load.sales.count(it => it == sale)
+        } else {
+          0
+        }
+    }
+  }
+
+  // Each is compared by itself, so one's surplus never explains another's shortage.
+  claim every listed in result { listed.totals == compare(listed.sale.lines).totals() }
+
+  var counted = List<CountedSale>()
+  for load_id, load in saved {
+    for sale in load.counted_sales() {
+      if period.has(sale.sold_on, today) {
+        counted.push(CountedSale { load_id, sale, totals: sale.totals() })
+      }
+    }
+  }
+
+  counted
+}
+
+fn report(counted: [CountedSale]) -> Report {
+  claim is_sum_of(result.totals, counted)
+
+  // The buyers' rows come to the same, so no sale is missed or counted under two of them.
   claim every figure: Figure {
     result.buyers.sum(it => figure.of(it.totals)) == figure.of(result.totals)
   }
 
-  claim every buyer in result.buyers { buyer.sums_up(result.loads) }
+  claim every buyer in result.buyers { buyer.sums_up(counted) }
 
-  var loads = List<LoadResult>(), all_moves = List<Move>()
-  for id, load in saved {
-    if not period.has(load.sent_on, today) { continue }
-    sale = load.counted_sales().first() else continue
-
-    // Each load is compared by itself, so one's surplus never explains another's shortage.
-    compared = compare(sale.lines)
-    loads.push(LoadResult {
-      id,
-      buyer: load.buyer,
-      sent_on: load.sent_on,
-      totals: compared.totals(),
-    })
-
-    for family_id in family_ids { all_moves.append(moves_in(compared, family_id)) }
+  // The chart has one bar for each load that has a sale here, and it's made from just those.
+  claim every id: Int {
+    result.loads.count(it => it.id == id) == if counted.any(it => it.load_id == id) { 1 } else { 0 }
   }
 
-  loads.sort_by(load => load.sent_on)
+  claim every load in result.loads {
+    is_sum_of(load.totals, counted.filter(it => it.load_id == load.id))
+  }
+
+  var all_moves = List<Move>()
+  for it in counted {
+    compared = compare(it.sale.lines)
+    for family_id in it.sale.family_ids() { all_moves.append(moves_in(compared, family_id)) }
+  }
+
   Report {
-    totals: add_up(loads.map(it => it.totals)),
-    buyers: by_buyer(loads),
+    totals: total_of(counted),
+    loads: by_load(counted),
+    buyers: by_buyer(counted),
     costliest: costliest(all_moves),
-    loads,
   }
 }
 
@@ -85,26 +128,51 @@ fn Period.has(self, day: time.Date, today: time.Date) -> Bool {
   }
 }
 
-fn by_buyer(loads: [LoadResult]) -> List<BuyerResult> {
-  claim every buyer in result { buyer.sums_up(loads) }
-  claim every figure: Figure {
-    result.sum(it => figure.of(it.totals)) == loads.sum(it => figure.of(it.totals))
+fn by_load(counted: [CountedSale]) -> List<LoadResult> {
+  claim every id: Int {
+    result.count(it => it.id == id) == if counted.any(it => it.load_id == id) { 1 } else { 0 }
   }
 
-  groups = loads.group_by(load => names.key_of(load.buyer))
+  claim every load in result {
+    is_sum_of(load.totals, counted.filter(it => it.load_id == load.id))
+  }
+
+  bars = counted.group_by(it => it.load_id).map((id, sold) => LoadResult {
+    id,
+    buyers: names.distinct(sold.map(it => Text(it.sale.buyer))),
+    sold_on: sold[0].sale.sold_on,
+    totals: total_of(sold),
+  })
+
+  bars.sorted_by(it => it.sold_on)
+}
+
+fn by_buyer(counted: [CountedSale]) -> List<BuyerResult> {
+  claim every buyer in result { buyer.sums_up(counted) }
+  claim every figure: Figure {
+    result.sum(it => figure.of(it.totals)) == counted.sum(it => figure.of(it.totals))
+  }
+
+  groups = counted.group_by(it => names.key_of(it.sale.buyer))
   buyers = groups.map((_, theirs) => BuyerResult {
-    buyer: theirs[0].buyer,
-    load_count: theirs.size,
-    totals: add_up(theirs.map(it => it.totals)),
+    buyer: theirs.sorted_by(it => it.sale.sold_on)[0].sale.buyer,
+    load_count: Set.of(theirs.map(it => it.load_id)).size,
+    totals: total_of(theirs),
   })
 
   prove every figure: Figure {
-    buyers.sum(it => figure.of(it.totals)) == loads.sum(it => figure.of(it.totals))
+    buyers.sum(it => figure.of(it.totals)) == counted.sum(it => figure.of(it.totals))
   } by {
-    sum_by_groups(loads, load => names.key_of(load.buyer), groups, it => figure.of(it.totals))
+    sum_by_groups(counted, it => names.key_of(it.sale.buyer), groups, it => figure.of(it.totals))
   }
 
   buyers.sorted_by(it => -it.totals.weighed_in)
+}
+
+fn total_of(counted: [CountedSale]) -> Totals {
+  claim is_sum_of(result, counted)
+
+  add_up(counted.map(it => it.totals))
 }
 
 // Merges the downgrades and losses that are between the same grades, and keeps the worst.
@@ -126,19 +194,12 @@ fn costliest(all_moves: [Move]) -> List<Move> {
 
 // ## For the claims
 
-spec fn is_sum_of(totals: Totals, loads: [LoadResult]) -> Bool {
-  every figure: Figure { figure.of(totals) == loads.sum(it => figure.of(it.totals)) }
+spec fn is_sum_of(totals: Totals, counted: [CountedSale]) -> Bool {
+  every figure: Figure { figure.of(totals) == counted.sum(it => figure.of(it.totals)) }
 }
 
-// Whether this row has all of its buyer's loads, and nobody else's.
-spec fn BuyerResult.sums_up(self, loads: [LoadResult]) -> Bool {
-  theirs = loads.filter(it => names.key_of(it.buyer) == names.key_of(@buyer))
-  @load_count == theirs.size and is_sum_of(@totals, theirs)
-}
-
-spec fn LoadResult.is_of(self, load: Load) -> Bool {
-  @buyer == load.buyer
-    and @sent_on == load.sent_on
-    and load.sales.first() is some(sale)
-    and @totals == compare(sale.lines).totals()
+// Whether this row has all of its buyer's sales, and nobody else's, and counts each load once.
+spec fn BuyerResult.sums_up(self, counted: [CountedSale]) -> Bool {
+  theirs = counted.filter(it => names.key_of(it.sale.buyer) == names.key_of(@buyer))
+  @load_count == Set.of(theirs.map(it => it.load_id)).size and is_sum_of(@totals, theirs)
 }

@@ -1,14 +1,16 @@
 import calls { Edit }
-import test_tabs { css }
+import test_tabs { BrowserTab, css }
 import server/scenarios { TestClient }
 import ../share/comparison { Line }
 import ../share/moves { Fate }
 import ../share/sales { Sale }
 import ../share/values { Kilograms, Name, Price }
 import ./helpers {
-  bundle, cardboard, clear_bottles, day, hand_in, mixed_plastic, new_group, rows, tally, weigh,
+  add_sale, bundle, cardboard, clear_bottles, day, glass, glass_bottles, hand_in, iron, plastic,
+  mixed_plastic, new_group, rows, tally, weigh,
 }
 import ./main { play }
+import ./selling { with_one_sale, with_three_sales, with_two_sales }
 import ./weighing { BuyerLine, Form }
 
 test "the last 90 days end today" {
@@ -30,7 +32,7 @@ test "a load that's weighed before its date is among the recent ones" {
 }
 
 test "buyers whose names differ only in case or spacing count as one" {
-  names: List<Text> = [
+  spellings: List<Name> = [
     "Pak Joko",
     " pak JOKO ",
     "Pak  Joko",
@@ -38,10 +40,9 @@ test "buyers whose names differ only in case or spacing count as one" {
     "PakJoko",
     "Pak Jono",
   ]
-  loads = names.map(buyer => LoadResult {
-    id: 1,
-    buyer,
-    sent_on: day("2027-01-10"),
+  loads = List.filled_by(spellings.size, load_id => CountedSale {
+    load_id,
+    sale: Sale { number: 1, buyer: spellings[load_id], sold_on: day("2027-01-10"), lines: [] },
     totals: compare([]).totals(),
   })
 
@@ -59,7 +60,7 @@ test "the overview adds up the weighed loads of the period that's chosen"
     with scenarios, test_tabs {
   play(() => {
     (sri, ani, _) = new_group()
-    expect ani.open_tab("/").is_visible("No load from this period has the buyer's weights yet.")
+    expect ani.open_tab("/").is_visible("No sale is dated in this period.")
     for (buyer, on) in [
       ("pak joko ", "2027-02-20"), ("Pak Joko", "2027-01-10"), ("UD Maju", "2026-12-20"),
       ("UD Maju", "2025-06-01"),
@@ -106,6 +107,70 @@ test "the overview adds up the weighed loads of the period that's chosen"
       tab.click(period)
       expect tab.texts(css(".trend small")).join(", ") == dates
     }
+  })
+}
+
+fn buyers(tab: BrowserTab) -> List<Text> { rows(tab, "tbody tr > *", 7) }
+fn bars(tab: BrowserTab) -> List<Text> { rows(tab, ".trend b, .trend small", 2) }
+fn unsold_now(tab: BrowserTab) -> List<Text> { tab.texts(css("#unsold :is(dt, .number, a)")) }
+
+test "the overview shows what's unsold now, whatever the period" with scenarios, test_tabs {
+  play(() => {
+    (sri, ani) = with_one_sale()
+    tab = ani.open_tab("/?period=this_year")
+    expect tab.is_visible("No sale is dated in this period.")
+    expect unsold_now(tab).join(", ")
+      == "Paper, 104 kg, Load 1 (104 kg), Metal, 14 kg, Load 1 (14 kg), Glass, 22 kg, Load 1 (22 kg)"
+
+    _ = bundle(sri, [hand_in(ani, [(iron, 500)])])
+    second =
+      bundle(sri, [hand_in(ani, [(clear_bottles, 1), (cardboard, 2), (helpers.mixed_paper, 4)])])
+    weigh(sri, second, [(clear_bottles, 1)], families: [plastic])
+    tab.visit("/?period=last_year")
+    expect unsold_now(tab)[..6]
+      == ["Paper", "110 kg", "Load 1 (104 kg)", "Load 3 (6 kg)", "Metal", "14 kg"]
+    tab.click("Load 3 (6 kg)")
+    expect tab.address() == "/loads/3"
+  })
+}
+
+test "the overview counts each sale under its own buyer and date" with scenarios, test_tabs {
+  play(() => {
+    tab = with_two_sales().1.open_tab("/?period=last_year")
+    expect buyers(tab) == ["Joko | 1 | 70 kg | 8.6% | 2.9% | Rp207,000 | 90%"]
+    expect bars(tab) == ["11.4% | Dec 28"]
+    tab.click("This year")
+    expect buyers(tab) == ["Budi | 1 | 118 kg | 8.5% | 3.4% | Rp225,000 | 92.5%"]
+    expect bars(tab) == ["11.9% | Jan 5"]
+    expect tab.texts(css(".differences .dot"))
+      == ["Cardboard bought as Mixed paper", "Cardboard lost"]
+  })
+}
+
+test "a load with several sales has one bar, and counts once for each buyer"
+    with scenarios, test_tabs {
+  play(() => {
+    tab = with_three_sales().1.open_tab("/?period=all_time")
+    expect buyers(tab) == [
+      "Budi | 1 | 118 kg | 8.5% | 3.4% | Rp225,000 | 92.5%",
+      "Joko | 1 | 92 kg | 6.5% | 3.3% | Rp217,500 | 90.2%",
+    ]
+    expect tally(tab).last() == "Sold for | Rp442,500" and unsold_now(tab).is_empty()
+    expect bars(tab) == ["11% | Dec 28"]
+    expect tab.is_visible("Load 1, Joko, Budi: 7.6% downgraded, 3.3% lost")
+  })
+}
+
+test "a period whose only sale had nothing weighed in still has its chart"
+    with scenarios, test_tabs {
+  play(() => {
+    (sri, ani, _) = new_group()
+    weigh(sri, bundle(sri, [hand_in(ani, [(cardboard, 1)], on: "2026-12-20")], on: "2026-12-28"), [
+      (cardboard, 1),
+    ])
+    add_sale(sri, 1, "Budi", "2027-01-05", [glass], [(glass_bottles, 3, 500)])
+    tab = ani.open_tab("/?period=this_year")
+    expect bars(tab) == ["0% | Jan 5"] and tally(tab).last() == "Sold for | Rp1,500"
   })
 }
 
@@ -159,10 +224,12 @@ table Spelling | typed: Name  | who: Int {
 type Small = Int where 0 <= it <= 9
 data SampleLine { price: Small, usual_price: Small, weighed_in: Small, weighed_out: Small }
 
+data SampleSale { buyer: Spelling, days_later: Small, is_last_year: Bool }
+
+// Without a `second` sale, the first has both families.
 data SampleLoad {
-  buyer: Spelling,
-  days_later: Small,
-  is_last_year: Bool,
+  first: SampleSale,
+  second: SampleSale?,
   is_reopened: Bool,
   lines: [SampleLine; 6],
 }
@@ -175,30 +242,57 @@ fn lines_of(sample: SampleLoad) -> List<Line> {
   })
 }
 
+data Sold { load_id: Int, who: Int, sale: Sale }
+
+fn sales_of(load_id: Int, sample: SampleLoad) -> List<Sold> {
+  lines = lines_of(sample)
+  second = sample.second else return [sold(load_id, 1, sample.first, lines)]
+  [sold(load_id, 1, sample.first, lines[..3]), sold(load_id, 2, second, lines[3..])]
+}
+
+fn sold(load_id: Int, number: Int, sample: SampleSale, lines: [Line]) -> Sold {
+  sold_on = day("{if sample.is_last_year { 2026 } else { 2027 }}-01-1{sample.days_later}")
+  Sold {
+    load_id,
+    who: sample.buyer.who,
+    sale: Sale { number, buyer: sample.buyer.typed, sold_on, lines },
+  }
+}
+
 // Its first figures were a slip, and have been corrected.
-fn saved_load(sample: SampleLoad) -> Load {
-  year = if sample.is_last_year { 2026 } else { 2027 }
-  (buyer, sent_on) = (sample.buyer.typed, day("{year}-01-1{sample.days_later}"))
-  sale = Sale { number: 1, buyer, sold_on: sent_on, lines: lines_of(sample) }
-  slip = Sale { ..sale, lines: sale.lines.map(line => Line { ..line, weighed_out: 999 }) }
-  changes: List<state.Change> = [:sold(slip), :corrected(slip, sale)]
+fn saved_load(id: Int, sample: SampleLoad) -> Load {
+  sales = sales_of(id, sample).map(it => it.sale)
+  slip = Sale { ..sales[0], lines: sales[0].lines.map(line => Line { ..line, weighed_out: 999 }) }
+  changes: List<state.Change> = [:sold(slip), :corrected(slip, sales[0])]
   history = changes.map(change => state.Entry { change, made_by: "sri", made_at: Moment.epoch() })
-  Load { buyer, sent_on, note: "", is_open: sample.is_reopened, sales: [sale], history }
+  Load {
+    buyer: slip.buyer,
+    sent_on: slip.sold_on,
+    note: "",
+    is_open: sample.is_reopened,
+    sales,
+    history,
+  }
 }
 
-// Returns this year's report, and the samples that should count toward it.
-fn report_on(samples: [SampleLoad]) -> (Report, List<SampleLoad>) {
-  var saved = Map<Int, Load>()
-  for id, sample in samples { saved[id] = saved_load(sample) }
-  counted = samples.filter(it => not it.is_last_year and not it.is_reopened)
-  (report(saved, [0, 1], :this_year, day("2027-03-01")), counted)
+// Returns this year's report, and the sales that should count toward it.
+fn report_on(samples: [SampleLoad]) -> (Report, List<Sold>) {
+  var saved = Map<Int, Load>(), counted = List<Sold>()
+  for id, sample in samples {
+    saved[id] = saved_load(id, sample)
+    if not sample.is_reopened {
+      counted.append(sales_of(id, sample).filter(it => it.sale.sold_on.year == 2027))
+    }
+  }
+
+  (report(sales_in(saved, :this_year, day("2027-03-01"))), counted)
 }
 
-// With its families renamed, no load can explain another, so one comparison gives their sum.
-fn totals_of(samples: [SampleLoad]) -> Totals {
+// With its families renamed, no sale can explain another, so one comparison gives their sum.
+fn totals_of(counted: [Sold]) -> Totals {
   var lines = List<Line>()
-  for i, sample in samples {
-    lines.append(lines_of(sample).map(it => Line { ..it, family_id: it.family_id + 2 * i }))
+  for i, one in counted {
+    lines.append(one.sale.lines.map(it => Line { ..it, family_id: it.family_id + 2 * i }))
   }
 
   compare(lines).totals()
@@ -206,18 +300,23 @@ fn totals_of(samples: [SampleLoad]) -> Totals {
 
 type SampleLoads = List<SampleLoad> where it.size <= 24
 
-test "a report adds up any loads, in all and by buyer, and puts them in order" (
+test "a report adds up any loads, in all, by load and by buyer, and puts them in order" (
   samples: SampleLoads,
 ) {
   (found, counted) = report_on(samples)
   expect found.totals == totals_of(counted)
-  expect found.loads.map(it => it.sent_on) == counted.map(it => saved_load(it).sent_on).sorted()
+  by_id = counted.group_by(it => it.load_id)
+  expect found.loads.map(it => (it.sold_on, it.id, it.totals))
+    == by_id
+      .map((id, its) => (its[0].sale.sold_on, id, totals_of(its)))
+      .sorted_by(it => (it.0, it.1))
   expect found.buyers == found.buyers.sorted_by(it => -it.totals.weighed_in)
-  expect found.buyers.size == Set.of(counted.map(it => it.buyer.who)).size
+  expect found.buyers.size == Set.of(counted.map(it => it.who)).size
   for sample in counted {
-    theirs = counted.filter(it => it.buyer.who == sample.buyer.who)
-    listed = found.buyers.filter(row => theirs.any(it => it.buyer.typed == row.buyer))
-    expect listed.map(it => (it.load_count, it.totals)) == [(theirs.size, totals_of(theirs))]
+    theirs = counted.filter(it => it.who == sample.who)
+    listed = found.buyers.filter(row => theirs.any(it => it.sale.buyer == row.buyer))
+    load_count = by_id.count((_, its) => its.any(it => it.who == sample.who))
+    expect listed.map(it => (it.load_count, it.totals)) == [(load_count, totals_of(theirs))]
   }
 }
 
@@ -226,7 +325,7 @@ test "what cost us most is the six worst differences, each added up over the loa
 ) {
   (found, counted) = report_on(samples)
   costs = counted
-    .map(it => compare(lines_of(it)))
+    .map(it => compare(it.sale.lines))
     .flat_map(compared => moves_in(compared, 0) + moves_in(compared, 1))
     .filter(it => it.fate is :downgraded | :lost)
 

@@ -246,7 +246,6 @@
   "text: Of its worth": "Dari nilainya",
   "text: The latest loads": "Muatan terakhir",
   "text: How much of each was downgraded or lost.": "Bagian tiap muatan yang turun kelas atau susut.",
-  "text: No load from this period has the buyer's weights yet.": "Belum ada muatan dengan timbangan pengepul pada periode ini.",
   "text: What cost us most": "Kerugian terbesar",
   "text: All that was lost was priced at Rp0.": "Semua yang susut dihargai Rp0.",
   "text: Nothing was downgraded or lost.": "Tidak ada yang turun kelas atau susut.",
@@ -400,5 +399,7 @@
   "text: Each load is a bundle of sheets that's sold to one buyer or several.": "Setiap muatan adalah gabungan setoran yang dijual ke satu atau beberapa pengepul.",
   "text: Partly sold": "Terjual sebagian",
   "site/src/to_do_list.Say.to_sell: Sell the remaining {weight}": "Jual sisa {weight}",
-  "text: Filter by buyer": "Saring menurut pengepul"
+  "text: Filter by buyer": "Saring menurut pengepul",
+  "text: Unsold now": "Belum terjual saat ini",
+  "text: No sale is dated in this period.": "Tidak ada penjualan pada periode ini."
 }

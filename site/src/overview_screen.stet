@@ -11,11 +11,13 @@ import ./parts { Heading }
 import ./period_report { PeriodReport }
 import ./sheets_screen { HandInLink }
 import ./to_do_list { ToDoList }
+import ./unsold_list { UnsoldList }
 
 view OverviewScreen(edit period: Period = :last_90_days) at "/" in Shell {
   live me = await Server.account.me()
   live waiting = await Server.to_do.mine()
   live report = await Server.results.over(@period)
+  live unsold = await Server.results.unsold()
   live families = await Server.materials.list()
 
   <Heading
@@ -28,6 +30,7 @@ view OverviewScreen(edit period: Period = :last_90_days) at "/" in Shell {
   if @families.is_empty() {
     <NoMaterials may_edit={@me.role is :coordinator}/>
   } else {
+    <UnsoldList unsold={@unsold} families={@families}/>
     <tabs.Tabs
       id="period"
       aria-label={translate("Period")}

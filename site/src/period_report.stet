@@ -20,7 +20,7 @@ pub view PeriodReport(report: Report, families: [Family]) {
   if report.loads.is_empty() {
     <div class="empty">
       <Icon name={icons.scale}/>
-      <p>{translate("No load from this period has the buyer's weights yet.")}</p>
+      <p>{translate("No sale is dated in this period.")}</p>
     </div>
     return
   }
@@ -61,7 +61,9 @@ view Trend(loads: [LoadResult]) {
   </div>
 }
 
+// A load's only sale in a period may be of a family that nobody collected.
 fn parts_per_million(grams: Int, load: LoadResult) -> Int {
+  if load.totals.weighed_in == 0 { return 0 }
   grams * 1_000_000 / load.totals.weighed_in
 }
 
@@ -73,7 +75,7 @@ view Bar(load: LoadResult, tallest: Int) {
   live label = say(
     :load(
       load_title(load.id),
-      load.buyer,
+      load.buyers.join(", "),
       share(@totals.downgraded, @whole),
       share(@totals.lost, @whole),
     )
@@ -89,7 +91,7 @@ view Bar(load: LoadResult, tallest: Int) {
       class="lost"
       style.height="{parts_per_million(@totals.lost, load) * bar_height / tallest}px"
     ></span>
-    <small>{locale.date(load.sent_on, :month_and_day)}</small>
+    <small>{locale.date(load.sold_on, :month_and_day)}</small>
   </a>
 }
 
