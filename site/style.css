@@ -14,6 +14,11 @@ small { color: var(--muted-foreground) }
 .input > input { min-width: 0; text-align: end; font-variant-numeric: tabular-nums }
 .input > span { padding-inline: .3rem; color: var(--muted-foreground) }
 
+/* A table with no pages gives every column one width, whatever it holds. This fits each to its words. */
+.fitted table { table-layout: auto; min-width: 0 }
+.fitted thead * { white-space: normal }
+.fitted thead button { height: auto; padding-block: .35rem; text-align: inherit }
+
 /* Signing in */
 .signed-out { visibility: hidden }
 .sign-in-again { width: 26rem; border: 0; background: none; box-shadow: none }

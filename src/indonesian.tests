@@ -2,7 +2,10 @@
 import test_tabs { BrowserTab, css, open_blank_tab }
 import server/scenarios
 import ./account { signed_in }
-import ./helpers { bundle, cardboard, hand_in, mixed_paper, tally, weigh }
+import ./helpers {
+  add_sale, bundle, cardboard, glass_bottles, hand_in, iron, metal, mixed_paper, paper, reopen,
+  tally, weigh,
+}
 import ./main { play }
 
 with scenarios, test_tabs
@@ -86,6 +89,77 @@ test "no screen is wider than a small phone" {
     ] {
       tab.visit(address)
       expect not tab.overflows_horizontally(css("main"))
+    }
+  })
+}
+
+// Load 1 has two sales with long names and large figures, and some of it is unsold.
+fn sell_in_parts() {
+  sri = signed_in("sri")
+  _ = bundle(
+    sri,
+    [hand_in(sri, [(cardboard, 4321.567), (iron, 4321.567), (glass_bottles, 1234.567)])],
+    "UD Sumber Rejeki Abadi Sentosa",
+  )
+  weigh(sri, 1, [(cardboard, 2000.125), (mixed_paper, 1200.125)], families: [paper])
+  add_sale(
+    sri,
+    1,
+    "CV Logam Mulia Jaya Makmur Bersama",
+    "2027-03-01",
+    [metal],
+    [(iron, 4000.125, 40_000)],
+  )
+}
+
+test "the screens of a load with several sales are in Indonesian, and fit a small phone" {
+  set_time_limit(2m)
+  play(() => {
+    tab = sris_phone()
+    sell_in_parts()
+    tab.resize(360, 700)
+    for (address, words) in [
+      ("/", "Belum terjual saat ini"),
+      ("/loads", "Terjual sebagian"),
+      ("/loads/1", "Batalkan Penjualan 2"),
+      ("/loads/1/weigh?sale=2", "Kertas (di penjualan lain)"),
+      ("/loads/1/sell", "Kelompok dalam penjualan ini"),
+    ] {
+      tab.visit(address)
+      expect tab.is_visible(words) and not tab.overflows_horizontally(css("main"))
+    }
+
+    tab.type("Pengepul", "Tini")
+    for label in ["Kaca", "Simpan"] { tab.click(label) }
+    expect tab.is_visible(
+      "Penjualan ke Tini tidak punya timbang masuk maupun timbang keluar. Centang kelompok yang dijual."
+    )
+
+    reopen(signed_in("sri"), 1)
+    for address in ["/loads/1", "/loads/1/weigh"] {
+      tab.visit(address)
+      expect not tab.overflows_horizontally(css("main"))
+    }
+  })
+}
+
+test "at 1,200 pixels, no table cuts off a heading or a figure, in either language" {
+  set_time_limit(2m)
+  play(() => {
+    tab = sris_phone()
+    sell_in_parts()
+    tab.resize(1_200, 800)
+    for language in ["id", "en"] {
+      for address in ["/", "/loads", "/loads/1"] {
+        tab.visit("{address}?lang={language}")
+        expect tab.count(css("thead th")) == 7
+
+        // A heading's button sticks out into the table's margin, so it's measured in place of its
+        // cell.
+        for part in [".data-table", "th:not(:has(button)), th button, th span", "td"] {
+          expect not tab.overflows_horizontally(css(part))
+        }
+      }
     }
   })
 }

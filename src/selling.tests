@@ -292,7 +292,7 @@ test "the list names all of a load's buyers, finds it by any of them, and says i
     tab = ani.open_tab("/loads")
     expect rows(tab, "tbody tr > *", 7) == [
       "Load 2 | Feb 28, 2027 | Tini | 2 kg | 0 kg | 0 kg | Rp8,000",
-      "Load 1 | Dec 28, 2026 | Joko, Budi | 210 kg | 16 kg | 6 kg | Partly sold Rp432,000",
+      "Load 1 | Dec 28, 2026 | Joko, Budi | 210 kg | 16 kg | 6 kg | Rp432,000 Partly sold",
     ]
 
     buyer = each("Joko", "Budi")

@@ -401,5 +401,6 @@
   "site/src/to_do_list.Say.to_sell: Sell the remaining {weight}": "Jual sisa {weight}",
   "text: Filter by buyer": "Saring menurut pengepul",
   "text: Unsold now": "Belum terjual saat ini",
-  "text: No sale is dated in this period.": "Tidak ada penjualan pada periode ini."
+  "text: No sale is dated in this period.": "Tidak ada penjualan pada periode ini.",
+  "text: A family that's in no sale stays unsold. If one has really vanished, tick it and enter 0 kg.": "Kelompok yang tidak masuk penjualan mana pun tetap belum terjual. Jika benar-benar hilang, centang lalu isi 0 kg."
 }

@@ -74,7 +74,7 @@ view GradeTable(sales: [Sale], families: [Family]) {
     .sorted_by(it => (it.line.family_id, it.line.rank()))
     .map(outcome => GradeRow { grade: grade_name(families, outcome.line.grade_id), outcome })
   live columns = [
-    column("grade", translate("Grade"), width: 160),
+    column("grade", translate("Grade"), cell_class: "wrap"),
     column("outcome.line.price", translate("Price per kg")),
     column("outcome.line.weighed_in", translate("Weighed in")),
     column("outcome.line.weighed_out", translate("Weighed out")),
@@ -89,7 +89,7 @@ view GradeTable(sales: [Sale], families: [Family]) {
     table={@table}
     label={translate("Grade by grade")}
     cards={false}
-    class="pin-first"
+    class="pin-first fitted"
     cell={GradeCell}
   />
 }

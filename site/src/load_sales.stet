@@ -31,16 +31,18 @@ fn family_names(sale: Sale, families: [Family]) -> Text {
 pub view SaleHeader(load: Load, sale: Sale, families: [Family]) {
   <header>
     <hgroup><h2>{sale_byline(sale)}</h2><p>{family_names(sale, families)}</p></hgroup>
-    if load.may_manage and not load.is_open {
-      <a
-        class="button ghost small"
-        href="/loads/{load.id}/weigh?sale={sale.number}"
-        aria-label={say(:correct(sale_title(sale.number)))}
-      >
-        {translate("Correct")}
-      </a>
+    if load.may_manage {
+      <div class="row">
+        <a
+          class="button small"
+          href="/loads/{load.id}/weigh?sale={sale.number}"
+          aria-label={say(:correct(sale_title(sale.number)))}
+        >
+          {translate("Correct")}
+        </a>
+        if sale.number != 1 { <CancelButton load_id={load.id} sale={sale}/> }
+      </div>
     }
-    if load.may_manage and sale.number != 1 { <CancelButton load_id={load.id} sale={sale}/> }
   </header>
 }
 
@@ -65,7 +67,7 @@ view CancelButton(load_id: Int, sale: Sale) {
   live decision = calls.deciding_on(sale)
 
   <button
-    class="ghost small"
+    class="small"
     aria-label={say(:cancel(sale_title(sale.number)))}
     on.click={
       is_sure = await dialog.confirm(

@@ -109,10 +109,10 @@ view LoadCell(row: LoadRow, field: Text) {
     "load.totals.downgraded" => "{load.totals.map(it => kg(it.downgraded)) else "–"}"
     "load.totals.lost" => "{load.totals.map(it => kg(it.lost)) else "–"}"
     else => if load.totals is some(totals) {
+      "{money(totals.paid)} "
       if load.unsold_grams > 0 {
-        <span class="badge warning">{translate("Partly sold")}</span> " "
+        <div><span class="badge warning">{translate("Partly sold")}</span></div>
       }
-      "{money(totals.paid)}"
     } else {
       <span class="badge warning">{translate("Not weighed yet")}</span>
     }

@@ -97,7 +97,7 @@ view Bar(load: LoadResult, tallest: Int) {
 
 view Buyers(buyers: List<BuyerResult>) {
   live columns = [
-    column("buyer", translate("Buyer"), width: 200),
+    column("buyer", translate("Buyer"), cell_class: "wrap"),
     column("load_count", translate("Loads")),
     column("totals.weighed_in", translate("Weighed in")),
     column("downgraded", translate("Downgraded"), numeric: true, has_data: false),
@@ -107,7 +107,7 @@ view Buyers(buyers: List<BuyerResult>) {
   ]
   live table = data_table.table(buyers, it => copy it.buyer, @columns, is_paged: false)
 
-  <data_table.Table table={@table} label={translate("Buyers")} cell={BuyerCell}/>
+  <data_table.Table table={@table} label={translate("Buyers")} class="fitted" cell={BuyerCell}/>
 }
 
 view BuyerCell(result: BuyerResult, field: Text) {

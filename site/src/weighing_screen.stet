@@ -199,6 +199,11 @@ view SaleFields(
         {if is_elsewhere { say(:sold_elsewhere(family.name)) } else { family.name }}
       </label>
     }
+    <small>
+      {translate(
+        "A family that's in no sale stays unsold. If one has really vanished, tick it and enter 0 kg."
+      )}
+    </small>
   </fieldset>
   <div class="cards">
     for family in families if is_ticked(@sale, family) {
