@@ -20,6 +20,7 @@ import ./results
 import ./sheet_entry { FormLine, SheetForm }
 import ./sheets { Stage }
 import ./state { Change }
+import ./to_do
 import ./weighing { BuyerLine, Form, SaleForm }
 
 // Each grade's id, and its family's.
@@ -39,9 +40,15 @@ type Pick = Int where 0 <= it < 12
 
 type SheetStep = change(Weights) | withdraw | accept | send_back | take_out | add_to(Pick)
 
+// What's typed for a sale, apart from its figures.
+data Terms { buyer: Pick, date: Pick, families: Pick }
+
+// A load has two families here, so it has at most two sales.
 type LoadStep =
-  | weigh(Figures, blank: Pick)
-  | weigh_again
+  | weigh(sale: Pick, terms: [Terms; 2], figures: Figures, blank: Pick)
+  | weigh_again(Pick)
+  | add_sale(terms: Terms, figures: Figures, blank: Pick)
+  | cancel(Pick)
   | edit_details(buyer: Pick, date: Pick)
   | reopen
   | unbundle
@@ -68,6 +75,7 @@ data PlainLoad {
   details: Details,
   is_open: Bool = true,
   sales: List<Sale> = [],
+  last_sale_number: Int = 0,
   history: List<Change> = [],
 }
 
@@ -99,19 +107,28 @@ test "the server accepts and saves just what a plain model does" (steps: Steps) 
   })
 }
 
-// These leave a weighed load, an open one, two accepted sheets and a new one, so that every kind of
-// step has something to work on. They use the largest weights and prices that are allowed.
+// These leave a load with two sales, an open one, a partly sold one, a reopened one with two sales,
+// two accepted sheets and a new one, so that every kind of step has something to work on. They use
+// the largest weights and prices that are allowed.
 fn first_steps() -> List<Step> {
   most: SheetWeight = Kilograms { grams: 5_000_000 }
   weighed: LoadWeight = Kilograms { grams: 50_000_000 }
   var steps = List<Step>()
-  for i in 0..6 { steps.push(:hand_in(i, [most, none, most, none])) }
-  for i in 0..5 { steps.push(:on_sheet(i, :accept)) }
-  steps.extend([
-    :bundle(0, 1),
-    :bundle(2, 2),
-    :on_load(0, :weigh([(weighed, 1_000_000); 4], blank: 1)),
-  ])
+  for i in 0..8 { steps.push(:hand_in(i, [most, none, most, none])) }
+  for i in 0..7 { steps.push(:on_sheet(i, :accept)) }
+  steps.extend([:bundle(0, 1), :bundle(2, 2), :bundle(3, 3), :bundle(4, 4)])
+  figures: Figures = [(weighed, 1_000_000); 4]
+  (plastic, paper) =
+    (Terms { buyer: 0, date: 0, families: 0 }, Terms { buyer: 1, date: 1, families: 1 })
+  for at in [0, 2, 3] {
+    steps.push(:on_load(at, :weigh(0, [plastic; 2], figures, blank: 1)))
+  }
+
+  for at in [0, 3] {
+    steps.push(:on_load(at, :add_sale(paper, figures, blank: 4)))
+  }
+
+  steps.push(:on_load(3, :reopen))
   steps
 }
 
@@ -210,15 +227,29 @@ fn Group.on_sheet(edit self, at: Int, step: SheetStep) {
 fn Group.on_load(edit self, at: Int, step: LoadStep) {
   id = copy @loads[at].id
   match step {
-    :weigh(figures, blank) => @weigh(at, figures, blank)
-    :weigh_again => {
+    :weigh(pick, terms, figures, blank) => {
+      numbers = @loads[at].saved_together(pick)
+      @weigh(at, List.filled_by(numbers.size, i => terms[i].form(numbers[i])), figures, blank)
+    }
+    :weigh_again(pick) => {
+      saved = @sri.send(Server.weighing.saved_form(id, @loads[at].saved_together(pick)[0]))
       var figures: Figures = [(Kilograms { grams: 0 }, 0); 4]
-      for line in @sri.send(Server.weighing.saved_form(id, 1)).lines {
+      for line in saved.lines {
         i = grades.find_where(it => it.0 == line.grade_id) else continue
         figures[i] = (line.weight else Kilograms { grams: 0 }, line.price)
       }
 
-      @weigh(at, figures, blank: 4)
+      @weigh(at, saved.sales, figures, blank: 4)
+    }
+    :add_sale(terms, figures, blank) => @add_sale(at, terms, figures, blank)
+    :cancel(pick) => {
+      edit plain = @loads[at]
+      if plain.sales.is_empty() { return }
+      position = (pick + 1) % plain.sales.size
+      reply = @sri.post_call(Server.weighing.cancel_sale(id, Seen.of(plain.sales[position])))
+      if works_if(position > 0, reply) {
+        plain.history.push(:cancelled(plain.sales.remove(position)))
+      }
     }
     :edit_details(buyer, date) => @edit_details(at, buyer, date)
     :reopen => {
@@ -266,20 +297,50 @@ fn Group.collected(self, load_id: Int) -> List<Int> {
   )
 }
 
+// Most of these are valid. The sheets are all from February 27.
+fn Terms.form(self, number: Int) -> SaleForm {
+  buyers: List<Name> = ["Pak Joko", "UD Maju"]
+  dates: [Str; 3] = ["2027-02-28", "2027-03-01", "2027-02-27"]
+  ticks: List<List<Int>> = [[1], [2], [1], [2], [2, 1]]
+  SaleForm {
+    number,
+    buyer: buyers[@buyer % 2],
+    sold_on: day(match @date {
+      10 => "2027-02-26"
+      11 => "2027-03-02"
+      else => dates[@date % 3]
+    }),
+    family_ids: if @families == 11 { [] } else { ticks[@families % 5] },
+  }
+}
+
+// The numbers of the sales that one form has.
+fn PlainLoad.saved_together(self, pick: Int) -> List<Int> {
+  if @sales.is_empty() { return [1] }
+  if @is_open { @sales.map(it => it.number) } else { [@sales[pick % @sales.size].number] }
+}
+
 // If `blank` is a grade's position, that weight isn't filled in.
-fn Group.weigh(edit self, at: Int, figures: Figures, blank: Int) {
-  id = copy @loads[at].id
-  collected = @collected(id)
-  var typed = List<BuyerLine>(), lines = List<Line>()
+fn typed_lines(figures: Figures, blank: Int) -> List<BuyerLine> {
+  lines = List.filled_by(4, i => BuyerLine {
+    grade_id: grades[i].0,
+    weighed_in: 1,
+    weight: if i == blank { none } else { figures[i].0 },
+    price: figures[i].1,
+  })
+
+  lines.reversed()
+}
+
+// Returns none if the sale should be refused, whatever other sales there are.
+fn Group.sale_from(self, load_id: Int, typed: SaleForm, figures: Figures, blank: Int) -> Sale? {
+  collected = @collected(load_id)
+  if collected.sum() == 0 or not (day("2027-02-27") <= typed.sold_on <= today()) { return none }
+  var lines = List<Line>()
   for i, (weight, price) in figures {
     ((grade_id, family_id), usual_price) = (grades[i], copy @usual_prices[i])
-    typed.insert(0, BuyerLine {
-      grade_id,
-      weighed_in: 1,
-      weight: if i == blank { none } else { weight },
-      price,
-    })
-
+    if not typed.family_ids.has(family_id) { continue }
+    if i == blank and collected[i] > 0 { return none }
     weighed_out: Size = if i == blank { 0 } else { weight.grams }
     if collected[i] + weighed_out > 0 {
       lines.push(Line {
@@ -293,13 +354,6 @@ fn Group.weigh(edit self, at: Int, figures: Figures, blank: Int) {
     }
   }
 
-  saved = @sri.send(Server.weighing.saved_form(id, 1))
-  change = Edit.of(saved, Form {
-    sales: [SaleForm { ..saved.sales[0], family_ids: [1, 2] }],
-    lines: typed,
-  })
-
-  is_complete = collected.sum() > 0 and (collected.get(blank) else 0) == 0
   is_unfair = lines.any(
     unsold => unsold.weighed_out == 0 and lines.any(it => {
       it.family_id == unsold.family_id
@@ -309,22 +363,82 @@ fn Group.weigh(edit self, at: Int, figures: Figures, blank: Int) {
     })
   )
 
-  is_allowed = is_complete and not is_unfair and @loads[at].details.sent_on <= today()
-  if not works_if(is_allowed, @sri.post_call(Server.weighing.save(id, 1, change))) { return }
-  edit plain = @loads[at]
-  if not plain.is_open and report_of(plain.sales[0].lines) == report_of(lines) { return }
-  sale = Sale { number: 1, buyer: plain.details.buyer, sold_on: plain.details.sent_on, lines }
-  plain.history.push(
-    if plain.sales.is_empty() {
-      :sold(sale)
-    } else if plain.is_open {
-      :closed_again(plain.sales, [sale])
-    } else {
-      :corrected(plain.sales[0], sale)
-    }
+  if is_unfair or lines.is_empty() { return none }
+  Sale { number: typed.number, buyer: typed.buyer, sold_on: typed.sold_on, lines }
+}
+
+fn has_family(sale: Sale, family_id: Int) -> Bool {
+  sale.lines.any(it => it.family_id == family_id)
+}
+
+fn takes_from(typed: SaleForm, other: Sale) -> Bool {
+  other.number != typed.number and typed.family_ids.any(id => has_family(other, id))
+}
+
+fn Group.weigh(edit self, at: Int, typed: [SaleForm], figures: Figures, blank: Int) {
+  PlainLoad { id, is_open, sales: earlier, .. } = copy @loads[at]
+  saving = typed.filter_map(it => @sale_from(id, it, figures, blank))
+  sales = (earlier.filter(sale => typed.all(it => it.number != sale.number)) + saving).sorted_by(
+    it => it.number
   )
-  plain.sales = [sale]
-  plain.is_open = false
+  is_allowed =
+    saving.size == typed.size and not typed.any(it => sales.any(sale => takes_from(it, sale)))
+
+  saved = @sri.send(Server.weighing.saved_form(id, typed[0].number))
+  change = Edit.of(saved, Form { sales: typed, lines: typed_lines(figures, blank) })
+  if not works_if(is_allowed, @sri.post_call(Server.weighing.save(id, typed[0].number, change))) {
+    return
+  }
+
+  edit plain = @loads[at]
+  match earlier.first_where(it => it.number == typed[0].number) {
+    none => {
+      plain.history.push(:sold(sales[0]))
+      plain.last_sale_number = 1
+    }
+    some(_) if is_open => plain.history.push(:closed_again(earlier, sales))
+    some(was) => {
+      now = saving[0]
+      if (was.buyer, was.sold_on, report_of(was.lines))
+          == (now.buyer, now.sold_on, report_of(now.lines)) {
+        return
+      }
+
+      plain.history.push(:corrected(was, now))
+    }
+  }
+
+  (plain.details.buyer, plain.details.sent_on) = (sales[0].buyer, sales[0].sold_on)
+  (plain.is_open, plain.sales) = (false, sales)
+}
+
+fn Group.add_sale(edit self, at: Int, terms: Terms, figures: Figures, blank: Int) {
+  PlainLoad { id, is_open, sales, last_sale_number, .. } = copy @loads[at]
+  typed = terms.form(last_sale_number + 1)
+  sale = @sale_from(id, typed, figures, blank)
+  is_allowed = sale is not none and not is_open and not sales.any(it => takes_from(typed, it))
+
+  // The number that's sent makes no difference.
+  form = Form { sales: [terms.form(1)], lines: typed_lines(figures, blank) }
+  change = Edit.of(@sri.send(Server.weighing.blank_form(id)), form)
+  if works_if(is_allowed, @sri.post_call(Server.weighing.add_sale(id, change)))
+      and sale is some(added) {
+    @loads[at].sales.push(added)
+    @loads[at].history.push(:sold(added))
+    @loads[at].last_sale_number += 1
+  }
+}
+
+// The grams of each grade that no sale of a weighed load has the family of.
+fn Group.unsold(self, plain: PlainLoad) -> List<Int> {
+  collected = @collected(plain.id)
+  List.filled_by(4, i => {
+    if plain.is_open or plain.sales.any(it => has_family(it, grades[i].1)) {
+      0
+    } else {
+      collected[i]
+    }
+  })
 }
 
 // Each line's figures, and whether any of it is downgraded. With only two grades in a family,
@@ -361,13 +475,16 @@ fn Group.expect_same(self) {
   // A volunteer asks for the loads, since they have to get the figures of sheets that they can't
   // see.
   ani = @volunteers[0]
-  expect ani.send(Server.loads.list()).map(it => (it.id, it.grams))
-    == @loads.map(it => (it.id, @collected(it.id).sum()))
+  expect ani.send(Server.loads.list()).map(it => (it.id, it.grams, it.unsold_grams))
+    == @loads.map(it => (it.id, @collected(it.id).sum(), @unsold(it).sum()))
+  expect @sri.send(Server.to_do.mine()).to_sell.map(it => it.id)
+    == @loads.filter(it => @unsold(it).sum() > 0).map(it => it.id)
   for plain in @loads {
     found = load(ani, plain.id)
     expect found.collected.map(it => (it.grade_id, it.grams)) == by_grade(@collected(plain.id))
     expect found.is_open == plain.is_open and found.sales == plain.sales
     expect found.details == plain.details
+    expect found.unsold.map(it => (it.grade_id, it.grams)) == by_grade(@unsold(plain))
     expect history(ani, plain.id).map(it => it.change) == plain.history
   }
 
@@ -375,4 +492,9 @@ fn Group.expect_same(self) {
   totals = ani.send(Server.results.over(:all_time)).totals
   expect totals.weighed_in == sold.sum(it => it.weighed_in)
   expect totals.paid == sold.sum(it => it.weighed_out * it.price)
+
+  // Every gram of a weighed load is on the overview once.
+  unsold = ani.send(Server.results.unsold()).sum(family => family.loads.sum(it => it.grams))
+  expect totals.in_grade + totals.downgraded + totals.lost + unsold
+    == @loads.filter(it => not it.is_open).sum(it => @collected(it.id).sum())
 }
