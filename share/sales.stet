@@ -19,7 +19,7 @@ pub fn Sale.totals(self) -> Totals { compare(@lines).totals() }
 // A load's totals.
 pub fn totals_of(sales: [Sale]) -> Totals {
   claim every figure: Figure {
-    figure.of(result) == sales.sum(sale => figure.of(compare(sale.lines).totals()))
+    figure.of(result) == sales.sum(sale => figure.of(sale.totals()))
   }
 
   add_up(sales.map(sale => sale.totals()))

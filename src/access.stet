@@ -60,7 +60,7 @@ pub fn own_sheets(db: State, member: Member) -> List<FoundSheet> {
 
 // Those of a load's sheets that the member may see.
 pub fn sheets_in_load(db: State, member: Member, load_id: Int) -> List<FoundSheet> {
-  read_sheets(member, db.sheets.all_with_key(it => it.load, load_id).to_list())
+  read_sheets(member, state.rows_in_load(db.sheets, load_id))
 }
 
 pub fn sheets_to_check(db: State, member: Member) -> List<FoundSheet> {

@@ -90,6 +90,12 @@ export mutation update(
   Details { buyer, sent_on, note } = details
   var sales = copy load.sales
   if not sales.is_empty() { (sales[0].buyer, sales[0].sold_on) = (buyer, sent_on) }
+  prove every i in 0..sales.size {
+    sales[i].number == load.sales[i].number and sales[i].lines == load.sales[i].lines
+  }
+
+  prove if state.are_apart(load.sales) { state.are_apart(sales) }
+  prove state.match_except(load.sales, sales, 1)
   var changed = state.Load { ..load, buyer, sent_on, note, sales }
 
   // A load has no history until its first sale.
@@ -105,7 +111,8 @@ export mutation update(
 // Deletes a load, which leaves its sheets ready for another.
 export mutation unbundle(staff: Staff, edit db: State, seen: Seen<Load>) {
   (coordinator, id) = (access.coordinator(staff), seen.value.id)
-  if not access.load(db, coordinator, id).history.is_empty() {
+  load = access.load(db, coordinator, id)
+  if not load.sales.is_empty() or not load.history.is_empty() {
     fail calls.invalid("This load has been weighed by its buyer, so it stays on record.")
   }
 

@@ -60,6 +60,8 @@ fn shown_weights(db: State, grams: Map<Int, Size>) -> List<sheets.Weight> {
 
 // The grams of each collected grade whose family is in no sale. An open load has none.
 pub fn unsold(db: State, load: state.Load, collected: Map<Int, Size>) -> Map<Int, Size> {
+  claim is_unsold_part(result, collected, load, db)
+
   var left = copy collected
   left.retain((grade_id, _) => {
     not load.is_open and not load.sales.any(sale => sale.covers(db.grade(grade_id).family_id))
@@ -107,4 +109,61 @@ pub fn summary(db: State, member: Member, id: Int, load: state.Load) -> Summary 
     unsold_grams: unsold(db, load, collected).values().sum(),
     totals,
   }
+}
+
+// ## For the claims
+
+spec fn is_unsold_part(
+  left: Map<Int, Size>,
+  collected: Map<Int, Size>,
+  load: state.Load,
+  db: State,
+) -> Bool {
+  every grade_id: Int {
+    is_sold = db.grades.row(grade_id) is some(grade)
+      and load.sales.any(sale => sale.lines.any(line => line.family_id == grade.family_id))
+    left.get(grade_id) == if load.is_open or is_sold { none } else { collected.get(grade_id) }
+  }
+}
+
+// The harm would be weight that's counted twice, or not at all. Every change keeps what this
+// requires of `db` (true_loads.stet and `State.invariants`).
+pub proof fn every_gram_is_in_one_place(
+  db: State,
+  id: Int,
+  load: state.Load,
+  collected: Map<Int, Size>,
+  unsold_grams: Map<Int, Size>,
+  grade_id: Int,
+) {
+  spec weights = state.weights_in(db.sheets, id)
+  spec grams = state.grams_of(weights, grade_id)
+
+  require db.has_true_loads(), state.are_apart(load.sales)
+  require identical(db.loads.row(id), some(load)), not load.is_open
+  require access.is_tally_of(collected, weights),
+    is_unsold_part(unsold_grams, collected, load, db),
+    grams > 0
+
+  claim if unsold_grams.get(grade_id) is some(left) {
+    left == grams and not load.sales.any(sale => has_grade(sale, grade_id))
+  } else {
+    any sale in load.sales {
+      sale.lines.any(line => line.grade_id == grade_id and line.weighed_in == grams)
+        and sale.lines.all_distinct(line => line.grade_id)
+        and load.sales.all(other => other.number == sale.number or not has_grade(other, grade_id))
+    }
+  }
+
+  state.sales_are_true(db, id, load)
+  prove weights.any(it => it.grade_id == grade_id and it.grams > 0)
+  prove collected.get(grade_id) == grams
+  prove every sale in load.sales {
+    db.grades.row(grade_id) is some(grade)
+      and sale.covers(grade.family_id) == has_grade(sale, grade_id)
+  }
+}
+
+spec fn has_grade(sale: Sale, grade_id: Int) -> Bool {
+  sale.lines.any(line => line.grade_id == grade_id)
 }

@@ -175,3 +175,14 @@ test "while a load is reopened, a sale can be cancelled, and a family can move t
     expect paid(tab) == ["Rp432,000", "Rp263,000", "Rp169,000"]
   })
 }
+
+test "a reopened load can be closed from the address of a sale that has been cancelled" {
+  play(() => {
+    (sri, _) = with_two_sales()
+    reopen(sri, 1)
+    cancel(sri, 1)
+    tab = sri.open_tab("/loads/1/weigh?sale=2")
+    tab.click("Save")
+    expect paid(tab) == ["Rp207,000"]
+  })
+}

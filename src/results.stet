@@ -62,12 +62,7 @@ fn sales_in(saved: Map<Int, Load>, period: Period, today: time.Date) -> List<Cou
   // It lists each sale of a weighed load once if it's dated in the period, and no others.
   claim every id: Int {
     every sale: Sale {
-      result.count(it => it.load_id == id and it.sale == sale)
-        == if saved.get(id) is some(load) and not load.is_open and period.has(sale.sold_on, today) {
-          load.sales.count(it => it == sale)
-        } else {
-          0
-        }
+      times_listed(result, id, sale) == times_counted(saved.get(id), sale, period, today)
     }
   }
 
@@ -76,10 +71,45 @@ fn sales_in(saved: Map<Int, Load>, period: Period, today: time.Date) -> List<Cou
 
   var counted = List<CountedSale>()
   for load_id, load in saved {
-    for sale in load.counted_sales() {
-      if period.has(sale.sold_on, today) {
-        counted.push(CountedSale { load_id, sale, totals: sale.totals() })
+    invariant every listed in counted { listed.totals == compare(listed.sale.lines).totals() }
+    invariant every id: Int {
+      every sale: Sale {
+        times_listed(counted, id, sale)
+          == if _rest.has(id) { 0 } else { times_counted(saved.get(id), sale, period, today) }
       }
+    }
+
+    counted.append(sales_of(load_id, load, period, today))
+  }
+
+  counted
+}
+
+fn sales_of(load_id: Int, load: Load, period: Period, today: time.Date) -> List<CountedSale> {
+  claim every listed in result { listed.totals == compare(listed.sale.lines).totals() }
+  claim every id: Int {
+    every sale: Sale {
+      times_listed(result, id, sale)
+        == if id == load_id { times_counted(load, sale, period, today) } else { 0 }
+    }
+  }
+
+  sales = load.counted_sales()
+  var counted = List<CountedSale>()
+  for done, sale in sales {
+    invariant every id: Int {
+      every other: Sale {
+        times_listed(counted, id, other)
+          == if id == load_id and period.has(other.sold_on, today) {
+            sales[..done].count(it => it == other)
+          } else {
+            0
+          }
+      }
+    }
+
+    if period.has(sale.sold_on, today) {
+      counted.push(CountedSale { load_id, sale, totals: sale.totals() })
     }
   }
 
@@ -137,12 +167,23 @@ fn by_load(counted: [CountedSale]) -> List<LoadResult> {
     is_sum_of(load.totals, counted.filter(it => it.load_id == load.id))
   }
 
-  bars = counted.group_by(it => it.load_id).map((id, sold) => LoadResult {
-    id,
-    buyers: names.distinct(sold.map(it => Text(it.sale.buyer))),
-    sold_on: sold[0].sale.sold_on,
-    totals: total_of(sold),
-  })
+  groups = counted.group_by(it => it.load_id)
+  prove every id, sold in groups { sold[0].load_id == id }
+  prove every id: Int { groups.has(id) == counted.any(it => it.load_id == id) }
+  var bars = List<LoadResult>()
+  for id, sold in groups {
+    invariant every other: Int {
+      bars.count(it => it.id == other)
+        == if groups.has(other) and not _rest.has(other) { 1 } else { 0 }
+    }
+
+    invariant every bar in bars {
+      is_sum_of(bar.totals, counted.filter(it => it.load_id == bar.id))
+    }
+
+    buyers = names.distinct(sold.map(it => Text(it.sale.buyer)))
+    bars.push(LoadResult { id, buyers, sold_on: sold[0].sale.sold_on, totals: total_of(sold) })
+  }
 
   bars.sorted_by(it => it.sold_on)
 }
@@ -193,6 +234,16 @@ fn costliest(all_moves: [Move]) -> List<Move> {
 }
 
 // ## For the claims
+
+spec fn times_listed(counted: [CountedSale], load_id: Int, sale: Sale) -> Int {
+  counted.count(it => it.load_id == load_id and it.sale == sale)
+}
+
+spec fn times_counted(row: Load?, sale: Sale, period: Period, today: time.Date) -> Int {
+  load = row else return 0
+  if load.is_open or not period.has(sale.sold_on, today) { return 0 }
+  load.sales.count(it => it == sale)
+}
 
 spec fn is_sum_of(totals: Totals, counted: [CountedSale]) -> Bool {
   every figure: Figure { figure.of(totals) == counted.sum(it => figure.of(it.totals)) }

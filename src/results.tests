@@ -244,7 +244,7 @@ fn lines_of(sample: SampleLoad) -> List<Line> {
 
 data Sold { load_id: Int, who: Int, sale: Sale }
 
-fn sales_of(load_id: Int, sample: SampleLoad) -> List<Sold> {
+fn sample_sales(load_id: Int, sample: SampleLoad) -> List<Sold> {
   lines = lines_of(sample)
   second = sample.second else return [sold(load_id, 1, sample.first, lines)]
   [sold(load_id, 1, sample.first, lines[..3]), sold(load_id, 2, second, lines[3..])]
@@ -261,7 +261,7 @@ fn sold(load_id: Int, number: Int, sample: SampleSale, lines: [Line]) -> Sold {
 
 // Its first figures were a slip, and have been corrected.
 fn saved_load(id: Int, sample: SampleLoad) -> Load {
-  sales = sales_of(id, sample).map(it => it.sale)
+  sales = sample_sales(id, sample).map(it => it.sale)
   slip = Sale { ..sales[0], lines: sales[0].lines.map(line => Line { ..line, weighed_out: 999 }) }
   changes: List<state.Change> = [:sold(slip), :corrected(slip, sales[0])]
   history = changes.map(change => state.Entry { change, made_by: "sri", made_at: Moment.epoch() })
@@ -281,7 +281,7 @@ fn report_on(samples: [SampleLoad]) -> (Report, List<Sold>) {
   for id, sample in samples {
     saved[id] = saved_load(id, sample)
     if not sample.is_reopened {
-      counted.append(sales_of(id, sample).filter(it => it.sale.sold_on.year == 2027))
+      counted.append(sample_sales(id, sample).filter(it => it.sale.sold_on.year == 2027))
     }
   }
 

@@ -80,12 +80,16 @@ fn changes_are_recorded(before: State, after: State, user_id: Str, now: Moment) 
   after.loads.all_changes(before.loads, (_, old_load, new_load) => {
     load = new_load else return true
     was = old_load else return load.sales.is_empty() and load.history.is_empty()
-    if load.history.size < was.history.size { return false }
-    added = load.history[was.history.size..]
-    added.all(entry => entry.made_by == user_id and entry.made_at == now)
-      and (added.map(entry => copy entry.change) == changes_to_details(was, load)
-        or (added.size == 1 and is_change_to_sales(added[0].change, was, load)))
+    is_recorded(was, load, user_id, now)
   })
+}
+
+fn is_recorded(was: Load, load: Load, user_id: Str, now: Moment) -> Bool {
+  if load.history.size < was.history.size { return false }
+  added = load.history[was.history.size..]
+  added.all(entry => entry.made_by == user_id and entry.made_at == now)
+    and ((added.size == 1 and is_change_to_sales(added[0].change, was, load))
+      or added.map(entry => copy entry.change) == changes_to_details(was, load))
 }
 
 // Returns none if more has happened to the load than a change to its details or a reopening.
@@ -134,11 +138,18 @@ fn is_change_to_sales(change: Change, was: Load, load: Load) -> Bool {
 fn sales_change_singly(before: State, after: State) -> Bool {
   after.loads.all_changes(before.loads, (_, old_load, new_load) => {
     (some(was), some(load)) = (old_load, new_load) else return true
-    if was.is_open and not load.is_open { return true }
-    changed = was.sales.filter(it => not load.sales.has(it))
-      + load.sales.filter(it => not was.sales.has(it))
-    changed.all(a => changed.all(b => a.number == b.number))
+    (was.is_open and not load.is_open) or differ_in_one(was.sales, load.sales)
   })
+}
+
+fn differ_in_one(a: [Sale], b: [Sale]) -> Bool {
+  a.all(sale => b.has(sale) or match_except(a, b, sale.number))
+    and b.all(sale => a.has(sale) or match_except(a, b, sale.number))
+}
+
+pub fn match_except(a: [Sale], b: [Sale], number: Int) -> Bool {
+  a.all(sale => sale.number == number or b.has(sale))
+    and b.all(sale => sale.number == number or a.has(sale))
 }
 
 // A load that's already weighed and dated ahead may keep its weights and its date.
@@ -163,7 +174,9 @@ fn losses_are_real(before: State, after: State) -> Bool {
 
 // Whether nothing is lost beside extra weight in a usually cheaper grade of its family, unless the
 // buyer took some of it, and paid less for that.
-pub fn has_real_losses(lines: [Line], grades: store.Table<Int, Grade>) -> Bool {
+fn has_real_losses(lines: [Line], grades: store.Table<Int, Grade>) -> Bool {
+  claim if has_usual_prices(lines, grades) and has_fair_prices(lines) { result }
+
   outcomes = compare(lines).outcomes
   not outcomes.any(
     short => short.lost > 0 and outcomes.any(over => {
@@ -271,4 +284,74 @@ pub spec fn is_kept_or_moved(
     or (writing_of(old_row) == writing_of(new_row)
       and status_of(old_row) == from
       and status_of(new_row) == to)
+}
+
+// The proofs of the rules need this of a change to a load's sales.
+pub spec fn changes_sales_fairly(
+  before: State,
+  after: State,
+  id: Int,
+  user_id: Str,
+  now: Moment,
+) -> Bool {
+  identical(after, State { ..before, loads: after.loads })
+    and after.loads.differs_only_at(before.loads, id)
+    and before.loads.row(id) is some(was)
+    and after.loads.row(id) is some(load)
+    and is_fair_change(was, load, before, id, user_id, now)
+    and every sale in sales_of(after.loads.row(id)) {
+      has_counted(before.loads.row(id), sale.lines) or is_sound(sale, after, id, dates.today(now))
+    }
+}
+
+pub spec fn is_fair_change(
+  was: Load,
+  load: Load,
+  db: State,
+  id: Int,
+  user_id: Str,
+  now: Moment,
+) -> Bool {
+  keeps_records(was, load, user_id, now) and has_sound_sales(was, load, db, id, dates.today(now))
+}
+
+pub spec fn keeps_records(was: Load, load: Load, user_id: Str, now: Moment) -> Bool {
+  was.history.size <= load.history.size
+    and load.history[..was.history.size] == was.history
+    and is_recorded(was, load, user_id, now)
+    and ((was.is_open and not load.is_open) or differ_in_one(was.sales, load.sales))
+    and (are_apart(load.sales) or not are_apart(was.sales))
+}
+
+// Whether each sale that counts either did already, or is fit to be saved today.
+pub spec fn has_sound_sales(was: Load, load: Load, db: State, id: Int, today: time.Date) -> Bool {
+  load.is_open or every sale in load.sales {
+    (not was.is_open and was.sales.has(sale))
+      or (load.sent_on <= today and is_sound(sale, db, id, today))
+  }
+}
+
+pub spec fn is_sound(sale: Sale, db: State, load_id: Int, today: time.Date) -> Bool {
+  sale.sold_on <= today
+    and not sale.lines.is_empty()
+    and are_lines_for(sale.lines, weights_in(db.sheets, load_id), db.grades)
+    and has_usual_prices(sale.lines, db.grades)
+    and has_fair_prices(sale.lines)
+}
+
+pub spec fn has_fair_prices(lines: [Line]) -> Bool {
+  every line in lines { lines.all(other => not is_underpriced(line, other)) }
+}
+
+pub spec fn is_underpriced(unsold: Line, over: Line) -> Bool {
+  unsold.weighed_in > 0
+    and unsold.weighed_out == 0
+    and over.family_id == unsold.family_id
+    and over.weighed_out > over.weighed_in
+    and over.usual_price < unsold.usual_price
+    and over.price > unsold.price
+}
+
+pub spec fn has_usual_prices(lines: [Line], grades: store.Table<Int, Grade>) -> Bool {
+  every line in lines { grades.row(line.grade_id)?.price == line.usual_price }
 }

@@ -2,7 +2,7 @@
 // families. That's true of a new server, and every change keeps it true. None of this runs.
 part of state
 
-spec fn State.has_true_loads(self) -> Bool {
+pub spec fn State.has_true_loads(self) -> Bool {
   every id: Int { @is_true_load(id) }
 }
 
@@ -11,9 +11,10 @@ pub proof fn new_state_has_true_loads() { claim State {}.has_true_loads() }
 // `State.rules` has this proved of every mutation.
 spec fn keeps_loads_true(before: State, after: State) -> Bool {
   every id: Int {
-    sales_of(after.loads.row(id)).is_empty()
-      or leaves_alone(before, after, id)
-      or after.is_true_load(id)
+    every sale in sales_of(after.loads.row(id)) {
+      (has_counted(before.loads.row(id), sale.lines) and leaves_alone(before, after, id))
+        or after.is_true_sale(id, sale.lines)
+    }
   }
 }
 
@@ -21,18 +22,33 @@ pub proof fn loads_stay_true(before: State, after: State) {
   claim if before.has_true_loads() and keeps_loads_true(before, after) { after.has_true_loads() }
 
   prove every id: Int {
-    if before.is_true_load(id) and leaves_alone(before, after, id) { after.is_true_load(id) }
+    every sale in sales_of(before.loads.row(id)) {
+      if before.is_true_sale(id, sale.lines) and leaves_alone(before, after, id) {
+        after.is_true_sale(id, sale.lines)
+      }
+    }
   } by {
     has_same_weights(before, after, id)
   }
 }
 
+pub proof fn sales_are_true(db: State, id: Int, load: Load) {
+  require db.has_true_loads(), identical(db.loads.row(id), some(load)), not load.is_open
+  claim every sale in load.sales {
+    are_lines_for(sale.lines, weights_in(db.sheets, id), db.grades)
+  }
+
+  prove db.is_true_load(id)
+}
+
 spec fn State.is_true_load(self, id: Int) -> Bool {
+  every sale in sales_of(@loads.row(id)) { @is_true_sale(id, sale.lines) }
+}
+
+spec fn State.is_true_sale(self, load_id: Int, lines: [Line]) -> Bool {
   opaque
 
-  every sale in sales_of(@loads.row(id)) {
-    are_lines_for(sale.lines, weights_in(@sheets, id), @grades)
-  }
+  are_lines_for(lines, weights_in(@sheets, load_id), @grades)
 }
 
 // ## What's on a load's sheets
@@ -65,7 +81,7 @@ pub spec fn are_lines_for(
     }
 }
 
-// ## A load that a change doesn't touch
+// ## A load whose sheets a change doesn't touch
 
 spec fn has_same_sheets(before: State, after: State, load_id: Int) -> Bool {
   every id: Int {
@@ -75,11 +91,9 @@ spec fn has_same_sheets(before: State, after: State, load_id: Int) -> Bool {
 }
 
 spec fn leaves_alone(before: State, after: State, load_id: Int) -> Bool {
-  sales_of(after.loads.row(load_id)).all(sale => has_counted(before.loads.row(load_id), sale.lines))
-    and has_same_sheets(before, after, load_id)
-    and every id: Int {
-      if before.grades.row(id) is some(grade) { after.grades.row(id)?.family_id == grade.family_id }
-    }
+  has_same_sheets(before, after, load_id) and every id: Int {
+    if before.grades.row(id) is some(grade) { after.grades.row(id)?.family_id == grade.family_id }
+  }
 }
 
 proof fn has_same_weights(before: State, after: State, load_id: Int) {

@@ -9,7 +9,7 @@ import ./access { Member }
 import ./dates
 import ./loads { Load }
 import ./materials
-import ./state { Change, State }
+import ./state { Change, State, has_fair_prices, has_usual_prices, is_underpriced }
 
 // The form has a line for every grade, since a buyer may find one that nobody collected. Nobody
 // types `weighed_in`. It's here so that a save is stopped if the load's sheets have changed.
@@ -38,7 +38,7 @@ export mutation save(
   claim if (old db).loads.row(id) is some(was) {
     if form_for(old db, access.coordinator(staff), id, number) returns current {
       if change.over(current) returns typed {
-        others = was.counted_sales().filter(it => it.number != number)
+        others: List<Sale> = if was.is_open { [] } else { others_than(was, number) }
         succeeds
             == (numbers_in(typed) == numbers_in(current)
               and typed.is_valid(others, old db, id, dates.today(tx.now)))
@@ -47,32 +47,29 @@ export mutation save(
     }
   }
 
-  claim if succeeds { goes_by_price_list(old db, db, id) }
+  claim if succeeds {
+    (old db).loads.row(id) is some(was)
+      and db.loads.row(id) is some(saved)
+      and goes_by_price_list(was, saved, old db)
+  }
+
+  claim if succeeds {
+    state.changes_sales_fairly(old db, db, id, tx.user_id, tx.now)
+  }
 
   coordinator = access.coordinator(staff)
   load = access.load(db, coordinator, id)
   offered = form_for(db, coordinator, id, number)
   form = change.over(offered)
   if numbers_in(form) != numbers_in(offered) { fail other_sales() }
-  if load.is_open {
-    sales = read_sales(db, coordinator, id, form, dates.today(tx.now))
-    closing: Change = if load.sales.is_empty() {
-      :sold(sales[0])
-    } else {
-      :closed_again(load.sales, sales)
-    }
-
-    db.loads.put(id, with_sales(load, sales, closing, tx))
+  saved = if load.is_open {
+    closed(db, coordinator, id, load, form, tx)
   } else {
-    (earlier, others) = (find_sale(load, number), load.sales.filter(it => it.number != number))
-    sale = read_sale(db, coordinator, id, form.sales[0], form.lines, others, dates.today(tx.now))
-    if not is_same_sale(earlier, sale) {
-      sales = load.sales.map(it => if it.number == sale.number { sale } else { it })
-      db.loads.put(id, with_sales(load, sales, :corrected(earlier, sale), tx))
-    }
+    corrected(db, coordinator, id, load, form, tx)
   }
 
-  form_for(db, coordinator, id, number)
+  db.loads.put(id, saved)
+  form_for(db, coordinator, id, form.sales[0].number)
 }
 
 export query blank_form(staff: Staff, db: State, id: Int) -> Form {
@@ -94,12 +91,20 @@ export mutation add_sale(
             == (not was.is_open
               and typed.sales.size == 1
               and typed.is_valid(was.sales, old db, id, dates.today(tx.now)))
-          and (fails or (db.loads.row(id) is some(saved) and typed.is_saved_in(saved, old db)))
+          and (fails or (db.loads.row(id) is some(saved) and typed.is_added_to(was, saved, old db)))
       }
     }
   }
 
-  claim if succeeds { goes_by_price_list(old db, db, id) }
+  claim if succeeds {
+    (old db).loads.row(id) is some(was)
+      and db.loads.row(id) is some(saved)
+      and goes_by_price_list(was, saved, old db)
+  }
+
+  claim if succeeds {
+    state.changes_sales_fairly(old db, db, id, tx.user_id, tx.now)
+  }
 
   coordinator = access.coordinator(staff)
   load = access.load(db, coordinator, id)
@@ -109,14 +114,20 @@ export mutation add_sale(
 
   form = change.over(new_form(db, coordinator, id))
   if form.sales.size != 1 { fail other_sales() }
-  typed = SaleForm { ..form.sales[0], number: load.history.count(it => it.change is :sold(_)) + 1 }
-  sale = read_sale(db, coordinator, id, typed, form.lines, load.sales, dates.today(tx.now))
-  db.loads.put(id, with_sales(load, load.sales + [sale], :sold(sale), tx))
+  db.loads.put(id, with_new_sale(db, coordinator, id, load, form, tx))
   new_form(db, coordinator, id)
 }
 
 // This works on a reopened load too, since taking sheets out may leave a sale with nothing.
 export mutation cancel_sale(staff: Staff, edit db: State, edit tx: Tx, id: Int, seen: Seen<Sale>) {
+  claim if succeeds {
+    db.loads.row(id) is some(saved) and saved.sales.all(it => it.number != seen.value.number)
+  }
+
+  claim if succeeds {
+    state.changes_sales_fairly(old db, db, id, tx.user_id, tx.now)
+  }
+
   load = access.load(db, access.coordinator(staff), id)
   sale = find_sale(load, seen.value.number)
   if sale.number == 1 {
@@ -124,9 +135,7 @@ export mutation cancel_sale(staff: Staff, edit db: State, edit tx: Tx, id: Int, 
   }
 
   seen.check_unchanged(sale)
-  var changed = state.Load { ..load, sales: load.sales.filter(it => it.number != sale.number) }
-  changed.record(:cancelled(sale), tx)
-  db.loads.put(id, changed)
+  db.loads.put(id, cancelled(load, sale, tx))
 }
 
 // For a load that turns out to have the wrong sheets in it.
@@ -150,27 +159,173 @@ fn find_sale(load: state.Load, number: Int) -> Sale {
     else fail calls.not_found("There's no such sale. It may have been cancelled.")
 }
 
-fn is_same_sale(a: Sale, b: Sale) -> Bool {
-  a.buyer == b.buyer and a.sold_on == b.sold_on and have_same_figures(a.lines, b.lines)
+fn others_than(load: state.Load, number: Int) -> List<Sale> {
+  load.sales.filter(it => it.number != number)
 }
 
-// The load as it is once it's closed with these sales. It has the first one's buyer and date.
-fn with_sales(load: state.Load, sales: List<Sale>, change: Change, tx: Tx) -> state.Load {
-  var closed = state.Load {
-    ..load,
-    buyer: sales[0].buyer,
-    sent_on: sales[0].sold_on,
-    is_open: false,
-    sales,
+fn is_same_sale(a: Sale, b: Sale) -> Bool {
+  a == b or (a.buyer == b.buyer and a.sold_on == b.sold_on and have_same_figures(a.lines, b.lines))
+}
+
+// ## What becomes of the load
+
+fn closed(
+  db: State,
+  coordinator: Member,
+  id: Int,
+  load: state.Load,
+  form: Form,
+  tx: Tx,
+) -> state.Load {
+  proved require coordinator.is_coordinator and load.is_open
+  proved require if load.sales.is_empty() {
+    form.sales.size == 1
+  } else {
+    numbers_in(form) == load.sales.map(it => it.number)
   }
 
-  closed.record(change, tx)
-  closed
+  claim succeeds == form.is_valid([], db, id, dates.today(tx.now))
+  claim if succeeds {
+    form.is_saved_in(result, db) and goes_by_price_list(load, result, db)
+  }
+
+  claim if succeeds {
+    state.is_fair_change(load, result, db, id, tx.user_id, tx.now)
+  }
+
+  sales = read_sales(db, coordinator, id, form, dates.today(tx.now))
+  prove sales.map(it => it.number) == numbers_in(form)
+  if load.sales.is_empty() { return with_sales(load, sales, :sold(sales[0]), tx) }
+  with_sales(load, sales, :closed_again(load.sales, sales), tx)
 }
 
+fn with_new_sale(
+  db: State,
+  coordinator: Member,
+  id: Int,
+  load: state.Load,
+  form: Form,
+  tx: Tx,
+) -> state.Load {
+  proved require coordinator.is_coordinator and not load.is_open and form.sales.size == 1
+  claim succeeds == form.is_valid(load.sales, db, id, dates.today(tx.now))
+  claim if succeeds {
+    form.is_added_to(load, result, db) and goes_by_price_list(load, result, db)
+  }
+
+  claim if succeeds {
+    state.is_fair_change(load, result, db, id, tx.user_id, tx.now)
+  }
+
+  typed = SaleForm { ..form.sales[0], number: load.history.count(it => it.change is :sold(_)) + 1 }
+  sale = read_sale(db, coordinator, id, typed, form.lines, load.sales, dates.today(tx.now))
+  changed = with_sales(load, load.sales + [sale], :sold(sale), tx)
+  prove state.match_except(load.sales, changed.sales, typed.number)
+  prove state.keeps_records(load, changed, tx.user_id, tx.now)
+  changed
+}
+
+fn corrected(
+  db: State,
+  coordinator: Member,
+  id: Int,
+  load: state.Load,
+  form: Form,
+  tx: Tx,
+) -> state.Load {
+  proved require coordinator.is_coordinator and not load.is_open and form.sales.size == 1
+  proved require load.sales.any(it => it.number == form.sales[0].number)
+  claim succeeds
+    == form.is_valid(others_than(load, form.sales[0].number), db, id, dates.today(tx.now))
+  claim if succeeds {
+    form.is_saved_in(result, db) and goes_by_price_list(load, result, db)
+  }
+
+  claim if succeeds {
+    state.is_fair_change(load, result, db, id, tx.user_id, tx.now)
+  }
+
+  typed = form.sales[0]
+  (earlier, others) = (find_sale(load, typed.number), others_than(load, typed.number))
+  sale = read_sale(db, coordinator, id, typed, form.lines, others, dates.today(tx.now))
+  if is_same_sale(earlier, sale) {
+    proof same_figures_are_as_typed(typed.ticked(form.lines, db), earlier.lines, sale.lines)
+    return load
+  }
+
+  prove typed.number == 1 or others.has(load.sales[0])
+  with_correction(load, earlier, sale, tx)
+}
+
+fn with_correction(load: state.Load, earlier: Sale, sale: Sale, tx: Tx) -> state.Load {
+  proved require not load.is_open
+    and load.sales.has(earlier)
+    and sale.number == earlier.number
+    and sale != earlier
+  proved require load.sales.all(
+    other => other.number == sale.number or shares_no_family(other, sale)
+  )
+  claim state.keeps_records(load, result, tx.user_id, tx.now)
+  claim not result.is_open
+    and result.sales.has(sale)
+    and result.sales.all(it => it == sale or load.sales.has(it))
+  claim result.sent_on == if sale.number == 1 { sale.sold_on } else { load.sent_on }
+
+  sales = load.sales.map(it => if it.number == sale.number { sale } else { it })
+  prove every i in 0..sales.size {
+    load.sales[i].number == sale.number or sales[i] == load.sales[i]
+  }
+
+  prove state.match_except(load.sales, sales, sale.number)
+  with_sales(load, sales, :corrected(earlier, sale), tx)
+}
+
+fn cancelled(load: state.Load, sale: Sale, tx: Tx) -> state.Load {
+  proved require load.sales.has(sale) and sale.number != 1
+  claim state.keeps_records(load, result, tx.user_id, tx.now) and result.is_open == load.is_open
+  claim result.sales.all(it => it.number != sale.number and load.sales.has(it))
+
+  var changed = state.Load { ..load, sales: load.sales.filter(it => it.number != sale.number) }
+  changed.record(:cancelled(sale), tx)
+  changed
+}
+
+// A weighed load has its first sale's buyer and date.
+fn with_sales(load: state.Load, sales: List<Sale>, change: Change, tx: Tx) -> state.Load {
+  (buyer, sent_on) = (sales[0].buyer, sales[0].sold_on)
+  var changed = state.Load { ..load, buyer, sent_on, is_open: false, sales }
+  changed.record(change, tx)
+  changed
+}
+
+// ## Reading a form
+
 fn read_sales(db: State, coordinator: Member, id: Int, form: Form, today: time.Date) -> List<Sale> {
+  proved require coordinator.is_coordinator
+  claim succeeds == form.is_valid([], db, id, today)
+  claim if succeeds {
+    result.size == form.sales.size
+      and state.are_apart(result)
+      and every i in 0..result.size { form.sales[i].gives(form.lines, result[i], db, id, today) }
+  }
+
   var sales = List<Sale>()
-  for typed in form.sales {
+  for done, typed in form.sales {
+    invariant sales.size == done and state.are_apart(sales)
+    invariant every i in 0..done {
+      form.sales[i].gives(form.lines, sales[i], db, id, today)
+        and form.is_valid_at(i, [], db, id, today)
+    }
+
+    prove every i in 0..done {
+      form.shares_weight(form.sales[i], typed, db, id)
+        == sales[i].lines.any(line => typed.family_ids.has(line.family_id))
+    } by {
+      overlaps_as_typed(form, form.sales[i], sales[i], typed, db, id, today)
+    }
+
+    prove form.is_valid_at(done, [], db, id, today)
+      == (typed.is_valid(form.lines, db, id, today) and typed.fits_beside(sales, today))
     sales.push(read_sale(db, coordinator, id, typed, form.lines, sales, today))
   }
 
@@ -189,20 +344,11 @@ fn read_sale(
 ) -> Sale {
   proved require coordinator.is_coordinator
   claim succeeds == (typed.is_valid(form, db, id, today) and typed.fits_beside(others, today))
-  claim if succeeds {
-    result.number == typed.number and typed.is_saved_as(form, result, db)
-  }
-
-  claim if succeeds {
-    state.are_lines_for(result.lines, state.weights_in(db.sheets, id), db.grades)
-  }
-
-  claim if succeeds {
-    has_usual_prices(result.lines, db) and state.has_real_losses(result.lines, db.grades)
-  }
+  claim if succeeds { typed.gives(form, result, db, id, today) }
+  claim if succeeds { others.all(other => shares_no_family(other, result)) }
 
   SaleForm { number, buyer, sold_on, family_ids } = typed
-  if (others.first_where(it => it.number == 1)?.sold_on else sold_on) > today {
+  if (number == 1 and sold_on > today) or others.any(it => it.number == 1 and it.sold_on > today) {
     fail calls.invalid(
       "This load is dated after today, so it can't have been weighed. Check its date."
     )
@@ -217,7 +363,12 @@ fn read_sale(
   check_unsold(db, family_ids, others)
   materials.check_grades(db, form.map(line => line.grade_id))
   ticked = form.filter(line => is_ticked(db, family_ids, line.grade_id))
+  prove identical(ticked, typed.ticked(form, db))
   lines = read_lines(db, coordinator, id, family_ids, ticked)
+  prove if lines.first() is some(first) {
+    ticked.any(line => line.matches(first) and line.is_weighed(db, id))
+  }
+
   proof lines_are_priced_as_typed(ticked, lines, db, id)
   if lines.is_empty() {
     fail calls.invalid(
@@ -234,6 +385,9 @@ fn is_ticked(db: State, family_ids: [Int], grade_id: Int) -> Bool {
 }
 
 fn check_after_sheets(db: State, coordinator: Member, id: Int, typed: SaleForm) {
+  proved require coordinator.is_coordinator
+  claim succeeds == is_after_sheets(typed.sold_on, db, id)
+
   for found in access.sheets_in_load(db, coordinator, id) {
     if found.sheet.collection.collected_on > typed.sold_on {
       fail calls.invalid(`The sale to {buyer} is dated before sheet {sheet} was collected.`)
@@ -244,6 +398,8 @@ fn check_after_sheets(db: State, coordinator: Member, id: Int, typed: SaleForm) 
 }
 
 fn check_unsold(db: State, family_ids: [Int], others: [Sale]) {
+  claim succeeds == others.all(other => other.lines.all(line => not family_ids.has(line.family_id)))
+
   for other in others {
     taken = other.lines.first_where(line => family_ids.has(line.family_id)) else continue
     family = db.families.get(taken.family_id) else panic("no family is ever removed")
@@ -269,13 +425,14 @@ fn read_lines(
   claim succeeds == is_complete(form, family_ids, db, id)
   claim if succeeds { is_saved_as(form, result) }
   claim if succeeds {
-    result.is_empty() != form.any(line => line.is_weighed(db, id))
+    has_weighed_lines(form, result, db, id) and result.all(line => family_ids.has(line.family_id))
   }
 
   claim if succeeds { state.are_lines_for(result, weights, db.grades) }
-  claim if succeeds { has_usual_prices(result, db) }
+  claim if succeeds { has_usual_prices(result, db.grades) }
 
   collected = access.collected(db, coordinator, id)
+  prove if weights.first() is some(first) { collected.has(first.grade_id) }
   if collected.is_empty() { fail calls.invalid("This load has no sheets.") }
   for grade_id, _ in collected {
     invariant every other, _ in collected {
@@ -306,17 +463,18 @@ fn read_lines(
   }
 
   prove every weight in weights {
-    if is_ticked(db, family_ids, weight.grade_id) {
+    if is_among(db, family_ids, weight.grade_id) {
       lines.any(line => line.grade_id == weight.grade_id and line.weighed_in >= weight.grams)
     }
   }
 
-  prove has_usual_prices(lines, db)
+  prove has_usual_prices(lines, db.grades)
   prove state.are_lines_for(lines, weights, db.grades)
   used = lines.filter(line => line.weighed_in > 0 or line.weighed_out > 0)
   prove state.are_lines_for(used, weights, db.grades)
   prove is_saved_as(form, lines)
   prove is_saved_as(form, used)
+  prove has_weighed_lines(form, used, db, id)
   used.sorted_by(line => line.grade_id)
 }
 
@@ -324,7 +482,6 @@ fn read_lines(
 // what was bought as a usually cheaper grade would be called lost.
 fn check_prices(db: State, lines: [Line]) {
   claim succeeds == has_fair_prices(lines)
-  claim if succeeds and has_usual_prices(lines, db) { state.has_real_losses(lines, db.grades) }
 
   for done, unsold in lines {
     invariant every line in lines[..done] { lines.all(other => not is_underpriced(line, other)) }
@@ -352,6 +509,17 @@ fn form_for(db: State, coordinator: Member, id: Int, number: Int) -> Form {
   claim succeeds
     == (db.loads.row(id) is some(load)
       and (load.is_open or load.sales.any(it => it.number == number)))
+
+  claim if succeeds and db.loads.row(id) is some(load) {
+    numbers_in(result)
+      == if load.sales.is_empty() {
+        [1]
+      } else if load.is_open {
+        load.sales.map(it => it.number)
+      } else {
+        [number]
+      }
+  }
 
   load = access.load(db, coordinator, id)
   if load.sales.is_empty() { return new_form(db, coordinator, id) }
@@ -393,18 +561,76 @@ fn lines_for(db: State, coordinator: Member, id: Int, last_lines: [Line]) -> Lis
 // Whether each of the form's sales is valid, and shares no family with another, whether that's on
 // the form or not.
 spec fn Form.is_valid(self, others: [Sale], db: State, load_id: Int, today: time.Date) -> Bool {
-  every i in 0..@sales.size {
-    @sales[i].is_valid(@lines, db, load_id, today)
-      and @sales[i].fits_beside(others, today)
-      and every j in 0..i { not @shares_weight(@sales[j], @sales[i], db, load_id) }
+  every i in 0..@sales.size { @is_valid_at(i, others, db, load_id, today) }
+}
+
+spec fn Form.is_valid_at(
+  self,
+  i: Int,
+  others: [Sale],
+  db: State,
+  load_id: Int,
+  today: time.Date,
+) -> Bool {
+  @sales[i].is_valid(@lines, db, load_id, today)
+    and @sales[i].fits_beside(others, today)
+    and every j in 0..i { not @shares_weight(@sales[j], @sales[i], db, load_id) }
+}
+
+// Whether this is the sale that was typed, and is fit to be saved.
+spec fn SaleForm.gives(
+  self,
+  form: [BuyerLine],
+  sale: Sale,
+  db: State,
+  load_id: Int,
+  today: time.Date,
+) -> Bool {
+  sale.number == @number
+    and @is_saved_as(form, sale, db)
+    and has_weighed_lines(@ticked(form, db), sale.lines, db, load_id)
+    and state.is_sound(sale, db, load_id, today)
+    and sale.lines.all(line => @family_ids.has(line.family_id))
+}
+
+// Whether there's a line for just those grades that were weighed in or out.
+spec fn has_weighed_lines(form: [BuyerLine], lines: [Line], db: State, load_id: Int) -> Bool {
+  every typed in form {
+    typed.is_weighed(db, load_id) == lines.any(line => line.grade_id == typed.grade_id)
+  }
+}
+
+// A sale that was read from a form has one of another's families just if they share some weight.
+proof fn overlaps_as_typed(
+  form: Form,
+  a: SaleForm,
+  sale: Sale,
+  b: SaleForm,
+  db: State,
+  load_id: Int,
+  today: time.Date,
+) {
+  require a.gives(form.lines, sale, db, load_id, today)
+  claim if form.shares_weight(a, b, db, load_id) {
+    sale.lines.any(line => b.family_ids.has(line.family_id))
+  }
+
+  claim if sale.lines.any(line => b.family_ids.has(line.family_id)) {
+    form.shares_weight(a, b, db, load_id)
+  }
+}
+
+spec fn shares_no_family(a: Sale, b: Sale) -> Bool {
+  every x in a.lines {
+    every y in b.lines { x.family_id != y.family_id }
   }
 }
 
 // Whether something was weighed in or out of a family that's ticked for both.
 spec fn Form.shares_weight(self, a: SaleForm, b: SaleForm, db: State, load_id: Int) -> Bool {
   any line in @lines {
-    is_ticked(db, a.family_ids, line.grade_id)
-      and is_ticked(db, b.family_ids, line.grade_id)
+    is_among(db, a.family_ids, line.grade_id)
+      and is_among(db, b.family_ids, line.grade_id)
       and line.is_weighed(db, load_id)
   }
 }
@@ -419,17 +645,34 @@ spec fn SaleForm.fits_beside(self, others: [Sale], today: time.Date) -> Bool {
 
 spec fn Form.is_saved_in(self, load: state.Load, db: State) -> Bool {
   not load.is_open and every typed in @sales {
-    any sale in load.sales { typed.is_saved_as(@lines, sale, db) }
+    any sale in load.sales {
+      sale.number == typed.number and typed.is_saved_as(@lines, sale, db)
+    }
   }
 }
 
+spec fn Form.is_added_to(self, was: state.Load, load: state.Load, db: State) -> Bool {
+  not load.is_open
+    and load.sales.size == was.sales.size + 1
+    and @sales[0].is_saved_as(@lines, load.sales[was.sales.size], db)
+}
+
 // Whether each sale that has just been saved has the usual prices as they are now.
-spec fn goes_by_price_list(before: State, after: State, load_id: Int) -> Bool {
-  before.loads.row(load_id) is some(was)
-    and after.loads.row(load_id) is some(saved)
-    and every sale in saved.sales {
-      was.counted_sales().has(sale) or has_usual_prices(sale.lines, after)
-    }
+spec fn goes_by_price_list(was: state.Load, saved: state.Load, db: State) -> Bool {
+  every sale in saved.sales {
+    (not was.is_open and was.sales.has(sale)) or has_usual_prices(sale.lines, db.grades)
+  }
+}
+
+proof fn same_figures_are_as_typed(form: [BuyerLine], a: [Line], b: [Line]) {
+  require is_saved_as(form, b),
+    a.map(it => Line { ..it, usual_price: 0 }) == b.map(it => Line { ..it, usual_price: 0 })
+  claim is_saved_as(form, a)
+
+  prove a.size == b.size
+  prove every i in 0..a.size {
+    Line { ..a[i], usual_price: 0 } == Line { ..b[i], usual_price: 0 }
+  }
 }
 
 spec fn SaleForm.is_valid(
@@ -439,7 +682,7 @@ spec fn SaleForm.is_valid(
   load_id: Int,
   today: time.Date,
 ) -> Bool {
-  ticked = form.filter(line => is_ticked(db, @family_ids, line.grade_id))
+  ticked = @ticked(form, db)
   @sold_on <= today
     and is_after_sheets(@sold_on, db, load_id)
     and form.all_distinct(typed => typed.grade_id)
@@ -452,7 +695,15 @@ spec fn SaleForm.is_valid(
 spec fn SaleForm.is_saved_as(self, form: [BuyerLine], saved: Sale, db: State) -> Bool {
   saved.buyer == @buyer
     and saved.sold_on == @sold_on
-    and is_saved_as(form.filter(line => is_ticked(db, @family_ids, line.grade_id)), saved.lines)
+    and is_saved_as(@ticked(form, db), saved.lines)
+}
+
+spec fn SaleForm.ticked(self, form: [BuyerLine], db: State) -> List<BuyerLine> {
+  form.filter(line => is_among(db, @family_ids, line.grade_id))
+}
+
+spec fn is_among(db: State, family_ids: [Int], grade_id: Int) -> Bool {
+  db.grades.row(grade_id) is some(grade) and family_ids.has(grade.family_id)
 }
 
 spec fn is_after_sheets(day: time.Date, db: State, load_id: Int) -> Bool {
@@ -465,7 +716,7 @@ spec fn is_after_sheets(day: time.Date, db: State, load_id: Int) -> Bool {
 spec fn is_complete(form: [BuyerLine], family_ids: [Int], db: State, load_id: Int) -> Bool {
   weights = state.weights_in(db.sheets, load_id)
   not weights.is_empty() and every it in weights {
-    if is_ticked(db, family_ids, it.grade_id) {
+    if is_among(db, family_ids, it.grade_id) {
       form.any(typed => typed.grade_id == it.grade_id and typed.weight is not none)
     }
   }
@@ -493,28 +744,11 @@ spec fn is_priced_fairly(form: [BuyerLine], db: State, load_id: Int) -> Bool {
   }
 }
 
-spec fn has_fair_prices(lines: [Line]) -> Bool {
-  every line in lines { lines.all(other => not is_underpriced(line, other)) }
-}
-
-spec fn is_underpriced(unsold: Line, over: Line) -> Bool {
-  unsold.weighed_in > 0
-    and unsold.weighed_out == 0
-    and over.family_id == unsold.family_id
-    and over.weighed_out > over.weighed_in
-    and over.usual_price < unsold.usual_price
-    and over.price > unsold.price
-}
-
-spec fn has_usual_prices(lines: [Line], db: State) -> Bool {
-  every line in lines { db.grades.row(line.grade_id)?.price == line.usual_price }
-}
-
 // The lines that are read from a form have fair prices just if the form does.
 proof fn lines_are_priced_as_typed(form: [BuyerLine], lines: [Line], db: State, load_id: Int) {
   require form.all_distinct(typed => typed.grade_id),
     is_saved_as(form, lines),
-    has_usual_prices(lines, db)
+    has_usual_prices(lines, db.grades)
   require state.are_lines_for(lines, state.weights_in(db.sheets, load_id), db.grades)
   claim if has_fair_prices(lines) { is_priced_fairly(form, db, load_id) }
   claim if is_priced_fairly(form, db, load_id) { has_fair_prices(lines) }
