@@ -54,4 +54,4 @@ blockquote { white-space: pre-line; overflow-wrap: anywhere }
 .extra { --fate: light-dark(#4a86c9, #73aaea) }
 .dot::before { content: ""; display: inline-block; flex: none; width: .65em; height: .65em; margin-inline-end: .5em; border-radius: 3px; background: var(--fate); print-color-adjust: exact }
 
-@media print { main > header :is(button, .button) { display: none } }
+@media print { :is(main, main > section) > header :is(button, .button) { display: none } }

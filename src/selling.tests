@@ -151,6 +151,10 @@ test "a second buyer takes the paper and the metal, and the load has both sales 
     tab.click("Save")
     tab.click("Add a sale")
     expect shown_families(tab) == ["Glass"] and tab.value("Buyer") == ""
+    tab.click("Cancel")
+    expect tab.is_visible("Correct Sale 2")
+    tab.set_printing(true)
+    expect not tab.is_visible("Correct Sale 2")
 
     phone = ani.open_tab("/loads/1")
     expect phone.texts(css("section hgroup > *"))
