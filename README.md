@@ -1,13 +1,15 @@
 # Weighed In, Weighed Out
 
-A web app for one neighborhood waste bank, in Indonesian and English. Volunteers hand in sheets of what they weighed, by grade. A coordinator accepts the sheets, bundles them into a load and enters the buyer's weights. The whole group then sees what was sold in grade, what was downgraded and what was lost, and what each cost, for one load or across loads and buyers.
+A web app for one neighborhood waste bank, in Indonesian and English. Volunteers hand in sheets of what they weighed, by grade. A coordinator accepts the sheets, bundles them into a load and enters each buyer's weights as a sale. The whole group then sees what was sold in grade, what was downgraded and what was lost, what each cost, and what's still unsold, for one load or across loads and buyers.
 
     ADMIN_EMAIL=you@example.com ADMIN_PASSWORD=… stet run    # then open http://127.0.0.1:8080
     stet prove && stet test                                  # the tests need Node 22.15 or later, and Chromium
 
 Sign in with that address, which is the first coordinator's, and choose "Start with the usual price list". Others create an account and wait to be let in, or are invited. Until mail is set up, `stet run` prints it, and a released server lets nobody join. Any coordinator can demote or disable any other.
 
-A load's own prices decide which grade is better, and the usual prices settle a tie. A grade that the buyer took none of can't be priced below a usually cheaper one of its family that has a surplus. **The limit is that if the buyer took some of a grade, and paid less for it than for a usually cheaper one, we believe the receipt.** Its shortage is then lost, and the other's surplus is extra.
+A load can be sold to several buyers, a family at a time, and a collected family that's in no sale is unsold. **The limit is that a sale covers whole families, and no family of a load is in two sales.** So if two buyers are to share the plastic, its sheets have to go in two loads.
+
+A sale's own prices decide which grade is better, and the usual prices settle a tie. A grade that the buyer took none of can't be priced below a usually cheaper one of its family that has a surplus. **The limit is that if the buyer took some of a grade, and paid less for it than for a usually cheaper one, we believe the receipt.** Its shortage is then lost, and the other's surplus is extra.
 
 [NOTES.md](NOTES.md) has the rules, and what was decided where the spec is silent.
 
@@ -15,42 +17,44 @@ A load's own prices decide which grade is better, and the usual prices settle a 
 Each proof is about calls that return, so it doesn't rule out a panic, or the refusal of a request that's over 2 MB. Those about saved data trust Stet's store and its sign-in.
 
 ### The comparison
-Proved for any weights and prices:
-- Every gram collected is sold in grade, downgraded or lost, in each grade and in a load's total.
+Each sale is compared by itself. Proved for any weights and prices:
+- Every gram collected is sold in grade, downgraded or lost, in each grade and in a sale's total.
 - Downgrading stays in its family, only goes to a grade with a lower price, or with the same price and a lower usual one, and costs the difference in price. So it never earns money.
 - Nothing is called lost while such a grade of its family has a surplus left.
 - The best surplus is explained first, from the nearest shortage above it. If both prices tie, the earlier line goes first.
-- Each of a load's totals is the sum of that figure over its grades or its downgrades. Lost weight, less extra weight, is just what the two scales differ by, and nothing is downgraded unless the buyer found a surplus.
+- Each of a load's totals is the sum of its sales', and each of a sale's is the sum of that figure over its grades or its downgrades. Lost weight, less extra weight, is just what the two scales differ by, and nothing is downgraded unless the buyer found a surplus.
 - Before rounding, the collection's worth, less downgrading and lost weight, plus extra weight, is exactly what the buyer's weights come to.
 - The list that a family's drawing and the copied summary are made from has each of its grams once, with the right fate and price, and none of another family's.
 
-Only tested: that a load's lines are in the order that their grades were added, that the order of tied lines doesn't affect its totals, and that the families' lists come to those totals in money.
+Only tested: that a sale's lines are in the order that their grades were added, that the order of tied lines doesn't affect its totals, and that the families' lists come to those totals in money.
 
 ### The overview
-It's proved to count each weighed load of the period once, by its newest receipt. Its totals are the sums of those loads' totals. Each buyer's row is the sum of that buyer's loads, and the rows add up to the whole.
+It's proved to count each sale of a weighed load once if it's dated in the period, and no others. Its totals are the sums of those sales' totals. Each buyer's row is the sum of that buyer's sales and counts each load once, and the rows add up to the whole. Each load with such a sale has one set of figures for the chart, which is the sum of those sales.
 
-Only tested: fetching the loads, which dates are in a period, which names are one buyer's, the order of the rows, and merging and ranking "What cost us most".
+Only tested: fetching the loads, which dates are in a period, which names are one buyer's, the order of the rows, the chart's dates, adding up what's unsold by family, and merging and ranking "What cost us most".
 
 ### Sheets and loads
 Proved of every mutation:
 - Only its volunteer writes or withdraws a sheet, and a changed sheet has to be accepted again.
 - Only an accepted sheet is bundled. It names one load, which exists, and nobody can change or withdraw it while it's there.
-- No sheet joins or leaves a weighed load until that's reopened, and the buyer's weights are never erased.
-- A weighed load is compared with just the weights on its sheets, in their real families. No later change to a sheet or a grade can make that false.
+- No sheet joins or leaves a weighed load until that's reopened.
+- Each sale of a weighed load covers whole families, and is compared with just their weights on its sheets. No later change to a sheet or a grade can make that false.
+- No family of a load is in two sales. So each collected grade of a weighed load is, with all of its weight, either unsold or in exactly one sale.
+- Entering, correcting or cancelling one sale changes no other.
 - When weights are saved, no grade is lost beside extra weight in a usually cheaper one of its family, unless the buyer took some of it at a lower price.
 - A change to the price list changes no load's figures.
-- Once a load has had the buyer's weights, each change of buyer or date, each reopening and each closing is saved in its history, with who and when, and is never removed. From then on, no change or reopening is recorded that didn't happen.
-- A load that's dated after today gets no new weights, and a weighed one isn't moved to such a date.
+- From a load's first sale on, each sale, correction, cancellation, change of buyer or date, reopening and closing is saved in its history, with who, when, and the old and new values. Nothing is ever removed from it, or recorded that didn't happen. The first sale is never cancelled.
+- A load or a sale that's dated after today gets no new weights, and one that counts isn't moved to such a date.
 - Only a coordinator decides on a sheet, or changes a load or the price list. A grade stays in its family.
 
 A server that refused everything would keep those rules, so these are proved too:
 - A member's valid sheet is taken, whether it's new or an up-to-date change to their own unbundled one. It's saved with just the date, place, note and weights that were sent.
 - A coordinator's bundle of accepted sheets is taken if its date fits and they haven't changed since they were seen. The load gets just those sheets.
-- Unless its form is out of date, a complete set of the buyer's weights is refused just when the load is dated after today, or a grade that the buyer took none of is priced too low. It's saved with just the weights and prices that were sent, and a new receipt has that day's usual prices.
+- Unless its form is out of date or is for other sales, a sale with a figure for each collected grade of its families is refused just when it has nothing weighed in or out, covers another's family, is dated after today or before a sheet, prices a grade that the buyer took none of too low, or is for a load that's dated after today or has no sheets. That goes for a new sale, a correction and each sale of a reopened load, to which none can be added. It's saved with just the buyer, date, weights and prices that were sent, and that day's usual prices, unless it's a correction that changes no figure.
 
-Only tested: refusing a form or a decision that's out of date, refusing a load that's dated too far ahead or before its sheets, recording who made a decision, telling whether weights that are saved again change any figure, what a refusal says, keeping names on the price list apart, reading a weight from a field, working out today's date, what the queries send back, and that the other steps work, such as accepting, editing a load, reopening and unbundling. So are who entered a load's first weights, that its history starts with them, and the order that it's shown in. src/model.tests runs generated steps on the server and on a plain model, and compares the two.
+Only tested: refusing a form or a decision that's out of date, refusing a load that's dated too far ahead or before its sheets, recording who made a decision, telling whether weights that are saved again change any figure, what a refusal says, keeping names on the price list apart, reading a weight from a field, working out today's date, what the queries send back, and that the other steps work, such as accepting, editing a load, cancelling, reopening and unbundling. So are numbering the sales, what the history shows of each entry, and that a load's page, the list and the to-do list are given the right unsold weight. src/model.tests runs generated steps on the server and on a plain model, and compares the two.
 
-Checked at run time, but not proved: only a coordinator sets someone else's name. The proofs don't cover rows that another release saved, so a new release checks that its loads agree with their sheets before it starts. A load that was weighed before the rules about usual prices, history and dates keeps its figures, its history and its date.
+Checked at run time, but not proved: only a coordinator sets someone else's name, a load's buyer and date are its first sale's, and its sales have different numbers. The proofs don't cover rows that another release saved, so a new release checks that its loads agree with their sheets before it starts. A load that was weighed before the rules about usual prices, history and dates keeps its figures, its history and its date. One from before there were sales becomes one sale as it's read, which is only tested. An earlier release can't open the data after that, so take a backup first.
 
 ### Who sees a sheet
 It's proved that a volunteer who tries to open, change or withdraw someone else's sheet is refused just as if it didn't exist. The compiler checks that apart from the store's rules and its index, only two functions can look inside a sheet. One is proved to open it only for its volunteer or a coordinator, and the other to return just a load's weight of each grade.
@@ -61,9 +65,9 @@ That no list, search or count gives a sheet away is only tested, for one that's 
 It's proved that a member's search of the sheets is refused just when it's over 1,000 bytes, with its filter and order. The rest is only tested. That includes keeping newcomers out, and everything that the page shows. No native speaker has checked the Indonesian.
 
 ## Reading the code
-Start with share/comparison.stet. Then src/state.stet has the data and lists its rules, and src/access.stet says who may see what. The other files in src/ export what the screens in site/src/ call. After changing any words on the page, run `stet build`, which lists what site/catalogs/id.json lacks.
+Start with share/comparison.stet and share/sales.stet. Then src/state.stet has the data and lists its rules, and src/access.stet says who may see what. The other files in src/ export what the screens in site/src/ call. After changing any words on the page, run `stet build`, which lists what site/catalogs/id.json lacks.
 
-The page uses Stet's look, data_table, dialog, menus, tabs, toasts, tooltips, combobox and icons. The two forms of weights don't use data_table's editable grid, because they're filled in on phones, where ordinary fields bring up a number pad with one tap. Stet has no part for charts, so those are drawn here.
+The page uses Stet's look, data_table, dialog, menus, tabs, toasts, tooltips, combobox and icons. The two forms of weights don't use data_table's editable grid, because they're filled in on phones, where ordinary fields bring up a number pad with one tap. The list of loads has a menu in place of data_table's filter, which would take a load's buyers for one. Stet has no part for charts, so those are drawn here.
 
 ## Putting it online
 Stet's pages are experimental, and `stet doc KNOWN.pages` lists their known bugs.
