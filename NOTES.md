@@ -1,7 +1,7 @@
 # Notes
 
 ## Open questions about the spec
-None.
+- **Should a volunteer see every place in a load's "By place" table?** Households ask their volunteer what their place came to, but a sheet's place is private, and the table would give it away. So a volunteer gets only their own sheets by place, and one row for all the rest. If two volunteers collect at one place, only a coordinator sees its full figure. Showing everyone the whole table means giving up that rule.
 
 ## Rules that must always hold
 Who may see and do what:
@@ -35,6 +35,11 @@ Sales:
 - No sale ever leaves the history, which has each sale, correction and cancellation, with who, when, which sale, and the old and new values.
 - None of a reopened load's sales count until they're all saved together.
 - A load's totals are the sum of its sales, and the buyers' rows add up to the overview's totals.
+
+A load's "By place" table:
+- Each of the load's sheets is counted in exactly one row.
+- The rows add up to the load's count of sheets, its weight, its unsold weight and its "Worth by our weights", whoever is looking.
+- A place is worth its sheets' own weights, at the prices of the sales that cover them. Downgrading, lost weight and extra weight are the whole group's, and don't change it.
 
 The comparison, within each sale:
 - Every gram collected ends up as sold in grade, downgraded or lost.
@@ -72,5 +77,9 @@ The comparison, within each sale:
 - The chart has one bar for a load, from its sales in the period, under the date of the first of those to be entered.
 - A weighed load is "Partly sold", and on the coordinators' to-do list, while any of it is unsold. The overview shows that weight whatever the period. An open load has none.
 - The list of loads gives all that a load weighed in, sold or not.
+- "By place" is on a load's page and its printed report, unless it has no sheets. An open load, even a reopened one, has no unsold weight or money there.
+- Places that differ only in case, spacing or invisible characters are one place, spelled as on its lowest-numbered sheet. One with nothing visible in it is "No place given".
+- The heaviest place comes first, and a tie goes to the one with the lowest-numbered sheet. "No place given" comes after them, whatever it weighs.
+- A volunteer's places are spelled, added up and ordered from their own sheets alone. Everyone else's share the last row, "Other volunteers' sheets", and the page says why.
 - "What cost us most" has the period's six costliest downgrades and losses. Each one's weight includes any that a load priced at 0. A loss that cost nothing at all is left out, but not a downgrade.
 - Money is worked out exactly, and rounded to the rupiah only to be shown. If the rounded amounts don't add up, the difference gets a line of its own.
