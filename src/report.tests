@@ -1,9 +1,9 @@
 // A load's report, through the page. Every expected figure here was worked out by hand.
-import test_tabs { css }
+import test_tabs { BrowserTab, css }
 import server/scenarios { TestClient }
 import ./helpers {
-  bundle, cardboard, clear_bottles, colored_bottles, hand_in, mixed_paper, mixed_plastic, new_group,
-  rows, tally, weigh,
+  bundle, cardboard, clear_bottles, colored_bottles, glass_bottles, hand_in, iron, mixed_paper,
+  mixed_plastic, new_group, rows, tally, weigh, white_paper,
 }
 import ./main { play }
 
@@ -200,5 +200,56 @@ test "a sheet that's taken out while the weights are being typed stops the first
     expect helpers.load(sri, 1).is_open and tab.value("Buyer's weight for Clear bottles") == "20"
     tab.click("Save")
     expect tally(tab).last() == "Sold for | Rp124,000"
+  })
+}
+
+// Checks that the three large weights are these, on load 1's page and in the overview, and that
+// they're side by side, each on one line.
+fn expect_large_weights(tab: BrowserTab, language: Str, weights: [Text]) {
+  tab.resize(1_200, 800)
+  for address in ["/loads/1", "/"] {
+    tab.visit("{address}?lang={language}")
+    expect tab.texts(css(".ends dt + dd")) == weights
+    boxes = tab.bounding_boxes(css(".ends dt + dd"))
+
+    // A line is under 50 pixels high at the largest size, and two are over that at the smallest.
+    expect boxes.all(box => box.height < 50.0 and box.y == boxes[0].y)
+    expect not boxes[0].overlaps(boxes[1]) and not boxes[1].overlaps(boxes[2])
+    expect not tab.overflows_horizontally(css(".results, .ends, .ends dd"))
+  }
+}
+
+test "at 1,200 pixels, 1,266.25 kg is on one line" {
+  set_time_limit(2m)
+  play(() => {
+    (sri, ani, _) = new_group()
+    weigh(sri, bundle(sri, [hand_in(ani, [(clear_bottles, 1266.25)])]), [(clear_bottles, 1266.25)])
+    expect_large_weights(sri.open_tab("/"), "en", ["1,266.25 kg", "0 kg", "0 kg"])
+  })
+}
+
+test "at 1,200 pixels, three weights of 99,999.99 kg fit side by side, in either language" {
+  set_time_limit(2m)
+  play(() => {
+    (sri, ani, _) = new_group()
+    grades = [clear_bottles, white_paper, iron, glass_bottles, colored_bottles, cardboard]
+    ids = List.filled_by(10, i => {
+      hand_in(ani, grades.map(id => (id, if i == 0 { 4999.995 } else { 5000 })))
+    })
+
+    // Each of those grades has 49,999.995 kg. Two are downgraded, two are lost and two are sold.
+    weigh(sri, bundle(sri, ids), [
+      (clear_bottles, 0),
+      (mixed_plastic, 49_999.995),
+      (white_paper, 0),
+      (mixed_paper, 49_999.995),
+      (iron, 0),
+      (glass_bottles, 0),
+      (colored_bottles, 49_999.995),
+      (cardboard, 49_999.995),
+    ])
+    tab = sri.open_tab("/")
+    expect_large_weights(tab, "en", List.filled(3, "99,999.99 kg"))
+    expect_large_weights(tab, "id", List.filled(3, "99.999,99 kg"))
   })
 }
