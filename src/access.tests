@@ -18,6 +18,7 @@ test "each route keeps users apart" with scenarios {
     :shared("/_calls/account/join"),
     :shared("/_calls/reset/*"),
     :shared("/_calls/loads/*"),
+    :shared("/_calls/places/in_load"),
     :shared("/_calls/results/over"),
     :shared("/_calls/results/unsold"),
     :shared("/_calls/materials/list"),
@@ -67,7 +68,7 @@ const not_for_newcomers = """
 const not_for_volunteers = """
   {not_for_newcomers} /_calls/materials/list /_calls/sheet_entry/* /_calls/sheets/*
   /_calls/to_do/mine /_calls/results/over /_calls/loads/list /_calls/loads/one
-  /_calls/loads/history /_calls/results/unsold
+  /_calls/loads/history /_calls/results/unsold /_calls/places/in_load
   """
 
 fn play_with_prices(scene: fn()) {

@@ -7,7 +7,7 @@ import extra/data_table { Query }
 import server/scenarios { TestClient, kill, start, wait }
 import ../share/comparison { Line }
 import ../share/sales { Sale }
-import ../share/values { Kilograms, LoadWeight, Name, Price, SheetWeight }
+import ../share/values { Kilograms, LoadWeight, Name, Place, Price, SheetWeight }
 import ./bundling
 import ./checking
 import ./helpers {
@@ -16,6 +16,7 @@ import ./helpers {
 }
 import ./loads { Details }
 import ./main { play }
+import ./places { Breakdown, Row, Source }
 import ./results
 import ./sheet_entry { FormLine, SheetForm }
 import ./sheets { Stage }
@@ -34,6 +35,17 @@ const grades: [(Int, Int); 4] = [
 // What's typed for each of those grades.
 type Weights = [SheetWeight?; 4]
 type Figures = [(LoadWeight, Price); 4]
+
+// What's typed for a place. Those with the same `number` are one place, and 0 is no place.
+table Spelling | typed: Place     | number: Int {
+  rt_01        | "RT 01"          | 1
+  squeezed     | "rt01"           | 1
+  pasted       | "Rt\u{200b} 01 " | 1
+  mosque       | "Masjid"         | 2
+  school       | "SD 3"           | 3
+  empty        | ""               | 0
+  unseen       | " \u{200e}"      | 0
+}
 
 // Chooses among the sheets or the loads that there are.
 type Pick = Int where 0 <= it < 12
@@ -54,7 +66,7 @@ type LoadStep =
   | unbundle
 
 type Step =
-  | hand_in(Pick, Weights)
+  | hand_in(Pick, Spelling, Weights)
   | bundle(Pick, Pick)
   | on_sheet(Pick, SheetStep)
   | on_load(Pick, LoadStep)
@@ -65,6 +77,7 @@ type Steps = List<Step> where it.size <= 24
 data PlainSheet {
   id: Int,
   volunteer: Int,
+  place: Spelling,
   weights: Weights,
   stage: Stage = :handed_in,
   load_id: Int? = none,
@@ -114,7 +127,10 @@ fn first_steps() -> List<Step> {
   most: SheetWeight = Kilograms { grams: 5_000_000 }
   weighed: LoadWeight = Kilograms { grams: 50_000_000 }
   var steps = List<Step>()
-  for i in 0..8 { steps.push(:hand_in(i, [most, none, most, none])) }
+  for i in 0..8 {
+    steps.push(:hand_in(i, Spelling.all[i % 7], [most, none, most, none]))
+  }
+
   for i in 0..7 { steps.push(:on_sheet(i, :accept)) }
   steps.extend([:bundle(0, 1), :bundle(2, 2), :bundle(3, 3), :bundle(4, 4)])
   figures: Figures = [(weighed, 1_000_000); 4]
@@ -134,7 +150,7 @@ fn first_steps() -> List<Step> {
 
 fn Group.run(edit self, step: Step) {
   match step {
-    :hand_in(pick, weights) => @hand_in(pick % 2, weights)
+    :hand_in(pick, place, weights) => @hand_in(pick % 2, place, weights)
     :bundle(a, b) if not @sheets.is_empty() => @bundle(a % @sheets.size, b % @sheets.size)
     :on_sheet(pick, what) if not @sheets.is_empty() => @on_sheet(pick % @sheets.size, what)
     :on_load(pick, what) if not @loads.is_empty() => @on_load(pick % @loads.size, what)
@@ -156,21 +172,21 @@ fn grams(weight: SheetWeight?) -> Size { weight?.grams else 0 }
 fn has_any(weights: Weights) -> Bool { weights.any(it => grams(it) > 0) }
 
 // The lines are reversed, since a caller may send them in any order.
-fn form_with(weights: Weights) -> SheetForm {
+fn form_with(place: Spelling, weights: Weights) -> SheetForm {
   lines = List.filled_by(4, i => FormLine { grade_id: grades[i].0, weight: weights[i] })
   SheetForm {
     collected_on: day("2027-02-27"),
-    place: "RT 01",
+    place: place.typed,
     lines: lines.reversed(),
     note: "Wet",
   }
 }
 
-fn Group.hand_in(edit self, volunteer: Int, weights: Weights) {
-  reply = @volunteers[volunteer].post_call(Server.sheet_entry.hand_in(form_with(weights)))
+fn Group.hand_in(edit self, volunteer: Int, place: Spelling, weights: Weights) {
+  reply = @volunteers[volunteer].post_call(Server.sheet_entry.hand_in(form_with(place, weights)))
   if not works_if(has_any(weights), reply) { return }
   @last_sheet_id += 1
-  @sheets.push(PlainSheet { id: @last_sheet_id, volunteer, weights })
+  @sheets.push(PlainSheet { id: @last_sheet_id, volunteer, place, weights })
 }
 
 fn Group.bundle(edit self, a: Int, b: Int) {
@@ -189,12 +205,17 @@ fn PlainSheet.move_to(edit self, load_id: Int?) {
 }
 
 fn Group.on_sheet(edit self, at: Int, step: SheetStep) {
-  PlainSheet { id, volunteer, weights, stage, load_id } = copy @sheets[at]
+  PlainSheet { id, volunteer, place, weights, stage, load_id } = copy @sheets[at]
   (owner, seen, is_free) = (copy @volunteers[volunteer], Seen.of(sheet(@sri, id)), load_id is none)
   match step {
     :change(typed) => {
-      was = if is_free { owner.send(Server.sheet_entry.saved_form(id)) } else { form_with(weights) }
-      reply = owner.post_call(Server.sheet_entry.update(id, Edit.of(was, form_with(typed))))
+      was = if is_free {
+        owner.send(Server.sheet_entry.saved_form(id))
+      } else {
+        form_with(place, weights)
+      }
+
+      reply = owner.post_call(Server.sheet_entry.update(id, Edit.of(was, form_with(place, typed))))
       if not works_if(is_free and has_any(typed), reply) { return }
       @sheets[at].weights = typed
       if stage is :sent_back or typed.map(grams) != weights.map(grams) {
@@ -460,6 +481,43 @@ fn by_grade(all_grams: [Int]) -> List<(Int, Int)> {
   List.filled_by(4, i => (grades[i].0, all_grams[i])).filter(it => it.1 > 0)
 }
 
+// A load's table of places, as this volunteer sees it, or else a coordinator.
+fn Group.by_place(self, plain: PlainLoad, volunteer: Int?) -> Breakdown {
+  bundled = @sheets.filter(it => it.load_id == plain.id)
+  seen = bundled.filter(it => volunteer is none or it.volunteer == volunteer)
+  var named = List<(Int, Row)>()
+  for number in 1..=3 {
+    theirs = seen.filter(it => it.place.number == number)
+    first = theirs.min_by(it => it.id) else continue
+    named.push((first.id, Row { source: :place(first.place.typed), figures: plain.sum_of(theirs) }))
+  }
+
+  var rows = named.sorted_by(((id, row)) => (-row.figures.grams, id)).map(it => it.1)
+  for (source, theirs) in [
+    (Source.no_place, seen.filter(it => it.place.number == 0)),
+    (Source.other_volunteers, bundled.filter(it => not seen.has(it))),
+  ] {
+    if not theirs.is_empty() { rows.push(Row { source, figures: plain.sum_of(theirs) }) }
+  }
+
+  Breakdown { rows, total: plain.sum_of(bundled), is_open: plain.is_open }
+}
+
+fn PlainLoad.sum_of(self, some_sheets: [PlainSheet]) -> places.Figures {
+  var sum = places.Figures { sheet_count: some_sheets.size, grams: 0, unsold_grams: 0, worth: 0 }
+  for i, (grade_id, family_id) in grades {
+    weight = some_sheets.sum(it => grams(it.weights[i]))
+    sum.grams += weight
+    if @is_open { continue }
+    if not @sales.any(sale => has_family(sale, family_id)) { sum.unsold_grams += weight }
+    for line in @sales.flat_map(sale => sale.lines) {
+      if line.grade_id == grade_id { sum.worth += weight * line.price }
+    }
+  }
+
+  sum
+}
+
 fn Group.expect_same(self) {
   listed = @sri.send(Server.sheets.list(Query { page_size: 100 })).rows.sorted_by(it => it.id)
   expect listed.map(it => (it.id, it.stage, it.load_id))
@@ -468,7 +526,7 @@ fn Group.expect_same(self) {
     expect found.weights.map(it => (it.grade_id, it.grams))
       == by_grade(@sheets[i].weights.map(it => Int(grams(it))))
     expect found.volunteer == ["Ani", "Budi"][@sheets[i].volunteer]
-      and found.place == "RT 01"
+      and found.place == @sheets[i].place.typed
       and found.note == "Wet"
   }
 
@@ -486,6 +544,8 @@ fn Group.expect_same(self) {
     expect found.details == plain.details
     expect found.unsold.map(it => (it.grade_id, it.grams)) == by_grade(@unsold(plain))
     expect history(ani, plain.id).map(it => it.change) == plain.history
+    expect @sri.send(Server.places.in_load(plain.id)) == @by_place(plain, volunteer: none)
+    expect ani.send(Server.places.in_load(plain.id)) == @by_place(plain, volunteer: 0)
   }
 
   sold = @loads.filter(it => not it.is_open).flat_map(it => it.sales).flat_map(it => it.lines)

@@ -15,6 +15,7 @@ import ./loads { Load }
 import ./main { play }
 import ./materials
 import ./people { invited }
+import ./places
 import ./weighing
 
 with scenarios
@@ -127,6 +128,8 @@ test "another volunteer can't tell who handed in a bundled sheet, or its place, 
     _ = bundle(sri, [2, 5, 6])
     for id in [1, 2] {
       expect budi.send(Server.loads.one(id)).sheets.map(it => it.id) == [id]
+      expect budi.send(Server.places.in_load(id)).rows.map(it => (it.source, it.figures.grams))
+        == [(:place("RT 03"), 4_000), (:other_volunteers, 10_000)]
     }
 
     pry(budi)

@@ -8,6 +8,7 @@ import ./checking
 import ./loads
 import ./materials
 import ./people
+import ./places
 import ./reset
 import ./results
 import ./sheet_entry
@@ -30,6 +31,7 @@ pub fn add(edit router: backend.Router) {
   loads.add_routes(edit router)
   materials.add_routes(edit router)
   people.add_routes(edit router)
+  places.add_routes(edit router)
   reset.add_routes(edit router)
   results.add_routes(edit router)
   sheet_entry.add_routes(edit router)
