@@ -150,9 +150,9 @@ test "at 1,200 pixels, no table cuts off a heading or a figure, in either langua
     sell_in_parts()
     tab.resize(1_200, 800)
     for language in ["id", "en"] {
-      for address in ["/", "/loads", "/loads/1"] {
+      for (address, headings) in [("/", 7), ("/loads", 7), ("/loads/1", 7 + 5)] {
         tab.visit("{address}?lang={language}")
-        expect tab.count(css("thead th")) == 7
+        expect tab.count(css("thead th")) == headings
 
         // A heading's button sticks out into the table's margin, so it's measured in place of its
         // cell.

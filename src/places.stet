@@ -61,7 +61,11 @@ fn Valuation.figures(self, sheet_count: Int, weights: [Weight]) -> Figures {
     sheet_count,
     grams: weights.sum(it => it.grams),
     unsold_grams: weights.sum(it => if @unsold.has(it.grade_id) { it.grams } else { 0 }),
-    worth: weights.sum(it => if @prices.get(it.grade_id) is some(price) { it.grams * price } else { 0 }),
+    worth: weights.sum(it => if @prices.get(it.grade_id) is some(price) {
+      it.grams * price
+    } else {
+      0
+    }),
   }
 }
 

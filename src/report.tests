@@ -116,7 +116,7 @@ test "a volunteer sees where each family's weight went, drawn, in words and grad
       "Clear bottles lost | 3 kg | −Rp12,000",
       "Mixed paper beyond what we weighed | 2 kg | +Rp1,400",
     ]
-    expect rows(tab, "tbody tr > *", 7) == [
+    expect rows(tab, ".pin-first tbody tr > *", 7) == [
       "Clear bottles | Rp4,000 | 50 kg | 38 kg | 38 kg | 9 kg | 3 kg",
       "Colored bottles | Rp2,500 | – | 4 kg | – | – | –",
       "Mixed plastic | Rp1,500 | 20 kg | 25 kg | 20 kg | – | –",

@@ -157,7 +157,7 @@ test "a second buyer takes the paper and the metal, and the load has both sales 
     expect not tab.is_visible("Correct Sale 2")
 
     phone = ani.open_tab("/loads/1")
-    expect phone.texts(css("section hgroup > *"))
+    expect phone.texts(css("section[id^=sale] hgroup > *"))
       == ["Sale 1 · Joko · Dec 28, 2026", "Plastic", "Sale 2 · Budi · Jan 5, 2027", "Paper, Metal"]
     expect ends(phone, "#sale-1") == jokos_ends
     expect ends(phone, "#sale-2") == [
@@ -172,7 +172,7 @@ test "a second buyer takes the paper and the metal, and the load has both sales 
     ]
     expect paid(phone) == ["Rp432,000", "Rp207,000", "Rp225,000"]
     expect unsold(phone) == ["Glass bottles | 22 kg", "Total | 22 kg"]
-    expect phone.texts(css("tbody tr > :first-child"))
+    expect phone.texts(css(".pin-first tbody tr > :first-child"))
       == ["Clear bottles", "Mixed plastic", "Cardboard", "Mixed paper", "Iron"]
     expect phone.count(css("main .button")) == 0
 

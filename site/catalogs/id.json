@@ -402,5 +402,10 @@
   "text: Filter by buyer": "Saring menurut pengepul",
   "text: Unsold now": "Belum terjual saat ini",
   "text: No sale is dated in this period.": "Tidak ada penjualan pada periode ini.",
-  "text: A family that's in no sale stays unsold. If one has really vanished, tick it and enter 0 kg.": "Kelompok yang tidak masuk penjualan mana pun tetap belum terjual. Jika benar-benar hilang, centang lalu isi 0 kg."
+  "text: A family that's in no sale stays unsold. If one has really vanished, tick it and enter 0 kg.": "Kelompok yang tidak masuk penjualan mana pun tetap belum terjual. Jika benar-benar hilang, centang lalu isi 0 kg.",
+  "text: By place": "Per tempat",
+  "text: Worth": "Nilai",
+  "text: No place given": "Tanpa tempat",
+  "text: Other volunteers' sheets": "Setoran relawan lain",
+  "text: Only your own sheets are counted by place, since other volunteers' places are private. Ask a coordinator for a place's full figures.": "Hanya setoran Anda yang dihitung per tempat, karena tempat timbang relawan lain bersifat pribadi. Tanyakan angka lengkap suatu tempat kepada koordinator."
 }

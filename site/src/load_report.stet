@@ -6,15 +6,17 @@ import ../../share/comparison { Outcome, compare }
 import ../../share/sales { Sale, totals_of }
 import ../../src/loads { Entry, Load }
 import ../../src/materials { Family }
+import ../../src/places { Breakdown }
 import ./family_report { FamilyReport, grade_name }
 import ./load_history { History }
+import ./load_places { ByPlace }
 import ./load_sales { SaleHeader }
 import ./load_sheets { LoadSheets }
 import ./sheet_parts { Weights }
 import ./totals_parts { Results }
 import ./units { kg, rupiah }
 
-pub view Report(load: Load, history: [Entry], families: [Family]) {
+pub view Report(load: Load, breakdown: Breakdown, history: [Entry], families: [Family]) {
   <div id="totals"><Results totals={totals_of(load.sales)}/></div>
   if not load.unsold.is_empty() {
     <div id="unsold" class="card stack">
@@ -50,6 +52,7 @@ pub view Report(load: Load, history: [Entry], families: [Family]) {
   }
   <h2>{translate("Grade by grade")}</h2>
   <GradeTable sales={load.sales} families={families}/>
+  <ByPlace breakdown={breakdown}/>
   <div class="columns">
     <LoadSheets load={load}/>
     <History entries={history} families={families}/>

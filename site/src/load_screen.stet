@@ -10,10 +10,12 @@ import widgets/menus { Menu, MenuItem, MenuLink }
 import ../../src/bundling
 import ../../src/loads { Entry, Load }
 import ../../src/materials { Family }
+import ../../src/places { Breakdown }
 import ../../src/weighing
 import ./bundling_screens { LoadFields }
 import ./layout { Shell }
 import ./load_history { History }
+import ./load_places { ByPlace }
 import ./load_report { Report }
 import ./load_sales { ReopenedSales }
 import ./load_sharing { ShareButtons }
@@ -25,6 +27,7 @@ import ./sheet_parts { Weights }
 view LoadScreen(id: Int) at "/loads/{id}" in Shell {
   live load = await Server.loads.one(id)
   live history = await Server.loads.history(id)
+  live breakdown = await Server.places.in_load(id)
   live families = await Server.materials.list()
   live details = @load.details
 
@@ -47,13 +50,13 @@ view LoadScreen(id: Int) at "/loads/{id}" in Shell {
   </Heading>
   if not @details.note.is_blank() { <blockquote>{@details.note}</blockquote> }
   if not @load.is_open {
-    <Report load={@load} history={@history} families={@families}/>
+    <Report load={@load} breakdown={@breakdown} history={@history} families={@families}/>
   } else {
-    <OpenLoad load={@load} history={@history} families={@families}/>
+    <OpenLoad load={@load} breakdown={@breakdown} history={@history} families={@families}/>
   }
 }
 
-view OpenLoad(load: Load, history: [Entry], families: [Family]) {
+view OpenLoad(load: Load, breakdown: Breakdown, history: [Entry], families: [Family]) {
   <p class="alert warning">{translate("This load is waiting for the buyer's weights.")}</p>
   <div class="columns">
     <section>
@@ -64,6 +67,7 @@ view OpenLoad(load: Load, history: [Entry], families: [Family]) {
     if load.sales.size > 1 { <ReopenedSales load={load} families={families}/> }
     if not history.is_empty() { <History entries={history} families={families}/> }
   </div>
+  <ByPlace breakdown={breakdown}/>
 }
 
 view LoadMenu(load: Load) {

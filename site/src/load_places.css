@@ -1,0 +1,2 @@
+/* A place's name may be one long word. */
+.place { overflow-wrap: anywhere }
