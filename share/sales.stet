@@ -14,7 +14,13 @@ pub fn Sale.family_ids(self) -> List<Int> {
   Set.of(@lines.map(line => line.family_id)).keys().sorted()
 }
 
-pub fn Sale.totals(self) -> Totals { compare(@lines).totals() }
+pub fn Sale.totals(self) -> Totals {
+  claim result.worth == @lines.sum(line => line.weighed_in * line.price)
+
+  comparison = compare(@lines)
+  prove identical(comparison.outcomes.map(it => it.line), @lines)
+  comparison.totals()
+}
 
 // A load's totals.
 pub fn totals_of(sales: [Sale]) -> Totals {
@@ -22,5 +28,12 @@ pub fn totals_of(sales: [Sale]) -> Totals {
     figure.of(result) == sales.sum(sale => figure.of(sale.totals()))
   }
 
+  claim result.worth == worth_of(sales)
+
   add_up(sales.map(sale => sale.totals()))
+}
+
+// What the page calls "Worth by our weights".
+pub spec fn worth_of(sales: [Sale]) -> Int {
+  sales.sum(sale => sale.lines.sum(line => line.weighed_in * line.price))
 }

@@ -113,7 +113,7 @@ pub fn summary(db: State, member: Member, id: Int, load: state.Load) -> Summary 
 
 // ## For the claims
 
-spec fn is_unsold_part(
+pub spec fn is_unsold_part(
   left: Map<Int, Size>,
   collected: Map<Int, Size>,
   load: state.Load,

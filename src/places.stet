@@ -1,9 +1,13 @@
 // What each collection place brought to a load.
+part proofs/places
+
 import server/backend { User }
-import ./access { FoundSheet }
+import server/private_rows { Private }
+import ../share/sales { Sale, worth_of }
+import ./access
 import ./loads
 import ./names
-import ./state { Load, State, Weight }
+import ./state { Collection, Load, Sheet, State, Weight }
 
 // A sheet's place is private, so the sheets that a volunteer may not see share one row.
 pub type Source = place(Text) | no_place | other_volunteers
@@ -16,32 +20,56 @@ pub data Breakdown { rows: List<Row>, total: Figures, is_open: Bool }
 
 // This isn't part of a `loads.Load`, since a decision sends back all of that.
 export query in_load(user: User, db: State, id: Int) -> Breakdown {
+  spec stored = state.bundled_in(db.sheets, id)
+  claim succeeds == (user.role >= 1 and db.loads.row(id) is not none)
+  claim if succeeds { has_one_row_for_each(result.rows, stored, user) }
+  claim if succeeds { adds_up(result.rows, result.total) }
+
+  // The harm would be to show a volunteer the place on someone else's sheet.
+  claim if succeeds { names_only_what_is_seen(result.rows, stored, user) }
+
+  // The last line has the load's own figures, and each row has just its own sheets' weights, at
+  // the sales' prices. Every change keeps what `is_sound` asks of `db`.
+  claim if succeeds and db.loads.row(id) is some(load) and is_sound(db, load) {
+    result.total.are_those_of(db, id, load) and any valuation: Valuation {
+      valuation.is_true(db, id, load) and valuation.sums_up_each(result.rows, stored, user)
+    }
+  }
+
   member = access.member(user)
   load = access.load(db, member, id)
   collected = access.collected(db, member, id)
   valuation = Valuation { prices: prices_in(load), unsold: loads.unsold(db, load, collected) }
-  total = valuation.figures(
-    db.sheets.count_by(it => it.load, id),
-    collected.map((grade_id, grams) => Weight { grade_id, grams }),
-  )
+  total = valuation.of_load(db.sheets.count_by(it => it.load, id), collected)
+  proof total_has_every_sheet(valuation, db, id, collected, total)
+  proof valuation_is_true(valuation, db, id, load, collected)
+  proof total_is_the_loads(valuation, db, id, load, total)
+
+  visible = access.sheets_in_load(db, member, id).map(found => found.sheet.collection)
+  prove identical(visible, seen_by(user, stored)) by { sees_just_those(member, user, stored) }
+  var rows = by_place(visible, valuation)
 
   // The rest is worked out from the total, which every member sees, so it gives nothing away.
-  visible = access.sheets_in_load(db, member, id)
-  rest = total.less(valuation.of_sheets(visible))
-  var rows = by_place(visible, valuation)
+  own = valuation.of_sheets(visible)
+  rest = total.less(own)
+  spec named = rows
   if rest.sheet_count > 0 { rows.push(Row { source: :other_volunteers, figures: rest }) }
+  proof rows_are_right(valuation, stored, user, named, own, rest, total, rows)
   Breakdown { rows, total, is_open: load.is_open }
 }
 
 // The sheets come in the order of their numbers, and grouping and sorting both keep that order. So
 // a place's lowest-numbered sheet spells it, and settles a tie.
-fn by_place(sheets: [FoundSheet], valuation: Valuation) -> List<Row> {
-  groups = sheets.group_by(found => names.key_of(found.sheet.collection.place))
+fn by_place(sheets: [Collection], valuation: Valuation) -> List<Row> {
+  claim valuation.is_by_place(result, sheets)
+
+  groups = sheets.group_by(sheet => names.key_of(sheet.place))
   rows = groups.map((name, theirs) => Row {
-    source: if name.is_empty() { :no_place } else { :place(theirs[0].sheet.collection.place) },
+    source: if name.is_empty() { :no_place } else { :place(theirs[0].place) },
     figures: valuation.of_sheets(theirs),
   })
 
+  proof groups_are_by_place(valuation, sheets, groups, rows)
   rows.sorted_by(row => (row.source is :no_place, -row.figures.grams))
 }
 
@@ -49,14 +77,29 @@ fn by_place(sheets: [FoundSheet], valuation: Valuation) -> List<Row> {
 data Valuation { prices: Map<Int, Size>, unsold: Map<Int, Size> }
 
 fn prices_in(load: Load) -> Map<Int, Size> {
+  claim are_prices_of(result, load.counted_sales())
+
   Map.of(load.counted_sales().flat_map(sale => sale.lines), line => (line.grade_id, line.price))
 }
 
-fn Valuation.of_sheets(self, sheets: [FoundSheet]) -> Figures {
-  @figures(sheets.size, sheets.flat_map(found => found.sheet.collection.weights))
+fn Valuation.of_load(self, sheet_count: Int, collected: Map<Int, Size>) -> Figures {
+  claim @is_tallied(result, sheet_count, collected)
+
+  @figures(sheet_count, collected.map((grade_id, grams) => Weight { grade_id, grams }))
+}
+
+fn Valuation.of_sheets(self, sheets: [Collection]) -> Figures {
+  claim @is_sum(result, sheets)
+
+  proof adds_sheet_by_sheet(self, sheets, sheet => sheet.weights)
+  @figures(sheets.size, sheets.flat_map(sheet => sheet.weights))
 }
 
 fn Valuation.figures(self, sheet_count: Int, weights: [Weight]) -> Figures {
+  claim every figure: Figure {
+    figure.of(result) == figure.of_count(sheet_count) + @in_weights(figure, weights)
+  }
+
   Figures {
     sheet_count,
     grams: weights.sum(it => it.grams),

@@ -235,7 +235,10 @@ pub fn sheet_in(row: Private<Sheet>?) -> Sheet? {
 
 pub fn status_of(row: Private<Sheet>?) -> Status? { sheet_in(row)?.status }
 pub fn load_of(row: Private<Sheet>?) -> Int? { (try status_of(row)).load_id() }
-fn weights_on(row: Private<Sheet>?) -> List<Weight> { sheet_in(row)?.collection.weights else [] }
+
+pub fn weights_on(row: Private<Sheet>?) -> List<Weight> {
+  sheet_in(row)?.collection.weights else []
+}
 
 // Who wrote a sheet, and what they wrote.
 pub fn writing_of(row: Private<Sheet>?) -> (Text, Collection)? {
