@@ -9,6 +9,8 @@ Sign in with that address, which is the first coordinator's, and choose "Start w
 
 A load can be sold to several buyers, a family at a time, and a collected family that's in no sale is unsold. **The limit is that a sale covers whole families, and no family of a load is in two sales.** So if two buyers are to share the plastic, its sheets have to go in two loads.
 
+A load's "By place" table gives what each collection place brought, and what that was worth by our own weights. **The limit is that only a coordinator sees every place.** A sheet's place is private, so a volunteer sees their own sheets by place, and everyone else's in one row.
+
 A sale's own prices decide which grade is better, and the usual prices settle a tie. A grade that the buyer took none of can't be priced below a usually cheaper one of its family that has a surplus. **The limit is that if the buyer took some of a grade, and paid less for it than for a usually cheaper one, we believe the receipt.** Its shortage is then lost, and the other's surplus is extra.
 
 [NOTES.md](NOTES.md) has the rules, and what was decided where the spec is silent.
@@ -32,6 +34,14 @@ Only tested: that a sale's lines are in the order that their grades were added, 
 It's proved to count each sale of a weighed load once if it's dated in the period, and no others. Its totals are the sums of those sales' totals. Each buyer's row is the sum of that buyer's sales and counts each load once, and the rows add up to the whole. Each load with such a sale has one set of figures for the chart, which is the sum of those sales.
 
 Only tested: fetching the loads, which dates are in a period, which names are one buyer's, the order of the rows, the chart's dates, adding up what's unsold by family, and merging and ranking "What cost us most".
+
+### By place
+Proved of what the server sends, to any member and for any load:
+- Each of the load's sheets belongs in exactly one row, and each row has just its own sheets' count, weight, unsold weight and worth at the sales' prices.
+- The rows add up to the last line. That has the load's count of sheets, its weight, the weight of its families that are in no sale and, before rounding, its "Worth by our weights". An open load has no unsold weight or worth.
+- Each place that a volunteer is given is spelled as on one of their own sheets, and its row counts nobody else's.
+
+Only tested: which names are one place or no place, which sheet spells a place, the order of the rows, that no row is empty, the line for rounding, and which columns are shown.
 
 ### Sheets and loads
 Proved of every mutation:
@@ -67,7 +77,7 @@ It's proved that a member's search of the sheets is refused just when it's over 
 ## Reading the code
 Start with share/comparison.stet and share/sales.stet. Then src/state.stet has the data and lists its rules, and src/access.stet says who may see what. The other files in src/ export what the screens in site/src/ call. After changing any words on the page, run `stet build`, which lists what site/catalogs/id.json lacks.
 
-The page uses Stet's look, data_table, dialog, menus, tabs, toasts, tooltips, combobox and icons. The two forms of weights don't use data_table's editable grid, because they're filled in on phones, where ordinary fields bring up a number pad with one tap. The list of loads has a menu in place of data_table's filter, which would take a load's buyers for one. Stet has no part for charts, so those are drawn here.
+The page uses Stet's look, data_table, dialog, menus, tabs, toasts, tooltips, combobox and icons. The two forms of weights don't use data_table's editable grid, because they're filled in on phones, where ordinary fields bring up a number pad with one tap. The table of places draws all of its rows itself, since data_table would draw only those in view. The list of loads has a menu in place of data_table's filter, which would take a load's buyers for one. Stet has no part for charts, so those are drawn here.
 
 ## Putting it online
 Stet's pages are experimental, and `stet doc KNOWN.pages` lists their known bugs.
