@@ -16,16 +16,21 @@ A sale's own prices decide which grade is better, and the usual prices settle a 
 [NOTES.md](NOTES.md) has the rules, and what was decided where the spec is silent.
 
 ## What's proved, and what's only tested
-Each proof is about calls that return, so it doesn't rule out a panic, or the refusal of a request that's over 2 MB. Those about saved data trust Stet's store and its sign-in.
+Every proof has these limits:
+- It doesn't rule out a request failing with an internal error, or being refused because it's over 2 MB.
+- It's about exact amounts of money. The page rounds each to the rupiah, so those that it shows may not quite add up.
+- It doesn't cover the screens. That a form opens on the right sheet or sale, starts with the saved figures and sends what was typed is only tested.
+- If it's about saved data, it trusts Stet's store and its sign-in, and doesn't cover what an earlier release saved.
 
 ### The comparison
 Each sale is compared by itself. Proved for any weights and prices:
 - Every gram collected is sold in grade, downgraded or lost, in each grade and in a sale's total.
 - Downgrading stays in its family, only goes to a grade with a lower price, or with the same price and a lower usual one, and costs the difference in price. So it never earns money.
 - Nothing is called lost while such a grade of its family has a surplus left.
-- The best surplus is explained first, from the nearest shortage above it. If both prices tie, the earlier line goes first.
-- Each of a load's totals is the sum of its sales', and each of a sale's is the sum of that figure over its grades or its downgrades. Lost weight, less extra weight, is just what the two scales differ by, and nothing is downgraded unless the buyer found a surplus.
-- Before rounding, the collection's worth, less downgrading and lost weight, plus extra weight, is exactly what the buyer's weights come to.
+- The best surplus is explained first, by the nearest shortage in a better grade. If two grades tie on both prices, the one that comes first in the sale goes first.
+- A load's totals are the sums of its sales, and a sale's are the sums of its grades and downgrades.
+- Lost weight, less extra weight, is just what the two scales differ by. Nothing is downgraded unless the buyer found a surplus.
+- The collection's worth, less downgrading and lost weight, plus extra weight, is exactly what the buyer's weights come to.
 - The list that a family's drawing and the copied summary are made from has each of its grams once, with the right fate and price, and none of another family's.
 
 Only tested: that a sale's lines are in the order that their grades were added, that the order of tied lines doesn't affect its totals, and that the families' lists come to those totals in money.
@@ -38,21 +43,21 @@ Only tested: fetching the loads, which dates are in a period, which names are on
 ### By place
 Proved of what the server sends, to any member and for any load:
 - Each of the load's sheets belongs in exactly one row, and each row has just its own sheets' count, weight, unsold weight and worth at the sales' prices.
-- The rows add up to the last line. That has the load's count of sheets, its weight, the weight of its families that are in no sale and, before rounding, its "Worth by our weights". An open load has no unsold weight or worth.
+- The rows add up to the last line. That has the load's count of sheets, its weight, its unsold weight and its "Worth by our weights". An open load has no unsold weight or worth.
 - Each place that a volunteer is given is spelled as on one of their own sheets, and its row counts nobody else's.
 
 Only tested: which names are one place or no place, which sheet spells a place, the order of the rows, that no row is empty, the line for rounding, and which columns are shown.
 
 ### Sheets and loads
-Proved of every mutation:
+Proved of every change that the server saves:
 - Only its volunteer writes or withdraws a sheet, and a changed sheet has to be accepted again.
 - Only an accepted sheet is bundled. It names one load, which exists, and nobody can change or withdraw it while it's there.
 - No sheet joins or leaves a weighed load until that's reopened.
 - Each sale of a weighed load covers whole families, and is compared with just their weights on its sheets. No later change to a sheet or a grade can make that false.
 - No family of a load is in two sales. So each collected grade of a weighed load is, with all of its weight, either unsold or in exactly one sale.
-- Entering, correcting or cancelling one sale changes no other.
+- Entering, correcting or cancelling one sale changes no other. Closing a reopened load saves all of its sales again.
 - When weights are saved, no grade is lost beside extra weight in a usually cheaper one of its family, unless the buyer took some of it at a lower price.
-- A change to the price list changes no load's figures.
+- A change to the price list changes no load's figures by itself. But a sale that's saved again goes by that day's list, even if only the buyer was changed on its form. Where its prices tie, that can turn a downgrade into a loss, or the reverse.
 - From a load's first sale on, each sale, correction, cancellation, change of buyer or date, reopening and closing is saved in its history, with who, when, and the old and new values. Nothing is ever removed from it, or recorded that didn't happen. The first sale is never cancelled.
 - A load or a sale that's dated after today gets no new weights, and one that counts isn't moved to such a date.
 - Only a coordinator decides on a sheet, or changes a load or the price list. A grade stays in its family.
@@ -60,19 +65,33 @@ Proved of every mutation:
 A server that refused everything would keep those rules, so these are proved too:
 - A member's valid sheet is taken, whether it's new or an up-to-date change to their own unbundled one. It's saved with just the date, place, note and weights that were sent.
 - A coordinator's bundle of accepted sheets is taken if its date fits and they haven't changed since they were seen. The load gets just those sheets.
-- Unless its form is out of date or is for other sales, a sale with a figure for each collected grade of its families is refused just when it has nothing weighed in or out, covers another's family, is dated after today or before a sheet, prices a grade that the buyer took none of too low, or is for a load that's dated after today or has no sheets. That goes for a new sale, a correction and each sale of a reopened load, to which none can be added. It's saved with just the buyer, date, weights and prices that were sent, and that day's usual prices, unless it's a correction that changes no figure.
+- A coordinator's new sale, correction or sale of a reopened load needs an up-to-date form, with a figure for each collected grade of its families. It's then refused just when:
+  - it has nothing weighed in or out, or its load has no sheets
+  - it covers a family that's in another sale, or is being added to a reopened load
+  - it or its load is dated after today, or it's dated before one of the sheets
+  - a grade that the buyer took none of is priced below a usually cheaper one of its family that has a surplus.
+- A sale is saved with just the buyer, date, weights and prices that were sent. It gets that day's usual prices, unless it's a correction that changes nothing.
 
-Only tested: refusing a form or a decision that's out of date, refusing a load that's dated too far ahead or before its sheets, recording who made a decision, telling whether weights that are saved again change any figure, what a refusal says, keeping names on the price list apart, reading a weight from a field, working out today's date, what the queries send back, and that the other steps work, such as accepting, editing a load, cancelling, reopening and unbundling. So are numbering the sales, what the history shows of each entry, and that a load's page, the list and the to-do list are given the right unsold weight. src/model.tests runs generated steps on the server and on a plain model, and compares the two.
+Only tested:
+- that a form for adding a sale is offered, and that the other steps work, such as accepting, editing a load, cancelling, reopening and unbundling
+- refusing a form or a decision that's out of date, or a load that's dated too far ahead or before its sheets, and what any refusal says
+- telling whether a correction changes anything, numbering the sales, and recording who decided on a sheet
+- reading a typed weight, working out today's date, and keeping names on the price list apart
+- what's sent to each screen, including the history, and the unsold weight on a load's page, the list of loads and the to-do list.
 
-Checked at run time, but not proved: only a coordinator sets someone else's name, a load's buyer and date are its first sale's, and its sales have different numbers. The proofs don't cover rows that another release saved, so a new release checks that its loads agree with their sheets before it starts. A load that was weighed before the rules about usual prices, history and dates keeps its figures, its history and its date. One from before there were sales becomes one sale as it's read, which is only tested. An earlier release can't open the data after that, so take a backup first.
+src/model.tests runs generated steps on the server and on a plain model, and compares the two.
+
+Checked at run time, but not proved: only a coordinator sets someone else's name, a load's buyer and date are its first sale's, and its sales have different numbers.
+
+Before a new release starts, it checks that the saved loads agree with their sheets. A load that was weighed before the rules about usual prices, history and dates keeps its figures, its history and its date. One from before there were sales becomes one sale as it's read, which is only tested. An earlier release can't open the data after that, so take a backup first.
 
 ### Who sees a sheet
 It's proved that a volunteer who tries to open, change or withdraw someone else's sheet is refused just as if it didn't exist. The compiler checks that apart from the store's rules and its index, only two functions can look inside a sheet. One is proved to open it only for its volunteer or a coordinator, and the other to return just a load's weight of each grade.
 
-That no list, search or count gives a sheet away is only tested, for one that's handed in, sent back, accepted, or in an open or a weighed load. Some things aren't hidden. Every member sees a load's weights and how many sheets it has, and the sheets' numbers show how many have been handed in.
+That no list, search or count gives a sheet away is only tested, for one that's handed in, sent back, accepted, or in an open or a weighed load. Some things aren't hidden. Every member sees a load's weights and how many sheets it has, so if just one of those is someone else's, they can work out its weights. The sheets' numbers show how many have been handed in.
 
 ### The rest
-It's proved that a member's search of the sheets is refused just when it's over 1,000 bytes, with its filter and order. The rest is only tested. That includes keeping newcomers out, and everything that the page shows. No native speaker has checked the Indonesian.
+It's proved that a member's search of the sheets is refused just when it's over 1,000 bytes, with its filter and order. The rest is only tested. That includes keeping newcomers out, who can make someone a coordinator, and everything that the page shows. No native speaker has checked the Indonesian.
 
 ## Reading the code
 Start with share/comparison.stet and share/sales.stet. Then src/state.stet has the data and lists its rules, and src/access.stet says who may see what. The other files in src/ export what the screens in site/src/ call. After changing any words on the page, run `stet build`, which lists what site/catalogs/id.json lacks.
