@@ -34,3 +34,30 @@ Each of these was seen, and follows the rules as they're written.
 - **The built server,** with 5,000 sheets in 250 loads: the overview, the lists and a load's places each took under 30 ms. Strangers and another site's forms were refused. A repeated hand-in made one sheet, even across a restart. One of eight simultaneous sales of a family was saved, and nothing changed after a kill and a restart.
 
 Not tried: real mail, a real printer, and data that an earlier release saved.
+
+## January 8, 2027, at dd013f6
+A second look at the same code, where the first didn't go: accounts, mail, old data, print and searching. One new bug, and none in the figures. The three above haven't been mended.
+
+### Bug
+1. **Changing the language on "Choose a password" makes a good link seem used or expired.**
+   - Input: invite Ani. She opens the link in her mail, the page is in English, and she presses "ID". She types a password, and presses "Simpan kata sandi".
+   - Right: her password is set. The link is unused and seconds old, and its mail says that it's good for a week.
+   - Seen: "ID" goes from /reset#CODE to /reset?lang=id, which shows the same form. Her save is refused with "Tautan ini sudah dipakai atau kedaluwarsa" (this link has been used or has expired). "Get a new link" then mailed nothing, as it was within ten minutes. The first link still works if she opens it again, but nothing tells her so.
+   - The same happens with "EN" on the Indonesian page, and with a link for a forgotten password. It's like bug 1 above, so try both after mending either. The overview also goes from "All time" back to "Last 90 days".
+
+### For the owner to decide
+Each of these was seen.
+- **A disabled coordinator's invitation still works.** Dewi invites another address as a coordinator, and Sri then disables Dewi. The link still makes a coordinator, who can disable Sri. People lists the invitation, but not who sent it.
+- **A load can't be searched for by its number.** With loads 1 to 3, "Load 3" finds nothing, and "3" found loads 1 and 2, which have a 3 in their amounts, but not load 3. "Sheet 3" finds nothing either, though "3" does.
+- **Searching the sheets for a place also finds other places.** With 40 sheets, ten at each of RT 1 to RT 4, "RT 3" gives 20. Ten of those only have a 3 in the sheet's number.
+- **A reload brings back all of a sale's form but its buyer.** On Pak Joko's load, type Wati, a date and the weights, and reload. The date and the weights are back, and a notice quotes "Wati", but the field says Pak Joko. Save then makes it his sale.
+- **Closing a reopened load keeps a family that has lost all its sheets.** Sell 10 kg of clear bottles and 100 of cardboard, reopen the load, and take out the cardboard's sheet. Paper is still ticked, with the buyer's 100 kg, so Save gives Rp160,000 of extra weight. The only sign on the form is "None collected".
+- **One English page takes 1,250 as a kilo and a quarter,** though NOTES.md says that it's refused. That's in a browser that's set to English (Indonesia), en-ID. The page there also shows weights with a decimal comma, so it may be just the note that should change.
+- **The oldest loads' histories can name the wrong first buyer.** In the first version (a92a806), sell a load to Joko, and then change its buyer to Tini. After an upgrade, its history says that the weights were entered for Tini. That version didn't record the change, but nor does the history say that it may have gaps.
+
+### What else was tried, and held
+- **Old data:** five loads that were saved by builds of a92a806 and 0ebc0ec, and then opened by this one. They had corrections, changed buyers, tied prices, a price of Rp0, a reopening and a date ahead. Every load kept its totals and its history's entries, and saving three of them again did what NOTES.md says.
+- **The built server, in Chromium:** an invitation through an SMTP relay on the same machine, plain HTTP under a local name, and a new, a volunteer's and an upper-case ADMIN_EMAIL. A load of 950 full sheets was bundled, sold and reopened from the page. Reports printed to A4 PDFs had all their columns, with tonnes weighed to the gram. The server refused to start on a data file that was cut short or missing, or on a folder that was in use.
+- **The page, in scenes:** two people on one phone, an invited person creating an account, a coordinator being demoted or disabled with a screen open, and Indonesian refusals. Half-typed forms went through Back, a reload, a new sign-in, a minute's outage and a reordered price list. No weight moved to another grade or sale, and no sheet was saved twice. Also sorting the loads, other browser languages, and Unicode spaces in weights and names.
+
+Not tried: a mail relay with TLS or a login, `stet release` and its backups, and any browser but Chromium.
