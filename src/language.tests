@@ -91,3 +91,41 @@ test "the overview keeps its period, and the sheets their search" {
     expect tab.value("Cari") == "Masjid" and tab.texts(css("tbody a")) == ["Setoran 1"]
   })
 }
+
+// ## Any screen
+
+// An address's path, the parts of its query apart from the language, and its fragment.
+fn place(tab: BrowserTab) -> (Text, List<Text>, Text?) {
+  address = tab.address()
+  (rest, fragment) = address.cut('#')
+  (path, query) = rest.cut('?')
+  parts = (query else "").split('&').list().filter(it => it != "" and not it.starts_with("lang="))
+  (path, parts.map(it => Text(it)).sorted(), fragment.map(it => Text(it)))
+}
+
+// Each screen is opened with parameters that it reads, or else with some that it might one day.
+test "on any screen, changing the language and changing it back changes nothing else" {
+  set_time_limit(5m)
+  play(() => {
+    sri = with_jokos_sales()
+    _ = hand_in(sri, [(cardboard, 1)], "RT 03 & 04")
+    tab = if each(true, false) { sri.open_tab("/") } else { open_tab("/", browser: "visitor") }
+    for address in [
+      "/?period=last_year", "/sheets?search=03%20%26%2004&sort=place&page_size=50", "/sheets/new",
+      "/sheets/2?a=1#b", "/sheets/2/edit", "/loads", "/loads/new", "/loads/1#sale-2",
+      "/loads/1/weigh?sale=2", "/loads/1/sell?a=1&a=2", "/materials", "/people", "/account",
+      "/forgot-password", "/reset#a-B_9", "/nowhere?a=%23#b",
+    ] {
+      tab.visit(address)
+      if tab.count(css("main input[inputmode=decimal]")) > 1 {
+        tab.type(css("main input[aria-label$=Cardboard][inputmode=decimal]"), "12,5")
+      }
+
+      (was_at, shown) = (place(tab), tab.screen())
+      switch_language(tab)
+      expect place(tab) == was_at and tab.screen() != shown
+      switch_language(tab)
+      expect place(tab) == was_at and tab.screen() == shown
+    }
+  })
+}
