@@ -52,6 +52,7 @@ The comparison, within each sale:
 - What the collection was worth, less downgrading, less lost weight, plus extra weight, is what the buyer's weights come to.
 
 ## Other rules that a user would notice
+- "ID" and "EN" change only the language. The screen keeps its sale, what's typed, its mailed link, its period and its search.
 - Weights are kept to the gram, and prices in whole rupiah per kilogram.
 - A sheet has at least one weight, and can't be dated after today, which begins at midnight in Papua. Nothing is dated before 2008.
 - A grade can weigh up to 5,000 kg on a sheet and 50,000 kg at the buyer's, and cost up to Rp1,000,000 a kilogram.

@@ -103,6 +103,9 @@ fn place(tab: BrowserTab) -> (Text, List<Text>, Text?) {
   (path, parts.map(it => Text(it)).sorted(), fragment.map(it => Text(it)))
 }
 
+// A screen's first line is its address.
+fn contents(tab: BrowserTab) -> Text { tab.screen().lines()[1..].join("\n") }
+
 // Each screen is opened with parameters that it reads, or else with some that it might one day.
 test "on any screen, changing the language and changing it back changes nothing else" {
   set_time_limit(5m)
@@ -121,11 +124,11 @@ test "on any screen, changing the language and changing it back changes nothing 
         tab.type(css("main input[aria-label$=Cardboard][inputmode=decimal]"), "12,5")
       }
 
-      (was_at, shown) = (place(tab), tab.screen())
+      (was_at, shown) = (place(tab), contents(tab))
       switch_language(tab)
-      expect place(tab) == was_at and tab.screen() != shown
+      expect place(tab) == was_at and contents(tab) != shown
       switch_language(tab)
-      expect place(tab) == was_at and tab.screen() == shown
+      expect place(tab) == was_at and contents(tab) == shown
     }
   })
 }

@@ -72,10 +72,18 @@ view NavLink(section: Str, children: view()) {
 // Each language is named in itself, for someone who can't read the other.
 view LanguageLink() {
   if is_indonesian() {
-    <a class="language" href="?lang=en" lang="en" aria-label="English">"EN"</a>
+    <a class="language" href={here_in("en")} lang="en" aria-label="English">"EN"</a>
   } else {
-    <a class="language" href="?lang=id" lang="id" aria-label="Bahasa Indonesia">"ID"</a>
+    <a class="language" href={here_in("id")} lang="id" aria-label="Bahasa Indonesia">"ID"</a>
   }
+}
+
+// The query says which sale or period is shown, and the fragment has a mailed link's code.
+fn here_in(language: Str) -> Href {
+  fragment = router.fragment()
+  router.with_current_query(
+    if fragment.is_empty() { "?lang={language}" } else { "?lang={language}#{fragment}" }
+  )
 }
 
 pub fn is_indonesian() -> Bool { locale.language().starts_with("id") }
