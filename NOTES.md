@@ -1,7 +1,7 @@
 # Notes
 
 ## Open questions about the spec
-- **Should a volunteer see every place in a load's "By place" table?** Households ask their volunteer what their place came to, but a sheet's place is private, and the table would give it away. So a volunteer gets only their own sheets by place, and one row for all the rest. If two volunteers collect at one place, only a coordinator sees its full figure. Showing everyone the whole table means giving up that rule.
+None.
 
 ## Rules that must always hold
 Who may see and do what:
@@ -81,6 +81,6 @@ The comparison, within each sale:
 - "By place" is on a load's page and its printed report, unless it has no sheets. An open load, even a reopened one, has no unsold weight or money there.
 - Places that differ only in case, spacing or invisible characters are one place, spelled as on its lowest-numbered sheet. One with nothing visible in it is "No place given".
 - The heaviest place comes first, and a tie goes to the one with the lowest-numbered sheet. "No place given" comes after them, whatever it weighs.
-- A volunteer's places are spelled, added up and ordered from their own sheets alone. Everyone else's share the last row, "Other volunteers' sheets", and the page says why.
+- A volunteer sees only their own places, which are spelled, added up and ordered from their own sheets alone. Everyone else's share the last row, "Other volunteers' sheets", and the page says why.
 - "What cost us most" has the period's six costliest downgrades and losses. Each one's weight includes any that a load priced at 0. A loss that cost nothing at all is left out, but not a downgrade.
 - Money is worked out exactly, and rounded to the rupiah only to be shown. If the rounded amounts don't add up, the difference gets a line of its own.
