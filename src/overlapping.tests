@@ -4,8 +4,8 @@ import calls { Seen }
 import test_tabs { BrowserTab, css }
 import server/scenarios { TestClient, wait }
 import ./helpers {
-  add_sale, bundle, cardboard, clear_bottles, details, edit_load, hand_in, history, load, new_group,
-  paper, plastic, reopen, weigh,
+  add_sale, bundle, cardboard, clear_bottles, details, edit_load, glass_bottles, hand_in, history,
+  iron, load, metal, new_group, paper, plastic, reopen, weigh,
 }
 import ./main { play }
 import ./people { invited }
@@ -112,4 +112,103 @@ test "a correction doesn't become a save of other sales when its load is reopene
       "This load was reopened while you were typing. Go back to it and choose “Enter the buyer's weights”, to save all of its sales together."
     )
   })
+}
+
+// ## Any form, whatever happens meanwhile
+
+// What Dewi can do to a load. A step that makes no sense just then does nothing.
+type Step = sell | correct | rename | cancel | reopen
+
+// The sheet has 9 kg of each, and Dewi sells them in this order. She never sells the glass.
+const for_sale: [(Int, Int); 3] = [(plastic, clear_bottles), (paper, cardboard), (metal, iron)]
+
+fn run(dewi: TestClient, id: Int, step: Step) {
+  now = load(dewi, id)
+  match step {
+    :sell => {
+      (family, grade) =
+        for_sale.first_where(it => not now.sales.any(sale => sale.covers(it.0))) else return
+      if now.sales.is_empty() {
+        weigh(dewi, id, [(grade, 9)], families: [family])
+      } else if not now.is_open {
+        add_sale(dewi, id, "Tini", "2027-03-01", [family], [(grade, 9, 1_000)])
+      }
+    }
+    :correct if not now.sales.is_empty() => weigh(dewi, id, [(clear_bottles, 8)])
+    :rename => edit_load(dewi, id, details("Budi", "2027-03-01"))
+    :cancel if now.sales.size > 1 => {
+      dewi.send(Server.weighing.cancel_sale(id, Seen.of(now.sales[now.sales.size - 1])))
+    }
+    :reopen => reopen(dewi, id)
+    else => {}
+  }
+}
+
+// `before` leads up to the form, and `numbers` are the saved sales that it's opened for.
+table Opening | screen: Str    | before: List<Step>      | numbers: List<Int> {
+  first_sale  | "weigh"        | []                      | []
+  later_sale  | "sell"         | [:sell]                 | []
+  only_sale   | "weigh"        | [:sell]                 | [1]
+  sale_1      | "weigh?sale=1" | [:sell, :sell]          | [1]
+  sale_2      | "weigh?sale=2" | [:sell, :sell]          | [2]
+  closing     | "weigh"        | [:sell, :sell, :reopen] | [1, 2]
+}
+
+// Each of these leaves a load that some form wasn't opened for. Correcting closes a reopened load.
+const interruptions: List<List<Step>> = [
+  [],
+  [:sell],
+  [:sell, :rename, :correct],
+  [:sell, :reopen],
+  [:reopen, :cancel],
+  [:correct, :sell, :reopen],
+]
+
+test "however hard she insists, a save changes only the sales that its form was opened for" {
+  set_time_limit(5m)
+  play(() => {
+    ((sri, dewi), opening) = (with_jokos_load(), each(Opening.all))
+    tab = sri.open_tab("/")
+    for steps in interruptions {
+      sheet = hand_in(sri, [(clear_bottles, 9), (cardboard, 9), (iron, 9), (glass_bottles, 9)])
+      id = bundle(sri, [sheet])
+      for step in opening.before { run(dewi, id, step) }
+      tab.visit("/loads/{id}/{opening.screen}")
+      fill_in(tab, opening)
+      for step in steps { run(dewi, id, step) }
+      (saved, entry_count) = (load(sri, id).sales, history(sri, id).size)
+      wait(15s)
+      for _ in 0..3 {
+        for label in ["Keep mine", "Save"] {
+          if tab.is_visible(label) { tab.click(label) }
+        }
+      }
+
+      expect saved.all(it => opening.numbers.has(it.number) or load(sri, id).sales.has(it))
+      added = history(sri, id)[entry_count..].map(it => it.change)
+      expect added.all(change => match change {
+        :sold(_) => opening.numbers.is_empty()
+        :corrected(was, _) => opening.numbers.has(was.number)
+        :closed_again(was, _) => was.all(it => opening.numbers.has(it.number))
+        else => false
+      })
+
+      // Refusing everything would keep that rule.
+      if steps.is_empty() or not load(sri, id).is_open { expect added.size == 1 }
+    }
+  })
+}
+
+// Leaves the form with the glass in its first sale.
+fn fill_in(tab: BrowserTab, opening: Opening) {
+  if opening is :later_sale { tab.type("Buyer", "Wati") }
+  if opening.numbers.is_empty() {
+    for family in ["Plastic", "Paper", "Metal"] {
+      if tab.is_visible(family) { tab.click(family) }
+    }
+  } else {
+    tab.click(css(`.sale:first-of-type [type=checkbox][value="4"]`))
+  }
+
+  tab.type("Buyer's weight for Glass bottles", "7")
 }
