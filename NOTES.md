@@ -31,6 +31,7 @@ Sales:
 - Every gram of a weighed load is either unsold or in exactly one sale. Unsold weight isn't lost, has no price, and is left out of all money and percentages.
 - The first sale's buyer and date are the load's own, and it can't be cancelled.
 - A sale is refused if it has nothing weighed in or out, covers another sale's family, or is dated after today or before any of the load's sheets.
+- A save changes only the sales that its form was opened for. So a form for a new sale never changes a saved one.
 - Entering, correcting or cancelling one sale never changes another's figures.
 - No sale ever leaves the history, which has each sale, correction and cancellation, with who, when, which sale, and the old and new values.
 - None of a reopened load's sales count until they're all saved together.
@@ -61,6 +62,8 @@ The comparison, within each sale:
 - No load is expected to have a thousand sheets. Reopening or unbundling one sends all of its sheets, and a request can be up to 2 MB, which is about 1,500 full ones.
 - A sale needs a figure for each collected grade of its families, even if it's 0, so that a forgotten line isn't counted as lost. What's typed for an unticked family isn't saved.
 - A new sale starts with every unsold family ticked. A ticked family that has nothing weighed in or out isn't kept in the sale, so another can take it.
+- The form for a load's first sale follows the load's buyer and date. If someone else's sale is saved first, it keeps its own buyer, date, families and figures, and is then saved or refused like any added sale.
+- If a load is reopened while one of its sales is being corrected, that form is refused unless it's for the load's only sale. Saving it then closes the load.
 - A load's sales are numbered from 1, and a cancelled one's number isn't used again. A later sale may be dated before the first.
 - A load from before there were sales is one sale of all its families.
 - Saving the same weights and prices again is a correction only if the price list now gives them other figures. The history then says so.

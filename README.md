@@ -70,9 +70,11 @@ A server that refused everything would keep those rules, so these are proved too
   - it covers a family that's in another sale, or is being added to a reopened load
   - it or its load is dated after today, or it's dated before one of the sheets
   - a grade that the buyer took none of is priced below a usually cheaper one of its family that has a surplus.
+- Adding a sale, even as a load's first, changes no saved one. Any other save changes only the sales on the form that was sent.
 - A sale is saved with just the buyer, date, weights and prices that were sent. It gets that day's usual prices, unless it's a correction that changes nothing.
 
 Only tested:
+- that a form for a new sale is always sent as one, and isn't put out of date by someone else's, and that no form is sent with sales that it wasn't opened for
 - that a form for adding a sale is offered, and that the other steps work, such as accepting, editing a load, cancelling, reopening and unbundling
 - refusing a form or a decision that's out of date, or a load that's dated too far ahead or before its sheets, and what any refusal says
 - telling whether a correction changes anything, numbering the sales, and recording who decided on a sheet

@@ -39,7 +39,7 @@ test "only a coordinator can tell what a member's email address is" with scenari
     )
     _ = hand_in(budi, [(cardboard, 1)])
     _ = budi.post_call(Server.weighing.save(1, 1, helpers.empty_form()))
-    _ = budi.post_call(Server.weighing.add_sale(1, helpers.empty_form()))
+    _ = budi.post_call(Server.weighing.add_sale(1, helpers.blank_sale(), helpers.empty_form()))
   })
 }
 

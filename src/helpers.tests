@@ -1,5 +1,5 @@
 // What the scenes share. A scene starts on Monday, March 1, 2027, at 16:00 in Jakarta.
-import calls { Edit, Seen }
+import calls { Edit, ExportCall, Seen }
 import test_tabs { BrowserTab, css }
 import time
 import server/scenarios { TestClient }
@@ -130,18 +130,31 @@ pub fn with_weights(
   form
 }
 
-// The form for a load's buyer's weights, with these typed in. Only `families` are ticked, if
+// The form for a load's first sale, which is blank if it has none yet.
+pub fn first_form(coordinator: TestClient, id: Int) -> Form {
+  saved = coordinator.send(Server.weighing.saved_form(id, 1))
+  if saved.sales.is_empty() { coordinator.send(Server.weighing.blank_form(id)) } else { saved }
+}
+
+// The call that the page makes to save a form. Only a blank one opens with no family ticked.
+pub fn saving(id: Int, opened: Form, typed: Form) -> ExportCall<Form> {
+  (first, change) = (opened.sales[0], Edit.of(opened, typed))
+  if first.family_ids.is_empty() { return Server.weighing.add_sale(id, first, change) }
+  Server.weighing.save(id, first.number, change)
+}
+
+// A save of the first sale's form, with these weights typed in. Only `families` are ticked, if
 // they're given.
 pub fn buyer_weights(
   coordinator: TestClient,
   id: Int,
   weights: [(Int, Thousandths)],
   families: List<Int>? = none,
-) -> Edit<Form> {
-  saved = coordinator.send(Server.weighing.saved_form(id, 1))
+) -> ExportCall<Form> {
+  saved = first_form(coordinator, id)
   var typed = with_weights(coordinator, saved, weights)
   if families is some(ids) { typed.sales[0].family_ids = ids }
-  Edit.of(saved, typed)
+  saving(id, saved, typed)
 }
 
 pub fn weigh(
@@ -150,9 +163,7 @@ pub fn weigh(
   weights: [(Int, Thousandths)],
   families: List<Int>? = none,
 ) {
-  _ = coordinator.send(
-    Server.weighing.save(id, 1, buyer_weights(coordinator, id, weights, families))
-  )
+  _ = coordinator.send(buyer_weights(coordinator, id, weights, families))
 }
 
 // Like `weigh`, with a price for each grade.
@@ -162,10 +173,10 @@ pub fn sell(
   figures: [(Int, Thousandths, Price)],
   families: List<Int>? = none,
 ) {
-  saved = coordinator.send(Server.weighing.saved_form(id, 1))
+  saved = first_form(coordinator, id)
   var typed = with_figures(coordinator, saved, figures)
   if families is some(ids) { typed.sales[0].family_ids = ids }
-  _ = coordinator.send(Server.weighing.save(id, 1, Edit.of(saved, typed)))
+  _ = coordinator.send(saving(id, saved, typed))
 }
 
 fn with_figures(coordinator: TestClient, form: Form, figures: [(Int, Thousandths, Price)]) -> Form {
@@ -179,7 +190,7 @@ fn with_figures(coordinator: TestClient, form: Form, figures: [(Int, Thousandths
   typed
 }
 
-// The form for another sale of a load.
+// A save of another sale of a load.
 pub fn new_sale(
   coordinator: TestClient,
   id: Int,
@@ -187,10 +198,10 @@ pub fn new_sale(
   on: Str,
   family_ids: List<Int>,
   figures: [(Int, Thousandths, Price)],
-) -> Edit<Form> {
+) -> ExportCall<Form> {
   blank = coordinator.send(Server.weighing.blank_form(id))
   sale = SaleForm { ..blank.sales[0], buyer, sold_on: day(on), family_ids }
-  Edit.of(blank, Form { ..with_figures(coordinator, blank, figures), sales: [sale] })
+  saving(id, blank, Form { ..with_figures(coordinator, blank, figures), sales: [sale] })
 }
 
 pub fn add_sale(
@@ -201,9 +212,11 @@ pub fn add_sale(
   family_ids: List<Int>,
   figures: [(Int, Thousandths, Price)],
 ) {
-  _ = coordinator.send(
-    Server.weighing.add_sale(id, new_sale(coordinator, id, buyer, on, family_ids, figures))
-  )
+  _ = coordinator.send(new_sale(coordinator, id, buyer, on, family_ids, figures))
+}
+
+pub fn blank_sale() -> SaleForm {
+  SaleForm { number: 1, buyer: "Pak Joko", sold_on: day("2027-02-28"), family_ids: [] }
 }
 
 pub fn empty_form() -> Edit<Form> {

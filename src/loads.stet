@@ -89,6 +89,7 @@ pub data Summary {
   grams: Int,
   unsold_grams: Int,
   totals: Totals?,
+  is_reopened: Bool,
 }
 
 pub Summary is fields.Fields
@@ -108,6 +109,7 @@ pub fn summary(db: State, member: Member, id: Int, load: state.Load) -> Summary 
     grams: collected.values().sum(),
     unsold_grams: unsold(db, load, collected).values().sum(),
     totals,
+    is_reopened: load.is_reopened(),
   }
 }
 

@@ -248,6 +248,9 @@ fn Group.on_sheet(edit self, at: Int, step: SheetStep) {
 fn Group.on_load(edit self, at: Int, step: LoadStep) {
   id = copy @loads[at].id
   match step {
+    :weigh(_, terms, figures, blank) if @loads[at].sales.is_empty() =>
+      @add_sale(at, terms[0], figures, blank)
+    :weigh_again(_) if @loads[at].sales.is_empty() => {}
     :weigh(pick, terms, figures, blank) => {
       numbers = @loads[at].saved_together(pick)
       @weigh(at, List.filled_by(numbers.size, i => terms[i].form(numbers[i])), figures, blank)
@@ -337,7 +340,6 @@ fn Terms.form(self, number: Int) -> SaleForm {
 
 // The numbers of the sales that one form has.
 fn PlainLoad.saved_together(self, pick: Int) -> List<Int> {
-  if @sales.is_empty() { return [1] }
   if @is_open { @sales.map(it => it.number) } else { [@sales[pick % @sales.size].number] }
 }
 
@@ -412,39 +414,40 @@ fn Group.weigh(edit self, at: Int, typed: [SaleForm], figures: Figures, blank: I
   }
 
   edit plain = @loads[at]
-  match earlier.first_where(it => it.number == typed[0].number) {
-    none => {
-      plain.history.push(:sold(sales[0]))
-      plain.last_sale_number = 1
+  if is_open {
+    plain.history.push(:closed_again(earlier, sales))
+  } else {
+    (was, now) = (earlier.filter(it => it.number == typed[0].number)[0], saving[0])
+    if (was.buyer, was.sold_on, report_of(was.lines))
+        == (now.buyer, now.sold_on, report_of(now.lines)) {
+      return
     }
-    some(_) if is_open => plain.history.push(:closed_again(earlier, sales))
-    some(was) => {
-      now = saving[0]
-      if (was.buyer, was.sold_on, report_of(was.lines))
-          == (now.buyer, now.sold_on, report_of(now.lines)) {
-        return
-      }
 
-      plain.history.push(:corrected(was, now))
-    }
+    plain.history.push(:corrected(was, now))
   }
 
-  (plain.details.buyer, plain.details.sent_on) = (sales[0].buyer, sales[0].sold_on)
-  (plain.is_open, plain.sales) = (false, sales)
+  plain.close_with(sales)
+}
+
+fn PlainLoad.close_with(edit self, sales: List<Sale>) {
+  (@details.buyer, @details.sent_on) = (sales[0].buyer, sales[0].sold_on)
+  (@is_open, @sales) = (false, sales)
 }
 
 fn Group.add_sale(edit self, at: Int, terms: Terms, figures: Figures, blank: Int) {
   PlainLoad { id, is_open, sales, last_sale_number, .. } = copy @loads[at]
   typed = terms.form(last_sale_number + 1)
   sale = @sale_from(id, typed, figures, blank)
-  is_allowed = sale is not none and not is_open and not sales.any(it => takes_from(typed, it))
+  is_allowed = sale is not none
+    and (sales.is_empty() or not is_open)
+    and not sales.any(it => takes_from(typed, it))
 
   // The number that's sent makes no difference.
   form = Form { sales: [terms.form(1)], lines: typed_lines(figures, blank) }
-  change = Edit.of(@sri.send(Server.weighing.blank_form(id)), form)
-  if works_if(is_allowed, @sri.post_call(Server.weighing.add_sale(id, change)))
-      and sale is some(added) {
-    @loads[at].sales.push(added)
+  opened = @sri.send(Server.weighing.blank_form(id))
+  adding = Server.weighing.add_sale(id, opened.sales[0], Edit.of(opened, form))
+  if works_if(is_allowed, @sri.post_call(adding)) and sale is some(added) {
+    @loads[at].close_with(sales + [added])
     @loads[at].history.push(:sold(added))
     @loads[at].last_sale_number += 1
   }

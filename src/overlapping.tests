@@ -30,6 +30,14 @@ fn sell_paper_to_tini(dewi: TestClient) {
   tab.click("Save")
 }
 
+// The page may or may not have heard of this by the time that its form is saved.
+fn meanwhile(tab: BrowserTab, change: fn()) {
+  has_heard = each(true, false)
+  if not has_heard { tab.set_network(:offline) }
+  change()
+  if has_heard { wait(15s) } else { tab.set_network(:ok) }
+}
+
 fn expect_both_sales(sri: TestClient, tab: BrowserTab) {
   expect tab.texts(css("section[id^=sale] hgroup > *"))
     == ["Sale 1 · Tini · Mar 1, 2027", "Paper", "Sale 2 · Joko · Feb 28, 2027", "Plastic"]
@@ -44,12 +52,7 @@ test "a first sale that someone else's gets ahead of is added as the second" {
     tab.click("Enter the buyer's weights")
     tab.click("Paper")
     tab.type("Buyer's weight for Clear bottles", "48")
-
-    // Her page may or may not have heard of the other sale by the time that she saves.
-    has_heard = each(true, false)
-    if not has_heard { tab.set_network(:offline) }
-    sell_paper_to_tini(dewi)
-    if has_heard { wait(15s) } else { tab.set_network(:ok) }
+    meanwhile(tab, () => sell_paper_to_tini(dewi))
     expect tab.value("Buyer") == "Joko" and tab.value("Sold on") == "2027-02-28"
     tab.click("Save")
     expect_both_sales(sri, tab)
@@ -76,17 +79,31 @@ test "it's refused if it has the other's family, and keeps what was typed" {
   })
 }
 
+test "a reload doesn't turn the form for a first sale into a correction of someone else's" {
+  play(() => {
+    (sri, dewi) = with_jokos_load()
+    tab = sri.open_tab("/loads/1/weigh")
+    tab.type("Buyer's weight for Clear bottles", "48")
+    sell_paper_to_tini(dewi)
+    tab.reload()
+    tab.type("Buyer", "Joko")
+    tab.type("Sold on", "2027-02-28")
+    tab.type("Buyer's weight for Clear bottles", "48")
+    tab.click("Save")
+    expect_both_sales(sri, tab)
+  })
+}
+
 test "until a load has a sale, the form for its first follows its buyer and date" {
   play(() => {
     (sri, dewi) = with_jokos_load()
     tab = sri.open_tab("/loads/1/weigh")
     tab.click("Paper")
     tab.type("Buyer's weight for Clear bottles", "48")
-    edit_load(dewi, 1, details("Budi", "2027-02-27"))
-    wait(15s)
-    expect tab.value("Buyer") == "Budi" and tab.value("Sold on") == "2027-02-27"
+    meanwhile(tab, () => edit_load(dewi, 1, details("Budi", "2027-02-27")))
     tab.click("Save")
     expect load(sri, 1).is_open
+    expect tab.value("Buyer") == "Budi" and tab.value("Sold on") == "2027-02-27"
     tab.click("Save")
     expect load(sri, 1).details == details("Budi", "2027-02-27") and not load(sri, 1).is_open
   })
@@ -99,13 +116,12 @@ test "a correction doesn't become a save of other sales when its load is reopene
     add_sale(sri, 1, "Tini", "2027-03-01", [paper], [(cardboard, 104, 1_600)])
     tab = sri.open_tab("/loads/1/weigh?sale=2")
     tab.type("Buyer's weight for Cardboard", "100")
-    reopen(dewi, 1)
-    if each(false, true) {
-      dewi.send(Server.weighing.cancel_sale(1, Seen.of(load(dewi, 1).sales[1])))
-    }
+    meanwhile(tab, () => {
+      reopen(dewi, 1)
+      if each(false, true) { run(dewi, 1, :cancel) }
+    })
 
     before = load(sri, 1)
-    wait(15s)
     for _ in 0..2 { tab.click("Save") }
     expect load(sri, 1) == before
     expect tab.is_visible(
@@ -180,7 +196,7 @@ test "however hard she insists, a save changes only the sales that its form was 
       wait(15s)
       for _ in 0..3 {
         for label in ["Keep mine", "Save"] {
-          if tab.is_visible(label) { tab.click(label) }
+          if tab.count(css("button", text: label)) > 0 { tab.click(label) }
         }
       }
 
@@ -204,7 +220,7 @@ fn fill_in(tab: BrowserTab, opening: Opening) {
   if opening is :later_sale { tab.type("Buyer", "Wati") }
   if opening.numbers.is_empty() {
     for family in ["Plastic", "Paper", "Metal"] {
-      if tab.is_visible(family) { tab.click(family) }
+      if tab.count(css(".family h2", text: family)) == 1 { tab.click(family) }
     }
   } else {
     tab.click(css(`.sale:first-of-type [type=checkbox][value="4"]`))

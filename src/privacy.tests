@@ -68,7 +68,7 @@ fn pry(budi: TestClient) {
     budi.post_call(Server.bundling.take_out(Seen.of(guess))),
     budi.post_call(Server.materials.rename_family(1, Edit.of("Plastic", "Glass"))),
     budi.post_call(Server.weighing.save(1, 1, helpers.empty_form())),
-    budi.post_call(Server.weighing.add_sale(1, helpers.empty_form())),
+    budi.post_call(Server.weighing.add_sale(1, helpers.blank_sale(), helpers.empty_form())),
     budi.post_call(Server.weighing.cancel_sale(1, Seen.of(some_sale))),
     budi.post_call(Server.weighing.reopen(Seen.of(some_load))),
   ] {

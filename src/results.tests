@@ -1,4 +1,3 @@
-import calls { Edit }
 import test_tabs { BrowserTab, css }
 import server/scenarios { TestClient }
 import ../share/comparison { Line }
@@ -184,9 +183,9 @@ fn sell_bottles(sri: TestClient, price: Price, grams_out: Size) {
     price,
   }
 
-  saved = sri.send(Server.weighing.saved_form(id, 1))
+  saved = helpers.first_form(sri, id)
   typed = Form { ..helpers.with_weights(sri, saved, []), lines: [line] }
-  _ = sri.send(Server.weighing.save(id, 1, Edit.of(saved, typed)))
+  _ = sri.send(helpers.saving(id, saved, typed))
 }
 
 test "the overview doesn't deny a loss that was priced at 0" with scenarios, test_tabs {

@@ -212,18 +212,10 @@ fn form_for(db: State, coordinator: Member, id: Int, number: Int) -> Form {
       and (load.is_open or load.sales.any(it => it.number == number)))
 
   claim if succeeds and db.loads.row(id) is some(load) {
-    numbers_in(result)
-      == if load.sales.is_empty() {
-        [1]
-      } else if load.is_open {
-        load.sales.map(it => it.number)
-      } else {
-        [number]
-      }
+    numbers_in(result) == if load.is_open { load.sales.map(it => it.number) } else { [number] }
   }
 
   load = access.load(db, coordinator, id)
-  if load.sales.is_empty() { return new_form(db, coordinator, id) }
   saved: List<Sale> = if load.is_open { load.sales } else { [find_sale(load, number)] }
   sales = saved.map(sale => SaleForm {
     number: sale.number,
@@ -235,12 +227,25 @@ fn form_for(db: State, coordinator: Member, id: Int, number: Int) -> Form {
   Form { sales, lines: lines_for(db, coordinator, id, saved.flat_map(sale => sale.lines)) }
 }
 
-// This doesn't depend on what has been sold, so two people can each enter a sale at once. The page
-// ticks the families, and a later sale gets its number when it's saved.
+// The page ticks the families, and the sale only gets its number for good when it's saved.
 fn new_form(db: State, coordinator: Member, id: Int) -> Form {
   load = access.load(db, coordinator, id)
-  sale = SaleForm { number: 1, buyer: load.buyer, sold_on: load.sent_on, family_ids: [] }
+  sale = SaleForm {
+    number: next_number(load),
+    buyer: load.buyer,
+    sold_on: load.sent_on,
+    family_ids: [],
+  }
+
   Form { sales: [sale], lines: lines_for(db, coordinator, id, []) }
+}
+
+// A form for a new sale follows the load's buyer and date only until those are a saved sale's. So
+// nothing on it depends on what has been sold, and two people can each enter a sale at once.
+fn new_form_from(db: State, coordinator: Member, id: Int, start: SaleForm) -> Form {
+  form = new_form(db, coordinator, id)
+  if access.load(db, coordinator, id).sales.is_empty() { return form }
+  Form { ..form, sales: [start] }
 }
 
 // Starts from a grade's last figures, if it has any, and otherwise from its usual price.

@@ -133,6 +133,16 @@ test "a form can't add a sale or leave one out" {
   })
 }
 
+test "a load's first sale can't be sent as a correction" {
+  play(() => {
+    (sri, _) = with_mixed_load()
+    saved = sri.send(Server.weighing.saved_form(1, 1))
+    typed = each(saved, helpers.first_form(sri, 1))
+    expect sri.send(Server.weighing.save(1, 1, Edit.of(saved, typed))) fails e
+      and e.message == "That form is for other sales."
+  })
+}
+
 test "a second buyer takes the paper and the metal, and the load has both sales and their totals" {
   play(() => {
     (sri, ani) = with_one_sale()
@@ -215,7 +225,7 @@ test "a sale is refused for another's family, for no family, for its date, or fr
     expect add_sale(sri, 1, "Tini", "2027-02-01", [plastic], []) fails e
       and e.message == "Plastic is already in the sale to Joko, and can't be in two."
     by_ani = new_sale(sri, 1, "Tini", "2027-02-01", [glass], [(glass_bottles, 21, 500)])
-    expect ani.send(Server.weighing.add_sale(1, by_ani)) fails e and e.kind is :forbidden
+    expect ani.send(by_ani) fails e and e.kind is :forbidden
 
     tab = sri.open_tab("/loads/1/sell")
     tab.type("Buyer", "Tini")
@@ -246,9 +256,9 @@ test "of two sales at the same moment, both are saved unless they share a family
     of_glass = new_sale(sri, 1, "joko", "2027-02-01", [glass], [(glass_bottles, 21, 500)])
     of_metal = new_sale(dewi, 1, "Budi", "2027-02-01", [metal], [(iron, 14, 4_000)])
     replies = simulate(only: [], () => tasks.map_index(3, i => match i {
-      0 => sri.post_call(Server.weighing.add_sale(1, of_glass))
-      1 => dewi.post_call(Server.weighing.add_sale(1, of_glass))
-      else => dewi.post_call(Server.weighing.add_sale(1, of_metal))
+      0 => sri.post_call(of_glass)
+      1 => dewi.post_call(of_glass)
+      else => dewi.post_call(of_metal)
     }))
 
     is_saved = replies.map(reply => reply.status() == 200)

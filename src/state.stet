@@ -109,6 +109,8 @@ pub fn Load.counted_sales(self) -> List<Sale> {
   if @is_open { [] } else { @sales }
 }
 
+pub fn Load.is_reopened(self) -> Bool { @is_open and not @sales.is_empty() }
+
 pub fn Load.record(edit self, change: Change, tx: saved_state.Tx) {
   @history.push(Entry { change, made_by: tx.user_id, made_at: tx.now })
 }

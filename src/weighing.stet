@@ -28,7 +28,7 @@ export query saved_form(staff: Staff, db: State, id: Int, number: Int) -> Form {
   form_for(db, access.coordinator(staff), id, number)
 }
 
-// This closes an open load, or corrects one sale of a weighed one.
+// This closes a reopened load, or corrects one sale of a weighed one. It never adds a sale.
 export mutation save(
   staff: Staff,
   edit db: State,
@@ -43,9 +43,13 @@ export mutation save(
       if change.over(current) returns typed {
         others: List<Sale> = if was.is_open { [] } else { others_than(was, number) }
         succeeds
-            == (numbers_in(typed) == numbers_in(current)
+            == (not was.sales.is_empty()
+              and numbers_in(typed) == numbers_in(current)
               and typed.is_valid(others, old db, id, dates.today(tx.now)))
-          and (fails or (db.loads.row(id) is some(saved) and typed.is_saved_in(saved, old db)))
+          and (fails
+            or (db.loads.row(id) is some(saved)
+              and typed.is_saved_in(saved, old db)
+              and typed.leaves_the_rest(was, saved)))
       }
     }
   }
@@ -64,7 +68,7 @@ export mutation save(
   load = access.load(db, coordinator, id)
   offered = form_for(db, coordinator, id, number)
   form = change.over(offered)
-  if numbers_in(form) != numbers_in(offered) { fail other_sales() }
+  if load.sales.is_empty() or numbers_in(form) != numbers_in(offered) { fail other_sales() }
   saved = if load.is_open {
     closed(db, coordinator, id, load, form, tx)
   } else {
@@ -79,19 +83,29 @@ export query blank_form(staff: Staff, db: State, id: Int) -> Form {
   new_form(db, access.coordinator(staff), id)
 }
 
-// This adds a sale to a load that has its first.
+// This adds a load's next sale, which may be its first. `start` is the blank sale that the form
+// began from.
 export mutation add_sale(
   staff: Staff,
   edit db: State,
   edit tx: Tx,
   id: Int,
+  start: SaleForm,
   change: Edit<Form>,
 ) -> Form {
+  // Whatever has happened since the form was opened, no saved sale changes.
+  claim if succeeds {
+    (old db).loads.row(id) is some(was)
+      and db.loads.row(id) is some(saved)
+      and saved.sales.size == was.sales.size + 1
+      and saved.sales[..was.sales.size] == was.sales
+  }
+
   claim if (old db).loads.row(id) is some(was) {
-    if new_form(old db, access.coordinator(staff), id) returns current {
+    if new_form_from(old db, access.coordinator(staff), id, start) returns current {
       if change.over(current) returns typed {
         succeeds
-            == (not was.is_open
+            == (not was.is_reopened()
               and typed.sales.size == 1
               and typed.is_valid(was.sales, old db, id, dates.today(tx.now)))
           and (fails or (db.loads.row(id) is some(saved) and typed.is_added_to(was, saved, old db)))
@@ -111,14 +125,14 @@ export mutation add_sale(
 
   coordinator = access.coordinator(staff)
   load = access.load(db, coordinator, id)
-  if load.is_open {
+  if load.is_reopened() {
     fail calls.invalid("This load is open. Enter the buyer's weights before you add a sale.")
   }
 
-  form = change.over(new_form(db, coordinator, id))
+  form = change.over(new_form_from(db, coordinator, id, start))
   if form.sales.size != 1 { fail other_sales() }
   db.loads.put(id, with_new_sale(db, coordinator, id, load, form, tx))
-  new_form(db, coordinator, id)
+  new_form_from(db, coordinator, id, start)
 }
 
 // This works on a reopened load too, since taking sheets out may leave a sale with nothing.
@@ -162,6 +176,8 @@ fn find_sale(load: state.Load, number: Int) -> Sale {
     else fail calls.not_found("There's no such sale. It may have been cancelled.")
 }
 
+fn next_number(load: state.Load) -> Int { load.history.count(it => it.change is :sold(_)) + 1 }
+
 fn others_than(load: state.Load, number: Int) -> List<Sale> {
   load.sales.filter(it => it.number != number)
 }
@@ -180,13 +196,8 @@ fn closed(
   form: Form,
   tx: Tx,
 ) -> state.Load {
-  proved require coordinator.is_coordinator and load.is_open
-  proved require if load.sales.is_empty() {
-    form.sales.size == 1
-  } else {
-    numbers_in(form) == load.sales.map(it => it.number)
-  }
-
+  proved require coordinator.is_coordinator and load.is_reopened()
+  proved require numbers_in(form) == load.sales.map(it => it.number)
   claim succeeds == form.is_valid([], db, id, dates.today(tx.now))
   claim if succeeds {
     form.is_saved_in(result, db) and goes_by_price_list(load, result, db)
@@ -198,7 +209,6 @@ fn closed(
 
   sales = read_sales(db, coordinator, id, form, dates.today(tx.now))
   prove sales.map(it => it.number) == numbers_in(form)
-  if load.sales.is_empty() { return with_sales(load, sales, :sold(sales[0]), tx) }
   with_sales(load, sales, :closed_again(load.sales, sales), tx)
 }
 
@@ -210,8 +220,9 @@ fn with_new_sale(
   form: Form,
   tx: Tx,
 ) -> state.Load {
-  proved require coordinator.is_coordinator and not load.is_open and form.sales.size == 1
+  proved require coordinator.is_coordinator and not load.is_reopened() and form.sales.size == 1
   claim succeeds == form.is_valid(load.sales, db, id, dates.today(tx.now))
+  claim if succeeds { result.sales[..load.sales.size] == load.sales }
   claim if succeeds {
     form.is_added_to(load, result, db) and goes_by_price_list(load, result, db)
   }
@@ -220,7 +231,7 @@ fn with_new_sale(
     state.is_fair_change(load, result, db, id, tx.user_id, tx.now)
   }
 
-  typed = SaleForm { ..form.sales[0], number: load.history.count(it => it.change is :sold(_)) + 1 }
+  typed = SaleForm { ..form.sales[0], number: next_number(load) }
   sale = read_sale(db, coordinator, id, typed, form.lines, load.sales, dates.today(tx.now))
   changed = with_sales(load, load.sales + [sale], :sold(sale), tx)
   prove state.match_except(load.sales, changed.sales, typed.number)
@@ -244,6 +255,7 @@ fn corrected(
     form.is_saved_in(result, db) and goes_by_price_list(load, result, db)
   }
 
+  claim if succeeds { form.leaves_the_rest(load, result) }
   claim if succeeds {
     state.is_fair_change(load, result, db, id, tx.user_id, tx.now)
   }
@@ -272,6 +284,7 @@ fn with_correction(load: state.Load, earlier: Sale, sale: Sale, tx: Tx) -> state
   claim not result.is_open
     and result.sales.has(sale)
     and result.sales.all(it => it == sale or load.sales.has(it))
+  claim state.match_except(load.sales, result.sales, sale.number)
   claim result.sent_on == if sale.number == 1 { sale.sold_on } else { load.sent_on }
 
   sales = load.sales.map(it => if it.number == sale.number { sale } else { it })

@@ -1,7 +1,7 @@
 import server/scenarios { TestClient }
 import ./helpers {
-  accept, bundle, buyer_weights, cardboard, hand_in, history, load, mixed_paper, new_group, sheet,
-  weigh,
+  accept, bundle, buyer_weights, cardboard, first_form, hand_in, history, load, mixed_paper,
+  new_group, saving, sheet, weigh,
 }
 import ./main { play }
 import ./bundling
@@ -42,14 +42,11 @@ test "a weighed load keeps its sheets until it's reopened, and keeps every recei
 test "a collected grade can't be left blank or left out, and what was weighed in can't be forged" {
   play(() => {
     (sri, _) = with_open_load()
-    saved = sri.send(Server.weighing.saved_form(1, 1))
+    saved = first_form(sri, 1)
     ticked = helpers.with_weights(sri, saved, [])
     missing = "Enter the buyer's weight for Cardboard, even if it's 0."
     expect weigh(sri, 1, [(mixed_paper, 9)]) fails e and e.message == missing
-    expect sri.send(Server.weighing.save(1, 1, Edit.of(saved, Form {
-      ..ticked,
-      lines: [],
-    }))) fails e and e.message == missing
+    expect sri.send(saving(1, saved, Form { ..ticked, lines: [] })) fails e and e.message == missing
 
     forged = BuyerLine {
       grade_id: cardboard,
@@ -58,22 +55,24 @@ test "a collected grade can't be left blank or left out, and what was weighed in
       price: 1,
     }
 
-    _ = sri.send(Server.weighing.save(1, 1, Edit.of(saved, Form { ..ticked, lines: [forged] })))
+    _ = sri.send(saving(1, saved, Form { ..ticked, lines: [forged] }))
     expect sri.send(Server.loads.list())[0].totals?.lost == 10_000
   })
 }
 
-test "weights aren't saved from a form that missed a new sheet or someone else's weights" {
+test "weights aren't saved from a form that missed a new sheet or someone else's correction" {
   play(() => {
     (sri, _) = with_open_load()
+    is_new_sheet = each(true, false)
+    if not is_new_sheet { weigh(sri, 1, [(cardboard, 7)]) }
     behind = buyer_weights(sri, 1, [(cardboard, 9)])
-    if each(true, false) {
+    if is_new_sheet {
       sri.send(Server.bundling.add_sheets(1, Seen.of([sheet(sri, 2)])))
     } else {
       weigh(sri, 1, [(cardboard, 8)])
     }
 
-    expect sri.send(Server.weighing.save(1, 1, behind)) fails e and e.code == "changed_elsewhere"
+    expect sri.send(behind) fails e and e.code == "changed_elsewhere"
   })
 }
 
@@ -106,10 +105,10 @@ test "a load keeps its prices when the price list changes" {
 test "the buyer's weights are saved once, even if the server crashes or its disk fails" {
   play(() => {
     (sri, _) = with_open_load()
-    saving = Server.weighing.save(1, 1, buyer_weights(sri, 1, [(cardboard, 9)]))
+    first_sale = buyer_weights(sri, 1, [(cardboard, 9)])
     same_call = sri.with_header("idempotency-key", "k1")
-    _ = simulate(() => same_call.post_call(saving))
-    _ = same_call.send(saving)
+    _ = simulate(() => same_call.post_call(first_sale))
+    _ = same_call.send(first_sale)
     expect history(sri, 1).size == 1 and not load(sri, 1).is_open
   })
 }
@@ -118,8 +117,7 @@ test "a volunteer can't enter weights or reopen a load" {
   play(() => {
     (sri, ani) = with_open_load()
     weigh(sri, 1, [(cardboard, 9)])
-    expect ani.send(Server.weighing.save(1, 1, buyer_weights(sri, 1, [(cardboard, 1)]))) fails e
-      and e.kind is :forbidden
+    expect ani.send(buyer_weights(sri, 1, [(cardboard, 1)])) fails e and e.kind is :forbidden
     expect ani.send(Server.weighing.reopen(Seen.of(load(ani, 1)))) fails e and e.kind is :forbidden
   })
 }

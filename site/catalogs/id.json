@@ -380,6 +380,7 @@
   "text: Correct": "Koreksi",
   "text: Add a sale": "Tambah penjualan",
   "text: This load is open. Enter the buyer's weights before you add a sale.": "Muatan ini masih terbuka. Catat timbangan pengepul sebelum menambah penjualan.",
+  "text: This load was reopened while you were typing. Go back to it and choose “Enter the buyer's weights”, to save all of its sales together.": "Muatan ini dibuka lagi saat Anda mengetik. Kembali ke muatannya dan pilih “Catat timbangan pengepul” untuk menyimpan semua penjualannya sekaligus.",
   "text: There's no such sale. It may have been cancelled.": "Penjualan itu tidak ada. Mungkin sudah dibatalkan.",
   "text: The sale to {buyer} is dated after today. Check its date.": "Tanggal penjualan ke {buyer} setelah hari ini. Periksa tanggalnya.",
   "text: {family} is already in the sale to {buyer}, and can't be in two.": "{family} sudah ada di penjualan ke {buyer}, dan tidak bisa masuk dua penjualan.",

@@ -20,7 +20,7 @@ import ./load_report { Report }
 import ./load_sales { ReopenedSales }
 import ./load_sharing { ShareButtons }
 import ./load_sheets { LoadSheets }
-import ./loads_screen { load_title }
+import ./loads_screen { load_title, weighing_address }
 import ./parts { FormButtons, FormDialog, Heading }
 import ./sheet_parts { Weights }
 
@@ -36,7 +36,7 @@ view LoadScreen(id: Int) at "/loads/{id}" in Shell {
     detail="{@load.buyers.join(", ")} · {locale.date(@details.sent_on, :long)}"
   >
     if @load.may_manage and @load.is_open and @load.sheet_count > 0 {
-      <a class="button primary" href="/loads/{id}/weigh">
+      <a class="button primary" href={weighing_address(id, not @load.sales.is_empty())}>
         <Icon name={icons.scale}/>{translate("Enter the buyer's weights")}
       </a>
     }

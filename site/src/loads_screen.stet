@@ -19,6 +19,11 @@ Say is translated
 
 pub fn load_title(id: Int) -> Text { say(:title("{id}")) }
 
+// Where an open load gets the buyer's weights.
+pub fn weighing_address(id: Int, is_reopened: Bool) -> Href {
+  if is_reopened { "/loads/{id}/weigh" } else { "/loads/{id}/sell" }
+}
+
 // A table can't search or sort by a list, so `buyers` has them all in one text.
 data LoadRow { load: Summary, buyers: Text }
 

@@ -4,7 +4,7 @@ import messages { translate }
 import ../../src/people
 import ../../src/sheets { Sheet }
 import ../../src/to_do { ToDo }
-import ./loads_screen { load_title }
+import ./loads_screen { load_title, weighing_address }
 import ./sheet_parts { sheet_title }
 import ./units { kg }
 
@@ -49,7 +49,7 @@ pub view ToDoList(to_do: ToDo, is_coordinator: Bool) {
     }
     for load in to_do.to_weigh {
       <Task
-        href="/loads/{load.id}/weigh"
+        href={weighing_address(load.id, load.is_reopened)}
         label={translate("Enter the buyer's weights")}
         detail="{load_title(load.id)} · {load.buyers.join(", ")}"
       >

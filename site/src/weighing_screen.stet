@@ -25,12 +25,21 @@ table Say                      | text: Literal? {
 
 Say is translated
 
-// An open load has all of its sales here, and a weighed one has the sale that's to be corrected.
+// A reopened load has all of its sales here, and a weighed one has the sale that's to be corrected.
 view WeighingScreen(id: Int, sale: Int = 1) at "/loads/{id}/weigh" in Shell {
   live load = await Server.loads.one(id)
   live saved = await Server.weighing.saved_form(id, sale)
   live families = await Server.materials.list()
 
+  // A first sale is entered at the address for new ones. If it stayed here, a reload would put what
+  // was typed into any sale that someone else had saved meanwhile.
+  task enter_as_new {
+    run while @saved.sales.is_empty()
+
+    router.replace("/loads/{id}/sell")
+  }
+
+  if @saved.sales.is_empty() { return }
   <Heading
     title={translate("The buyer's weights")}
     detail="{load_title(id)} · {@saved.sales.map(it => copy it.buyer).join(", ")}"
@@ -49,15 +58,27 @@ view NewSaleScreen(id: Int) at "/loads/{id}/sell" in Shell {
   live load = await Server.loads.one(id)
   live blank = await Server.weighing.blank_form(id)
   live families = await Server.materials.list()
+  var start = @blank.sales[0]
 
-  <Heading title={translate("Add a sale")} detail={load_title(id)}/>
+  // The form follows the load's buyer and date until they're those of someone else's sale.
+  task follow_details {
+    restart on @blank.sales[0]
+
+    if @blank.sales[0].number == 1 { @start = @blank.sales[0] }
+  }
+
+  if @start.number == 1 {
+    <Heading title={translate("The buyer's weights")} detail="{load_title(id)} · {@start.buyer}"/>
+  } else {
+    <Heading title={translate("Add a sale")} detail={load_title(id)}/>
+  }
   <SalesForm
     key={id}
     load={@load}
-    saved={@blank}
+    saved={Form { ..@blank, sales: [@start] }}
     families={@families}
     is_adding={true}
-    on.save={await Server.weighing.add_sale(id, value)}
+    on.save={await Server.weighing.add_sale(id, @start, value)}
   />
 }
 
@@ -66,9 +87,10 @@ view SalesForm(load: Load, saved: Form, families: [Family], is_adding: Bool, on.
   var unsold =
     families_of(if load.sales.is_empty() { load.collected } else { load.unsold }, families)
   var opened_on = today()
+  var opened_for = saved.sales.map(it => it.number)
   var draft = Draft.of(saved).preset((edit new) => {
-    if is_adding or load.sales.is_empty() { new.sales[0].family_ids.set(@unsold) }
-    if is_adding {
+    if is_adding { new.sales[0].family_ids.set(@unsold) }
+    if is_adding and saved.sales[0].number != 1 {
       editing.enter(edit new.sales[0].buyer, "")
       new.sales[0].sold_on.set(@opened_on)
     }
@@ -84,6 +106,13 @@ view SalesForm(load: Load, saved: Form, families: [Family], is_adding: Bool, on.
     edits={edit @draft}
     key={load.id}
     on.submit={
+      // The form follows its load, so it gets every sale if someone reopens that.
+      if not saved.sales.all(it => @opened_for.has(it.number)) {
+        fail calls.invalid(
+          "This load was reopened while you were typing. Go back to it and choose “Enter the buyer's weights”, to save all of its sales together."
+        )
+      }
+
       await on.save(form) catch refusal { fail with_local_prices(refusal) }
       router.push("/loads/{load.id}")
     }

@@ -94,6 +94,11 @@ spec fn Form.is_saved_in(self, load: state.Load, db: State) -> Bool {
   }
 }
 
+// Whether each sale that isn't on the form is just as it was.
+spec fn Form.leaves_the_rest(self, was: state.Load, load: state.Load) -> Bool {
+  every sale in was.sales { numbers_in(self).has(sale.number) or load.sales.has(sale) }
+}
+
 spec fn Form.is_added_to(self, was: state.Load, load: state.Load, db: State) -> Bool {
   not load.is_open
     and load.sales.size == was.sales.size + 1
