@@ -4,8 +4,8 @@ import test_tabs { BrowserTab, css }
 import server/scenarios { TestClient, kill, start }
 import ../share/values { Thousandths }
 import ./helpers {
-  bundle, clear_bottles, colored_bottles, hand_in, load, mixed_plastic, new_group, rows, sell,
-  set_usual_price, tally,
+  bundle, clear_bottles, colored_bottles, hand_in, history, load, mixed_plastic, new_group, rows,
+  sell, set_usual_price, tally,
 }
 import ./main { play }
 
@@ -178,5 +178,92 @@ test "saving the same weights again is a correction just if the price list now g
       "Koordinator made a correction",
       "Grades with the same price were ranked by that day's price list.",
     ]
+  })
+}
+
+// Returns Sri. Load 1 was sold as 30 kg of mixed plastic, whose usual price has since gone up.
+fn with_free_downgrade() -> TestClient {
+  (sri, ani, _) = new_group()
+  _ = bundle(sri, [hand_in(ani, [(colored_bottles, 10), (mixed_plastic, 20)])], "Joko")
+  sell(sri, 1, [(colored_bottles, 0, 2_500), (mixed_plastic, 30, 2_500)])
+  set_usual_price(sri, mixed_plastic, 3_000)
+  sri
+}
+
+test "mending a sale's buyer and date keeps its figures, until a weight is corrected" {
+  play(() => {
+    sri = with_free_downgrade()
+    tab = sri.open_tab("/loads/1/weigh")
+    tab.click("Save")
+    expect history(sri, 1).size == 1
+
+    tab.visit("/loads/1/weigh")
+    tab.type("Buyer", "Pak Joko")
+    tab.type("Sold on", "2027-02-27")
+    tab.click("Save")
+    kill()
+    start([])
+    for address in ["/", "/loads/1"] {
+      tab.visit(address)
+      expect differences(tab) == ["Colored bottles bought as Mixed plastic | 10 kg | Rp0"]
+      expect tally(tab).last() == "Sold for | Rp75,000"
+    }
+
+    expect tab.texts(css("#history li:nth-child(2) p")) == [
+      "Koordinator made a correction",
+      "Buyer: Joko → Pak Joko",
+      "Sold on: Feb 28, 2027 → Feb 27, 2027",
+    ]
+
+    tab.visit("/loads/1/weigh")
+    tab.type("Buyer's weight for Mixed plastic", "29")
+    tab.click("Save")
+    expect differences(tab) == [
+      "Colored bottles lost | 10 kg | −Rp25,000",
+      "Mixed plastic beyond what we weighed | 9 kg | +Rp22,500",
+    ]
+    expect tally(tab).last() == "Sold for | Rp72,500"
+  })
+}
+
+test "a correction's form shows the figures that saving it would give" {
+  play(() => {
+    sri = with_free_downgrade()
+    tab = sri.open_tab("/loads/1/weigh")
+    kept: List<Text> = ["Rp75,000", "10 kg", "0 kg"]
+    expect tab.texts(css("output")) == kept
+    tab.type("Buyer's weight for Mixed plastic", "29")
+    expect tab.texts(css("output")) == ["Rp72,500", "0 kg", "10 kg"]
+
+    // A grade with nothing weighed in or out isn't part of the sale.
+    tab.type("Buyer's weight for Mixed plastic", "30")
+    tab.type("Buyer's weight for Clear bottles", "0")
+    expect tab.texts(css("output")) == kept
+    tab.click("Save")
+    expect history(sri, 1).size == 1
+
+    helpers.reopen(sri, 1)
+    tab.visit("/loads/1/weigh")
+    expect tab.texts(css("output")) == ["Rp75,000", "0 kg", "10 kg"]
+  })
+}
+
+test "mending a sale's buyer isn't refused over prices that today's list would refuse" {
+  play(() => {
+    sri = with_load_of([(colored_bottles, 20), (mixed_plastic, 10)])
+    sell(sri, 1, [(colored_bottles, 30, 2_500), (mixed_plastic, 0, 1_500)])
+    set_usual_price(sri, mixed_plastic, 3_000)
+    tab = sri.open_tab("/loads/1/weigh")
+    tab.type("Buyer", "Tini")
+    tab.click("Save")
+    expect load(sri, 1).buyers == ["Tini"]
+    expect differences(tab) == [
+      "Mixed plastic lost | 10 kg | −Rp15,000",
+      "Colored bottles beyond what we weighed | 10 kg | +Rp25,000",
+    ]
+    expect tally(tab).last() == "Sold for | Rp75,000"
+
+    expect sell(sri, 1, [(colored_bottles, 29, 2_500)]) fails e
+      and e.message.contains("What would Mixed plastic have fetched?")
   })
 }
