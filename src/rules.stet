@@ -152,6 +152,33 @@ pub fn match_except(a: [Sale], b: [Sale], number: Int) -> Bool {
     and b.all(sale => sale.number == number or a.has(sale))
 }
 
+// A reopened load has no sale that counts, so closing it may change any figure.
+fn figures_follow_receipts(before: State, after: State) -> Bool {
+  after.loads.all_changes(before.loads, (_, old_load, new_load) => {
+    keep_their_figures(sales_of(old_load), sales_of(new_load))
+  })
+}
+
+pub fn keep_their_figures(earlier: [Sale], later: [Sale]) -> Bool {
+  earlier.all(was => later.all(sale => {
+    sale.number != was.number
+      or sale.lines == was.lines
+      or has_other_line(sale.lines, was.lines)
+      or has_other_line(was.lines, sale.lines)
+  }))
+}
+
+// Whether any of these lines has a grade, a weight or a price that `others` don't give it.
+fn has_other_line(lines: [Line], others: [Line]) -> Bool {
+  lines.any(line => others.all(it => {
+    it.grade_id != line.grade_id
+      or it.family_id != line.family_id
+      or it.weighed_in != line.weighed_in
+      or it.weighed_out != line.weighed_out
+      or it.price != line.price
+  }))
+}
+
 // A load that's already weighed and dated ahead may keep its weights and its date.
 fn weighed_loads_are_sent(before: State, after: State, today: time.Date) -> Bool {
   after.loads.all_changes(before.loads, (_, old_load, new_load) => {
@@ -323,6 +350,7 @@ pub spec fn keeps_records(was: Load, load: Load, user_id: Str, now: Moment) -> B
     and load.history[..was.history.size] == was.history
     and is_recorded(was, load, user_id, now)
     and ((was.is_open and not load.is_open) or differ_in_one(was.sales, load.sales))
+    and keep_their_figures(was.counted_sales(), load.counted_sales())
     and (are_apart(load.sales) or not are_apart(was.sales))
 }
 

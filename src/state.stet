@@ -228,6 +228,12 @@ pub State is saved_state.Stored {
     )
     proved require kept_others
 
+    kept_receipts = tx.keeps_rule(
+      "a sale's figures only change with its grades, weights or prices",
+      figures_follow_receipts(before, after),
+    )
+    proved require kept_receipts
+
     kept_dates = tx.keeps_rule(
       "a load isn't weighed before it's sent",
       weighed_loads_are_sent(before, after, dates.today(tx.now)),

@@ -357,6 +357,19 @@ test "a change to one sale leaves the others alone" {
   expect not sales_change_singly(before, after)
 }
 
+test "a sale's figures only change with its grades, weights or prices, or when its load is closed" {
+  reranked = Line { ..true_line, usual_price: 1 }
+  corrected = each(Line { ..reranked, price: 1 }, Line { ..reranked, weighed_out: 1 })
+  expect is_allowed("sri", db => db.loads.put(weighed_load, weighed([[true_line], [corrected]])))
+  expect not is_allowed("sri", db => db.loads.put(weighed_load, weighed([[true_line], [reranked]])))
+
+  (was, sales) = (weighed([[true_line]]), [first_sale([reranked])])
+  var reopened = sample_state()
+  reopened.loads.put(weighed_load, Load { ..was, is_open: true })
+  closed = with_entries(Load { ..was, sales }, [entry(:closed_again(was.sales, sales))])
+  expect is_allowed_in(reopened, "sri", db => db.loads.put(weighed_load, closed))
+}
+
 // ## Loads from before there were sales
 
 test "an old load becomes one sale, with the same history, and the buyer and date of each day" {
