@@ -23,7 +23,7 @@ Sheets and loads:
 - A valid sheet, bundle or sale is never refused if it fits in a request, and is saved with just what was typed.
 - The buyer's weights are never erased. A correction is kept beside what it corrects, with who entered each.
 - Once a load has had the buyer's weights, nobody changes its buyer or date, reopens it or closes it again without its history saying so for good, with who and when, and the old and new values. Changing the note adds no entry, and nor does a save that changes nothing.
-- Changing the price list never changes a sale's figures. They go by the list as it was when that sale was saved. Weights from before usual prices were kept have their ties left unsettled, until they're saved again.
+- A sale's figures change only when its grades, weights or prices are corrected, or its reopened load is closed, and they then go by that day's price list. Changing the list never changes them. Weights from before usual prices were kept have their ties left unsettled until one of those happens.
 - A grade never moves to another family, and is never deleted.
 
 Sales:
@@ -49,7 +49,7 @@ The comparison, within each sale:
 - Nothing is upgraded. A shortage in a worse grade is lost even beside a surplus in a better one, and a surplus that downgrading doesn't explain is shown and priced by itself, as extra weight.
 - The best surplus is explained first, and from the nearest shortage above it. Where neither of two grades is better, the one that was added to the price list first goes first, which changes none of the load's totals.
 - Nothing is called lost while a worse grade of its family has a surplus left to explain it.
-- The buyer's weights are refused if a collected grade that the buyer took none of is priced below a grade of its family that has a surplus and a lower usual price. The refusal names both, with the best-paid surplus if there are several, and gives the first's usual price.
+- The buyer's weights are refused if a collected grade that the buyer took none of is priced below a grade of its family that has a surplus and a lower usual price. The refusal names both, with the best-paid surplus if there are several, and gives the first's usual price. A correction that leaves the sale's grades, weights and prices as they were is never refused over its prices.
 - What the collection was worth, less downgrading, less lost weight, plus extra weight, is what the buyer's weights come to.
 
 ## Other rules that a user would notice
@@ -66,7 +66,7 @@ The comparison, within each sale:
 - If a load is reopened while one of its sales is being corrected, that form is refused unless it's for the load's only sale. Saving it then closes the load.
 - A load's sales are numbered from 1, and a cancelled one's number isn't used again. A later sale may be dated before the first.
 - A load from before there were sales is one sale of all its families.
-- Saving the same weights and prices again is a correction only if the price list now gives them other figures. The history then says so.
+- Saving a sale's form unchanged changes nothing. If a correction or a closing ranks tied grades by a newer price list, and that changes the figures, the history says so.
 - A correction is one entry in a load's history, and so is a save that closes it again. Each lists what it changed. Changing both the buyer and the date under "Edit the details" is two.
 - Closing a reopened load saves each of its sales again, by that day's price list. A family can move between them in that save, and a newly collected one is unsold until it's ticked.
 - A sale can be cancelled while its load is reopened, since taking sheets out may leave it with nothing. None can be added then.

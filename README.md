@@ -56,8 +56,8 @@ Proved of every change that the server saves:
 - Each sale of a weighed load covers whole families, and is compared with just their weights on its sheets. No later change to a sheet or a grade can make that false.
 - No family of a load is in two sales. So each collected grade of a weighed load is, with all of its weight, either unsold or in exactly one sale.
 - Entering, correcting or cancelling one sale changes no other. Closing a reopened load saves all of its sales again.
-- When weights are saved, no grade is lost beside extra weight in a usually cheaper one of its family, unless the buyer took some of it at a lower price.
-- A change to the price list changes no load's figures by itself. But a sale that's saved again goes by that day's list, even if only the buyer was changed on its form. Where its prices tie, that can turn a downgrade into a loss, or the reverse.
+- When a sale gets new weights or prices, or its load is closed again, no grade is lost beside extra weight in a usually cheaper one of its family, unless the buyer took some of it at a lower price.
+- A sale's figures change only when its grades, weights or prices are corrected, or its reopened load is closed. So neither a change to the price list nor a new buyer or date changes them. A correction that changes nothing adds no entry to the history.
 - From a load's first sale on, each sale, correction, cancellation, change of buyer or date, reopening and closing is saved in its history, with who, when, and the old and new values. Nothing is ever removed from it, or recorded that didn't happen. The first sale is never cancelled.
 - A load or a sale that's dated after today gets no new weights, and one that counts isn't moved to such a date.
 - Only a coordinator decides on a sheet, or changes a load or the price list. A grade stays in its family.
@@ -69,15 +69,15 @@ A server that refused everything would keep those rules, so these are proved too
   - it has nothing weighed in or out, or its load has no sheets
   - it covers a family that's in another sale, or is being added to a reopened load
   - it or its load is dated after today, or it's dated before one of the sheets
-  - a grade that the buyer took none of is priced below a usually cheaper one of its family that has a surplus.
+  - a grade that the buyer took none of is priced below a usually cheaper one of its family that has a surplus, unless it's a correction that leaves the sale's grades, weights and prices as they were.
 - Adding a sale, even as a load's first, changes no saved one. Any other save changes only the sales on the form that was sent.
-- A sale is saved with just the buyer, date, weights and prices that were sent. It gets that day's usual prices, unless it's a correction that changes nothing.
+- A sale is saved with just the buyer, date, weights and prices that were sent. It gets that day's usual prices, unless it's a correction that leaves its grades, weights and prices as they were. Where its own prices tie, a newer list can turn a downgrade into a loss, or the reverse.
 
 Only tested:
 - that a form for a new sale is always sent as one, and isn't put out of date by someone else's, and that no form is sent with sales that it wasn't opened for
 - that a form for adding a sale is offered, and that the other steps work, such as accepting, editing a load, cancelling, reopening and unbundling
 - refusing a form or a decision that's out of date, or a load that's dated too far ahead or before its sheets, and what any refusal says
-- telling whether a correction changes anything, numbering the sales, and recording who decided on a sheet
+- the totals that a form shows before it's saved, numbering the sales, and recording who decided on a sheet
 - reading a typed weight, working out today's date, and keeping names on the price list apart
 - what's sent to each screen, including the history, and the unsold weight on a load's page, the list of loads and the to-do list.
 

@@ -108,6 +108,12 @@ pub fn compare(lines: [Line]) -> Comparison {
   comparison
 }
 
+// Whether two sets of lines have the same grades, weights and prices, in any order.
+pub fn are_same_receipt(a: [Line], b: [Line]) -> Bool {
+  a.all(line => b.any(it => Line { ..it, usual_price: line.usual_price } == line))
+    and b.all(line => a.any(it => Line { ..it, usual_price: line.usual_price } == line))
+}
+
 // Whether two sets of lines would give the same report. Their usual prices may still differ.
 pub fn have_same_figures(a: [Line], b: [Line]) -> Bool {
   a.map(it => Line { ..it, usual_price: 0 }) == b.map(it => Line { ..it, usual_price: 0 })

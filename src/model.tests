@@ -58,7 +58,7 @@ data Terms { buyer: Pick, date: Pick, families: Pick }
 // A load has two families here, so it has at most two sales.
 type LoadStep =
   | weigh(sale: Pick, terms: [Terms; 2], figures: Figures, blank: Pick)
-  | weigh_again(Pick)
+  | weigh_again(sale: Pick, terms: Terms?)
   | add_sale(terms: Terms, figures: Figures, blank: Pick)
   | cancel(Pick)
   | edit_details(buyer: Pick, date: Pick)
@@ -250,12 +250,12 @@ fn Group.on_load(edit self, at: Int, step: LoadStep) {
   match step {
     :weigh(_, terms, figures, blank) if @loads[at].sales.is_empty() =>
       @add_sale(at, terms[0], figures, blank)
-    :weigh_again(_) if @loads[at].sales.is_empty() => {}
+    :weigh_again(_, _) if @loads[at].sales.is_empty() => {}
     :weigh(pick, terms, figures, blank) => {
       numbers = @loads[at].saved_together(pick)
       @weigh(at, List.filled_by(numbers.size, i => terms[i].form(numbers[i])), figures, blank)
     }
-    :weigh_again(pick) => {
+    :weigh_again(pick, terms) => {
       saved = @sri.send(Server.weighing.saved_form(id, @loads[at].saved_together(pick)[0]))
       var figures: Figures = [(Kilograms { grams: 0 }, 0); 4]
       for line in saved.lines {
@@ -263,7 +263,12 @@ fn Group.on_load(edit self, at: Int, step: LoadStep) {
         figures[i] = (line.weight else Kilograms { grams: 0 }, line.price)
       }
 
-      @weigh(at, saved.sales, figures, blank: 4)
+      var typed = copy saved.sales
+      if terms is some(it) {
+        typed[0] = SaleForm { ..it.form(typed[0].number), family_ids: typed[0].family_ids }
+      }
+
+      @weigh(at, typed, figures, blank: 4)
     }
     :add_sale(terms, figures, blank) => @add_sale(at, terms, figures, blank)
     :cancel(pick) => {
@@ -356,8 +361,8 @@ fn typed_lines(figures: Figures, blank: Int) -> List<BuyerLine> {
 }
 
 // Returns none if the sale should be refused, whatever other sales there are.
-fn Group.sale_from(self, load_id: Int, typed: SaleForm, figures: Figures, blank: Int) -> Sale? {
-  collected = @collected(load_id)
+fn Group.sale_from(self, plain: PlainLoad, typed: SaleForm, figures: Figures, blank: Int) -> Sale? {
+  collected = @collected(plain.id)
   if collected.sum() == 0 or not (day("2027-02-27") <= typed.sold_on <= today()) { return none }
   var lines = List<Line>()
   for i, (weight, price) in figures {
@@ -374,6 +379,13 @@ fn Group.sale_from(self, load_id: Int, typed: SaleForm, figures: Figures, blank:
         weighed_in: Size(collected[i]),
         weighed_out,
       })
+    }
+  }
+
+  // A correction that leaves the grades, weights and prices alone keeps all of its figures.
+  for was in plain.sales {
+    if not plain.is_open and was.number == typed.number and receipt(was.lines) == receipt(lines) {
+      return Sale { ..was, buyer: typed.buyer, sold_on: typed.sold_on }
     }
   }
 
@@ -400,7 +412,7 @@ fn takes_from(typed: SaleForm, other: Sale) -> Bool {
 
 fn Group.weigh(edit self, at: Int, typed: [SaleForm], figures: Figures, blank: Int) {
   PlainLoad { id, is_open, sales: earlier, .. } = copy @loads[at]
-  saving = typed.filter_map(it => @sale_from(id, it, figures, blank))
+  saving = typed.filter_map(it => @sale_from(@loads[at], it, figures, blank))
   sales = (earlier.filter(sale => typed.all(it => it.number != sale.number)) + saving).sorted_by(
     it => it.number
   )
@@ -418,11 +430,7 @@ fn Group.weigh(edit self, at: Int, typed: [SaleForm], figures: Figures, blank: I
     plain.history.push(:closed_again(earlier, sales))
   } else {
     (was, now) = (earlier.filter(it => it.number == typed[0].number)[0], saving[0])
-    if (was.buyer, was.sold_on, report_of(was.lines))
-        == (now.buyer, now.sold_on, report_of(now.lines)) {
-      return
-    }
-
+    if was == now { return }
     plain.history.push(:corrected(was, now))
   }
 
@@ -437,7 +445,7 @@ fn PlainLoad.close_with(edit self, sales: List<Sale>) {
 fn Group.add_sale(edit self, at: Int, terms: Terms, figures: Figures, blank: Int) {
   PlainLoad { id, is_open, sales, last_sale_number, .. } = copy @loads[at]
   typed = terms.form(last_sale_number + 1)
-  sale = @sale_from(id, typed, figures, blank)
+  sale = @sale_from(@loads[at], typed, figures, blank)
   is_allowed = sale is not none
     and (sales.is_empty() or not is_open)
     and not sales.any(it => takes_from(typed, it))
@@ -465,18 +473,8 @@ fn Group.unsold(self, plain: PlainLoad) -> List<Int> {
   })
 }
 
-// Each line's figures, and whether any of it is downgraded. With only two grades in a family,
-// that's the whole report.
-fn report_of(lines: [Line]) -> List<(Line, Bool)> {
-  lines.map(line => {
-    is_downgraded = line.weighed_out < line.weighed_in and lines.any(it => {
-      it.family_id == line.family_id
-        and it.weighed_out > it.weighed_in
-        and (it.price, it.usual_price) < (line.price, line.usual_price)
-    })
-
-    (Line { ..line, usual_price: 0 }, is_downgraded)
-  })
+fn receipt(lines: [Line]) -> List<(Int, Int, Int, Int)> {
+  lines.map(it => (it.grade_id, Int(it.weighed_in), Int(it.weighed_out), Int(it.price)))
 }
 
 // The grades that have some weight, by id.

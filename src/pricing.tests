@@ -149,7 +149,7 @@ test "a refusal names the best-paid surplus, even one that nobody collected" {
   })
 }
 
-test "saving the same weights again is a correction just if the price list now gives other figures" {
+test "the same weights only go by a new price list when their load is reopened and closed" {
   play(() => {
     sri = with_load_of([(clear_bottles, 10), (colored_bottles, 10), (mixed_plastic, 20)])
     set_usual_price(sri, mixed_plastic, 2_500)
@@ -161,6 +161,7 @@ test "saving the same weights again is a correction just if the price list now g
     set_usual_price(sri, clear_bottles, 4_500)
     sell(sri, 1, [])
     set_usual_price(sri, mixed_plastic, 1_500)
+    sell(sri, 1, [])
     tab = sri.open_tab("/loads/1")
     expect tab.texts(css("#history p")) == ["Koordinator entered the buyer's weights"]
     expect differences(tab) == [
@@ -168,14 +169,18 @@ test "saving the same weights again is a correction just if the price list now g
       "Colored bottles lost | 10 kg | −Rp25,000",
     ]
 
-    for label in ["More", "Correct the buyer's weights", "Save"] { tab.click(label) }
+    for label in ["More", "Reopen to change its sheets", "Enter the buyer's weights", "Save"] {
+      tab.click(label)
+    }
+
     expect differences(tab) == [
       "Colored bottles bought as Mixed plastic | 10 kg | Rp0",
       "Clear bottles lost | 10 kg | −Rp40,000",
     ]
     expect tab.texts(css("#history p")) == [
       "Koordinator entered the buyer's weights",
-      "Koordinator made a correction",
+      "Koordinator reopened the load",
+      "Koordinator saved the buyer's weights and closed the load again",
       "Grades with the same price were ranked by that day's price list.",
     ]
   })

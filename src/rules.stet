@@ -183,10 +183,14 @@ fn has_other_line(lines: [Line], others: [Line]) -> Bool {
 fn weighed_loads_are_sent(before: State, after: State, today: time.Date) -> Bool {
   after.loads.all_changes(before.loads, (_, old_load, new_load) => {
     load = new_load else return true
-    load.counted_sales().all(sale => {
-      (sale.sold_on <= today and load.sent_on <= today)
-        or sales_of(old_load).any(it => it.sold_on == sale.sold_on and it.lines == sale.lines)
-    })
+    is_sent(sales_of(old_load), load, today)
+  })
+}
+
+fn is_sent(earlier: [Sale], load: Load, today: time.Date) -> Bool {
+  load.counted_sales().all(sale => {
+    (sale.sold_on <= today and load.sent_on <= today)
+      or earlier.any(it => it.sold_on == sale.sold_on and it.lines == sale.lines)
   })
 }
 
@@ -329,6 +333,7 @@ pub spec fn changes_sales_fairly(
     and before.loads.row(id) is some(was)
     and after.loads.row(id) is some(load)
     and is_fair_change(was, load, before, id, user_id, now)
+    and is_sent(sales_of(before.loads.row(id)), load, dates.today(now))
     and every sale in sales_of(after.loads.row(id)) {
       has_counted(before.loads.row(id), sale.lines) or is_sound(sale, after, id, dates.today(now))
     }
@@ -354,11 +359,14 @@ pub spec fn keeps_records(was: Load, load: Load, user_id: Str, now: Moment) -> B
     and (are_apart(load.sales) or not are_apart(was.sales))
 }
 
-// Whether each sale that counts either did already, or is fit to be saved today.
+// Whether each sale that counts either did already, or is fit to be saved today. One that keeps its
+// lines only needs its date to be.
 pub spec fn has_sound_sales(was: Load, load: Load, db: State, id: Int, today: time.Date) -> Bool {
   load.is_open or every sale in load.sales {
     (not was.is_open and was.sales.has(sale))
-      or (load.sent_on <= today and is_sound(sale, db, id, today))
+      or (load.sent_on <= today
+        and sale.sold_on <= today
+        and (has_counted(was, sale.lines) or is_sound(sale, db, id, today)))
   }
 }
 

@@ -48,6 +48,28 @@ fn read_sale(
   claim if succeeds { typed.gives(form, result, db, id, today) }
   claim if succeeds { others.all(other => shares_no_family(other, result)) }
 
+  sale = read_at_any_prices(db, coordinator, id, typed, form, others, today)
+  check_prices(db, sale.lines)
+  sale
+}
+
+fn read_at_any_prices(
+  db: State,
+  coordinator: Member,
+  id: Int,
+  typed: SaleForm,
+  form: [BuyerLine],
+  others: [Sale],
+  today: time.Date,
+) -> Sale {
+  proved require coordinator.is_coordinator
+  claim succeeds == (typed.is_filled_in(form, db, id, today) and typed.fits_beside(others, today))
+  claim if succeeds { typed.is_read_as(form, result, db, id) }
+  claim if succeeds { others.all(other => shares_no_family(other, result)) }
+  claim if succeeds {
+    has_fair_prices(result.lines) == is_priced_fairly(typed.ticked(form, db), db, id)
+  }
+
   SaleForm { number, buyer, sold_on, family_ids } = typed
   if (number == 1 and sold_on > today) or others.any(it => it.number == 1 and it.sold_on > today) {
     fail calls.invalid(
@@ -77,7 +99,6 @@ fn read_sale(
     ).with_value("buyer", buyer)
   }
 
-  check_prices(db, lines)
   Sale { number, buyer, sold_on, lines }
 }
 

@@ -5,7 +5,7 @@ part sale_form
 import calls { Edit, Seen }
 import time
 import server/backend { Staff, Tx }
-import ../share/comparison { Line, have_same_figures }
+import ../share/comparison { Line, are_same_receipt }
 import ../share/sales { Sale }
 import ../share/values { Kilograms, LoadWeight, Name, Price }
 import ./access { Member }
@@ -41,11 +41,15 @@ export mutation save(
   claim if (old db).loads.row(id) is some(was) {
     if form_for(old db, access.coordinator(staff), id, number) returns current {
       if change.over(current) returns typed {
-        others: List<Sale> = if was.is_open { [] } else { others_than(was, number) }
+        today = dates.today(tx.now)
         succeeds
             == (not was.sales.is_empty()
               and numbers_in(typed) == numbers_in(current)
-              and typed.is_valid(others, old db, id, dates.today(tx.now)))
+              and if was.is_open {
+                typed.is_valid([], old db, id, today)
+              } else {
+                typed.is_valid_correction(was, old db, id, today)
+              })
           and (fails
             or (db.loads.row(id) is some(saved)
               and typed.is_saved_in(saved, old db)
@@ -182,10 +186,6 @@ fn others_than(load: state.Load, number: Int) -> List<Sale> {
   load.sales.filter(it => it.number != number)
 }
 
-fn is_same_sale(a: Sale, b: Sale) -> Bool {
-  a == b or (a.buyer == b.buyer and a.sold_on == b.sold_on and have_same_figures(a.lines, b.lines))
-}
-
 // ## What becomes of the load
 
 fn closed(
@@ -249,8 +249,7 @@ fn corrected(
 ) -> state.Load {
   proved require coordinator.is_coordinator and not load.is_open and form.sales.size == 1
   proved require load.sales.any(it => it.number == form.sales[0].number)
-  claim succeeds
-    == form.is_valid(others_than(load, form.sales[0].number), db, id, dates.today(tx.now))
+  claim succeeds == form.is_valid_correction(load, db, id, dates.today(tx.now))
   claim if succeeds {
     form.is_saved_in(result, db) and goes_by_price_list(load, result, db)
   }
@@ -262,12 +261,17 @@ fn corrected(
 
   typed = form.sales[0]
   (earlier, others) = (find_sale(load, typed.number), others_than(load, typed.number))
-  sale = read_sale(db, coordinator, id, typed, form.lines, others, dates.today(tx.now))
-  if is_same_sale(earlier, sale) {
-    proof same_figures_are_as_typed(typed.ticked(form.lines, db), earlier.lines, sale.lines)
-    return load
+  var sale = read_at_any_prices(db, coordinator, id, typed, form.lines, others, dates.today(tx.now))
+  proof same_receipt_is_repeated(typed.ticked(form.lines, db), earlier.lines, sale.lines, db, id)
+
+  // Today's price list has no say in a receipt that hasn't changed.
+  if are_same_receipt(earlier.lines, sale.lines) {
+    sale.lines = earlier.lines
+  } else {
+    check_prices(db, sale.lines)
   }
 
+  if sale == earlier { return load }
   prove typed.number == 1 or others.has(load.sales[0])
   with_correction(load, earlier, sale, tx)
 }
@@ -277,6 +281,7 @@ fn with_correction(load: state.Load, earlier: Sale, sale: Sale, tx: Tx) -> state
     and load.sales.has(earlier)
     and sale.number == earlier.number
     and sale != earlier
+  proved require sale.lines == earlier.lines or not are_same_receipt(earlier.lines, sale.lines)
   proved require load.sales.all(
     other => other.number == sale.number or shares_no_family(other, sale)
   )

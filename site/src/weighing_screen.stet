@@ -3,7 +3,8 @@ import calls { CallError, Edit }
 import editing { Draft }
 import messages { translate }
 import router
-import ../../share/comparison { Line, Totals, compare }
+import ../../share/comparison { Line, Totals, are_same_receipt, compare }
+import ../../share/sales { Sale }
 import ../../src/loads { Load }
 import ../../src/materials { Family }
 import ../../src/sheets { Weight }
@@ -100,7 +101,10 @@ view SalesForm(load: Load, saved: Form, families: [Family], is_adding: Bool, on.
   live sold = load.sales
     .filter(sale => is_adding or not saved.sales.any(it => it.number == sale.number))
     .flat_map(sale => sale.family_ids())
-  live totals = typed_totals(@draft.lines, @ticked, families)
+  live correcting = load.sales.first_where(
+    it => not is_adding and not load.is_open and it.number == saved.sales[0].number
+  )
+  live totals = typed_totals(@draft.lines, @ticked, families, correcting: @correcting)
 
   <form
     edits={edit @draft}
@@ -160,9 +164,18 @@ fn with_local_prices(refusal: CallError) -> CallError {
   CallError { ..refusal, message: words.join(" ") }
 }
 
-fn typed_totals(form: Draft<List<BuyerLine>>, family_ids: [Int], families: [Family]) -> Totals {
+// A sale that's being corrected keeps its figures until a grade, a weight or a price is changed.
+fn typed_totals(
+  form: Draft<List<BuyerLine>>,
+  family_ids: [Int],
+  families: [Family],
+  correcting: Sale? = none,
+) -> Totals {
   ticked = families.filter(family => family_ids.has(family.id))
-  compare(typed_lines(form.filter_map(line => line.value()), ticked)).totals()
+  lines = typed_lines(form.filter_map(line => line.value()), ticked)
+    .filter(line => line.weighed_in > 0 or line.weighed_out > 0)
+  if correcting is some(sale) and are_same_receipt(sale.lines, lines) { return sale.totals() }
+  compare(lines).totals()
 }
 
 // The lines that have a weight so far. The rest are left out, so that they don't show as lost.

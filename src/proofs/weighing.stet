@@ -20,6 +20,45 @@ spec fn Form.is_valid_at(
     and every j in 0..i { not @shares_weight(@sales[j], @sales[i], db, load_id) }
 }
 
+// A correction's prices are only tested if its grades, weights or prices aren't the sale's own.
+spec fn Form.is_valid_correction(
+  self,
+  load: state.Load,
+  db: State,
+  load_id: Int,
+  today: time.Date,
+) -> Bool {
+  typed = @sales[0]
+  ticked = typed.ticked(@lines, db)
+  typed.is_filled_in(@lines, db, load_id, today)
+    and typed.fits_beside(others_than(load, typed.number), today)
+    and (is_priced_fairly(ticked, db, load_id)
+      or (load.sales.first_where(it => it.number == typed.number) is some(earlier)
+        and repeats(ticked, earlier.lines, db, load_id)))
+}
+
+// Whether these lines have just the grades, weights and prices that are on the form and the sheets.
+spec fn repeats(form: [BuyerLine], lines: [Line], db: State, load_id: Int) -> Bool {
+  is_saved_as(form, lines) and has_weighed_lines(form, lines, db, load_id) and every line in lines {
+    db.grades.row(line.grade_id)?.family_id == line.family_id
+      and line.weighed_in == state.grams_of(state.weights_in(db.sheets, load_id), line.grade_id)
+  }
+}
+
+// The lines that are read from a form are the same receipt as others just if the form repeats
+// those.
+proof fn same_receipt_is_repeated(
+  form: [BuyerLine],
+  earlier: [Line],
+  lines: [Line],
+  db: State,
+  load_id: Int,
+) {
+  require form.all_distinct(typed => typed.grade_id), repeats(form, lines, db, load_id)
+  claim if are_same_receipt(earlier, lines) { repeats(form, earlier, db, load_id) }
+  claim if repeats(form, earlier, db, load_id) { are_same_receipt(earlier, lines) }
+}
+
 // Whether this is the sale that was typed, and is fit to be saved.
 spec fn SaleForm.gives(
   self,
@@ -29,10 +68,17 @@ spec fn SaleForm.gives(
   load_id: Int,
   today: time.Date,
 ) -> Bool {
+  @is_read_as(form, sale, db, load_id) and state.is_sound(sale, db, load_id, today)
+}
+
+// Whether this is the sale that was typed, with the sheets' weights and today's usual prices.
+spec fn SaleForm.is_read_as(self, form: [BuyerLine], sale: Sale, db: State, load_id: Int) -> Bool {
   sale.number == @number
     and @is_saved_as(form, sale, db)
     and has_weighed_lines(@ticked(form, db), sale.lines, db, load_id)
-    and state.is_sound(sale, db, load_id, today)
+    and not sale.lines.is_empty()
+    and state.are_lines_for(sale.lines, state.weights_in(db.sheets, load_id), db.grades)
+    and has_usual_prices(sale.lines, db.grades)
     and sale.lines.all(line => @family_ids.has(line.family_id))
 }
 
@@ -105,25 +151,25 @@ spec fn Form.is_added_to(self, was: state.Load, load: state.Load, db: State) -> 
     and @sales[0].is_saved_as(@lines, load.sales[was.sales.size], db)
 }
 
-// Whether each sale that has just been saved has the usual prices as they are now.
+// Whether each sale either counted already with just these lines, or has today's usual prices.
 spec fn goes_by_price_list(was: state.Load, saved: state.Load, db: State) -> Bool {
   every sale in saved.sales {
-    (not was.is_open and was.sales.has(sale)) or has_usual_prices(sale.lines, db.grades)
-  }
-}
-
-proof fn same_figures_are_as_typed(form: [BuyerLine], a: [Line], b: [Line]) {
-  require is_saved_as(form, b),
-    a.map(it => Line { ..it, usual_price: 0 }) == b.map(it => Line { ..it, usual_price: 0 })
-  claim is_saved_as(form, a)
-
-  prove a.size == b.size
-  prove every i in 0..a.size {
-    Line { ..a[i], usual_price: 0 } == Line { ..b[i], usual_price: 0 }
+    was.counted_sales().any(it => it.number == sale.number and it.lines == sale.lines)
+      or has_usual_prices(sale.lines, db.grades)
   }
 }
 
 spec fn SaleForm.is_valid(
+  self,
+  form: [BuyerLine],
+  db: State,
+  load_id: Int,
+  today: time.Date,
+) -> Bool {
+  @is_filled_in(form, db, load_id, today) and is_priced_fairly(@ticked(form, db), db, load_id)
+}
+
+spec fn SaleForm.is_filled_in(
   self,
   form: [BuyerLine],
   db: State,
@@ -137,7 +183,6 @@ spec fn SaleForm.is_valid(
     and form.all(typed => db.grades.row(typed.grade_id) is not none)
     and is_complete(ticked, @family_ids, db, load_id)
     and ticked.any(line => line.is_weighed(db, load_id))
-    and is_priced_fairly(ticked, db, load_id)
 }
 
 spec fn SaleForm.is_saved_as(self, form: [BuyerLine], saved: Sale, db: State) -> Bool {
