@@ -1,9 +1,10 @@
 // Two names that a reader would take for one are one name, wherever names are compared.
 import calls { Edit }
-import server/scenarios
+import test_tabs { css, role }
+import server/scenarios { TestClient }
 import ../share/values { Name }
 import ./account { signed_in }
-import ./helpers { bundle, cardboard, hand_in, weigh }
+import ./helpers { add_sale, bundle, cardboard, hand_in, iron, metal, paper, weigh }
 import ./main { play }
 import ./materials { GradeDetails }
 import ./results
@@ -65,5 +66,44 @@ test "a buyer has one row of their own, however their name is spelled" (spelling
     }
 
     expect sri.send(Server.results.over(:all_time)).buyers.map(it => it.load_count) == [2, 1]
+  })
+}
+
+// Returns Sri. Loads 1 to 4 are Pak Joko's, and loads 4 and 5 are Tini's.
+fn with_sloppy_buyers() -> TestClient {
+  sri = signed_in("sri")
+  sri.send(Server.materials.add_usual(:english))
+  buyers: List<Name> = ["Pak Joko", "pak joko", "Pak Joko ", "Tini"]
+  for buyer in buyers {
+    id = bundle(sri, [hand_in(sri, [(cardboard, 1), (iron, 1)])], buyer)
+    weigh(sri, id, [(cardboard, 1)], families: [paper])
+  }
+
+  add_sale(sri, 4, "PAK JOKO", "2027-03-01", [metal], [(iron, 1, 4_000)])
+  _ = bundle(sri, [hand_in(sri, [(cardboard, 1)])], "tini")
+  sri
+}
+
+test "the list of loads has one choice for a buyer, and each row keeps its own spelling"
+    with scenarios, test_tabs {
+  play(() => {
+    tab = with_sloppy_buyers().open_tab("/loads")
+    tab.click("Filter by buyer")
+    expect tab.texts(role(:menuitemcheckbox)) == ["Pak Joko (4)", "Tini (2)"]
+    tab.click("Pak Joko (4)")
+    expect tab.texts(css("tbody a")) == ["Load 4", "Load 3", "Load 2", "Load 1"]
+    tab.click("Tini (2)")
+    expect tab.texts(css("tbody td.wrap"))
+      == ["tini", "Tini, PAK JOKO", "Pak Joko", "pak joko", "Pak Joko"]
+    tab.click("Pak Joko (4)")
+    expect tab.texts(css("tbody a")) == ["Load 5", "Load 4"]
+  })
+}
+
+test "a buyer is suggested once, however their name has been spelled" with scenarios, test_tabs {
+  play(() => {
+    tab = with_sloppy_buyers().open_tab("/loads/1/sell")
+    tab.type("Buyer", "jo")
+    expect tab.texts(role(:option)) == ["Pak Joko"]
   })
 }
