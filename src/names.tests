@@ -69,6 +69,35 @@ test "a buyer has one row of their own, however their name is spelled" (spelling
   })
 }
 
+test "the list of loads and the overview agree on which names are one buyer" (
+  spellings: [Spelling; 4],
+) with scenarios, test_tabs {
+  set_time_limit(3m)
+  play(() => {
+    sri = signed_in("sri")
+    sri.send(Server.materials.add_usual(:english))
+    for i, (first, second) in [("Joko", "Jono"), ("Joko", "Joko")] {
+      sheet = hand_in(sri, [(cardboard, 1), (iron, 1)])
+      id = bundle(sri, [sheet], spellings[2 * i].of("Pak", first))
+      weigh(sri, id, [(cardboard, 1)], families: [paper])
+      buyer = spellings[2 * i + 1].of("Pak", second)
+      add_sale(sri, id, buyer, "2027-03-01", [metal], [(iron, 1, 4_000)])
+    }
+
+    counts = sri.send(Server.results.over(:all_time)).buyers.map(it => it.load_count)
+    expect counts == [2, 1]
+    tab = sri.open_tab("/loads")
+    tab.click("Filter by buyer")
+    expect tab.count(role(:menuitemcheckbox)) == counts.size
+    for count in counts {
+      choice = css("[role=menuitemcheckbox]", showing: "({count})")
+      tab.click(choice)
+      expect tab.count(css("tbody a")) == count
+      tab.click(choice)
+    }
+  })
+}
+
 // Returns Sri. Loads 1 to 4 are Pak Joko's, and loads 4 and 5 are Tini's.
 fn with_sloppy_buyers() -> TestClient {
   sri = signed_in("sri")
