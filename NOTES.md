@@ -35,6 +35,7 @@ Sales:
 - Entering, correcting or cancelling one sale never changes another's figures.
 - No sale ever leaves the history, which has each sale, correction and cancellation, with who, when, which sale, and the old and new values.
 - None of a reopened load's sales count until they're all saved together.
+- The list of loads and the overview agree on which names are one buyer.
 - A load's totals are the sum of its sales, and the buyers' rows add up to the overview's totals.
 
 A load's "By place" table:
@@ -77,7 +78,8 @@ The comparison, within each sale:
 - Unbundling a load deletes it, and leaves its sheets accepted. No sheet's or load's number is used twice.
 - No two grades have the same name, and nor do two families. Names that differ only in case, spacing or invisible characters are the same. A grade that's no longer collected is left off new sheets.
 - A reopened load counts toward no totals until the buyer's weights are saved again. A load that has ever had them can't be unbundled.
-- The overview counts each sale under its own buyer and date, and the last 90 days include one that's dated ahead. A buyer's count of loads has each load once. Buyers whose names differ only in case, spacing or invisible characters count as one, there and in the list of loads.
+- The overview counts each sale under its own buyer and date, and the last 90 days include one that's dated ahead. A buyer's count of loads has each load once.
+- Buyers whose names differ only in case, spacing or invisible characters count as one. The "Buyer" filter and a form's suggestions have them once, spelled as on their lowest-numbered load. A row of the list of loads keeps its own spelling.
 - The chart has one bar for a load, from its sales in the period, under the date of the first of those to be entered.
 - A weighed load is "Partly sold", and on the coordinators' to-do list, while any of it is unsold. The overview shows that weight whatever the period. An open load has none.
 - The list of loads gives all that a load weighed in, sold or not.

@@ -38,7 +38,7 @@ Only tested: that a sale's lines are in the order that their grades were added, 
 ### The overview
 It's proved to count each sale of a weighed load once if it's dated in the period, and no others. Its totals are the sums of those sales' totals. Each buyer's row is the sum of that buyer's sales and counts each load once, and the rows add up to the whole. Each load with such a sale has one set of figures for the chart, which is the sum of those sales.
 
-Only tested: fetching the loads, which dates are in a period, which names are one buyer's, the order of the rows, the chart's dates, adding up what's unsold by family, and merging and ranking "What cost us most".
+Only tested: fetching the loads, which dates are in a period, which names are one buyer's, that the list of loads agrees on that, the order of the rows, the chart's dates, adding up what's unsold by family, and merging and ranking "What cost us most".
 
 ### By place
 Proved of what the server sends, to any member and for any load:

@@ -68,7 +68,7 @@ const not_for_newcomers = """
 const not_for_volunteers = """
   {not_for_newcomers} /_calls/materials/list /_calls/sheet_entry/* /_calls/sheets/*
   /_calls/to_do/mine /_calls/results/over /_calls/loads/list /_calls/loads/one
-  /_calls/loads/history /_calls/results/unsold /_calls/places/in_load
+  /_calls/loads/history /_calls/loads/buyers /_calls/results/unsold /_calls/places/in_load
   """
 
 fn play_with_prices(scene: fn()) {

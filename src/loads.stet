@@ -113,6 +113,22 @@ pub fn summary(db: State, member: Member, id: Int, load: state.Load) -> Summary 
   }
 }
 
+// Names that have the same `name_key` are one buyer's, as they are in the overview.
+pub data Buyer { key name_key: Text, name: Text, load_ids: List<Int> }
+
+// Each is spelled as on their lowest-numbered load, and the one with the newest load comes first.
+export query buyers(user: User, db: State) -> List<Buyer> {
+  var by_key = Map<Text, Buyer>()
+  for id, load in access.loads(db, access.member(user)) {
+    for name in buyers_of(load) {
+      name_key = names.key_of(name)
+      by_key.get_or_insert(name_key, Buyer { name_key, name, load_ids: [] }).load_ids.push(id)
+    }
+  }
+
+  by_key.values().sorted_by(buyer => -buyer.load_ids[buyer.load_ids.size - 1])
+}
+
 // ## For the claims
 
 pub spec fn is_unsold_part(

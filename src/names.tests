@@ -1,10 +1,12 @@
 // Two names that a reader would take for one are one name, wherever names are compared.
 import calls { Edit }
 import test_tabs { css, role }
-import server/scenarios { TestClient }
+import server/scenarios { TestClient, wait }
 import ../share/values { Name }
 import ./account { signed_in }
-import ./helpers { add_sale, bundle, cardboard, hand_in, iron, metal, paper, weigh }
+import ./helpers {
+  add_sale, bundle, cardboard, details, edit_load, hand_in, iron, metal, paper, weigh,
+}
 import ./main { play }
 import ./materials { GradeDetails }
 import ./results
@@ -126,6 +128,36 @@ test "the list of loads has one choice for a buyer, and each row keeps its own s
       == ["tini", "Tini, PAK JOKO", "Pak Joko", "pak joko", "Pak Joko"]
     tab.click("Pak Joko (4)")
     expect tab.texts(css("tbody a")) == ["Load 5", "Load 4"]
+  })
+}
+
+test "a buyer stays ticked while their loads change" with scenarios, test_tabs {
+  play(() => {
+    sri = with_sloppy_buyers()
+    tab = sri.open_tab("/loads")
+    for label in ["Filter by buyer", "Tini (2)"] { tab.click(label) }
+    edit_load(sri, 4, details("Pak Joko"))
+    wait(15s)
+    expect tab.texts(role(:menuitemcheckbox)) == ["Pak Joko (4)", "tini (1)"]
+    expect tab.texts(css("tbody a")) == ["Load 5"]
+
+    edit_load(sri, 5, details("Budi"))
+    wait(15s)
+    tab.click("Tini (0)")
+    expect tab.texts(role(:menuitemcheckbox)) == ["Budi (1)", "Pak Joko (4)"]
+    expect tab.count(css("tbody a")) == 5
+  })
+}
+
+test "the filter finds a buyer whose name has a separator in it, or nothing that shows"
+    with scenarios, test_tabs {
+  play(() => {
+    (sri, name) = (with_sloppy_buyers(), each("UD Maju, Jaya: 100%", "\u{200e}"))
+    edit_load(sri, 1, details(Name(name)))
+    tab = sri.open_tab("/loads")
+    tab.click("Filter by buyer")
+    tab.click(css("[role=menuitemcheckbox]", showing: "(1)"))
+    expect tab.texts(css("tbody a")) == ["Load 1"]
   })
 }
 

@@ -8,7 +8,7 @@ import extra/data_table
 import widgets/combobox { Combobox }
 import ../../share/values { Name }
 import ../../src/bundling
-import ../../src/loads { Details, Summary }
+import ../../src/loads { Buyer, Details }
 import ../../src/sheets { Sheet }
 import ./layout { Shell }
 import ./loads_screen { load_title }
@@ -76,7 +76,7 @@ pub view LoadFields(edit details: Draft<Details>) {
 }
 
 pub view BuyerField(edit buyer: Draft<Name>) {
-  live earlier = Server.loads.list()
+  live earlier = Server.loads.buyers()
   live typed = @buyer.text()
 
   <div>
@@ -98,15 +98,8 @@ pub view BuyerField(edit buyer: Draft<Name>) {
 }
 
 // Offering earlier buyers keeps each one's sales under the same name.
-fn buyers_like(typed: Str, earlier: [Summary]) -> List<Text> {
-  var found = List<Text>()
-  for load in reverse earlier {
-    for buyer in load.buyers {
-      if text_search.contains(buyer, typed) and not found.has(buyer) { found.push(buyer) }
-    }
-  }
-
-  found
+fn buyers_like(typed: Str, earlier: [Buyer]) -> List<Text> {
+  earlier.map(buyer => copy buyer.name).filter(name => text_search.contains(name, typed))
 }
 
 view SheetPicker(table: data_table.table<Sheet>, submit: Str) {

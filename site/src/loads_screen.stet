@@ -6,7 +6,7 @@ import messages { translate }
 import extra/data_table { DataTable, Query, column }
 import widgets/menus { CheckboxItem, Menu }
 import ../../src/account
-import ../../src/loads { Summary }
+import ../../src/loads { Buyer, Summary }
 import ./layout { Shell }
 import ./parts { Heading }
 import ./units { kg, money }
@@ -32,10 +32,13 @@ LoadRow is fields.Fields
 view LoadsScreen() at "/loads" in Shell {
   live me = await Server.account.me()
   live summaries = await Server.loads.list()
+  live buyers = await Server.loads.buyers()
   var query = Query {}
   live chosen = @query.filter_values("buyers")
+  live their_loads =
+    Set.of(@buyers.filter(buyer => @chosen.has(buyer.name_key)).flat_map(buyer => buyer.load_ids))
   live rows = @summaries.reversed()
-    .filter(load => @chosen.is_empty() or load.buyers.any(buyer => @chosen.has(buyer)))
+    .filter(load => @chosen.is_empty() or @their_loads.has(load.id))
     .map(load => LoadRow { load, buyers: load.buyers.join(", ") })
   live columns = [
     column("title", translate("Load"), has_data: false),
@@ -74,7 +77,7 @@ view LoadsScreen() at "/loads" in Shell {
   >
     view filters() {
       <BuyerFilter
-        summaries={@summaries}
+        buyers={@buyers}
         chosen={@chosen}
         on.toggle={@table.show(@query.with_filter("buyers", value, not @chosen.has(value)))}
       />
@@ -83,24 +86,34 @@ view LoadsScreen() at "/loads" in Shell {
 }
 
 // The table's own filter would take all of a load's buyers for one.
-view BuyerFilter(summaries: [Summary], chosen: [Text], on.toggle: Text) {
+view BuyerFilter(buyers: [Buyer], chosen: [Text], on.toggle: Text) {
+  // A buyer who's ticked stays a choice, even if their last load is changed to someone else's.
+  var ticked = Map<Text, Buyer>()
+  live gone = @ticked.values()
+    .filter(it => chosen.has(it.name_key) and buyers.all(buyer => buyer.name_key != it.name_key))
+
   <Menu aria-label={translate("Filter by buyer")}>
     view label() {
       <Icon name={icons.list_filter}/>{translate("Buyer")}
       if not chosen.is_empty() { <span class="badge">"{chosen.size}"</span> }
     }
-    for buyer in in_order(summaries.flat_map(load => load.buyers) + chosen) {
-      <CheckboxItem checked={chosen.has(buyer)} on.click={on.toggle(buyer)}>
-        "{buyer} ({summaries.count(load => load.buyers.has(buyer))})"
+    for buyer in in_order(buyers + @gone) {
+      <CheckboxItem
+        checked={chosen.has(buyer.name_key)}
+        on.click={
+          @ticked[buyer.name_key] = Buyer { ..buyer, load_ids: [] }
+          on.toggle(buyer.name_key)
+        }
+      >
+        "{buyer.name} ({buyer.load_ids.size})"
       </CheckboxItem>
     }
   </Menu>
 }
 
-fn in_order(buyers: [Text]) -> List<Text> {
-  var distinct = Set.of(buyers).keys()
-  locale.sort_by(edit distinct, buyer => copy buyer)
-  distinct
+fn in_order(take buyers: List<Buyer>) -> List<Buyer> {
+  locale.sort_by(edit buyers, buyer => copy buyer.name)
+  buyers
 }
 
 view LoadCell(row: LoadRow, field: Text) {
