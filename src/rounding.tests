@@ -1,0 +1,59 @@
+// The "Sold for" amounts that are shown add up to their total.
+import test_tabs { BrowserTab, css }
+import server/scenarios { TestClient }
+import ../share/values { Price, Thousandths }
+import ./helpers {
+  add_sale, bundle, glass, glass_bottles, hand_in, iron, mixed_paper, new_group, paper, rows, weigh,
+}
+import ./main { play }
+import ./selling { paid }
+
+with scenarios, test_tabs
+
+const broken_glass = 12  // Rp200
+
+// Returns Ani. Joko has taken load 1's paper and Tini its glass, and its iron is unsold.
+fn with_sales_of(weight: Thousandths, glass_grade: Int, price: Price) -> TestClient {
+  (sri, ani, _) = new_group()
+  _ = bundle(sri, [hand_in(ani, [(mixed_paper, weight), (glass_grade, weight), (iron, 2)])], "Joko")
+  weigh(sri, 1, [(mixed_paper, weight)], families: [paper])
+  add_sale(sri, 1, "Tini", "2027-03-01", [glass], [(glass_grade, weight, price)])
+  ani
+}
+
+// The line that comes right after the last sale, if there is one.
+fn after_sales(tab: BrowserTab) -> List<Text> {
+  rows(tab, "section[id^=sale] + .tally > div > *", 2)
+}
+
+fn buyers(tab: BrowserTab) -> List<Text> {
+  rows(tab, "tbody :is(tr > :first-child, tr > :nth-child(6))", 2)
+}
+
+test "a line for rounding follows the sales and the buyers, just if they don't add up" {
+  play(() => {
+    (grams, glass_grade, price, amounts, rounding) = each(
+      (1_255, glass_bottles, 500, ["Rp1,506", "Rp879", "Rp628"], "−Rp1"),
+      (1_252, broken_glass, 200, ["Rp1,127", "Rp876", "Rp250"], "+Rp1"),
+      (1_252, glass_bottles, 500, ["Rp1,502", "Rp876", "Rp626"], ""),
+    )
+    line: List<Text> = if rounding == "" { [] } else { ["Rounding | {rounding}"] }
+    tab = with_sales_of(Thousandths.units(grams), glass_grade, Price(price)).open_tab("/loads/1")
+    expect paid(tab) == amounts.map(it => Text(it)) and after_sales(tab) == line
+
+    tab.click("Copy a summary")
+    between: Text = if rounding == "" { "" } else { "Rounding: {rounding}\n\n" }
+    expect (tab.copied() else "").contains("Sold for: {amounts[2]}\n\n{between}Unsold: 2 kg")
+    tab.set_printing(true)
+    expect after_sales(tab) == line
+    tab.set_printing(false)
+
+    tab.visit("/")
+    sold: List<Text> = ["Joko | {amounts[1]}", "Tini | {amounts[2]}"]
+    expect paid(tab).first() == amounts[0] and buyers(tab) == sold + line
+    tab.click("Sold for")
+    expect buyers(tab) == sold.reversed() + line
+    tab.click("Sold for")
+    expect buyers(tab) == sold + line
+  })
+}
