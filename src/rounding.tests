@@ -3,7 +3,8 @@ import test_tabs { BrowserTab, css }
 import server/scenarios { TestClient }
 import ../share/values { Price, Thousandths }
 import ./helpers {
-  add_sale, bundle, glass, glass_bottles, hand_in, iron, mixed_paper, new_group, paper, rows, weigh,
+  add_sale, bundle, clear_bottles, glass, glass_bottles, hand_in, iron, metal, mixed_paper,
+  new_group, paper, plastic, rows, sell, weigh,
 }
 import ./main { play }
 import ./selling { paid }
@@ -55,5 +56,53 @@ test "a line for rounding follows the sales and the buyers, just if they don't a
     expect buyers(tab) == sold.reversed() + line
     tab.click("Sold for")
     expect buyers(tab) == sold + line
+  })
+}
+
+// ## Any sales
+
+// Reads the amount that a line ends with, such as Rp1,506 or −Rp1.
+fn rupiah_in(line: Str) -> Int {
+  digits = line.cut_text("Rp").1 else panic("it has no amount")
+  (digits.replace(",", "").to_int() else panic("that isn't a number"))
+    * if line.contains("−") { -1 } else { 1 }
+}
+
+// At Rp1,450 a kilogram, nearly any of these needs rounding, and some come to just half a rupiah.
+type Grams = Int where 1 <= it <= 3_000
+data Sample { grams: Grams, is_tinis: Bool }
+
+test "whatever is sold, each list of amounts comes to the total that's shown" (
+  samples: [Sample; 4],
+) {
+  set_time_limit(3m)
+  play(() => {
+    (sri, ani, _) = new_group()
+    sold = [(plastic, clear_bottles), (paper, mixed_paper), (metal, iron), (glass, glass_bottles)]
+    _ = bundle(sri, [hand_in(ani, sold.map(it => (it.1, Thousandths.units(2_000))))])
+    for i, (family, grade) in sold {
+      figures: List<(Int, Thousandths, Price)> = [
+        (grade, Thousandths.units(samples[i].grams), 1_450),
+      ]
+      if i == 0 {
+        sell(sri, 1, figures, families: [family])
+      } else if samples[i].is_tinis {
+        add_sale(sri, 1, "Tini", "2027-03-01", [family], figures)
+      } else {
+        add_sale(sri, 1, "Buyer {i}", "2027-03-01", [family], figures)
+      }
+    }
+
+    tab = ani.open_tab("/loads/1")
+    tab.click("Copy a summary")
+    summary = tab.copied() else ""
+    in_summary =
+      summary.lines().filter(it => it.starts_with("Sold for") or it.starts_with("Rounding"))
+    on_page = paid(tab) + after_sales(tab)
+    tab.visit("/")
+    for lines in [on_page, in_summary.map(it => Text(it)), paid(tab) + buyers(tab)] {
+      expect lines.size > 2 and rupiah_in(lines[0]) == lines[1..].sum(it => rupiah_in(it))
+      expect not lines.any(it => it.starts_with("Rounding") and rupiah_in(it) == 0)
+    }
   })
 }
