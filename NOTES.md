@@ -88,4 +88,4 @@ The comparison, within each sale:
 - The heaviest place comes first, and a tie goes to the one with the lowest-numbered sheet. "No place given" comes after them, whatever it weighs.
 - A volunteer sees only their own places, which are spelled, added up and ordered from their own sheets alone. Everyone else's share the last row, "Other volunteers' sheets", and the page says why.
 - "What cost us most" has the period's six costliest downgrades and losses. Each one's weight includes any that a load priced at 0. A loss that cost nothing at all is left out, but not a downgrade.
-- Money is worked out exactly, and rounded to the rupiah only to be shown. If the rounded amounts don't add up, the difference gets a line of its own.
+- Money is worked out exactly, and rounded to the rupiah only to be shown. If the rounded amounts don't add up, the difference gets a line of its own. Between sales or buyers, only "Sold for" has one. It follows the sales on a load's page, its printed report and its copied summary, and follows the overview's buyers however they're sorted.

@@ -18,7 +18,7 @@ A sale's own prices decide which grade is better, and the usual prices settle a 
 ## What's proved, and what's only tested
 Every proof has these limits:
 - It doesn't rule out a request failing with an internal error, or being refused because it's over 2 MB.
-- It's about exact amounts of money. The page rounds each to the rupiah, so those that it shows may not quite add up.
+- It's about exact amounts of money. The page rounds each to the rupiah, and the "Rounding" lines that make those add up are only tested.
 - It doesn't cover the screens. That a form opens on the right sheet or sale, starts with the saved figures and sends what was typed is only tested.
 - If it's about saved data, it trusts Stet's store and its sign-in, and doesn't cover what an earlier release saved.
 
@@ -98,7 +98,7 @@ It's proved that a member's search of the sheets is refused just when it's over 
 ## Reading the code
 Start with share/comparison.stet and share/sales.stet. Then src/state.stet has the data and lists its rules, and src/access.stet says who may see what. The other files in src/ export what the screens in site/src/ call. After changing any words on the page, run `stet build`, which lists what site/catalogs/id.json lacks.
 
-The page uses Stet's look, data_table, dialog, menus, tabs, toasts, tooltips, combobox and icons. The two forms of weights don't use data_table's editable grid, because they're filled in on phones, where ordinary fields bring up a number pad with one tap. The table of places draws all of its rows itself, since data_table would draw only those in view. The list of loads has a menu in place of data_table's filter, which would take a load's buyers for one. Stet has no part for charts, so those are drawn here.
+The page uses Stet's look, data_table, dialog, menus, tabs, toasts, tooltips, combobox and icons. The two forms of weights don't use data_table's editable grid, because they're filled in on phones, where ordinary fields bring up a number pad with one tap. The table of places draws all of its rows itself, since data_table would draw only those in view. So does the table of buyers, to keep its line for rounding last. The list of loads has a menu in place of data_table's filter, which would take a load's buyers for one. Stet has no part for charts, so those are drawn here.
 
 ## Putting it online
 Stet's pages are experimental, and `stet doc KNOWN.pages` lists their known bugs.

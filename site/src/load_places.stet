@@ -3,9 +3,9 @@ import fields
 import messages { translate }
 import extra/data_table { column }
 import ../../src/places { Breakdown, Figures, Source }
-import ./units { kg, money, signed, to_rupiah }
+import ./units { kg, money, rounding_of, signed }
 
-type Line = part(Source, Figures) | rounding(rupiah: Int) | total(Figures)
+type Line = part(Source, Figures) | rounding(amount: Int) | total(Figures)
 
 data TableLine { number: Int, line: Line }
 
@@ -13,8 +13,7 @@ TableLine is fields.Fields
 
 fn lines_of(breakdown: Breakdown) -> List<TableLine> {
   var lines = breakdown.rows.map(row => Line.part(row.source, row.figures))
-  rounding =
-    to_rupiah(breakdown.total.worth) - breakdown.rows.sum(row => to_rupiah(row.figures.worth))
+  rounding = rounding_of(breakdown.rows.map(row => row.figures.worth))
   if rounding != 0 { lines.push(:rounding(rounding)) }
   lines.push(:total(breakdown.total))
   List.filled_by(lines.size, number => TableLine { number, line: lines[number] })
@@ -63,9 +62,9 @@ view PlaceCell(row: TableLine, field: Text) {
   match row.line {
     :part(source, _) if field == "place" => <span class="place">{source_name(source)}</span>
     :part(_, figures) => "{figure(figures, field)}"
-    :rounding(rupiah) => match field {
+    :rounding(amount) => match field {
       "place" => <span class="muted">{translate("Rounding")}</span>
-      "worth" => <span class="muted">{signed(rupiah * 1_000)}</span>
+      "worth" => <span class="muted">{signed(amount)}</span>
       else => {}
     }
     :total(_) if field == "place" => <strong>{translate("Total")}</strong>

@@ -14,9 +14,11 @@ import ./load_sales { SaleHeader }
 import ./load_sheets { LoadSheets }
 import ./sheet_parts { Weights }
 import ./totals_parts { Results }
-import ./units { kg, rupiah }
+import ./units { kg, rounding_of, rupiah, signed }
 
 pub view Report(load: Load, breakdown: Breakdown, history: [Entry], families: [Family]) {
+  live rounding = rounding_of(load.sales.map(sale => sale.totals().paid))
+
   <div id="totals"><Results totals={totals_of(load.sales)}/></div>
   if not load.unsold.is_empty() {
     <div id="unsold" class="card stack">
@@ -49,6 +51,11 @@ pub view Report(load: Load, breakdown: Breakdown, history: [Entry], families: [F
         <FamilyReports sale={sale} families={families}/>
       </section>
     }
+  }
+  if @rounding != 0 {
+    <dl class="tally card">
+      <div class="muted"><dt>{translate("Rounding")}</dt><dd>{signed(@rounding)}</dd></div>
+    </dl>
   }
   <h2>{translate("Grade by grade")}</h2>
   <GradeTable sales={load.sales} families={families}/>

@@ -3,12 +3,14 @@ import icons { Icon }
 import locale
 import messages { translate }
 import extra/data_table { column }
+import ../../share/comparison { Totals }
+import ../../share/totals { add_up }
 import ../../src/materials { Family }
 import ../../src/results { BuyerResult, LoadResult, Report }
 import ./family_report { Differences }
 import ./loads_screen { load_title }
 import ./totals_parts { Results }
-import ./units { kg, money, share }
+import ./units { kg, money, rounding_of, share, signed }
 
 table Say | text: Literal? {
   load(load: Text, buyer: Text, downgraded: Text, lost: Text) | `{load}, {buyer}: {downgraded} downgraded, {lost} lost`
@@ -106,8 +108,37 @@ view Buyers(buyers: List<BuyerResult>) {
     column("kept", translate("Of its worth"), numeric: true, has_data: false),
   ]
   live table = data_table.table(buyers, it => copy it.buyer, @columns, is_paged: false)
+  live rounding = rounding_of(buyers.map(it => it.totals.paid))
 
-  <data_table.Table table={@table} label={translate("Buyers")} class="fitted" cell={BuyerCell}/>
+  <data_table.Table table={@table} label={translate("Buyers")} class="fitted">
+    // The line for rounding isn't one of the table's rows, so no order can move it.
+    view body() {
+      for index, row in @table.page key row.id {
+        <data_table.TableRow table={@table} index={index} row={row} cell={BuyerCell}/>
+      }
+      if @rounding != 0 {
+        <data_table.TableRow
+          table={@table}
+          index={@table.page.size}
+          row={rounding_row(@rounding)}
+          cell={RoundingCell}
+        />
+      }
+    }
+  </data_table.Table>
+}
+
+fn rounding_row(amount: Int) -> data_table.Row<BuyerResult> {
+  (label, totals) = (translate("Rounding"), Totals { ..add_up([]), paid: amount })
+  data_table.Row { id: "", label, record: BuyerResult { buyer: label, load_count: 0, totals } }
+}
+
+view RoundingCell(result: BuyerResult, field: Text) {
+  match field {
+    "buyer" => <span class="muted">{result.buyer}</span>
+    "totals.paid" => <span class="muted">{signed(result.totals.paid)}</span>
+    else => {}
+  }
 }
 
 view BuyerCell(result: BuyerResult, field: Text) {

@@ -12,6 +12,11 @@ pub fn rupiah(whole: Int) -> Text { "Rp{locale.number(whole)}" }
 pub fn to_rupiah(amount: Int) -> Int { Thousandths.units(amount).to_int(:half_up) }
 pub fn money(amount: Int) -> Text { rupiah(to_rupiah(amount)) }
 
+// What has to be shown after these amounts, for them to come to their total once all are rounded.
+pub fn rounding_of(amounts: [Int]) -> Int {
+  (to_rupiah(amounts.sum()) - amounts.sum(it => to_rupiah(it))) * 1_000
+}
+
 pub fn signed(amount: Int) -> Text {
   sign = if amount < 0 { "−" } else if amount > 0 { "+" } else { "" }
   "{sign}{money(amount.abs())}"
