@@ -70,7 +70,7 @@ A server that refused everything would keep those rules, so these are proved too
   - it covers a family that's in another sale, or is being added to a reopened load
   - it or its load is dated after today, or it's dated before one of the sheets
   - a grade that the buyer took none of is priced below a usually cheaper one of its family that has a surplus, unless it's a correction that leaves the sale's grades, weights and prices as they were.
-- Adding a sale, even as a load's first, changes no saved one. Any other save changes only the sales on the form that was sent.
+- Adding a sale, even as a load's first, changes no saved one. A correction or a closing changes only the sales on the form that was sent.
 - A sale is saved with just the buyer, date, weights and prices that were sent. It gets that day's usual prices, unless it's a correction that leaves its grades, weights and prices as they were. Where its own prices tie, a newer list can turn a downgrade into a loss, or the reverse.
 
 Only tested:
