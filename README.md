@@ -18,7 +18,7 @@ A sale's own prices decide which grade is better, and the usual prices settle a 
 ## What's proved, and what's only tested
 Every proof has these limits:
 - It doesn't rule out a request failing with an internal error, or being refused because it's over 2 MB.
-- It's about exact amounts of money. The page rounds each to the rupiah, and the "Rounding" lines that make those add up are only tested.
+- It's about exact amounts of money. The page rounds each to the rupiah, so those that it shows may not quite add up. Its "Rounding" lines are only tested.
 - It doesn't cover the screens. That a form opens on the right sheet or sale, starts with the saved figures and sends what was typed is only tested.
 - If it's about saved data, it trusts Stet's store and its sign-in, and doesn't cover what an earlier release saved.
 
