@@ -1,15 +1,17 @@
 // Two names that a reader would take for one are one name, wherever names are compared.
-import calls { Edit }
+import calls { Edit, Seen }
 import test_tabs { css, role }
 import server/scenarios { TestClient, wait }
 import ../share/values { Name }
 import ./account { signed_in }
 import ./helpers {
-  add_sale, bundle, cardboard, details, edit_load, hand_in, iron, metal, paper, weigh,
+  add_sale, bundle, cardboard, clear_bottles, details, edit_load, hand_in, iron, load, metal,
+  new_group, paper, plastic, reopen, rows, weigh,
 }
 import ./main { play }
 import ./materials { GradeDetails }
 import ./results
+import ./weighing
 
 // What a keyboard or a paste from a chat can leave around a word.
 table Gap        | text: Str {
@@ -129,6 +131,38 @@ test "the list of loads has one choice for a buyer, and each row keeps its own s
     tab.click("Pak Joko (4)")
     expect tab.texts(css("tbody a")) == ["Load 5", "Load 4"]
   })
+}
+
+test "the filter goes by the loads, and the overview by the sales that count"
+    with scenarios, test_tabs {
+  play(() => {
+    (sri, ani, _) = new_group()
+    _ = bundle(sri, [hand_in(ani, [(clear_bottles, 10), (cardboard, 10)])], "Pak Joko")
+    weigh(sri, 1, [(clear_bottles, 10)], families: [plastic])
+    add_sale(sri, 1, "Tini", "2027-02-28", [paper], [(cardboard, 10, 1_600)])
+    _ = bundle(sri, [hand_in(ani, [(clear_bottles, 10)])], "pak joko", on: "2027-02-27")
+    weigh(sri, 2, [(clear_bottles, 10)])
+    expect in_filter(ani) == ["Pak Joko (2)", "Tini (1)"]
+    expect in_overview(ani) == ["pak joko | 2 | Rp80,000", "Tini | 1 | Rp16,000"]
+
+    reopen(sri, 1)
+    expect in_filter(ani) == ["Pak Joko (2)", "Tini (1)"]
+    expect in_overview(ani) == ["pak joko | 1 | Rp40,000"]
+
+    sri.send(Server.weighing.cancel_sale(1, Seen.of(load(sri, 1).sales[1])))
+    expect in_filter(ani) == ["Pak Joko (2)"]
+  })
+}
+
+fn in_filter(client: TestClient) -> List<Text> {
+  tab = client.open_tab("/loads")
+  tab.click("Filter by buyer")
+  tab.texts(role(:menuitemcheckbox))
+}
+
+// Each buyer's name, count of loads and "Sold for".
+fn in_overview(client: TestClient) -> List<Text> {
+  rows(client.open_tab("/"), "tbody tr > :is(:nth-child(1), :nth-child(2), :nth-child(6))", 3)
 }
 
 test "a buyer stays ticked while their loads change" with scenarios, test_tabs {

@@ -45,6 +45,23 @@ fn expect_both_sales(sri: TestClient, tab: BrowserTab) {
   expect history(sri, 1).map(it => it.change) is [:sold(_), :sold(_)]
 }
 
+test "a load with no sale gets the form for its first, whichever sale the address names" {
+  play(() => {
+    (sri, _) = with_jokos_load()
+    tab = sri.open_tab("/loads/1/weigh?sale=2")
+    expect tab.texts(css("h1")) == ["The buyer's weights"]
+    expect tab.value("Buyer") == "Joko" and tab.value("Sold on") == "2027-02-28"
+    tab.click("Paper")
+    tab.type("Buyer's weight for Clear bottles", "50")
+    tab.click("Save")
+    expect load(sri, 1).sales.map(it => it.number) == [1] and paid(tab) == ["Rp200,000"]
+
+    tab.click("Add a sale")
+    expect tab.texts(css("h1")) == ["Add a sale"]
+    expect tab.value("Buyer") == "" and tab.value("Sold on") == "2027-03-01"
+  })
+}
+
 test "a first sale that someone else's gets ahead of is added as the second" {
   play(() => {
     (sri, dewi) = with_jokos_load()
@@ -76,6 +93,28 @@ test "it's refused if it has the other's family, and keeps what was typed" {
     ) == ["Joko", "48", "104"]
     for label in ["Paper", "Save"] { tab.click(label) }
     expect_both_sales(sri, tab)
+  })
+}
+
+test "it's refused while the other's sale is reopened, and is saved once that's closed" {
+  play(() => {
+    (sri, dewi) = with_jokos_load()
+    tab = sri.open_tab("/loads/1/weigh")
+    tab.click("Paper")
+    tab.type("Buyer's weight for Clear bottles", "48")
+    meanwhile(tab, () => {
+      sell_paper_to_tini(dewi)
+      reopen(dewi, 1)
+    })
+
+    tab.click("Save")
+    expect tab.is_visible("This load is open. Enter the buyer's weights before you add a sale.")
+    meanwhile(tab, () => weigh(dewi, 1, []))
+    tab.click("Save")
+    expect load(sri, 1).buyers == ["Tini", "Joko"]
+    expect paid(tab) == ["Rp352,000", "Rp160,000", "Rp192,000"]
+    expect history(sri, 1).map(it => it.change)
+      is [:sold(_), :reopened, :closed_again(_, _), :sold(_)]
   })
 }
 

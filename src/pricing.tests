@@ -4,8 +4,8 @@ import test_tabs { BrowserTab, css }
 import server/scenarios { TestClient, kill, start }
 import ../share/values { Thousandths }
 import ./helpers {
-  bundle, clear_bottles, colored_bottles, hand_in, history, load, mixed_plastic, new_group, rows,
-  sell, set_usual_price, tally,
+  bundle, clear_bottles, colored_bottles, ends, hand_in, history, load, mixed_plastic, new_group,
+  rows, sell, set_usual_price, tally,
 }
 import ./main { play }
 
@@ -228,6 +228,51 @@ test "mending a sale's buyer and date keeps its figures, until a weight is corre
       "Mixed plastic beyond what we weighed | 9 kg | +Rp22,500",
     ]
     expect tally(tab).last() == "Sold for | Rp72,500"
+  })
+}
+
+test "a family or a grade with nothing weighed doesn't make a correction of an unchanged sale" {
+  play(() => {
+    sri = with_free_downgrade()
+    tab = sri.open_tab("/loads/1/weigh")
+    tab.click("Metal")
+    tab.type("Buyer's weight for Clear cups", "0")
+    tab.type("Price per kg for Clear cups", "9000")
+    tab.click("Save")
+    expect history(sri, 1).size == 1
+    expect ends(tab)[1..] == ["Downgraded | 10 kg | 33.3% (Rp0)", "Lost | 0 kg | 0% (Rp0)"]
+    expect tally(tab).last() == "Sold for | Rp75,000"
+  })
+}
+
+test "corrected prices are ranked by today's list, and changing them back doesn't undo that" {
+  play(() => {
+    tab = with_free_downgrade().open_tab("/")
+    for (price, lost, extra, sold_for) in [
+      ("2600", "−Rp26,000", "+Rp26,000", "Rp78,000"),
+      ("2500", "−Rp25,000", "+Rp25,000", "Rp75,000"),
+    ] {
+      tab.visit("/loads/1/weigh")
+      for grade in ["Colored bottles", "Mixed plastic"] {
+        tab.type("Price per kg for {grade}", price)
+      }
+
+      tab.click("Save")
+      expect tally(tab)[1..] == [
+        "Downgrading | Rp0",
+        "Lost weight | {lost}",
+        "Extra weight | {extra}",
+        "Sold for | {sold_for}",
+      ]
+    }
+
+    expect tab.texts(css("#history li:nth-child(2) p.muted")) == [
+      "Colored bottles, price: Rp2,500 → Rp2,600",
+      "Mixed plastic, price: Rp2,500 → Rp2,600",
+      "Grades with the same price were ranked by that day's price list.",
+    ]
+    expect tab.texts(css("#history li:nth-child(3) p.muted"))
+      == ["Colored bottles, price: Rp2,600 → Rp2,500", "Mixed plastic, price: Rp2,600 → Rp2,500"]
   })
 }
 

@@ -3,8 +3,8 @@ import test_tabs { BrowserTab, css }
 import server/scenarios { TestClient }
 import ../share/values { Price, Thousandths }
 import ./helpers {
-  add_sale, bundle, clear_bottles, glass, glass_bottles, hand_in, iron, metal, mixed_paper,
-  new_group, paper, plastic, rows, sell, weigh,
+  add_sale, bundle, clear_bottles, colored_bottles, glass, glass_bottles, hand_in, iron, metal,
+  mixed_paper, mixed_plastic, new_group, paper, plastic, rows, sell, tally, weigh,
 }
 import ./main { play }
 import ./selling { paid }
@@ -56,6 +56,36 @@ test "a line for rounding follows the sales and the buyers, just if they don't a
     expect buyers(tab) == sold.reversed() + line
     tab.click("Sold for")
     expect buyers(tab) == sold + line
+  })
+}
+
+test "two sales to one buyer have a line for rounding, and that buyer's row needs none" {
+  play(() => {
+    (sri, ani, _) = new_group()
+    _ = bundle(sri, [hand_in(ani, [(mixed_paper, 1.255), (glass_bottles, 1.255)])], "Joko")
+    weigh(sri, 1, [(mixed_paper, 1.255)], families: [paper])
+    add_sale(sri, 1, "joko", "2027-02-28", [glass], [(glass_bottles, 1.255, 500)])
+    tab = ani.open_tab("/loads/1")
+    expect paid(tab)[1..] + after_sales(tab) == ["Rp879", "Rp628", "Rounding | −Rp1"]
+    tab.visit("/")
+    expect buyers(tab) == ["Joko | Rp1,506"] and tab.texts(css("tbody tr > :nth-child(2)")) == ["1"]
+  })
+}
+
+test "half a rupiah of cost is rounded away from zero, and the tally still adds up" {
+  play(() => {
+    (sri, ani, _) = new_group()
+    _ = bundle(sri, [hand_in(ani, [(colored_bottles, 1), (mixed_plastic, 1)])])
+    sell(sri, 1, [(colored_bottles, 0.998, 2_500), (mixed_plastic, 1.001, 2_000)])
+    for address in ["/loads/1", "/"] {
+      expect tally(ani.open_tab(address)) == [
+        "Worth by our weights | Rp4,500",
+        "Downgrading | −Rp1",
+        "Lost weight | −Rp3",
+        "Rounding | +Rp1",
+        "Sold for | Rp4,497",
+      ]
+    }
   })
 }
 

@@ -77,6 +77,19 @@ test "a weight to the gram can be entered in English, and doesn't stop its form 
   })
 }
 
+test "an English page that marks thousands with a point takes 1,250 as a kilo and a quarter" {
+  play(() => {
+    ani = new_group().1
+    ani.open_tab("/account", browser: "phone").close()
+    tab = open_blank_tab("phone")
+    tab.set_language("en-ID")
+    tab.visit("/sheets/new")
+    tab.type("Cardboard", "1,250")
+    tab.click("Hand in")
+    expect helpers.sheet(ani, 1).grams == 1_250
+  })
+}
+
 // Between them, these weights have from one to four digits, and from no decimals to three.
 test "a weight that's typed as the page shows it is either saved exactly or refused" {
   set_time_limit(5m)
