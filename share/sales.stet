@@ -1,12 +1,25 @@
-// One buyer's part of a load.
+// One buyer's part of a load, and how far a load's selling has got.
 import time
 import ./comparison { Line, Totals, compare }
 import ./totals { Figure, add_up }
 import ./values { Name }
 
-// A load's sales are numbered from 1. Each has a line for every grade of its families that was
-// weighed in or out, and is compared by itself.
+// A load is unweighed until its first sale, and never again after that. While it's open, sheets can
+// join and leave it, and none of its sales counts.
+pub table LoadStage | is_open: Bool {
+  unweighed         | true
+  weighed           | false
+  reopened          | true
+}
+
+// A load's first sale has the load's own buyer and date, and can't be cancelled.
+pub const first_sale_number = 1
+
+// A sale has a line for every grade of its families that was weighed in or out, and is compared by
+// itself.
 pub data Sale { key number: Int, buyer: Name, sold_on: time.Date, lines: List<Line> }
+
+pub fn Sale.is_first(self) -> Bool { @number == first_sale_number }
 
 pub fn Sale.covers(self, family_id: Int) -> Bool { @lines.any(line => line.family_id == family_id) }
 

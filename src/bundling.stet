@@ -3,6 +3,7 @@ import calls { Edit, Seen }
 import time
 import server/backend { Now, Staff, Tx }
 import server/private_rows { Private }
+import ../share/sales { first_sale_number }
 import ./access { FoundSheet, Member }
 import ./checking
 import ./dates
@@ -88,18 +89,19 @@ export mutation update(
   }
 
   Details { buyer, sent_on, note } = details
+  has_sales = load.stage() is not :unweighed
   var sales = copy load.sales
-  if not sales.is_empty() { (sales[0].buyer, sales[0].sold_on) = (buyer, sent_on) }
+  if has_sales { (sales[0].buyer, sales[0].sold_on) = (buyer, sent_on) }
   prove every i in 0..sales.size {
     sales[i].number == load.sales[i].number and sales[i].lines == load.sales[i].lines
   }
 
   prove if state.are_apart(load.sales) { state.are_apart(sales) }
-  prove state.match_except(load.sales, sales, 1)
+  prove state.match_except(load.sales, sales, first_sale_number)
   var changed = state.Load { ..load, buyer, sent_on, note, sales }
 
   // A load has no history until its first sale.
-  if not load.sales.is_empty() {
+  if has_sales {
     if buyer != load.buyer { changed.record(:buyer(load.buyer, buyer), tx) }
     if sent_on != load.sent_on { changed.record(:date(load.sent_on, sent_on), tx) }
   }
@@ -112,10 +114,11 @@ export mutation update(
 export mutation unbundle(staff: Staff, edit db: State, seen: Seen<Load>) {
   (coordinator, id) = (access.coordinator(staff), seen.value.id)
   load = access.load(db, coordinator, id)
-  if not load.sales.is_empty() or not load.history.is_empty() {
+  if load.stage() is not :unweighed {
     fail calls.invalid("This load has been weighed by its buyer, so it stays on record.")
   }
 
+  if not load.history.is_empty() { panic("a load has no history until its first sale") }
   seen.check_unchanged(loads.shown(db, coordinator, id))
   take_all_out(edit db, coordinator, id)
   db.loads.remove(id)
@@ -231,9 +234,8 @@ fn check_date(sent_on: time.Date, now: Moment) {
   }
 }
 
-// What came in after the truck left would all be reported as lost.
 fn check_collected_by(found: FoundSheet, sent_on: time.Date) {
-  if found.sheet.collection.collected_on > sent_on {
+  if found.sheet.is_too_late_for(sent_on) {
     fail calls.invalid(`Sheet {sheet} was collected after this load's date.`)
       .with_value("sheet", "{found.id}")
   }

@@ -3,7 +3,7 @@ import fields
 import time
 import server/backend { User }
 import ../share/comparison { Totals }
-import ../share/sales { Sale, totals_of }
+import ../share/sales { LoadStage, Sale, totals_of }
 import ../share/values { Name, Note }
 import ./access { Member }
 import ./account { name_of }
@@ -24,7 +24,7 @@ pub data Load {
   collected: List<sheets.Weight>,
   sheet_count: Int,
   sheets: List<Sheet>,  // A volunteer gets only their own.
-  is_open: Bool,
+  stage: LoadStage,
   sales: List<Sale>,  // None of them counts while the load is open.
   unsold: List<sheets.Weight>,
   may_manage: Bool,
@@ -42,7 +42,7 @@ pub fn shown(db: State, member: Member, id: Int) -> Load {
     collected: shown_weights(db, collected),
     sheet_count: db.sheets.count_by(it => it.load, id),
     sheets: access.sheets_in_load(db, member, id).map(found => sheets.shown(db, found)),
-    is_open: load.is_open,
+    stage: load.stage(),
     sales: load.sales,
     unsold: shown_weights(db, unsold(db, load, collected)),
     may_manage: member.is_coordinator,
@@ -50,7 +50,7 @@ pub fn shown(db: State, member: Member, id: Int) -> Load {
 }
 
 fn buyers_of(load: state.Load) -> List<Text> {
-  if load.sales.is_empty() { return [load.buyer] }
+  if load.stage() is :unweighed { return [load.buyer] }
   names.distinct(load.sales.map(sale => Text(sale.buyer)))
 }
 
@@ -89,7 +89,7 @@ pub data Summary {
   grams: Int,
   unsold_grams: Int,
   totals: Totals?,
-  is_reopened: Bool,
+  stage: LoadStage,
 }
 
 pub Summary is fields.Fields
@@ -109,7 +109,7 @@ pub fn summary(db: State, member: Member, id: Int, load: state.Load) -> Summary 
     grams: collected.values().sum(),
     unsold_grams: unsold(db, load, collected).values().sum(),
     totals,
-    is_reopened: load.is_reopened(),
+    stage: load.stage(),
   }
 }
 

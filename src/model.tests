@@ -6,7 +6,7 @@ import time
 import extra/data_table { Query }
 import server/scenarios { TestClient, kill, start, wait }
 import ../share/comparison { Line }
-import ../share/sales { Sale }
+import ../share/sales { LoadStage, Sale }
 import ../share/values { Kilograms, LoadWeight, Name, Place, Price, SheetWeight }
 import ./bundling
 import ./checking
@@ -90,6 +90,10 @@ data PlainLoad {
   sales: List<Sale> = [],
   last_sale_number: Int = 0,
   history: List<Change> = [],
+}
+
+fn PlainLoad.stage(self) -> LoadStage {
+  if @last_sale_number == 0 { :unweighed } else if @is_open { :reopened } else { :weighed }
 }
 
 type Group {
@@ -501,7 +505,7 @@ fn Group.by_place(self, plain: PlainLoad, volunteer: Int?) -> Breakdown {
     if not theirs.is_empty() { rows.push(Row { source, figures: plain.sum_of(theirs) }) }
   }
 
-  Breakdown { rows, total: plain.sum_of(bundled), is_open: plain.is_open }
+  Breakdown { rows, total: plain.sum_of(bundled), stage: plain.stage() }
 }
 
 fn PlainLoad.sum_of(self, some_sheets: [PlainSheet]) -> places.Figures {
@@ -534,14 +538,14 @@ fn Group.expect_same(self) {
   // A volunteer asks for the loads, since they have to get the figures of sheets that they can't
   // see.
   ani = @volunteers[0]
-  expect ani.send(Server.loads.list()).map(it => (it.id, it.grams, it.unsold_grams))
-    == @loads.map(it => (it.id, @collected(it.id).sum(), @unsold(it).sum()))
+  expect ani.send(Server.loads.list()).map(it => (it.id, it.stage, it.grams, it.unsold_grams))
+    == @loads.map(it => (it.id, it.stage(), @collected(it.id).sum(), @unsold(it).sum()))
   expect @sri.send(Server.to_do.mine()).to_sell.map(it => it.id)
     == @loads.filter(it => @unsold(it).sum() > 0).map(it => it.id)
   for plain in @loads {
     found = load(ani, plain.id)
     expect found.collected.map(it => (it.grade_id, it.grams)) == by_grade(@collected(plain.id))
-    expect found.is_open == plain.is_open and found.sales == plain.sales
+    expect found.stage == plain.stage() and found.sales == plain.sales
     expect found.details == plain.details
     expect found.unsold.map(it => (it.grade_id, it.grams)) == by_grade(@unsold(plain))
     expect history(ani, plain.id).map(it => it.change) == plain.history

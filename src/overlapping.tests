@@ -141,10 +141,10 @@ test "until a load has a sale, the form for its first follows its buyer and date
     tab.type("Buyer's weight for Clear bottles", "48")
     meanwhile(tab, () => edit_load(dewi, 1, details("Budi", "2027-02-27")))
     tab.click("Save")
-    expect load(sri, 1).is_open
+    expect load(sri, 1).stage is :unweighed
     expect tab.value("Buyer") == "Budi" and tab.value("Sold on") == "2027-02-27"
     tab.click("Save")
-    expect load(sri, 1).details == details("Budi", "2027-02-27") and not load(sri, 1).is_open
+    expect load(sri, 1).details == details("Budi", "2027-02-27") and load(sri, 1).stage is :weighed
   })
 }
 
@@ -183,9 +183,9 @@ fn run(dewi: TestClient, id: Int, step: Step) {
     :sell => {
       (family, grade) =
         for_sale.first_where(it => not now.sales.any(sale => sale.covers(it.0))) else return
-      if now.sales.is_empty() {
+      if now.stage is :unweighed {
         weigh(dewi, id, [(grade, 9)], families: [family])
-      } else if not now.is_open {
+      } else if now.stage is :weighed {
         add_sale(dewi, id, "Tini", "2027-03-01", [family], [(grade, 9, 1_000)])
       }
     }
@@ -249,7 +249,7 @@ test "however hard she insists, a save changes only the sales that its form was 
       })
 
       // Refusing everything would keep that rule.
-      if steps.is_empty() or not load(sri, id).is_open { expect added.size == 1 }
+      if steps.is_empty() or load(sri, id).stage is :weighed { expect added.size == 1 }
     }
   })
 }

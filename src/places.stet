@@ -3,7 +3,7 @@ part proofs/places
 
 import server/backend { User }
 import server/private_rows { Private }
-import ../share/sales { Sale, worth_of }
+import ../share/sales { LoadStage, Sale, worth_of }
 import ./access
 import ./loads
 import ./names
@@ -16,7 +16,7 @@ pub type Source = place(Text) | no_place | other_volunteers
 pub data Figures { sheet_count: Int, grams: Int, unsold_grams: Int, worth: Int }
 
 pub data Row { source: Source, figures: Figures }
-pub data Breakdown { rows: List<Row>, total: Figures, is_open: Bool }
+pub data Breakdown { rows: List<Row>, total: Figures, stage: LoadStage }
 
 // This isn't part of a `loads.Load`, since a decision sends back all of that.
 export query in_load(user: User, db: State, id: Int) -> Breakdown {
@@ -55,7 +55,7 @@ export query in_load(user: User, db: State, id: Int) -> Breakdown {
   spec named = rows
   if rest.sheet_count > 0 { rows.push(Row { source: :other_volunteers, figures: rest }) }
   proof rows_are_right(valuation, stored, user, named, own, rest, total, rows)
-  Breakdown { rows, total, is_open: load.is_open }
+  Breakdown { rows, total, stage: load.stage() }
 }
 
 // The sheets come in the order of their numbers, and grouping and sorting both keep that order. So

@@ -28,7 +28,7 @@ test "bottles that were all bought as mixed plastic can't be priced at 0" {
     tab.type("Price per kg for Clear bottles", "0")
     tab.type("Buyer's weight for Mixed plastic", "70")
     tab.click("Save")
-    expect load(sri, 1).is_open
+    expect load(sri, 1).stage is :unweighed
     expect tab.is_visible(
       "The buyer took no Clear bottles, but more Mixed plastic than we weighed. What would Clear bottles have fetched? Its usual price is Rp4,000 per kg, and here it can't be priced below Mixed plastic."
     )

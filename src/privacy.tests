@@ -57,7 +57,7 @@ fn pry(budi: TestClient) {
     collected: [],
     sheet_count: 0,
     sheets: [guess],
-    is_open: false,
+    stage: :weighed,
     sales: [],
     unsold: [],
     may_manage: true,
@@ -66,6 +66,7 @@ fn pry(budi: TestClient) {
   for reply in [
     budi.post_call(Server.bundling.bundle(Seen.of([guess]), details())),
     budi.post_call(Server.bundling.take_out(Seen.of(guess))),
+    budi.post_call(Server.bundling.unbundle(Seen.of(some_load))),
     budi.post_call(Server.materials.rename_family(1, Edit.of("Plastic", "Glass"))),
     budi.post_call(Server.weighing.save(1, 1, helpers.empty_form())),
     budi.post_call(Server.weighing.add_sale(1, helpers.blank_sale(), helpers.empty_form())),

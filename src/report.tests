@@ -197,7 +197,8 @@ test "a sheet that's taken out while the weights are being typed stops the first
     sri.open_tab("/loads/1", browser: "phone").click("Take out Sheet 2")
     expect test_tabs.becomes_true(15s, () => tab.is_visible("We weighed 35 kg"))
     tab.click("Save")
-    expect helpers.load(sri, 1).is_open and tab.value("Buyer's weight for Clear bottles") == "20"
+    expect helpers.load(sri, 1).stage is :unweighed
+      and tab.value("Buyer's weight for Clear bottles") == "20"
     tab.click("Save")
     expect tally(tab).last() == "Sold for | Rp124,000"
   })

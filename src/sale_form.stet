@@ -71,7 +71,9 @@ fn read_at_any_prices(
   }
 
   SaleForm { number, buyer, sold_on, family_ids } = typed
-  if (number == 1 and sold_on > today) or others.any(it => it.number == 1 and it.sold_on > today) {
+  is_load_ahead = (number == first_sale_number and sold_on > today)
+    or others.any(it => it.is_first() and it.sold_on > today)
+  if is_load_ahead {
     fail calls.invalid(
       "This load is dated after today, so it can't have been weighed. Check its date."
     )
@@ -111,7 +113,7 @@ fn check_after_sheets(db: State, coordinator: Member, id: Int, typed: SaleForm) 
   claim succeeds == is_after_sheets(typed.sold_on, db, id)
 
   for found in access.sheets_in_load(db, coordinator, id) {
-    if found.sheet.collection.collected_on > typed.sold_on {
+    if found.sheet.is_too_late_for(typed.sold_on) {
       fail calls.invalid(`The sale to {buyer} is dated before sheet {sheet} was collected.`)
         .with_value("buyer", typed.buyer)
         .with_value("sheet", "{found.id}")
@@ -265,7 +267,7 @@ fn new_form(db: State, coordinator: Member, id: Int) -> Form {
 // nothing on it depends on what has been sold, and two people can each enter a sale at once.
 fn new_form_from(db: State, coordinator: Member, id: Int, start: SaleForm) -> Form {
   form = new_form(db, coordinator, id)
-  if access.load(db, coordinator, id).sales.is_empty() { return form }
+  if access.load(db, coordinator, id).stage() is :unweighed { return form }
   Form { ..form, sales: [start] }
 }
 

@@ -10,7 +10,7 @@ import server/private_rows { Private }
 import server/saved_state
 import server/store
 import ../share/comparison { Line, compare }
-import ../share/sales { Sale }
+import ../share/sales { LoadStage, Sale }
 import ../share/values { Name, Note, Place, Price }
 import ./dates
 import ./roles { Role }
@@ -36,6 +36,10 @@ pub fn Status.load_id(self) -> Int? {
 
 // `checked_by` is the coordinator who accepted the sheet or sent it back.
 pub data Sheet { collection: Collection, status: Status = :handed_in, checked_by: Text? = none }
+
+// No load or sale is dated before one of its sheets. What came in after the truck left would all be
+// reported as lost.
+pub fn Sheet.is_too_late_for(self, day: time.Date) -> Bool { @collection.collected_on > day }
 
 pub data SheetIndexes { volunteer: store.Index<Text>, load: store.Index<Int> }
 
@@ -109,7 +113,10 @@ pub fn Load.counted_sales(self) -> List<Sale> {
   if @is_open { [] } else { @sales }
 }
 
-pub fn Load.is_reopened(self) -> Bool { @is_open and not @sales.is_empty() }
+pub fn Load.stage(self) -> LoadStage {
+  if not @is_open { return :weighed }
+  if @sales.is_empty() { :unweighed } else { :reopened }
+}
 
 pub fn Load.record(edit self, change: Change, tx: saved_state.Tx) {
   @history.push(Entry { change, made_by: tx.user_id, made_at: tx.now })

@@ -6,7 +6,7 @@ import calls { Edit, Seen }
 import time
 import server/backend { Staff, Tx }
 import ../share/comparison { Line, are_same_receipt }
-import ../share/sales { Sale }
+import ../share/sales { Sale, first_sale_number }
 import ../share/values { Kilograms, LoadWeight, Name, Price }
 import ./access { Member }
 import ./dates
@@ -72,7 +72,7 @@ export mutation save(
   load = access.load(db, coordinator, id)
   offered = form_for(db, coordinator, id, number)
   form = change.over(offered)
-  if load.sales.is_empty() or numbers_in(form) != numbers_in(offered) { fail other_sales() }
+  if load.stage() is :unweighed or numbers_in(form) != numbers_in(offered) { fail other_sales() }
   saved = if load.is_open {
     closed(db, coordinator, id, load, form, tx)
   } else {
@@ -109,7 +109,7 @@ export mutation add_sale(
     if new_form_from(old db, access.coordinator(staff), id, start) returns current {
       if change.over(current) returns typed {
         succeeds
-            == (not was.is_reopened()
+            == (was.stage() is not :reopened
               and typed.sales.size == 1
               and typed.is_valid(was.sales, old db, id, dates.today(tx.now)))
           and (fails or (db.loads.row(id) is some(saved) and typed.is_added_to(was, saved, old db)))
@@ -129,7 +129,7 @@ export mutation add_sale(
 
   coordinator = access.coordinator(staff)
   load = access.load(db, coordinator, id)
-  if load.is_reopened() {
+  if load.stage() is :reopened {
     fail calls.invalid("This load is open. Enter the buyer's weights before you add a sale.")
   }
 
@@ -151,7 +151,7 @@ export mutation cancel_sale(staff: Staff, edit db: State, edit tx: Tx, id: Int, 
 
   load = access.load(db, access.coordinator(staff), id)
   sale = find_sale(load, seen.value.number)
-  if sale.number == 1 {
+  if sale.is_first() {
     fail calls.invalid("A load's first sale can't be cancelled, only corrected.")
   }
 
@@ -180,7 +180,10 @@ fn find_sale(load: state.Load, number: Int) -> Sale {
     else fail calls.not_found("There's no such sale. It may have been cancelled.")
 }
 
-fn next_number(load: state.Load) -> Int { load.history.count(it => it.change is :sold(_)) + 1 }
+// This counts the history, so that a cancelled sale's number isn't used again.
+fn next_number(load: state.Load) -> Int {
+  first_sale_number + load.history.count(it => it.change is :sold(_))
+}
 
 fn others_than(load: state.Load, number: Int) -> List<Sale> {
   load.sales.filter(it => it.number != number)
@@ -196,7 +199,7 @@ fn closed(
   form: Form,
   tx: Tx,
 ) -> state.Load {
-  proved require coordinator.is_coordinator and load.is_reopened()
+  proved require coordinator.is_coordinator and load.stage() is :reopened
   proved require numbers_in(form) == load.sales.map(it => it.number)
   claim succeeds == form.is_valid([], db, id, dates.today(tx.now))
   claim if succeeds {
@@ -220,7 +223,9 @@ fn with_new_sale(
   form: Form,
   tx: Tx,
 ) -> state.Load {
-  proved require coordinator.is_coordinator and not load.is_reopened() and form.sales.size == 1
+  proved require coordinator.is_coordinator
+    and load.stage() is not :reopened
+    and form.sales.size == 1
   claim succeeds == form.is_valid(load.sales, db, id, dates.today(tx.now))
   claim if succeeds { result.sales[..load.sales.size] == load.sales }
   claim if succeeds {
@@ -272,7 +277,7 @@ fn corrected(
   }
 
   if sale == earlier { return load }
-  prove typed.number == 1 or others.has(load.sales[0])
+  prove earlier.is_first() or others.has(load.sales[0])
   with_correction(load, earlier, sale, tx)
 }
 
@@ -290,7 +295,7 @@ fn with_correction(load: state.Load, earlier: Sale, sale: Sale, tx: Tx) -> state
     and result.sales.has(sale)
     and result.sales.all(it => it == sale or load.sales.has(it))
   claim state.match_except(load.sales, result.sales, sale.number)
-  claim result.sent_on == if sale.number == 1 { sale.sold_on } else { load.sent_on }
+  claim result.sent_on == if sale.is_first() { sale.sold_on } else { load.sent_on }
 
   sales = load.sales.map(it => if it.number == sale.number { sale } else { it })
   prove every i in 0..sales.size {
@@ -302,7 +307,7 @@ fn with_correction(load: state.Load, earlier: Sale, sale: Sale, tx: Tx) -> state
 }
 
 fn cancelled(load: state.Load, sale: Sale, tx: Tx) -> state.Load {
-  proved require load.sales.has(sale) and sale.number != 1
+  proved require load.sales.has(sale) and not sale.is_first()
   claim state.keeps_records(load, result, tx.user_id, tx.now) and result.is_open == load.is_open
   claim result.sales.all(it => it.number != sale.number and load.sales.has(it))
 

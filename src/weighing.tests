@@ -109,7 +109,7 @@ test "the buyer's weights are saved once, even if the server crashes or its disk
     same_call = sri.with_header("idempotency-key", "k1")
     _ = simulate(() => same_call.post_call(first_sale))
     _ = same_call.send(first_sale)
-    expect history(sri, 1).size == 1 and not load(sri, 1).is_open
+    expect history(sri, 1).size == 1 and load(sri, 1).stage is :weighed
   })
 }
 

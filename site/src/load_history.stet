@@ -2,7 +2,7 @@
 import locale
 import messages { translate }
 import ../../share/comparison { Line, have_same_figures }
-import ../../share/sales { Sale }
+import ../../share/sales { Sale, first_sale_number }
 import ../../src/loads { Entry }
 import ../../src/materials { Family }
 import ./family_report { grade_name }
@@ -43,7 +43,7 @@ pub view History(entries: [Entry], families: [Family]) {
               :closed_again(was, now) => for j, sale in now {
                 <Changes was={was[j]} now={sale} families={families}/>
               }
-              :buyer(_, _) | :date(_, _) => <h3>{sale_title(1)}</h3>
+              :buyer(_, _) | :date(_, _) => <h3>{sale_title(first_sale_number)}</h3>
               :reopened => {}
             }
           </div>

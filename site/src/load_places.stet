@@ -27,11 +27,17 @@ pub view ByPlace(breakdown: Breakdown) {
     column(
       "unsold",
       translate("Unsold"),
-      hidden: breakdown.is_open,
+      hidden: breakdown.stage.is_open,
       numeric: true,
       has_data: false,
     ),
-    column("worth", translate("Worth"), hidden: breakdown.is_open, numeric: true, has_data: false),
+    column(
+      "worth",
+      translate("Worth"),
+      hidden: breakdown.stage.is_open,
+      numeric: true,
+      has_data: false,
+    ),
   ]
   live table = data_table.table(lines_of(breakdown), it => "{it.number}", @columns, is_paged: false)
 

@@ -40,7 +40,7 @@ pub view SaleHeader(load: Load, sale: Sale, families: [Family]) {
         >
           {translate("Correct")}
         </a>
-        if sale.number != 1 { <CancelButton load_id={load.id} sale={sale}/> }
+        if not sale.is_first() { <CancelButton load_id={load.id} sale={sale}/> }
       </div>
     }
   </header>
@@ -56,7 +56,9 @@ pub view ReopenedSales(load: Load, families: [Family]) {
       for sale in load.sales {
         <li>
           <div>{sale_byline(sale)}<small>{family_names(sale, families)}</small></div>
-          if load.may_manage and sale.number != 1 { <CancelButton load_id={load.id} sale={sale}/> }
+          if load.may_manage and not sale.is_first() {
+            <CancelButton load_id={load.id} sale={sale}/>
+          }
         </li>
       }
     </ul>

@@ -35,8 +35,8 @@ view LoadScreen(id: Int) at "/loads/{id}" in Shell {
     title={load_title(id)}
     detail="{@load.buyers.join(", ")} · {locale.date(@details.sent_on, :long)}"
   >
-    if @load.may_manage and @load.is_open and @load.sheet_count > 0 {
-      <a class="button primary" href={weighing_address(id, not @load.sales.is_empty())}>
+    if @load.may_manage and @load.stage.is_open and @load.sheet_count > 0 {
+      <a class="button primary" href={weighing_address(id, @load.stage)}>
         <Icon name={icons.scale}/>{translate("Enter the buyer's weights")}
       </a>
     }
@@ -45,11 +45,11 @@ view LoadScreen(id: Int) at "/loads/{id}" in Shell {
         <Icon name={icons.plus}/>{translate("Add a sale")}
       </a>
     }
-    if not @load.is_open { <ShareButtons load={@load} families={@families}/> }
+    if @load.stage is :weighed { <ShareButtons load={@load} families={@families}/> }
     if @load.may_manage { <LoadMenu load={@load}/> }
   </Heading>
   if not @details.note.is_blank() { <blockquote>{@details.note}</blockquote> }
-  if not @load.is_open {
+  if @load.stage is :weighed {
     <Report load={@load} breakdown={@breakdown} history={@history} families={@families}/>
   } else {
     <OpenLoad load={@load} breakdown={@breakdown} history={@history} families={@families}/>
@@ -91,22 +91,24 @@ view LoadMenu(load: Load) {
   <Menu class="icon" aria-label={translate("More")}>
     view label() { <Icon name={icons.ellipsis}/> }
     <MenuItem on.click={@is_editing = true}>{translate("Edit the details")}</MenuItem>
-    if not load.is_open {
-      if load.sales.size == 1 {
-        <MenuLink href="/loads/{load.id}/weigh">
-          {translate("Correct the buyer's weights")}
-        </MenuLink>
-      }
+    match load.stage {
+      :unweighed => <MenuItem on.click={unbundle()}>{translate("Unbundle")}</MenuItem>
+      :weighed => {
+        if load.sales.size == 1 {
+          <MenuLink href="/loads/{load.id}/weigh">
+            {translate("Correct the buyer's weights")}
+          </MenuLink>
+        }
 
-      // A buyer may still find a family that nobody collected.
-      if load.unsold.is_empty() {
-        <MenuLink href="/loads/{load.id}/sell">{translate("Add a sale")}</MenuLink>
+        // A buyer may still find a family that nobody collected.
+        if load.unsold.is_empty() {
+          <MenuLink href="/loads/{load.id}/sell">{translate("Add a sale")}</MenuLink>
+        }
+        <MenuItem on.click={await Server.weighing.reopen(@decision.seen)}>
+          {translate("Reopen to change its sheets")}
+        </MenuItem>
       }
-      <MenuItem on.click={await Server.weighing.reopen(@decision.seen)}>
-        {translate("Reopen to change its sheets")}
-      </MenuItem>
-    } else if load.sales.is_empty() {
-      <MenuItem on.click={unbundle()}>{translate("Unbundle")}</MenuItem>
+      :reopened => {}
     }
   </Menu>
   if @is_editing {

@@ -16,7 +16,7 @@ table Say               | text: Literal? {
 Say is translated
 
 pub view LoadSheets(load: Load) {
-  live may_change = load.may_manage and load.is_open
+  live may_change = load.may_manage and load.stage.is_open
   live unseen = load.sheet_count - load.sheets.size
 
   <section id="sheets">

@@ -5,6 +5,7 @@ import locale
 import messages { translate }
 import extra/data_table { DataTable, Query, column }
 import widgets/menus { CheckboxItem, Menu }
+import ../../share/sales { LoadStage }
 import ../../src/account
 import ../../src/loads { Buyer, Summary }
 import ./layout { Shell }
@@ -20,8 +21,8 @@ Say is translated
 pub fn load_title(id: Int) -> Text { say(:title("{id}")) }
 
 // Where an open load gets the buyer's weights.
-pub fn weighing_address(id: Int, is_reopened: Bool) -> Href {
-  if is_reopened { "/loads/{id}/weigh" } else { "/loads/{id}/sell" }
+pub fn weighing_address(id: Int, stage: LoadStage) -> Href {
+  if stage is :reopened { "/loads/{id}/weigh" } else { "/loads/{id}/sell" }
 }
 
 // A table can't search or sort by a list, so `buyers` has them all in one text.

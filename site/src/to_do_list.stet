@@ -49,7 +49,7 @@ pub view ToDoList(to_do: ToDo, is_coordinator: Bool) {
     }
     for load in to_do.to_weigh {
       <Task
-        href={weighing_address(load.id, load.is_reopened)}
+        href={weighing_address(load.id, load.stage)}
         label={translate("Enter the buyer's weights")}
         detail="{load_title(load.id)} · {load.buyers.join(", ")}"
       >

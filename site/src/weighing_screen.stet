@@ -86,7 +86,7 @@ view NewSaleScreen(id: Int) at "/loads/{id}/sell" in Shell {
 view SalesForm(load: Load, saved: Form, families: [Family], is_adding: Bool, on.save: Edit<Form>) {
   // These stay as they were, so that someone else's sale can't untick what's being typed.
   var unsold =
-    families_of(if load.sales.is_empty() { load.collected } else { load.unsold }, families)
+    families_of(if load.stage is :unweighed { load.collected } else { load.unsold }, families)
   var opened_on = today()
   var opened_for = saved.sales.map(it => it.number)
   var draft = Draft.of(saved).preset((edit new) => {
@@ -102,7 +102,7 @@ view SalesForm(load: Load, saved: Form, families: [Family], is_adding: Bool, on.
     .filter(sale => is_adding or not saved.sales.any(it => it.number == sale.number))
     .flat_map(sale => sale.family_ids())
   live correcting = load.sales.first_where(
-    it => not is_adding and not load.is_open and it.number == saved.sales[0].number
+    it => not is_adding and load.stage is :weighed and it.number == saved.sales[0].number
   )
   live totals = typed_totals(@draft.lines, @ticked, families, correcting: @correcting)
 
