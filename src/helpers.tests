@@ -133,7 +133,7 @@ pub fn with_weights(
 // The form for a load's first sale, which is blank if it has none yet.
 pub fn first_form(coordinator: TestClient, id: Int) -> Form {
   saved = coordinator.send(Server.weighing.saved_form(id, 1))
-  if saved.sales.is_empty() { coordinator.send(Server.weighing.blank_form(id)) } else { saved }
+  (saved else coordinator.send(Server.weighing.blank_form(id))).form
 }
 
 // The call that the page makes to save a form. Only a blank one opens with no family ticked.
@@ -199,7 +199,7 @@ pub fn new_sale(
   family_ids: List<Int>,
   figures: [(Int, Thousandths, Price)],
 ) -> ExportCall<Form> {
-  blank = coordinator.send(Server.weighing.blank_form(id))
+  blank = coordinator.send(Server.weighing.blank_form(id)).form
   sale = SaleForm { ..blank.sales[0], buyer, sold_on: day(on), family_ids }
   saving(id, blank, Form { ..with_figures(coordinator, blank, figures), sales: [sale] })
 }

@@ -22,7 +22,7 @@ import ./sheet_entry { FormLine, SheetForm }
 import ./sheets { Stage }
 import ./state { Change }
 import ./to_do
-import ./weighing { BuyerLine, Form, SaleForm }
+import ./weighing { BuyerLine, Form, Job, Offer, SaleForm }
 
 // Each grade's id, and its family's.
 const grades: [(Int, Int); 4] = [
@@ -260,7 +260,7 @@ fn Group.on_load(edit self, at: Int, step: LoadStep) {
       @weigh(at, List.filled_by(numbers.size, i => terms[i].form(numbers[i])), figures, blank)
     }
     :weigh_again(pick, terms) => {
-      saved = @sri.send(Server.weighing.saved_form(id, @loads[at].saved_together(pick)[0]))
+      saved = @saved_form(@loads[at], @loads[at].saved_together(pick)[0])
       var figures: Figures = [(Kilograms { grams: 0 }, 0); 4]
       for line in saved.lines {
         i = grades.find_where(it => it.0 == line.grade_id) else continue
@@ -414,6 +414,12 @@ fn takes_from(typed: SaleForm, other: Sale) -> Bool {
   other.number != typed.number and typed.family_ids.any(id => has_family(other, id))
 }
 
+fn Group.saved_form(self, plain: PlainLoad, number: Int) -> Form {
+  offer = @sri.send(Server.weighing.saved_form(plain.id, number)) else panic("it has a sale")
+  expect offer.job == if plain.is_open { Job.closing } else { Job.correction }
+  offer.form
+}
+
 fn Group.weigh(edit self, at: Int, typed: [SaleForm], figures: Figures, blank: Int) {
   PlainLoad { id, is_open, sales: earlier, .. } = copy @loads[at]
   saving = typed.filter_map(it => @sale_from(@loads[at], it, figures, blank))
@@ -423,7 +429,7 @@ fn Group.weigh(edit self, at: Int, typed: [SaleForm], figures: Figures, blank: I
   is_allowed =
     saving.size == typed.size and not typed.any(it => sales.any(sale => takes_from(it, sale)))
 
-  saved = @sri.send(Server.weighing.saved_form(id, typed[0].number))
+  saved = @saved_form(@loads[at], typed[0].number)
   change = Edit.of(saved, Form { sales: typed, lines: typed_lines(figures, blank) })
   if not works_if(is_allowed, @sri.post_call(Server.weighing.save(id, typed[0].number, change))) {
     return
@@ -456,7 +462,8 @@ fn Group.add_sale(edit self, at: Int, terms: Terms, figures: Figures, blank: Int
 
   // The number that's sent makes no difference.
   form = Form { sales: [terms.form(1)], lines: typed_lines(figures, blank) }
-  opened = @sri.send(Server.weighing.blank_form(id))
+  Offer { job, form: opened } = @sri.send(Server.weighing.blank_form(id))
+  expect job == if sales.is_empty() { Job.first_sale } else { Job.later_sale }
   adding = Server.weighing.add_sale(id, opened.sales[0], Edit.of(opened, form))
   if works_if(is_allowed, @sri.post_call(adding)) and sale is some(added) {
     @loads[at].close_with(sales + [added])

@@ -1,6 +1,8 @@
 // Reading sales from a form, and filling one in.
 part of weighing
 
+// ## Reading what was typed
+
 fn read_sales(db: State, coordinator: Member, id: Int, form: Form, today: time.Date) -> List<Sale> {
   proved require coordinator.is_coordinator
   claim succeeds == form.is_valid([], db, id, today)
@@ -229,17 +231,27 @@ fn check_prices(db: State, lines: [Line]) {
   }
 }
 
-fn form_for(db: State, coordinator: Member, id: Int, number: Int) -> Form {
-  claim succeeds
-    == (db.loads.row(id) is some(load)
-      and (load.is_open or load.sales.any(it => it.number == number)))
+// ## The forms as they open
 
-  claim if succeeds and db.loads.row(id) is some(load) {
+// The form that corrects one sale of a weighed load, or closes a reopened one.
+fn saved_sales_form(
+  db: State,
+  coordinator: Member,
+  id: Int,
+  load: state.Load,
+  number: Int,
+) -> Form {
+  claim succeeds == (load.stage() is :reopened or load.sales.any(it => it.number == number))
+  claim if succeeds {
     numbers_in(result) == if load.is_open { load.sales.map(it => it.number) } else { [number] }
   }
 
-  load = access.load(db, coordinator, id)
-  saved: List<Sale> = if load.is_open { load.sales } else { [find_sale(load, number)] }
+  saved: List<Sale> = match load.stage() {
+    :unweighed => fail other_sales()
+    :weighed => [find_sale(load, number)]
+    :reopened => load.sales
+  }
+
   sales = saved.map(sale => SaleForm {
     number: sale.number,
     buyer: sale.buyer,
@@ -250,25 +262,23 @@ fn form_for(db: State, coordinator: Member, id: Int, number: Int) -> Form {
   Form { sales, lines: lines_for(db, coordinator, id, saved.flat_map(sale => sale.lines)) }
 }
 
-// The page ticks the families, and the sale only gets its number for good when it's saved.
-fn new_form(db: State, coordinator: Member, id: Int) -> Form {
-  load = access.load(db, coordinator, id)
-  sale = SaleForm {
-    number: next_number(load),
-    buyer: load.buyer,
-    sold_on: load.sent_on,
-    family_ids: [],
-  }
-
+// The form for a new sale follows the load's buyer and date only until those are a saved sale's,
+// and then keeps the `start` that it had. So nothing on it depends on what has been sold, and two
+// people can each enter a sale at once.
+fn new_sale_form(
+  db: State,
+  coordinator: Member,
+  id: Int,
+  load: state.Load,
+  start: SaleForm,
+) -> Form {
+  sale = if load.stage() is :unweighed { blank_sale(load) } else { start }
   Form { sales: [sale], lines: lines_for(db, coordinator, id, []) }
 }
 
-// A form for a new sale follows the load's buyer and date only until those are a saved sale's. So
-// nothing on it depends on what has been sold, and two people can each enter a sale at once.
-fn new_form_from(db: State, coordinator: Member, id: Int, start: SaleForm) -> Form {
-  form = new_form(db, coordinator, id)
-  if access.load(db, coordinator, id).stage() is :unweighed { return form }
-  Form { ..form, sales: [start] }
+// The page ticks the families, and the sale only gets its number for good when it's saved.
+fn blank_sale(load: state.Load) -> SaleForm {
+  SaleForm { number: next_number(load), buyer: load.buyer, sold_on: load.sent_on, family_ids: [] }
 }
 
 // Starts from a grade's last figures, if it has any, and otherwise from its usual price.

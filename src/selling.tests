@@ -126,7 +126,7 @@ test "the first sale's buyer and date are the load's own" {
 test "a form can't add a sale or leave one out" {
   play(() => {
     (sri, _) = with_one_sale()
-    saved = sri.send(Server.weighing.saved_form(1, 1))
+    saved = helpers.first_form(sri, 1)
     forged = Form { ..saved, sales: if each(true, false) { [] } else { saved.sales + saved.sales } }
     expect sri.send(Server.weighing.save(1, 1, Edit.of(saved, forged))) fails e
       and e.message == "That form is for other sales."
@@ -136,8 +136,10 @@ test "a form can't add a sale or leave one out" {
 test "a load's first sale can't be sent as a correction" {
   play(() => {
     (sri, _) = with_mixed_load()
-    saved = sri.send(Server.weighing.saved_form(1, 1))
-    typed = each(saved, helpers.first_form(sri, 1))
+    expect sri.send(Server.weighing.saved_form(1, 1)) is none
+    blank = helpers.first_form(sri, 1)
+    empty = Form { ..blank, sales: [] }
+    (saved, typed) = (each(empty, blank), each(empty, blank))
     expect sri.send(Server.weighing.save(1, 1, Edit.of(saved, typed))) fails e
       and e.message == "That form is for other sales."
   })
@@ -228,8 +230,10 @@ test "a sale is refused for another's family, for no family, for its date, or fr
     expect ani.send(by_ani) fails e and e.kind is :forbidden
 
     tab = sri.open_tab("/loads/1/sell")
-    tab.type("Buyer", "Tini")
     tab.type("Buyer's weight for Glass bottles", "21")
+    tab.click("Save")
+    expect tab.texts(css(".field-error")) == ["This is required."] and tab.is_focused("Buyer")
+    tab.type("Buyer", "Tini")
     for (on, refusal) in [
       ("2026-12-19", "The sale to Tini is dated before sheet 1 was collected."),
       ("2027-03-02", "The sale to Tini is dated after today. Check its date."),

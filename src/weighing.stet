@@ -23,9 +23,24 @@ pub data SaleForm { key number: Int, buyer: Name, sold_on: time.Date, family_ids
 // Each sale takes the lines of the families that are ticked for it, and the rest aren't saved.
 pub data Form { sales: List<SaleForm>, lines: List<BuyerLine> }
 
-// An open load's sales are saved together, so its form has them all, whatever `number` is.
-export query saved_form(staff: Staff, db: State, id: Int, number: Int) -> Form {
-  form_for(db, access.coordinator(staff), id, number)
+// What saving a form does. `add_sale` does the first two, and `save` the others.
+pub type Job = first_sale | later_sale | correction | closing
+
+// A form as it opens, with the job that it has just now. Someone else's save can change that.
+pub data Offer { job: Job, form: Form }
+
+// This is none until the load has a sale. A reopened load's sales are saved together, so its form
+// has them all, whatever `number` is.
+export query saved_form(staff: Staff, db: State, id: Int, number: Int) -> Offer? {
+  coordinator = access.coordinator(staff)
+  load = access.load(db, coordinator, id)
+  job: Job = match load.stage() {
+    :unweighed => return none
+    :weighed => :correction
+    :reopened => :closing
+  }
+
+  Offer { job, form: saved_sales_form(db, coordinator, id, load, number) }
 }
 
 // This closes a reopened load, or corrects one sale of a weighed one. It never adds a sale.
@@ -37,14 +52,17 @@ export mutation save(
   number: Int,
   change: Edit<Form>,
 ) -> Form {
+  claim if succeeds {
+    (old db).loads.row(id) is some(was) and not was.sales.is_empty()
+  }
+
   // `over` returns what was typed, unless the load has changed since the form was opened.
   claim if (old db).loads.row(id) is some(was) {
-    if form_for(old db, access.coordinator(staff), id, number) returns current {
+    if saved_sales_form(old db, access.coordinator(staff), id, was, number) returns current {
       if change.over(current) returns typed {
         today = dates.today(tx.now)
         succeeds
-            == (not was.sales.is_empty()
-              and numbers_in(typed) == numbers_in(current)
+            == (numbers_in(typed) == numbers_in(current)
               and if was.is_open {
                 typed.is_valid([], old db, id, today)
               } else {
@@ -70,21 +88,26 @@ export mutation save(
 
   coordinator = access.coordinator(staff)
   load = access.load(db, coordinator, id)
-  offered = form_for(db, coordinator, id, number)
+  offered = saved_sales_form(db, coordinator, id, load, number)
   form = change.over(offered)
-  if load.stage() is :unweighed or numbers_in(form) != numbers_in(offered) { fail other_sales() }
-  saved = if load.is_open {
+  if numbers_in(form) != numbers_in(offered) { fail other_sales() }
+  saved = if load.stage() is :reopened {
     closed(db, coordinator, id, load, form, tx)
   } else {
     corrected(db, coordinator, id, load, form, tx)
   }
 
   db.loads.put(id, saved)
-  form_for(db, coordinator, id, form.sales[0].number)
+  saved_sales_form(db, coordinator, id, saved, form.sales[0].number)
 }
 
-export query blank_form(staff: Staff, db: State, id: Int) -> Form {
-  new_form(db, access.coordinator(staff), id)
+export query blank_form(staff: Staff, db: State, id: Int) -> Offer {
+  coordinator = access.coordinator(staff)
+  load = access.load(db, coordinator, id)
+  Offer {
+    job: if load.stage() is :unweighed { :first_sale } else { :later_sale },
+    form: new_sale_form(db, coordinator, id, load, start: blank_sale(load)),
+  }
 }
 
 // This adds a load's next sale, which may be its first. `start` is the blank sale that the form
@@ -106,7 +129,7 @@ export mutation add_sale(
   }
 
   claim if (old db).loads.row(id) is some(was) {
-    if new_form_from(old db, access.coordinator(staff), id, start) returns current {
+    if new_sale_form(old db, access.coordinator(staff), id, was, start) returns current {
       if change.over(current) returns typed {
         succeeds
             == (was.stage() is not :reopened
@@ -133,10 +156,11 @@ export mutation add_sale(
     fail calls.invalid("This load is open. Enter the buyer's weights before you add a sale.")
   }
 
-  form = change.over(new_form_from(db, coordinator, id, start))
+  form = change.over(new_sale_form(db, coordinator, id, load, start))
   if form.sales.size != 1 { fail other_sales() }
-  db.loads.put(id, with_new_sale(db, coordinator, id, load, form, tx))
-  new_form_from(db, coordinator, id, start)
+  saved = with_new_sale(db, coordinator, id, load, form, tx)
+  db.loads.put(id, saved)
+  new_sale_form(db, coordinator, id, saved, start)
 }
 
 // This works on a reopened load too, since taking sheets out may leave a sale with nothing.

@@ -43,7 +43,7 @@
   "site/src/load_history.Say.buyer: {name} changed the buyer from {was} to {now}": "{name} mengubah pengepul dari {was} menjadi {now}",
   "site/src/load_history.Say.date: {name} changed the date from {was} to {now}": "{name} mengubah tanggal dari {was} menjadi {now}",
   "site/src/load_history.Say.weighed_in: {grade}, weighed in: {was} → {now}": "{grade}, timbang masuk: {was} → {now}",
-  "site/src/weighing_screen.Say.weighed_in: We weighed {weight}": "Timbangan kita {weight}",
+  "site/src/sale_fields.Say.weighed_in: We weighed {weight}": "Timbangan kita {weight}",
   "site/src/load_history.Say.weighed_out: {grade}, weighed out: {was} → {now}": "{grade}, timbang keluar: {was} → {now}",
   "site/src/load_history.Say.price: {grade}, price: {was} → {now}": "{grade}, harga: {was} → {now}",
   "site/src/load_sheets.Say.take_out: Take out {sheet}": "Keluarkan {sheet}",
@@ -63,8 +63,8 @@
   "site/src/to_do_list.Say.to_let_in: {count, plural, one {# person is} other {# people are}} waiting": "{count, plural, other {# orang}} menunggu",
   "site/src/totals_parts.Say.of_weight: {share} of {weight}": "{share} dari {weight}",
   "site/src/weight_input.Say.in_doubt: That could be two numbers. Write {whole} or {decimal}.": "Angka itu bisa dibaca dua cara. Tulis {whole} atau {decimal}.",
-  "site/src/weighing_screen.Say.weight_of: Buyer's weight for {grade}": "Timbangan pengepul untuk {grade}",
-  "site/src/weighing_screen.Say.price_of: Price per kg for {grade}": "Harga per kg untuk {grade}",
+  "site/src/sale_fields.Say.weight_of: Buyer's weight for {grade}": "Timbangan pengepul untuk {grade}",
+  "site/src/sale_fields.Say.price_of: Price per kg for {grade}": "Harga per kg untuk {grade}",
   "document: Weighed In, Weighed Out": "Timbang Masuk, Timbang Keluar",
   "text: Keep mine": "Pakai isian saya",
   "text: Use theirs": "Pakai isian mereka",
@@ -376,7 +376,7 @@
   "text: The sale to {buyer} is dated before sheet {sheet} was collected.": "Tanggal penjualan ke {buyer} lebih awal daripada tanggal timbang setoran {sheet}.",
   "site/src/load_sales.Say.title: Sale {number}": "Penjualan {number}",
   "site/src/load_sales.Say.correct: Correct {sale}": "Koreksi {sale}",
-  "site/src/weighing_screen.Say.sold_elsewhere: {family} (in another sale)": "{family} (di penjualan lain)",
+  "site/src/sale_fields.Say.sold_elsewhere: {family} (in another sale)": "{family} (di penjualan lain)",
   "text: Correct": "Koreksi",
   "text: Add a sale": "Tambah penjualan",
   "text: This load is open. Enter the buyer's weights before you add a sale.": "Muatan ini masih terbuka. Catat timbangan pengepul sebelum menambah penjualan.",

@@ -1,5 +1,4 @@
 .cards { grid-template-columns: repeat(auto-fill, minmax(min(27rem, 100%), 1fr)) }
-.sale + .sale { padding-top: 1.5rem; border-top: 1px solid var(--border) }
 .ticks { display: flex; flex-wrap: wrap; gap: .5rem 1.5rem }
 .ticks > small { flex-basis: 100% }
 .family { display: grid; gap: .75rem }
