@@ -2,8 +2,8 @@
 // Weights are in grams and prices in rupiah per kilogram, so a weight times a price is an exact
 // amount in thousandths of a rupiah.
 
-// One grade in one load. `usual_price` is from the price list as it was when the line was saved.
-// Receipts from before that was kept have 0 on every line, so it settles none of their ties.
+// One grade in one sale. `usual_price` is from the price list as it was when the line was saved.
+// Sales from before that was kept have 0 on every line, so it settles none of their ties.
 pub data Line {
   grade_id: Int,
   family_id: Int,
@@ -171,7 +171,7 @@ spec fn accounts_for(outcome: Outcome, line: Line) -> Bool {
     and outcome.in_grade + outcome.arrived + outcome.extra == line.weighed_out
 }
 
-// The load's own prices decide, and the usual ones only settle a tie.
+// The sale's own prices decide, and the usual ones only settle a tie.
 pub spec fn is_better(a: Line, b: Line) -> Bool {
   a.price > b.price or (a.price == b.price and a.usual_price > b.usual_price)
 }

@@ -97,7 +97,7 @@ test "no other matching would explain more of a family's weight" (
   expect limits.min() == compare(lines).downgrades.sum(it => it.grams)
 }
 
-// With so few families and prices, most loads have a tie.
+// With so few families and prices, most sales have a tie.
 type SmallPrice = Int where 0 <= it <= 3
 
 data SmallLine {
@@ -115,7 +115,7 @@ fn lines_of(rows: [SmallLine]) -> List<Line> {
   })
 }
 
-// From 0 to 15. No usual price makes up for a rupiah in this load.
+// From 0 to 15. No usual price makes up for a rupiah in this sale.
 fn standing(line: Line) -> Int { line.price * 4 + line.usual_price }
 
 // Follows NOTES.md a gram at a time, and lists the lines that each downgraded gram goes between.
@@ -146,7 +146,7 @@ test "the matching is the one that's found a gram at a time" (rows: List<SmallLi
   expect grams.sorted() == match_by_hand(lines).sorted()
 }
 
-test "how a tie is broken changes none of a load's totals" (rows: List<SmallLine>, seed: u64) {
+test "how a tie is broken changes none of a sale's totals" (rows: List<SmallLine>, seed: u64) {
   var shuffled = lines_of(rows), rng = random.new(seed)
   rng.shuffle(edit shuffled)
   expect compare(shuffled).totals() == compare(lines_of(rows)).totals()

@@ -6,7 +6,7 @@ import ./comparison { Comparison, Downgrade, Line, Outcome, is_better }
 pub type Fate = in_grade | downgraded | lost | extra
 
 // `from` and `to` are grades' ids. Lost weight goes to no grade, and extra weight comes from none.
-// `amount` is what this did to the load's price.
+// `amount` is what this did to what the sale came to.
 pub data Move { fate: Fate, from: Int?, to: Int?, grams: Int, amount: Int }
 
 // These are in the order of their fates, and then the costliest comes first.

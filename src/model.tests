@@ -394,11 +394,11 @@ fn Group.sale_from(self, plain: PlainLoad, typed: SaleForm, figures: Figures, bl
   }
 
   is_unfair = lines.any(
-    unsold => unsold.weighed_out == 0 and lines.any(it => {
-      it.family_id == unsold.family_id
+    untaken => untaken.weighed_out == 0 and lines.any(it => {
+      it.family_id == untaken.family_id
         and it.weighed_out > it.weighed_in
-        and it.usual_price < unsold.usual_price
-        and it.price > unsold.price
+        and it.usual_price < untaken.usual_price
+        and it.price > untaken.price
     })
   )
 

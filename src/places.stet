@@ -29,8 +29,8 @@ export query in_load(user: User, db: State, id: Int) -> Breakdown {
   claim if succeeds { names_only_what_is_seen(result.rows, stored, user) }
 
   // The last line has the load's own figures, and each row has just its own sheets' weights, at
-  // the sales' prices. Every change keeps what `is_sound` asks of `db`.
-  claim if succeeds and db.loads.row(id) is some(load) and is_sound(db, load) {
+  // the sales' prices. Every change keeps what `keeps_invariants` asks of `db`.
+  claim if succeeds and db.loads.row(id) is some(load) and keeps_invariants(db, load) {
     result.total.are_those_of(db, id, load) and any valuation: Valuation {
       valuation.is_true(db, id, load) and valuation.sums_up_each(result.rows, stored, user)
     }

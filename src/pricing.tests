@@ -1,4 +1,4 @@
-// How a load's prices and the usual ones decide what's downgraded. Every expected figure here was
+// How a sale's prices and the usual ones decide what's downgraded. Every expected figure here was
 // worked out by hand.
 import test_tabs { BrowserTab, css }
 import server/scenarios { TestClient, kill, start }

@@ -194,6 +194,8 @@ fn is_sent(earlier: [Sale], load: Load, today: time.Date) -> Bool {
   })
 }
 
+// ## Prices and losses
+
 // This goes by the price list of the day, so it only tests lines as they're saved.
 fn losses_are_real(before: State, after: State) -> Bool {
   after.loads.all_changes(before.loads, (_, old_load, new_load) => {
@@ -221,6 +223,29 @@ fn has_real_losses(lines: [Line], grades: store.Table<Int, Grade>) -> Bool {
   )
 }
 
+// Prices are fair unless they'd have something that the buyer paid for called lost.
+pub spec fn has_fair_prices(lines: [Line]) -> Bool {
+  every line in lines { lines.all(other => not is_underpriced(line, other)) }
+}
+
+// Whether a collected grade that the buyer took none of is priced below a usually cheaper one of
+// its family that has a surplus.
+pub spec fn is_underpriced(untaken: Line, over: Line) -> Bool {
+  untaken.weighed_in > 0
+    and untaken.weighed_out == 0
+    and over.family_id == untaken.family_id
+    and over.weighed_out > over.weighed_in
+    and over.usual_price < untaken.usual_price
+    and over.price > untaken.price
+}
+
+// Whether the lines were saved with this price list.
+pub spec fn has_usual_prices(lines: [Line], grades: store.Table<Int, Grade>) -> Bool {
+  every line in lines { grades.row(line.grade_id)?.price == line.usual_price }
+}
+
+// ## The invariants
+
 fn sheets_have_loads(before: State, after: State) -> Bool {
   State { sheets, loads, .. } = after
   has_load = sheets.all_changes(before.sheets, (_, _, new_row) => {
@@ -241,6 +266,26 @@ fn sales_agree(before: State, after: State) -> Bool {
         or (not sale.lines.is_empty() and after.agrees_with_sheets(id, sale.lines))
     })
   })
+}
+
+fn State.agrees_with_sheets(self, load_id: Int, lines: [Line]) -> Bool {
+  claim result == are_lines_for(lines, weights_in(@sheets, load_id), @grades)
+
+  weights = rows_in_load(@sheets, load_id).flat_map(((_, row)) => weights_on(row))
+  Set.of(lines.map(line => line.grade_id)).size == lines.size
+    and weights.all(it => it.grams == 0 or is_in_or_left_out(it.grade_id, lines, @grades))
+    and lines.all(line => {
+      @grades.get(line.grade_id)?.family_id == line.family_id
+        and line.weighed_in
+          == weights.sum(it => if it.grade_id == line.grade_id { it.grams } else { 0 })
+    })
+}
+
+// Whether a grade has a line, or else none of its family has.
+pub fn is_in_or_left_out(grade_id: Int, lines: [Line], grades: store.Table<Int, Grade>) -> Bool {
+  grade = grades.get(grade_id) else return false
+  lines.any(line => line.grade_id == grade_id)
+    or lines.all(line => line.family_id != grade.family_id)
 }
 
 fn families_stay_apart(before: State, after: State) -> Bool {
@@ -285,112 +330,4 @@ fn has_counted(row: Load?, lines: [Line]) -> Bool { sales_of(row).any(sale => sa
 
 fn State.is_weighed(self, load_id: Int?) -> Bool {
   load_id is some(id) and @loads.get(id) is some(load) and not load.is_open
-}
-
-fn State.agrees_with_sheets(self, load_id: Int, lines: [Line]) -> Bool {
-  claim result == are_lines_for(lines, weights_in(@sheets, load_id), @grades)
-
-  weights = rows_in_load(@sheets, load_id).flat_map(((_, row)) => weights_on(row))
-  Set.of(lines.map(line => line.grade_id)).size == lines.size
-    and weights.all(it => it.grams == 0 or is_in_or_left_out(it.grade_id, lines, @grades))
-    and lines.all(line => {
-      @grades.get(line.grade_id)?.family_id == line.family_id
-        and line.weighed_in
-          == weights.sum(it => if it.grade_id == line.grade_id { it.grams } else { 0 })
-    })
-}
-
-// Whether a grade has a line, or else none of its family has.
-pub fn is_in_or_left_out(grade_id: Int, lines: [Line], grades: store.Table<Int, Grade>) -> Bool {
-  grade = grades.get(grade_id) else return false
-  lines.any(line => line.grade_id == grade_id)
-    or lines.all(line => line.family_id != grade.family_id)
-}
-
-// The proofs of the rules need this of a loop that edits several sheets.
-pub spec fn is_kept_or_moved(
-  old_row: Private<Sheet>?,
-  new_row: Private<Sheet>?,
-  from: Status,
-  to: Status,
-) -> Bool {
-  identical(old_row, new_row)
-    or (writing_of(old_row) == writing_of(new_row)
-      and status_of(old_row) == from
-      and status_of(new_row) == to)
-}
-
-// The proofs of the rules need this of a change to a load's sales.
-pub spec fn changes_sales_fairly(
-  before: State,
-  after: State,
-  id: Int,
-  user_id: Str,
-  now: Moment,
-) -> Bool {
-  identical(after, State { ..before, loads: after.loads })
-    and after.loads.differs_only_at(before.loads, id)
-    and before.loads.row(id) is some(was)
-    and after.loads.row(id) is some(load)
-    and is_fair_change(was, load, before, id, user_id, now)
-    and is_sent(sales_of(before.loads.row(id)), load, dates.today(now))
-    and every sale in sales_of(after.loads.row(id)) {
-      has_counted(before.loads.row(id), sale.lines) or is_sound(sale, after, id, dates.today(now))
-    }
-}
-
-pub spec fn is_fair_change(
-  was: Load,
-  load: Load,
-  db: State,
-  id: Int,
-  user_id: Str,
-  now: Moment,
-) -> Bool {
-  keeps_records(was, load, user_id, now) and has_sound_sales(was, load, db, id, dates.today(now))
-}
-
-pub spec fn keeps_records(was: Load, load: Load, user_id: Str, now: Moment) -> Bool {
-  was.history.size <= load.history.size
-    and load.history[..was.history.size] == was.history
-    and is_recorded(was, load, user_id, now)
-    and ((was.is_open and not load.is_open) or differ_in_one(was.sales, load.sales))
-    and keep_their_figures(was.counted_sales(), load.counted_sales())
-    and (are_apart(load.sales) or not are_apart(was.sales))
-}
-
-// Whether each sale that counts either did already, or is fit to be saved today. One that keeps its
-// lines only needs its date to be.
-pub spec fn has_sound_sales(was: Load, load: Load, db: State, id: Int, today: time.Date) -> Bool {
-  load.is_open or every sale in load.sales {
-    (not was.is_open and was.sales.has(sale))
-      or (load.sent_on <= today
-        and sale.sold_on <= today
-        and (has_counted(was, sale.lines) or is_sound(sale, db, id, today)))
-  }
-}
-
-pub spec fn is_sound(sale: Sale, db: State, load_id: Int, today: time.Date) -> Bool {
-  sale.sold_on <= today
-    and not sale.lines.is_empty()
-    and are_lines_for(sale.lines, weights_in(db.sheets, load_id), db.grades)
-    and has_usual_prices(sale.lines, db.grades)
-    and has_fair_prices(sale.lines)
-}
-
-pub spec fn has_fair_prices(lines: [Line]) -> Bool {
-  every line in lines { lines.all(other => not is_underpriced(line, other)) }
-}
-
-pub spec fn is_underpriced(unsold: Line, over: Line) -> Bool {
-  unsold.weighed_in > 0
-    and unsold.weighed_out == 0
-    and over.family_id == unsold.family_id
-    and over.weighed_out > over.weighed_in
-    and over.usual_price < unsold.usual_price
-    and over.price > unsold.price
-}
-
-pub spec fn has_usual_prices(lines: [Line], grades: store.Table<Int, Grade>) -> Bool {
-  every line in lines { grades.row(line.grade_id)?.price == line.usual_price }
 }

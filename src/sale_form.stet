@@ -209,15 +209,15 @@ fn read_lines(
 fn check_prices(db: State, lines: [Line]) {
   claim succeeds == has_fair_prices(lines)
 
-  for done, unsold in lines {
+  for done, untaken in lines {
     invariant every line in lines[..done] { lines.all(other => not is_underpriced(line, other)) }
 
-    if unsold.weighed_in == 0 or unsold.weighed_out > 0 { continue }
+    if untaken.weighed_in == 0 or untaken.weighed_out > 0 { continue }
     above = lines.filter(it => {
-      it.family_id == unsold.family_id
+      it.family_id == untaken.family_id
         and it.weighed_out > it.weighed_in
-        and it.usual_price < unsold.usual_price
-        and it.price > unsold.price
+        and it.usual_price < untaken.usual_price
+        and it.price > untaken.price
     })
 
     // Naming the best-paid one means that one correction is enough.
@@ -225,9 +225,9 @@ fn check_prices(db: State, lines: [Line]) {
     fail calls.invalid(
       `The buyer took no {grade}, but more {other} than we weighed. What would {grade} have fetched? Its usual price is Rp{price} per kg, and here it can't be priced below {other}.`
     )
-      .with_value("grade", db.grade(unsold.grade_id).name)
+      .with_value("grade", db.grade(untaken.grade_id).name)
       .with_value("other", db.grade(surplus.grade_id).name)
-      .with_value("price", unsold.usual_price.with_commas())
+      .with_value("price", untaken.usual_price.with_commas())
   }
 }
 

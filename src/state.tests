@@ -170,7 +170,7 @@ test "no sheet joins or leaves a weighed load" {
   expect not is_allowed("sri", db => db.sheets.put(sold, sheet("ani", :accepted)))
 }
 
-test "the buyer's weights are never erased" {
+test "nothing ever leaves a history" {
   corrected = Line { ..true_line, weighed_out: 500 }
   expect is_allowed("sri", db => db.loads.put(weighed_load, weighed([[true_line], [corrected]])))
   expect not is_allowed(
@@ -179,7 +179,7 @@ test "the buyer's weights are never erased" {
   )
 }
 
-test "a load is compared with just what's on its sheets" {
+test "a sale is compared with just what its families have on the sheets" {
   expect is_allowed("sri", db => db.loads.put(open_load, weighed([[true_line]])))
   wrong: List<List<Line>> = [
     [],
@@ -203,8 +203,8 @@ test "a sale covers whole families" {
 }
 
 test "what the buyer paid for isn't called lost" {
-  // The bottles' line has these, and the rules should allow it just if it's fair.
-  (weighed_out, price, usual_price, is_fair) = each(
+  // The bottles' line has these, and the rules should allow it just if its loss is real.
+  (weighed_out, price, usual_price, is_real) = each(
     (0, 1_500, 4_000, true),
     (0, 1_499, 4_000, false),
     (1, 1_499, 4_000, true),
@@ -223,10 +223,10 @@ test "what the buyer paid for isn't called lost" {
   var before = sample_state()
   before.grades.insert(2, Grade { family_id: 1, name: "Mixed plastic", price: 1_500 })
   saved = weighed([[bottles, mixed]])
-  expect is_fair == is_allowed_in(before, "sri", db => db.loads.put(open_load, saved))
+  expect is_real == is_allowed_in(before, "sri", db => db.loads.put(open_load, saved))
 }
 
-test "a change to a weighed load's figures, buyer or date, or its reopening, is recorded truly" {
+test "a weighed load's changes are on record for good" {
   (was, earlier) = (weighed([[true_line]]), time.date(Moment.epoch() - 24h))
   corrected = first_sale([Line { ..true_line, weighed_out: 500 }])
   (changed, change) = each(
@@ -319,7 +319,7 @@ fn may_save(was: List<Sale>, now: List<Sale>, changes: [Change]) -> Bool {
   is_allowed_in(before, "sri", db => db.loads.put(weighed_load, saved))
 }
 
-test "a later sale is recorded, isn't dated ahead, and has no other's family" {
+test "a later sale is recorded and isn't dated ahead, and no family of a load is in two sales" {
   (first, second) = (first_sale([true_line]), paper_sale())
   expect may_save([first], [first, second], [:sold(second)])
   expect not may_save([first], [first, second], [])

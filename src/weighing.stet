@@ -83,7 +83,7 @@ export mutation save(
   }
 
   claim if succeeds {
-    state.changes_sales_fairly(old db, db, id, tx.user_id, tx.now)
+    state.changes_sales_properly(old db, db, id, tx.user_id, tx.now)
   }
 
   coordinator = access.coordinator(staff)
@@ -147,7 +147,7 @@ export mutation add_sale(
   }
 
   claim if succeeds {
-    state.changes_sales_fairly(old db, db, id, tx.user_id, tx.now)
+    state.changes_sales_properly(old db, db, id, tx.user_id, tx.now)
   }
 
   coordinator = access.coordinator(staff)
@@ -170,7 +170,7 @@ export mutation cancel_sale(staff: Staff, edit db: State, edit tx: Tx, id: Int, 
   }
 
   claim if succeeds {
-    state.changes_sales_fairly(old db, db, id, tx.user_id, tx.now)
+    state.changes_sales_properly(old db, db, id, tx.user_id, tx.now)
   }
 
   load = access.load(db, access.coordinator(staff), id)
@@ -231,7 +231,7 @@ fn closed(
   }
 
   claim if succeeds {
-    state.is_fair_change(load, result, db, id, tx.user_id, tx.now)
+    state.is_proper_change(load, result, db, id, tx.user_id, tx.now)
   }
 
   sales = read_sales(db, coordinator, id, form, dates.today(tx.now))
@@ -257,7 +257,7 @@ fn with_new_sale(
   }
 
   claim if succeeds {
-    state.is_fair_change(load, result, db, id, tx.user_id, tx.now)
+    state.is_proper_change(load, result, db, id, tx.user_id, tx.now)
   }
 
   typed = SaleForm { ..form.sales[0], number: next_number(load) }
@@ -285,7 +285,7 @@ fn corrected(
 
   claim if succeeds { form.leaves_the_rest(load, result) }
   claim if succeeds {
-    state.is_fair_change(load, result, db, id, tx.user_id, tx.now)
+    state.is_proper_change(load, result, db, id, tx.user_id, tx.now)
   }
 
   typed = form.sales[0]

@@ -17,7 +17,7 @@ fn with_open_load() -> (TestClient, TestClient) {
   (sri, ani)
 }
 
-test "a weighed load keeps its sheets until it's reopened, and keeps every receipt" {
+test "a weighed load keeps its sheets until it's reopened, and its history keeps the old figures" {
   play(() => {
     (sri, _) = with_open_load()
     weigh(sri, 1, [(cardboard, 14)])
@@ -76,7 +76,7 @@ test "weights aren't saved from a form that missed a new sheet or someone else's
   })
 }
 
-test "each decision and each receipt names the coordinator who made it" {
+test "each decision, sale and correction names the coordinator who made it" {
   play(() => {
     ((sri, ani), (dewi, _)) = (with_open_load(), invited("Dewi", :coordinator))
     weigh(sri, 1, [(cardboard, 9)])
@@ -87,7 +87,7 @@ test "each decision and each receipt names the coordinator who made it" {
   })
 }
 
-test "a load keeps its prices when the price list changes" {
+test "a sale keeps its prices when the price list changes" {
   play(() => {
     (sri, _) = with_open_load()
     weigh(sri, 1, [(cardboard, 9)])

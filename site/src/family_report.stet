@@ -1,4 +1,4 @@
-// What became of one family in a load, as a drawing and in words.
+// What became of one family in a sale, as a drawing and in words.
 import messages { translate }
 import ../../share/comparison { Comparison }
 import ../../share/moves { Fate, Move, moves_in }

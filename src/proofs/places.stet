@@ -100,7 +100,7 @@ spec fn adds_up(rows: [Row], total: Figures) -> Bool {
 
 // ## The load's own figures
 
-spec fn is_sound(db: State, load: Load) -> Bool {
+spec fn keeps_invariants(db: State, load: Load) -> Bool {
   db.has_true_loads() and state.are_apart(load.sales)
 }
 
@@ -522,7 +522,7 @@ proof fn worth_is_the_sales(valuation: Valuation, db: State, id: Int, load: Load
   spec sold = load.sales
   spec lines = sold.flat_map(sale => sale.lines)
 
-  require identical(db.loads.row(id), some(load)), is_sound(db, load), not load.is_open
+  require identical(db.loads.row(id), some(load)), keeps_invariants(db, load), not load.is_open
   require are_prices_of(valuation.prices, sold)
 
   claim valuation.in_weights(:worth, weights) == worth_of(sold)
@@ -555,7 +555,7 @@ proof fn total_is_the_loads(valuation: Valuation, db: State, id: Int, load: Load
   require identical(db.loads.row(id), some(load))
   require valuation.is_true(db, id, load), valuation.is_total(total, stored)
 
-  claim if is_sound(db, load) { total.are_those_of(db, id, load) }
+  claim if keeps_invariants(db, load) { total.are_those_of(db, id, load) }
 
   adds_sheet_by_sheet(valuation, stored, it => state.weights_on(it.1))
   prove every figure: Figure {
@@ -566,5 +566,5 @@ proof fn total_is_the_loads(valuation: Valuation, db: State, id: Int, load: Load
   prove total.grams == valuation.in_weights(:grams, weights)
   prove total.unsold_grams == valuation.in_weights(:unsold_grams, weights)
   prove total.worth == valuation.in_weights(:worth, weights)
-  if is_sound(db, load) and not load.is_open { worth_is_the_sales(valuation, db, id, load) }
+  if keeps_invariants(db, load) and not load.is_open { worth_is_the_sales(valuation, db, id, load) }
 }

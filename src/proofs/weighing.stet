@@ -68,7 +68,7 @@ spec fn SaleForm.gives(
   load_id: Int,
   today: time.Date,
 ) -> Bool {
-  @is_read_as(form, sale, db, load_id) and state.is_sound(sale, db, load_id, today)
+  @is_read_as(form, sale, db, load_id) and state.is_fit_to_save(sale, db, load_id, today)
 }
 
 // Whether this is the sale that was typed, with the sheets' weights and today's usual prices.
@@ -223,13 +223,13 @@ spec fn BuyerLine.is_weighed(self, db: State, load_id: Int) -> Bool {
 // has a surplus and a lower usual price.
 spec fn is_priced_fairly(form: [BuyerLine], db: State, load_id: Int) -> Bool {
   weights = state.weights_in(db.sheets, load_id)
-  not any unsold in form {
+  not any untaken in form {
     any over in form {
-      state.grams_of(weights, unsold.grade_id) > 0
-        and (unsold.weight?.grams else 0) == 0
+      state.grams_of(weights, untaken.grade_id) > 0
+        and (untaken.weight?.grams else 0) == 0
         and (over.weight?.grams else 0) > state.grams_of(weights, over.grade_id)
-        and unsold.price < over.price
-        and db.grades.row(unsold.grade_id) is some(dearer)
+        and untaken.price < over.price
+        and db.grades.row(untaken.grade_id) is some(dearer)
         and db.grades.row(over.grade_id) is some(cheaper)
         and cheaper.family_id == dearer.family_id
         and cheaper.price < dearer.price
