@@ -1,7 +1,9 @@
 // A load can't be weighed before it's sent.
 import test_tabs { css }
 import server/scenarios { TestClient, move_clock }
-import ./helpers { bundle, cardboard, details, edit_load, hand_in, load, new_group, reopen, weigh }
+import ./helpers {
+  bundle, cardboard, close, correct, details, edit_load, hand_in, load, new_group, reopen, sell,
+}
 import ./loads { Details }
 import ./main { play }
 import ./results
@@ -48,32 +50,32 @@ test "a load can be weighed from midnight in Papua" {
   play(() => {
     sri = with_load_dated("2027-03-02")
     move_clock(5h + 58m)
-    expect weigh(sri, 1, [(cardboard, 9)]) fails e and e.message == not_sent
+    expect sell(sri, 1, [(cardboard, 9)]) fails e and e.message == not_sent
     move_clock(2m)
-    weigh(sri, 1, [(cardboard, 9)])
+    sell(sri, 1, [(cardboard, 9)])
   })
 }
 
 test "a reopened load can be dated ahead, but not closed again until then" {
   play(() => {
     sri = with_load_dated("2027-03-01")
-    weigh(sri, 1, [(cardboard, 9)])
+    sell(sri, 1, [(cardboard, 9)])
     reopen(sri, 1)
     edit_load(sri, 1, details(on: "2027-03-02"))
-    expect weigh(sri, 1, []) fails e and e.message == not_sent
+    expect close(sri, 1) fails e and e.message == not_sent
   })
 }
 
 test "a load that's already weighed and dated ahead goes on counting, and can be mended" {
   play(() => {
     sri = with_load_dated("2027-03-01")
-    weigh(sri, 1, [(cardboard, 9)])
+    sell(sri, 1, [(cardboard, 9)])
     move_clock(0h - 48h)  // It's now February 27.
     edit_load(sri, 1, Details { ..details("Budi", on: "2027-03-01"), note: "By truck" })
     expect counted_loads(sri) == 1
-    expect weigh(sri, 1, [(cardboard, 8)]) fails e and e.message == not_sent
+    expect correct(sri, 1, [(cardboard, 8)]) fails e and e.message == not_sent
     expect edit_load(sri, 1, details(on: "2027-02-28")) fails e and e.message == is_weighed
     edit_load(sri, 1, details(on: "2027-02-27"))
-    weigh(sri, 1, [(cardboard, 8)])
+    correct(sri, 1, [(cardboard, 8)])
   })
 }

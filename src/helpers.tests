@@ -12,7 +12,7 @@ import ./materials { GradeDetails }
 import ./people { invited }
 import ./sheet_entry { FormLine, SheetForm }
 import ./sheets { Sheet }
-import ./weighing { Form, SaleForm }
+import ./weighing { Form, Job, SaleForm }
 
 // Some grades of the usual price list.
 pub const clear_bottles = 2    // Rp4,000
@@ -107,101 +107,22 @@ pub fn reopen(coordinator: TestClient, id: Int) {
   coordinator.send(Server.weighing.reopen(Seen.of(load(coordinator, id))))
 }
 
-// Types in these weights, and ticks their families. A new sale also gets every collected one.
-pub fn with_weights(
-  coordinator: TestClient,
-  take form: Form,
-  weights: [(Int, Thousandths)],
-) -> Form {
-  for edit line in form.lines {
-    (_, weight) = weights.first_where(it => it.0 == line.grade_id) else continue
-    line.weight = Kilograms { grams: weight.units }
-  }
+// ## Sales
+// Each of these does one job, and fails the test if the load's form has another. `prices` has one
+// for each of the weights, or else the form keeps those that it opened with.
 
-  is_new = form.sales[0].family_ids.is_empty()
-  used = form.lines.filter(it => it.weight is not none or (is_new and it.weighed_in > 0))
-  for family in coordinator.send(Server.materials.list()) {
-    has_weight = family.grades.any(grade => used.any(it => it.grade_id == grade.id))
-    if has_weight and not form.sales.any(it => it.family_ids.has(family.id)) {
-      form.sales[0].family_ids.push(family.id)
-    }
-  }
-
-  form
-}
-
-// The form for a load's first sale, which is blank if it has none yet.
-pub fn first_form(coordinator: TestClient, id: Int) -> Form {
-  saved = coordinator.send(Server.weighing.saved_form(id, 1))
-  (saved else coordinator.send(Server.weighing.blank_form(id))).form
-}
-
-// The call that the page makes to save a form. Only a blank one opens with no family ticked.
-pub fn saving(id: Int, opened: Form, typed: Form) -> ExportCall<Form> {
-  (first, change) = (opened.sales[0], Edit.of(opened, typed))
-  if first.family_ids.is_empty() { return Server.weighing.add_sale(id, first, change) }
-  Server.weighing.save(id, first.number, change)
-}
-
-// A save of the first sale's form, with these weights typed in. Only `families` are ticked, if
-// they're given.
-pub fn buyer_weights(
-  coordinator: TestClient,
-  id: Int,
-  weights: [(Int, Thousandths)],
-  families: List<Int>? = none,
-) -> ExportCall<Form> {
-  saved = first_form(coordinator, id)
-  var typed = with_weights(coordinator, saved, weights)
-  if families is some(ids) { typed.sales[0].family_ids = ids }
-  saving(id, saved, typed)
-}
-
-pub fn weigh(
-  coordinator: TestClient,
-  id: Int,
-  weights: [(Int, Thousandths)],
-  families: List<Int>? = none,
-) {
-  _ = coordinator.send(buyer_weights(coordinator, id, weights, families))
-}
-
-// Like `weigh`, with a price for each grade.
+// Enters a load's first sale. It covers all that was collected or typed, unless `families` is
+// given.
 pub fn sell(
   coordinator: TestClient,
   id: Int,
-  figures: [(Int, Thousandths, Price)],
+  weights: [(Int, Thousandths)],
+  prices: [Price] = [],
   families: List<Int>? = none,
 ) {
-  saved = first_form(coordinator, id)
-  var typed = with_figures(coordinator, saved, figures)
-  if families is some(ids) { typed.sales[0].family_ids = ids }
-  _ = coordinator.send(saving(id, saved, typed))
-}
-
-fn with_figures(coordinator: TestClient, form: Form, figures: [(Int, Thousandths, Price)]) -> Form {
-  var typed = with_weights(coordinator, form, figures.map(it => (it.0, it.1)))
-  for edit line in typed.lines {
-    if figures.first_where(it => it.0 == line.grade_id) is some((_, _, price)) {
-      line.price = price
-    }
-  }
-
-  typed
-}
-
-// A save of another sale of a load.
-pub fn new_sale(
-  coordinator: TestClient,
-  id: Int,
-  buyer: Name,
-  on: Str,
-  family_ids: List<Int>,
-  figures: [(Int, Thousandths, Price)],
-) -> ExportCall<Form> {
-  blank = coordinator.send(Server.weighing.blank_form(id)).form
-  sale = SaleForm { ..blank.sales[0], buyer, sold_on: day(on), family_ids }
-  saving(id, blank, Form { ..with_figures(coordinator, blank, figures), sales: [sale] })
+  var form = fill_form(coordinator, id, :first_sale, weights, prices)
+  if families is some(ids) { form.typed.sales[0].family_ids = ids }
+  _ = coordinator.send(form.saving())
 }
 
 pub fn add_sale(
@@ -209,12 +130,73 @@ pub fn add_sale(
   id: Int,
   buyer: Name,
   on: Str,
-  family_ids: List<Int>,
-  figures: [(Int, Thousandths, Price)],
+  families: List<Int>,
+  weights: [(Int, Thousandths)],
+  prices: [Price] = [],
 ) {
-  _ = coordinator.send(new_sale(coordinator, id, buyer, on, family_ids, figures))
+  form = fill_form(coordinator, id, :later_sale, weights, prices)
+  _ = coordinator.send(form.sold_to(buyer, on, families).saving())
 }
 
+// Corrects some weights of a weighed load's first sale.
+pub fn correct(coordinator: TestClient, id: Int, weights: [(Int, Thousandths)]) {
+  _ = coordinator.send(fill_form(coordinator, id, :correction, weights).saving())
+}
+
+// Closes a reopened load.
+pub fn close(coordinator: TestClient, id: Int, weights: [(Int, Thousandths)] = []) {
+  _ = coordinator.send(fill_form(coordinator, id, :closing, weights).saving())
+}
+
+// A form that hasn't been sent yet, for a scene that tampers with it or sends it in its own way.
+pub data FilledForm { load_id: Int, job: Job, opened: Form, typed: Form }
+
+pub fn fill_form(
+  coordinator: TestClient,
+  id: Int,
+  job: Job,
+  weights: [(Int, Thousandths)],
+  prices: [Price] = [],
+) -> FilledForm {
+  offer = match job {
+    :first_sale | :later_sale => coordinator.send(Server.weighing.blank_form(id))
+    :correction | :closing =>
+      coordinator.send(Server.weighing.saved_form(id, 1)) else panic("it has no sale")
+  }
+
+  expect offer.job == job
+  var typed = copy offer.form
+  for edit line in typed.lines {
+    i = weights.find_where(it => it.0 == line.grade_id) else continue
+    line.weight = Kilograms { grams: weights[i].1.units }
+    if not prices.is_empty() { line.price = prices[i] }
+  }
+
+  if job is :first_sale {
+    used = typed.lines.filter(it => it.weight is not none or it.weighed_in > 0)
+    typed.sales[0].family_ids = coordinator.send(Server.materials.list())
+      .filter(family => family.grades.any(grade => used.any(it => it.grade_id == grade.id)))
+      .map(family => family.id)
+  }
+
+  FilledForm { load_id: id, job, opened: offer.form, typed }
+}
+
+pub fn FilledForm.sold_to(take self, buyer: Name, on: Str, family_ids: List<Int>) -> FilledForm {
+  @typed.sales[0] = SaleForm { ..@typed.sales[0], buyer, sold_on: day(on), family_ids }
+  self
+}
+
+// The call that the page would make.
+pub fn FilledForm.saving(self) -> ExportCall<Form> {
+  change = Edit.of(@opened, @typed)
+  match @job {
+    :first_sale | :later_sale => Server.weighing.add_sale(@load_id, @opened.sales[0], change)
+    :correction | :closing => Server.weighing.save(@load_id, 1, change)
+  }
+}
+
+// These two are for calls that should be refused, whatever their arguments.
 pub fn blank_sale() -> SaleForm {
   SaleForm { number: 1, buyer: "Pak Joko", sold_on: day("2027-02-28"), family_ids: [] }
 }

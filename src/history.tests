@@ -5,7 +5,8 @@ import test_tabs { css }
 import server/scenarios { TestClient, kill, move_clock, start, wait }
 import ./bundling
 import ./helpers {
-  bundle, cardboard, details, edit_load, hand_in, history, load, new_group, reopen, weigh,
+  bundle, cardboard, close, correct, details, edit_load, hand_in, history, load, new_group, reopen,
+  sell,
 }
 import ./loads { Details }
 import ./main { play }
@@ -26,7 +27,7 @@ test "a volunteer sees who changed a weighed load's buyer and date, reopened it 
   play(() => {
     (sri, dewi, ani) = with_open_load()
     edit_load(sri, 1, details("Joko"))
-    weigh(sri, 1, [(cardboard, 9)])
+    sell(sri, 1, [(cardboard, 9)])
     wait(1h)
     edit_load(dewi, 1, details("Budi"))
     edit_load(dewi, 1, Details { ..details("Budi"), note: "By truck" })
@@ -34,7 +35,8 @@ test "a volunteer sees who changed a weighed load's buyer and date, reopened it 
     wait(1h)
     reopen(dewi, 1)
     wait(1h)
-    for _ in 0..2 { weigh(sri, 1, []) }
+    close(sri, 1)
+    correct(sri, 1, [])
 
     tab = ani.open_tab("/loads/1")
     expect tab.texts(css("#history p")) == [
@@ -53,7 +55,7 @@ test "a reopened load's changes are recorded too, in order even if the clock goe
   play(() => {
     (sri, dewi, ani) = with_open_load()
     reopen(dewi, 1)
-    weigh(sri, 1, [(cardboard, 9)])
+    sell(sri, 1, [(cardboard, 9)])
     move_clock(0s - 10m)
     for _ in 0..2 { reopen(dewi, 1) }
     edit_load(sri, 1, details("Budi", on: "2027-03-01"))
@@ -71,7 +73,7 @@ test "a reopened load's changes are recorded too, in order even if the clock goe
 test "two coordinators change a load at once, and its history has just what was done" {
   play(() => {
     (sri, dewi, ani) = with_open_load()
-    weigh(sri, 1, [(cardboard, 9)])
+    sell(sri, 1, [(cardboard, 9)])
     reopening = Server.weighing.reopen(Seen.of(load(sri, 1)))
     to_joko = Server.bundling.update(1, Edit.of(details("Tini"), details("Joko")))
     to_budi = Server.bundling.update(1, Edit.of(details("Tini"), details("Budi")))

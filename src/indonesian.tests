@@ -4,7 +4,7 @@ import server/scenarios
 import ./account { signed_in }
 import ./helpers {
   add_sale, bundle, cardboard, glass_bottles, hand_in, iron, metal, mixed_paper, paper, reopen,
-  tally, weigh,
+  sell, tally,
 }
 import ./main { play }
 
@@ -80,7 +80,7 @@ test "no screen is wider than a small phone" {
       _ = bundle(sri, [hand_in(sri, [(cardboard, 1234.567)])], "UD Sumber Rejeki")
     }
 
-    weigh(sri, 1, [(cardboard, 1000), (mixed_paper, 200)])
+    sell(sri, 1, [(cardboard, 1000), (mixed_paper, 200)])
     _ = hand_in(sri, [(cardboard, 2)])
     tab.resize(360, 700)
     for address in [
@@ -101,14 +101,15 @@ fn sell_in_parts() {
     [hand_in(sri, [(cardboard, 4321.567), (iron, 4321.567), (glass_bottles, 1234.567)])],
     "UD Sumber Rejeki Abadi Sentosa",
   )
-  weigh(sri, 1, [(cardboard, 2000.125), (mixed_paper, 1200.125)], families: [paper])
+  sell(sri, 1, [(cardboard, 2000.125), (mixed_paper, 1200.125)], families: [paper])
   add_sale(
     sri,
     1,
     "CV Logam Mulia Jaya Makmur Bersama",
     "2027-03-01",
     [metal],
-    [(iron, 4000.125, 40_000)],
+    [(iron, 4000.125)],
+    prices: [40_000],
   )
 }
 

@@ -4,7 +4,7 @@ import server/scenarios { TestClient, anonymous, checkpoint, wait }
 import ./account { email_of, joined, mailed_code, sign_in_by_form, signed_in }
 import ./helpers {
   add_sale, bundle, cardboard, clear_bottles, hand_in, history, load, new_group, paper, plastic,
-  weigh,
+  sell,
 }
 import ./main { play }
 import ./people
@@ -18,8 +18,8 @@ fn switch_language(tab: BrowserTab) { tab.click(css("a.language")) }
 fn with_jokos_sales() -> TestClient {
   (sri, ani, _) = new_group()
   _ = bundle(sri, [hand_in(ani, [(clear_bottles, 50), (cardboard, 104)], "Masjid")], "Joko")
-  weigh(sri, 1, [(clear_bottles, 50)], families: [plastic])
-  add_sale(sri, 1, "Joko", "2027-02-28", [paper], [(cardboard, 104, 1_600)])
+  sell(sri, 1, [(clear_bottles, 50)], families: [plastic])
+  add_sale(sri, 1, "Joko", "2027-02-28", [paper], [(cardboard, 104)])
   sri
 }
 

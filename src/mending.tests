@@ -4,8 +4,8 @@ import test_tabs { BrowserTab, css }
 import server/scenarios { TestClient, kill, start }
 import ./bundling
 import ./helpers {
-  accept, add_sale, cardboard, clear_bottles, ends, glass, glass_bottles, hand_in, history, iron,
-  load, mixed_plastic, reopen, sheet, weigh, white_paper,
+  accept, add_sale, cardboard, clear_bottles, close, ends, glass, glass_bottles, hand_in, history,
+  iron, load, mixed_plastic, reopen, sell, sheet, white_paper,
 }
 import ./main { play }
 import ./results
@@ -72,7 +72,7 @@ test "a cancelled sale and an unticked family are unsold again, and stay in the 
       "Sold for Rp169,000, with 10 kg (−Rp11,000) downgraded and 4 kg (−Rp7,200) lost",
     ]
 
-    add_sale(sri, 1, "Tini", "2027-03-01", [glass], [(glass_bottles, 22, 500)])
+    add_sale(sri, 1, "Tini", "2027-03-01", [glass], [(glass_bottles, 22)])
     expect load(ani, 1).sales.map(it => it.number) == [1, 2, 4]
   })
 }
@@ -106,7 +106,7 @@ test "a correction changes a sale's buyer, date, figures and families, and no ot
 test "a load that was sold whole is put right by unticking, and its history keeps the old figures" {
   play(() => {
     (sri, _) = with_mixed_load()
-    weigh(sri, 1, [
+    sell(sri, 1, [
       (clear_bottles, 42),
       (mixed_plastic, 26),
       (cardboard, 0),
@@ -131,9 +131,9 @@ test "a reopened load's sales are saved together or not at all" {
     (sri, ani) = with_two_sales()
     reopen(sri, 1)
     add_sheet(sri, hand_in(ani, [(white_paper, 5), (glass_bottles, 3)], on: "2026-12-21"))
-    expect weigh(sri, 1, []) fails e
+    expect close(sri, 1) fails e
       and e.message == "Enter the buyer's weight for White paper, even if it's 0."
-    expect add_sale(sri, 1, "Tini", "2027-03-01", [glass], [(glass_bottles, 25, 500)]) fails e
+    expect add_sale(sri, 1, "Tini", "2027-03-01", [glass], [(glass_bottles, 25)]) fails e
       and e.message.starts_with("This load is open.")
     expect ani.send(Server.results.over(:all_time)).totals.paid == 0 and history(ani, 1).size == 3
 

@@ -6,7 +6,7 @@ import ../share/values { Name }
 import ./account { signed_in }
 import ./helpers {
   add_sale, bundle, cardboard, clear_bottles, details, edit_load, hand_in, iron, load, metal,
-  new_group, paper, plastic, reopen, rows, weigh,
+  new_group, paper, plastic, reopen, rows, sell,
 }
 import ./main { play }
 import ./materials { GradeDetails }
@@ -66,7 +66,7 @@ test "a buyer has one row of their own, however their name is spelled" (spelling
     sri.send(Server.materials.add_usual(:english))
     buyers: List<Name> = ["Pak Joko", spelling.of("Pak", "Joko"), spelling.of("Pak", "Jono")]
     for buyer in buyers {
-      weigh(sri, bundle(sri, [hand_in(sri, [(cardboard, 1)])], buyer), [(cardboard, 1)])
+      sell(sri, bundle(sri, [hand_in(sri, [(cardboard, 1)])], buyer), [(cardboard, 1)])
     }
 
     expect sri.send(Server.results.over(:all_time)).buyers.map(it => it.load_count) == [2, 1]
@@ -83,9 +83,9 @@ test "the list of loads and the overview agree on which names are one buyer" (
     for i, (first, second) in [("Joko", "Jono"), ("Joko", "Joko")] {
       sheet = hand_in(sri, [(cardboard, 1), (iron, 1)])
       id = bundle(sri, [sheet], spellings[2 * i].of("Pak", first))
-      weigh(sri, id, [(cardboard, 1)], families: [paper])
+      sell(sri, id, [(cardboard, 1)], families: [paper])
       buyer = spellings[2 * i + 1].of("Pak", second)
-      add_sale(sri, id, buyer, "2027-03-01", [metal], [(iron, 1, 4_000)])
+      add_sale(sri, id, buyer, "2027-03-01", [metal], [(iron, 1)])
     }
 
     counts = sri.send(Server.results.over(:all_time)).buyers.map(it => it.load_count)
@@ -109,10 +109,10 @@ fn with_sloppy_buyers() -> TestClient {
   buyers: List<Name> = ["Pak Joko", "pak joko", "Pak Joko ", "Tini"]
   for buyer in buyers {
     id = bundle(sri, [hand_in(sri, [(cardboard, 1), (iron, 1)])], buyer)
-    weigh(sri, id, [(cardboard, 1)], families: [paper])
+    sell(sri, id, [(cardboard, 1)], families: [paper])
   }
 
-  add_sale(sri, 4, "PAK JOKO", "2027-03-01", [metal], [(iron, 1, 4_000)])
+  add_sale(sri, 4, "PAK JOKO", "2027-03-01", [metal], [(iron, 1)])
   _ = bundle(sri, [hand_in(sri, [(cardboard, 1)])], "tini")
   sri
 }
@@ -138,10 +138,10 @@ test "the filter goes by the loads, and the overview by the sales that count"
   play(() => {
     (sri, ani, _) = new_group()
     _ = bundle(sri, [hand_in(ani, [(clear_bottles, 10), (cardboard, 10)])], "Pak Joko")
-    weigh(sri, 1, [(clear_bottles, 10)], families: [plastic])
-    add_sale(sri, 1, "Tini", "2027-02-28", [paper], [(cardboard, 10, 1_600)])
+    sell(sri, 1, [(clear_bottles, 10)], families: [plastic])
+    add_sale(sri, 1, "Tini", "2027-02-28", [paper], [(cardboard, 10)])
     _ = bundle(sri, [hand_in(ani, [(clear_bottles, 10)])], "pak joko", on: "2027-02-27")
-    weigh(sri, 2, [(clear_bottles, 10)])
+    sell(sri, 2, [(clear_bottles, 10)])
     expect in_filter(ani) == ["Pak Joko (2)", "Tini (1)"]
     expect in_overview(ani) == ["pak joko | 2 | Rp80,000", "Tini | 1 | Rp16,000"]
 

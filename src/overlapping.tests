@@ -4,8 +4,8 @@ import calls { Seen }
 import test_tabs { BrowserTab, css }
 import server/scenarios { TestClient, wait }
 import ./helpers {
-  add_sale, bundle, cardboard, clear_bottles, details, edit_load, glass_bottles, hand_in, history,
-  iron, load, metal, new_group, paper, plastic, reopen, weigh,
+  add_sale, bundle, cardboard, clear_bottles, close, correct, details, edit_load, glass_bottles,
+  hand_in, history, iron, load, metal, new_group, paper, plastic, reopen, sell,
 }
 import ./main { play }
 import ./people { invited }
@@ -109,7 +109,7 @@ test "it's refused while the other's sale is reopened, and is saved once that's 
 
     tab.click("Save")
     expect tab.is_visible("This load is open. Enter the buyer's weights before you add a sale.")
-    meanwhile(tab, () => weigh(dewi, 1, []))
+    meanwhile(tab, () => close(dewi, 1))
     tab.click("Save")
     expect load(sri, 1).buyers == ["Tini", "Joko"]
     expect paid(tab) == ["Rp352,000", "Rp160,000", "Rp192,000"]
@@ -151,8 +151,8 @@ test "until a load has a sale, the form for its first follows its buyer and date
 test "a correction doesn't become a save of other sales when its load is reopened" {
   play(() => {
     (sri, dewi) = with_jokos_load()
-    weigh(sri, 1, [(clear_bottles, 50)], families: [plastic])
-    add_sale(sri, 1, "Tini", "2027-03-01", [paper], [(cardboard, 104, 1_600)])
+    sell(sri, 1, [(clear_bottles, 50)], families: [plastic])
+    add_sale(sri, 1, "Tini", "2027-03-01", [paper], [(cardboard, 104)])
     tab = sri.open_tab("/loads/1/weigh?sale=2")
     tab.type("Buyer's weight for Cardboard", "100")
     meanwhile(tab, () => {
@@ -184,12 +184,13 @@ fn run(dewi: TestClient, id: Int, step: Step) {
       (family, grade) =
         for_sale.first_where(it => not now.sales.any(sale => sale.covers(it.0))) else return
       if now.stage is :unweighed {
-        weigh(dewi, id, [(grade, 9)], families: [family])
+        sell(dewi, id, [(grade, 9)], families: [family])
       } else if now.stage is :weighed {
-        add_sale(dewi, id, "Tini", "2027-03-01", [family], [(grade, 9, 1_000)])
+        add_sale(dewi, id, "Tini", "2027-03-01", [family], [(grade, 9)], prices: [1_000])
       }
     }
-    :correct if not now.sales.is_empty() => weigh(dewi, id, [(clear_bottles, 8)])
+    :correct if now.stage is :weighed => correct(dewi, id, [(clear_bottles, 8)])
+    :correct if now.stage is :reopened => close(dewi, id, [(clear_bottles, 8)])
     :rename => edit_load(dewi, id, details("Budi", "2027-03-01"))
     :cancel if now.sales.size > 1 => {
       dewi.send(Server.weighing.cancel_sale(id, Seen.of(now.sales[now.sales.size - 1])))

@@ -6,7 +6,7 @@ import ../share/values { Place, Thousandths }
 import ./bundling
 import ./helpers {
   add_sale, bundle, cardboard, clear_bottles, glass_bottles, hand_in, iron, metal, mixed_paper,
-  mixed_plastic, new_group, paper, plastic, rows, sell, set_usual_price, sheet, tally, weigh,
+  mixed_plastic, new_group, paper, plastic, rows, sell, set_usual_price, sheet, tally,
 }
 import ./main { play }
 import ./people { invited }
@@ -34,7 +34,7 @@ fn with_four_sheets() -> (TestClient, TestClient, TestClient) {
 }
 
 fn sell_the_plastic(sri: TestClient) {
-  weigh(sri, 1, [(clear_bottles, 42), (mixed_plastic, 26)], families: [plastic])
+  sell(sri, 1, [(clear_bottles, 42), (mixed_plastic, 26)], families: [plastic])
 }
 
 const with_plastic_sold: List<Text> = [
@@ -79,7 +79,8 @@ test "the places follow a second sale, its correction and its cancellation" {
       "Tini",
       "2027-03-01",
       [paper, metal],
-      [(cardboard, 90, 1_800), (mixed_paper, 10, 700), (iron, 14, 4_000)],
+      [(cardboard, 90), (mixed_paper, 10), (iron, 14)],
+      prices: [1_800, 700, 4_000],
     )
     tab = sri.open_tab("/loads/1")
     expect lines(tab) == [
@@ -184,7 +185,7 @@ test "a difference from rounding gets a line of its own, whichever way it goes" 
       (Thousandths.units(1_254), Thousandths.units(3_762)),
     ] {
       ids = ["A", "B", "C"].map(place => hand_in(ani, [(mixed_paper, each_sheet)], Place(place)))
-      weigh(sri, bundle(sri, ids), [(mixed_paper, all_three)])
+      sell(sri, bundle(sri, ids), [(mixed_paper, all_three)])
     }
 
     expect lines(sri.open_tab("/loads/1")) == [
@@ -218,7 +219,7 @@ test "a volunteer reads her places on a phone, in Indonesian" {
       hand_in(ani, [(glass_bottles, 30)], "   "),
     ]
 
-    weigh(sri, bundle(sri, ids), [(cardboard, 10), (iron, 10), (glass_bottles, 30)])
+    sell(sri, bundle(sri, ids), [(cardboard, 10), (iron, 10), (glass_bottles, 30)])
     tab = ani.open_tab("/loads/1?lang=id")
     expect headings(tab) == ["Tempat timbang", "Setoran", "Berat", "Belum terjual", "Nilai"]
     tab.resize(390, 800)
@@ -245,7 +246,7 @@ test "many places, the longest name and large figures fit a phone, a desk and pa
       )
     })
 
-    sell(sri, bundle(sri, ids), [(iron, 50_000, 1_000_000)], families: [metal])
+    sell(sri, bundle(sri, ids), [(iron, 50_000)], prices: [1_000_000], families: [metal])
     tab = sri.open_tab("/loads/1")
     for (width, is_printing) in [(360, false), (800, false), (1_200, false), (718, true)] {
       tab.resize(width, 800)

@@ -4,8 +4,8 @@ import test_tabs { BrowserTab, css }
 import server/scenarios { TestClient, kill, start }
 import ../share/values { Thousandths }
 import ./helpers {
-  bundle, clear_bottles, colored_bottles, ends, hand_in, history, load, mixed_plastic, new_group,
-  rows, sell, set_usual_price, tally,
+  bundle, clear_bottles, colored_bottles, correct, ends, hand_in, history, load, mixed_plastic,
+  new_group, rows, sell, set_usual_price, tally,
 }
 import ./main { play }
 
@@ -49,7 +49,7 @@ test "bottles that were all bought as mixed plastic can't be priced at 0" {
 test "with no surplus beside it, a grade that the buyer took none of can be priced at 0" {
   play(() => {
     sri = with_load_of([(clear_bottles, 50), (mixed_plastic, 20)])
-    sell(sri, 1, [(clear_bottles, 0, 0), (mixed_plastic, 20, 1_500)])
+    sell(sri, 1, [(clear_bottles, 0), (mixed_plastic, 20)], prices: [0, 1_500])
     expect differences(sri.open_tab("/loads/1")) == ["Clear bottles lost | 50 kg | Rp0"]
   })
 }
@@ -57,10 +57,8 @@ test "with no surplus beside it, a grade that the buyer took none of can be pric
 test "a grade that's bought as a usually cheaper one at its own price is downgraded, for good" {
   play(() => {
     sri = with_load_of([(clear_bottles, 50), (colored_bottles, 10), (mixed_plastic, 20)])
-    sell(sri, 1, [
-      (clear_bottles, 0, 4_000),
-      (colored_bottles, 0, 2_500),
-      (mixed_plastic, 80, 2_500),
+    sell(sri, 1, [(clear_bottles, 0), (colored_bottles, 0), (mixed_plastic, 80)], prices: [
+      4_000, 2_500, 2_500,
     ])
     if each(false, true) {
       set_usual_price(sri, mixed_plastic, 3_000)
@@ -88,10 +86,10 @@ test "a grade that's bought as a usually cheaper one at its own price is downgra
 test "a grade's usual price is refused too, if a usually cheaper surplus fetched more" {
   play(() => {
     sri = with_load_of([(colored_bottles, 10), (mixed_plastic, 20)])
-    expect sell(sri, 1, [(colored_bottles, 0, 2_500), (mixed_plastic, 30, 3_000)]) fails e
+    expect sell(sri, 1, [(colored_bottles, 0), (mixed_plastic, 30)], prices: [2_500, 3_000]) fails e
       and e.message.contains("What would Colored bottles have fetched?")
 
-    sell(sri, 1, [(colored_bottles, 0, 3_000), (mixed_plastic, 30, 3_000)])
+    sell(sri, 1, [(colored_bottles, 0), (mixed_plastic, 30)], prices: [3_000, 3_000])
     for address in ["/loads/1", "/"] {
       tab = sri.open_tab(address)
       expect differences(tab) == ["Colored bottles bought as Mixed plastic | 10 kg | Rp0"]
@@ -123,14 +121,14 @@ test "a surplus comes first from a shortage at its own price" {
 test "nothing is upgraded at one price, and a price is believed if the buyer took some" {
   play(() => {
     sri = with_load_of([(clear_bottles, 10), (mixed_plastic, 40)])
-    sell(sri, 1, [(clear_bottles, 25, 2_000), (mixed_plastic, 25, 2_000)])
+    sell(sri, 1, [(clear_bottles, 25), (mixed_plastic, 25)], prices: [2_000, 2_000])
     expect differences(sri.open_tab("/loads/1")) == [
       "Mixed plastic lost | 15 kg | −Rp30,000",
       "Clear bottles beyond what we weighed | 15 kg | +Rp30,000",
     ]
 
     _ = bundle(sri, [hand_in(sri, [(clear_bottles, 50), (mixed_plastic, 20)])])
-    sell(sri, 2, [(clear_bottles, 40, 1_000), (mixed_plastic, 30, 1_500)])
+    sell(sri, 2, [(clear_bottles, 40), (mixed_plastic, 30)], prices: [1_000, 1_500])
     expect differences(sri.open_tab("/loads/2")) == [
       "Clear bottles lost | 10 kg | −Rp10,000",
       "Mixed plastic beyond what we weighed | 10 kg | +Rp15,000",
@@ -141,10 +139,8 @@ test "nothing is upgraded at one price, and a price is believed if the buyer too
 test "a refusal names the best-paid surplus, even one that nobody collected" {
   play(() => {
     sri = with_load_of([(clear_bottles, 10)])
-    expect sell(sri, 1, [
-      (clear_bottles, 0, 0),
-      (colored_bottles, 4, 1_000),
-      (mixed_plastic, 6, 1_500),
+    expect sell(sri, 1, [(clear_bottles, 0), (colored_bottles, 4), (mixed_plastic, 6)], prices: [
+      0, 1_000, 1_500,
     ]) fails e and e.message.ends_with("can't be priced below Mixed plastic.")
   })
 }
@@ -153,15 +149,13 @@ test "the same weights only go by a new price list when their load is reopened a
   play(() => {
     sri = with_load_of([(clear_bottles, 10), (colored_bottles, 10), (mixed_plastic, 20)])
     set_usual_price(sri, mixed_plastic, 2_500)
-    sell(sri, 1, [
-      (clear_bottles, 0, 4_000),
-      (colored_bottles, 0, 2_500),
-      (mixed_plastic, 30, 2_500),
+    sell(sri, 1, [(clear_bottles, 0), (colored_bottles, 0), (mixed_plastic, 30)], prices: [
+      4_000, 2_500, 2_500,
     ])
     set_usual_price(sri, clear_bottles, 4_500)
-    sell(sri, 1, [])
+    correct(sri, 1, [])
     set_usual_price(sri, mixed_plastic, 1_500)
-    sell(sri, 1, [])
+    correct(sri, 1, [])
     tab = sri.open_tab("/loads/1")
     expect tab.texts(css("#history p")) == ["Koordinator entered the buyer's weights"]
     expect differences(tab) == [
@@ -190,7 +184,7 @@ test "the same weights only go by a new price list when their load is reopened a
 fn with_free_downgrade() -> TestClient {
   (sri, ani, _) = new_group()
   _ = bundle(sri, [hand_in(ani, [(colored_bottles, 10), (mixed_plastic, 20)])], "Joko")
-  sell(sri, 1, [(colored_bottles, 0, 2_500), (mixed_plastic, 30, 2_500)])
+  sell(sri, 1, [(colored_bottles, 0), (mixed_plastic, 30)], prices: [2_500, 2_500])
   set_usual_price(sri, mixed_plastic, 3_000)
   sri
 }
@@ -301,7 +295,7 @@ test "a correction's form shows the figures that saving it would give" {
 test "mending a sale's buyer isn't refused over prices that today's list would refuse" {
   play(() => {
     sri = with_load_of([(colored_bottles, 20), (mixed_plastic, 10)])
-    sell(sri, 1, [(colored_bottles, 30, 2_500), (mixed_plastic, 0, 1_500)])
+    sell(sri, 1, [(colored_bottles, 30), (mixed_plastic, 0)], prices: [2_500, 1_500])
     set_usual_price(sri, mixed_plastic, 3_000)
     tab = sri.open_tab("/loads/1/weigh")
     tab.type("Buyer", "Tini")
@@ -313,7 +307,7 @@ test "mending a sale's buyer isn't refused over prices that today's list would r
     ]
     expect tally(tab).last() == "Sold for | Rp75,000"
 
-    expect sell(sri, 1, [(colored_bottles, 29, 2_500)]) fails e
+    expect correct(sri, 1, [(colored_bottles, 29)]) fails e
       and e.message.contains("What would Mixed plastic have fetched?")
   })
 }

@@ -8,8 +8,7 @@ import ../share/values { Note, Place, Reason, Thousandths }
 import ./bundling
 import ./checking
 import ./helpers {
-  accept, bundle, cardboard, day, details, hand_in, mixed_paper, new_group, sheet, sheet_form,
-  weigh,
+  accept, bundle, cardboard, day, details, hand_in, mixed_paper, new_group, sell, sheet, sheet_form,
 }
 import ./loads { Load }
 import ./main { play }
@@ -125,7 +124,7 @@ test "another volunteer can't tell who handed in a bundled sheet, or its place, 
         hand_in_with(sri, [(cardboard, 5)], "RT 06", "2027-02-26", "")
       }),
     )
-    weigh(sri, bundle(sri, [1, 3, 4]), [(cardboard, 11), (mixed_paper, 2)])
+    sell(sri, bundle(sri, [1, 3, 4]), [(cardboard, 11), (mixed_paper, 2)])
     _ = bundle(sri, [2, 5, 6])
     for id in [1, 2] {
       expect budi.send(Server.loads.one(id)).sheets.map(it => it.id) == [id]

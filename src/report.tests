@@ -3,7 +3,7 @@ import test_tabs { BrowserTab, css }
 import server/scenarios { TestClient }
 import ./helpers {
   bundle, cardboard, clear_bottles, colored_bottles, glass_bottles, hand_in, iron, mixed_paper,
-  mixed_plastic, new_group, rows, tally, weigh, white_paper,
+  mixed_plastic, new_group, plastic, rows, sell, tally, white_paper,
 }
 import ./main { play }
 
@@ -73,7 +73,7 @@ test "the money that's shown adds up, even when each amount is rounded" {
     (sri, ani, _) = new_group()
 
     // These are worth Rp3.2, of which Rp1.6 is lost and Rp1.6 is sold.
-    weigh(sri, bundle(sri, [hand_in(ani, [(cardboard, 0.002)])]), [(cardboard, 0.001)])
+    sell(sri, bundle(sri, [hand_in(ani, [(cardboard, 0.002)])]), [(cardboard, 0.001)])
     expect tally(ani.open_tab("/loads/1")) == [
       "Worth by our weights | Rp3",
       "Downgrading | Rp0",
@@ -87,7 +87,7 @@ test "the money that's shown adds up, even when each amount is rounded" {
 test "a volunteer sees where each family's weight went, drawn, in words and grade by grade" {
   play(() => {
     (sri, ani) = with_bundled_load()
-    weigh(sri, 1, [
+    sell(sri, 1, [
       (clear_bottles, 38),
       (colored_bottles, 4),
       (mixed_plastic, 25),
@@ -128,7 +128,7 @@ test "a volunteer sees where each family's weight went, drawn, in words and grad
 test "everyone sees what a correction changed, even after the load is reopened" {
   play(() => {
     (sri, ani) = with_bundled_load()
-    weigh(sri, 1, [(clear_bottles, 4), (mixed_plastic, 20), (mixed_paper, 30)])
+    sell(sri, 1, [(clear_bottles, 4), (mixed_plastic, 20), (mixed_paper, 30)])
     office = sri.open_tab("/loads/1")
     for label in ["More", "Correct the buyer's weights"] { office.click(label) }
     office.type("Buyer's weight for Clear bottles", "40")
@@ -163,7 +163,7 @@ test "everyone sees what a correction changed, even after the load is reopened" 
 test "the list of loads and a copied summary have the report's figures" {
   play(() => {
     (sri, ani) = with_bundled_load()
-    weigh(sri, 1, [(clear_bottles, 40), (mixed_plastic, 27), (mixed_paper, 30)])
+    sell(sri, 1, [(clear_bottles, 40), (mixed_plastic, 27), (mixed_paper, 30)])
     _ = bundle(sri, [hand_in(ani, [(cardboard, 8)])], buyer: "UD Maju", on: "2027-03-02")
     tab = ani.open_tab("/loads")
     expect rows(tab, "tbody tr > *", 7) == [
@@ -224,7 +224,7 @@ test "at 1,200 pixels, 1,266.25 kg is on one line" {
   set_time_limit(2m)
   play(() => {
     (sri, ani, _) = new_group()
-    weigh(sri, bundle(sri, [hand_in(ani, [(clear_bottles, 1266.25)])]), [(clear_bottles, 1266.25)])
+    sell(sri, bundle(sri, [hand_in(ani, [(clear_bottles, 1266.25)])]), [(clear_bottles, 1266.25)])
     expect_large_weights(sri.open_tab("/"), "en", ["1,266.25 kg", "0 kg", "0 kg"])
   })
 }
@@ -239,7 +239,7 @@ test "at 1,200 pixels, three weights of 99,999.99 kg fit side by side, in either
     })
 
     // Each of those grades has 49,999.995 kg. Two are downgraded, two are lost and two are sold.
-    weigh(sri, bundle(sri, ids), [
+    sell(sri, bundle(sri, ids), [
       (clear_bottles, 0),
       (mixed_plastic, 49_999.995),
       (white_paper, 0),

@@ -3,14 +3,13 @@ import server/scenarios { TestClient }
 import ../share/comparison { Line }
 import ../share/moves { Fate }
 import ../share/sales { Sale }
-import ../share/values { Kilograms, Name, Price }
+import ../share/values { Name, Price, Thousandths }
 import ./helpers {
-  add_sale, bundle, cardboard, clear_bottles, day, glass, glass_bottles, hand_in, iron, plastic,
-  mixed_plastic, new_group, rows, tally, weigh,
+  add_sale, bundle, cardboard, clear_bottles, day, glass, glass_bottles, hand_in, iron,
+  mixed_plastic, new_group, plastic, rows, sell, tally,
 }
 import ./main { play }
 import ./selling { with_one_sale, with_three_sales, with_two_sales }
-import ./weighing { BuyerLine, Form }
 
 test "the last 90 days end today" {
   expect Period.last_90_days.has(day("2026-12-02"), today: day("2027-03-01"))
@@ -67,10 +66,10 @@ test "the overview adds up the weighed loads of the period that's chosen"
       _ = bundle(sri, [hand_in(ani, [(clear_bottles, 60), (cardboard, 40)], on: on)], buyer, on)
     }
 
-    weigh(sri, 1, [(clear_bottles, 50), (mixed_plastic, 10), (cardboard, 35)])
-    weigh(sri, 2, [(clear_bottles, 40), (mixed_plastic, 18), (cardboard, 40)])
-    weigh(sri, 3, [(clear_bottles, 60), (mixed_plastic, 2), (cardboard, 39)])
-    weigh(sri, 4, [(clear_bottles, 0), (cardboard, 0)])
+    sell(sri, 1, [(clear_bottles, 50), (mixed_plastic, 10), (cardboard, 35)])
+    sell(sri, 2, [(clear_bottles, 40), (mixed_plastic, 18), (cardboard, 40)])
+    sell(sri, 3, [(clear_bottles, 60), (mixed_plastic, 2), (cardboard, 39)])
+    sell(sri, 4, [(clear_bottles, 0), (cardboard, 0)])
     _ = bundle(sri, [hand_in(ani, [(cardboard, 500)])])
 
     tab = ani.open_tab("/")
@@ -124,7 +123,7 @@ test "the overview shows what's unsold now, whatever the period" with scenarios,
     _ = bundle(sri, [hand_in(ani, [(iron, 500)])])
     second =
       bundle(sri, [hand_in(ani, [(clear_bottles, 1), (cardboard, 2), (helpers.mixed_paper, 4)])])
-    weigh(sri, second, [(clear_bottles, 1)], families: [plastic])
+    sell(sri, second, [(clear_bottles, 1)], families: [plastic])
     tab.visit("/?period=last_year")
     expect unsold_now(tab)[..6]
       == ["Paper", "110 kg", "Load 1 (104 kg)", "Load 3 (6 kg)", "Metal", "14 kg"]
@@ -164,10 +163,10 @@ test "a period whose only sale had nothing weighed in still has its chart"
     with scenarios, test_tabs {
   play(() => {
     (sri, ani, _) = new_group()
-    weigh(sri, bundle(sri, [hand_in(ani, [(cardboard, 1)], on: "2026-12-20")], on: "2026-12-28"), [
+    sell(sri, bundle(sri, [hand_in(ani, [(cardboard, 1)], on: "2026-12-20")], on: "2026-12-28"), [
       (cardboard, 1),
     ])
-    add_sale(sri, 1, "Budi", "2027-01-05", [glass], [(glass_bottles, 3, 500)])
+    add_sale(sri, 1, "Budi", "2027-01-05", [glass], [(glass_bottles, 3)])
     tab = ani.open_tab("/?period=this_year")
     expect bars(tab) == ["0% | Jan 5"] and tally(tab).last() == "Sold for | Rp1,500"
   })
@@ -176,16 +175,7 @@ test "a period whose only sale had nothing weighed in still has its chart"
 // Sells 10 kg of clear bottles in a load of their own.
 fn sell_bottles(sri: TestClient, price: Price, grams_out: Size) {
   id = bundle(sri, [hand_in(sri, [(clear_bottles, 10)])])
-  line = BuyerLine {
-    grade_id: clear_bottles,
-    weighed_in: 10_000,
-    weight: Kilograms { grams: grams_out },
-    price,
-  }
-
-  saved = helpers.first_form(sri, id)
-  typed = Form { ..helpers.with_weights(sri, saved, []), lines: [line] }
-  _ = sri.send(helpers.saving(id, saved, typed))
+  sell(sri, id, [(clear_bottles, Thousandths.units(grams_out))], prices: [price])
 }
 
 test "the overview doesn't deny a loss that was priced at 0" with scenarios, test_tabs {

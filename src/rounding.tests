@@ -4,7 +4,7 @@ import server/scenarios { TestClient }
 import ../share/values { Price, Thousandths }
 import ./helpers {
   add_sale, bundle, clear_bottles, colored_bottles, glass, glass_bottles, hand_in, iron, metal,
-  mixed_paper, mixed_plastic, new_group, paper, plastic, rows, sell, tally, weigh,
+  mixed_paper, mixed_plastic, new_group, paper, plastic, rows, sell, tally,
 }
 import ./main { play }
 import ./selling { paid }
@@ -17,8 +17,8 @@ const broken_glass = 12  // Rp200
 fn with_sales_of(weight: Thousandths, glass_grade: Int, price: Price) -> TestClient {
   (sri, ani, _) = new_group()
   _ = bundle(sri, [hand_in(ani, [(mixed_paper, weight), (glass_grade, weight), (iron, 2)])], "Joko")
-  weigh(sri, 1, [(mixed_paper, weight)], families: [paper])
-  add_sale(sri, 1, "Tini", "2027-03-01", [glass], [(glass_grade, weight, price)])
+  sell(sri, 1, [(mixed_paper, weight)], families: [paper])
+  add_sale(sri, 1, "Tini", "2027-03-01", [glass], [(glass_grade, weight)], prices: [price])
   ani
 }
 
@@ -63,8 +63,8 @@ test "two sales to one buyer have a line for rounding, and that buyer's row need
   play(() => {
     (sri, ani, _) = new_group()
     _ = bundle(sri, [hand_in(ani, [(mixed_paper, 1.255), (glass_bottles, 1.255)])], "Joko")
-    weigh(sri, 1, [(mixed_paper, 1.255)], families: [paper])
-    add_sale(sri, 1, "joko", "2027-02-28", [glass], [(glass_bottles, 1.255, 500)])
+    sell(sri, 1, [(mixed_paper, 1.255)], families: [paper])
+    add_sale(sri, 1, "joko", "2027-02-28", [glass], [(glass_bottles, 1.255)])
     tab = ani.open_tab("/loads/1")
     expect paid(tab)[1..] + after_sales(tab) == ["Rp879", "Rp628", "Rounding | −Rp1"]
     tab.visit("/")
@@ -76,7 +76,7 @@ test "half a rupiah of cost is rounded away from zero, and the tally still adds 
   play(() => {
     (sri, ani, _) = new_group()
     _ = bundle(sri, [hand_in(ani, [(colored_bottles, 1), (mixed_plastic, 1)])])
-    sell(sri, 1, [(colored_bottles, 0.998, 2_500), (mixed_plastic, 1.001, 2_000)])
+    sell(sri, 1, [(colored_bottles, 0.998), (mixed_plastic, 1.001)], prices: [2_500, 2_000])
     for address in ["/loads/1", "/"] {
       expect tally(ani.open_tab(address)) == [
         "Worth by our weights | Rp4,500",
@@ -111,15 +111,13 @@ test "whatever is sold, each list of amounts comes to the total that's shown" (
     sold = [(plastic, clear_bottles), (paper, mixed_paper), (metal, iron), (glass, glass_bottles)]
     _ = bundle(sri, [hand_in(ani, sold.map(it => (it.1, Thousandths.units(2_000))))])
     for i, (family, grade) in sold {
-      figures: List<(Int, Thousandths, Price)> = [
-        (grade, Thousandths.units(samples[i].grams), 1_450),
-      ]
+      weights = [(grade, Thousandths.units(samples[i].grams))]
       if i == 0 {
-        sell(sri, 1, figures, families: [family])
+        sell(sri, 1, weights, prices: [1_450], families: [family])
       } else if samples[i].is_tinis {
-        add_sale(sri, 1, "Tini", "2027-03-01", [family], figures)
+        add_sale(sri, 1, "Tini", "2027-03-01", [family], weights, prices: [1_450])
       } else {
-        add_sale(sri, 1, "Buyer {i}", "2027-03-01", [family], figures)
+        add_sale(sri, 1, "Buyer {i}", "2027-03-01", [family], weights, prices: [1_450])
       }
     }
 

@@ -5,9 +5,9 @@ import test_tabs { BrowserTab, css, role }
 import server/scenarios { TestClient, wait }
 import ./bundling
 import ./helpers {
-  add_sale, bundle, cardboard, clear_bottles, colored_bottles, details, ends, glass, glass_bottles,
-  hand_in, history, iron, load, metal, mixed_paper, mixed_plastic, new_group, new_sale, paper,
-  plastic, rows, sell, set_usual_price, sheet, tally, weigh,
+  add_sale, bundle, cardboard, clear_bottles, colored_bottles, details, ends, fill_form, glass,
+  glass_bottles, hand_in, history, iron, load, metal, mixed_paper, mixed_plastic, new_group, paper,
+  plastic, rows, sell, set_usual_price, sheet, tally,
 }
 import ./main { play }
 import ./people { invited }
@@ -30,7 +30,7 @@ pub fn with_mixed_load() -> (TestClient, TestClient) {
 // Joko has taken the plastic.
 pub fn with_one_sale() -> (TestClient, TestClient) {
   (sri, ani) = with_mixed_load()
-  weigh(sri, 1, [(clear_bottles, 42), (mixed_plastic, 26)], families: [plastic])
+  sell(sri, 1, [(clear_bottles, 42), (mixed_plastic, 26)], families: [plastic])
   (sri, ani)
 }
 
@@ -43,7 +43,8 @@ pub fn with_two_sales() -> (TestClient, TestClient) {
     "Budi",
     "2027-01-05",
     [paper, metal],
-    [(cardboard, 90, 1_800), (mixed_paper, 10, 700), (iron, 14, 4_000)],
+    [(cardboard, 90), (mixed_paper, 10), (iron, 14)],
+    prices: [1_800, 700, 4_000],
   )
   (sri, ani)
 }
@@ -51,7 +52,7 @@ pub fn with_two_sales() -> (TestClient, TestClient) {
 // And Joko has come back for the glass.
 pub fn with_three_sales() -> (TestClient, TestClient) {
   (sri, ani) = with_two_sales()
-  add_sale(sri, 1, "joko", "2027-02-01", [glass], [(glass_bottles, 21, 500)])
+  add_sale(sri, 1, "joko", "2027-02-01", [glass], [(glass_bottles, 21)])
   (sri, ani)
 }
 
@@ -126,10 +127,9 @@ test "the first sale's buyer and date are the load's own" {
 test "a form can't add a sale or leave one out" {
   play(() => {
     (sri, _) = with_one_sale()
-    saved = helpers.first_form(sri, 1)
-    forged = Form { ..saved, sales: if each(true, false) { [] } else { saved.sales + saved.sales } }
-    expect sri.send(Server.weighing.save(1, 1, Edit.of(saved, forged))) fails e
-      and e.message == "That form is for other sales."
+    var form = fill_form(sri, 1, :correction, [])
+    form.typed.sales = if each(true, false) { [] } else { form.opened.sales + form.opened.sales }
+    expect sri.send(form.saving()) fails e and e.message == "That form is for other sales."
   })
 }
 
@@ -137,7 +137,7 @@ test "a load's first sale can't be sent as a correction" {
   play(() => {
     (sri, _) = with_mixed_load()
     expect sri.send(Server.weighing.saved_form(1, 1)) is none
-    blank = helpers.first_form(sri, 1)
+    blank = fill_form(sri, 1, :first_sale, []).opened
     empty = Form { ..blank, sales: [] }
     (saved, typed) = (each(empty, blank), each(empty, blank))
     expect sri.send(Server.weighing.save(1, 1, Edit.of(saved, typed))) fails e
@@ -226,8 +226,9 @@ test "a sale is refused for another's family, for no family, for its date, or fr
     (sri, ani) = with_two_sales()
     expect add_sale(sri, 1, "Tini", "2027-02-01", [plastic], []) fails e
       and e.message == "Plastic is already in the sale to Joko, and can't be in two."
-    by_ani = new_sale(sri, 1, "Tini", "2027-02-01", [glass], [(glass_bottles, 21, 500)])
-    expect ani.send(by_ani) fails e and e.kind is :forbidden
+    form = fill_form(sri, 1, :later_sale, [(glass_bottles, 21)])
+    expect ani.send(form.sold_to("Tini", "2027-02-01", [glass]).saving()) fails e
+      and e.kind is :forbidden
 
     tab = sri.open_tab("/loads/1/sell")
     tab.type("Buyer's weight for Glass bottles", "21")
@@ -257,8 +258,11 @@ test "a sale is refused for another's family, for no family, for its date, or fr
 test "of two sales at the same moment, both are saved unless they share a family" {
   play(() => {
     ((sri, ani), (dewi, _)) = (with_one_sale(), invited("Dewi", :coordinator))
-    of_glass = new_sale(sri, 1, "joko", "2027-02-01", [glass], [(glass_bottles, 21, 500)])
-    of_metal = new_sale(dewi, 1, "Budi", "2027-02-01", [metal], [(iron, 14, 4_000)])
+    of_glass = fill_form(sri, 1, :later_sale, [(glass_bottles, 21)])
+      .sold_to("joko", "2027-02-01", [glass])
+      .saving()
+    of_metal =
+      fill_form(dewi, 1, :later_sale, [(iron, 14)]).sold_to("Budi", "2027-02-01", [metal]).saving()
     replies = simulate(only: [], () => tasks.map_index(3, i => match i {
       0 => sri.post_call(of_glass)
       1 => dewi.post_call(of_glass)
@@ -279,7 +283,7 @@ test "someone whose family is sold while they type is told so, and keeps what th
     tab = sri.open_tab("/loads/1/sell")
     tab.type("Buyer", "Tini")
     tab.type("Buyer's weight for Glass bottles", "20")
-    add_sale(sri, 1, "joko", "2027-02-01", [glass], [(glass_bottles, 21, 500)])
+    add_sale(sri, 1, "joko", "2027-02-01", [glass], [(glass_bottles, 21)])
     wait(15s)
     tab.click("Save")
     expect tab.is_visible("Glass is already in the sale to joko, and can't be in two.")
@@ -293,9 +297,11 @@ test "each sale goes by the price list as it was when that sale was saved" {
   play(() => {
     (sri, ani, _) = new_group()
     _ = bundle(sri, [hand_in(ani, [(colored_bottles, 10), (mixed_plastic, 20), (cardboard, 104)])])
-    sell(sri, 1, [(colored_bottles, 0, 2_500), (mixed_plastic, 30, 2_500)], families: [plastic])
+    sell(sri, 1, [(colored_bottles, 0), (mixed_plastic, 30)], prices: [2_500, 2_500], families: [
+      plastic,
+    ])
     set_usual_price(sri, mixed_plastic, 3_000)
-    add_sale(sri, 1, "Budi", "2027-03-01", [paper], [(cardboard, 104, 1_600)])
+    add_sale(sri, 1, "Budi", "2027-03-01", [paper], [(cardboard, 104)])
     tab = ani.open_tab("/loads/1")
     expect ends(tab, "#sale-1")[1..]
       == ["Downgraded | 10 kg | 33.3% (Rp0)", "Lost | 0 kg | 0% (Rp0)"]
@@ -306,7 +312,7 @@ test "each sale goes by the price list as it was when that sale was saved" {
 test "the list names all of a load's buyers, finds it by any of them, and says if it's partly sold" {
   play(() => {
     (sri, ani) = with_two_sales()
-    weigh(sri, bundle(sri, [hand_in(ani, [(iron, 2)])], "Tini"), [(iron, 2)])
+    sell(sri, bundle(sri, [hand_in(ani, [(iron, 2)])], "Tini"), [(iron, 2)])
     tab = ani.open_tab("/loads")
     expect rows(tab, "tbody tr > *", 7) == [
       "Load 2 | Feb 28, 2027 | Tini | 2 kg | 0 kg | 0 kg | Rp8,000",
@@ -324,7 +330,7 @@ test "the list names all of a load's buyers, finds it by any of them, and says i
     tab.click("{buyer} (1)")
     expect tab.texts(css("tbody a")) == ["Load 1"]
 
-    add_sale(sri, 1, "joko", "2027-02-01", [glass], [(glass_bottles, 21, 500)])
+    add_sale(sri, 1, "joko", "2027-02-01", [glass], [(glass_bottles, 21)])
     tab.visit("/loads")
     expect rows(tab, "tbody tr > *", 7).last()
       == "Load 1 | Dec 28, 2026 | Joko, Budi | 210 kg | 16 kg | 7 kg | Rp442,500"

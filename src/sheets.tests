@@ -3,7 +3,7 @@ import calls { Edit }
 import test_tabs { css, open_blank_tab }
 import server/scenarios { wait }
 import ../share/values { Kilograms }
-import ./helpers { bundle, cardboard, clear_bottles, hand_in, new_group, rows, tally, weigh }
+import ./helpers { bundle, cardboard, clear_bottles, hand_in, new_group, rows, sell, tally }
 import ./main { play }
 import ./materials { GradeDetails }
 
@@ -69,7 +69,7 @@ test "a weight to the gram can be entered in English, and doesn't stop its form 
     tab.click("Hand in again")
     expect tally(tab) == ["Clear bottles | 3 kg", "Cardboard | 1.255 kg", "Total | 4.255 kg"]
 
-    weigh(sri, bundle(sri, [1], on: "2027-03-01"), [(cardboard, 1.255), (clear_bottles, 3)])
+    sell(sri, bundle(sri, [1], on: "2027-03-01"), [(cardboard, 1.255), (clear_bottles, 3)])
     office = sri.open_tab("/loads/1/weigh")
     office.type("Buyer's weight for Clear bottles", "2")
     office.click("Save")

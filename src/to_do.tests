@@ -3,7 +3,7 @@ import test_tabs
 import server/scenarios
 import ./account { joined }
 import ./checking
-import ./helpers { accept, bundle, cardboard, hand_in, new_group, rows, sheet, weigh }
+import ./helpers { accept, bundle, cardboard, hand_in, new_group, rows, sell, sheet }
 import ./main { play }
 
 test "each person is shown just what's waiting for them" with scenarios, test_tabs {
@@ -13,7 +13,7 @@ test "each person is shown just what's waiting for them" with scenarios, test_ta
     sri.send(Server.checking.send_back(Seen.of(wrong), "Was it 10 kg?"))
     _ = (hand_in(ani, [(cardboard, 1)]), hand_in(budi, [(cardboard, 2)]))
     accept(sri, hand_in(budi, [(cardboard, 4)]))
-    weigh(sri, bundle(sri, [hand_in(budi, [(cardboard, 8)])]), [(cardboard, 8)])
+    sell(sri, bundle(sri, [hand_in(budi, [(cardboard, 8)])]), [(cardboard, 8)])
     _ = bundle(sri, [hand_in(budi, [(cardboard, 16)])])
 
     tasks = ".to-do strong, .to-do small"

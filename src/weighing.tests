@@ -1,7 +1,7 @@
 import server/scenarios { TestClient }
 import ./helpers {
-  accept, bundle, buyer_weights, cardboard, first_form, hand_in, history, load, mixed_paper,
-  new_group, saving, sheet, weigh,
+  accept, bundle, cardboard, close, correct, fill_form, hand_in, history, load, mixed_paper,
+  new_group, sell, sheet,
 }
 import ./main { play }
 import ./bundling
@@ -20,7 +20,7 @@ fn with_open_load() -> (TestClient, TestClient) {
 test "a weighed load keeps its sheets until it's reopened, and its history keeps the old figures" {
   play(() => {
     (sri, _) = with_open_load()
-    weigh(sri, 1, [(cardboard, 14)])
+    sell(sri, 1, [(cardboard, 14)])
     adding = Server.bundling.add_sheets(1, Seen.of([sheet(sri, 2)]))
     expect sri.send(adding) fails e and e.message.contains("Reopen it")
     expect sri.send(Server.bundling.take_out(Seen.of(sheet(sri, 1)))) fails e
@@ -31,7 +31,8 @@ test "a weighed load keeps its sheets until it's reopened, and its history keeps
     expect sri.send(Server.bundling.unbundle(Seen.of(load(sri, 1)))) fails e
       and e.message.contains("stays on record")
     sri.send(adding)
-    for _ in 0..2 { weigh(sri, 1, []) }
+    close(sri, 1)
+    correct(sri, 1, [])
     [:sold(first), :reopened, :closed_again(_, [second])] =
       history(sri, 1).map(it => it.change) else panic("that isn't its history")
     expect [first, second].map(it => (it.lines[0].weighed_in, it.lines[0].weighed_out))
@@ -42,11 +43,11 @@ test "a weighed load keeps its sheets until it's reopened, and its history keeps
 test "a collected grade can't be left blank or left out, and what was weighed in can't be forged" {
   play(() => {
     (sri, _) = with_open_load()
-    saved = first_form(sri, 1)
-    ticked = helpers.with_weights(sri, saved, [])
+    var form = fill_form(sri, 1, :first_sale, [])
+    form.typed.lines = []
     missing = "Enter the buyer's weight for Cardboard, even if it's 0."
-    expect weigh(sri, 1, [(mixed_paper, 9)]) fails e and e.message == missing
-    expect sri.send(saving(1, saved, Form { ..ticked, lines: [] })) fails e and e.message == missing
+    expect sell(sri, 1, [(mixed_paper, 9)]) fails e and e.message == missing
+    expect sri.send(form.saving()) fails e and e.message == missing
 
     forged = BuyerLine {
       grade_id: cardboard,
@@ -55,7 +56,8 @@ test "a collected grade can't be left blank or left out, and what was weighed in
       price: 1,
     }
 
-    _ = sri.send(saving(1, saved, Form { ..ticked, lines: [forged] }))
+    form.typed.lines = [forged]
+    _ = sri.send(form.saving())
     expect sri.send(Server.loads.list())[0].totals?.lost == 10_000
   })
 }
@@ -64,23 +66,24 @@ test "weights aren't saved from a form that missed a new sheet or someone else's
   play(() => {
     (sri, _) = with_open_load()
     is_new_sheet = each(true, false)
-    if not is_new_sheet { weigh(sri, 1, [(cardboard, 7)]) }
-    behind = buyer_weights(sri, 1, [(cardboard, 9)])
+    if not is_new_sheet { sell(sri, 1, [(cardboard, 7)]) }
+    behind =
+      fill_form(sri, 1, if is_new_sheet { :first_sale } else { :correction }, [(cardboard, 9)])
     if is_new_sheet {
       sri.send(Server.bundling.add_sheets(1, Seen.of([sheet(sri, 2)])))
     } else {
-      weigh(sri, 1, [(cardboard, 8)])
+      correct(sri, 1, [(cardboard, 8)])
     }
 
-    expect sri.send(behind) fails e and e.code == "changed_elsewhere"
+    expect sri.send(behind.saving()) fails e and e.code == "changed_elsewhere"
   })
 }
 
 test "each decision, sale and correction names the coordinator who made it" {
   play(() => {
     ((sri, ani), (dewi, _)) = (with_open_load(), invited("Dewi", :coordinator))
-    weigh(sri, 1, [(cardboard, 9)])
-    weigh(dewi, 1, [(cardboard, 8)])
+    sell(sri, 1, [(cardboard, 9)])
+    correct(dewi, 1, [(cardboard, 8)])
     expect history(ani, 1).map(it => it.made_by) == ["Koordinator", "Dewi"]
     accept(dewi, 2)
     expect sheet(ani, 1).checked_by == "Koordinator" and sheet(ani, 2).checked_by == "Dewi"
@@ -90,14 +93,14 @@ test "each decision, sale and correction names the coordinator who made it" {
 test "a sale keeps its prices when the price list changes" {
   play(() => {
     (sri, _) = with_open_load()
-    weigh(sri, 1, [(cardboard, 9)])
+    sell(sri, 1, [(cardboard, 9)])
     usual = materials.GradeDetails { name: "Cardboard", price: 1_600, is_retired: false }
     _ = sri.send(Server.materials.update_grade(cardboard, Edit.of(usual, materials.GradeDetails {
       ..usual,
       price: 5,
     })))
 
-    weigh(sri, 1, [(cardboard, 8)])
+    correct(sri, 1, [(cardboard, 8)])
     expect sri.send(Server.loads.list())[0].totals?.paid == 8_000 * 1_600
   })
 }
@@ -105,7 +108,7 @@ test "a sale keeps its prices when the price list changes" {
 test "the buyer's weights are saved once, even if the server crashes or its disk fails" {
   play(() => {
     (sri, _) = with_open_load()
-    first_sale = buyer_weights(sri, 1, [(cardboard, 9)])
+    first_sale = fill_form(sri, 1, :first_sale, [(cardboard, 9)]).saving()
     same_call = sri.with_header("idempotency-key", "k1")
     _ = simulate(() => same_call.post_call(first_sale))
     _ = same_call.send(first_sale)
@@ -116,8 +119,9 @@ test "the buyer's weights are saved once, even if the server crashes or its disk
 test "a volunteer can't enter weights or reopen a load" {
   play(() => {
     (sri, ani) = with_open_load()
-    weigh(sri, 1, [(cardboard, 9)])
-    expect ani.send(buyer_weights(sri, 1, [(cardboard, 1)])) fails e and e.kind is :forbidden
+    sell(sri, 1, [(cardboard, 9)])
+    correction = fill_form(sri, 1, :correction, [(cardboard, 1)])
+    expect ani.send(correction.saving()) fails e and e.kind is :forbidden
     expect ani.send(Server.weighing.reopen(Seen.of(load(ani, 1)))) fails e and e.kind is :forbidden
   })
 }
