@@ -1,9 +1,7 @@
 // A load can't be weighed before it's sent.
 import test_tabs { css }
 import server/scenarios { TestClient, move_clock }
-import ./helpers {
-  bundle, cardboard, close, correct, details, edit_load, hand_in, load, new_group, reopen, sell,
-}
+import ./helpers { cardboard, close, correct, details, edit_load, load, reopen, sell, with_load }
 import ./loads { Details }
 import ./main { play }
 import ./results
@@ -13,20 +11,13 @@ with scenarios, test_tabs
 const not_sent = "This load is dated after today, so it can't have been weighed. Check its date."
 const is_weighed = "This load has the buyer's weights, so it can't be dated after today."
 
-// Returns Sri. Load 1 is open, and has 10 kg of cardboard.
-fn with_load_dated(on: Str) -> TestClient {
-  (sri, ani, _) = new_group()
-  _ = bundle(sri, [hand_in(ani, [(cardboard, 10)])], on: on)
-  sri
-}
-
 fn counted_loads(client: TestClient) -> Int {
   client.send(Server.results.over(:last_90_days)).loads.size
 }
 
 test "a load that's dated tomorrow isn't weighed, and a weighed one isn't dated tomorrow" {
   play(() => {
-    sri = with_load_dated("2027-03-02")
+    (sri, _) = with_load([(cardboard, 10)], on: "2027-03-02")
     tab = sri.open_tab("/loads/1/weigh")
     tab.type("Buyer's weight for Cardboard", "9")
     tab.click("Save")
@@ -48,7 +39,7 @@ test "a load that's dated tomorrow isn't weighed, and a weighed one isn't dated 
 
 test "a load can be weighed from midnight in Papua" {
   play(() => {
-    sri = with_load_dated("2027-03-02")
+    (sri, _) = with_load([(cardboard, 10)], on: "2027-03-02")
     move_clock(5h + 58m)
     expect sell(sri, 1, [(cardboard, 9)]) fails e and e.message == not_sent
     move_clock(2m)
@@ -58,7 +49,7 @@ test "a load can be weighed from midnight in Papua" {
 
 test "a reopened load can be dated ahead, but not closed again until then" {
   play(() => {
-    sri = with_load_dated("2027-03-01")
+    (sri, _) = with_load([(cardboard, 10)], on: "2027-03-01")
     sell(sri, 1, [(cardboard, 9)])
     reopen(sri, 1)
     edit_load(sri, 1, details(on: "2027-03-02"))
@@ -68,7 +59,7 @@ test "a reopened load can be dated ahead, but not closed again until then" {
 
 test "a load that's already weighed and dated ahead goes on counting, and can be mended" {
   play(() => {
-    sri = with_load_dated("2027-03-01")
+    (sri, _) = with_load([(cardboard, 10)], on: "2027-03-01")
     sell(sri, 1, [(cardboard, 9)])
     move_clock(0h - 48h)  // It's now February 27.
     edit_load(sri, 1, Details { ..details("Budi", on: "2027-03-01"), note: "By truck" })

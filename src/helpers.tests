@@ -37,6 +37,9 @@ pub fn new_group() -> (TestClient, TestClient, TestClient) {
   (sri, invited("Ani").0, invited("Budi").0)
 }
 
+// A second coordinator.
+pub fn invite_dewi() -> TestClient { invited("Dewi", :coordinator).0 }
+
 pub fn set_usual_price(coordinator: TestClient, grade_id: Int, price: Price) {
   grades = coordinator.send(Server.materials.list()).flat_map(family => family.grades)
   saved = grades.first_where(it => it.id == grade_id)?.details else panic("it isn't listed")
@@ -95,6 +98,17 @@ pub fn bundle(
   coordinator.send(Server.bundling.bundle(seen, details(buyer, on)))
 }
 
+// Starts a new group, and returns Sri and Ani. Load 1 is unweighed, and has one sheet of Ani's.
+pub fn with_load(
+  weights: [(Int, Thousandths)],
+  buyer: Name = "Pak Joko",
+  on: Str = "2027-02-28",
+) -> (TestClient, TestClient) {
+  (sri, ani, _) = new_group()
+  _ = bundle(sri, [hand_in(ani, weights)], buyer, on)
+  (sri, ani)
+}
+
 pub fn load(client: TestClient, id: Int) -> Load { client.send(Server.loads.one(id)) }
 
 pub fn history(client: TestClient, id: Int) -> List<Entry> { client.send(Server.loads.history(id)) }
@@ -108,7 +122,7 @@ pub fn reopen(coordinator: TestClient, id: Int) {
 }
 
 // ## Sales
-// Each of these does one job, and fails the test if the load's form has another. `prices` has one
+// A helper for one job fails the test if the load's form has another. `prices` has one
 // for each of the weights, or else the form keeps those that it opened with.
 
 // Enters a load's first sale. It covers all that was collected or typed, unless `families` is
@@ -146,6 +160,10 @@ pub fn correct(coordinator: TestClient, id: Int, weights: [(Int, Thousandths)]) 
 // Closes a reopened load.
 pub fn close(coordinator: TestClient, id: Int, weights: [(Int, Thousandths)] = []) {
   _ = coordinator.send(fill_form(coordinator, id, :closing, weights).saving())
+}
+
+pub fn cancel_sale(coordinator: TestClient, id: Int, position: Int) {
+  coordinator.send(Server.weighing.cancel_sale(id, Seen.of(load(coordinator, id).sales[position])))
 }
 
 // A form that hasn't been sent yet, for a scene that tampers with it or sends it in its own way.
@@ -217,3 +235,8 @@ pub fn tally(tab: BrowserTab) -> List<Text> { rows(tab, ".tally > div > *", 2) }
 pub fn ends(tab: BrowserTab, within: Str = "") -> List<Text> {
   rows(tab, "{within} .ends > div > *", 3)
 }
+
+pub fn unsold(tab: BrowserTab) -> List<Text> { rows(tab, "#unsold .tally > div > *", 2) }
+
+// The load's total, and then each sale's if it has several.
+pub fn paid(tab: BrowserTab) -> List<Text> { tab.texts(css(".results .total dd")) }

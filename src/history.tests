@@ -2,30 +2,23 @@
 import calls { Edit, Seen }
 import tasks
 import test_tabs { css }
-import server/scenarios { TestClient, kill, move_clock, start, wait }
+import server/scenarios { kill, move_clock, start, wait }
 import ./bundling
 import ./helpers {
-  bundle, cardboard, close, correct, details, edit_load, hand_in, history, load, new_group, reopen,
-  sell,
+  cardboard, close, correct, details, edit_load, history, invite_dewi, load, reopen, sell,
+  with_load,
 }
 import ./loads { Details }
 import ./main { play }
-import ./people { invited }
 import ./state { Change }
 import ./weighing
 
 with scenarios, test_tabs
 
-// Returns the coordinators Sri and Dewi, and Ani. Load 1 is open, and has 10 kg of cardboard.
-fn with_open_load() -> (TestClient, TestClient, TestClient) {
-  (sri, ani, _) = new_group()
-  _ = bundle(sri, [hand_in(ani, [(cardboard, 10)])], buyer: "Tini")
-  (sri, invited("Dewi", :coordinator).0, ani)
-}
-
 test "a volunteer sees who changed a weighed load's buyer and date, reopened it and closed it" {
   play(() => {
-    (sri, dewi, ani) = with_open_load()
+    (sri, ani) = with_load([(cardboard, 10)], "Tini")
+    dewi = invite_dewi()
     edit_load(sri, 1, details("Joko"))
     sell(sri, 1, [(cardboard, 9)])
     wait(1h)
@@ -53,7 +46,8 @@ test "a volunteer sees who changed a weighed load's buyer and date, reopened it 
 
 test "a reopened load's changes are recorded too, in order even if the clock goes back" {
   play(() => {
-    (sri, dewi, ani) = with_open_load()
+    (sri, ani) = with_load([(cardboard, 10)], "Tini")
+    dewi = invite_dewi()
     reopen(dewi, 1)
     sell(sri, 1, [(cardboard, 9)])
     move_clock(0s - 10m)
@@ -72,7 +66,8 @@ test "a reopened load's changes are recorded too, in order even if the clock goe
 
 test "two coordinators change a load at once, and its history has just what was done" {
   play(() => {
-    (sri, dewi, ani) = with_open_load()
+    (sri, ani) = with_load([(cardboard, 10)], "Tini")
+    dewi = invite_dewi()
     sell(sri, 1, [(cardboard, 9)])
     reopening = Server.weighing.reopen(Seen.of(load(sri, 1)))
     to_joko = Server.bundling.update(1, Edit.of(details("Tini"), details("Joko")))

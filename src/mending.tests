@@ -4,12 +4,12 @@ import test_tabs { BrowserTab, css }
 import server/scenarios { TestClient, kill, start }
 import ./bundling
 import ./helpers {
-  accept, add_sale, cardboard, clear_bottles, close, ends, glass, glass_bottles, hand_in, history,
-  iron, load, mixed_plastic, reopen, sell, sheet, white_paper,
+  accept, add_sale, cancel_sale, cardboard, clear_bottles, close, ends, glass, glass_bottles,
+  hand_in, history, iron, load, mixed_plastic, paid, reopen, sell, sheet, unsold, white_paper,
 }
 import ./main { play }
 import ./results
-import ./selling { jokos_ends, paid, unsold, with_mixed_load, with_three_sales, with_two_sales }
+import ./sample_loads { jokos_ends, with_mixed_load, with_three_sales, with_two_sales }
 import ./weighing
 
 with scenarios, test_tabs
@@ -17,10 +17,6 @@ with scenarios, test_tabs
 // All that an entry of the history says, apart from when it was made.
 fn entry(tab: BrowserTab, number: Int) -> List<Text> {
   tab.texts(css("#history li:nth-child({number}) > div > :not(small)"))
-}
-
-fn cancel(coordinator: TestClient, position: Int) {
-  coordinator.send(Server.weighing.cancel_sale(1, Seen.of(load(coordinator, 1).sales[position])))
 }
 
 fn add_sheet(sri: TestClient, id: Int) {
@@ -41,9 +37,9 @@ test "a cancelled sale and an unticked family are unsold again, and stay in the 
     expect unsold(tab) == ["Iron | 14 kg", "Glass bottles | 22 kg", "Total | 36 kg"]
     expect paid(tab) == ["Rp376,000", "Rp207,000", "Rp169,000"]
     expect not tab.is_visible("Cancel Sale 1")
-    expect cancel(sri, 0) fails e
+    expect cancel_sale(sri, 1, 0) fails e
       and e.message == "A load's first sale can't be cancelled, only corrected."
-    expect cancel(ani, 1) fails e and e.kind is :forbidden
+    expect cancel_sale(ani, 1, 1) fails e and e.kind is :forbidden
 
     kill()
     start([])
@@ -180,7 +176,7 @@ test "a reopened load can be closed from the address of a sale that has been can
   play(() => {
     (sri, _) = with_two_sales()
     reopen(sri, 1)
-    cancel(sri, 1)
+    cancel_sale(sri, 1, 1)
     tab = sri.open_tab("/loads/1/weigh?sale=2")
     tab.click("Save")
     expect paid(tab) == ["Rp207,000"]

@@ -1,17 +1,16 @@
 // Two names that a reader would take for one are one name, wherever names are compared.
-import calls { Edit, Seen }
+import calls { Edit }
 import test_tabs { css, role }
 import server/scenarios { TestClient, wait }
 import ../share/values { Name }
 import ./account { signed_in }
 import ./helpers {
-  add_sale, bundle, cardboard, clear_bottles, details, edit_load, hand_in, iron, load, metal,
-  new_group, paper, plastic, reopen, rows, sell,
+  add_sale, bundle, cancel_sale, cardboard, clear_bottles, details, edit_load, hand_in, iron, metal,
+  paper, plastic, reopen, rows, sell, with_load,
 }
 import ./main { play }
 import ./materials { GradeDetails }
 import ./results
-import ./weighing
 
 // What a keyboard or a paste from a chat can leave around a word.
 table Gap        | text: Str {
@@ -136,8 +135,7 @@ test "the list of loads has one choice for a buyer, and each row keeps its own s
 test "the filter goes by the loads, and the overview by the sales that count"
     with scenarios, test_tabs {
   play(() => {
-    (sri, ani, _) = new_group()
-    _ = bundle(sri, [hand_in(ani, [(clear_bottles, 10), (cardboard, 10)])], "Pak Joko")
+    (sri, ani) = with_load([(clear_bottles, 10), (cardboard, 10)], "Pak Joko")
     sell(sri, 1, [(clear_bottles, 10)], families: [plastic])
     add_sale(sri, 1, "Tini", "2027-02-28", [paper], [(cardboard, 10)])
     _ = bundle(sri, [hand_in(ani, [(clear_bottles, 10)])], "pak joko", on: "2027-02-27")
@@ -149,7 +147,7 @@ test "the filter goes by the loads, and the overview by the sales that count"
     expect in_filter(ani) == ["Pak Joko (2)", "Tini (1)"]
     expect in_overview(ani) == ["pak joko | 1 | Rp40,000"]
 
-    sri.send(Server.weighing.cancel_sale(1, Seen.of(load(sri, 1).sales[1])))
+    cancel_sale(sri, 1, 1)
     expect in_filter(ani) == ["Pak Joko (2)"]
   })
 }

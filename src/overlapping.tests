@@ -1,25 +1,18 @@
 // Someone else changes a load's sales while a form is open. Every expected figure here was worked
 // out by hand.
-import calls { Seen }
 import test_tabs { BrowserTab, css }
 import server/scenarios { TestClient, wait }
+import ../share/values { Thousandths }
 import ./helpers {
-  add_sale, bundle, cardboard, clear_bottles, close, correct, details, edit_load, glass_bottles,
-  hand_in, history, iron, load, metal, new_group, paper, plastic, reopen, sell,
+  add_sale, bundle, cancel_sale, cardboard, clear_bottles, close, correct, details, edit_load,
+  glass_bottles, hand_in, history, invite_dewi, iron, load, metal, paid, paper, plastic, reopen,
+  sell, unsold, with_load,
 }
 import ./main { play }
-import ./people { invited }
-import ./selling { paid, unsold }
-import ./weighing
 
 with scenarios, test_tabs
 
-// Returns the coordinators Sri and Dewi. Load 1 is for Joko, and has no sale yet.
-fn with_jokos_load() -> (TestClient, TestClient) {
-  (sri, ani, _) = new_group()
-  _ = bundle(sri, [hand_in(ani, [(clear_bottles, 50), (cardboard, 104)])], "Joko")
-  (sri, invited("Dewi", :coordinator).0)
-}
+const bottles_and_cardboard: List<(Int, Thousandths)> = [(clear_bottles, 50), (cardboard, 104)]
 
 fn sell_paper_to_tini(dewi: TestClient) {
   tab = dewi.open_tab("/loads/1/weigh")
@@ -47,7 +40,7 @@ fn expect_both_sales(sri: TestClient, tab: BrowserTab) {
 
 test "a load with no sale gets the form for its first, whichever sale the address names" {
   play(() => {
-    (sri, _) = with_jokos_load()
+    (sri, _) = with_load(bottles_and_cardboard, "Joko")
     tab = sri.open_tab("/loads/1/weigh?sale=2")
     expect tab.texts(css("h1")) == ["The buyer's weights"]
     expect tab.value("Buyer") == "Joko" and tab.value("Sold on") == "2027-02-28"
@@ -64,7 +57,8 @@ test "a load with no sale gets the form for its first, whichever sale the addres
 
 test "a first sale that someone else's gets ahead of is added as the second" {
   play(() => {
-    (sri, dewi) = with_jokos_load()
+    (sri, _) = with_load(bottles_and_cardboard, "Joko")
+    dewi = invite_dewi()
     tab = sri.open_tab("/loads/1")
     tab.click("Enter the buyer's weights")
     tab.click("Paper")
@@ -78,7 +72,8 @@ test "a first sale that someone else's gets ahead of is added as the second" {
 
 test "it's refused if it has the other's family, and keeps what was typed" {
   play(() => {
-    (sri, dewi) = with_jokos_load()
+    (sri, _) = with_load(bottles_and_cardboard, "Joko")
+    dewi = invite_dewi()
     tab = sri.open_tab("/loads/1/weigh")
     tab.type("Buyer's weight for Clear bottles", "48")
     tab.type("Buyer's weight for Cardboard", "104")
@@ -98,7 +93,8 @@ test "it's refused if it has the other's family, and keeps what was typed" {
 
 test "it's refused while the other's sale is reopened, and is saved once that's closed" {
   play(() => {
-    (sri, dewi) = with_jokos_load()
+    (sri, _) = with_load(bottles_and_cardboard, "Joko")
+    dewi = invite_dewi()
     tab = sri.open_tab("/loads/1/weigh")
     tab.click("Paper")
     tab.type("Buyer's weight for Clear bottles", "48")
@@ -120,7 +116,8 @@ test "it's refused while the other's sale is reopened, and is saved once that's 
 
 test "a reload doesn't turn the form for a first sale into a correction of someone else's" {
   play(() => {
-    (sri, dewi) = with_jokos_load()
+    (sri, _) = with_load(bottles_and_cardboard, "Joko")
+    dewi = invite_dewi()
     tab = sri.open_tab("/loads/1/weigh")
     tab.type("Buyer's weight for Clear bottles", "48")
     sell_paper_to_tini(dewi)
@@ -135,7 +132,8 @@ test "a reload doesn't turn the form for a first sale into a correction of someo
 
 test "until a load has a sale, the form for its first follows its buyer and date" {
   play(() => {
-    (sri, dewi) = with_jokos_load()
+    (sri, _) = with_load(bottles_and_cardboard, "Joko")
+    dewi = invite_dewi()
     tab = sri.open_tab("/loads/1/weigh")
     tab.click("Paper")
     tab.type("Buyer's weight for Clear bottles", "48")
@@ -150,7 +148,8 @@ test "until a load has a sale, the form for its first follows its buyer and date
 
 test "a correction doesn't become a save of other sales when its load is reopened" {
   play(() => {
-    (sri, dewi) = with_jokos_load()
+    (sri, _) = with_load(bottles_and_cardboard, "Joko")
+    dewi = invite_dewi()
     sell(sri, 1, [(clear_bottles, 50)], families: [plastic])
     add_sale(sri, 1, "Tini", "2027-03-01", [paper], [(cardboard, 104)])
     tab = sri.open_tab("/loads/1/weigh?sale=2")
@@ -192,9 +191,7 @@ fn run(dewi: TestClient, id: Int, step: Step) {
     :correct if now.stage is :weighed => correct(dewi, id, [(clear_bottles, 8)])
     :correct if now.stage is :reopened => close(dewi, id, [(clear_bottles, 8)])
     :rename => edit_load(dewi, id, details("Budi", "2027-03-01"))
-    :cancel if now.sales.size > 1 => {
-      dewi.send(Server.weighing.cancel_sale(id, Seen.of(now.sales[now.sales.size - 1])))
-    }
+    :cancel if now.sales.size > 1 => cancel_sale(dewi, id, now.sales.size - 1)
     :reopen => reopen(dewi, id)
     else => {}
   }
@@ -223,7 +220,8 @@ const interruptions: List<List<Step>> = [
 test "however hard she insists, a save changes only the sales that its form was opened for" {
   set_time_limit(5m)
   play(() => {
-    ((sri, dewi), opening) = (with_jokos_load(), each(Opening.all))
+    (sri, _) = with_load(bottles_and_cardboard, "Joko")
+    (dewi, opening) = (invite_dewi(), each(Opening.all))
     tab = sri.open_tab("/")
     for steps in interruptions {
       sheet = hand_in(sri, [(clear_bottles, 9), (cardboard, 9), (iron, 9), (glass_bottles, 9)])

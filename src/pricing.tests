@@ -2,27 +2,19 @@
 // worked out by hand.
 import test_tabs { BrowserTab, css }
 import server/scenarios { TestClient, kill, start }
-import ../share/values { Thousandths }
 import ./helpers {
   bundle, clear_bottles, colored_bottles, correct, ends, hand_in, history, load, mixed_plastic,
-  new_group, rows, sell, set_usual_price, tally,
+  rows, sell, set_usual_price, tally, with_load,
 }
 import ./main { play }
 
 with scenarios, test_tabs
 
-// Returns Sri. Load 1 has these weights, and is open.
-fn with_load_of(weights: [(Int, Thousandths)]) -> TestClient {
-  (sri, ani, _) = new_group()
-  _ = bundle(sri, [hand_in(ani, weights)])
-  sri
-}
-
 fn differences(tab: BrowserTab) -> List<Text> { rows(tab, ".differences li > *", 3) }
 
 test "bottles that were all bought as mixed plastic can't be priced at 0" {
   play(() => {
-    sri = with_load_of([(clear_bottles, 50), (mixed_plastic, 20)])
+    (sri, _) = with_load([(clear_bottles, 50), (mixed_plastic, 20)])
     tab = sri.open_tab("/loads/1/weigh")
     tab.type("Buyer's weight for Clear bottles", "0")
     tab.type("Price per kg for Clear bottles", "0")
@@ -48,7 +40,7 @@ test "bottles that were all bought as mixed plastic can't be priced at 0" {
 
 test "with no surplus beside it, a grade that the buyer took none of can be priced at 0" {
   play(() => {
-    sri = with_load_of([(clear_bottles, 50), (mixed_plastic, 20)])
+    (sri, _) = with_load([(clear_bottles, 50), (mixed_plastic, 20)])
     sell(sri, 1, [(clear_bottles, 0), (mixed_plastic, 20)], prices: [0, 1_500])
     expect differences(sri.open_tab("/loads/1")) == ["Clear bottles lost | 50 kg | Rp0"]
   })
@@ -56,7 +48,7 @@ test "with no surplus beside it, a grade that the buyer took none of can be pric
 
 test "a grade that's bought as a usually cheaper one at its own price is downgraded, for good" {
   play(() => {
-    sri = with_load_of([(clear_bottles, 50), (colored_bottles, 10), (mixed_plastic, 20)])
+    (sri, _) = with_load([(clear_bottles, 50), (colored_bottles, 10), (mixed_plastic, 20)])
     sell(sri, 1, [(clear_bottles, 0), (colored_bottles, 0), (mixed_plastic, 80)], prices: [
       4_000, 2_500, 2_500,
     ])
@@ -85,7 +77,7 @@ test "a grade that's bought as a usually cheaper one at its own price is downgra
 
 test "a grade's usual price is refused too, if a usually cheaper surplus fetched more" {
   play(() => {
-    sri = with_load_of([(colored_bottles, 10), (mixed_plastic, 20)])
+    (sri, _) = with_load([(colored_bottles, 10), (mixed_plastic, 20)])
     expect sell(sri, 1, [(colored_bottles, 0), (mixed_plastic, 30)], prices: [2_500, 3_000]) fails e
       and e.message.contains("What would Colored bottles have fetched?")
 
@@ -101,7 +93,7 @@ test "a grade's usual price is refused too, if a usually cheaper surplus fetched
 
 test "a surplus comes first from a shortage at its own price" {
   play(() => {
-    sri = with_load_of([(clear_bottles, 10), (colored_bottles, 10), (mixed_plastic, 20)])
+    (sri, _) = with_load([(clear_bottles, 10), (colored_bottles, 10), (mixed_plastic, 20)])
     tab = sri.open_tab("/loads/1/weigh")
     tab.type("Buyer's weight for Colored bottles", "0")
     tab.type("Buyer's weight for Mixed plastic", "30")
@@ -120,7 +112,7 @@ test "a surplus comes first from a shortage at its own price" {
 
 test "nothing is upgraded at one price, and a price is believed if the buyer took some" {
   play(() => {
-    sri = with_load_of([(clear_bottles, 10), (mixed_plastic, 40)])
+    (sri, _) = with_load([(clear_bottles, 10), (mixed_plastic, 40)])
     sell(sri, 1, [(clear_bottles, 25), (mixed_plastic, 25)], prices: [2_000, 2_000])
     expect differences(sri.open_tab("/loads/1")) == [
       "Mixed plastic lost | 15 kg | −Rp30,000",
@@ -138,7 +130,7 @@ test "nothing is upgraded at one price, and a price is believed if the buyer too
 
 test "a refusal names the best-paid surplus, even one that nobody collected" {
   play(() => {
-    sri = with_load_of([(clear_bottles, 10)])
+    (sri, _) = with_load([(clear_bottles, 10)])
     expect sell(sri, 1, [(clear_bottles, 0), (colored_bottles, 4), (mixed_plastic, 6)], prices: [
       0, 1_000, 1_500,
     ]) fails e and e.message.ends_with("can't be priced below Mixed plastic.")
@@ -147,7 +139,7 @@ test "a refusal names the best-paid surplus, even one that nobody collected" {
 
 test "the same weights only go by a new price list when their load is reopened and closed" {
   play(() => {
-    sri = with_load_of([(clear_bottles, 10), (colored_bottles, 10), (mixed_plastic, 20)])
+    (sri, _) = with_load([(clear_bottles, 10), (colored_bottles, 10), (mixed_plastic, 20)])
     set_usual_price(sri, mixed_plastic, 2_500)
     sell(sri, 1, [(clear_bottles, 0), (colored_bottles, 0), (mixed_plastic, 30)], prices: [
       4_000, 2_500, 2_500,
@@ -182,8 +174,7 @@ test "the same weights only go by a new price list when their load is reopened a
 
 // Returns Sri. Load 1 was sold as 30 kg of mixed plastic, whose usual price has since gone up.
 fn with_free_downgrade() -> TestClient {
-  (sri, ani, _) = new_group()
-  _ = bundle(sri, [hand_in(ani, [(colored_bottles, 10), (mixed_plastic, 20)])], "Joko")
+  (sri, _) = with_load([(colored_bottles, 10), (mixed_plastic, 20)], "Joko")
   sell(sri, 1, [(colored_bottles, 0), (mixed_plastic, 30)], prices: [2_500, 2_500])
   set_usual_price(sri, mixed_plastic, 3_000)
   sri
@@ -294,7 +285,7 @@ test "a correction's form shows the figures that saving it would give" {
 
 test "mending a sale's buyer isn't refused over prices that today's list would refuse" {
   play(() => {
-    sri = with_load_of([(colored_bottles, 20), (mixed_plastic, 10)])
+    (sri, _) = with_load([(colored_bottles, 20), (mixed_plastic, 10)])
     sell(sri, 1, [(colored_bottles, 30), (mixed_plastic, 0)], prices: [2_500, 1_500])
     set_usual_price(sri, mixed_plastic, 3_000)
     tab = sri.open_tab("/loads/1/weigh")

@@ -3,7 +3,7 @@ import test_tabs { BrowserTab, css }
 import server/scenarios { TestClient }
 import ./helpers {
   bundle, cardboard, clear_bottles, colored_bottles, glass_bottles, hand_in, iron, mixed_paper,
-  mixed_plastic, new_group, plastic, rows, sell, tally, white_paper,
+  mixed_plastic, new_group, plastic, rows, sell, tally, white_paper, with_load,
 }
 import ./main { play }
 
@@ -11,7 +11,7 @@ with scenarios, test_tabs
 
 // Returns Sri and Ani. Load 1 has 50 kg of clear bottles, 20 of mixed plastic and 30 of mixed
 // paper.
-pub fn with_bundled_load() -> (TestClient, TestClient) {
+fn with_bundled_load() -> (TestClient, TestClient) {
   (sri, ani, budi) = new_group()
   first = hand_in(ani, [(clear_bottles, 35), (mixed_plastic, 20)])
   _ = bundle(sri, [first, hand_in(budi, [(clear_bottles, 15), (mixed_paper, 30)])])
@@ -55,8 +55,7 @@ test "a coordinator enters the buyer's weights and prices, and sees what became 
 
 test "1,250 kg that's copied from the English page isn't taken for a kilo and a quarter" {
   play(() => {
-    (sri, ani, _) = new_group()
-    _ = bundle(sri, [hand_in(ani, [(cardboard, 1250)])])
+    (sri, _) = with_load([(cardboard, 1250)])
     tab = sri.open_tab("/loads/1/weigh")
     expect tab.is_visible("We weighed 1,250 kg")
     tab.type("Buyer's weight for Cardboard", "1,250")

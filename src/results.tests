@@ -9,7 +9,7 @@ import ./helpers {
   mixed_plastic, new_group, plastic, rows, sell, tally,
 }
 import ./main { play }
-import ./selling { with_one_sale, with_three_sales, with_two_sales }
+import ./sample_loads { with_one_sale, with_three_sales, with_two_sales }
 
 test "the last 90 days end today" {
   expect Period.last_90_days.has(day("2026-12-02"), today: day("2027-03-01"))

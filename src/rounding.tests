@@ -4,10 +4,9 @@ import server/scenarios { TestClient }
 import ../share/values { Price, Thousandths }
 import ./helpers {
   add_sale, bundle, clear_bottles, colored_bottles, glass, glass_bottles, hand_in, iron, metal,
-  mixed_paper, mixed_plastic, new_group, paper, plastic, rows, sell, tally,
+  mixed_paper, mixed_plastic, new_group, paid, paper, plastic, rows, sell, tally, with_load,
 }
 import ./main { play }
-import ./selling { paid }
 
 with scenarios, test_tabs
 
@@ -15,8 +14,7 @@ const broken_glass = 12  // Rp200
 
 // Returns Ani. Joko has taken load 1's paper and Tini its glass, and its iron is unsold.
 fn with_sales_of(weight: Thousandths, glass_grade: Int, price: Price) -> TestClient {
-  (sri, ani, _) = new_group()
-  _ = bundle(sri, [hand_in(ani, [(mixed_paper, weight), (glass_grade, weight), (iron, 2)])], "Joko")
+  (sri, ani) = with_load([(mixed_paper, weight), (glass_grade, weight), (iron, 2)], "Joko")
   sell(sri, 1, [(mixed_paper, weight)], families: [paper])
   add_sale(sri, 1, "Tini", "2027-03-01", [glass], [(glass_grade, weight)], prices: [price])
   ani
@@ -61,8 +59,7 @@ test "a line for rounding follows the sales and the buyers, just if they don't a
 
 test "two sales to one buyer have a line for rounding, and that buyer's row needs none" {
   play(() => {
-    (sri, ani, _) = new_group()
-    _ = bundle(sri, [hand_in(ani, [(mixed_paper, 1.255), (glass_bottles, 1.255)])], "Joko")
+    (sri, ani) = with_load([(mixed_paper, 1.255), (glass_bottles, 1.255)], "Joko")
     sell(sri, 1, [(mixed_paper, 1.255)], families: [paper])
     add_sale(sri, 1, "joko", "2027-02-28", [glass], [(glass_bottles, 1.255)])
     tab = ani.open_tab("/loads/1")
@@ -74,8 +71,7 @@ test "two sales to one buyer have a line for rounding, and that buyer's row need
 
 test "half a rupiah of cost is rounded away from zero, and the tally still adds up" {
   play(() => {
-    (sri, ani, _) = new_group()
-    _ = bundle(sri, [hand_in(ani, [(colored_bottles, 1), (mixed_plastic, 1)])])
+    (sri, ani) = with_load([(colored_bottles, 1), (mixed_plastic, 1)])
     sell(sri, 1, [(colored_bottles, 0.998), (mixed_plastic, 1.001)], prices: [2_500, 2_000])
     for address in ["/loads/1", "/"] {
       expect tally(ani.open_tab(address)) == [

@@ -2,71 +2,20 @@
 import calls { Edit, Seen }
 import tasks
 import test_tabs { BrowserTab, css, role }
-import server/scenarios { TestClient, wait }
+import server/scenarios { wait }
 import ./bundling
 import ./helpers {
   add_sale, bundle, cardboard, clear_bottles, colored_bottles, details, ends, fill_form, glass,
-  glass_bottles, hand_in, history, iron, load, metal, mixed_paper, mixed_plastic, new_group, paper,
-  plastic, rows, sell, set_usual_price, sheet, tally,
+  glass_bottles, hand_in, history, invite_dewi, iron, load, metal, mixed_plastic, paid, paper,
+  plastic, rows, sell, set_usual_price, sheet, tally, unsold, with_load,
 }
 import ./main { play }
-import ./people { invited }
+import ./sample_loads { jokos_ends, with_mixed_load, with_one_sale, with_two_sales }
 import ./weighing { Form }
 
 with scenarios, test_tabs
 
-// Returns Sri and Ani. Load 1 is for Joko, is open, and has 210 kg from all four families.
-pub fn with_mixed_load() -> (TestClient, TestClient) {
-  (sri, ani, _) = new_group()
-  collected = hand_in(
-    ani,
-    [(clear_bottles, 50), (mixed_plastic, 20), (cardboard, 104), (iron, 14), (glass_bottles, 22)],
-    on: "2026-12-20",
-  )
-  _ = bundle(sri, [collected], "Joko", "2026-12-28")
-  (sri, ani)
-}
-
-// Joko has taken the plastic.
-pub fn with_one_sale() -> (TestClient, TestClient) {
-  (sri, ani) = with_mixed_load()
-  sell(sri, 1, [(clear_bottles, 42), (mixed_plastic, 26)], families: [plastic])
-  (sri, ani)
-}
-
-// Budi has taken the paper and the metal too.
-pub fn with_two_sales() -> (TestClient, TestClient) {
-  (sri, ani) = with_one_sale()
-  add_sale(
-    sri,
-    1,
-    "Budi",
-    "2027-01-05",
-    [paper, metal],
-    [(cardboard, 90), (mixed_paper, 10), (iron, 14)],
-    prices: [1_800, 700, 4_000],
-  )
-  (sri, ani)
-}
-
-// And Joko has come back for the glass.
-pub fn with_three_sales() -> (TestClient, TestClient) {
-  (sri, ani) = with_two_sales()
-  add_sale(sri, 1, "joko", "2027-02-01", [glass], [(glass_bottles, 21)])
-  (sri, ani)
-}
-
 fn shown_families(tab: BrowserTab) -> List<Text> { tab.texts(css(".family h2")) }
-pub fn unsold(tab: BrowserTab) -> List<Text> { rows(tab, "#unsold .tally > div > *", 2) }
-
-// The load's total, and then each sale's if it has several.
-pub fn paid(tab: BrowserTab) -> List<Text> { tab.texts(css(".results .total dd")) }
-
-pub const jokos_ends: List<Text> = [
-  "Sold in grade | 62 kg | 88.6% of 70 kg",
-  "Downgraded | 6 kg | 8.6% (−Rp15,000)",
-  "Lost | 2 kg | 2.9% (−Rp8,000)",
-]
 
 test "a buyer takes only the plastic, and the rest is unsold and not lost" {
   play(() => {
@@ -95,8 +44,7 @@ test "a buyer takes only the plastic, and the rest is unsold and not lost" {
 
 test "a family that wasn't collected can be added, and its weight is extra" {
   play(() => {
-    (sri, ani, _) = new_group()
-    _ = bundle(sri, [hand_in(ani, [(clear_bottles, 50)])])
+    (sri, _) = with_load([(clear_bottles, 50)])
     tab = sri.open_tab("/loads/1/weigh")
     expect shown_families(tab) == ["Plastic"] and tab.count(css(".grade")) == 4
     tab.type("Buyer's weight for Clear bottles", "50")
@@ -257,7 +205,7 @@ test "a sale is refused for another's family, for no family, for its date, or fr
 
 test "of two sales at the same moment, both are saved unless they share a family" {
   play(() => {
-    ((sri, ani), (dewi, _)) = (with_one_sale(), invited("Dewi", :coordinator))
+    ((sri, ani), dewi) = (with_one_sale(), invite_dewi())
     of_glass = fill_form(sri, 1, :later_sale, [(glass_bottles, 21)])
       .sold_to("joko", "2027-02-01", [glass])
       .saving()
@@ -295,8 +243,7 @@ test "someone whose family is sold while they type is told so, and keeps what th
 
 test "each sale goes by the price list as it was when that sale was saved" {
   play(() => {
-    (sri, ani, _) = new_group()
-    _ = bundle(sri, [hand_in(ani, [(colored_bottles, 10), (mixed_plastic, 20), (cardboard, 104)])])
+    (sri, ani) = with_load([(colored_bottles, 10), (mixed_plastic, 20), (cardboard, 104)])
     sell(sri, 1, [(colored_bottles, 0), (mixed_plastic, 30)], prices: [2_500, 2_500], families: [
       plastic,
     ])

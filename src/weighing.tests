@@ -1,25 +1,17 @@
-import server/scenarios { TestClient }
+import server/scenarios
 import ./helpers {
-  accept, bundle, cardboard, close, correct, fill_form, hand_in, history, load, mixed_paper,
-  new_group, sell, sheet,
+  accept, cardboard, close, correct, fill_form, hand_in, history, invite_dewi, load, mixed_paper,
+  sell, sheet, with_load,
 }
 import ./main { play }
 import ./bundling
-import ./people { invited }
 
 with scenarios
 
-// Returns Sri and Ani. Load 1 has Ani's 10 kg of cardboard, and her sheet 2 is accepted.
-fn with_open_load() -> (TestClient, TestClient) {
-  (sri, ani, _) = new_group()
-  _ = bundle(sri, [hand_in(ani, [(cardboard, 10)])])
-  accept(sri, hand_in(ani, [(cardboard, 5)]))
-  (sri, ani)
-}
-
 test "a weighed load keeps its sheets until it's reopened, and its history keeps the old figures" {
   play(() => {
-    (sri, _) = with_open_load()
+    (sri, ani) = with_load([(cardboard, 10)])
+    accept(sri, hand_in(ani, [(cardboard, 5)]))
     sell(sri, 1, [(cardboard, 14)])
     adding = Server.bundling.add_sheets(1, Seen.of([sheet(sri, 2)]))
     expect sri.send(adding) fails e and e.message.contains("Reopen it")
@@ -42,7 +34,7 @@ test "a weighed load keeps its sheets until it's reopened, and its history keeps
 
 test "a collected grade can't be left blank or left out, and what was weighed in can't be forged" {
   play(() => {
-    (sri, _) = with_open_load()
+    (sri, _) = with_load([(cardboard, 10)])
     var form = fill_form(sri, 1, :first_sale, [])
     form.typed.lines = []
     missing = "Enter the buyer's weight for Cardboard, even if it's 0."
@@ -64,7 +56,8 @@ test "a collected grade can't be left blank or left out, and what was weighed in
 
 test "weights aren't saved from a form that missed a new sheet or someone else's correction" {
   play(() => {
-    (sri, _) = with_open_load()
+    (sri, ani) = with_load([(cardboard, 10)])
+    accept(sri, hand_in(ani, [(cardboard, 5)]))
     is_new_sheet = each(true, false)
     if not is_new_sheet { sell(sri, 1, [(cardboard, 7)]) }
     behind =
@@ -81,7 +74,9 @@ test "weights aren't saved from a form that missed a new sheet or someone else's
 
 test "each decision, sale and correction names the coordinator who made it" {
   play(() => {
-    ((sri, ani), (dewi, _)) = (with_open_load(), invited("Dewi", :coordinator))
+    (sri, ani) = with_load([(cardboard, 10)])
+    dewi = invite_dewi()
+    accept(sri, hand_in(ani, [(cardboard, 5)]))
     sell(sri, 1, [(cardboard, 9)])
     correct(dewi, 1, [(cardboard, 8)])
     expect history(ani, 1).map(it => it.made_by) == ["Koordinator", "Dewi"]
@@ -92,7 +87,7 @@ test "each decision, sale and correction names the coordinator who made it" {
 
 test "a sale keeps its prices when the price list changes" {
   play(() => {
-    (sri, _) = with_open_load()
+    (sri, _) = with_load([(cardboard, 10)])
     sell(sri, 1, [(cardboard, 9)])
     usual = materials.GradeDetails { name: "Cardboard", price: 1_600, is_retired: false }
     _ = sri.send(Server.materials.update_grade(cardboard, Edit.of(usual, materials.GradeDetails {
@@ -107,7 +102,7 @@ test "a sale keeps its prices when the price list changes" {
 
 test "the buyer's weights are saved once, even if the server crashes or its disk fails" {
   play(() => {
-    (sri, _) = with_open_load()
+    (sri, _) = with_load([(cardboard, 10)])
     first_sale = fill_form(sri, 1, :first_sale, [(cardboard, 9)]).saving()
     same_call = sri.with_header("idempotency-key", "k1")
     _ = simulate(() => same_call.post_call(first_sale))
@@ -118,7 +113,7 @@ test "the buyer's weights are saved once, even if the server crashes or its disk
 
 test "a volunteer can't enter weights or reopen a load" {
   play(() => {
-    (sri, ani) = with_open_load()
+    (sri, ani) = with_load([(cardboard, 10)])
     sell(sri, 1, [(cardboard, 9)])
     correction = fill_form(sri, 1, :correction, [(cardboard, 1)])
     expect ani.send(correction.saving()) fails e and e.kind is :forbidden
