@@ -201,6 +201,9 @@ test "a difference from rounding gets a line of its own, whichever way it goes" 
       "Rounding |  |  |  | −Rp1",
       "Total | 3 | 3.762 kg | 0 kg | Rp2,633",
     ]
+
+    // A screen reader is told of every line, and of the headings.
+    expect tab.attribute(css("#places table"), "aria-rowcount") == "6"
   })
 }
 

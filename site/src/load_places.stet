@@ -3,21 +3,13 @@ import fields
 import messages { translate }
 import extra/data_table { column }
 import ../../src/places { Breakdown, Figures, Source }
-import ./units { kg, money, rounding_of, signed }
+import ./rounding { TableLines, table_lines }
+import ./units { kg, money }
 
-type Line = part(Source, Figures) | rounding(amount: Int) | total(Figures)
+// The total has no `source`.
+data Part { source: Source?, figures: Figures }
 
-data TableLine { number: Int, line: Line }
-
-TableLine is fields.Fields
-
-fn lines_of(breakdown: Breakdown) -> List<TableLine> {
-  var lines = breakdown.rows.map(row => Line.part(row.source, row.figures))
-  rounding = rounding_of(breakdown.rows.map(row => row.figures.worth))
-  if rounding != 0 { lines.push(:rounding(rounding)) }
-  lines.push(:total(breakdown.total))
-  List.filled_by(lines.size, number => TableLine { number, line: lines[number] })
-}
+Part is fields.Fields
 
 pub view ByPlace(breakdown: Breakdown) {
   live columns = [
@@ -39,7 +31,12 @@ pub view ByPlace(breakdown: Breakdown) {
       has_data: false,
     ),
   ]
-  live table = data_table.table(lines_of(breakdown), it => "{it.number}", @columns, is_paged: false)
+  live lines = table_lines(
+    breakdown.rows.map(row => Part { source: row.source, figures: row.figures }),
+    part => part.figures.worth,
+    total: Part { source: none, figures: breakdown.total },
+  )
+  live table = data_table.table(@lines, it => copy it.id, @columns, is_paged: false)
 
   if breakdown.rows.is_empty() { return }
   <section id="places" class="stack">
@@ -54,27 +51,19 @@ pub view ByPlace(breakdown: Breakdown) {
       }
     </hgroup>
     <data_table.Table table={@table} label={translate("By place")} class="fitted in-pane">
-      // By itself, a table with no pages only draws the rows that are in view.
       view body() {
-        for index, row in @table.page key row.id {
-          <data_table.TableRow table={@table} index={index} row={row} cell={PlaceCell}/>
-        }
+        <TableLines table={@table} record_cell={PlaceCell} under="worth"/>
       }
     </data_table.Table>
   </section>
 }
 
-view PlaceCell(row: TableLine, field: Text) {
-  match row.line {
-    :part(source, _) if field == "place" => <span class="place">{source_name(source)}</span>
-    :part(_, figures) => "{figure(figures, field)}"
-    :rounding(amount) => match field {
-      "place" => <span class="muted">{translate("Rounding")}</span>
-      "worth" => <span class="muted">{signed(amount)}</span>
-      else => {}
-    }
-    :total(_) if field == "place" => <strong>{translate("Total")}</strong>
-    :total(figures) => <strong>{figure(figures, field)}</strong>
+view PlaceCell(part: Part, field: Text) {
+  match part.source {
+    some(source) if field == "place" => <span class="place">{source_name(source)}</span>
+    some(_) => "{figure(part.figures, field)}"
+    none if field == "place" => <strong>{translate("Total")}</strong>
+    none => <strong>{figure(part.figures, field)}</strong>
   }
 }
 

@@ -12,12 +12,13 @@ import ./load_history { History }
 import ./load_places { ByPlace }
 import ./load_sales { SaleHeader }
 import ./load_sheets { LoadSheets }
+import ./rounding { RoundingLine, rounding_between }
 import ./sheet_parts { Weights }
 import ./totals_parts { Results }
-import ./units { kg, rounding_of, rupiah, signed }
+import ./units { kg, rupiah }
 
 pub view Report(load: Load, breakdown: Breakdown, history: [Entry], families: [Family]) {
-  live rounding = rounding_of(load.sales.map(sale => sale.totals().paid))
+  live rounding = rounding_between(load.sales)
 
   <div id="totals"><Results totals={totals_of(load.sales)}/></div>
   if not load.unsold.is_empty() {
@@ -53,9 +54,7 @@ pub view Report(load: Load, breakdown: Breakdown, history: [Entry], families: [F
     }
   }
   if @rounding != 0 {
-    <dl class="tally card">
-      <div class="muted"><dt>{translate("Rounding")}</dt><dd>{signed(@rounding)}</dd></div>
-    </dl>
+    <dl class="tally card"><RoundingLine amount={@rounding}/></dl>
   }
   <h2>{translate("Grade by grade")}</h2>
   <GradeTable sales={load.sales} families={families}/>

@@ -11,7 +11,8 @@ import ../../src/materials { Family }
 import ./family_report { describe }
 import ./load_sales { sale_byline }
 import ./loads_screen { load_title }
-import ./units { kg, money, rounding_of, signed }
+import ./rounding { rounding_between }
+import ./units { kg, money, signed }
 
 pub view ShareButtons(load: Load, families: [Family]) {
   <button class="ghost wide-only" on.click={Window.print()}>
@@ -42,7 +43,7 @@ fn summary(load: Load, families: [Family]) -> Text {
     text.add(differences(sale, families))
   }
 
-  rounding = rounding_of(load.sales.map(sale => sale.totals().paid))
+  rounding = rounding_between(load.sales)
   if rounding != 0 { text.add("\n\n{translate("Rounding")}: {signed(rounding)}") }
   if load.unsold.is_empty() { return text }
   text.add("\n\n{translate("Unsold")}: {kg(load.unsold.sum(it => it.grams))}")

@@ -3,14 +3,13 @@ import icons { Icon }
 import locale
 import messages { translate }
 import extra/data_table { column }
-import ../../share/comparison { Totals }
-import ../../share/totals { add_up }
 import ../../src/materials { Family }
 import ../../src/results { BuyerResult, LoadResult, Report }
 import ./family_report { Differences }
 import ./loads_screen { load_title }
+import ./rounding { TableLines, table_lines }
 import ./totals_parts { Results }
-import ./units { kg, money, rounding_of, share, signed }
+import ./units { kg, money, share }
 
 table Say | text: Literal? {
   load(load: Text, buyer: Text, downgraded: Text, lost: Text) | `{load}, {buyer}: {downgraded} downgraded, {lost} lost`
@@ -99,58 +98,34 @@ view Bar(load: LoadResult, tallest: Int) {
 
 view Buyers(buyers: List<BuyerResult>) {
   live columns = [
-    column("buyer", translate("Buyer"), cell_class: "wrap"),
-    column("load_count", translate("Loads")),
-    column("totals.weighed_in", translate("Weighed in")),
+    column("record.buyer", translate("Buyer"), cell_class: "wrap"),
+    column("record.load_count", translate("Loads")),
+    column("record.totals.weighed_in", translate("Weighed in")),
     column("downgraded", translate("Downgraded"), numeric: true, has_data: false),
     column("lost", translate("Lost"), numeric: true, has_data: false),
-    column("totals.paid", translate("Sold for")),
+    column("record.totals.paid", translate("Sold for")),
     column("kept", translate("Of its worth"), numeric: true, has_data: false),
   ]
-  live table = data_table.table(buyers, it => copy it.buyer, @columns, is_paged: false)
-  live rounding = rounding_of(buyers.map(it => it.totals.paid))
+  live lines = table_lines(buyers, buyer => buyer.totals.paid)
+  live table = data_table.table(@lines, it => copy it.id, @columns, is_paged: false)
 
   <data_table.Table table={@table} label={translate("Buyers")} class="fitted">
-    // The line for rounding isn't one of the table's rows, so no order can move it.
     view body() {
-      for index, row in @table.page key row.id {
-        <data_table.TableRow table={@table} index={index} row={row} cell={BuyerCell}/>
-      }
-      if @rounding != 0 {
-        <data_table.TableRow
-          table={@table}
-          index={@table.page.size}
-          row={rounding_row(@rounding)}
-          cell={RoundingCell}
-        />
-      }
+      <TableLines table={@table} record_cell={BuyerCell} under="record.totals.paid"/>
     }
   </data_table.Table>
-}
-
-fn rounding_row(amount: Int) -> data_table.Row<BuyerResult> {
-  (label, totals) = (translate("Rounding"), Totals { ..add_up([]), paid: amount })
-  data_table.Row { id: "", label, record: BuyerResult { buyer: label, load_count: 0, totals } }
-}
-
-view RoundingCell(result: BuyerResult, field: Text) {
-  match field {
-    "buyer" => <span class="muted">{result.buyer}</span>
-    "totals.paid" => <span class="muted">{signed(result.totals.paid)}</span>
-    else => {}
-  }
 }
 
 view BuyerCell(result: BuyerResult, field: Text) {
   totals = result.totals
 
   match field {
-    "buyer" => "{result.buyer}"
-    "load_count" => "{result.load_count}"
-    "totals.weighed_in" => "{kg(totals.weighed_in)}"
+    "record.buyer" => "{result.buyer}"
+    "record.load_count" => "{result.load_count}"
+    "record.totals.weighed_in" => "{kg(totals.weighed_in)}"
     "downgraded" => "{share(totals.downgraded, totals.weighed_in)}"
     "lost" => "{share(totals.lost, totals.weighed_in)}"
-    "totals.paid" => "{money(totals.paid)}"
+    "record.totals.paid" => "{money(totals.paid)}"
     else => "{share(totals.paid, totals.worth)}"
   }
 }

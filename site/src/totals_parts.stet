@@ -1,7 +1,8 @@
 // The totals of one load or of many, by weight and in money.
 import messages { translate }
 import ../../share/comparison { Totals }
-import ./units { kg, money, share, signed, to_rupiah }
+import ./rounding { RoundingLine, rounding_of }
+import ./units { kg, money, share, signed }
 
 table Say                              | text: Literal? {
   of_weight(share: Text, weight: Text) | `{share} of {weight}`
@@ -58,12 +59,8 @@ view SplitBar(totals: Totals) {
 
 // Goes from what the collection was worth to what the buyer's weights came to.
 view MoneyTally(totals: Totals) {
-  // The exact amounts add up, but those that are shown can be a rupiah or two apart.
-  live rounding = to_rupiah(totals.paid)
-    - to_rupiah(totals.worth)
-    + to_rupiah(totals.downgrade_cost)
-    + to_rupiah(totals.lost_cost)
-    - to_rupiah(totals.extra_value)
+  live rounding =
+    rounding_of([totals.worth, -totals.downgrade_cost, -totals.lost_cost, totals.extra_value])
 
   <dl class="tally">
     <div><dt>{translate("Worth by our weights")}</dt><dd>{money(totals.worth)}</dd></div>
@@ -79,9 +76,7 @@ view MoneyTally(totals: Totals) {
         <dt class="dot extra">{translate("Extra weight")}</dt><dd>{signed(totals.extra_value)}</dd>
       </div>
     }
-    if @rounding != 0 {
-      <div class="muted"><dt>{translate("Rounding")}</dt><dd>{signed(@rounding * 1_000)}</dd></div>
-    }
+    if @rounding != 0 { <RoundingLine amount={@rounding}/> }
     <div class="total"><dt>{translate("Sold for")}</dt><dd>{money(totals.paid)}</dd></div>
   </dl>
 }

@@ -9,13 +9,9 @@ pub fn kg(grams: Int) -> Text { "{locale.number(Thousandths.units(grams))} kg" }
 pub fn rupiah(whole: Int) -> Text { "Rp{locale.number(whole)}" }
 
 // A comparison's amounts are in thousandths of a rupiah, and are only rounded to be shown.
+// Half a rupiah goes away from zero, so a cost is the same size with its sign or without.
 pub fn to_rupiah(amount: Int) -> Int { Thousandths.units(amount).to_int(:half_up) }
 pub fn money(amount: Int) -> Text { rupiah(to_rupiah(amount)) }
-
-// What has to be shown after these amounts, for them to come to their total once all are rounded.
-pub fn rounding_of(amounts: [Int]) -> Int {
-  (to_rupiah(amounts.sum()) - amounts.sum(it => to_rupiah(it))) * 1_000
-}
 
 pub fn signed(amount: Int) -> Text {
   sign = if amount < 0 { "−" } else if amount > 0 { "+" } else { "" }
