@@ -126,6 +126,10 @@ export mutation unbundle(staff: Staff, edit db: State, seen: Seen<Load>) {
 
 fn take_all_out(edit db: State, coordinator: Member, load_id: Int) {
   claim if succeeds { db.sheets.rows_with(it => it.load, load_id).is_empty() }
+  claim identical(db, State { ..old db, sheets: db.sheets })
+  claim every id: Int {
+    state.is_kept_or_moved((old db).sheets.row(id), db.sheets.row(id), :bundled(load_id), :accepted)
+  }
 
   ids = db.sheets.all_with_key(it => it.load, load_id).keys()
   move_sheets(edit db, coordinator, ids, from: :bundled(load_id), to: :accepted)
