@@ -1,4 +1,6 @@
 // What each collection place brought to a load.
+part proofs/place_rows
+part proofs/place_totals
 part proofs/places
 
 import server/backend { User }
@@ -7,6 +9,7 @@ import ../share/sales { LoadStage, Sale, worth_of }
 import ./access
 import ./loads
 import ./names
+import ./proofs/sums
 import ./state { Collection, Load, Sheet, State, Weight }
 
 // A sheet's place is private, so the sheets that a volunteer may not see share one row.
