@@ -64,7 +64,7 @@ Sheets and loads:
 - A search of the sheets can be up to 1,000 bytes, along with its filter and order.
 - Unbundling a load deletes it, and leaves its sheets accepted. A load that has ever had a sale can't be unbundled.
 - Reopening or unbundling a load sends all of its sheets, and a request can be up to 2 MB, which is about 1,500 full ones.
-- No sheet's or load's number is used twice. A load's sales are numbered from 1, and a cancelled one's number isn't used again.
+- No sheet's or load's number is used twice, so any member can tell how many sheets have been handed in. A load's sales are numbered from 1, and a cancelled one's number isn't used again.
 
 The forms for sales:
 - A sale needs a figure for each collected grade of its families, even if it's 0, so that a forgotten line isn't counted as lost. What's typed for an unticked family isn't saved.
