@@ -122,8 +122,8 @@ pub fn reopen(coordinator: TestClient, id: Int) {
 }
 
 // ## Sales
-// A helper for one job fails the test if the load's form has another. `prices` has one
-// for each of the weights, or else the form keeps those that it opened with.
+// A helper for one job fails the test if the load's form has another. `prices` has one for each of
+// the weights, or else the form keeps those that it opened with.
 
 // Enters a load's first sale. It covers all that was collected or typed, unless `families` is
 // given.

@@ -101,6 +101,8 @@ export mutation save(
   saved_sales_form(db, coordinator, id, saved, form.sales[0].number)
 }
 
+// The form for a load's next sale. A reopened load has one too, but `add_sale` refuses it until
+// the load is closed.
 export query blank_form(staff: Staff, db: State, id: Int) -> Offer {
   coordinator = access.coordinator(staff)
   load = access.load(db, coordinator, id)
